@@ -1,0 +1,93 @@
+// Sums up what a step does to one field, over all of its paths.
+import ./flow { Flow, Value, Visit }
+
+// What the record that a step hands on may hold under the field.
+pub data Endings { absent: Bool = false, original: Bool = false, written: Bool = false }
+
+pub data Effect {
+  // The line at which the step can fail for want of the field.
+  required_at: Int? = none,
+  // Whether some path reads the value that the step was given.
+  is_read: Bool = false,
+  when_absent: Endings = Endings { absent: true },
+  when_present: Endings = Endings { original: true },
+}
+
+pub fn Endings.is_empty(self) -> Bool { not (@absent or @original or @written) }
+
+pub fn Effect.is_required(self) -> Bool { @required_at is not none }
+pub fn Effect.may_add(self) -> Bool { @when_absent.written }
+pub fn Effect.may_write(self) -> Bool { @when_absent.written or @when_present.written }
+pub fn Effect.may_remove(self) -> Bool { @when_present.absent }
+
+// Whether the field is there after the step, even if it wasn't before.
+pub fn Effect.guarantees(self) -> Bool {
+  @may_add() and not (@when_absent.absent or @may_remove() or @is_required())
+}
+
+fn ending(step: Flow, visit: Visit) -> Value? {
+  if step.nodes[visit.node].action is :finish(dict) { visit.values[dict] } else { none }
+}
+
+fn endings(step: Flow, visits: Set<Visit>) -> Endings {
+  Endings {
+    absent: visits.any(visit => ending(step, visit) == :absent),
+    original: visits.any(visit => ending(step, visit) == :original),
+    written: visits.any(visit => ending(step, visit) == :written),
+  }
+}
+
+fn raises_key_error(step: Flow, field: Text?, visit: Visit) -> Bool {
+  step.nodes[visit.node].action is :access(access)
+    and field == access.field
+    and access.use == :demand
+    and visit.values[access.dict] == :absent
+}
+
+fn reads_original(step: Flow, field: Text?, visit: Visit) -> Bool {
+  match step.nodes[visit.node].action {
+    :access(access) => field == access.field
+      and access.use is :demand | :look
+      and visit.values[access.dict] == :original
+    :look_at_all(dict) => visit.values[dict] == :original
+    :nothing | :clear(_) | :merge(_) | :refuse | :finish(_) => false
+  }
+}
+
+// Finds where the step raises an exception of its own because the field is missing: either that
+// `raise` isn't reached with the field, or no path finishes without it.
+fn refusal_line(step: Flow, without: Set<Visit>, given: Set<Visit>) -> Int? {
+  reached_anyway = Set.of(given.map(visit => visit.node))
+  refusals =
+    without.filter(visit => step.nodes[visit.node].action is :refuse).map(visit => visit.node)
+  if refusals.first_where(node => not reached_anyway.has(node)) is some(node) {
+    return step.nodes[node].line
+  }
+
+  if not endings(step, without).is_empty() or endings(step, given).is_empty() { return none }
+
+  // A `raise` inside a `try` has no node, and then the first line of the step stands in for it.
+  step.nodes[refusals.first() else 0].line
+}
+
+// A field of none stands for any that the step doesn't name.
+pub fn effect_on(step: Flow, field: Text?) -> Effect {
+  without = step.visits_from(flow.entry(:absent), field)
+  given = step.visits_from(flow.entry(:original), field)
+
+  // A step that removes a field and then reads it fails even when it's given the field.
+  var required_at = refusal_line(step, without, given)
+  for visit in without.union(given) {
+    if raises_key_error(step, field, visit) {
+      required_at = step.nodes[visit.node].line
+      break
+    }
+  }
+
+  Effect {
+    required_at,
+    is_read: given.any(visit => reads_original(step, field, visit)),
+    when_absent: endings(step, without),
+    when_present: endings(step, given),
+  }
+}
