@@ -70,8 +70,81 @@ fn refusal_line(step: Flow, without: Set<Visit>, given: Set<Visit>) -> Int? {
   step.nodes[refusals.first() else 0].line
 }
 
+// Whether the path's last visit hands on a record that lacks the field.
+spec fn ends_without(step: Flow, path: [Visit]) -> Bool {
+  last = path[path.size - 1]
+  last.node < step.nodes.size
+    and step.nodes[last.node].action is :finish(dict)
+    and last.values[dict] == :absent
+}
+
+// Whether the path's last visit demands the field of a dictionary that lacks it.
+spec fn ends_in_key_error(step: Flow, field: Text?, path: [Visit]) -> Bool {
+  last = path[path.size - 1]
+  last.node < step.nodes.size
+    and step.nodes[last.node].action is :access(access)
+    and access.use == :demand
+    and field == access.field
+    and last.values[access.dict] == :absent
+}
+
+spec fn writes(step: Flow, field: Text?, visit: Visit) -> Bool {
+  visit.node < step.nodes.size
+    and step.nodes[visit.node].action is :access(access)
+    and access.use == :write
+    and field == access.field
+}
+
+// Whether the path's last visit hands on a record.
+spec fn finishes(step: Flow, path: [Visit]) -> Bool {
+  last = path[path.size - 1]
+  last.node < step.nodes.size and step.nodes[last.node].action is :finish(_)
+}
+
+proof fn stays_absent(step: Flow, field: Text?, path: [Visit]) {
+  require step.is_path(field, flow.entry(:absent), path)
+  require every visit in path { not writes(step, field, visit) }
+  claim every dict in 0..flow.max_dicts { path[path.size - 1].values[dict] == :absent }
+
+  if path.size > 1 { stays_absent(step, field, path[..path.size - 1]) }
+}
+
 // A field of none stands for any that the step doesn't name.
 pub fn effect_on(step: Flow, field: Text?) -> Effect {
+  // Some branches aren't enough: every way through the step writes a field that it guarantees.
+  claim every path: [Visit] {
+    if result.guarantees()
+        and step.is_path(field, flow.entry(:absent), path)
+        and finishes(step, path) {
+      any visit in path { writes(step, field, visit) }
+    }
+  } by {
+    if step.is_path(field, flow.entry(:absent), path)
+        and every visit in path { not writes(step, field, visit) } {
+      stays_absent(step, field, path)
+    }
+  }
+
+  // No path leaves out a field that's guaranteed, or loses one that's said to be kept.
+  claim every path: [Visit] {
+    if step.is_path(field, flow.entry(:absent), path) and ends_without(step, path) {
+      not result.guarantees()
+    }
+  }
+
+  claim every path: [Visit] {
+    if step.is_path(field, flow.entry(:original), path) and ends_without(step, path) {
+      result.may_remove() and not result.guarantees()
+    }
+  }
+
+  // If any path can fail for want of the field, it's required.
+  claim every path: [Visit] {
+    if step.is_path(field, flow.entry(:absent), path) and ends_in_key_error(step, field, path) {
+      result.is_required()
+    }
+  }
+
   without = step.visits_from(flow.entry(:absent), field)
   given = step.visits_from(flow.entry(:original), field)
 

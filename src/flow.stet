@@ -76,16 +76,71 @@ pub fn Action.apply(self, field: Text?, values: Values) -> Values? {
   after
 }
 
+pub spec fn Flow.leads_to(self, field: Text?, from: Visit, to: Visit) -> Bool {
+  from.node < @nodes.size
+    and @nodes[from.node].next.has(to.node)
+    and @nodes[from.node].action.apply(field, from.values) == to.values
+}
+
+// Whether a run of the step can make these visits in turn. It may go round a loop any number of
+// times.
+pub spec fn Flow.is_path(self, field: Text?, start: Visit, path: [Visit]) -> Bool {
+  path.size > 0
+    and path[0] == start
+    and every i in 1..path.size { @leads_to(field, path[i - 1], path[i]) }
+}
+
+spec fn Flow.is_closed(self, field: Text?, visits: Set<Visit>) -> Bool {
+  every from in visits {
+    every to: Visit {
+      if @leads_to(field, from, to) { visits.has(to) }
+    }
+  }
+}
+
+proof fn stays_inside(step: Flow, field: Text?, start: Visit, visits: Set<Visit>, path: [Visit]) {
+  require visits.has(start), step.is_closed(field, visits), step.is_path(field, start, path)
+  claim visits.has(path[path.size - 1])
+
+  if path.size > 1 {
+    stays_inside(step, field, start, visits, path[..path.size - 1])
+  }
+}
+
 // Returns every visit that some path from `start` makes.
 pub fn Flow.visits_from(self, start: Visit, field: Text?) -> Set<Visit> {
+  claim every path: [Visit] {
+    if @is_path(field, start, path) { result.has(path[path.size - 1]) }
+  }
+
   var seen = Set.of([start]), pending: List<Visit> = [start]
   while pending.pop() is some(visit) {
+    invariant seen.has(start)
+    invariant every from in seen {
+      pending.has(from) or every to: Visit {
+        if @leads_to(field, from, to) { seen.has(to) }
+      }
+    }
+
     node = @nodes[visit.node]
     values = node.action.apply(field, visit.values) else continue
-    for next in node.next {
+    spec seen_before = seen
+    spec pending_before = pending
+    for at, next in node.next {
+      invariant every earlier in seen_before { seen.has(earlier) }
+      invariant every earlier in pending_before { pending.has(earlier) }
+      invariant every known in seen { seen_before.has(known) or pending.has(known) }
+      invariant every i in 0..at { seen.has(Visit { node: node.next[i], values }) }
+
       following = Visit { node: next, values }
       if seen.add(following) { pending.push(following) }
     }
+  }
+
+  prove every path: [Visit] {
+    if @is_path(field, start, path) { seen.has(path[path.size - 1]) }
+  } by {
+    if @is_path(field, start, path) { stays_inside(self, field, start, seen, path) }
   }
 
   seen
