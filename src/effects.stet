@@ -54,20 +54,14 @@ fn reads_original(step: Flow, field: Text?, visit: Visit) -> Bool {
   }
 }
 
-// Finds where the step raises an exception of its own because the field is missing: either that
-// `raise` isn't reached with the field, or no path finishes without it.
+// Finds where the step raises an exception of its own, if it never finishes without the field. One
+// that only refuses some records, such as those that lack both of two fields, needs neither.
 fn refusal_line(step: Flow, without: Set<Visit>, given: Set<Visit>) -> Int? {
-  reached_anyway = Set.of(given.map(visit => visit.node))
-  refusals =
-    without.filter(visit => step.nodes[visit.node].action is :refuse).map(visit => visit.node)
-  if refusals.first_where(node => not reached_anyway.has(node)) is some(node) {
-    return step.nodes[node].line
-  }
-
   if not endings(step, without).is_empty() or endings(step, given).is_empty() { return none }
 
   // A `raise` inside a `try` has no node, and then the first line of the step stands in for it.
-  step.nodes[refusals.first() else 0].line
+  refusals = without.map(visit => step.nodes[visit.node]).filter(node => node.action is :refuse)
+  refusals.last()?.line else step.nodes[0].line
 }
 
 // Whether the path's last visit hands on a record that lacks the field.

@@ -43,8 +43,8 @@ test "a read is a requirement unless a write or a test comes first" {
   expect tested.is_read and not tested.is_required()
 }
 
-test "raising for want of a field is a requirement" {
-  expect effect_on_x([[on_x(:not_found), :refuse], [:finish(0)]]).required_at == 2
+test "a field is required if the step always raises without it" {
+  expect not effect_on_x([[on_x(:not_found), :refuse], [:finish(0)]]).is_required()
   expect effect_on_x([[:refuse], [on_x(:found), :finish(0)]]).required_at == 1
   expect not effect_on_x([[:refuse], [:finish(0)]]).is_required()
 }

@@ -1,0 +1,2 @@
+# Only Python's standard library is needed.
+# files: src/tracing

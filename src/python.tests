@@ -1,0 +1,129 @@
+// These trace real Python, and compare what the report would say of it.
+import ./report
+import ./steps
+
+// Describes the function `step` in a file.
+fn traced_file(source: Str) -> Text {
+  report.describe_step(steps.read(source, ["step"])[0]).join("; ").replace("\"", "")
+}
+
+// Describes a step with this body. Its record is `r`, and its first line is line 2.
+fn traced(body: Str) -> Text {
+  traced_file("def step(r):\n  {body.replace("\n", "\n  ")}\n")
+}
+
+test "subscripts and the dictionary's methods" {
+  expect traced("r['b'] = r['a'].strip()") == "needs a; adds b"
+  expect traced("r['a'] += 1") == "needs a; may change a"
+  expect traced("r['a'] = 1\nprint(r['a'])\nreturn r") == "adds a"
+  expect traced("r['b'] = r.pop('a')") == "needs a; adds b; removes a"
+  expect traced("del r['a'], r['b']") == "needs a, b; removes a, b"
+  expect traced("r.pop('a', None)") == "may read a; removes a"
+  expect traced("r['b'] = r.get('a')") == "may read a; adds b"
+  expect traced("r.setdefault('a', 0)") == "may read a; adds a"
+  expect traced("r['a'], r['b'] = f()") == "adds a, b"
+  expect traced("r['a']['b'] = 1") == "needs a"
+  expect traced("r.clear()") == "removes every field that it doesn't name"
+  expect traced("same = r\nsame['a'] = 1\nother['b'] = 1") == "adds a"
+}
+
+test "a field that's written on only some branches isn't guaranteed" {
+  expect traced("if c: r['a'] = 1") == "may add a"
+  expect traced("if c: r['a'] = 1\nelse: r['a'] = 2") == "adds a"
+  expect traced("if c: r['a'] = 1\nelif d: r['a'] = 2") == "may add a"
+  expect traced("if c: return r\nr['a'] = 1\nreturn r") == "may add a"
+  expect traced("if c: raise ValueError(r)\nr['a'] = 1") == "may read a; adds a"
+  expect traced("c and r.setdefault('a', 1)") == "may read a; may add a"
+  expect traced("x = r.setdefault('a', 1) if c else 0") == "may read a; may add a"
+  expect traced("x = c < d < r.setdefault('a', 1)") == "may read a; may add a"
+  expect traced("if c: r['a'] = 1\nprint(r['a'])") == "needs a; may add a"
+  expect traced("if c: del r['a']") == "needs a; may remove a"
+}
+
+test "a field that's tested first isn't needed" {
+  expect traced("if 'a' in r: r['a'] = r['a'].strip()") == "may read a; may change a"
+  expect traced("if 'a' not in r: r['a'] = 0") == "adds a"
+  expect traced("if not 'a' in r: return\nr['b'] = r['a']") == "may read a; may add b"
+  expect traced("x = 'a' in r and r['a']") == "may read a"
+  expect traced("x = 'a' in r or r['a']") == "needs a"
+  expect traced("if r.get('a'): del r['a']") == "may read a; may remove a"
+  expect traced("if r.get('a', 'yes'): del r['a']") == "needs a; may remove a"
+  expect traced("if r.get('a') == 'x': f(r['a'])") == "may read a"
+  expect traced("if r.get('a') != 'x': f(r['a'])") == "needs a"
+  expect traced("v = r.get('a')\nif v is not None: r['a'] = v.strip()")
+    == "may read a; may change a"
+  expect traced("if v := r.get('a'): f(r['a'])") == "may read a"
+  expect traced("v = r.get('a')\nr.pop('a', 0)\nif v: f(r['a'])") == "needs a; removes a"
+  expect traced("if r is None: return None\nr['a'] = 1") == "adds a"
+}
+
+test "a step that refuses a record without a field needs it" {
+  expect traced("assert 'a' in r") == "needs a"
+  expect traced("if 'a' not in r or not r.get('b'): raise ValueError") == "needs a, b"
+  expect traced("if 'a' not in r and 'b' not in r: raise ValueError") == ""
+}
+
+test "computed keys make a step uncertain" {
+  expect traced("r[f'a\{n}'] = r['b']")
+    == "needs b; uncertain: line 2 writes a key that it computes"
+  expect traced("x = r.get(k)") == "uncertain: line 2 reads a key that it computes"
+  expect traced("x = k in r") == "uncertain: line 2 reads a key that it computes"
+  expect traced("r.popitem()") == "uncertain: line 2 may remove keys that it computes"
+  expect traced("k = 'a'\nr[k] = 1") == "adds a"
+  expect traced("k = 'a' if c else 'b'\nr[k] = 1")
+    == "uncertain: line 3 writes a key that it computes"
+  expect traced(`r['\ud800'] = 1`) == "uncertain: line 2 writes a key that it computes"
+}
+
+test "so does a record that goes out of sight" {
+  expect traced("check(r)") == "uncertain: line 2 passes the record to check"
+  expect traced("print(r, len(r), f'\{r}')\nlog.info('%s', r)") == ""
+  body = each(
+    "x = [r]",
+    "x.y = r",
+    "get = r.get",
+    "x = '%(a)s' % r",
+    "x = '\{a}'.format(**r)",
+    "f(lambda: r.pop('a'))",
+    "def inner(): del r['a']",
+    "global g\ng = r",
+    "x = r if c else None\nx['a'] = 1",
+    "x = r or \{}",
+    "r.__delitem__('a')",
+    "eval('r.clear()')",
+    "return f(r['a'])",
+    "yield r",
+    "raise NotImplementedError",
+  )
+  expect traced(body).contains("uncertain")
+}
+
+test "a step that isn't a plain function is uncertain" {
+  source = each(
+    "@wrapped\ndef step(r): r['a'] = 1",
+    "async def step(r): r['a'] = 1",
+    "def step(r): r['a'] = 1\nstep = wrapped(step)",
+    "if c:\n  def step(r): r['a'] = 1",
+    "from elsewhere import step",
+    "def step(*records): records[0]['a'] = 1",
+  )
+  expect traced_file(source).starts_with("uncertain")
+}
+
+test "the last definition counts, and nothing is run" {
+  expect traced_file("def step(r): r['a'] = 1\nraise SystemExit\ndef step(r): r['b'] = 1")
+    == "adds b"
+}
+
+test "a file says its own encoding" {
+  source = concat(["# coding: latin-1\ndef step(r): r['pa", [0xed], "s'] = 1"])
+  expect steps.read(source, ["step"])[0].effect("país").guarantees()
+}
+
+test "a file that can't be used is refused" {
+  expect traced_file("def step(r):\nreturn") fails SourceError.invalid(Invalid { line: 2, .. })
+  expect traced_file("def other(r): pass") fails SourceError.undefined("step")
+  expect traced_file("def step(): pass") fails SourceError.takes_no_record("step")
+  expect steps.read([0], []) fails SourceError.invalid(_)
+  expect steps.read([0x27, 0xff, 0x27], []) fails SourceError.invalid(_)
+}

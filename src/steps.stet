@@ -1,0 +1,34 @@
+// All that the tracer knows about one cleaning step.
+import ./effects { Effect }
+import ./python { Doubt, Function, Python }
+
+pub data Step {
+  name: Text,
+  // The fields that the step names, and the first line that names each.
+  named: Map<Text, Int>,
+  effects: Map<Text, Effect>,
+  // What it does to any other field. A step that builds a new record drops them all.
+  effect_on_others: Effect,
+  doubts: List<Doubt>,
+}
+
+pub fn Step.of(name: Str, function: Function) -> Step {
+  named = function.flow.named_fields()
+  Step {
+    name,
+    named,
+    effects: Map.of(named.keys(), field => (field, effects.effect_on(function.flow, field))),
+    effect_on_others: effects.effect_on(function.flow, none),
+    doubts: function.doubts,
+  }
+}
+
+pub fn Step.effect(self, field: Str) -> Effect { @effects.get(field) else @effect_on_others }
+
+pub fn Step.is_uncertain(self) -> Bool { not @doubts.is_empty() }
+
+// Traces the functions with these names in a Python file.
+pub fn read(source: [u8], names: [Text]) -> List<Step> {
+  functions = Python.read_functions(source, names)
+  List.filled_by(names.size, at => Step.of(names[at], functions[at]))
+}

@@ -1,0 +1,1 @@
+"""Turns Python functions into graphs of what they do to a record."""

@@ -1,0 +1,287 @@
+"""Traces expressions. A record that's used in any way that isn't listed here makes the step uncertain."""
+import ast
+
+from stet import Action, Reason, Use
+
+from .graph import NOWHERE
+from .values import NONE, UNKNOWN, Literal, Lookup, Record, as_key, may_be_record
+
+COMPUTED = {
+    Use.demand: Reason.computed_read,
+    Use.look: Reason.computed_read,
+    Use.found: Reason.computed_read,
+    Use.not_found: Reason.computed_read,
+    Use.write: Reason.computed_write,
+    Use.remove: Reason.computed_removal,
+}
+
+# These may read all of a dictionary, but they don't need any key, change it or keep it.
+READERS = {
+    "bool", "isinstance", "len", "list", "print", "repr", "set", "sorted", "str", "tuple",
+    "json.dumps", "pprint.pformat", "pprint.pprint",
+    "Exception", "KeyError", "RuntimeError", "TypeError", "ValueError",
+}
+LOG_METHODS = {"debug", "info", "warning", "error", "exception", "critical"}
+
+# These reach variables without naming them.
+REFLECTION = {"eval", "exec", "locals", "vars"}
+
+
+class Frame:
+    """One call of a function."""
+
+    def __init__(self, scope):
+        self.scope = scope
+
+
+class Expressions:
+    def __init__(self, module, graph, frame):
+        self.module = module
+        self.graph = graph
+        self.frame = frame
+
+    # Variables
+
+    def load(self, name):
+        return self.graph.here.variables.get((self.frame, name), UNKNOWN)
+
+    def bind(self, name, value):
+        scope = self.frame.scope
+        if may_be_record(value) and name in scope.shared:
+            self.graph.lose_track(f"shares {name} with code that may run at any time")
+        if name in scope.reassignable:
+            value = UNKNOWN
+        self.graph.assign((self.frame, name), value)
+
+    def library_name(self, node):
+        match node:
+            case ast.Name(id=name) if name not in self.frame.scope.locals:
+                return self.module.library_name(name)
+            case ast.Attribute(value=owner, attr=name) if prefix := self.library_name(owner):
+                return f"{prefix}.{name}"
+        return None
+
+    # Uses of a record
+
+    def access(self, use, record, key_value):
+        key = as_key(key_value)
+        if key is None:
+            self.graph.doubt(COMPUTED[use])
+        else:
+            self.graph.access(use, record, key)
+
+    def release(self, value, why="uses the record in a way that can't be followed"):
+        """Notes that a value goes where the tracer can't see."""
+        if may_be_record(value):
+            self.graph.lose_track(why)
+
+    def inspect(self, value):
+        """Notes that a value may be read all through, and that nothing else is done with it."""
+        if isinstance(value, Record):
+            self.graph.emit(Action.look_at_all(value.number))
+        else:
+            self.release(value)
+
+    # Expressions
+
+    def evaluate(self, node):
+        with self.graph.at(node.lineno):
+            return getattr(self, f"evaluate_{type(node).__name__}", self.evaluate_parts)(node)
+
+    def consume(self, node):
+        """Evaluates an expression whose value mustn't be the record."""
+        value = self.evaluate(node)
+        self.release(value)
+        return UNKNOWN if may_be_record(value) else value
+
+    def evaluate_parts(self, node):
+        for child in ast.iter_child_nodes(node):
+            if isinstance(child, ast.expr):
+                self.consume(child)
+        return UNKNOWN
+
+    def evaluate_Constant(self, node):
+        return Literal(node.value)
+
+    def evaluate_Name(self, node):
+        return self.load(node.id)
+
+    def evaluate_Lambda(self, node):
+        return UNKNOWN  # `bind` notices if it can reach the record.
+
+    def evaluate_NamedExpr(self, node):
+        value = self.evaluate(node.value)
+        self.bind(node.target.id, value)
+        return value
+
+    def evaluate_FormattedValue(self, node):
+        self.inspect(self.evaluate(node.value))
+        if node.format_spec:
+            self.consume(node.format_spec)
+        return UNKNOWN
+
+    def evaluate_Subscript(self, node):
+        self.subscript(node, Use.demand)
+        return UNKNOWN
+
+    def subscript(self, node, *uses):
+        owner, key = self.evaluate(node.value), self.consume(node.slice)
+        if isinstance(owner, Record):
+            for use in uses:
+                self.access(use, owner, key)
+        else:
+            self.release(owner)
+        return owner, key
+
+    def evaluate_IfExp(self, node):
+        result, ends = (self.frame, node), []
+        for start, arm in zip(self.branch(node.test), [node.body, node.orelse]):
+            self.graph.here = start
+            self.graph.assign(result, self.evaluate(arm))
+            ends.append(self.graph.here)
+        self.graph.join(ends)
+        return self.graph.take(result)
+
+    def evaluate_BoolOp(self, node):
+        self.graph.join(self.branch_on_operands(node, is_value_used=True))
+        return UNKNOWN
+
+    def evaluate_Compare(self, node):
+        self.graph.join(self.branch_on_comparison(node))
+        return UNKNOWN
+
+    # Calls
+
+    def evaluate_Call(self, node):
+        if isinstance(node.func, ast.Attribute):
+            receiver = self.evaluate(node.func.value)
+            if isinstance(receiver, Record):
+                return self.call_record_method(receiver, node)
+            self.release(receiver)
+        else:
+            self.consume(node.func)
+
+        name = self.library_name(node.func)
+        if name in REFLECTION:
+            self.graph.lose_track(f"calls {name}")
+        is_reader = name in READERS or getattr(node.func, "attr", None) in LOG_METHODS
+        for argument in node.args + [keyword.value for keyword in node.keywords]:
+            value = self.evaluate(argument)
+            if is_reader:
+                self.inspect(value)
+            else:
+                self.release(value, f"passes the record to {callee_name(node)}")
+        return UNKNOWN
+
+    def call_record_method(self, record, node):
+        arguments = [self.consume(argument) for argument in node.args]
+        for keyword in node.keywords:
+            self.consume(keyword.value)
+
+        match node.func.attr, arguments:
+            case "get", [key, *rest]:
+                self.access(Use.look, record, key)
+                default = rest[0] if rest else NONE
+                if as_key(key) is not None and isinstance(default, Literal):
+                    return Lookup(record, as_key(key), default.value)
+            case "pop", [key, *default]:
+                self.access(Use.look if default else Use.demand, record, key)
+                self.access(Use.remove, record, key)
+            case "setdefault", [key, *_]:
+                self.set_default(record, key)
+            case "keys" | "values" | "items", []:
+                self.inspect(record)
+            case "clear", []:
+                self.graph.forget_lookups()
+                self.graph.emit(Action.clear(record.number))
+            case "popitem", []:
+                self.graph.doubt(Reason.computed_removal)
+            case method, _:
+                self.graph.lose_track(f"calls the record's method {method}")
+        return UNKNOWN
+
+    def set_default(self, record, key):
+        found, self.graph.here = self.branch_on_key(record, key)
+        self.access(Use.write, record, key)
+        self.graph.join([found, self.graph.here])
+        self.access(Use.look, record, key)
+
+    # Conditions. Each of these returns the point where the test held, and the point where it didn't.
+
+    def branch(self, node, is_value_used=False):
+        with self.graph.at(node.lineno):
+            match node:
+                case ast.UnaryOp(op=ast.Not()):
+                    return self.branch(node.operand)[::-1]
+                case ast.BoolOp():
+                    return self.branch_on_operands(node, is_value_used)
+                case ast.Compare():
+                    return self.branch_on_comparison(node)
+            value = self.consume(node) if is_value_used else self.evaluate(node)
+            return self.branch_on_value(value, bool)
+
+    def branch_on_value(self, value, test):
+        """`test` gives the condition's outcome for a constant."""
+        start = self.graph.here
+        match value:
+            case Literal():
+                return (start, NOWHERE) if test(value.value) else (NOWHERE, start)
+            case Lookup(record, key, default):
+                self.graph.access(Use.found, record, key)
+                return (start, self.graph.here) if test(default) else (self.graph.here, start)
+            case Record():
+                return start, start
+        self.release(value)
+        return start, start
+
+    def branch_on_key(self, record, key):
+        start, ends = self.graph.here, []
+        for use in (Use.found, Use.not_found):
+            self.graph.here = start
+            self.access(use, record, key)
+            ends.append(self.graph.here)
+        return ends
+
+    def branch_on_operands(self, node, is_value_used):
+        way = 1 if isinstance(node.op, ast.And) else -1
+        cut_short = []
+        for operand in node.values:
+            self.graph.here, stopped = self.branch(operand, is_value_used)[::way]
+            cut_short.append(stopped)
+        went_on = self.graph.here
+        self.graph.join(cut_short)
+        return (went_on, self.graph.here)[::way]
+
+    def branch_on_comparison(self, node):
+        left = self.evaluate(node.left)
+        if len(node.ops) > 1:
+            self.inspect(left)
+            ends = []
+            for operand in node.comparators:
+                self.inspect(self.evaluate(operand))
+                ends.append(self.graph.here)
+            self.graph.join(ends)
+            return self.graph.here, self.graph.here
+
+        operator, right = node.ops[0], self.evaluate(node.comparators[0])
+        way = -1 if isinstance(operator, (ast.NotIn, ast.IsNot, ast.NotEq)) else 1
+        match operator, left, right:
+            case ast.In() | ast.NotIn(), _, Record():
+                self.release(left)
+                return self.branch_on_key(right, left)[::way]
+            case ast.Is() | ast.IsNot(), Record(), Literal():
+                return (NOWHERE, self.graph.here)[::way]
+            case ast.Is() | ast.IsNot(), _, Literal(None):
+                return self.branch_on_value(left, lambda value: value is None)[::way]
+            case ast.Eq() | ast.NotEq(), _, Literal(str()):
+                return self.branch_on_value(left, lambda value: value == right.value)[::way]
+        self.inspect(left)
+        self.inspect(right)
+        return self.graph.here, self.graph.here
+
+
+def callee_name(call):
+    match call.func:
+        case ast.Name(id=name) | ast.Attribute(attr=name):
+            return name
+    return "another function"

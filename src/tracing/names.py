@@ -1,0 +1,100 @@
+"""Facts about the names in a module or a function, which hold wherever they're used."""
+import ast
+from collections import defaultdict
+
+FUNCTIONS = (ast.FunctionDef, ast.AsyncFunctionDef)
+DEFINITIONS = (*FUNCTIONS, ast.ClassDef)
+NESTED_SCOPES = (*DEFINITIONS, ast.Lambda)
+
+
+def walk_scope(nodes):
+    """Like ast.walk, but it stays out of the bodies of nested functions and classes."""
+    pending = list(reversed(nodes))
+    while pending:
+        node = pending.pop()
+        yield node
+        if isinstance(node, ast.comprehension):
+            pending += [*node.ifs, node.iter]  # Its target is in a scope of its own.
+        elif not isinstance(node, NESTED_SCOPES):
+            pending += reversed(list(ast.iter_child_nodes(node)))
+
+
+def bindings(nodes):
+    """Maps each name that the code assigns, defines, imports or deletes to the nodes that do."""
+    found = defaultdict(list)
+    for node in walk_scope(nodes):
+        match node:
+            case ast.Name(id=name, ctx=ast.Store() | ast.Del()):
+                found[name].append(node)
+            case ast.alias(name=name, asname=alias):
+                found[alias or name.partition(".")[0]].append(node)
+            case ast.MatchMapping(rest=str(name)):
+                found[name].append(node)
+            case ast.ExceptHandler() | ast.MatchAs() | ast.MatchStar() if node.name:
+                found[node.name].append(node)
+            case _ if isinstance(node, DEFINITIONS):
+                found[node.name].append(node)
+    return dict(found)
+
+
+def names_in(node):
+    return {child.id for child in ast.walk(node) if isinstance(child, ast.Name)}
+
+
+def declared(kind, tree):
+    return {name for node in ast.walk(tree) if isinstance(node, kind) for name in node.names}
+
+
+def parameters(function):
+    arguments = function.args
+    every = [*arguments.posonlyargs, *arguments.args, arguments.vararg, *arguments.kwonlyargs, arguments.kwarg]
+    return [parameter.arg for parameter in every if parameter]
+
+
+def positional_parameters(function):
+    return [parameter.arg for parameter in function.args.posonlyargs + function.args.args]
+
+
+class Scope:
+    """The names of one function."""
+
+    def __init__(self, function):
+        nested = [node for node in walk_scope(function.body) if isinstance(node, NESTED_SCOPES)]
+        self.locals = {*parameters(function), *bindings(function.body)}
+        # Names that other code can assign, and names that it can read, at times that aren't known.
+        self.reassignable = declared((ast.Global, ast.Nonlocal), function)
+        self.shared = self.reassignable.union(*map(names_in, nested))
+
+
+class Module:
+    def __init__(self, tree):
+        self.tree = tree
+        self.bindings = bindings(tree.body)
+        self.reassignable = declared(ast.Global, tree)
+        self.top_level = set(tree.body)
+
+        # What each imported name stands for, such as "copy.deepcopy".
+        self.imports = {}
+        for node in tree.body:
+            if isinstance(node, (ast.Import, ast.ImportFrom)):
+                prefix = f"{node.module}." if isinstance(node, ast.ImportFrom) else ""
+                self.imports.update({alias.asname or alias.name: prefix + alias.name for alias in node.names})
+
+    def is_bound_once(self, name):
+        return len(self.bindings.get(name, [])) == 1 and name not in self.reassignable
+
+    def function(self, name):
+        """Returns the function that a name is sure to stand for, if calling it just runs its body."""
+        if name not in self.bindings or name in self.reassignable:
+            return None
+        last = self.bindings[name][-1]
+        if not isinstance(last, ast.FunctionDef) or last not in self.top_level or last.decorator_list:
+            return None
+        is_generator = any(isinstance(node, (ast.Yield, ast.YieldFrom)) for node in walk_scope(last.body))
+        return None if is_generator else last
+
+    def library_name(self, name):
+        """Returns the full name of the builtin or the import that a global name stands for."""
+        if name not in self.bindings:
+            return name
+        return self.imports.get(name) if self.is_bound_once(name) else None

@@ -1,0 +1,170 @@
+"""Traces statements, and whole steps."""
+import ast
+
+from stet import Action, SourceError, Use
+
+from .expressions import Expressions, Frame
+from .graph import NOWHERE, Graph
+from .names import Scope, bindings, positional_parameters
+from .values import GIVEN, NONE, UNKNOWN, Literal, Record
+
+RESULT = "return"  # No variable can have this name.
+
+
+class Statements(Expressions):
+    def run(self, statements):
+        for statement in statements:
+            if not self.graph.is_reachable():
+                break
+            with self.graph.at(statement.lineno):
+                getattr(self, f"run_{type(statement).__name__}", self.run_unknown)(statement)
+
+    def run_unknown(self, node):
+        self.graph.lose_track(f"has a kind of statement that isn't followed ({type(node).__name__})")
+        self.forget_bindings(node)
+
+    def forget_bindings(self, node):
+        for name in bindings([node]):
+            self.bind(name, UNKNOWN)
+
+    run_Pass = run_Global = run_Nonlocal = run_Import = run_ImportFrom = forget_bindings
+    run_FunctionDef = run_AsyncFunctionDef = run_ClassDef = forget_bindings
+
+    def run_Expr(self, node):
+        self.evaluate(node.value)
+
+    # Assignments
+
+    def assign(self, target, value):
+        with self.graph.at(target.lineno):
+            if isinstance(target, ast.Name):
+                return self.bind(target.id, value)
+
+            self.release(value)
+            match target:
+                case ast.Subscript():
+                    self.subscript(target, Use.write)
+                case ast.Tuple() | ast.List():
+                    for part in target.elts:
+                        self.assign(part, UNKNOWN)
+                case ast.Starred():
+                    self.assign(target.value, UNKNOWN)
+                case ast.Attribute():
+                    self.consume(target.value)
+
+    def run_Assign(self, node):
+        value = self.evaluate(node.value)
+        for target in node.targets:
+            self.assign(target, value)
+
+    def run_AnnAssign(self, node):
+        if node.value:
+            self.assign(node.target, self.evaluate(node.value))
+
+    def run_AugAssign(self, node):
+        if isinstance(node.target, ast.Subscript):
+            owner, key = self.subscript(node.target, Use.demand)
+            self.consume(node.value)
+            if isinstance(owner, Record):
+                self.access(Use.write, owner, key)
+        else:
+            self.consume(node.target)
+            self.consume(node.value)
+            self.forget_bindings(node.target)
+
+    def run_Delete(self, node):
+        for target in node.targets:
+            self.delete(target)
+
+    def delete(self, target):
+        match target:
+            case ast.Subscript():
+                self.subscript(target, Use.demand, Use.remove)
+            case ast.Tuple() | ast.List():
+                for part in target.elts:
+                    self.delete(part)
+            case _:
+                self.assign(target, UNKNOWN)
+
+    # Branches
+
+    def run_If(self, node):
+        # A long chain of elifs is nested too deeply to follow by recursion.
+        ends, rest = [], [node]
+        while len(rest) == 1 and isinstance(rest[0], ast.If):
+            self.graph.here, otherwise = self.branch(rest[0].test)
+            self.run(rest[0].body)
+            ends.append(self.graph.here)
+            self.graph.here, rest = otherwise, rest[0].orelse
+        self.run(rest)
+        self.graph.join([*ends, self.graph.here])
+
+    def run_Return(self, node):
+        self.graph.assign((self.frame, RESULT), self.evaluate(node.value) if node.value else NONE)
+        self.graph.emit(Action.nothing)  # This keeps the line, for `finish`.
+        self.graph.jump("return")
+
+    def run_Raise(self, node):
+        self.refuse([node.exc, node.cause])
+
+    def run_Assert(self, node):
+        held, self.graph.here = self.branch(node.test)
+        self.refuse([node.msg])
+        self.graph.here = held
+
+    def refuse(self, details):
+        for detail in filter(None, details):
+            self.evaluate(detail)
+        self.graph.emit(Action.refuse)
+        self.graph.here = NOWHERE
+
+    # Functions
+
+    def run_function(self, function):
+        """Returns the points at which the function returns. Each has its RESULT."""
+        with self.graph.catching("return") as caught:
+            self.run(function.body)
+            self.run_Return(ast.Return(value=None))
+        return [point for point in caught["return"] if point.node is not None]
+
+    def finish(self):
+        """Hands on the record that the step returned, or else the one that it was given."""
+        result = self.graph.take((self.frame, RESULT))
+        if not isinstance(result, (Record, Literal)):
+            self.graph.lose_track("returns something that isn't known to be the record")
+        self.graph.emit(Action.finish(result.number if isinstance(result, Record) else GIVEN.number))
+
+
+def untraced(line, why):
+    graph = Graph(line)
+    graph.lose_track(why)
+    graph.emit(Action.finish(GIVEN.number))
+    return graph.function()
+
+
+def trace_step(module, name):
+    if name not in module.bindings:
+        raise SourceError.undefined(name)
+    function = module.function(name)
+    if function is None:
+        return untraced(module.bindings[name][-1].lineno, "isn't a plain, undecorated function in this file")
+    if not positional_parameters(function):
+        if function.args.vararg:
+            return untraced(function.lineno, "doesn't give the record a name")
+        raise SourceError.takes_no_record(name)
+
+    graph = Graph(function.lineno)
+    step = Statements(module, graph, Frame(Scope(function)))
+    try:
+        step.bind(positional_parameters(function)[0], GIVEN)
+        returns = step.run_function(function)
+    except RecursionError:
+        return untraced(function.lineno, "is nested too deeply to follow")
+
+    if not returns:
+        return untraced(function.lineno, "never returns")
+    for point in returns:
+        graph.here = point
+        with graph.at(graph.nodes[point.node].line):
+            step.finish()
+    return graph.function()
