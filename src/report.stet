@@ -29,7 +29,7 @@ fn Verb.applies(self, effect: Effect) -> Bool {
 }
 
 // Quotes show the stray spaces that often spoil a column's name.
-fn quoted(field: Str) -> Text { printf.replace_control_chars(json.quote(field)) }
+pub fn quoted(field: Str) -> Text { printf.replace_control_chars(json.quote(field)) }
 
 fn describe_reason(reason: Reason) -> Text {
   match reason {
@@ -60,4 +60,26 @@ pub fn describe_step(step: Step) -> List<Text> {
   }
 
   lines
+}
+
+fn add_section(edit report: Text, title: Str, lines: [Text]) {
+  if lines.is_empty() { return }
+  report.add("\n{title}\n")
+  for line in lines { report.add("  {line}\n") }
+}
+
+fn describe_steps(pipeline: [Step]) -> List<Text> {
+  var lines = List<Text>()
+  for at, step in pipeline {
+    lines.push("{at + 1}. {step.name}{if step.is_uncertain() { " (uncertain)" } else { "" }}")
+    for line in describe_step(step) { lines.push("     {line}") }
+  }
+
+  lines
+}
+
+pub fn render(columns: Set<Text>, pipeline: [Step]) -> Text {
+  var report = "{pipeline.size.with_noun("step")}, {columns.size.with_noun("column")}\n"
+  add_section(edit report, "Steps", describe_steps(pipeline))
+  report
 }

@@ -1,0 +1,60 @@
+// Reads the curator's order of steps, and the collection's column names.
+import csv
+import unicode
+
+pub table Problem | message: Str {
+  not_utf8        | "it isn't UTF-8 text"
+  no_steps        | "it lists no steps"
+  no_columns      | "its first line has no column names"
+}
+
+// Reads a function's name from each line. A # starts a comment.
+pub fn parse_order(text: Str) -> List<Text> {
+  var names = List<Text>()
+  for line in text.trim_prefix("\u{feff}").lines() {
+    name = unicode.trim(line.cut('#').0)
+
+    // Python compares its names in this form.
+    if not name.is_empty() { names.push(unicode.nfkc(name)) }
+  }
+
+  if names.is_empty() { fail Problem.no_steps }
+  names
+}
+
+// Reads the header of a delimited file. Names are kept exactly, since they become the records'
+// keys.
+pub fn parse_columns(header: [u8]) -> Set<Text> {
+  text = header.utf8() else fail Problem.not_utf8
+
+  // UTF-16 without a byte-order mark passes for UTF-8 that's full of zero bytes.
+  if text.has(0) { fail Problem.not_utf8 }
+  rows = csv.rows(text, csv.guess_separator(text))
+  Set.of(rows.first() else fail Problem.no_columns)
+}
+
+// Whether a line opens or closes a quoted cell that has a line break in it.
+pub fn has_unpaired_quote(line: [u8]) -> Bool { line.count(byte => byte == '"') % 2 == 1 }
+
+test "an order may have comments and blank lines" {
+  expect parse_order("\u{feff}# first\r\n a  # moved\n\nb\na") == ["a", "b", "a"]
+  expect parse_order("an\u{303}o") == ["año"]
+  expect parse_order("# nothing\n") fails Problem.no_steps
+}
+
+test "columns may be separated in any of the usual ways" {
+  separator = each(",", ";", "\t", "|")
+  expect parse_columns("id{separator}país{separator}\"a, b\"").keys() == ["id", "país", "a, b"]
+}
+
+test "a column's name is kept exactly" {
+  expect parse_columns("id, Name ").keys() == ["id", " Name "]
+  expect parse_columns("id").keys() == ["id"]
+}
+
+test "a header that can't be read is refused" {
+  expect parse_columns("") fails Problem.no_columns
+  expect parse_columns([0xed]) fails Problem.not_utf8
+  expect parse_columns(['a', 0, 'b', 0]) fails Problem.not_utf8
+  expect parse_columns("a,\"b") fails csv.ParseError { .. }
+}
