@@ -127,3 +127,55 @@ test "a file that can't be used is refused" {
   expect steps.read([0], []) fails SourceError.invalid(_)
   expect steps.read([0x27, 0xff, 0x27], []) fails SourceError.invalid(_)
 }
+
+test "a loop may run any number of times" {
+  expect traced("for x in xs: r['a'] = x") == "may add a"
+  expect traced("while c: r['a'] = 1") == "may add a"
+  expect traced("while True:\n  r['a'] = 1\n  if c: break") == "adds a"
+  expect traced("for x in xs:\n  if x: break\nelse: r['a'] = 1") == "may add a"
+  expect traced("for x in xs:\n  if x: continue\nelse: r['a'] = 1") == "adds a"
+  expect traced("r['a'] = 1\nfor x in xs: del r['a']") == "needs a; may add a; may remove a"
+  expect traced("k = 'a'\nwhile c:\n  r[k] = 1\n  k = 'b'").contains("uncertain")
+  expect traced("x = None\nwhile c:\n  if x: x.clear()\n  x = r").contains("uncertain")
+  expect traced("for k, v in r.items(): r[k] = v.strip()")
+    == "uncertain: line 2 writes a key that it computes"
+}
+
+test "a comprehension is a loop with variables of its own" {
+  expect traced("r['b'] = [r['a'] + x for x in xs]") == "needs a; adds b"
+  expect traced("x = [r['a'] for r in rows]\nr['b'] = x") == "adds b"
+  expect traced("x = [row['a'] for row in r['rows']]") == "needs rows"
+  expect traced("x = ''.join(r['a'] for y in ys if 'a' in r)") == "may read a"
+  expect traced("later = (r['a'] for y in ys)").contains("uncertain")
+}
+
+test "a match is a choice of branches" {
+  expect traced("match r['a']:\n  case 1: r['b'] = 1") == "needs a; may add b"
+  expect traced("match c:\n  case 1: r['b'] = 1\n  case _: r['b'] = 2") == "adds b"
+  expect traced("match c:\n  case x if d: r['b'] = 1") == "may add b"
+  expect traced("match r:\n  case \{'a': x}: pass").contains("uncertain")
+}
+
+test "an exception may cut a try short" {
+  expect traced("try: r['a'] = f()\nexcept ValueError: pass") == "may add a"
+  expect traced("try: r['a'] = f()\nexcept ValueError: r['a'] = None") == "adds a"
+  expect traced("try: r['a'] = f()\nexcept ValueError: raise") == "adds a"
+  expect traced("try: f()\nexcept ValueError: pass\nelse: r['a'] = 1") == "may add a"
+  expect traced("try:\n  if c: return\nfinally: r['a'] = 1") == "adds a"
+  expect traced("try: r['a'] = f()\nfinally: return") == "may add a"
+  expect traced("while True:\n  try: break\n  finally: r['a'] = 1") == "adds a"
+  expect traced("with open(p) as f: r['a'] = f.read()") == "adds a"
+  expect traced("with quietly(): r['a'] = f()") == "may add a"
+}
+
+test "a field isn't needed if its KeyError is dealt with" {
+  expect traced("try: f(r['a'])\nexcept KeyError: pass") == "may read a"
+  expect traced("try: f(r['a'])\nexcept (ValueError, LookupError): pass") == "may read a"
+  expect traced("try: f(r['a'])\nexcept: r['a'] = 0") == "may read a; adds a"
+  expect traced("try: f(r['a'])\nexcept ValueError: pass") == "needs a"
+  expect traced("try: f(r['a'])\nexcept KeyError:\n  if c: raise") == "needs a"
+  expect traced("try: f()\nexcept KeyError: f(r['a'])") == "needs a"
+  expect traced_file(
+    "from contextlib import suppress\ndef step(r):\n  with suppress(KeyError): f(r['a'])"
+  ) == "may read a"
+}

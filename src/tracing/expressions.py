@@ -32,18 +32,23 @@ class Frame:
 
     def __init__(self, scope):
         self.scope = scope
+        # The variables of the comprehensions that are being traced, which hide the function's own.
+        self.hidden = {}
+
+    def is_local(self, name):
+        return name in self.hidden or name in self.scope.locals
+
+    def variable(self, name):
+        return self.hidden.get(name, self), name
 
 
 class Expressions:
-    def __init__(self, module, graph, frame):
-        self.module = module
-        self.graph = graph
-        self.frame = frame
+    """This is a part of steps.Tracer."""
 
     # Variables
 
     def load(self, name):
-        return self.graph.here.variables.get((self.frame, name), UNKNOWN)
+        return self.graph.here.variables.get(self.frame.variable(name), UNKNOWN)
 
     def bind(self, name, value):
         scope = self.frame.scope
@@ -51,11 +56,11 @@ class Expressions:
             self.graph.lose_track(f"shares {name} with code that may run at any time")
         if name in scope.reassignable:
             value = UNKNOWN
-        self.graph.assign((self.frame, name), value)
+        self.graph.assign(self.frame.variable(name), value)
 
     def library_name(self, node):
         match node:
-            case ast.Name(id=name) if name not in self.frame.scope.locals:
+            case ast.Name(id=name) if not self.frame.is_local(name):
                 return self.module.library_name(name)
             case ast.Attribute(value=owner, attr=name) if prefix := self.library_name(owner):
                 return f"{prefix}.{name}"
@@ -166,12 +171,17 @@ class Expressions:
             self.graph.lose_track(f"calls {name}")
         is_reader = name in READERS or getattr(node.func, "attr", None) in LOG_METHODS
         for argument in node.args + [keyword.value for keyword in node.keywords]:
-            value = self.evaluate(argument)
+            value = self.evaluate_argument(argument)
             if is_reader:
                 self.inspect(value)
             else:
                 self.release(value, f"passes the record to {callee_name(node)}")
         return UNKNOWN
+
+    def evaluate_argument(self, node):
+        if isinstance(node, ast.GeneratorExp):
+            return self.comprehend(node)  # The callee is taken to use it at once.
+        return self.evaluate(node)
 
     def call_record_method(self, record, node):
         arguments = [self.consume(argument) for argument in node.args]

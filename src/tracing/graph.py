@@ -4,7 +4,7 @@ from dataclasses import dataclass
 
 from stet import Access, Action, Doubt, Flow, Function, Node, Reason, Use
 
-from .values import UNKNOWN, Lookup, either
+from .values import UNKNOWN, Lookup, either, may_be_record
 
 
 @dataclass(frozen=True)
@@ -26,6 +26,8 @@ class Graph:
         self.here = Point(0, {})
         # The points that jump to each kind of target, such as "return", innermost target only.
         self.jumps = {}
+        # For each enclosing `try` that catches KeyError, whether it deals with it quietly.
+        self.key_error_handlers = []
 
     def function(self):
         return Function(Flow(self.nodes), list(self.doubts))
@@ -50,7 +52,16 @@ class Graph:
         for source in sources:
             self.nodes[source.node].next.append(len(self.nodes))
         self.nodes.append(Node(action, self.line, []))
-        self.here = Point(len(self.nodes) - 1, variables)
+        self.move_to(Point(len(self.nodes) - 1, variables))
+
+    def move_to(self, point):
+        self.here = point
+        self.may_raise()
+
+    def may_raise(self):
+        """Nearly anything can raise an exception, so every point inside a `try` is taken to."""
+        if "raise" in self.jumps:
+            self.jumps["raise"].append(self.here)
 
     def emit(self, action):
         if self.is_reachable():
@@ -59,11 +70,15 @@ class Graph:
     def access(self, use, record, key):
         if use == Use.remove:
             self.forget_lookups()
+        if use == Use.demand and self.key_error_handlers and self.key_error_handlers[-1]:
+            # Without the key, the only way on is by the handler.
+            self.access(Use.found, record, key)
+            use = Use.look
         self.emit(Action.access(Access(use, record.number, key)))
 
     def set_variables(self, variables):
         if self.is_reachable():
-            self.here = Point(self.here.node, variables)
+            self.move_to(Point(self.here.node, variables))
 
     def assign(self, variable, value):
         self.set_variables({**self.here.variables, variable: value})
@@ -94,7 +109,12 @@ class Graph:
         self.add_node(Action.nothing, {source.node: source for source in sources}.values(), variables)
 
     def jump(self, kind):
-        self.jumps[kind].append(self.here)
+        if kind in self.jumps:
+            self.jumps[kind].append(self.here)
+        elif kind == "raise":
+            self.emit(Action.refuse)
+        else:
+            self.lose_track(f"has a {kind} outside a loop")
         self.here = NOWHERE
 
     @contextmanager
@@ -102,5 +122,25 @@ class Graph:
         """Collects the points that make these kinds of jump."""
         outer, caught = self.jumps, {kind: [] for kind in kinds}
         self.jumps = {**outer, **caught}
+        self.may_raise()
         yield caught
         self.jumps = outer
+
+    def start_loop(self, assigned):
+        """Returns the loop's head, where only a record is still known of the variables that it assigns."""
+        self.forget_lookups()
+        for variable in assigned:
+            if not may_be_record(self.here.variables.get(variable)):
+                self.assign(variable, UNKNOWN)
+        self.emit(Action.nothing)
+        return self.here
+
+    def repeat(self, head):
+        """Goes back to a loop's head."""
+        if self.is_reachable():
+            for variable, value in head.variables.items():
+                latest = self.here.variables.get(variable, value)
+                if latest != value and (may_be_record(latest) or may_be_record(value)):
+                    self.lose_track("changes which variable holds the record inside a loop")
+            self.nodes[self.here.node].next.append(head.node)
+        self.here = NOWHERE

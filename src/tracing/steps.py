@@ -4,18 +4,28 @@ import ast
 from stet import Action, SourceError, Use
 
 from .expressions import Expressions, Frame
-from .graph import NOWHERE, Graph
+from .graph import Graph
+from .handlers import Handlers
+from .loops import Loops
 from .names import Scope, bindings, positional_parameters
 from .values import GIVEN, NONE, UNKNOWN, Literal, Record
 
 RESULT = "return"  # No variable can have this name.
 
 
-class Statements(Expressions):
+class Tracer(Expressions, Handlers, Loops):
+    """Traces one call of a function. Each kind of node has a method, run_Kind or evaluate_Kind."""
+
+    def __init__(self, module, graph, frame):
+        self.module = module
+        self.graph = graph
+        self.frame = frame
+
     def run(self, statements):
         for statement in statements:
             if not self.graph.is_reachable():
                 break
+            self.graph.may_raise()
             with self.graph.at(statement.lineno):
                 getattr(self, f"run_{type(statement).__name__}", self.run_unknown)(statement)
 
@@ -99,6 +109,21 @@ class Statements(Expressions):
         self.run(rest)
         self.graph.join([*ends, self.graph.here])
 
+    def run_Match(self, node):
+        self.consume(node.subject)
+        ends = []
+        for case in node.cases:
+            self.forget_bindings(case.pattern)
+            matches_all = isinstance(case.pattern, ast.MatchAs) and case.pattern.pattern is None
+            missed = [] if matches_all else [self.graph.here]
+            if case.guard:
+                self.graph.here, failed = self.branch(case.guard)
+                missed.append(failed)
+            self.run(case.body)
+            ends.append(self.graph.here)
+            self.graph.join(missed)
+        self.graph.join([*ends, self.graph.here])
+
     def run_Return(self, node):
         self.graph.assign((self.frame, RESULT), self.evaluate(node.value) if node.value else NONE)
         self.graph.emit(Action.nothing)  # This keeps the line, for `finish`.
@@ -115,8 +140,7 @@ class Statements(Expressions):
     def refuse(self, details):
         for detail in filter(None, details):
             self.evaluate(detail)
-        self.graph.emit(Action.refuse)
-        self.graph.here = NOWHERE
+        self.graph.jump("raise")
 
     # Functions
 
@@ -154,7 +178,7 @@ def trace_step(module, name):
         raise SourceError.takes_no_record(name)
 
     graph = Graph(function.lineno)
-    step = Statements(module, graph, Frame(Scope(function)))
+    step = Tracer(module, graph, Frame(Scope(function)))
     try:
         step.bind(positional_parameters(function)[0], GIVEN)
         returns = step.run_function(function)

@@ -1,0 +1,79 @@
+"""Traces loops and comprehensions."""
+import ast
+
+from .names import bindings, names_in
+from .values import UNKNOWN, may_be_record
+
+
+class Loops:
+    """This is a part of steps.Tracer."""
+
+    def start_loop(self, nodes):
+        return self.graph.start_loop([self.frame.variable(name) for name in bindings(nodes)])
+
+    def iterate(self, items, target, body, run_body):
+        """Runs the body for each of the items, and goes on from where they ran out."""
+        self.inspect(items)
+        head = self.start_loop([target, *body])
+        self.assign(target, UNKNOWN)
+        run_body()
+        self.graph.repeat(head)
+        self.graph.here = head
+
+    def run_loop_body(self, body, breaks):
+        with self.graph.catching("break", "continue") as caught:
+            self.run(body)
+        breaks += caught["break"]
+        self.graph.join([self.graph.here, *caught["continue"]])
+
+    def run_For(self, node):
+        breaks = []
+        self.iterate(self.evaluate(node.iter), node.target, node.body, lambda: self.run_loop_body(node.body, breaks))
+        self.run(node.orelse)
+        self.graph.join([self.graph.here, *breaks])
+
+    def run_While(self, node):
+        breaks = []
+        head = self.start_loop([node.test, *node.body])
+        self.graph.here, done = self.branch(node.test)
+        self.run_loop_body(node.body, breaks)
+        self.graph.repeat(head)
+        self.graph.here = done
+        self.run(node.orelse)
+        self.graph.join([self.graph.here, *breaks])
+
+    def run_Break(self, node):
+        self.graph.jump("break")
+
+    def run_Continue(self, node):
+        self.graph.jump("continue")
+
+    def comprehend(self, node):
+        parts = [node.key, node.value] if isinstance(node, ast.DictComp) else [node.elt]
+        self.run_clauses(node, node.generators, lambda: [self.consume(part) for part in parts])
+        return UNKNOWN
+
+    evaluate_ListComp = evaluate_SetComp = evaluate_DictComp = comprehend
+
+    def evaluate_GeneratorExp(self, node):
+        if any(may_be_record(self.load(name)) for name in names_in(node)):
+            self.graph.lose_track("uses the record in a generator that may run at any time")
+        return UNKNOWN
+
+    def run_clauses(self, comprehension, clauses, run_element):
+        if not clauses:
+            return run_element()
+
+        def run_body():
+            skipped = []
+            for test in clause.ifs:
+                self.graph.here, failed = self.branch(test)
+                skipped.append(failed)
+            self.run_clauses(comprehension, clauses[1:], run_element)
+            self.graph.join([self.graph.here, *skipped])
+
+        clause, outer = clauses[0], self.frame.hidden
+        items = self.evaluate(clause.iter)
+        self.frame.hidden = {**outer, **dict.fromkeys(bindings([clause.target]), clause)}
+        self.iterate(items, clause.target, [comprehension], run_body)
+        self.frame.hidden = outer
