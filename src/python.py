@@ -3,8 +3,7 @@ import ast
 import warnings
 
 from stet import Invalid, SourceError
-from tracing.names import Module
-from tracing.steps import trace_step
+from tracing.steps import read_module, trace_step
 
 
 def parse(source):
@@ -21,5 +20,5 @@ def parse(source):
 
 
 def read_functions(source, names):
-    module = Module(parse(source))
+    module = read_module(parse(source))
     return [trace_step(module, name) for name in names]

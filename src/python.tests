@@ -179,3 +179,60 @@ test "a field isn't needed if its KeyError is dealt with" {
     "from contextlib import suppress\ndef step(r):\n  with suppress(KeyError): f(r['a'])"
   ) == "may read a"
 }
+
+test "a loop over keys that are written out is followed key by key" {
+  expect traced("for k in ('a', 'b'): r[k] = r[k].strip()") == "needs a, b; may change a, b"
+  expect traced("for k in ['a', 'b']:\n  r[k] = 1\n  if c: break") == "adds a; may add b"
+  expect traced("for k in ['a', 'b']:\n  if k == 'a': continue\n  r[k] = 1") == "adds b"
+  expect traced("for k, v in \{'a': 'b'}.items(): r[v] = r.pop(k)") == "needs a; adds b; removes a"
+  expect traced("x = ' '.join(r[k] for k in ('a', 'b'))") == "needs a, b"
+  expect traced("x = any(r.setdefault(k, 1) for k in ('a', 'b'))") == "may read a, b; may add a, b"
+  expect traced("if all(k in r.keys() for k in ('a', 'b')): f(r['a'], r['b'])") == "may read a, b"
+  expect traced("if any(k in r for k in ('a', 'b')): f(r['a'])") == "needs a"
+}
+
+test "update writes the keys that it's given" {
+  expect traced("r.update(\{'a': 1}, b=r['c'])") == "needs c; adds a, b"
+  expect traced("changes = \{'a': 1}\nr.update(**changes)") == "adds a"
+  expect traced("r.update(f(), a=1)") == "adds a; uncertain: line 2 writes a key that it computes"
+}
+
+test "a module's constants are followed" {
+  expect traced_file("A = 'a'\nKEYS: list = [A, 'b']\ndef step(r):\n  for k in KEYS: r[k] = 1")
+    == "adds a, b"
+  expect traced_file("NEW = \{'a': 'b'}\ndef step(r):\n  for k in NEW: r[NEW[k]] = r[k]")
+    == "needs a; adds b"
+}
+
+test "keys that something may change are computed" {
+  change = each(
+    "KEYS.pop()",
+    "KEYS += ['b']",
+    "KEYS = []",
+    "del KEYS[0]",
+    "same = KEYS",
+    "def other(): f(KEYS)",
+    "def other():\n  global KEYS\n  KEYS = []",
+  )
+  source = "KEYS = ['a']\n{change}\ndef step(r):\n  for k in KEYS: r[k] = 1"
+  expect traced_file(source).starts_with("uncertain")
+}
+
+test "so are a function's own" {
+  start = each(
+    "keys = ['a']\nkeys.pop()",
+    "keys = ['a']\nkeys *= 0",
+    "keys = same = ['a']\nsame.pop()",
+    "(keys := ['a']).pop()",
+    "keys = \{'a': 1}\ndel keys['a']",
+    "both = (['a'], 1)\nboth[0].pop()\nkeys, _ = both",
+    "keys = ['a']\ndef other():\n  nonlocal keys\n  keys = []",
+  )
+  expect traced("{start}\nfor k in keys: r[k] = 1").starts_with("uncertain")
+}
+
+test "a step that unrolls without end is uncertain" {
+  loops = "for a in (1, 2, 3, 4, 5, 6, 7, 8, 9) ".repeat(12)
+  expect traced("x = [1 {loops}]")
+    == "uncertain: line 1 is too large or too deeply nested to follow"
+}

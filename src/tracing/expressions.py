@@ -4,7 +4,7 @@ import ast
 from stet import Action, Reason, Use
 
 from .graph import NOWHERE
-from .values import NONE, UNKNOWN, Literal, Lookup, Record, as_key, may_be_record
+from .values import NONE, UNKNOWN, Literal, Lookup, Record, Table, as_key, lasting, may_be_record
 
 COMPUTED = {
     Use.demand: Reason.computed_read,
@@ -48,6 +48,8 @@ class Expressions:
     # Variables
 
     def load(self, name):
+        if not self.frame.is_local(name):
+            return self.module.constants.get(name, UNKNOWN)
         return self.graph.here.variables.get(self.frame.variable(name), UNKNOWN)
 
     def bind(self, name, value):
@@ -56,6 +58,8 @@ class Expressions:
             self.graph.lose_track(f"shares {name} with code that may run at any time")
         if name in scope.reassignable:
             value = UNKNOWN
+        elif name in scope.changeable and not isinstance(value, Lookup):
+            value = lasting(value)
         self.graph.assign(self.frame.variable(name), value)
 
     def library_name(self, node):
@@ -116,7 +120,7 @@ class Expressions:
 
     def evaluate_NamedExpr(self, node):
         value = self.evaluate(node.value)
-        self.bind(node.target.id, value)
+        self.bind(node.target.id, value if isinstance(value, Lookup) else lasting(value))
         return value
 
     def evaluate_FormattedValue(self, node):
@@ -126,7 +130,9 @@ class Expressions:
         return UNKNOWN
 
     def evaluate_Subscript(self, node):
-        self.subscript(node, Use.demand)
+        owner, key = self.subscript(node, Use.demand)
+        if isinstance(owner, Table) and owner.is_complete():
+            return dict(owner.entries).get(key, UNKNOWN)
         return UNKNOWN
 
     def subscript(self, node, *uses):
@@ -162,6 +168,8 @@ class Expressions:
             receiver = self.evaluate(node.func.value)
             if isinstance(receiver, Record):
                 return self.call_record_method(receiver, node)
+            if isinstance(receiver, Table) and node.func.attr in ("keys", "values", "items"):
+                return self.view(receiver, node.func.attr)
             self.release(receiver)
         else:
             self.consume(node.func)
@@ -184,6 +192,10 @@ class Expressions:
         return self.evaluate(node)
 
     def call_record_method(self, record, node):
+        if node.func.attr == "update":
+            self.update(record, self.evaluate_update(node))
+            return NONE
+
         arguments = [self.consume(argument) for argument in node.args]
         for keyword in node.keywords:
             self.consume(keyword.value)
@@ -227,6 +239,10 @@ class Expressions:
                     return self.branch_on_operands(node, is_value_used)
                 case ast.Compare():
                     return self.branch_on_comparison(node)
+                case ast.Call(args=[ast.GeneratorExp() as tests], keywords=[]):
+                    name = self.library_name(node.func)
+                    if name in ("all", "any"):
+                        return self.branch_on_each(tests, 1 if name == "all" else -1)
             value = self.consume(node) if is_value_used else self.evaluate(node)
             return self.branch_on_value(value, bool)
 
@@ -262,6 +278,13 @@ class Expressions:
         self.graph.join(cut_short)
         return (went_on, self.graph.here)[::way]
 
+    def without_keys(self, node):
+        """Treats record.keys() as the record."""
+        match node:
+            case ast.Call(func=ast.Attribute(value=ast.Name() as owner, attr="keys"), args=[]):
+                return owner if isinstance(self.load(owner.id), Record) else node
+        return node
+
     def branch_on_comparison(self, node):
         left = self.evaluate(node.left)
         if len(node.ops) > 1:
@@ -273,7 +296,7 @@ class Expressions:
             self.graph.join(ends)
             return self.graph.here, self.graph.here
 
-        operator, right = node.ops[0], self.evaluate(node.comparators[0])
+        operator, right = node.ops[0], self.evaluate(self.without_keys(node.comparators[0]))
         way = -1 if isinstance(operator, (ast.NotIn, ast.IsNot, ast.NotEq)) else 1
         match operator, left, right:
             case ast.In() | ast.NotIn(), _, Record():

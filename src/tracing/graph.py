@@ -17,6 +17,13 @@ class Point:
 
 NOWHERE = Point(None, {})
 
+# Loops that are unrolled can multiply a step's size without end.
+MAX_NODES = 50_000
+
+
+class TooLarge(Exception):
+    pass
+
 
 class Graph:
     def __init__(self, line):
@@ -49,6 +56,8 @@ class Graph:
         self.doubt(Reason.not_followed(why))
 
     def add_node(self, action, sources, variables):
+        if len(self.nodes) == MAX_NODES:
+            raise TooLarge
         for source in sources:
             self.nodes[source.node].next.append(len(self.nodes))
         self.nodes.append(Node(action, self.line, []))

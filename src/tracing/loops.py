@@ -1,8 +1,10 @@
 """Traces loops and comprehensions."""
 import ast
 
+from stet import Action
+
 from .names import bindings, names_in
-from .values import UNKNOWN, may_be_record
+from .values import UNKNOWN, elements, may_be_record
 
 
 class Loops:
@@ -13,6 +15,13 @@ class Loops:
 
     def iterate(self, items, target, body, run_body):
         """Runs the body for each of the items, and goes on from where they ran out."""
+        if elements(items) is not None:
+            for element in elements(items):
+                self.graph.emit(Action.nothing)  # Every turn counts towards the graph's limit.
+                self.assign(target, element)
+                run_body()
+            return
+
         self.inspect(items)
         head = self.start_loop([target, *body])
         self.assign(target, UNKNOWN)
@@ -50,8 +59,30 @@ class Loops:
 
     def comprehend(self, node):
         parts = [node.key, node.value] if isinstance(node, ast.DictComp) else [node.elt]
-        self.run_clauses(node, node.generators, lambda: [self.consume(part) for part in parts])
+        stopped = []
+
+        def run_element():
+            if isinstance(node, ast.GeneratorExp):
+                stopped.append(self.graph.here)  # Whatever uses a generator needn't finish it.
+            for part in parts:
+                self.consume(part)
+
+        self.run_clauses(node, node.generators, run_element)
+        self.graph.join([self.graph.here, *stopped])
         return UNKNOWN
+
+    def branch_on_each(self, generator, way):
+        """Branches on all(generator) if `way` is 1, and on any(generator) if it's -1."""
+        cut_short = []
+
+        def run_element():
+            self.graph.here, stopped = self.branch(generator.elt)[::way]
+            cut_short.append(stopped)
+
+        self.run_clauses(generator, generator.generators, run_element)
+        went_on = self.graph.here
+        self.graph.join(cut_short)
+        return (went_on, self.graph.here)[::way]
 
     evaluate_ListComp = evaluate_SetComp = evaluate_DictComp = comprehend
 
@@ -65,6 +96,8 @@ class Loops:
             return run_element()
 
         def run_body():
+            if not self.graph.is_reachable():
+                return
             skipped = []
             for test in clause.ifs:
                 self.graph.here, failed = self.branch(test)

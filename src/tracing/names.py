@@ -45,6 +45,26 @@ def declared(kind, tree):
     return {name for node in ast.walk(tree) if isinstance(node, kind) for name in node.names}
 
 
+def changeable_names(tree):
+    """Returns the names that are used in some way that could change a list or a dictionary."""
+    only_read = set()
+    for node in ast.walk(tree):
+        match node:
+            case ast.For(iter=used) | ast.comprehension(iter=used) | ast.Subscript(value=used, ctx=ast.Load()):
+                only_read.add(used)
+            case ast.Attribute(value=used, attr="get" | "items" | "keys" | "values"):
+                only_read.add(used)
+            case ast.Call(func=ast.Attribute(attr="update"), args=[used]) | ast.keyword(arg=None, value=used):
+                only_read.add(used)
+            case ast.Compare():
+                only_read.update(node.comparators)
+            case ast.Dict():
+                only_read.update(value for key, value in zip(node.keys, node.values) if key is None)
+    names = [node for node in ast.walk(tree) if isinstance(node, ast.Name)]
+    added_to = {node.target for node in ast.walk(tree) if isinstance(node, ast.AugAssign)}
+    return {name.id for name in names if isinstance(name.ctx, ast.Load) and name not in only_read or name in added_to}
+
+
 def parameters(function):
     arguments = function.args
     every = [*arguments.posonlyargs, *arguments.args, arguments.vararg, *arguments.kwonlyargs, arguments.kwarg]
@@ -64,11 +84,13 @@ class Scope:
         # Names that other code can assign, and names that it can read, at times that aren't known.
         self.reassignable = declared((ast.Global, ast.Nonlocal), function)
         self.shared = self.reassignable.union(*map(names_in, nested))
+        self.changeable = changeable_names(function)
 
 
 class Module:
     def __init__(self, tree):
         self.tree = tree
+        self.constants = {}  # steps.read_module fills this in.
         self.bindings = bindings(tree.body)
         self.reassignable = declared(ast.Global, tree)
         self.top_level = set(tree.body)

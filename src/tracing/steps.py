@@ -1,19 +1,21 @@
 """Traces statements, and whole steps."""
 import ast
+from contextlib import suppress
 
 from stet import Action, SourceError, Use
 
+from .displays import Displays
 from .expressions import Expressions, Frame
-from .graph import Graph
+from .graph import Graph, TooLarge
 from .handlers import Handlers
 from .loops import Loops
-from .names import Scope, bindings, positional_parameters
-from .values import GIVEN, NONE, UNKNOWN, Literal, Record
+from .names import Module, Scope, bindings, changeable_names, positional_parameters
+from .values import GIVEN, NONE, UNKNOWN, Literal, Record, elements, lasting
 
 RESULT = "return"  # No variable can have this name.
 
 
-class Tracer(Expressions, Handlers, Loops):
+class Tracer(Displays, Expressions, Handlers, Loops):
     """Traces one call of a function. Each kind of node has a method, run_Kind or evaluate_Kind."""
 
     def __init__(self, module, graph, frame):
@@ -55,8 +57,12 @@ class Tracer(Expressions, Handlers, Loops):
                 case ast.Subscript():
                     self.subscript(target, Use.write)
                 case ast.Tuple() | ast.List():
-                    for part in target.elts:
-                        self.assign(part, UNKNOWN)
+                    values = elements(value) or ()
+                    has_star = any(isinstance(part, ast.Starred) for part in target.elts)
+                    if has_star or len(values) != len(target.elts):
+                        values = [UNKNOWN] * len(target.elts)
+                    for part, part_value in zip(target.elts, values):
+                        self.assign(part, part_value)
                 case ast.Starred():
                     self.assign(target.value, UNKNOWN)
                 case ast.Attribute():
@@ -65,7 +71,7 @@ class Tracer(Expressions, Handlers, Loops):
     def run_Assign(self, node):
         value = self.evaluate(node.value)
         for target in node.targets:
-            self.assign(target, value)
+            self.assign(target, value if len(node.targets) == 1 else lasting(value))
 
     def run_AnnAssign(self, node):
         if node.value:
@@ -159,6 +165,21 @@ class Tracer(Expressions, Handlers, Loops):
         self.graph.emit(Action.finish(result.number if isinstance(result, Record) else GIVEN.number))
 
 
+def read_module(tree):
+    """Finds the module's constants: names that are assigned once, with values that nothing changes."""
+    module, changeable = Module(tree), changeable_names(tree)
+    no_function = Frame(Scope(ast.parse("def no_function(): pass").body[0]))
+    for statement in tree.body:
+        match statement:
+            case ast.Assign(targets=[ast.Name(id=name)], value=value) | ast.AnnAssign(
+                target=ast.Name(id=name), value=ast.expr() as value
+            ) if module.is_bound_once(name):
+                with suppress(RecursionError, TooLarge):  # Then it isn't a known constant.
+                    constant = Tracer(module, Graph(statement.lineno), no_function).evaluate(value)
+                    module.constants[name] = lasting(constant) if name in changeable else constant
+    return module
+
+
 def untraced(line, why):
     graph = Graph(line)
     graph.lose_track(why)
@@ -182,13 +203,11 @@ def trace_step(module, name):
     try:
         step.bind(positional_parameters(function)[0], GIVEN)
         returns = step.run_function(function)
-    except RecursionError:
-        return untraced(function.lineno, "is nested too deeply to follow")
+        for point in returns:
+            graph.here = point
+            with graph.at(graph.nodes[point.node].line):
+                step.finish()
+    except (RecursionError, TooLarge):
+        return untraced(function.lineno, "is too large or too deeply nested to follow")
 
-    if not returns:
-        return untraced(function.lineno, "never returns")
-    for point in returns:
-        graph.here = point
-        with graph.at(graph.nodes[point.node].line):
-            step.finish()
-    return graph.function()
+    return graph.function() if returns else untraced(function.lineno, "never returns")

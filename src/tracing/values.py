@@ -29,12 +29,45 @@ class Lookup:
     default: object
 
 
+@dataclass(frozen=True)
+class Items:
+    """A tuple or a list that's written out in the code."""
+
+    values: tuple
+    is_list: bool = False
+
+
+@dataclass(frozen=True)
+class Table:
+    """A dictionary that's written out in the code, and isn't being traced."""
+
+    entries: tuple  # Pairs of a key and a value. A key that isn't known is UNKNOWN.
+
+    def is_complete(self):
+        return all(key is not UNKNOWN for key, _ in self.entries)
+
+
 GIVEN = Record(0)
 NONE = Literal(None)
 
 
 def may_be_record(value):
     return isinstance(value, Record) or value is MAYBE_RECORD
+
+
+def lasting(value):
+    """Returns what's still known about a value once other code has had a chance to change things."""
+    is_mutable = isinstance(value, Table) or isinstance(value, Items) and value.is_list
+    return UNKNOWN if is_mutable or isinstance(value, Lookup) else value
+
+
+def elements(value):
+    """Returns what a loop over the value yields, or None if that isn't known."""
+    if isinstance(value, Items):
+        return value.values
+    if isinstance(value, Table) and value.is_complete():
+        return tuple(dict(value.entries))
+    return None
 
 
 def either(first, second):

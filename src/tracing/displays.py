@@ -1,0 +1,56 @@
+"""Traces tuples, lists and dictionaries that are written out in the code."""
+import ast
+
+from stet import Use
+
+from .values import UNKNOWN, Items, Literal, Table, as_key, lasting
+
+
+class Displays:
+    """This is a part of steps.Tracer."""
+
+    def evaluate_Tuple(self, node):
+        values = tuple(lasting(self.consume(element)) for element in node.elts)
+        if any(isinstance(element, ast.Starred) for element in node.elts):
+            return UNKNOWN
+        return Items(values, is_list=isinstance(node, ast.List))
+
+    evaluate_List = evaluate_Tuple
+
+    def evaluate_entry(self, key, value):
+        return Table(((key if as_key(key) is not None else UNKNOWN, lasting(self.consume(value))),))
+
+    def evaluate_Dict(self, node):
+        # This is lazy, since each part has to be added before the next one is evaluated.
+        return self.combine(
+            self.evaluate_entry(self.consume(key), value) if key else self.evaluate(value)
+            for key, value in zip(node.keys, node.values)
+        )
+
+    def evaluate_update(self, call):
+        """Returns the dictionaries that the arguments of dict() or update() stand for."""
+        return [self.evaluate_argument(argument) for argument in call.args] + [
+            self.evaluate_entry(Literal(keyword.arg), keyword.value) if keyword.arg else self.evaluate(keyword.value)
+            for keyword in call.keywords
+        ]
+
+    def entries(self, value):
+        if isinstance(value, Table):
+            return value.entries
+        self.release(value)
+        return ((UNKNOWN, UNKNOWN),)
+
+    def combine(self, parts):
+        """Returns a new dictionary with the entries of all these."""
+        return Table(tuple(entry for part in parts for entry in self.entries(part)))
+
+    def update(self, record, parts):
+        for part in parts:
+            for key, _ in self.entries(part):
+                self.access(Use.write, record, key)
+
+    def view(self, table, method):
+        if not table.is_complete():
+            return UNKNOWN
+        entries = dict(table.entries)
+        return Items(tuple(map(Items, entries.items()) if method == "items" else getattr(entries, method)()))
