@@ -1,4 +1,5 @@
 // These trace real Python, and compare what the report would say of it.
+import ./effects
 import ./report
 import ./steps
 
@@ -235,4 +236,46 @@ test "a step that unrolls without end is uncertain" {
   loops = "for a in (1, 2, 3, 4, 5, 6, 7, 8, 9) ".repeat(12)
   expect traced("x = [1 {loops}]")
     == "uncertain: line 1 is too large or too deeply nested to follow"
+}
+
+test "a step may change a copy and return it" {
+  copied = each("dict(r)", "r.copy()", "\{**r}", "deepcopy(r)", "r | \{}", "dict(**r)")
+  start = "from copy import deepcopy\ndef step(r):\n  out = {copied}\n"
+  body = "  out['b'] = r['a']\n  del out['c']\n  r['lost'] = 1\n"
+  expect traced_file("{start}{body}  return out") == "needs a, c; adds b; removes c"
+  expect traced_file("{start}{body}  return r") == "needs a, c; adds lost"
+}
+
+test "a copy is built from left to right" {
+  expect traced("return \{**r, 'b': r['a']}") == "needs a; adds b"
+  expect traced("return \{**r, 'b': r.pop('a')}") == "needs a; adds b"
+  expect traced("return \{'b': r.pop('a'), **r}") == "needs a; adds b; removes a"
+  expect traced("return dict(r, b=1) if c else r") == "may add b"
+  expect traced("r |= \{'a': 1}") == "adds a"
+  expect steps.read("def step(r): return \{'a': 0, **r}", ["step"])[0].effect("a").when_present
+    == effects.Endings { original: true }
+}
+
+test "a new record drops the fields that it leaves out" {
+  rest = "every field that it doesn't name"
+  expect traced("return \{'b': r['a']}") == "needs a; adds b; removes a, {rest}"
+  expect traced("out = \{}\nif c: out['a'] = 1\nreturn out")
+    == "may add a; removes {rest}; may remove a"
+  expect traced("if c: return \{}\nreturn r") == "may remove {rest}"
+  expect traced("new = \{}\nif c: new['a'] = 1\nr.update(new)") == "may add a"
+}
+
+test "a record that's rebuilt by computed keys isn't known to drop anything" {
+  body = each(
+    "out = \{}\nfor k, v in r.items(): out[k] = v\nreturn out",
+    "return \{k: v for k, v in r.items() if v}",
+    "return dict(r.items())",
+    "kept = list(r.items())\nr.clear()\nr.update(kept)",
+  )
+  expect traced(body).starts_with("uncertain")
+}
+
+test "too many copies make a step uncertain" {
+  expect traced("r = dict(r)\n".repeat(7) + "r['a'] = 1\nreturn r") == "adds a"
+  expect traced("r = dict(r)\n".repeat(8) + "r['a'] = 1\nreturn r").starts_with("uncertain")
 }

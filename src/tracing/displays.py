@@ -1,9 +1,10 @@
-"""Traces tuples, lists and dictionaries that are written out in the code."""
+"""Traces the tuples, lists and dictionaries that a step builds."""
 import ast
+from itertools import chain
 
 from stet import Use
 
-from .values import UNKNOWN, Items, Literal, Table, as_key, lasting
+from .values import UNKNOWN, Items, Literal, Record, Table, as_key, lasting
 
 
 class Displays:
@@ -42,12 +43,29 @@ class Displays:
 
     def combine(self, parts):
         """Returns a new dictionary with the entries of all these."""
-        return Table(tuple(entry for part in parts for entry in self.entries(part)))
+        parts, entries = iter(parts), []
+        for part in parts:
+            if isinstance(part, Record):
+                return self.start_tracing(chain([Table(tuple(entries)), part], parts))
+            entries += self.entries(part)
+        return Table(tuple(entries))
+
+    def start_tracing(self, parts):
+        """Like `combine`, but the dictionary is traced even if no part is a record."""
+        record = self.graph.new_dict()
+        if record is None:
+            list(parts)  # They still have to be evaluated.
+            return UNKNOWN
+        self.update(record, parts)
+        return record
 
     def update(self, record, parts):
         for part in parts:
-            for key, _ in self.entries(part):
-                self.access(Use.write, record, key)
+            if isinstance(part, Record):
+                self.graph.merge(part, record)
+            else:
+                for key, _ in self.entries(part):
+                    self.access(Use.write, record, key)
 
     def view(self, table, method):
         if not table.is_complete():

@@ -23,6 +23,8 @@ READERS = {
 }
 LOG_METHODS = {"debug", "info", "warning", "error", "exception", "critical"}
 
+COPIERS = {"copy.copy", "copy.deepcopy"}
+
 # These reach variables without naming them.
 REFLECTION = {"eval", "exec", "locals", "vars"}
 
@@ -54,6 +56,8 @@ class Expressions:
 
     def bind(self, name, value):
         scope = self.frame.scope
+        if isinstance(value, Table) and name in scope.handed_on and name in scope.changeable:
+            value = self.start_tracing([value])
         if may_be_record(value) and name in scope.shared:
             self.graph.lose_track(f"shares {name} with code that may run at any time")
         if name in scope.reassignable:
@@ -76,6 +80,8 @@ class Expressions:
         key = as_key(key_value)
         if key is None:
             self.graph.doubt(COMPUTED[use])
+            if use == Use.write:
+                self.graph.with_computed_keys.add(record)
         else:
             self.graph.access(use, record, key)
 
@@ -153,6 +159,14 @@ class Expressions:
         self.graph.join(ends)
         return self.graph.take(result)
 
+    def evaluate_BinOp(self, node):
+        left, right = self.evaluate(node.left), self.evaluate(node.right)
+        if isinstance(node.op, ast.BitOr) and any(isinstance(side, (Record, Table)) for side in (left, right)):
+            return self.combine([left, right])
+        self.release(left)
+        self.release(right)
+        return UNKNOWN
+
     def evaluate_BoolOp(self, node):
         self.graph.join(self.branch_on_operands(node, is_value_used=True))
         return UNKNOWN
@@ -175,6 +189,11 @@ class Expressions:
             self.consume(node.func)
 
         name = self.library_name(node.func)
+        if name == "dict":
+            return self.combine(self.evaluate_update(node))
+        if name in COPIERS and len(node.args) == 1 and not node.keywords:
+            original = self.evaluate(node.args[0])
+            return self.combine([original]) if may_be_record(original) else UNKNOWN
         if name in REFLECTION:
             self.graph.lose_track(f"calls {name}")
         is_reader = name in READERS or getattr(node.func, "attr", None) in LOG_METHODS
@@ -214,8 +233,9 @@ class Expressions:
             case "keys" | "values" | "items", []:
                 self.inspect(record)
             case "clear", []:
-                self.graph.forget_lookups()
-                self.graph.emit(Action.clear(record.number))
+                self.graph.clear(record)
+            case "copy", []:
+                return self.combine([record])
             case "popitem", []:
                 self.graph.doubt(Reason.computed_removal)
             case method, _:

@@ -2,9 +2,9 @@
 from contextlib import contextmanager
 from dataclasses import dataclass
 
-from stet import Access, Action, Doubt, Flow, Function, Node, Reason, Use
+from stet import Access, Action, Doubt, Flow, Function, Merge, Node, Reason, Use
 
-from .values import UNKNOWN, Lookup, either, may_be_record
+from .values import GIVEN, UNKNOWN, Lookup, Record, either, may_be_record
 
 
 @dataclass(frozen=True)
@@ -19,6 +19,8 @@ NOWHERE = Point(None, {})
 
 # Loops that are unrolled can multiply a step's size without end.
 MAX_NODES = 50_000
+
+MAX_DICTS = 8  # This is flow.max_dicts.
 
 
 class TooLarge(Exception):
@@ -35,6 +37,10 @@ class Graph:
         self.jumps = {}
         # For each enclosing `try` that catches KeyError, whether it deals with it quietly.
         self.key_error_handlers = []
+
+        self.clearings = {GIVEN: []}  # The nodes that empty each traced dictionary.
+        self.copies = set()  # The dictionaries that got all of the record's fields from it.
+        self.with_computed_keys = set()
 
     def function(self):
         return Function(Flow(self.nodes), list(self.doubts))
@@ -84,6 +90,38 @@ class Graph:
             self.access(Use.found, record, key)
             use = Use.look
         self.emit(Action.access(Access(use, record.number, key)))
+
+    def new_dict(self):
+        """Starts to trace an empty dictionary, or returns None if there are too many."""
+        if len(self.clearings) == MAX_DICTS:
+            self.lose_track("makes too many copies of the record to follow")
+            return None
+        record = Record(len(self.clearings))
+        self.clearings[record] = []
+        self.clear(record)
+        return record
+
+    def clear(self, record):
+        if self.is_reachable():
+            self.forget_lookups()
+            self.clearings[record].append(len(self.nodes))
+            self.emit(Action.clear(record.number))
+
+    def merge(self, source, target):
+        if target != GIVEN and (source == GIVEN or source in self.copies):
+            self.copies.add(target)
+        if source in self.with_computed_keys:
+            self.with_computed_keys.add(target)
+        self.emit(Action.merge(Merge(source.number, target.number)))
+
+    def finish(self, record):
+        # A step that refills an empty dictionary by computed keys is copying the record in its own
+        # way. As with any uncertain step, only the removals that it spells out are known.
+        if record in self.with_computed_keys and record not in self.copies and self.clearings[record]:
+            self.doubt(Reason.computed_removal)
+            for node in self.clearings[record]:
+                self.nodes[node] = self.nodes[node]._replace(action=Action.merge(Merge(GIVEN.number, record.number)))
+        self.emit(Action.finish(record.number))
 
     def set_variables(self, variables):
         if self.is_reachable():

@@ -65,6 +65,20 @@ def changeable_names(tree):
     return {name.id for name in names if isinstance(name.ctx, ast.Load) and name not in only_read or name in added_to}
 
 
+def names_handed_on(function):
+    """Returns the names whose values the function returns, or pours into another dictionary."""
+    used = []
+    for node in walk_scope(function.body):
+        match node:
+            case ast.Return(value=ast.Call(args=arguments)) | ast.Call(func=ast.Attribute(attr="update"), args=arguments):
+                used += arguments
+            case ast.Return():
+                used.append(node.value)
+            case ast.Dict():
+                used += [value for key, value in zip(node.keys, node.values) if key is None]
+    return {node.id for node in used if isinstance(node, ast.Name)}
+
+
 def parameters(function):
     arguments = function.args
     every = [*arguments.posonlyargs, *arguments.args, arguments.vararg, *arguments.kwonlyargs, arguments.kwarg]
@@ -85,6 +99,7 @@ class Scope:
         self.reassignable = declared((ast.Global, ast.Nonlocal), function)
         self.shared = self.reassignable.union(*map(names_in, nested))
         self.changeable = changeable_names(function)
+        self.handed_on = names_handed_on(function)
 
 
 class Module:

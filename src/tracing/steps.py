@@ -10,7 +10,7 @@ from .graph import Graph, TooLarge
 from .handlers import Handlers
 from .loops import Loops
 from .names import Module, Scope, bindings, changeable_names, positional_parameters
-from .values import GIVEN, NONE, UNKNOWN, Literal, Record, elements, lasting
+from .values import GIVEN, NONE, UNKNOWN, Literal, Record, Table, elements, lasting
 
 RESULT = "return"  # No variable can have this name.
 
@@ -83,6 +83,8 @@ class Tracer(Displays, Expressions, Handlers, Loops):
             self.consume(node.value)
             if isinstance(owner, Record):
                 self.access(Use.write, owner, key)
+        elif isinstance(node.op, ast.BitOr) and isinstance(owner := self.evaluate(node.target), Record):
+            self.update(owner, [self.evaluate(node.value)])
         else:
             self.consume(node.target)
             self.consume(node.value)
@@ -131,6 +133,12 @@ class Tracer(Displays, Expressions, Handlers, Loops):
         self.graph.join([*ends, self.graph.here])
 
     def run_Return(self, node):
+        if isinstance(node.value, ast.IfExp):
+            for start, arm in zip(self.branch(node.value.test), [node.value.body, node.value.orelse]):
+                self.graph.here = start
+                self.run_Return(ast.Return(value=arm))
+            return
+
         self.graph.assign((self.frame, RESULT), self.evaluate(node.value) if node.value else NONE)
         self.graph.emit(Action.nothing)  # This keeps the line, for `finish`.
         self.graph.jump("return")
@@ -160,9 +168,11 @@ class Tracer(Displays, Expressions, Handlers, Loops):
     def finish(self):
         """Hands on the record that the step returned, or else the one that it was given."""
         result = self.graph.take((self.frame, RESULT))
+        if isinstance(result, Table):
+            result = self.start_tracing([result])
         if not isinstance(result, (Record, Literal)):
             self.graph.lose_track("returns something that isn't known to be the record")
-        self.graph.emit(Action.finish(result.number if isinstance(result, Record) else GIVEN.number))
+        self.graph.finish(result if isinstance(result, Record) else GIVEN)
 
 
 def read_module(tree):
@@ -183,7 +193,7 @@ def read_module(tree):
 def untraced(line, why):
     graph = Graph(line)
     graph.lose_track(why)
-    graph.emit(Action.finish(GIVEN.number))
+    graph.finish(GIVEN)
     return graph.function()
 
 
