@@ -279,3 +279,52 @@ test "too many copies make a step uncertain" {
   expect traced("r = dict(r)\n".repeat(7) + "r['a'] = 1\nreturn r") == "adds a"
   expect traced("r = dict(r)\n".repeat(8) + "r['a'] = 1\nreturn r").starts_with("uncertain")
 }
+
+const helpers = """
+  NAMES = \{'a': 'b'}
+  def rename(record, old, new='b'): record[new] = record.pop(old)
+  def rename_all(record, names):
+    for old, new in names.items(): rename(record, old, new)
+  def stamped(record): return \{**record, 'stamp': 1}
+  def maybe_stamp(record):
+    if c: return
+    record['stamp'] = 1
+    return record
+  def has_both(record): return 'a' in record and 'b' in record
+  def again(record): again(record)
+  def spread(*records): records[0].clear()
+  """
+
+fn traced_with_helpers(body: Str) -> Text { traced_file("{helpers}\ndef step(r):\n  {body}") }
+
+test "a helper in the same file is followed" {
+  call = each(
+    "rename(r, 'a', 'b')",
+    "rename(r, 'a')",
+    "rename(old='a', record=r)",
+    "rename_all(r, NAMES)",
+  )
+  expect traced_with_helpers(call) == "needs a; adds b; removes a"
+}
+
+test "so is what a helper returns" {
+  expect traced_with_helpers("return stamped(stamped(r))") == "adds stamp"
+  expect traced_with_helpers("stamped(r)") == ""
+  expect traced_with_helpers("maybe_stamp(r)") == "may add stamp"
+  expect traced_with_helpers("if has_both(r): f(r['a'], r['b'])") == "may read a, b"
+  expect traced_with_helpers("if not has_both(r): f(r['a'])") == "needs a"
+  expect traced_with_helpers("try: rename(r, 'a')\n  except KeyError: pass")
+    .starts_with("may read a; may add b")
+}
+
+test "a call that can't be followed makes a step uncertain" {
+  call = each(
+    "again(r)",
+    "spread(r)",
+    "rename(r, *names)",
+    "rename(r, k)",
+    "return maybe_stamp(r)",
+    "rename = other\n  rename(r, 'a')",
+  )
+  expect traced_with_helpers(call).contains("uncertain")
+}

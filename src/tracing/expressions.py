@@ -32,8 +32,10 @@ REFLECTION = {"eval", "exec", "locals", "vars"}
 class Frame:
     """One call of a function."""
 
-    def __init__(self, scope):
+    def __init__(self, scope, callers, is_condition=False):
         self.scope = scope
+        self.callers = callers  # The functions that are running, this one included.
+        self.is_condition = is_condition  # Whether the caller only tests the result.
         # The variables of the comprehensions that are being traced, which hide the function's own.
         self.hidden = {}
 
@@ -196,10 +198,15 @@ class Expressions:
             return self.combine([original]) if may_be_record(original) else UNKNOWN
         if name in REFLECTION:
             self.graph.lose_track(f"calls {name}")
+
+        values = self.evaluate_arguments(node)
+        if any(isinstance(value, Record) for value in values) and (function := self.helper(node)):
+            return self.call_helper(function, node, values)
+
         is_reader = name in READERS or getattr(node.func, "attr", None) in LOG_METHODS
-        for argument in node.args + [keyword.value for keyword in node.keywords]:
-            value = self.evaluate_argument(argument)
-            if is_reader:
+        is_spread = any(keyword.arg is None for keyword in node.keywords)
+        for value in values:
+            if is_reader and not is_spread:
                 self.inspect(value)
             else:
                 self.release(value, f"passes the record to {callee_name(node)}")
@@ -259,6 +266,8 @@ class Expressions:
                     return self.branch_on_operands(node, is_value_used)
                 case ast.Compare():
                     return self.branch_on_comparison(node)
+                case ast.Call() if not is_value_used and self.is_given_record(node) and self.helper(node):
+                    return self.branch_on_helper(self.helper(node), node)
                 case ast.Call(args=[ast.GeneratorExp() as tests], keywords=[]):
                     name = self.library_name(node.func)
                     if name in ("all", "any"):

@@ -17,7 +17,7 @@ class Point:
 
 NOWHERE = Point(None, {})
 
-# Loops that are unrolled can multiply a step's size without end.
+# Unrolling loops and following helpers can multiply a step's size without end.
 MAX_NODES = 50_000
 
 MAX_DICTS = 8  # This is flow.max_dicts.

@@ -45,7 +45,7 @@ def declared(kind, tree):
     return {name for node in ast.walk(tree) if isinstance(node, kind) for name in node.names}
 
 
-def changeable_names(tree):
+def changeable_names(tree, module=None):
     """Returns the names that are used in some way that could change a list or a dictionary."""
     only_read = set()
     for node in ast.walk(tree):
@@ -56,6 +56,8 @@ def changeable_names(tree):
                 only_read.add(used)
             case ast.Call(func=ast.Attribute(attr="update"), args=[used]) | ast.keyword(arg=None, value=used):
                 only_read.add(used)
+            case ast.Call(func=ast.Name(id=name)) if module:
+                only_read.update(argument for argument, is_read in zip(node.args, module.only_reads(name)) if is_read)
             case ast.Compare():
                 only_read.update(node.comparators)
             case ast.Dict():
@@ -92,23 +94,23 @@ def positional_parameters(function):
 class Scope:
     """The names of one function."""
 
-    def __init__(self, function):
+    def __init__(self, function, module):
         nested = [node for node in walk_scope(function.body) if isinstance(node, NESTED_SCOPES)]
         self.locals = {*parameters(function), *bindings(function.body)}
         # Names that other code can assign, and names that it can read, at times that aren't known.
         self.reassignable = declared((ast.Global, ast.Nonlocal), function)
         self.shared = self.reassignable.union(*map(names_in, nested))
-        self.changeable = changeable_names(function)
+        self.changeable = changeable_names(function, module)
         self.handed_on = names_handed_on(function)
 
 
 class Module:
     def __init__(self, tree):
-        self.tree = tree
         self.constants = {}  # steps.read_module fills this in.
         self.bindings = bindings(tree.body)
         self.reassignable = declared(ast.Global, tree)
         self.top_level = set(tree.body)
+        self.read_only_parameters = {}  # A cache.
 
         # What each imported name stands for, such as "copy.deepcopy".
         self.imports = {}
@@ -129,6 +131,15 @@ class Module:
             return None
         is_generator = any(isinstance(node, (ast.Yield, ast.YieldFrom)) for node in walk_scope(last.body))
         return None if is_generator else last
+
+    def only_reads(self, name):
+        """Says of each of a function's parameters whether the function is sure to leave it unchanged."""
+        if name not in self.read_only_parameters:
+            function = self.function(name)
+            changeable = changeable_names(function) if function else set()
+            positional = positional_parameters(function) if function else []
+            self.read_only_parameters[name] = [parameter not in changeable for parameter in positional]
+        return self.read_only_parameters[name]
 
     def library_name(self, name):
         """Returns the full name of the builtin or the import that a global name stands for."""

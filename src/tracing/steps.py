@@ -2,21 +2,20 @@
 import ast
 from contextlib import suppress
 
-from stet import Action, SourceError, Use
+from stet import SourceError, Use
 
 from .displays import Displays
 from .expressions import Expressions, Frame
 from .graph import Graph, TooLarge
 from .handlers import Handlers
+from .helpers import Helpers
 from .loops import Loops
 from .names import Module, Scope, bindings, changeable_names, positional_parameters
-from .values import GIVEN, NONE, UNKNOWN, Literal, Record, Table, elements, lasting
-
-RESULT = "return"  # No variable can have this name.
+from .values import GIVEN, UNKNOWN, Literal, Record, Table, elements, lasting
 
 
-class Tracer(Displays, Expressions, Handlers, Loops):
-    """Traces one call of a function. Each kind of node has a method, run_Kind or evaluate_Kind."""
+class Tracer(Displays, Expressions, Handlers, Helpers, Loops):
+    """Traces one step. Each kind of node has a method, run_Kind or evaluate_Kind."""
 
     def __init__(self, module, graph, frame):
         self.module = module
@@ -132,17 +131,6 @@ class Tracer(Displays, Expressions, Handlers, Loops):
             self.graph.join(missed)
         self.graph.join([*ends, self.graph.here])
 
-    def run_Return(self, node):
-        if isinstance(node.value, ast.IfExp):
-            for start, arm in zip(self.branch(node.value.test), [node.value.body, node.value.orelse]):
-                self.graph.here = start
-                self.run_Return(ast.Return(value=arm))
-            return
-
-        self.graph.assign((self.frame, RESULT), self.evaluate(node.value) if node.value else NONE)
-        self.graph.emit(Action.nothing)  # This keeps the line, for `finish`.
-        self.graph.jump("return")
-
     def run_Raise(self, node):
         self.refuse([node.exc, node.cause])
 
@@ -156,18 +144,9 @@ class Tracer(Displays, Expressions, Handlers, Loops):
             self.evaluate(detail)
         self.graph.jump("raise")
 
-    # Functions
-
-    def run_function(self, function):
-        """Returns the points at which the function returns. Each has its RESULT."""
-        with self.graph.catching("return") as caught:
-            self.run(function.body)
-            self.run_Return(ast.Return(value=None))
-        return [point for point in caught["return"] if point.node is not None]
-
     def finish(self):
         """Hands on the record that the step returned, or else the one that it was given."""
-        result = self.graph.take((self.frame, RESULT))
+        result = self.take_result()
         if isinstance(result, Table):
             result = self.start_tracing([result])
         if not isinstance(result, (Record, Literal)):
@@ -177,8 +156,9 @@ class Tracer(Displays, Expressions, Handlers, Loops):
 
 def read_module(tree):
     """Finds the module's constants: names that are assigned once, with values that nothing changes."""
-    module, changeable = Module(tree), changeable_names(tree)
-    no_function = Frame(Scope(ast.parse("def no_function(): pass").body[0]))
+    module = Module(tree)
+    changeable = changeable_names(tree, module)
+    no_function = Frame(Scope(ast.parse("def no_function(): pass").body[0], module), ())
     for statement in tree.body:
         match statement:
             case ast.Assign(targets=[ast.Name(id=name)], value=value) | ast.AnnAssign(
@@ -209,7 +189,7 @@ def trace_step(module, name):
         raise SourceError.takes_no_record(name)
 
     graph = Graph(function.lineno)
-    step = Tracer(module, graph, Frame(Scope(function)))
+    step = Tracer(module, graph, Frame(Scope(function, module), (function,)))
     try:
         step.bind(positional_parameters(function)[0], GIVEN)
         returns = step.run_function(function)
