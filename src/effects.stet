@@ -7,6 +7,8 @@ pub data Endings { absent: Bool = false, original: Bool = false, written: Bool =
 pub data Effect {
   // The line at which the step can fail for want of the field.
   required_at: Int? = none,
+  // The line at which it can fail even if it's given the field, as after removing it.
+  lost_at: Int? = none,
   // Whether some path reads the value that the step was given.
   is_read: Bool = false,
   when_absent: Endings = Endings { absent: true },
@@ -42,6 +44,14 @@ fn raises_key_error(step: Flow, field: Text?, visit: Visit) -> Bool {
     and field == access.field
     and access.use == :demand
     and visit.values[access.dict] == :absent
+}
+
+fn key_error_line(step: Flow, field: Text?, visits: Set<Visit>) -> Int? {
+  for visit in visits {
+    if raises_key_error(step, field, visit) { return step.nodes[visit.node].line }
+  }
+
+  none
 }
 
 fn reads_original(step: Flow, field: Text?, visit: Visit) -> Bool {
@@ -141,18 +151,9 @@ pub fn effect_on(step: Flow, field: Text?) -> Effect {
 
   without = step.visits_from(flow.entry(:absent), field)
   given = step.visits_from(flow.entry(:original), field)
-
-  // A step that removes a field and then reads it fails even when it's given the field.
-  var required_at = refusal_line(step, without, given)
-  for visit in without.union(given) {
-    if raises_key_error(step, field, visit) {
-      required_at = step.nodes[visit.node].line
-      break
-    }
-  }
-
   Effect {
-    required_at,
+    required_at: key_error_line(step, field, without) else refusal_line(step, without, given),
+    lost_at: key_error_line(step, field, given),
     is_read: given.any(visit => reads_original(step, field, visit)),
     when_absent: endings(step, without),
     when_present: endings(step, given),

@@ -1,11 +1,13 @@
 // tracer FUNCTIONS ORDER COLUMNS
 //
-// Reads the three files, and prints what each cleaning step does to a record's fields.
+// Reads the three files, and prints a report. It exits with 0 if it found no problems, 1 if it
+// found some, 2 if an input can't be used and 3 if the report couldn't be written.
 import cli
 import csv
 import io
 import system
 import ./inputs
+import ./pipeline { Pipeline }
 import ./python { SourceError }
 import ./report
 import ./steps { Step }
@@ -73,12 +75,13 @@ fn read_steps(file: cli.File, names: [Text]) -> List<Step> {
 
 fn run(options: Options) -> u8 {
   columns = read_columns(options.columns)
-  pipeline = read_steps(options.functions, read_order(options.order))
-  io.write_stdout(report.render(columns, pipeline)) catch e {
+  pipeline = Pipeline { columns, steps: read_steps(options.functions, read_order(options.order)) }
+  found = report.render(pipeline)
+  io.write_stdout(found.text) catch e {
     return io.report(3, "tracer: the report is incomplete: {e}")
   }
 
-  0
+  if found.problems == 0 { 0 } else { 1 }
 }
 
 fn main() -> u8 {

@@ -55,3 +55,8 @@ test "input that can't be used exits with 2" {
   expect run_on(mistake.functions, mistake.order, mistake.columns) == 2
   expect Log.lines == ["tracer: {mistake.message}"] and Stdout.out == ""
 }
+
+test "a missing field exits with 1" {
+  expect run_on(rename, "rename", "c") == 1
+  expect Stdout.out.contains("Missing fields\n  rename (step 1) needs \"a\" at line 1.\n")
+}

@@ -2,6 +2,7 @@
 import json
 import printf
 import ./effects { Effect }
+import ./pipeline { Gap, Pipeline, StepId }
 import ./python { Reason }
 import ./steps { Step }
 
@@ -68,18 +69,130 @@ fn add_section(edit report: Text, title: Str, lines: [Text]) {
   for line in lines { report.add("  {line}\n") }
 }
 
-fn describe_steps(pipeline: [Step]) -> List<Text> {
+fn label(pipeline: Pipeline, id: StepId) -> Text { "{pipeline.steps[id].name} (step {id + 1})" }
+
+fn labels(pipeline: Pipeline, ids: [StepId]) -> Text {
+  ids.map(id => label(pipeline, id)).join(", ")
+}
+
+// Returns the fields that later steps rely on getting past this one.
+fn fields_at_risk(pipeline: Pipeline, id: StepId) -> List<Text> {
+  var fields = Set<Text>()
+  for later in id + 1..pipeline.steps.size {
+    for field, effect in pipeline.steps[later].effects {
+      is_added_again = pipeline.steps[id + 1..later].any(step => step.effect(field).guarantees())
+      if effect.is_required() and not is_added_again { fields.add(field) }
+    }
+  }
+
+  fields.keys()
+}
+
+fn describe_steps(pipeline: Pipeline) -> List<Text> {
   var lines = List<Text>()
-  for at, step in pipeline {
-    lines.push("{at + 1}. {step.name}{if step.is_uncertain() { " (uncertain)" } else { "" }}")
+  for id, step in pipeline.steps {
+    lines.push("{id + 1}. {step.name}{if step.is_uncertain() { " (uncertain)" } else { "" }}")
     for line in describe_step(step) { lines.push("     {line}") }
+    if not step.may_remove_any() { continue }
+
+    at_risk = fields_at_risk(pipeline, id).map(field => quoted(field))
+    if not at_risk.is_empty() {
+      lines.push("     check that it keeps what later steps need: {at_risk.join(", ")}")
+    }
   }
 
   lines
 }
 
-pub fn render(columns: Set<Text>, pipeline: [Step]) -> Text {
-  var report = "{pipeline.size.with_noun("step")}, {columns.size.with_noun("column")}\n"
-  add_section(edit report, "Steps", describe_steps(pipeline))
-  report
+// Returns sentences that say why the field isn't guaranteed, and which steps could help.
+fn explain_gap(pipeline: Pipeline, gap: Gap) -> List<Text> {
+  var reasons = List<Text>()
+  if gap.removed_by is some(id) {
+    is_certain = Verb.removes.applies(pipeline.steps[id].effect(gap.field))
+    reasons.push("{label(pipeline, id)} {if is_certain { "removes" } else { "may remove" }} it.")
+  }
+
+  since = gap.removed_by else 0
+  for id in pipeline.steps_where(step => step.effect(gap.field).may_add()) {
+    is_guaranteed = pipeline.steps[id].effect(gap.field).guarantees()
+    if since <= id < gap.step {
+      reasons.push("{label(pipeline, id)} adds it on only some branches.")
+    } else if id > gap.step {
+      reasons.push(
+        "{label(pipeline, id)} {if is_guaranteed { "adds" } else { "may add" }} it, but too late."
+      )
+    }
+  }
+
+  if reasons.is_empty() {
+    reasons.push("It isn't a column, and no other step is known to add it.")
+  }
+
+  for id in since..gap.step {
+    if pipeline.steps[id].may_write_any() {
+      reasons.push("{label(pipeline, id)} is uncertain, and might add it.")
+    }
+  }
+
+  reasons
+}
+
+// One problem, with any lines that explain it.
+data Finding { summary: Text, details: List<Text> = [] }
+
+fn missing_fields(pipeline: Pipeline) -> List<Finding> {
+  var findings = List<Finding>()
+  for gap in pipeline.gaps(pipeline.given_order()) {
+    effect = pipeline.steps[gap.step].effect(gap.field)
+    line = effect.required_at else panic("a gap is a field that's required")
+    when = if effect.when_absent.is_empty() { "" } else { ", on some branches" }
+    findings.push(Finding {
+      summary: "{label(pipeline, gap.step)} needs {quoted(gap.field)} at line {line}{when}.",
+      details: explain_gap(pipeline, gap),
+    })
+  }
+
+  for id, step in pipeline.steps {
+    for field, effect in step.effects {
+      line = effect.lost_at else continue
+      findings.push(Finding {
+        summary: "{label(pipeline, id)} needs {quoted(field)} at line {line}, but may have dropped it by then.",
+      })
+    }
+  }
+
+  findings
+}
+
+fn finding_lines(findings: [Finding]) -> List<Text> {
+  findings.flat_map(finding => [finding.summary] + finding.details.map(line => "  {line}"))
+}
+
+fn verdict(pipeline: Pipeline, problems: Int) -> Text {
+  found = if problems == 0 {
+    "No problems found."
+  } else {
+    "{problems.with_noun("problem")} found."
+  }
+
+  uncertain = pipeline.steps_where(step => step.is_uncertain())
+  if uncertain.is_empty() { return found }
+  "{found} There may be more in the uncertain steps: {labels(pipeline, uncertain)}."
+}
+
+pub data Report { text: Text, problems: Int }
+
+pub fn render(pipeline: Pipeline) -> Report {
+  var text =
+    "{pipeline.steps.size.with_noun("step")}, {pipeline.columns.size.with_noun("column")}\n"
+  add_section(edit text, "Steps", describe_steps(pipeline))
+
+  var problems = 0
+  for (title, findings) in [("Missing fields", missing_fields(pipeline))] {
+    add_section(edit text, title, finding_lines(findings))
+    problems += findings.size
+  }
+
+  text.add("\n{verdict(pipeline, problems)}\n")
+  Report { text, problems }
 }

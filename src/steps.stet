@@ -1,6 +1,6 @@
 // All that the tracer knows about one cleaning step.
 import ./effects { Effect }
-import ./python { Doubt, Function, Python }
+import ./python { Doubt, Function, Python, Reason }
 
 pub data Step {
   name: Text,
@@ -26,6 +26,14 @@ pub fn Step.of(name: Str, function: Function) -> Step {
 pub fn Step.effect(self, field: Str) -> Effect { @effects.get(field) else @effect_on_others }
 
 pub fn Step.is_uncertain(self) -> Bool { not @doubts.is_empty() }
+
+// Whether an uncertain step may do this to a field that it doesn't name.
+fn Step.may_secretly(self, reason: Reason) -> Bool {
+  @doubts.any(doubt => doubt.reason == reason or doubt.reason is :not_followed(_))
+}
+
+pub fn Step.may_write_any(self) -> Bool { @may_secretly(:computed_write) }
+pub fn Step.may_remove_any(self) -> Bool { @may_secretly(:computed_removal) }
 
 // Traces the functions with these names in a Python file.
 pub fn read(source: [u8], names: [Text]) -> List<Step> {
