@@ -16,9 +16,32 @@ pub data Gap {
 
 pub fn Pipeline.given_order(self) -> List<StepId> { List.filled_by(@steps.size, id => id) }
 
+// Whether the field is sure to be there after the first `count` steps of the order. In this worst
+// case, a step adds it only if it has to, and removes it whenever it may.
+pub spec fn Pipeline.is_sure_after(self, order: [StepId], count: Int, field: Text) -> Bool {
+  if count <= 0 { return @columns.has(field) }
+  if count > order.size or order[count - 1] >= @steps.size { return false }
+  effect = @steps[order[count - 1]].effect(field)
+  effect.guarantees() or (not effect.may_remove() and @is_sure_after(order, count - 1, field))
+}
+
+// Whether the step at this place in the order needs the field, and can't be sure of it.
+pub spec fn Pipeline.lacks(self, order: [StepId], place: Int, field: Text) -> Bool {
+  0 <= place < order.size
+    and order[place] < @steps.size
+    and @steps[order[place]].effects.get(field) is some(effect)
+    and effect.is_required()
+    and not @is_sure_after(order, place, field)
+}
+
 // Returns the gap that there would be if the step at this place in the order needed the field.
-pub fn Pipeline.gap_at(self, order: [StepId], place: Size, field: Str) -> Gap? {
+pub fn Pipeline.gap_at(self, order: [StepId], place: Size, field: Text) -> Gap? {
+  claim (result is none) == @is_sure_after(order, place, field)
+  claim if result is some(gap) { gap.step == order[place] and gap.field == field }
+
   for earlier in reverse 0..place {
+    invariant @is_sure_after(order, place, field) == @is_sure_after(order, earlier, field)
+
     effect = @steps[order[earlier]].effect(field)
     if effect.guarantees() { return none }
     if effect.may_remove() {
@@ -29,13 +52,46 @@ pub fn Pipeline.gap_at(self, order: [StepId], place: Size, field: Str) -> Gap? {
   if @columns.has(field) { none } else { Gap { step: order[place], field, removed_by: none } }
 }
 
+pub spec fn has_gap(gaps: [Gap], step: StepId, field: Text) -> Bool {
+  any gap in gaps { gap.step == step and gap.field == field }
+}
+
 // Returns every requirement that isn't met if the steps run in this order.
 pub fn Pipeline.gaps(self, order: [StepId]) -> List<Gap> {
-  var gaps = List<Gap>()
-  for place, id in order {
-    for field, effect in @steps[id].effects {
-      if effect.is_required() and @gap_at(order, place, field) is some(gap) { gaps.push(gap) }
+  claim every place in 0..order.size {
+    every field: Text {
+      if @lacks(order, place, field) { has_gap(result, order[place], field) }
     }
+  }
+
+  claim every gap in result {
+    any place in 0..order.size { order[place] == gap.step and @lacks(order, place, gap.field) }
+  }
+
+  var gaps = List<Gap>()
+  for place in 0..order.size {
+    invariant every done in 0..place {
+      every field: Text {
+        if @lacks(order, done, field) { has_gap(gaps, order[done], field) }
+      }
+    }
+
+    gaps.append(@gaps_at(order, place))
+  }
+
+  gaps
+}
+
+fn Pipeline.gaps_at(self, order: [StepId], place: Size) -> List<Gap> {
+  claim every field: Text {
+    if @lacks(order, place, field) { has_gap(result, order[place], field) }
+  }
+
+  claim every gap in result { order[place] == gap.step and @lacks(order, place, gap.field) }
+
+  var gaps = List<Gap>()
+  for field, effect in @steps[order[place]].effects {
+    if effect.is_required() and @gap_at(order, place, field) is some(gap) { gaps.push(gap) }
   }
 
   gaps
