@@ -9,6 +9,8 @@ pub data Effect {
   required_at: Int? = none,
   // The line at which it can fail even if it's given the field, as after removing it.
   lost_at: Int? = none,
+  // The first line that may write the field when it's already there.
+  replaced_at: Int? = none,
   // Whether some path reads the value that the step was given.
   is_read: Bool = false,
   when_absent: Endings = Endings { absent: true },
@@ -21,6 +23,7 @@ pub fn Effect.is_required(self) -> Bool { @required_at is not none }
 pub fn Effect.may_add(self) -> Bool { @when_absent.written }
 pub fn Effect.may_write(self) -> Bool { @when_absent.written or @when_present.written }
 pub fn Effect.may_remove(self) -> Bool { @when_present.absent }
+pub fn Effect.always_removes(self) -> Bool { @when_present == Endings { absent: true } }
 
 // Whether the field is there after the step, even if it wasn't before.
 pub fn Effect.guarantees(self) -> Bool {
@@ -31,7 +34,7 @@ fn ending(step: Flow, visit: Visit) -> Value? {
   if step.nodes[visit.node].action is :finish(dict) { visit.values[dict] } else { none }
 }
 
-fn endings(step: Flow, visits: Set<Visit>) -> Endings {
+pub fn endings(step: Flow, visits: Set<Visit>) -> Endings {
   Endings {
     absent: visits.any(visit => ending(step, visit) == :absent),
     original: visits.any(visit => ending(step, visit) == :original),
@@ -54,7 +57,13 @@ fn key_error_line(step: Flow, field: Text?, visits: Set<Visit>) -> Int? {
   none
 }
 
-fn reads_original(step: Flow, field: Text?, visit: Visit) -> Bool {
+fn write_line(step: Flow, field: Text?, visit: Visit) -> Int? {
+  node = step.nodes[visit.node]
+  :access(access) = node.action else return none
+  if access.use == :write and field == access.field { node.line } else { none }
+}
+
+pub fn reads_original(step: Flow, field: Text?, visit: Visit) -> Bool {
   match step.nodes[visit.node].action {
     :access(access) => field == access.field
       and access.use is :demand | :look
@@ -154,6 +163,7 @@ pub fn effect_on(step: Flow, field: Text?) -> Effect {
   Effect {
     required_at: key_error_line(step, field, without) else refusal_line(step, without, given),
     lost_at: key_error_line(step, field, given),
+    replaced_at: given.filter_map(visit => write_line(step, field, visit)).min(),
     is_read: given.any(visit => reads_original(step, field, visit)),
     when_absent: endings(step, without),
     when_present: endings(step, given),

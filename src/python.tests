@@ -19,9 +19,11 @@ test "subscripts and the dictionary's methods" {
   expect traced("r['a'] = 1\nprint(r['a'])\nreturn r") == "adds a"
   expect traced("r['b'] = r.pop('a')") == "needs a; adds b; removes a"
   expect traced("del r['a'], r['b']") == "needs a, b; removes a, b"
-  expect traced("r.pop('a', None)") == "may read a; removes a"
+  expect traced("r.pop('a', None)") == "removes a"
+  expect traced("f(r.pop('a', None))") == "may read a; removes a"
   expect traced("r['b'] = r.get('a')") == "may read a; adds b"
-  expect traced("r.setdefault('a', 0)") == "may read a; adds a"
+  expect traced("r.setdefault('a', 0)") == "adds a"
+  expect traced("f(r.setdefault('a', 0))") == "may read a; adds a"
   expect traced("r['a'], r['b'] = f()") == "adds a, b"
   expect traced("r['a']['b'] = 1") == "needs a"
   expect traced("r.clear()") == "removes every field that it doesn't name"

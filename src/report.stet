@@ -5,6 +5,7 @@ import ./effects { Effect }
 import ./pipeline { Gap, Pipeline, StepId }
 import ./python { Reason }
 import ./steps { Step }
+import ./unread
 
 table Verb   | label: Str {
   needs      | "needs"
@@ -17,15 +18,14 @@ table Verb   | label: Str {
 }
 
 fn Verb.applies(self, effect: Effect) -> Bool {
-  is_never_kept = not (effect.when_present.original or effect.when_present.written)
   match self {
     :needs => effect.is_required()
     :may_read => effect.is_read and not effect.is_required()
     :adds => effect.guarantees()
     :may_add => effect.may_add() and not effect.guarantees()
     :may_change => effect.may_write() and not effect.may_add()
-    :removes => effect.may_remove() and is_never_kept
-    :may_remove => effect.may_remove() and not is_never_kept
+    :removes => effect.always_removes()
+    :may_remove => effect.may_remove() and not effect.always_removes()
   }
 }
 
@@ -108,7 +108,7 @@ fn describe_steps(pipeline: Pipeline) -> List<Text> {
 fn explain_gap(pipeline: Pipeline, gap: Gap) -> List<Text> {
   var reasons = List<Text>()
   if gap.removed_by is some(id) {
-    is_certain = Verb.removes.applies(pipeline.steps[id].effect(gap.field))
+    is_certain = pipeline.steps[id].effect(gap.field).always_removes()
     reasons.push("{label(pipeline, id)} {if is_certain { "removes" } else { "may remove" }} it.")
   }
 
@@ -164,6 +164,18 @@ fn missing_fields(pipeline: Pipeline) -> List<Finding> {
   findings
 }
 
+fn overwritten_values(pipeline: Pipeline) -> List<Finding> {
+  unread.overwrites(pipeline).map(overwrite => Finding {
+    summary: "{label(pipeline, overwrite.by)} overwrites {quoted(overwrite.field)} at line {overwrite.line}.",
+    details: [
+      match overwrite.source {
+        :column => "Nothing has read the collection's own value."
+        :step(id, line) => "Nothing has read what {label(pipeline, id)} wrote at line {line}."
+      },
+    ],
+  })
+}
+
 fn finding_lines(findings: [Finding]) -> List<Text> {
   findings.flat_map(finding => [finding.summary] + finding.details.map(line => "  {line}"))
 }
@@ -188,7 +200,11 @@ pub fn render(pipeline: Pipeline) -> Report {
   add_section(edit text, "Steps", describe_steps(pipeline))
 
   var problems = 0
-  for (title, findings) in [("Missing fields", missing_fields(pipeline))] {
+  sections = [
+    ("Missing fields", missing_fields(pipeline)),
+    ("Overwritten unread", overwritten_values(pipeline)),
+  ]
+  for (title, findings) in sections {
     add_section(edit text, title, finding_lines(findings))
     problems += findings.size
   }

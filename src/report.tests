@@ -45,3 +45,39 @@ test "an uncertain step lists the fields that it has to keep" {
   expect found.text.contains("check that it keeps what later steps need: \"x\"\n")
   expect found.text.ends_with("There may be more in the uncertain steps: a (step 1).\n")
 }
+
+fn overwritten(columns: Str, bodies: [Str]) -> Text {
+  as_text(overwritten_values(samples.of(columns, bodies)))
+}
+
+test "a column or a step's value may be overwritten unread" {
+  expect overwritten("x", ["r['x'] = 1"])
+    == "a (step 1) overwrites x at line 1. Nothing has read the collection's own value."
+  expect overwritten("", ["r['x'] = 1", "f('x' in r)", "r['x'] = 2"])
+    == "c (step 3) overwrites x at line 3. Nothing has read what a (step 1) wrote at line 1."
+  expect overwritten("", ["r['x'] = 1\nr['x'] = 2"])
+    == "a (step 1) overwrites x at line 3. Nothing has read what a (step 1) wrote at line 2."
+  expect overwritten("", ["r.setdefault('x', 0)", "r['x'] = 2"]).contains("what a (step 1) wrote")
+  expect overwritten("x", ["if c: r['x'] = 1", "r['x'] = 2"]).count("overwrites") == 2
+  expect overwritten("x", ["r.setdefault('x', 0)", "r['x'] = 2"]).count("overwrites") == 1
+  expect overwritten("x", ["if 'x' in r:\n  r['x'] = 1"])
+    .starts_with("a (step 1) overwrites x at line 3")
+}
+
+test "a value that something may read isn't reported" {
+  between = each("f(r['x'])", "if c: f(r.get('x'))", "print(r)", "f(r[k])", "f(r)", "del r['x']")
+  expect overwritten("", ["r['x'] = 1", between, "r['x'] = 2"]) == ""
+  expect overwritten("", ["r['x'] = 1\n{between}\nr['x'] = 2"]) == ""
+  expect overwritten("", ["r['x'] = 1\n{between}", "r['x'] = 2"]) == ""
+}
+
+test "nor is one that's cleaned, corrected or dropped" {
+  later =
+    each("r['x'] = r['x'].strip()", "if c: r['x'] = 2", "r.setdefault('x', 2)", "r.pop('x', 0)")
+  expect overwritten("x", [later]) == ""
+  expect overwritten("", ["r['x'] = 1\n{later}"]) == ""
+}
+
+test "a field that's never there isn't cleaned, so it can't be overwritten" {
+  expect overwritten("", ["if 'x' in r: r['x'] += 1", "r['x'] = 2"]) == ""
+}

@@ -1,6 +1,7 @@
 // All that the tracer knows about one cleaning step.
 import ./effects { Effect }
 import ./python { Doubt, Function, Python, Reason }
+import ./unread { UnreadWrite }
 
 pub data Step {
   name: Text,
@@ -9,6 +10,7 @@ pub data Step {
   effects: Map<Text, Effect>,
   // What it does to any other field. A step that builds a new record drops them all.
   effect_on_others: Effect,
+  unread_writes: Map<Text, List<UnreadWrite>>,
   doubts: List<Doubt>,
 }
 
@@ -19,6 +21,10 @@ pub fn Step.of(name: Str, function: Function) -> Step {
     named,
     effects: Map.of(named.keys(), field => (field, effects.effect_on(function.flow, field))),
     effect_on_others: effects.effect_on(function.flow, none),
+    unread_writes: Map.of(
+      named.keys(),
+      field => (field, unread.unread_writes(function.flow, field)),
+    ),
     doubts: function.doubts,
   }
 }
@@ -32,6 +38,7 @@ fn Step.may_secretly(self, reason: Reason) -> Bool {
   @doubts.any(doubt => doubt.reason == reason or doubt.reason is :not_followed(_))
 }
 
+pub fn Step.may_read_any(self) -> Bool { @may_secretly(:computed_read) }
 pub fn Step.may_write_any(self) -> Bool { @may_secretly(:computed_write) }
 pub fn Step.may_remove_any(self) -> Bool { @may_secretly(:computed_removal) }
 

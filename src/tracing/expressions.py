@@ -226,6 +226,7 @@ class Expressions:
         for keyword in node.keywords:
             self.consume(keyword.value)
 
+        is_used = node not in self.frame.scope.discarded
         match node.func.attr, arguments:
             case "get", [key, *rest]:
                 self.access(Use.look, record, key)
@@ -233,10 +234,15 @@ class Expressions:
                 if as_key(key) is not None and isinstance(default, Literal):
                     return Lookup(record, as_key(key), default.value)
             case "pop", [key, *default]:
-                self.access(Use.look if default else Use.demand, record, key)
+                if not default:
+                    self.access(Use.demand, record, key)
+                elif is_used:
+                    self.access(Use.look, record, key)
                 self.access(Use.remove, record, key)
             case "setdefault", [key, *_]:
                 self.set_default(record, key)
+                if is_used:
+                    self.access(Use.look, record, key)
             case "keys" | "values" | "items", []:
                 self.inspect(record)
             case "clear", []:
@@ -253,7 +259,6 @@ class Expressions:
         found, self.graph.here = self.branch_on_key(record, key)
         self.access(Use.write, record, key)
         self.graph.join([found, self.graph.here])
-        self.access(Use.look, record, key)
 
     # Conditions. Each of these returns the point where the test held, and the point where it didn't.
 

@@ -102,6 +102,7 @@ class Scope:
         self.shared = self.reassignable.union(*map(names_in, nested))
         self.changeable = changeable_names(function, module)
         self.handed_on = names_handed_on(function)
+        self.discarded = {node.value for node in walk_scope(function.body) if isinstance(node, ast.Expr)}
 
 
 class Module:
