@@ -2,6 +2,7 @@
 import json
 import printf
 import ./effects { Effect }
+import ./misspellings
 import ./pipeline { Gap, Pipeline, StepId }
 import ./python { Reason }
 import ./steps { Step }
@@ -164,6 +165,27 @@ fn missing_fields(pipeline: Pipeline) -> List<Finding> {
   findings
 }
 
+fn likely_misspellings(pipeline: Pipeline) -> List<Finding> {
+  misspellings.find(pipeline).map(found => {
+    at = "{quoted(found.field)} at line {pipeline.steps[found.step].named[found.field]}"
+    slip = match found.slip {
+      :nothing_supplies => "looks for {at}, which nothing supplies"
+      :nothing_uses => "adds {at}, which no other step uses"
+    }
+
+    // Either of the two names may be the wrong one.
+    likely = match found.added_by {
+      some(id) => "{quoted(found.likely)}, which {label(pipeline, id)} adds"
+      none => "the column {quoted(found.likely)}"
+    }
+
+    Finding {
+      summary: "{label(pipeline, found.step)} {slip}.",
+      details: ["It's spelled like {likely}."],
+    }
+  })
+}
+
 fn overwritten_values(pipeline: Pipeline) -> List<Finding> {
   unread.overwrites(pipeline).map(overwrite => Finding {
     summary: "{label(pipeline, overwrite.by)} overwrites {quoted(overwrite.field)} at line {overwrite.line}.",
@@ -202,6 +224,7 @@ pub fn render(pipeline: Pipeline) -> Report {
   var problems = 0
   sections = [
     ("Missing fields", missing_fields(pipeline)),
+    ("Likely misspellings", likely_misspellings(pipeline)),
     ("Overwritten unread", overwritten_values(pipeline)),
   ]
   for (title, findings) in sections {

@@ -81,3 +81,40 @@ test "nor is one that's cleaned, corrected or dropped" {
 test "a field that's never there isn't cleaned, so it can't be overwritten" {
   expect overwritten("", ["if 'x' in r: r['x'] += 1", "r['x'] = 2"]) == ""
 }
+
+fn misspelled(columns: Str, bodies: [Str]) -> Text {
+  as_text(likely_misspellings(samples.of(columns, bodies)))
+}
+
+test "a field that nothing supplies is matched with the closest that something does" {
+  expect misspelled("collectors collector", ["f(r['colector'])"])
+    == "a (step 1) looks for colector at line 1, which nothing supplies. It's spelled like the column collector."
+  use = each(
+    "f(r['pais'])",
+    "f(r.get('pais'))",
+    "r.pop('pais', 0)",
+    "r['pais'] += 1",
+    "f('pais' in r)",
+  )
+  expect misspelled("País", [use]).ends_with("It's spelled like the column País.")
+  expect misspelled("", ["r['genus'] = 1", "f(r['gneus'])"])
+    == "b (step 2) looks for gneus at line 2, which nothing supplies. It's spelled like genus, which a (step 1) adds."
+  expect misspelled("genus", ["r['genus'] = r['gneus']"]).ends_with("the column genus.")
+}
+
+test "a new field that nothing uses may be meant for an old one" {
+  expect misspelled("locality", ["r['localty'] = r['locality'].strip()"])
+    == "a (step 1) adds localty at line 1, which no other step uses. It's spelled like the column locality."
+  expect misspelled("", ["r['genus'] = 1", "r['Genus'] = 1"]).count("It's spelled like") == 1
+}
+
+test "names that differ on purpose are left alone" {
+  expect misspelled("day", ["f(r['dam'])"]) == ""
+  expect misspelled("collector1", ["f(r['collector2'])"]) == ""
+  expect misspelled("minimumDepth", ["r['maximumDepth'] = r['minimumDepth']"]) == ""
+  expect misspelled("Country", ["r['country'] = r.pop('Country')"]) == ""
+  expect misspelled("country", ["f(r.get('Country') or r.get('country'))"]) == ""
+  expect misspelled("", ["r.update(latitude=1, altitude=2)"]) == ""
+  expect misspelled("name", ["r['_name'] = 1\ndel r['_name']"]) == ""
+  expect misspelled("#", ["f(r['%'])"]) == ""
+}
