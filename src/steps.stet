@@ -31,6 +31,14 @@ pub fn Step.of(name: Str, function: Function) -> Step {
 
 pub fn Step.effect(self, field: Str) -> Effect { @effects.get(field) else @effect_on_others }
 
+pub fn Step.changes(self, field: Str) -> Bool {
+  @effect(field).may_write() or @effect(field).may_remove()
+}
+
+pub fn Step.touches(self, field: Str) -> Bool {
+  @named.has(field) or @effect(field).is_read or @changes(field)
+}
+
 pub fn Step.is_uncertain(self) -> Bool { not @doubts.is_empty() }
 
 // Whether an uncertain step may do this to a field that it doesn't name.
