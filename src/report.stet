@@ -4,6 +4,7 @@ import printf
 import ./effects { Effect }
 import ./misspellings
 import ./pipeline { Gap, Pipeline, StepId }
+import ./planner
 import ./python { Reason }
 import ./steps { Step }
 import ./unread
@@ -202,6 +203,67 @@ fn finding_lines(findings: [Finding]) -> List<Text> {
   findings.flat_map(finding => [finding.summary] + finding.details.map(line => "  {line}"))
 }
 
+// These lines can be pasted into the order's file.
+fn order_lines(pipeline: Pipeline, order: [StepId]) -> List<Text> {
+  moved = planner.moved_steps(order)
+  order.map(id => {
+    name = pipeline.steps[id].name
+    if moved.has(id) { "{name}  # moved from step {id + 1}" } else { name }
+  })
+}
+
+// Warns of each change of order that could alter the results, apart from those that close a gap.
+fn side_effects(pipeline: Pipeline, gaps: [Gap], order: [StepId]) -> List<Text> {
+  var lines = List<Text>()
+  for place, id in order {
+    for overtaken in order[place + 1..].filter(other => other < id) {
+      step = pipeline.steps[id]
+      other = pipeline.steps[overtaken]
+      fields = planner.shared_fields(step, other).filter(field => {
+        not gaps.any(gap => gap.field == field and (gap.step == id or gap.step == overtaken))
+      })
+
+      change = "{step.name} now runs before {other.name}"
+      if not fields.is_empty() {
+        lines.push("{change}, and both use {fields.map(field => quoted(field)).join(", ")}.")
+      } else if step.is_uncertain() or other.is_uncertain() {
+        lines.push(
+          "{change}, and {if step.is_uncertain() { step.name } else { other.name }} is uncertain."
+        )
+      }
+    }
+  }
+
+  lines
+}
+
+fn add_proposal(edit report: Text, pipeline: Pipeline) {
+  gaps = pipeline.gaps(pipeline.given_order())
+  if gaps.is_empty() { return }
+
+  unsupplied = Set.of(gaps.map(gap => gap.field))
+    .filter(field => not pipeline.columns.has(field) and pipeline.suppliers(field).is_empty())
+  if not unsupplied.is_empty() {
+    fields = unsupplied.map(field => quoted(field)).join(", ")
+    add_section(edit report, "No order is proposed", ["No column or step guarantees {fields}."])
+    return
+  }
+
+  match planner.plan(pipeline) {
+    :order(order) => {
+      add_section(edit report, "Proposed order", order_lines(pipeline, order))
+      add_section(edit report, "Check before you use it", side_effects(pipeline, gaps, order))
+    }
+    :impossible(gap) => add_section(edit report, "No order is proposed", [
+      "The known requirements contradict each other, so no order meets them all.",
+      "Start with {label(pipeline, gap.step)}, and its need for {quoted(gap.field)}.",
+    ])
+    :gave_up => add_section(edit report, "No order is proposed", [
+      "The search stopped after {planner.max_dead_ends.with_commas()} dead ends. An order may still exist.",
+    ])
+  }
+}
+
 fn verdict(pipeline: Pipeline, problems: Int) -> Text {
   found = if problems == 0 {
     "No problems found."
@@ -232,6 +294,7 @@ pub fn render(pipeline: Pipeline) -> Report {
     problems += findings.size
   }
 
+  add_proposal(edit text, pipeline)
   text.add("\n{verdict(pipeline, problems)}\n")
   Report { text, problems }
 }

@@ -118,3 +118,29 @@ test "names that differ on purpose are left alone" {
   expect misspelled("name", ["r['_name'] = 1\ndel r['_name']"]) == ""
   expect misspelled("#", ["f(r['%'])"]) == ""
 }
+
+fn proposal(columns: Str, bodies: [Str]) -> Text {
+  var text = ""
+  add_proposal(edit text, samples.of(columns, bodies))
+  text
+}
+
+test "an order that works is left alone" { expect proposal("x", ["f(r['x'])", "r['x'] = 1"]) == "" }
+
+test "a proposal marks the steps that moved" {
+  expect proposal("", ["pass", "f(r['x'])", "f(r['x'])", "r['x'] = 1"])
+    == "\nProposed order\n  a\n  d  # moved from step 4\n  b\n  c\n"
+}
+
+test "a proposal warns of what else it may change" {
+  expect proposal("n", ["r['n'] += r['x']", "r['x'] = r['n']"])
+    .ends_with("Check before you use it\n  b now runs before a, and both use \"n\".\n")
+  expect proposal("", ["f(r['x'])", "r['x'] = r[k]"])
+    .ends_with("b now runs before a, and b is uncertain.\n")
+}
+
+test "nothing is proposed unless it meets every requirement" {
+  expect proposal("", ["f(r['x'], r['y'])", "r['x'] = 1"])
+    == "\nNo order is proposed\n  No column or step guarantees \"y\".\n"
+  expect proposal("x", ["del r['x']", "del r['x']"]).contains("contradict each other")
+}
