@@ -49,7 +49,19 @@ fn raises_key_error(step: Flow, field: Text?, visit: Visit) -> Bool {
     and visit.values[access.dict] == :absent
 }
 
+spec fn is_key_error(step: Flow, field: Text?, visit: Visit) -> Bool {
+  visit.node < step.nodes.size
+    and step.nodes[visit.node].action is :access(access)
+    and access.use == :demand
+    and field == access.field
+    and visit.values[access.dict] == :absent
+}
+
 fn key_error_line(step: Flow, field: Text?, visits: Set<Visit>) -> Int? {
+  claim every visit in visits {
+    if is_key_error(step, field, visit) { result is not none }
+  }
+
   for visit in visits {
     if raises_key_error(step, field, visit) { return step.nodes[visit.node].line }
   }
@@ -89,16 +101,6 @@ spec fn ends_without(step: Flow, path: [Visit]) -> Bool {
   last.node < step.nodes.size
     and step.nodes[last.node].action is :finish(dict)
     and last.values[dict] == :absent
-}
-
-// Whether the path's last visit demands the field of a dictionary that lacks it.
-spec fn ends_in_key_error(step: Flow, field: Text?, path: [Visit]) -> Bool {
-  last = path[path.size - 1]
-  last.node < step.nodes.size
-    and step.nodes[last.node].action is :access(access)
-    and access.use == :demand
-    and field == access.field
-    and last.values[access.dict] == :absent
 }
 
 spec fn writes(step: Flow, field: Text?, visit: Visit) -> Bool {
@@ -153,7 +155,8 @@ pub fn effect_on(step: Flow, field: Text?) -> Effect {
 
   // If any path can fail for want of the field, it's required.
   claim every path: [Visit] {
-    if step.is_path(field, flow.entry(:absent), path) and ends_in_key_error(step, field, path) {
+    if step.is_path(field, flow.entry(:absent), path)
+        and is_key_error(step, field, path[path.size - 1]) {
       result.is_required()
     }
   }

@@ -14,7 +14,11 @@ pub data Gap {
   removed_by: StepId?,
 }
 
-pub fn Pipeline.given_order(self) -> List<StepId> { List.filled_by(@steps.size, id => id) }
+pub fn Pipeline.given_order(self) -> List<StepId> {
+  claim result.size == @steps.size and every id in 0..@steps.size { result[id] == id }
+
+  List.filled_by(@steps.size, id => id)
+}
 
 // Whether the field is sure to be there after the first `count` steps of the order. In this worst
 // case, a step adds it only if it has to, and removes it whenever it may.
@@ -23,6 +27,36 @@ pub spec fn Pipeline.is_sure_after(self, order: [StepId], count: Int, field: Tex
   if count > order.size or order[count - 1] >= @steps.size { return false }
   effect = @steps[order[count - 1]].effect(field)
   effect.guarantees() or (not effect.may_remove() and @is_sure_after(order, count - 1, field))
+}
+
+// Follows one real record through the order, where `present` says whether it has the field before
+// each step. As long as the steps do no worse than their effects say, a sure field is really there.
+pub proof fn sure_fields_are_there(
+  pipeline: Pipeline,
+  order: [StepId],
+  field: Text,
+  present: [Bool],
+  count: Int,
+) {
+  require 0 <= count <= order.size, present.size == order.size + 1
+  require present[0] == pipeline.columns.has(field)
+  require every id in order { id < pipeline.steps.size }
+  require every place in 0..order.size {
+    effect = pipeline.steps[order[place]].effect(field)
+    if not present[place + 1] {
+      if present[place] {
+        effect.when_present.absent
+      } else {
+        effect.when_absent.absent or effect.is_required()
+      }
+    }
+  }
+
+  claim if pipeline.is_sure_after(order, count, field) { present[count] }
+
+  if count > 0 {
+    sure_fields_are_there(pipeline, order, field, present, count - 1)
+  }
 }
 
 // Whether the step at this place in the order needs the field, and can't be sure of it.

@@ -75,6 +75,12 @@ pub fn moved_steps(order: [StepId]) -> List<StepId> {
   moved.reversed()
 }
 
+pub spec fn meets_needs(pipeline: Pipeline, order: [StepId]) -> Bool {
+  every place in 0..order.size {
+    every field: Text { not pipeline.lacks(order, place, field) }
+  }
+}
+
 type Search {
   style: Style,
   ties: List<Pair>,
@@ -91,6 +97,8 @@ fn Search.ease(self, pipeline: Pipeline, rules: Precedence, gap: Gap) -> F64 {
 }
 
 fn Search.arrange(self, pipeline: Pipeline, rules: Precedence) -> List<StepId> {
+  claim is_permutation(result, pipeline.given_order())
+
   var with_ties = copy rules
   for pair in @ties {
     if with_ties.allows(pair) { with_ties.add(pair) }
@@ -120,6 +128,10 @@ fn with_repair(rules: Precedence, way: [Pair]) -> Precedence {
 }
 
 fn Search.run(edit self, pipeline: Pipeline, rules: Precedence) -> Plan {
+  claim if result is :order(found) {
+    is_permutation(found, pipeline.given_order()) and meets_needs(pipeline, found)
+  }
+
   order = @arrange(pipeline, rules)
 
   gap = pipeline.gaps(order).min_by(gap => @ease(pipeline, rules, gap)) else return :order(order)
@@ -152,6 +164,10 @@ fn Search.run(edit self, pipeline: Pipeline, rules: Precedence) -> Plan {
 // One bad choice early on can cost a very long search, so this starts again from time to time, with
 // what it has learned and more patience.
 fn search(pipeline: Pipeline, style: Style, dead_ends: Size) -> Plan {
+  claim if result is :order(found) {
+    is_permutation(found, pipeline.given_order()) and meets_needs(pipeline, found)
+  }
+
   var state = Search { style, ties: ties(pipeline, style) }, spent = 0
   loop {
     patience = min(5 + spent / 8, dead_ends - spent)
@@ -163,6 +179,10 @@ fn search(pipeline: Pipeline, style: Style, dead_ends: Size) -> Plan {
 }
 
 pub fn plan(pipeline: Pipeline, dead_ends: Size = max_dead_ends) -> Plan {
+  // A proposed order contains every step exactly once, and supplies each known requirement in time.
+  claim if result is :order(found) { is_permutation(found, pipeline.given_order()) }
+  claim if result is :order(found) { meets_needs(pipeline, found) }
+
   first = search(pipeline, :bring_forward, dead_ends)
   :order(order) = first else return first
   if search(pipeline, :put_off, dead_ends) is :order(other)

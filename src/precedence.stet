@@ -44,6 +44,8 @@ fn Precedence.rank(self, style: Style, id: StepId, edit ranks: List<Int?>, edit 
 
 // Returns the steps in an order that follows the rules, and otherwise stays as it was.
 pub fn Precedence.arrange(self, style: Style, given: [StepId]) -> List<StepId> {
+  claim is_permutation(result, given)
+
   var ranks = List<Int?>.filled(@before.size, none), count = 0
   visiting_order = if style == :bring_forward { copy given } else { given.reversed() }
   for id in visiting_order { @rank(style, id, edit ranks, edit count) }
