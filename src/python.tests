@@ -277,6 +277,12 @@ test "a record that's rebuilt by computed keys isn't known to drop anything" {
   expect traced(body).starts_with("uncertain")
 }
 
+test "each branch may make a copy of its own" {
+  expect traced("if c: return \{**r, 'a': 1}\n".repeat(20) + "return dict(r, a=2)") == "adds a"
+  expect traced("if c: out = dict(r, a=1)\nelse: out = dict(r, a=2, b=2)\nreturn out")
+    == "adds a; may add b"
+}
+
 test "too many copies make a step uncertain" {
   expect traced("r = dict(r)\n".repeat(7) + "r['a'] = 1\nreturn r") == "adds a"
   expect traced("r = dict(r)\n".repeat(8) + "r['a'] = 1\nreturn r").starts_with("uncertain")

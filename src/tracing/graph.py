@@ -1,6 +1,7 @@
 """Builds a step's graph, in the order that its code runs."""
+from collections import defaultdict
 from contextlib import contextmanager
-from dataclasses import dataclass
+from dataclasses import dataclass, replace
 
 from stet import Access, Action, Doubt, Flow, Function, Merge, Node, Reason, Use
 
@@ -13,6 +14,7 @@ class Point:
 
     node: int | None  # This is None where no path leads.
     variables: dict
+    dicts: int = 1  # How many dictionaries a path to here may be tracing.
 
 
 NOWHERE = Point(None, {})
@@ -38,7 +40,7 @@ class Graph:
         # For each enclosing `try` that catches KeyError, whether it deals with it quietly.
         self.key_error_handlers = []
 
-        self.clearings = {GIVEN: []}  # The nodes that empty each traced dictionary.
+        self.clearings = defaultdict(list)  # The nodes that empty each traced dictionary.
         self.copies = set()  # The dictionaries that got all of the record's fields from it.
         self.with_computed_keys = set()
 
@@ -64,10 +66,10 @@ class Graph:
     def add_node(self, action, sources, variables):
         if len(self.nodes) == MAX_NODES:
             raise TooLarge
-        for source in sources:
-            self.nodes[source.node].next.append(len(self.nodes))
+        for node in {source.node for source in sources}:
+            self.nodes[node].next.append(len(self.nodes))
         self.nodes.append(Node(action, self.line, []))
-        self.move_to(Point(len(self.nodes) - 1, variables))
+        self.move_to(Point(len(self.nodes) - 1, variables, max(source.dicts for source in sources)))
 
     def move_to(self, point):
         self.here = point
@@ -93,11 +95,12 @@ class Graph:
 
     def new_dict(self):
         """Starts to trace an empty dictionary, or returns None if there are too many."""
-        if len(self.clearings) == MAX_DICTS:
+        if self.here.dicts == MAX_DICTS:
             self.lose_track("makes too many copies of the record to follow")
             return None
-        record = Record(len(self.clearings))
-        self.clearings[record] = []
+        # Separate branches reuse the same numbers, so each can make its own copy under one name.
+        record = Record(self.here.dicts)
+        self.here = replace(self.here, dicts=record.number + 1)
         self.clear(record)
         return record
 
@@ -125,7 +128,7 @@ class Graph:
 
     def set_variables(self, variables):
         if self.is_reachable():
-            self.move_to(Point(self.here.node, variables))
+            self.move_to(replace(self.here, variables=variables))
 
     def assign(self, variable, value):
         self.set_variables({**self.here.variables, variable: value})
@@ -153,7 +156,7 @@ class Graph:
         for source in sources:
             for name, value in source.variables.items():
                 variables[name] = either(variables.get(name, value), value)
-        self.add_node(Action.nothing, {source.node: source for source in sources}.values(), variables)
+        self.add_node(Action.nothing, sources, variables)
 
     def jump(self, kind):
         if kind in self.jumps:
