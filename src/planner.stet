@@ -3,12 +3,14 @@
 // It starts from the curator's order. While that has a gap, it adds a rule that would close it, and
 // goes back to try another if the rules contradict each other. Any order that works follows one of
 // the rules on offer for each gap, so the search misses none.
+import tasks
 import ./pipeline { Gap, Pipeline, StepId }
 import ./precedence { Pair, Precedence, Style }
 import ./steps { Step }
 
 // With removals the problem is NP-hard, and the other findings shouldn't wait on it for hours.
-pub const max_dead_ends = 10_000
+const max_dead_ends = 10_000
+const max_time = 30s
 
 pub type Plan =
   | order(List<StepId>)
@@ -135,30 +137,31 @@ fn Search.run(edit self, pipeline: Pipeline, rules: Precedence) -> Plan {
   order = @arrange(pipeline, rules)
 
   gap = pipeline.gaps(order).min_by(gap => @ease(pipeline, rules, gap)) else return :order(order)
-  var options = repairs(pipeline, rules, gap).map(way => with_repair(rules, way))
-  if options.is_empty() {
+  var ways = repairs(pipeline, rules, gap)
+  if ways.is_empty() {
     if @dead_ends_left == 0 { return :gave_up }
     @dead_ends_left -= 1
     @failures.increment((gap.step, gap.field))
     return :impossible(gap)
   }
 
-  if options.size > 1 {
-    options = options
-      .map(option => (moved_steps(@arrange(pipeline, option)).size, option))
+  // The way that moves the fewest steps is tried first.
+  if ways.size > 1 {
+    ways = ways
+      .map(way => (moved_steps(@arrange(pipeline, with_repair(rules, way))).size, way))
       .sorted_by(ranked => ranked.0)
       .map(ranked => ranked.1)
   }
 
   var stuck_on: Gap? = none
-  for option in options {
-    outcome = @run(pipeline, option)
+  for way in ways {
+    outcome = @run(pipeline, with_repair(rules, way))
     :impossible(cause) = outcome else return outcome
     if stuck_on is none { stuck_on = cause }
   }
 
   @failures.increment((gap.step, gap.field))
-  :impossible(stuck_on else panic("there was an option"))
+  :impossible(stuck_on else panic("there was a way to try"))
 }
 
 // One bad choice early on can cost a very long search, so this starts again from time to time, with
@@ -191,4 +194,12 @@ pub fn plan(pipeline: Pipeline, dead_ends: Size = max_dead_ends) -> Plan {
   }
 
   first
+}
+
+// With hundreds of steps that fight over the same fields, even a few dead ends take too long.
+pub fn plan_in_time(pipeline: Pipeline) -> Plan {
+  tasks.isolated(limits: tasks.Limits { cpu: :total(max_time) }, () => plan(pipeline)) catch stop {
+    if stop.reason is not :cpu { panic("the search for an order failed: {stop}") }
+    :gave_up
+  }
 }

@@ -249,7 +249,7 @@ fn add_proposal(edit report: Text, pipeline: Pipeline) {
     return
   }
 
-  match planner.plan(pipeline) {
+  match planner.plan_in_time(pipeline) {
     :order(order) => {
       add_section(edit report, "Proposed order", order_lines(pipeline, order))
       add_section(edit report, "Check before you use it", side_effects(pipeline, gaps, order))
@@ -259,7 +259,7 @@ fn add_proposal(edit report: Text, pipeline: Pipeline) {
       "Start with {label(pipeline, gap.step)}, and its need for {quoted(gap.field)}.",
     ])
     :gave_up => add_section(edit report, "No order is proposed", [
-      "The search stopped after {planner.max_dead_ends.with_commas()} dead ends. An order may still exist.",
+      "The search was taking too long, and was stopped. An order may still exist.",
     ])
   }
 }
