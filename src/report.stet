@@ -188,14 +188,21 @@ fn likely_misspellings(pipeline: Pipeline) -> List<Finding> {
 }
 
 fn overwritten_values(pipeline: Pipeline) -> List<Finding> {
-  unread.overwrites(pipeline).map(overwrite => Finding {
-    summary: "{label(pipeline, overwrite.by)} overwrites {quoted(overwrite.field)} at line {overwrite.line}.",
-    details: [
-      match overwrite.source {
-        :column => "Nothing has read the collection's own value."
-        :step(id, line) => "Nothing has read what {label(pipeline, id)} wrote at line {line}."
-      },
-    ],
+  unread.overwrites(pipeline).map(found => {
+    lost = match found.source {
+      :column => "the collection's own value"
+      :step(id, line) => "what {label(pipeline, id)} wrote at line {line}"
+    }
+
+    var details: List<Text> = ["Nothing has read {lost}."]
+    for id in found.possible_readers {
+      details.push("{label(pipeline, id)} is uncertain, and might read it.")
+    }
+
+    Finding {
+      summary: "{label(pipeline, found.by)} overwrites {quoted(found.field)} at line {found.line}.",
+      details,
+    }
   })
 }
 

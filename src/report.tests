@@ -65,7 +65,7 @@ test "a column or a step's value may be overwritten unread" {
 }
 
 test "a value that something may read isn't reported" {
-  between = each("f(r['x'])", "if c: f(r.get('x'))", "print(r)", "f(r[k])", "f(r)", "del r['x']")
+  between = each("f(r['x'])", "if c: f(r.get('x'))", "print(r)", "del r['x']")
   expect overwritten("", ["r['x'] = 1", between, "r['x'] = 2"]) == ""
   expect overwritten("", ["r['x'] = 1\n{between}\nr['x'] = 2"]) == ""
   expect overwritten("", ["r['x'] = 1\n{between}", "r['x'] = 2"]) == ""
@@ -143,4 +143,12 @@ test "nothing is proposed unless it meets every requirement" {
   expect proposal("", ["f(r['x'], r['y'])", "r['x'] = 1"])
     == "\nNo order is proposed\n  No column or step guarantees \"y\".\n"
   expect proposal("x", ["del r['x']", "del r['x']"]).contains("contradict each other")
+}
+
+test "an uncertain step doesn't hide an overwrite, but is named as a possible reader" {
+  between = each("f(r[k])", "f(r)", "for k, v in r.items(): r[k] = v.strip()")
+  expect overwritten("x", [between, "r['x'] = 2"])
+    .ends_with("own value. a (step 1) is uncertain, and might read it.")
+  expect overwritten("", ["r['x'] = 1\nf(r[k])\nr['x'] = 2"]).ends_with("might read it.")
+  expect not overwritten("", [between, "r['x'] = 1", "r['x'] = 2"]).contains("uncertain")
 }

@@ -2,6 +2,7 @@
 import ./effects
 import ./flow { Flow, Visit }
 import ./pipeline { Pipeline, StepId }
+import ./steps { Step }
 
 // A write whose value no path through its step reads.
 pub data UnreadWrite {
@@ -69,7 +70,30 @@ fn replaces_original(step: Flow, field: Text, visit: Visit) -> Bool {
 }
 
 pub type Source = column | step(StepId, line: Int)
-pub data Overwrite { field: Text, source: Source, by: StepId, line: Int }
+
+pub data Overwrite {
+  field: Text,
+  source: Source,
+  by: StepId,
+  line: Int,
+  // The uncertain steps in between that may have read the value without naming it.
+  possible_readers: List<StepId> = [],
+}
+
+// Only a read that's spelled out counts in an uncertain step. Otherwise one that trims every value
+// would hide each column that's overwritten later.
+fn is_known_to_read(step: Step, field: Str) -> Bool {
+  step.effect(field).is_read and (step.named.has(field) or not step.is_uncertain())
+}
+
+fn possible_readers(pipeline: Pipeline, source: Source, by: StepId) -> List<StepId> {
+  first = if source is :step(id, _) { id } else { 0 }
+  pipeline
+    .steps_where(
+      step => step.may_read_any() or (step.is_uncertain() and step.effect_on_others.is_read)
+    )
+    .filter(id => first <= id <= by)
+}
 
 fn overwrites_of(pipeline: Pipeline, field: Text) -> List<Overwrite> {
   var found = List<Overwrite>(), unread = List<Source>()
@@ -78,7 +102,7 @@ fn overwrites_of(pipeline: Pipeline, field: Text) -> List<Overwrite> {
 
   for id, step in pipeline.steps {
     effect = step.effect(field)
-    if effect.is_read or step.may_read_any() { unread.clear() }
+    if is_known_to_read(step, field) { unread.clear() }
 
     // A step that only sometimes replaces a value is correcting it, and one that removes it means
     // to.
@@ -94,7 +118,7 @@ fn overwrites_of(pipeline: Pipeline, field: Text) -> List<Overwrite> {
     // A default is only written if the field may be absent, and a cleaned value if it may be there.
     may_write =
       (effect.may_add() and not is_guaranteed) or (effect.when_present.written and is_possible)
-    if may_write and not step.may_read_any() {
+    if may_write {
       for write in step.unread_writes.get(field) else [] {
         source: Source = :step(id, write.line)
         if write.replaced_at is some(line) {
@@ -107,6 +131,10 @@ fn overwrites_of(pipeline: Pipeline, field: Text) -> List<Overwrite> {
 
     is_guaranteed = effect.guarantees() or (is_guaranteed and not effect.may_remove())
     is_possible = effect.may_add() or (is_possible and not effect.always_removes())
+  }
+
+  for edit overwrite in found {
+    overwrite.possible_readers = possible_readers(pipeline, overwrite.source, overwrite.by)
   }
 
   found
