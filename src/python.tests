@@ -207,6 +207,12 @@ test "a module's constants are followed" {
     == "needs a; adds b"
 }
 
+test "a module's switch may be set either way" {
+  condition = each("ON", "not OFF", "MODE == 'strict'", "'strict' == MODE", "OFF is None")
+  source = "ON = True\nOFF = None\nMODE = 'strict'\ndef step(r):\n  if {condition}: r['a'] = 1"
+  expect traced_file(source) == "may add a"
+}
+
 test "keys that something may change are computed" {
   change = each(
     "KEYS.pop()",

@@ -284,7 +284,7 @@ class Expressions:
         """`test` gives the condition's outcome for a constant."""
         start = self.graph.here
         match value:
-            case Literal():
+            case Literal(is_setting=False):
                 return (start, NOWHERE) if test(value.value) else (NOWHERE, start)
             case Lookup(record, key, default):
                 self.graph.access(Use.found, record, key)
@@ -338,9 +338,9 @@ class Expressions:
                 return self.branch_on_key(right, left)[::way]
             case ast.Is() | ast.IsNot(), Record(), Literal():
                 return (NOWHERE, self.graph.here)[::way]
-            case ast.Is() | ast.IsNot(), _, Literal(None):
+            case ast.Is() | ast.IsNot(), _, Literal(None, is_setting=False):
                 return self.branch_on_value(left, lambda value: value is None)[::way]
-            case ast.Eq() | ast.NotEq(), _, Literal(str()):
+            case ast.Eq() | ast.NotEq(), _, Literal(str()) if isinstance(left, Lookup) or not right.is_setting:
                 return self.branch_on_value(left, lambda value: value == right.value)[::way]
         self.inspect(left)
         self.inspect(right)

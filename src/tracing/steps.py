@@ -166,6 +166,8 @@ def read_module(tree):
             ) if module.is_bound_once(name):
                 with suppress(RecursionError, TooLarge):  # Then it isn't a known constant.
                     constant = Tracer(module, Graph(statement.lineno), no_function).evaluate(value)
+                    if isinstance(constant, Literal):
+                        constant = Literal(constant.value, is_setting=True)
                     module.constants[name] = lasting(constant) if name in changeable else constant
     return module
 

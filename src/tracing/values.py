@@ -1,5 +1,5 @@
 """What the tracer knows about the value of an expression."""
-from dataclasses import dataclass
+from dataclasses import dataclass, field
 
 # Anything that isn't one of the dictionaries that are being traced.
 UNKNOWN = object()
@@ -18,6 +18,8 @@ class Record:
 @dataclass(frozen=True)
 class Literal:
     value: object
+    # A module's constant may be a switch that its users flip, so it never rules out a branch.
+    is_setting: bool = field(default=False, compare=False)
 
 
 @dataclass(frozen=True)
