@@ -15,8 +15,8 @@ import ./steps { Step }
 // Works out which fields each cleaning step needs, adds and removes.
 data Options {
   functions: cli.File,  // a Python file with the cleaning functions, which is never run
-  order: cli.File,      // a function's name on each line, in the order that they run
-  columns: cli.File,    // a CSV or tab-separated file whose first row names the columns
+  order: cli.File,  // a function's name on each line, in the order that they run
+  columns: cli.File,  // a file with a CSV or tab-separated header, or a column's name on each line
 }
 
 Options is cli.Cli {
@@ -30,9 +30,7 @@ fn read_order(file: cli.File) -> List<Text> {
   inputs.parse_order(text) catch e { fail BadInput { message: "{file}: {e.message}" } }
 }
 
-// The file may be the whole collection, so this stops after its header.
-fn read_header(file: cli.File) -> List<u8> {
-  var reader = io.reader(file.path())
+fn read_header(edit reader: io.Reader) -> List<u8> {
   var header = reader.read_line() else return []
   var is_in_quotes = inputs.has_unpaired_quote(header)
   while is_in_quotes and reader.read_line() is some(line) {
@@ -44,11 +42,24 @@ fn read_header(file: cli.File) -> List<u8> {
   header
 }
 
+// The file may be the whole collection, so this stops after a header. But a first line with only
+// one name starts a list, with a name on each line.
+fn read_column_names(path: Path) -> Set<Text> {
+  var reader = io.reader(path)
+  var columns = inputs.parse_columns(read_header(edit reader))
+  if columns.size > 1 { return columns }
+  while reader.read_line() is some(line) {
+    if not line.is_empty() { columns.add(line.utf8() else fail inputs.Problem.not_utf8) }
+  }
+
+  columns
+}
+
 fn read_columns(file: cli.File) -> Set<Text> {
-  header = read_header(file) catch e { fail BadInput { message: e.unquoted() } }
-  inputs.parse_columns(header) catch e {
+  read_column_names(file.path()) catch e {
     fail BadInput {
       message: match e {
+        io.Error(error) => error.unquoted()
         inputs.Problem(problem) => "{file}: {problem.message}"
         csv.ParseError(error) => "{file}: {error}"
       },

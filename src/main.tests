@@ -37,6 +37,11 @@ test "only the header of the columns' file is read" {
   expect Stdout.out.starts_with("1 step, 3 columns\n")
 }
 
+test "the columns may be listed one to a line" {
+  expect run_on(rename, "rename", "c\r\na\r\n\r\nd\r\n") == 0
+  expect Stdout.out.starts_with("1 step, 3 columns\n")
+}
+
 test "a field's name can't control the terminal" {
   expect run_on(`def step(r): r['\x1b[2J\u202e'] = 1`, "step", "a") == 0
   expect not Stdout.out.has(0x1b) and not Stdout.out.contains("\u{202e}")
