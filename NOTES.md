@@ -6,6 +6,10 @@
   nothing, the record that it was given goes on, with its changes.
 - What may be assumed of an uncertain step? Only the keys that it spells out count towards
   guarantees and orders. The report says wherever its other keys could change the answer.
+- May the order list a function twice? It may. Each line is then a step of its own, and a proposed
+  order has the function as often as the curator's did.
+- When does moving a step "help"? Only when the new order meets every known requirement. So while
+  some field has no supplier at all, nothing is proposed, though the report names late suppliers.
 
 ## Rules that must always hold
 1. A field that's written on only some branches is never treated as guaranteed.
@@ -14,3 +18,25 @@
 4. A proposed order supplies each known requirement before it's needed.
 5. A step that computes its keys, or that the tracer can't follow, is marked uncertain.
 6. My cleaning functions are only read, and never run.
+
+## Other rules
+- A step that returns None or another constant passes its record on. It isn't taken to drop the record.
+- A read on any branch is a need, unless a test of that same field or a quiet `except KeyError` guards
+  it. So `r["a"] if "a" in r else r["b"]` needs "b". The report adds "on some branches".
+- A step also needs a field if it always raises without it, as `assert "a" in r` does.
+- Conditions aren't compared with each other, and a module's constant never rules out a branch.
+- Any line inside a `try` may raise, and any `with` but `open` may swallow the exception.
+- Printing or logging the record, or looping over it, counts as reading all of it, and isn't uncertain.
+- Decorated, imported, async and generator steps are uncertain, with no known keys. So is one that never
+  returns, or that unrolls to over 50,000 operations. An eighth copy of the record on one path isn't followed.
+- Uncertain steps alone don't change the exit code.
+- A value is overwritten unread if every path through a step replaces or removes it, some path
+  replaces it, and nothing may have read it. Testing `"a" in r` isn't a read. In an uncertain step, only
+  a field that it names can count as read.
+- A misspelling is a field that nothing supplies, or a new one that no other step names, that's close to
+  one that is supplied. Case, accents and punctuation are ignored, and digits have to match. Names of 4
+  to 7 letters may be one edit apart, and longer ones two, or one if the field is new.
+- A proposal keeps the order of steps that share a field, and of uncertain steps, where it can, and
+  lists the pairs that it swapped for no gap of theirs. It moves few steps, but not always the fewest.
+- The search for an order stops after 10,000 dead ends or 30 seconds.
+- Column names are kept exactly, spaces included. If the first line has one name, so has every line.

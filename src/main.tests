@@ -14,6 +14,11 @@ fn run_on(functions: Str, order: Str, columns: [u8]) -> u8 {
   main()
 }
 
+const readme: Str = embed "../README.md"
+const example_steps: Str = embed "../example/cleaning.py"
+const example_order: Str = embed "../example/order.txt"
+const example_columns: Str = embed "../example/collection.csv"
+
 const rename = "def rename(r): r['b'] = r.pop('a')\n"
 
 test "each step is described" {
@@ -59,6 +64,12 @@ test "input that can't be used exits with 2" {
   mistake = each(Mistake.all)
   expect run_on(mistake.functions, mistake.order, mistake.columns) == 2
   expect Log.lines == ["tracer: {mistake.message}"] and Stdout.out == ""
+}
+
+test "the README's example" {
+  expect run_on(example_steps, example_order, example_columns) == 1
+  (_, some(findings)) = Stdout.out.cut_bytes("Missing fields\n") else panic("a field is missing")
+  expect readme.replace("\n    ", "\n").bytes.contains(findings)
 }
 
 test "a missing field exits with 1" {

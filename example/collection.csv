@@ -1,0 +1,2 @@
+especie;provincia;collector;country
+Morpho helenor;Heredia;ana mora;CR
