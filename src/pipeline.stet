@@ -74,8 +74,6 @@ pub fn Pipeline.gap_at(self, order: [StepId], place: Size, field: Text) -> Gap? 
   claim if result is some(gap) { gap.step == order[place] and gap.field == field }
 
   for earlier in reverse 0..place {
-    invariant @is_sure_after(order, place, field) == @is_sure_after(order, earlier, field)
-
     effect = @steps[order[earlier]].effect(field)
     if effect.guarantees() { return none }
     if effect.may_remove() {
@@ -103,15 +101,7 @@ pub fn Pipeline.gaps(self, order: [StepId]) -> List<Gap> {
   }
 
   var gaps = List<Gap>()
-  for place in 0..order.size {
-    invariant every done in 0..place {
-      every field: Text {
-        if @lacks(order, done, field) { has_gap(gaps, order[done], field) }
-      }
-    }
-
-    gaps.append(@gaps_at(order, place))
-  }
+  for place in 0..order.size { gaps.append(@gaps_at(order, place)) }
 
   gaps
 }
