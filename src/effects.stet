@@ -96,11 +96,15 @@ fn refusal_line(step: Flow, without: Set<Visit>, given: Set<Visit>) -> Int? {
 }
 
 // Whether the path's last visit hands on a record that lacks the field.
-spec fn ends_without(step: Flow, path: [Visit]) -> Bool {
+pub spec fn ends_without(step: Flow, path: [Visit]) -> Bool {
   last = path[path.size - 1]
   last.node < step.nodes.size
     and step.nodes[last.node].action is :finish(dict)
     and last.values[dict] == :absent
+}
+
+pub spec fn ends_in_key_error(step: Flow, field: Text?, path: [Visit]) -> Bool {
+  is_key_error(step, field, path[path.size - 1])
 }
 
 spec fn writes(step: Flow, field: Text?, visit: Visit) -> Bool {
@@ -111,7 +115,7 @@ spec fn writes(step: Flow, field: Text?, visit: Visit) -> Bool {
 }
 
 // Whether the path's last visit hands on a record.
-spec fn finishes(step: Flow, path: [Visit]) -> Bool {
+pub spec fn finishes(step: Flow, path: [Visit]) -> Bool {
   last = path[path.size - 1]
   last.node < step.nodes.size and step.nodes[last.node].action is :finish(_)
 }
@@ -122,6 +126,39 @@ proof fn stays_absent(step: Flow, field: Text?, path: [Visit]) {
   claim every dict in 0..flow.max_dicts { path[path.size - 1].values[dict] == :absent }
 
   if path.size > 1 { stays_absent(step, field, path[..path.size - 1]) }
+}
+
+// Whether the effect owns up to the worst that any path does to the field: handing on a record
+// without it, or raising KeyError for it.
+pub spec fn Effect.covers(self, step: Flow, field: Text?) -> Bool {
+  opaque
+
+  every path: [Visit] {
+    if_absent = step.is_path(field, flow.entry(:absent), path)
+    if_present = step.is_path(field, flow.entry(:original), path)
+    (if if_absent and ends_without(step, path) { @when_absent.absent })
+      and (if if_absent and ends_in_key_error(step, field, path) { @required_at is not none })
+      and (if if_present and ends_without(step, path) { @when_present.absent })
+      and (if if_present and ends_in_key_error(step, field, path) { @lost_at is not none })
+  }
+}
+
+pub proof fn covers_unnamed_fields(effect: Effect, step: Flow, field: Text) {
+  require not step.names(field), effect.covers(step, none)
+  claim effect.covers(step, field)
+
+  prove every path: [Visit] {
+    step.is_path(field, flow.entry(:absent), path) == step.is_path(none, flow.entry(:absent), path)
+  } by {
+    flow.unnamed_fields_go_alike(step, field, flow.entry(:absent), path)
+  }
+
+  prove every path: [Visit] {
+    step.is_path(field, flow.entry(:original), path)
+      == step.is_path(none, flow.entry(:original), path)
+  } by {
+    flow.unnamed_fields_go_alike(step, field, flow.entry(:original), path)
+  }
 }
 
 // A field of none stands for any that the step doesn't name.
@@ -160,6 +197,9 @@ pub fn effect_on(step: Flow, field: Text?) -> Effect {
       result.is_required()
     }
   }
+
+  // This is what the proofs about a whole pipeline rest on.
+  claim result.covers(step, field)
 
   without = step.visits_from(flow.entry(:absent), field)
   given = step.visits_from(flow.entry(:original), field)

@@ -1,5 +1,6 @@
 import random
-import ./effects { Effect, Endings }
+import ./flow { Access, Flow, Node }
+import ./python { Function }
 import ./samples
 
 // Returns the steps' names in the order that's proposed.
@@ -43,30 +44,32 @@ test "steps that share a field keep their order, and so do uncertain ones" {
 type Field = x | y | z
 type Use = needs | adds | may_add | removes | takes
 
-fn effect_of(use: Use) -> Effect {
-  written = Endings { written: true }
-  removed = Endings { absent: true }
-  match use {
-    :needs => Effect { required_at: 1, when_absent: Endings {} }
-    :adds => Effect { when_absent: written, when_present: written }
-    :may_add => Effect { when_absent: Endings { absent: true, written: true } }
-    :removes => Effect { when_present: removed }
-    :takes => Effect { required_at: 1, when_absent: Endings {}, when_present: removed }
+fn step_of(uses: Map<Text, Use>) -> Step {
+  var nodes = List<Node>()
+  for field, use in uses {
+    accesses: List<flow.Use> = match use {
+      :needs => [:demand]
+      :adds | :may_add => [:write]
+      :removes => [:remove]
+      :takes => [:demand, :remove]
+    }
+
+    if use == :may_add {
+      nodes.push(Node { action: :nothing, line: 1, next: [nodes.size + 1, nodes.size + 2] })
+    }
+
+    for access in accesses {
+      action: flow.Action = :access(Access { use: access, dict: 0, field })
+      nodes.push(Node { action, line: 1, next: [nodes.size + 1] })
+    }
   }
+
+  nodes.push(Node { action: :finish(0), line: 1, next: [] })
+  Step.of("step", Function { flow: Flow { nodes }, doubts: [] })
 }
 
 fn pipeline_of(columns: Set<Text>, uses: [Map<Text, Use>]) -> Pipeline {
-  Pipeline {
-    columns,
-    steps: uses.map(step => Step {
-      name: "step",
-      named: Map.of(step.keys(), field => (field, 1)),
-      effects: Map.of(step.keys(), field => (field, effect_of(step[field]))),
-      effect_on_others: Effect {},
-      unread_writes: Map(),
-      doubts: [],
-    }),
-  }
+  Pipeline { columns, steps: uses.map(step => step_of(step)) }
 }
 
 // The model: returns the record's fields after a step, or none if the step fails.

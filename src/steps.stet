@@ -1,23 +1,32 @@
 // All that the tracer knows about one cleaning step.
 import ./effects { Effect }
+import ./flow { Flow }
 import ./python { Doubt, Function, Python, Reason }
 import ./unread { UnreadWrite }
 
-pub data Step {
-  name: Text,
+pub type Step {
+  pub readonly name: Text,
+  // The graph that the rest sums up. Only the proofs keep it.
+  pub readonly flow: ProofOnly<Flow>,
   // The fields that the step names, and the first line that names each.
-  named: Map<Text, Int>,
-  effects: Map<Text, Effect>,
+  pub readonly named: Map<Text, Int>,
+  pub readonly effects: Map<Text, Effect>,
   // What it does to any other field. A step that builds a new record drops them all.
-  effect_on_others: Effect,
-  unread_writes: Map<Text, List<UnreadWrite>>,
-  doubts: List<Doubt>,
+  pub readonly effect_on_others: Effect,
+  pub readonly unread_writes: Map<Text, List<UnreadWrite>>,
+  pub readonly doubts: List<Doubt>,
 }
+  claim every field: Text { @effects.has(field) == @flow.names(field) }
+  claim every field, effect in @effects { effect.covers(@flow, field) }
+  claim @effect_on_others.covers(@flow, none)
 
 pub fn Step.of(name: Str, function: Function) -> Step {
+  claim result.name == name and result.flow == function.flow and result.doubts == function.doubts
+
   named = function.flow.named_fields()
   Step {
     name,
+    flow: proof_only(function.flow),
     named,
     effects: Map.of(named.keys(), field => (field, effects.effect_on(function.flow, field))),
     effect_on_others: effects.effect_on(function.flow, none),
@@ -29,7 +38,16 @@ pub fn Step.of(name: Str, function: Function) -> Step {
   }
 }
 
-pub fn Step.effect(self, field: Str) -> Effect { @effects.get(field) else @effect_on_others }
+pub fn Step.effect(self, field: Str) -> Effect {
+  // No path through the step does worse to the field, whether or not the step names it.
+  claim result.covers(@flow, field) by {
+    if not @effects.has(field) {
+      effects.covers_unnamed_fields(@effect_on_others, @flow, field)
+    }
+  }
+
+  @effects.get(field) else @effect_on_others
+}
 
 pub fn Step.changes(self, field: Str) -> Bool {
   @effect(field).may_write() or @effect(field).may_remove()
@@ -52,6 +70,18 @@ pub fn Step.may_remove_any(self) -> Bool { @may_secretly(:computed_removal) }
 
 // Traces the functions with these names in a Python file.
 pub fn read(source: [u8], names: [Text]) -> List<Step> {
+  claim if succeeds {
+    result.size == names.size
+      and any Python.read_functions(_, _) returned functions {
+        every at, step in result {
+          step.name == names[at]
+            and at < functions.size
+            and step.flow == functions[at].flow
+            and step.doubts == functions[at].doubts
+        }
+      }
+  }
+
   functions = Python.read_functions(source, names)
   List.filled_by(names.size, at => Step.of(names[at], functions[at]))
 }
