@@ -29,36 +29,6 @@ pub spec fn Pipeline.is_sure_after(self, order: [StepId], count: Int, field: Tex
   effect.guarantees() or (not effect.may_remove() and @is_sure_after(order, count - 1, field))
 }
 
-// Follows one real record through the order, where `present` says whether it has the field before
-// each step. As long as the steps do no worse than their effects say, a sure field is really there.
-pub proof fn sure_fields_are_there(
-  pipeline: Pipeline,
-  order: [StepId],
-  field: Text,
-  present: [Bool],
-  count: Int,
-) {
-  require 0 <= count <= order.size, present.size == order.size + 1
-  require present[0] == pipeline.columns.has(field)
-  require every id in order { id < pipeline.steps.size }
-  require every place in 0..order.size {
-    effect = pipeline.steps[order[place]].effect(field)
-    if not present[place + 1] {
-      if present[place] {
-        effect.when_present.absent
-      } else {
-        effect.when_absent.absent or effect.is_required()
-      }
-    }
-  }
-
-  claim if pipeline.is_sure_after(order, count, field) { present[count] }
-
-  if count > 0 {
-    sure_fields_are_there(pipeline, order, field, present, count - 1)
-  }
-}
-
 // Whether the step at this place in the order needs the field, and can't be sure of it.
 pub spec fn Pipeline.lacks(self, order: [StepId], place: Int, field: Text) -> Bool {
   0 <= place < order.size
@@ -66,6 +36,18 @@ pub spec fn Pipeline.lacks(self, order: [StepId], place: Int, field: Text) -> Bo
     and @steps[order[place]].effects.get(field) is some(effect)
     and effect.is_required()
     and not @is_sure_after(order, place, field)
+}
+
+pub spec fn Pipeline.meets_needs(self, order: [StepId]) -> Bool {
+  every place in 0..order.size {
+    every field: Text { not @lacks(order, place, field) }
+  }
+}
+
+// Whether the step may raise KeyError for the field even if it's given it. No order helps with
+// that.
+pub spec fn Pipeline.drops(self, id: StepId, field: Text) -> Bool {
+  id < @steps.size and @steps[id].effects.get(field) is some(effect) and effect.lost_at is not none
 }
 
 // Returns the gap that there would be if the step at this place in the order needed the field.

@@ -6,6 +6,7 @@
 import tasks
 import ./pipeline { Gap, Pipeline, StepId }
 import ./precedence { Pair, Precedence, Style }
+import ./runs
 import ./steps { Step }
 
 // With removals the problem is NP-hard, and the other findings shouldn't wait on it for hours.
@@ -77,12 +78,6 @@ pub fn moved_steps(order: [StepId]) -> List<StepId> {
   moved.reversed()
 }
 
-pub spec fn meets_needs(pipeline: Pipeline, order: [StepId]) -> Bool {
-  every place in 0..order.size {
-    every field: Text { not pipeline.lacks(order, place, field) }
-  }
-}
-
 type Search {
   style: Style,
   ties: List<Pair>,
@@ -131,7 +126,7 @@ fn with_repair(rules: Precedence, way: [Pair]) -> Precedence {
 
 fn Search.run(edit self, pipeline: Pipeline, rules: Precedence) -> Plan {
   claim if result is :order(found) {
-    is_permutation(found, pipeline.given_order()) and meets_needs(pipeline, found)
+    is_permutation(found, pipeline.given_order()) and pipeline.meets_needs(found)
   }
 
   order = @arrange(pipeline, rules)
@@ -168,7 +163,7 @@ fn Search.run(edit self, pipeline: Pipeline, rules: Precedence) -> Plan {
 // what it has learned and more patience.
 fn search(pipeline: Pipeline, style: Style, dead_ends: Size) -> Plan {
   claim if result is :order(found) {
-    is_permutation(found, pipeline.given_order()) and meets_needs(pipeline, found)
+    is_permutation(found, pipeline.given_order()) and pipeline.meets_needs(found)
   }
 
   var state = Search { style, ties: ties(pipeline, style) }, spent = 0
@@ -184,7 +179,12 @@ fn search(pipeline: Pipeline, style: Style, dead_ends: Size) -> Plan {
 pub fn plan(pipeline: Pipeline, dead_ends: Size = max_dead_ends) -> Plan {
   // A proposed order contains every step exactly once, and supplies each known requirement in time.
   claim if result is :order(found) { is_permutation(found, pipeline.given_order()) }
-  claim if result is :order(found) { meets_needs(pipeline, found) }
+  claim if result is :order(found) { pipeline.meets_needs(found) }
+
+  // So whichever branches its steps take, none raises KeyError for a field that it wasn't given.
+  claim if result is :order(found) { runs.never_starves(pipeline, found) } by {
+    if result is :order(found) { runs.met_needs_never_starve(pipeline, found) }
+  }
 
   first = search(pipeline, :bring_forward, dead_ends)
   :order(order) = first else return first
