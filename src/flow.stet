@@ -42,6 +42,9 @@ pub type Values = [Value; max_dicts]
 pub data Visit { node: Size, values: Values }
 
 pub fn entry(given: Value) -> Visit {
+  claim result.node == 0 and result.values[0] == given
+  claim every dict in 1..max_dicts { result.values[dict] == :absent }
+
   var values: Values = [:absent; max_dicts]
   values[0] = given
   Visit { node: 0, values }
@@ -60,6 +63,32 @@ table value_after(use: Use, value: Value) -> Value? {
 
 // Returns none if the path can't go on. A field of none stands for any that the step doesn't name.
 pub fn Action.apply(self, field: Text?, values: Values) -> Values? {
+  // Every proof about paths uses this function, so these say for themselves how dictionaries work.
+  // A field appears only by a write or a merge, and goes only by a removal or a clear.
+  claim if result is some(after) {
+    every dict in 0..max_dicts {
+      had = values[dict] != :absent
+      (after[dict] != :absent) == match self {
+        :access(access) if access.dict == dict and field == access.field =>
+          access.use == :write or (had and access.use != :remove)
+        :merge(merge) if merge.target == dict => had or values[merge.source] != :absent
+        :clear(cleared) if cleared == dict => false
+        else => had
+      }
+    }
+  }
+
+  // A path stops only at the step's end, at a KeyError, or at a test that went the other way.
+  claim (result is none) == match self {
+    :refuse | :finish(_) => true
+    :access(access) if field == access.field => if values[access.dict] == :absent {
+      access.use is :demand | :found
+    } else {
+      access.use == :not_found
+    }
+    else => false
+  }
+
   var after = values
   match self {
     :nothing | :look_at_all(_) => {}
