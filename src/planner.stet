@@ -196,8 +196,18 @@ pub fn plan(pipeline: Pipeline, dead_ends: Size = max_dead_ends) -> Plan {
   first
 }
 
+// All that's promised of a proposed order.
+pub spec fn works(pipeline: Pipeline, order: [StepId]) -> Bool {
+  order.size == pipeline.steps.size
+    and (every id in 0..pipeline.steps.size { order.count_of(id) == 1 })
+    and pipeline.meets_needs(order)
+    and runs.never_starves(pipeline, order)
+}
+
 // With hundreds of steps that fight over the same fields, even a few dead ends take too long.
 pub fn plan_in_time(pipeline: Pipeline) -> Plan {
+  claim if result is :order(found) { works(pipeline, found) }
+
   tasks.isolated(limits: tasks.Limits { cpu: :total(max_time) }, () => plan(pipeline)) catch stop {
     if stop.reason is not :cpu { panic("the search for an order failed: {stop}") }
     :gave_up
