@@ -50,6 +50,11 @@ pub spec fn Pipeline.drops(self, id: StepId, field: Text) -> Bool {
   id < @steps.size and @steps[id].effects.get(field) is some(effect) and effect.lost_at is not none
 }
 
+// Whether the curator has to be told that the step may not find the field.
+pub spec fn Pipeline.is_missing(self, id: StepId, field: Text) -> Bool {
+  @lacks(@given_order(), id, field) or @drops(id, field)
+}
+
 // Returns the gap that there would be if the step at this place in the order needed the field.
 pub fn Pipeline.gap_at(self, order: [StepId], place: Size, field: Text) -> Gap? {
   claim (result is none) == @is_sure_after(order, place, field)
@@ -101,6 +106,43 @@ fn Pipeline.gaps_at(self, order: [StepId], place: Size) -> List<Gap> {
   }
 
   gaps
+}
+
+// A field that a step needs at this line, after it may have dropped it itself.
+pub data Loss { step: StepId, field: Text, line: Int }
+
+pub fn Pipeline.losses(self) -> List<Loss> {
+  claim every id in 0..@steps.size {
+    every field: Text {
+      if @drops(id, field) {
+        any loss in result { loss.step == id and loss.field == field }
+      }
+    }
+  }
+
+  claim every loss in result { @drops(loss.step, loss.field) }
+
+  var losses = List<Loss>()
+  for id in 0..@steps.size { losses.append(@losses_of(id)) }
+
+  losses
+}
+
+fn Pipeline.losses_of(self, id: StepId) -> List<Loss> {
+  claim every field: Text {
+    if @drops(id, field) {
+      any loss in result { loss.step == id and loss.field == field }
+    }
+  }
+
+  claim every loss in result { @drops(loss.step, loss.field) }
+
+  var losses = List<Loss>()
+  for field, effect in @steps[id].effects {
+    if effect.lost_at is some(line) { losses.push(Loss { step: id, field, line }) }
+  }
+
+  losses
 }
 
 pub fn Pipeline.steps_where(self, is_wanted: fn(Step) -> Bool) -> List<StepId> {

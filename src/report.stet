@@ -3,9 +3,10 @@ import json
 import printf
 import ./effects { Effect }
 import ./misspellings
-import ./pipeline { Gap, Pipeline, StepId }
+import ./pipeline { Gap, Loss, Pipeline, StepId }
 import ./planner
 import ./python { Reason }
+import ./runs
 import ./steps { Step }
 import ./unread
 
@@ -65,13 +66,11 @@ pub fn describe_step(step: Step) -> List<Text> {
   lines
 }
 
-fn add_section(edit report: Text, title: Str, lines: [Text]) {
-  if lines.is_empty() { return }
-  report.add("\n{title}\n")
-  for line in lines { report.add("  {line}\n") }
-}
+fn label(pipeline: Pipeline, id: StepId) -> Text {
+  claim result.bytes == pipeline.steps[id].name.bytes + " (step " + signed_decimal(id + 1) + ")"
 
-fn label(pipeline: Pipeline, id: StepId) -> Text { "{pipeline.steps[id].name} (step {id + 1})" }
+  "{pipeline.steps[id].name} (step {id + 1})"
+}
 
 fn labels(pipeline: Pipeline, ids: [StepId]) -> Text {
   ids.map(id => label(pipeline, id)).join(", ")
@@ -142,28 +141,50 @@ fn explain_gap(pipeline: Pipeline, gap: Gap) -> List<Text> {
 // One problem, with any lines that explain it.
 data Finding { summary: Text, details: List<Text> = [] }
 
-fn missing_fields(pipeline: Pipeline) -> List<Finding> {
-  var findings = List<Finding>()
-  for gap in pipeline.gaps(pipeline.given_order()) {
-    effect = pipeline.steps[gap.step].effect(gap.field)
-    line = effect.required_at else panic("a gap is a field that's required")
-    when = if effect.when_absent.is_empty() { "" } else { ", on some branches" }
-    findings.push(Finding {
-      summary: "{label(pipeline, gap.step)} needs {quoted(gap.field)} at line {line}{when}.",
-      details: explain_gap(pipeline, gap),
-    })
-  }
+// The words that a missing field's finding starts with.
+fn need(pipeline: Pipeline, id: StepId, field: Text) -> Text {
+  "{label(pipeline, id)} needs {quoted(field)} at line "
+}
 
-  for id, step in pipeline.steps {
-    for field, effect in step.effects {
-      line = effect.lost_at else continue
-      findings.push(Finding {
-        summary: "{label(pipeline, id)} needs {quoted(field)} at line {line}, but may have dropped it by then.",
-      })
+fn gap_finding(pipeline: Pipeline, gap: Gap) -> Finding {
+  claim result.summary.starts_with(need(pipeline, gap.step, gap.field))
+
+  effect = pipeline.steps[gap.step].effect(gap.field)
+  line = effect.required_at else panic("a gap is a field that's required")
+  when = if effect.when_absent.is_empty() { "" } else { ", on some branches" }
+  Finding {
+    summary: "{need(pipeline, gap.step, gap.field)}{line}{when}.",
+    details: explain_gap(pipeline, gap),
+  }
+}
+
+fn loss_finding(pipeline: Pipeline, loss: Loss) -> Finding {
+  claim result.summary.starts_with(need(pipeline, loss.step, loss.field))
+
+  Finding {
+    summary: "{need(pipeline, loss.step, loss.field)}{loss.line}, but may have dropped it by then.",
+  }
+}
+
+fn missing_fields(pipeline: Pipeline) -> List<Finding> {
+  claim every id in 0..pipeline.steps.size {
+    every field: Text {
+      if pipeline.is_missing(id, field) {
+        any finding in result { finding.summary.starts_with(need(pipeline, id, field)) }
+      }
     }
   }
 
-  findings
+  claim every finding in result {
+    any id in 0..pipeline.steps.size {
+      any field: Text {
+        pipeline.is_missing(id, field) and finding.summary.starts_with(need(pipeline, id, field))
+      }
+    }
+  }
+
+  pipeline.gaps(pipeline.given_order()).map(gap => gap_finding(pipeline, gap))
+    + pipeline.losses().map(loss => loss_finding(pipeline, loss))
 }
 
 fn likely_misspellings(pipeline: Pipeline) -> List<Finding> {
@@ -207,11 +228,28 @@ fn overwritten_values(pipeline: Pipeline) -> List<Finding> {
 }
 
 fn finding_lines(findings: [Finding]) -> List<Text> {
+  claim every finding in findings { result.has(finding.summary) }
+  claim every line in result {
+    line.starts_with("  ") or any finding in findings { finding.summary == line }
+  }
+
   findings.flat_map(finding => [finding.summary] + finding.details.map(line => "  {line}"))
+}
+
+// Whether each line is the name of the order's step, with at most a comment after it.
+spec fn lists_order(pipeline: Pipeline, order: [StepId], lines: [Text]) -> Bool {
+  lines.size == order.size and every place, id in order {
+    id < pipeline.steps.size
+      and (lines[place] == pipeline.steps[id].name
+        or lines[place].bytes
+          == pipeline.steps[id].name.bytes + "  # moved from step " + signed_decimal(id + 1))
+  }
 }
 
 // These lines can be pasted into the order's file.
 fn order_lines(pipeline: Pipeline, order: [StepId]) -> List<Text> {
+  claim lists_order(pipeline, order, result)
+
   moved = planner.moved_steps(order)
   order.map(id => {
     name = pipeline.steps[id].name
@@ -244,30 +282,42 @@ fn side_effects(pipeline: Pipeline, gaps: [Gap], order: [StepId]) -> List<Text> 
   lines
 }
 
-fn add_proposal(edit report: Text, pipeline: Pipeline) {
+// The lines about a new order. They're all empty if the curator's order works.
+data Proposal { order: List<Text> = [], warnings: List<Text> = [], why_not: List<Text> = [] }
+
+spec fn Proposal.is_sound(self, pipeline: Pipeline) -> Bool {
+  @order.size == 0 or any order: [StepId] {
+    planner.works(pipeline, order) and lists_order(pipeline, order, @order)
+  }
+}
+
+fn propose(pipeline: Pipeline) -> Proposal {
+  claim result.is_sound(pipeline)
+
   gaps = pipeline.gaps(pipeline.given_order())
-  if gaps.is_empty() { return }
+  if gaps.is_empty() { return Proposal {} }
 
   unsupplied = Set.of(gaps.map(gap => gap.field))
     .filter(field => not pipeline.columns.has(field) and pipeline.suppliers(field).is_empty())
   if not unsupplied.is_empty() {
     fields = unsupplied.map(field => quoted(field)).join(", ")
-    add_section(edit report, "No order is proposed", ["No column or step guarantees {fields}."])
-    return
+    return Proposal { why_not: ["No column or step guarantees {fields}."] }
   }
 
   match planner.plan_in_time(pipeline) {
-    :order(order) => {
-      add_section(edit report, "Proposed order", order_lines(pipeline, order))
-      add_section(edit report, "Check before you use it", side_effects(pipeline, gaps, order))
+    :order(order) => Proposal {
+      order: order_lines(pipeline, order),
+      warnings: side_effects(pipeline, gaps, order),
     }
-    :impossible(gap) => add_section(edit report, "No order is proposed", [
-      "The known requirements contradict each other, so no order meets them all.",
-      "Start with {label(pipeline, gap.step)}, and its need for {quoted(gap.field)}.",
-    ])
-    :gave_up => add_section(edit report, "No order is proposed", [
-      "The search was taking too long, and was stopped. An order may still exist.",
-    ])
+    :impossible(gap) => Proposal {
+      why_not: [
+        "The known requirements contradict each other, so no order meets them all.",
+        "Start with {label(pipeline, gap.step)}, and its need for {quoted(gap.field)}.",
+      ],
+    }
+    :gave_up => Proposal {
+      why_not: ["The search was taking too long, and was stopped. An order may still exist."],
+    }
   }
 }
 
@@ -283,25 +333,57 @@ fn verdict(pipeline: Pipeline, problems: Int) -> Text {
   "{found} There may be more in the uncertain steps: {labels(pipeline, uncertain)}."
 }
 
+spec fn printed_section(title: [u8], lines: [Text]) -> [u8] {
+  if lines.size == 0 { return [] }
+  "\n".bytes + title + "\n" + lines.flat_map(line => "  ".bytes + line.bytes + "\n")
+}
+
+fn section(title: Str, lines: [Text]) -> Text {
+  claim result.bytes == printed_section(title, lines)
+
+  if lines.is_empty() { return "" }
+  var text = "\n{title}\n"
+  for line in lines { text.add("  {line}\n") }
+  text
+}
+
+fn Proposal.text(self) -> Text {
+  claim result.bytes.starts_with(printed_section("Proposed order", @order))
+
+  section("Proposed order", @order)
+    + section("Check before you use it", @warnings)
+    + section("No order is proposed", @why_not)
+}
+
 pub data Report { text: Text, problems: Int }
 
 pub fn render(pipeline: Pipeline) -> Report {
-  var text =
-    "{pipeline.steps.size.with_noun("step")}, {pipeline.columns.size.with_noun("column")}\n"
-  add_section(edit text, "Steps", describe_steps(pipeline))
-
-  var problems = 0
-  sections = [
-    ("Missing fields", missing_fields(pipeline)),
-    ("Likely misspellings", likely_misspellings(pipeline)),
-    ("Overwritten unread", overwritten_values(pipeline)),
-  ]
-  for (title, findings) in sections {
-    add_section(edit text, title, finding_lines(findings))
-    problems += findings.size
+  claim result.text.bytes.contains(
+    printed_section("Missing fields", finding_lines(missing_fields(pipeline)))
+  )
+  claim any propose(_) returned proposal {
+    proposal.is_sound(pipeline)
+      and result.text.bytes.contains(printed_section("Proposed order", proposal.order))
   }
 
-  add_proposal(edit text, pipeline)
-  text.add("\n{verdict(pipeline, problems)}\n")
+  claim if result.problems == 0 { runs.never_fails(pipeline, pipeline.given_order()) }
+
+  missing = missing_fields(pipeline)
+  misspelled = likely_misspellings(pipeline)
+  overwritten = overwritten_values(pipeline)
+  problems = missing.size + misspelled.size + overwritten.size
+  prove if problems == 0 { runs.never_fails(pipeline, pipeline.given_order()) } by {
+    runs.nothing_missing_never_fails(pipeline)
+  }
+
+  findings =
+    "{pipeline.steps.size.with_noun("step")}, {pipeline.columns.size.with_noun("column")}\n"
+      + section("Steps", describe_steps(pipeline))
+      + section("Missing fields", finding_lines(missing))
+      + section("Likely misspellings", finding_lines(misspelled))
+      + section("Overwritten unread", finding_lines(overwritten))
+  proposal = propose(pipeline)
+  text = findings + proposal.text() + "\n{verdict(pipeline, problems)}\n"
+  prove appears_at(text.bytes, printed_section("Proposed order", proposal.order), findings.size)
   Report { text, problems }
 }

@@ -119,11 +119,7 @@ test "names that differ on purpose are left alone" {
   expect misspelled("#", ["f(r['%'])"]) == ""
 }
 
-fn proposal(columns: Str, bodies: [Str]) -> Text {
-  var text = ""
-  add_proposal(edit text, samples.of(columns, bodies))
-  text
-}
+fn proposal(columns: Str, bodies: [Str]) -> Text { propose(samples.of(columns, bodies)).text() }
 
 test "an order that works is left alone" { expect proposal("x", ["f(r['x'])", "r['x'] = 1"]) == "" }
 

@@ -87,3 +87,25 @@ pub proof fn met_needs_never_starve(pipeline: Pipeline, order: [StepId]) {
     key_errors_are_foreseen(pipeline, order, run, run.paths.size - 1)
   }
 }
+
+// Whether no record can make any step raise KeyError for a field.
+pub spec fn never_fails(pipeline: Pipeline, order: [StepId]) -> Bool {
+  every run: Run { not run.fails_at(pipeline, order, run.paths.size - 1) }
+}
+
+pub proof fn nothing_missing_never_fails(pipeline: Pipeline) {
+  require every id in 0..pipeline.steps.size {
+    every field: Text { not pipeline.is_missing(id, field) }
+  }
+
+  claim never_fails(pipeline, pipeline.given_order())
+
+  prove every run: Run {
+    not run.fails_at(pipeline, pipeline.given_order(), run.paths.size - 1)
+  } by {
+    if run.fails_at(pipeline, pipeline.given_order(), run.paths.size - 1) {
+      key_errors_are_foreseen(pipeline, pipeline.given_order(), run, run.paths.size - 1)
+      prove pipeline.is_missing(run.paths.size - 1, run.field)
+    }
+  }
+}
