@@ -80,11 +80,32 @@ fn describe(error: SourceError) -> Text {
 }
 
 fn read_steps(file: cli.File, names: [Text]) -> List<Step> {
+  claim if succeeds {
+    any steps.read(_, listed) returned traced { listed == names and identical(result, traced) }
+  }
+
   source = io.read(file.path()) catch e { fail BadInput { message: e.unquoted() } }
   steps.read(source, names) catch e { fail BadInput { message: "{file}: {describe(e)}" } }
 }
 
 fn run(options: Options) -> u8 {
+  // The report is about the columns and steps that were read, in the order that was read.
+  claim before read_steps(_, names) {
+    any read_order(_) returned listed { names == listed }
+  }
+
+  claim before report.render(pipeline) {
+    (any read_columns(_) returned columns { identical(pipeline.columns, columns) })
+      and any read_steps(_, _) returned traced { identical(pipeline.steps, traced) }
+  }
+
+  // It's printed as it was made, and the exit code says what it found.
+  claim if succeeds and result != 3 {
+    any report.render(_) returned found {
+      io.printed() == found.text.bytes and result == if found.problems == 0 { 0 } else { 1 }
+    }
+  }
+
   columns = read_columns(options.columns)
   pipeline = Pipeline { columns, steps: read_steps(options.functions, read_order(options.order)) }
   found = report.render(pipeline)

@@ -76,3 +76,9 @@ test "a missing field exits with 1" {
   expect run_on(rename, "rename", "c") == 1
   expect Stdout.out.contains("Missing fields\n  rename (step 1) needs \"a\" at line 1.\n")
 }
+
+test "a report that can't be written exits with 3" {
+  Stdout.write_unbuffered.answer_next(:failed(:full))
+  expect run_on(rename, "rename", "a") == 3
+  expect Log.lines[0].starts_with("tracer: the report is incomplete")
+}
