@@ -1,0 +1,86 @@
+"""Makes up cleaning steps for the other scripts, and the world that they run in."""
+import random
+import re
+import sys
+
+# Each script takes a seed, for a longer search by hand.
+rng = random.Random(int(sys.argv[1]) if sys.argv[1:] else 0)
+
+FIELDS = "abc"
+
+# In these templates, K and L are keys, R and S are dictionaries, V is a value and C is a condition.
+VALUES = ["1", "None", "risky()", "R[K]", "R.get(K)", "R.pop(K)", "R.pop(K, 0)", "R.setdefault(K, 1)", "(V if C else V)"]
+CONDITIONS = [
+    "coin()", "coin()", "K in R", "K not in R", "R.get(K)", "R.get(K, 1)", "R.get(K) is None", "R.get(K) != 'x'",
+    "v", "not C", "(C and C)", "(C or C)", "has(R, K)", "all(k in R for k in (K, L))", "any(R.get(k) for k in (K, L))",
+]
+STATEMENTS = [
+    "R[K] = V", "R[K] = V", "R[K] = V", "V", "C and V", "del R[K]", "v = R.get(K)", "R.update({K: V}, c=V)",
+    "R |= {K: V}", "R.update(S)", "R.clear()", "move(R, K, L)", "assert C", "[R.pop(k) for k in (K, L) if C]",
+    "out = {**R, K: V}", "out = {K: V, **R}", "out = {K: V}", "out = R", "out = stamped(R)",
+    "return R", "return", "return dict(R, a=V)", "return {K: V}", "raise ValueError",
+]
+BLOCKS = [
+    ["if C:"], ["if C:", "else:"], ["if C:", "elif C:", "else:"],
+    ["while coin():", "else:"], ["for _ in range(coin() + coin()):"], ["for key in (K, L):", "else:"],
+    ["try:", "except KeyError:"], ["try:", "except ValueError:", "else:"], ["try:", "finally:"],
+    ["try:", "except Exception:", "finally:"], ["with suppress(KeyError):"], ["with suppress(ValueError):"],
+]
+HELPERS = """
+from contextlib import suppress
+def has(record, key): return key in record
+def stamped(record): return {**record, 'b': 1}
+def move(record, old, new):
+    if coin(): return
+    record[new] = record.pop(old)
+"""
+
+
+class Maker:
+    """Makes steps of the templates above, and of any others that it's given."""
+
+    def __init__(self, keys=(), conditions=(), statements=(), blocks=(), start=()):
+        keys = [*map(repr, FIELDS), *keys]
+        self.choices = {"K": keys, "L": keys, "V": VALUES, "C": [*CONDITIONS, *conditions]}
+        self.choices["R"] = self.choices["S"] = ["r", "r", "out"]
+        self.statements, self.blocks, self.start = [*STATEMENTS, *statements], [*BLOCKS, *blocks], start
+
+    def fill(self, template):
+        return re.sub(r"\b[KLRSVC]\b", lambda match: self.fill(rng.choice(self.choices[match[0]])), template)
+
+    def block(self, depth, in_loop):
+        lines = []
+        for _ in range(rng.randint(1, 3)):
+            if depth and rng.random() < 0.4:
+                for header in rng.choice(self.blocks):
+                    body = self.block(depth - 1, in_loop or header.startswith(("for", "while")))
+                    lines += [self.fill(header), *("    " + line for line in body)]
+            else:
+                lines.append(self.fill(rng.choice(self.statements + ["break", "continue"] * 2 * in_loop)))
+        return lines
+
+    def step(self, name, depth):
+        start = [rng.choice(["out = r", "out = dict(r)"]), "v = coin()", *self.start]
+        # The last line never runs. It makes `out` a record, so that its KeyErrors are the tracer's business.
+        return function(name, [*start, *self.block(depth, False), self.fill("return R"), "return out"])
+
+
+def function(name, lines):
+    return f"def {name}(r):\n" + "".join(f"    {line}\n" for line in lines)
+
+
+def coin():
+    return rng.random() < 0.5
+
+
+def risky():
+    if coin():
+        raise ValueError
+    return 1
+
+
+def load(source, **names):
+    """Runs a module for real, and returns its names."""
+    module = {"coin": coin, "risky": risky, **names}
+    exec(source, module)
+    return module

@@ -1,0 +1,30 @@
+"""Runs the built program for the other scripts, and takes its report apart."""
+import os
+import re
+import subprocess
+import tempfile
+from pathlib import Path
+
+
+class Report:
+    def __init__(self, source, order, columns):
+        inputs = {"steps.py": source, "order.txt": "\n".join(order), "columns.csv": ",".join(columns)}
+        with tempfile.TemporaryDirectory(dir=".") as folder:
+            for name, text in inputs.items():
+                Path(folder, name).write_text(text)
+            run = subprocess.run([os.environ["PROGRAM"], *inputs], cwd=folder, capture_output=True, text=True)
+        assert run.returncode in (0, 1), f"{source}\n{run.stderr}"
+        self.text, self.exit_code = run.stdout, run.returncode
+
+    def section(self, title):
+        found = re.search(rf"^{title}\n((?:  .*\n)+)", self.text, re.MULTILINE)
+        return found[1] if found else ""
+
+    def certain_steps(self):
+        """Maps the name of each step that isn't uncertain to the lines that describe it."""
+        found = re.findall(r"^  \d+\. (\w+)\n((?: {7}.*\n)*)", self.section("Steps"), re.MULTILINE)
+        return {name: [line.strip() for line in lines.splitlines()] for name, lines in found}
+
+    def dropped(self):
+        """Returns the name of each step that may drop a field that it needs, with that field."""
+        return set(re.findall(r'^  (\w+) .* needs "(\w+)" .* dropped', self.section("Missing fields"), re.MULTILINE))
