@@ -213,6 +213,18 @@ test "a module's switch may be set either way" {
   expect traced_file(source) == "may add a"
 }
 
+test "so may one that's in a table, or that's only used on some paths" {
+  start = "ON = True\nOPTIONS = \{'a': True}\nWANTED = [('a', True)]\ndef step(r):\n  "
+  body = each(
+    "if OPTIONS['a']: r['a'] = 1",
+    "for k, on in OPTIONS.items():\n    if on: r[k] = 1",
+    "for k, on in WANTED:\n    if on: r[k] = 1",
+    "on = True if c else ON\n  if on: r['a'] = 1",
+    "for on in (True,) if c else (ON,):\n    if on: r['a'] = 1",
+  )
+  expect traced_file(start + body) == "may add a"
+}
+
 test "keys that something may change are computed" {
   change = each(
     "KEYS.pop()",

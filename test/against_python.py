@@ -29,6 +29,15 @@ COMPUTED_KEYS = [
 ]
 COMPUTED_LOOPS = ["for key in CHANGED:", "for key in CHANGED_NAMES.values():", "for key in list(R):"]
 
+SWITCHES = """
+ON = {0}
+OPTIONS = {{'on': {0}, 'mode': {1!r}}}
+WANTED = (('a', {0}), ('b', True))
+"""
+SETTINGS = [load(SWITCHES.format(is_on, mode)) for is_on in (True, False) for mode in ("strict", "lax")]
+SWITCHED_CONDITIONS = ["ON", "OPTIONS['on']", "OPTIONS['mode'] == 'strict'", "(True if coin() else ON)", "wanted"]
+SWITCHED_LOOPS = ["for key, wanted in WANTED:", "for _, wanted in OPTIONS.items():"]
+
 
 class Computed(str):
     """A key that was worked out at run time. A dictionary can't use it in any way without hashing it."""
@@ -50,6 +59,11 @@ def computed():
     return Computed(rng.choice(FIELDS + UNNAMED))
 
 
+def set_switches(module):
+    """The report has to hold for settings other than the ones that were traced."""
+    module.update(rng.choice(SETTINGS))
+
+
 def check(module, name, described, dropped):
     def says(field, *verbs):
         is_named = any(f'"{field}"' in line for line in described)
@@ -59,6 +73,7 @@ def check(module, name, described, dropped):
         before = {field: value for field, value in zip(FIELDS, values) if value != "absent"} | {UNNAMED: "x"}
         for _ in range(8):
             module["reconfigure"]()
+            set_switches(module)
             given, Computed.was_used = dict(before), False
             try:
                 after = module[name](given)
@@ -87,7 +102,7 @@ def check_steps(maker, depth, count=STEPS):
     sources = {f"step{number}": maker.step(f"step{number}", depth) for number in range(count)}
     # Nothing supplies this field, so there's no search for an order of all these unrelated steps.
     source = HELPERS + CONSTANTS + "".join(sources.values()) + "def last(r): r['unsupplied']\n"
-    report = Report(source, [*sources, "last"], ["other"])
+    report = Report(SWITCHES.format(True, "strict") + source, [*sources, "last"], ["other"])
     assert report.exit_code == 1
 
     module, certain, dropped = load(source, computed=computed), report.certain_steps(), report.dropped()
@@ -119,6 +134,9 @@ def main():
     for key in COMPUTED_KEYS:
         check_steps(keyed_maker([key, "key"], []), depth=1, count=150)
     check_steps(keyed_maker(["key", "key"], COMPUTED_LOOPS), depth=1, count=300)
+
+    loops = [[loop] for loop in SWITCHED_LOOPS]
+    check_steps(Maker(conditions=SWITCHED_CONDITIONS * 6, blocks=loops, start=["wanted = ON"]), depth=2, count=500)
 
 
 main()

@@ -11,7 +11,7 @@ from .handlers import Handlers
 from .helpers import Helpers
 from .loops import Loops
 from .names import Module, Scope, bindings, changeable_names, positional_parameters
-from .values import GIVEN, UNKNOWN, Literal, Record, Table, elements, lasting
+from .values import GIVEN, UNKNOWN, Literal, Record, Table, as_setting, elements, lasting
 
 
 class Tracer(Displays, Expressions, Handlers, Helpers, Loops):
@@ -166,9 +166,7 @@ def read_module(tree):
             ) if module.is_bound_once(name):
                 with suppress(RecursionError, TooLarge):  # Then it isn't a known constant.
                     constant = Tracer(module, Graph(statement.lineno), no_function).evaluate(value)
-                    if isinstance(constant, Literal):
-                        constant = Literal(constant.value, is_setting=True)
-                    module.constants[name] = lasting(constant) if name in changeable else constant
+                    module.constants[name] = as_setting(lasting(constant) if name in changeable else constant)
     return module
 
 

@@ -72,9 +72,34 @@ def elements(value):
     return None
 
 
+def as_setting(value):
+    """Marks each constant in the value as one that the module's users may set another way."""
+    match value:
+        case Literal():
+            return Literal(value.value, is_setting=True)
+        case Items():
+            return Items(tuple(map(as_setting, value.values)), value.is_list)
+        case Table():
+            return Table(tuple((as_setting(key), as_setting(entry)) for key, entry in value.entries))
+    return value
+
+
+def has_setting(value):
+    match value:
+        case Literal():
+            return value.is_setting
+        case Items():
+            return any(map(has_setting, value.values))
+        case Table():
+            return any(has_setting(key) or has_setting(entry) for key, entry in value.entries)
+    return False
+
+
 def either(first, second):
-    if first == second:
+    if first is second:
         return first
+    if first == second:
+        return as_setting(first) if has_setting(second) else first
     return MAYBE_RECORD if may_be_record(first) or may_be_record(second) else UNKNOWN
 
 
