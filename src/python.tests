@@ -270,6 +270,9 @@ test "a copy is built from left to right" {
   expect traced("return \{**r, 'b': r['a']}") == "needs a; adds b"
   expect traced("return \{**r, 'b': r.pop('a')}") == "needs a; adds b"
   expect traced("return \{'b': r.pop('a'), **r}") == "needs a; adds b; removes a"
+  expect traced("return dict(r, b=r.pop('a'))") == "needs a; adds b; removes a"
+  expect traced("return dict(**r, b=r.pop('a'))") == "needs a; adds b"
+  expect traced("return dict(**r, b=r.setdefault('a', 1))") == "may read a; adds b"
   expect traced("return dict(r, b=1) if c else r") == "may add b"
   expect traced("r |= \{'a': 1}") == "adds a"
   expect steps.read("def step(r): return \{'a': 0, **r}", ["step"])[0].effect("a").when_present

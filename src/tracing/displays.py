@@ -30,10 +30,14 @@ class Displays:
 
     def evaluate_update(self, call):
         """Returns the dictionaries that the arguments of dict() or update() stand for."""
-        return [self.evaluate_argument(argument) for argument in call.args] + [
+        positional = [self.evaluate_argument(argument) for argument in call.args]
+        keywords = (
             self.evaluate_entry(Literal(keyword.arg), keyword.value) if keyword.arg else self.evaluate(keyword.value)
             for keyword in call.keywords
-        ]
+        )
+        # Python copies what ** spreads before it evaluates the next keyword, which may change the original.
+        is_copied_early = any(keyword.arg is None for keyword in call.keywords[:-1])
+        return positional + ([self.combine(keywords)] if is_copied_early else list(keywords))
 
     def entries(self, value):
         if isinstance(value, Table):
