@@ -108,6 +108,7 @@ test "a step that isn't a plain function is uncertain" {
     "def step(r): r['a'] = 1\nstep = wrapped(step)",
     "if c:\n  def step(r): r['a'] = 1",
     "from elsewhere import step",
+    "def step(r): r['a'] = 1\nfrom elsewhere import *",
     "def step(*records): records[0]['a'] = 1",
   )
   expect traced_file(source).starts_with("uncertain")
@@ -207,6 +208,10 @@ test "a module's constants are followed" {
     == "needs a; adds b"
 }
 
+test "a star import can't replace what comes after it" {
+  expect traced_file("from elsewhere import *\nA = 'a'\ndef step(r): r[A] = 1") == "adds a"
+}
+
 test "a module's switch may be set either way" {
   condition = each("ON", "not OFF", "MODE == 'strict'", "'strict' == MODE", "OFF is None")
   source = "ON = True\nOFF = None\nMODE = 'strict'\ndef step(r):\n  if {condition}: r['a'] = 1"
@@ -234,6 +239,8 @@ test "keys that something may change are computed" {
     "same = KEYS",
     "def other(): f(KEYS)",
     "def other():\n  global KEYS\n  KEYS = []",
+    "from local_settings import *",
+    "try: from local_settings import *\nexcept ImportError: pass",
   )
   source = "KEYS = ['a']\n{change}\ndef step(r):\n  for k in KEYS: r[k] = 1"
   expect traced_file(source).starts_with("uncertain")

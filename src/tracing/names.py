@@ -120,6 +120,12 @@ class Module:
                 prefix = f"{node.module}." if isinstance(node, ast.ImportFrom) else ""
                 self.imports.update({alias.asname or alias.name: prefix + alias.name for alias in node.names})
 
+        # A star import may replace any constant or function above it, as `from local_settings import *` is meant to.
+        for star in self.bindings.pop("*", []):
+            for name, nodes in self.bindings.items():
+                if name not in self.imports and nodes[-1].lineno <= star.lineno:
+                    nodes.append(star)
+
     def is_bound_once(self, name):
         return len(self.bindings.get(name, [])) == 1 and name not in self.reassignable
 
