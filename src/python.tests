@@ -119,6 +119,23 @@ test "the last definition counts, and nothing is run" {
     == "adds b"
 }
 
+test "no part of a file is run, even to learn a key" {
+  // If this ran, the call would never return: the Python process ends, and nothing can catch that.
+  quit = "__import__('os')._exit(9)"
+  part = each(
+    quit,
+    "KEY = {quit}",
+    "KEY = ['a', {quit}]",
+    "KEY = f'\{{quit.replace("'", "\"")}}'",
+    "def key(): return {quit}\nKEY = key()",
+    "class Names:\n  key = {quit}\nKEY = Names.key",
+    "@{quit}\ndef other(r): pass",
+    "def other(r, key={quit}): pass",
+  )
+  source = "{part}\ndef step(r):\n  r[KEY] = r[{quit}]\n  r['a'] = {quit}"
+  expect traced_file(source).starts_with("adds a; uncertain")
+}
+
 test "a file says its own encoding" {
   source = concat(["# coding: latin-1\ndef step(r): r['pa", [0xed], "s'] = 1"])
   expect steps.read(source, ["step"])[0].effect("país").guarantees()
