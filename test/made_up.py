@@ -1,4 +1,5 @@
 """Makes up cleaning steps for the other scripts, and the world that they run in."""
+import itertools
 import random
 import re
 import sys
@@ -85,3 +86,18 @@ def load(source, **names):
     module = {"coin": coin, "risky": risky, **names}
     exec(source, module)
     return module
+
+
+def every_way(run):
+    """Yields what run(coin) returns for each way that its coins can fall."""
+    pending = [[]]
+    while pending:
+        flips, used = pending.pop(), itertools.count()
+
+        def flip():
+            if (at := next(used)) == len(flips):
+                pending.append([*flips, True])
+                flips.append(False)
+            return flips[at]
+
+        yield run(flip)

@@ -2,7 +2,9 @@
 import os
 import re
 import subprocess
+import sys
 import tempfile
+from concurrent.futures import ThreadPoolExecutor
 from pathlib import Path
 
 
@@ -28,3 +30,24 @@ class Report:
     def dropped(self):
         """Returns the name of each step that may drop a field that it needs, with that field."""
         return set(re.findall(r'^  (\w+) .* needs "(\w+)" .* dropped', self.section("Missing fields"), re.MULTILINE))
+
+    def missing(self):
+        """Returns the place of each step that may not find a field, with that field."""
+        found = re.findall(r'^  \w+ \(step (\d+)\) needs "(\w+)"', self.section("Missing fields"), re.MULTILINE)
+        return {(int(number) - 1, field) for number, field in found}
+
+    def proposal(self):
+        return [line.split()[0] for line in self.section("Proposed order").splitlines()]
+
+
+def check_each(pipelines, check):
+    """Traces each (source, order, columns), and returns what `check` says of it and its report."""
+    with ThreadPoolExecutor(3) as pool:
+        reports = list(pool.map(lambda pipeline: Report(*pipeline), pipelines))
+    outcomes = []
+    for (source, order, columns), report in zip(pipelines, reports):
+        try:
+            outcomes.append(check(source, order, columns, report))
+        except AssertionError as error:
+            sys.exit(f"{source}\nOrder: {order}\nColumns: {columns}\n\n{report.text}\nBut {error}.")
+    return outcomes
