@@ -82,6 +82,26 @@ test "a field that's never there isn't cleaned, so it can't be overwritten" {
   expect overwritten("", ["if 'x' in r: r['x'] += 1", "r['x'] = 2"]) == ""
 }
 
+test "a value that's never written isn't overwritten" {
+  expect overwritten("x", ["f(r['x'])", "r.setdefault('x', 0)\nr['x'] = 1"]) == ""
+  expect overwritten("x", ["f(r['x'])", "return \{'x': 0, **r}", "r['x'] = 1"]) == ""
+  expect overwritten("", ["if 'x' in r: r['x'] = 0\nr['x'] = 1"]) == ""
+}
+
+test "a step may overwrite its own value by a merge or a new record, or before removing it" {
+  later = each(
+    "new = \{}; new['x'] = 2; r.update(new)",
+    "return \{'x': 2}",
+    "r['x'] = 2; r['y'] = r.pop('x')",
+  )
+  expect overwritten("", ["r['x'] = 1\n{later}"])
+    == "a (step 1) overwrites x at line 3. Nothing has read what a (step 1) wrote at line 2."
+}
+
+test "a field that's missing doesn't hide a later overwrite" {
+  expect overwritten("", ["f(r['x'])", "r['x'] = 1", "r['x'] = 2"]).starts_with("c (step 3)")
+}
+
 fn misspelled(columns: Str, bodies: [Str]) -> Text {
   as_text(likely_misspellings(samples.of(columns, bodies)))
 }

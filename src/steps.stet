@@ -2,7 +2,7 @@
 import ./effects { Effect }
 import ./flow { Flow }
 import ./python { Doubt, Function, Python, Reason }
-import ./unread { UnreadWrite }
+import ./unread { Write }
 
 pub type Step {
   pub readonly name: Text,
@@ -13,7 +13,7 @@ pub type Step {
   pub readonly effects: Map<Text, Effect>,
   // What it does to any other field. A step that builds a new record drops them all.
   pub readonly effect_on_others: Effect,
-  pub readonly unread_writes: Map<Text, List<UnreadWrite>>,
+  pub readonly writes: Map<Text, List<Write>>,
   pub readonly doubts: List<Doubt>,
 }
   claim every field: Text { @effects.has(field) == @flow.names(field) }
@@ -30,10 +30,7 @@ pub fn Step.of(name: Str, function: Function) -> Step {
     named,
     effects: Map.of(named.keys(), field => (field, effects.effect_on(function.flow, field))),
     effect_on_others: effects.effect_on(function.flow, none),
-    unread_writes: Map.of(
-      named.keys(),
-      field => (field, unread.unread_writes(function.flow, field)),
-    ),
+    writes: Map.of(named.keys(), field => (field, unread.writes_of(function.flow, field))),
     doubts: function.doubts,
   }
 }

@@ -1,14 +1,43 @@
 // Finds values that are overwritten before anything could have read them.
-import ./effects
+import ./effects { Effect }
 import ./flow { Flow, Visit }
 import ./pipeline { Pipeline, StepId }
 import ./steps { Step }
 
-// A write whose value no path through its step reads.
-pub data UnreadWrite {
-  line: Int,
-  // Where the step itself replaces the value, or none if the value may be handed on.
-  replaced_at: Int?,
+// What becomes of a value within the step that writes it. Of its paths' fates, the last one here
+// counts.
+pub type Fate =
+  | dropped        // It's removed, or never written at all.
+  | replaced(Int)  // It's replaced at this line.
+  | handed_on
+  | read
+
+table rank(fate: Fate) -> Int {
+  :dropped     => 0
+  :replaced(_) => 1
+  :handed_on   => 2
+  :read        => 3
+}
+
+// A default is only written if the step isn't given the field, and a cleaned value only if it is.
+pub data Write { line: Int, when_absent: Fate = :dropped, when_present: Fate = :dropped }
+
+// What a record may be like, as to one field, when a step's turn comes.
+data Presence { may_lack: Bool, may_have: Bool }
+
+fn Presence.after(self, effect: Effect) -> Presence {
+  may_have = (@may_lack and effect.may_add())
+    or (@may_have and (effect.when_present.original or effect.when_present.written))
+  may_lack = (@may_lack and effect.when_absent.absent) or (@may_have and effect.may_remove())
+
+  // If no record gets past the step, the later ones are still worth checking.
+  Presence { may_lack: may_lack or not may_have, may_have }
+}
+
+fn Write.fate(self, given: Presence) -> Fate {
+  if not given.may_have { return @when_absent }
+  if not given.may_lack { return @when_present }
+  if rank(@when_absent) > rank(@when_present) { @when_absent } else { @when_present }
 }
 
 // Returns the visits that can follow a write, with the value that it wrote as the original.
@@ -34,39 +63,50 @@ fn written_dict(step: Flow, field: Text, visit: Visit) -> flow.Dict? {
   if access.use == :write and access.field == field { access.dict } else { none }
 }
 
-pub fn unread_writes(step: Flow, field: Text) -> List<UnreadWrite> {
-  var writes_at = Map<Size, List<Visit>>()
-  for start in [flow.entry(:absent), flow.entry(:original)] {
-    for visit in step.visits_from(start, field) {
-      if written_dict(step, field, visit) is not none {
-        writes_at.get_or_insert(visit.node, []).push(visit)
-      }
-    }
-  }
-
-  var unread = List<UnreadWrite>()
-  for node, writes in writes_at {
-    dict = written_dict(step, field, writes[0]) else panic("only writes were kept")
-    after = visits_after(step, field, writes, dict)
-    endings = effects.endings(step, after)
-    if endings.is_empty() or after.any(visit => effects.reads_original(step, field, visit)) {
-      continue
-    }
-
-    line = step.nodes[node].line
-    if endings.original {
-      unread.push_unique(UnreadWrite { line, replaced_at: none })
-    } else if after.keys().first_where(visit => replaces_original(step, field, visit))
-        is some(visit) {
-      unread.push_unique(UnreadWrite { line, replaced_at: step.nodes[visit.node].line })
-    }
-  }
-
-  unread
+// Whether a merge pours the record over some defaults, as {"a": 0, **record} does.
+fn merges_record(step: Flow, node: Size, source: flow.Dict) -> Bool {
+  step.visits_from(flow.entry(:original), none)
+    .any(visit => visit.node == node and visit.values[source] == :original)
 }
 
 fn replaces_original(step: Flow, field: Text, visit: Visit) -> Bool {
-  written_dict(step, field, visit) is some(dict) and visit.values[dict] == :original
+  match step.nodes[visit.node].action {
+    :access(_) => written_dict(step, field, visit) is some(dict) and visit.values[dict] == :original
+    :merge(merge) => visit.values[merge.target] == :original
+      and visit.values[merge.source] == :written
+      and not merges_record(step, visit.node, merge.source)
+    // The step leaves its record behind, for a new one with another value.
+    :finish(dict) => visit.values[0] == :original and visit.values[dict] == :written
+    :nothing | :look_at_all(_) | :clear(_) | :refuse => false
+  }
+}
+
+// Takes the visits that paths make to one write.
+fn fate_of(step: Flow, field: Text, visits: [Visit]) -> Fate {
+  dict = written_dict(step, field, visits[0]) else panic("only writes were kept")
+  after = visits_after(step, field, visits, dict)
+  if after.any(visit => effects.reads_original(step, field, visit)) { return :read }
+
+  endings = effects.endings(step, after)
+  if endings.original { return :handed_on }
+  if endings.is_empty() { return :dropped }
+  replacing = after.keys().first_where(visit => replaces_original(step, field, visit))
+  if replacing is some(visit) { :replaced(step.nodes[visit.node].line) } else { :dropped }
+}
+
+pub fn writes_of(step: Flow, field: Text) -> List<Write> {
+  var writes = Map<Size, Write>()
+  for given in [flow.Value.absent, :original] {
+    reached = step.visits_from(flow.entry(given), field)
+      .filter(visit => written_dict(step, field, visit) is not none)
+    for node, visits in reached.keys().group_by(visit => visit.node) {
+      edit write = writes.get_or_insert(node, Write { line: step.nodes[node].line })
+      fate = fate_of(step, field, visits)
+      if given == :absent { write.when_absent = fate } else { write.when_present = fate }
+    }
+  }
+
+  writes.values()
 }
 
 pub type Source = column | step(StepId, line: Int)
@@ -97,8 +137,9 @@ fn possible_readers(pipeline: Pipeline, source: Source, by: StepId) -> List<Step
 
 fn overwrites_of(pipeline: Pipeline, field: Text) -> List<Overwrite> {
   var found = List<Overwrite>(), unread = List<Source>()
-  var is_guaranteed = pipeline.columns.has(field), is_possible = is_guaranteed
-  if is_guaranteed { unread.push(:column) }
+  is_column = pipeline.columns.has(field)
+  var presence = Presence { may_lack: not is_column, may_have: is_column }
+  if is_column { unread.push(:column) }
 
   for id, step in pipeline.steps {
     effect = step.effect(field)
@@ -115,22 +156,16 @@ fn overwrites_of(pipeline: Pipeline, field: Text) -> List<Overwrite> {
       unread.clear()
     }
 
-    // A default is only written if the field may be absent, and a cleaned value if it may be there.
-    may_write =
-      (effect.may_add() and not is_guaranteed) or (effect.when_present.written and is_possible)
-    if may_write {
-      for write in step.unread_writes.get(field) else [] {
-        source: Source = :step(id, write.line)
-        if write.replaced_at is some(line) {
-          found.push(Overwrite { field, source, by: id, line })
-        } else {
-          unread.push(source)
-        }
+    for write in step.writes.get(field) else [] {
+      source: Source = :step(id, write.line)
+      match write.fate(presence) {
+        :replaced(line) => found.push_unique(Overwrite { field, source, by: id, line })
+        :handed_on => unread.push_unique(source)
+        :dropped | :read => {}
       }
     }
 
-    is_guaranteed = effect.guarantees() or (is_guaranteed and not effect.may_remove())
-    is_possible = effect.may_add() or (is_possible and not effect.always_removes())
+    presence = presence.after(effect)
   }
 
   for edit overwrite in found {

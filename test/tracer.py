@@ -36,6 +36,14 @@ class Report:
         found = re.findall(r'^  \w+ \(step (\d+)\) needs "(\w+)"', self.section("Missing fields"), re.MULTILINE)
         return {(int(number) - 1, field) for number, field in found}
 
+    def overwritten(self):
+        """Returns each field, the place and line that its value came from, and the place that overwrites it."""
+        found = re.findall(
+            r'\(step (\d+)\) overwrites "(\w+)".*\n.* (?:own value|\(step (\d+)\) wrote at line (\d+))',
+            self.section("Overwritten unread"),
+        )
+        return {(field, (int(step) - 1, int(line)) if step else None, int(by) - 1) for by, field, step, line in found}
+
     def proposal(self):
         return [line.split()[0] for line in self.section("Proposed order").splitlines()]
 

@@ -1,0 +1,106 @@
+#!/usr/bin/env python3
+"""Follows each value down every branch of made-up pipelines, and compares its fate with the report."""
+from collections import defaultdict
+
+from made_up import every_way, function, load, rng
+from tracer import check_each
+
+PIPELINES = 150
+# Fields don't affect each other here, so each pipeline tries several at once. K is one of them.
+FIELDS = "abc"
+LINES = [
+    "r[K] = made()", "r[K] = made()", "r[K] = made()", "r[K] = made(r.get(K))", "r.update({K: made()})",
+    "r.setdefault(K, made())", "r |= {K: made()}", "new = {}; new[K] = made(); r.update(new)",
+    "made(r.get(K))", "made(r.pop(K, 0))", "r.pop(K, 0)", "K in r",
+]
+GUARDS = ["", "", "", "", "if coin(): ", "if K in r: ", "if K not in r: "]
+WHOLE_RECORD_LINES = ["repr(r)", "return", "return {**r, K: made()}", "return {K: made(), **r}", "return {K: made()}"]
+MAX_COINS = 7
+
+
+def make_line():
+    if rng.random() < 0.12:
+        line = rng.choice(["", "if coin(): "]) + rng.choice(WHOLE_RECORD_LINES)
+    else:
+        line = rng.choice(GUARDS) + rng.choice(LINES)
+    return line.replace("K", repr(rng.choice("aaabbc")))
+
+
+def make_pipeline():
+    order = [f"step{number}" for number in range(rng.randint(1, 4))]
+    source = "".join(function(name, [make_line() for _ in range(rng.randint(1, 6))]) for name in order)
+    if source.count("coin") > MAX_COINS:
+        return make_pipeline()
+    return source, order, ["id", *(field for field in FIELDS if rng.random() < 0.5)]
+
+
+class Value:
+    """Its source is a step's place and a line, or None for a column."""
+
+    def __init__(self, source):
+        self.source, self.is_read = source, False
+
+    def __repr__(self):
+        self.is_read = True
+        return "value"
+
+
+def one_function_per_line(source):
+    """Returns each step's lines, as functions that return NotImplemented unless the line returns."""
+    steps = []
+    for number, line in enumerate(source.splitlines(), start=1):
+        if line.startswith("def"):
+            steps.append([])
+        else:
+            steps[-1].append((number, load(function("line", [line.strip(), "return NotImplemented"]))))
+    return steps
+
+
+def fates(steps, columns, flip):
+    """Runs one record, and returns each field and value that it held, where that was last held, and if it was replaced."""
+    record, ends = {column: Value(None) for column in columns}, {}
+    for place, lines in enumerate(steps):
+        given = dict(record)
+        for number, module in lines:
+
+            def made(*used):
+                repr(used)
+                return Value((place, number))
+
+            before = dict(record)
+            module.update(coin=flip, made=made)
+            result = module["line"](record)
+            record = result if isinstance(result, dict) else record
+            for field, value in before.items():
+                ends[field, value] = (place, record.get(field, value) is not value)
+            if result is not NotImplemented:
+                break
+
+        # Of a value that a step was given, all that counts is what the step hands on in its place.
+        for field, value in given.items():
+            ends[field, value] = (place, record.get(field, value) is not value)
+
+    ends.update({held: (len(steps), False) for held in record.items()})
+    return [(field, value, *end) for (field, value), end in ends.items()]
+
+
+def check(source, order, columns, report):
+    assert len(report.certain_steps()) == len(order), "no step computes a key"
+    steps, ends, read = one_function_per_line(source), defaultdict(set), set()
+    for run in every_way(lambda flip: fates(steps, columns, flip)):
+        for field, value, place, is_replaced in run:
+            ends[field, value.source].add((place, is_replaced))
+            if value.is_read:
+                read.add((field, value.source))
+
+    # No run reads the value, none takes it past this step, and in some run this step replaces it.
+    expected = {(*value, max(places)[0]) for value, places in ends.items() if value not in read and max(places)[1]}
+    reported = report.overwritten()
+    assert not reported - expected, f"these aren't overwritten unread: {reported - expected}"
+    assert not expected - reported, f"these are overwritten unread too: {expected - reported}"
+    assert report.exit_code == 1 or not expected, "an overwritten value is a problem"
+    return len(expected)
+
+
+found = check_each([make_pipeline() for _ in range(PIPELINES)], check)
+assert sum(found) > PIPELINES and 0 in found, "the pipelines were too much alike"
