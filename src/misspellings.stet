@@ -71,13 +71,31 @@ data Usage {
 
 fn Usage.is_supplied(self) -> Bool { @is_column or not @added_by.is_empty() }
 
+spec fn Usage.is_true_of(self, pipeline: Pipeline, name: Text) -> Bool {
+  @is_column == pipeline.columns.has(name) and every id in @added_by { adds(pipeline, id, name) }
+}
+
+spec fn adds(pipeline: Pipeline, id: StepId, name: Text) -> Bool {
+  id < pipeline.steps.size
+    and pipeline.steps[id].effects.get(name) is some(effect)
+    and effect.may_add()
+}
+
 fn usages(pipeline: Pipeline) -> Map<Text, Usage> {
+  claim every name, usage in result { usage.is_true_of(pipeline, name) }
+
   var found = Map.of(
     pipeline.columns.keys(),
     name => (name, Usage { skeleton: skeleton(name), is_column: true }),
   )
   for id, step in pipeline.steps {
+    invariant every name in pipeline.columns { found.has(name) }
+    invariant every name, usage in found { usage.is_true_of(pipeline, name) }
+
     for field, effect in step.effects {
+      invariant every name in pipeline.columns { found.has(name) }
+      invariant every name, usage in found { usage.is_true_of(pipeline, name) }
+
       edit usage =
         found.get_or_insert_by(field, () => Usage { skeleton: skeleton(field), is_column: false })
       usage.named_by.push(id)
@@ -112,6 +130,17 @@ fn could_mean(step: Step, field: Str, slip: Slip, other: Str, usage: Usage) -> B
 }
 
 pub fn find(pipeline: Pipeline) -> List<Misspelling> {
+  // The curator is never told that a column's name is wrong, or pointed to a field that isn't
+  // there.
+  claim every misspelling in result {
+    not pipeline.columns.has(misspelling.field)
+      and misspelling.likely != misspelling.field
+      and match misspelling.added_by {
+        some(id) => adds(pipeline, id, misspelling.likely)
+        none => pipeline.columns.has(misspelling.likely)
+      }
+  }
+
   known = usages(pipeline)
   var found = List<Misspelling>()
   for id, step in pipeline.steps {

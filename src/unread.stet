@@ -135,13 +135,29 @@ fn possible_readers(pipeline: Pipeline, source: Source, by: StepId) -> List<Step
     .filter(id => first <= id <= by)
 }
 
+// Whether no step that's given the value, up to the one before `end`, is known to read it.
+spec fn is_unread_before(pipeline: Pipeline, field: Text, source: Source, end: Int) -> Bool {
+  first = if source is :step(id, _) { id + 1 } else { 0 }
+  first <= end and every id, step in pipeline.steps {
+    if first <= id < end and (step.doubts.size == 0 or step.named.has(field)) {
+      not (step.effects.get(field) else step.effect_on_others).is_read
+    }
+  }
+}
+
 fn overwrites_of(pipeline: Pipeline, field: Text) -> List<Overwrite> {
+  claim every overwrite in result {
+    is_unread_before(pipeline, overwrite.field, overwrite.source, overwrite.by + 1)
+  }
+
   var found = List<Overwrite>(), unread = List<Source>()
   is_column = pipeline.columns.has(field)
   var presence = Presence { may_lack: not is_column, may_have: is_column }
   if is_column { unread.push(:column) }
 
   for id, step in pipeline.steps {
+    invariant every source in unread { is_unread_before(pipeline, field, source, id) }
+
     effect = step.effect(field)
     if is_known_to_read(step, field) { unread.clear() }
 
@@ -176,6 +192,11 @@ fn overwrites_of(pipeline: Pipeline, field: Text) -> List<Overwrite> {
 }
 
 pub fn overwrites(pipeline: Pipeline) -> List<Overwrite> {
+  // The curator is never told that a value goes unread when a later step reads it in time.
+  claim every overwrite in result {
+    is_unread_before(pipeline, overwrite.field, overwrite.source, overwrite.by + 1)
+  }
+
   var fields = Set<Text>()
   for step in pipeline.steps { fields.extend(step.named.keys()) }
   fields.keys().flat_map(field => overwrites_of(pipeline, field)).sorted_by(found => found.by)
