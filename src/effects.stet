@@ -143,22 +143,10 @@ pub spec fn Effect.covers(self, step: Flow, field: Text?) -> Bool {
   }
 }
 
+// One search, with a field of none, does for all the fields that the step doesn't name.
 pub proof fn covers_unnamed_fields(effect: Effect, step: Flow, field: Text) {
   require not step.names(field), effect.covers(step, none)
   claim effect.covers(step, field)
-
-  prove every path: [Visit] {
-    step.is_path(field, flow.entry(:absent), path) == step.is_path(none, flow.entry(:absent), path)
-  } by {
-    flow.unnamed_fields_go_alike(step, field, flow.entry(:absent), path)
-  }
-
-  prove every path: [Visit] {
-    step.is_path(field, flow.entry(:original), path)
-      == step.is_path(none, flow.entry(:original), path)
-  } by {
-    flow.unnamed_fields_go_alike(step, field, flow.entry(:original), path)
-  }
 }
 
 // A field of none stands for any that the step doesn't name.

@@ -179,12 +179,6 @@ pub spec fn Flow.names(self, field: Text) -> Bool {
   any node in @nodes { node.action is :access(access) and access.field == field }
 }
 
-// One search, with a field of none, does for all the fields that the step doesn't name.
-pub proof fn unnamed_fields_go_alike(step: Flow, field: Text, start: Visit, path: [Visit]) {
-  require not step.names(field)
-  claim step.is_path(field, start, path) == step.is_path(none, start, path)
-}
-
 // Returns the fields that the step names, each with the first line that does.
 pub fn Flow.named_fields(self) -> Map<Text, Int> {
   claim every field: Text { result.has(field) == @names(field) }

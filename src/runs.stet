@@ -48,6 +48,8 @@ pub proof fn sure_fields_arrive(pipeline: Pipeline, order: [StepId], run: Run, p
   if place > 0 {
     sure_fields_arrive(pipeline, order, run, place - 1)
     step = pipeline.steps[order[place - 1]]
+
+    // This is the join: the step before did no worse than its effect says.
     prove step.effect(run.field).covers(step.flow, run.field)
   }
 }
@@ -62,9 +64,6 @@ pub proof fn key_errors_are_foreseen(pipeline: Pipeline, order: [StepId], run: R
   }
 
   sure_fields_arrive(pipeline, order, run, place)
-  step = pipeline.steps[order[place]]
-  prove step.flow.names(run.field)
-  prove step.effect(run.field).covers(step.flow, run.field)
 }
 
 // Whether no record can reach a step without a field for which that step then raises KeyError.
@@ -105,7 +104,6 @@ pub proof fn nothing_missing_never_fails(pipeline: Pipeline) {
   } by {
     if run.fails_at(pipeline, pipeline.given_order(), run.paths.size - 1) {
       key_errors_are_foreseen(pipeline, pipeline.given_order(), run, run.paths.size - 1)
-      prove pipeline.is_missing(run.paths.size - 1, run.field)
     }
   }
 }
