@@ -24,7 +24,10 @@
 - A read on any branch is a need, unless a test of that same field or a quiet `except KeyError` guards
   it. So `r["a"] if "a" in r else r["b"]` needs "b". The report adds "on some branches".
 - A step also needs a field if it always raises without it, as `assert "a" in r` does.
-- Conditions aren't compared with each other, and a module's constant never rules out a branch.
+- Conditions aren't compared with each other, and a module's constant never rules out a branch. That
+  includes each item of its tuples, lists and dictionaries.
+- A star import may replace any constant or function above it, so a step that relies on one is uncertain.
+- A generator that's passed to a function is taken to run during that call, if at all.
 - Any line inside a `try` may raise, and any `with` but `open` may swallow the exception.
 - Printing or logging the record, or looping over it, counts as reading all of it, and isn't uncertain.
 - Decorated, imported, async and generator steps are uncertain, with no known keys. So is one that never
@@ -32,10 +35,14 @@
 - Uncertain steps alone don't change the exit code.
 - A value is overwritten unread if every path through a step replaces or removes it, some path
   replaces it, and nothing may have read it. Testing `"a" in r` isn't a read. In an uncertain step, only
-  a field that it names can count as read.
+  a field that it names can count as read. A value that a step was given only counts as replaced if the
+  step hands on another in its place. A default that can never be written isn't reported.
 - A misspelling is a field that nothing supplies, or a new one that no other step names, that's close to
   one that is supplied. Case, accents and punctuation are ignored, and digits have to match. Names of 4
-  to 7 letters may be one edit apart, and longer ones two, or one if the field is new.
+  to 7 letters may be one edit apart, and longer ones two, or one if the field is new. An edit adds,
+  drops or changes a letter, or swaps two neighbors, and no letter is edited twice.
+- A step that handles both spellings, as by renaming one to the other, isn't taken to misspell either,
+  unless it needs the one that nothing supplies. Two steps that add two spellings are one problem.
 - A proposal keeps the order of steps that share a field, and of uncertain steps, where it can, and
   lists the pairs that it swapped for no gap of theirs. It moves few steps, but not always the fewest.
 - The search for an order stops after 10,000 dead ends or 30 seconds.

@@ -55,22 +55,40 @@ A step is **uncertain** if it computes a key in any other way, or lets the recor
 passing it to an imported function. Only the keys that such a step spells out are counted.
 
 ## What's proved
-Python turns each function into a graph of its branches. For every such graph:
-- A field is only called guaranteed if every path through the step writes it or finds it there, and
-  hands it on. A field that's written on only some branches never is.
-- If any path drops a field, the step counts as one that may remove it. If any path raises KeyError
-  for a field that the step wasn't given, the step counts as needing it.
+Python turns each function into a graph of its branches, and the proofs start from those graphs. They
+cover every graph, every order and every way through the branches, for runs that don't crash. An
+uncertain step's graph has only the keys that it spells out, so they say nothing of its other keys.
 
-Given what each step counts as needing, adding and removing:
-- The requirements that are found unmet are exactly those that aren't guaranteed at the step's turn.
-- A proposed order contains every step exactly once, and supplies each known requirement before it's needed.
+- **Guarantees.** A step is only said to guarantee a field if every path through it writes the field or
+  finds it there, and hands it on. A field that's treated as guaranteed at a step's turn is there,
+  whichever branches the earlier steps took, and whether or not they name it.
+- **Missing fields.** If a record can make a step raise KeyError for a field, that step and field are
+  printed under "Missing fields". So if the command exits with 0, no record can. Each finding there is
+  for a field that the step counts as needing and isn't guaranteed, or that it may have dropped itself.
+- **A proposed order,** as it's printed, contains every step exactly once, and supplies each known
+  requirement before it's needed. In that order, no step raises KeyError for a field that it wasn't given.
+- **The output.** If the command exits with 0 or 1, it has printed the whole report, on the columns and
+  steps that it read, in the order that it read.
+- **No false accusations of these kinds.** The search for misspellings never picks a column's name, and
+  only suggests a column or a field that a step may add. The search for overwrites never picks a value
+  that a later step, up to the one that overwrites it, counts as reading. These two proofs stop before
+  the wording.
 
 ## What's only tested
-- Turning Python into a graph, and marking steps uncertain. One test makes up a thousand steps, runs
-  the certain ones for real, and checks that they do nothing that the report left out.
-- What a single read, write or copy does to a field, which the proofs take as given. Also that the
-  tracer isn't too cautious: that a field written on every branch is guaranteed, for example.
-- Collecting a step's effects field by field, including those on fields that it doesn't name.
-- That an order is found whenever there is one. This is compared with trying every order of up to
-  seven steps. A search that takes too long is stopped, and the report says so.
-- Misspellings, overwritten values, reading the files and wording the report.
+- **Turning Python into a graph, and marking steps uncertain.** test/against_python.py makes up
+  thousands of steps, with written-out keys, constants, switches and computed keys. It runs those that
+  aren't marked uncertain, and checks that they compute no key, and add, change, remove and need nothing
+  that the report left out.
+- **That the tracer isn't too cautious,** and finds an order whenever there is one. test/pipelines.py
+  runs made-up pipelines for real, in the given order and the proposed one. For simple steps, it also
+  expects the first failure that's reported to be real. The search is compared with trying every order
+  of up to seven steps. A search that takes too long is stopped, and the report says so. The limit on
+  dead ends is tested, and the limit of 30 seconds isn't.
+- **Which values are overwritten unread.** test/overwrites.py follows each value down every branch of
+  made-up pipelines that have no loops or helpers, and expects exactly the overwrites that happen.
+- **Which names are misspellings.** They're compared with a plain model, for steps that use one field each.
+- **By examples alone:** that a step needs a field if it raises its own exception without it, misspellings
+  in a step that uses both names, reading the files, line numbers, explanations and the rest of the wording.
+- **That the functions are never run,** also by examples. The Python that reads them is in a sandbox.
+
+Those three scripts take a seed, for a longer search: `PROGRAM=$PWD/tmp/main test/pipelines.py 7`.
