@@ -63,12 +63,12 @@ uncertain step's graph has only the keys that it spells out, so they say nothing
   finds it there, and hands it on. A field that's treated as guaranteed at a step's turn is there,
   whichever branches the earlier steps took, and whether or not they name it.
 - **Missing fields.** If a record can make a step raise KeyError for a field, that step and field are
-  printed under "Missing fields". So if the command exits with 0, no record can. Each finding there is
+  printed under "Missing fields". So if it finds no problems, no record can. Each finding there is
   for a field that the step counts as needing and isn't guaranteed, or that it may have dropped itself.
 - **A proposed order,** as it's printed, contains every step exactly once, and supplies each known
   requirement before it's needed. In that order, no step raises KeyError for a field that it wasn't given.
-- **The output.** If the command exits with 0 or 1, it has printed the whole report, on the columns and
-  steps that it read, in the order that it read.
+- **The output.** If tracing ends with exit code 0 or 1, the whole report was printed, on the columns and
+  steps that were read, in the order that was read.
 - **No false accusations of these kinds.** The search for misspellings never picks a column's name, and
   only suggests a column or a field that a step may add. The search for overwrites never picks a value
   that a later step, up to the one that overwrites it, counts as reading. These two proofs stop before
