@@ -381,3 +381,12 @@ test "a call that can't be followed makes a step uncertain" {
   )
   expect traced_with_helpers(call).contains("uncertain")
 }
+
+test "a record that's copied key by key makes a step uncertain, even if the copy is only read" {
+  copied = each(
+    "clean = \{k: v.strip() for k, v in r.items()}",
+    "clean = dict(r.items())",
+    "clean = \{}\nfor k in r: clean[k.lower()] = 1",
+  )
+  expect traced("{copied}\nr['b'] = clean['a']").contains("uncertain")
+}
