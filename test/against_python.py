@@ -139,4 +139,5 @@ def main():
     check_steps(Maker(conditions=SWITCHED_CONDITIONS * 6, blocks=loops, start=["wanted = ON"]), depth=2, count=500)
 
 
-main()
+if __name__ == "__main__":
+    main()
