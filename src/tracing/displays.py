@@ -52,8 +52,10 @@ class Displays:
             if isinstance(part, Record):
                 return self.start_tracing(chain([Table(tuple(entries)), part], parts))
             entries += self.entries(part)
-        return Table(tuple(entries))
-
+        table = Table(tuple(entries))
+        if not table.is_complete():
+            self.graph.may_copy_keys()
+        return table
     def start_tracing(self, parts):
         """Like `combine`, but the dictionary is traced even if no part is a record."""
         record = self.graph.new_dict()

@@ -17,11 +17,17 @@ COMPUTED = {
 
 # These may read all of a dictionary, but they don't need any key, change it or keep it.
 READERS = {
-    "bool", "isinstance", "len", "list", "print", "repr", "set", "sorted", "str", "tuple",
-    "json.dumps", "pprint.pformat", "pprint.pprint",
+    "bool", "isinstance", "len", "print", "repr", "str", "pprint.pformat", "pprint.pprint",
     "Exception", "KeyError", "RuntimeError", "TypeError", "ValueError",
 }
 LOG_METHODS = {"debug", "info", "warning", "error", "exception", "critical"}
+
+# These only read it too, but what they return has its keys.
+LISTERS = {"list", "set", "sorted", "tuple", "json.dumps"}
+
+# These can fill another dictionary with keys that were listed.
+DICT_MAKERS = {"collections.OrderedDict", "collections.defaultdict", "dict.fromkeys", "json.loads"}
+FILLING_METHODS = {"setdefault", "update"}
 
 COPIERS = {"copy.copy", "copy.deepcopy"}
 
@@ -99,6 +105,10 @@ class Expressions:
         else:
             self.release(value)
 
+    def list_keys(self, value):
+        self.inspect(value)
+        self.graph.is_listed |= isinstance(value, Record)
+
     # Expressions
 
     def evaluate(self, node):
@@ -150,6 +160,8 @@ class Expressions:
                 self.access(use, owner, key)
         else:
             self.release(owner)
+            if isinstance(node.ctx, ast.Store) and not isinstance(key, Literal):
+                self.graph.may_copy_keys()
         return owner, key
 
     def evaluate_IfExp(self, node):
@@ -203,10 +215,16 @@ class Expressions:
         if any(isinstance(value, Record) for value in values) and (function := self.helper(node)):
             return self.call_helper(function, node, values)
 
-        is_reader = name in READERS or getattr(node.func, "attr", None) in LOG_METHODS
+        method = getattr(node.func, "attr", None)
+        if name in DICT_MAKERS or method in FILLING_METHODS:
+            self.graph.may_copy_keys()
+
+        is_reader = name in READERS or method in LOG_METHODS
         is_spread = any(keyword.arg is None for keyword in node.keywords)
         for value in values:
-            if is_reader and not is_spread:
+            if name in LISTERS and not is_spread:
+                self.list_keys(value)
+            elif is_reader and not is_spread:
                 self.inspect(value)
             else:
                 self.release(value, f"passes the record to {callee_name(node)}")
@@ -243,7 +261,9 @@ class Expressions:
                 self.set_default(record, key)
                 if is_used:
                     self.access(Use.look, record, key)
-            case "keys" | "values" | "items", []:
+            case "keys" | "items", []:
+                self.list_keys(record)
+            case "values", []:
                 self.inspect(record)
             case "clear", []:
                 self.graph.clear(record)

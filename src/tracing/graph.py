@@ -43,6 +43,7 @@ class Graph:
         self.clearings = defaultdict(list)  # The nodes that empty each traced dictionary.
         self.copies = set()  # The dictionaries that got all of the record's fields from it.
         self.with_computed_keys = set()
+        self.is_listed = False  # Whether the step has got hold of the record's keys.
 
     def function(self):
         return Function(Flow(self.nodes), list(self.doubts))
@@ -62,6 +63,11 @@ class Graph:
 
     def lose_track(self, why):
         self.doubt(Reason.not_followed(why))
+
+    def may_copy_keys(self):
+        """Notes that a dictionary that isn't traced gets keys that aren't known. They may be the record's."""
+        if self.is_listed:
+            self.doubt(Reason.computed_read)
 
     def add_node(self, action, sources, variables):
         if len(self.nodes) == MAX_NODES:

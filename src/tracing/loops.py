@@ -22,7 +22,7 @@ class Loops:
                 run_body()
             return
 
-        self.inspect(items)
+        self.list_keys(items)
         head = self.start_loop([target, *body])
         self.assign(target, UNKNOWN)
         run_body()
@@ -69,6 +69,8 @@ class Loops:
 
         self.run_clauses(node, node.generators, run_element)
         self.graph.join([self.graph.here, *stopped])
+        if isinstance(node, ast.DictComp):
+            self.graph.may_copy_keys()
         return UNKNOWN
 
     def branch_on_each(self, generator, way):
