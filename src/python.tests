@@ -390,3 +390,9 @@ test "a record that's copied key by key makes a step uncertain, even if the copy
   )
   expect traced("{copied}\nr['b'] = clean['a']").contains("uncertain")
 }
+
+test "a generator that's passed to a function may run after the call" {
+  expect traced("later = enumerate(r[k] for k in ('a',))\ndel r['a']\nr['b'] = list(later)")
+    == "needs a; adds b; removes a; uncertain: line 2 uses the record in a generator that may run at any time"
+  expect traced("r['b'] = f(tag for tag in r['a'])") == "needs a; adds b"
+}
