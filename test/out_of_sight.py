@@ -7,7 +7,8 @@ from against_python import CONSTANTS, check, computed
 from made_up import function, load
 from tracer import Report
 
-IMPORTS = "import collections, json\n"
+IMPORTS = "import collections, itertools, json\n"
+HELPERS = "def kept(values): return values\ndef kept_for(record, values): return values\n"
 
 
 def copies():
@@ -25,19 +26,33 @@ def copies():
         yield f"{start}\n{use}"
 
 
+def generators():
+    """Yields steps that pass a generator to a function, change the record, and only then use the result."""
+    takers = [
+        "enumerate(G)", "map(str, G)", "filter(None, G)", "zip(G, 'xy')", "iter(G)", "itertools.chain(G)", "kept(G)",
+        "kept_for(r, G)", "list(G)", "sorted(G)", "[max(G)]", "'-'.join(G)",
+    ]
+    elements = ["r[k]", "r.pop(k)", "r.setdefault(k, 1)"]
+    for taker, element, change in itertools.product(takers, elements, ["r.pop('a', 0)", "r['a'] = 1"]):
+        generator = f"(str({element}) for k in ('a',))"
+        yield f"later = {taker.replace('G', generator)}\n{change}\nlist(later)"
+
+
 # These are close to the others, but hide nothing.
 CERTAIN = [
     "r['a'] = ', '.join(f'{k}={v}' for k, v in r.items())",
     "for k in sorted(r): str(k)",
     "r['a'] = json.dumps(r); r['b'] = {'c': 1}",
+    "r['c'] = len(list(r[k] for k in ('a', 'b')))",
+    "r['c'] = max(str(r[k]) for k in ('a', 'b'))",
     "codes = {n: n for n in range(3)}; r['a'] = codes[0]",
 ]
 
 
 def main():
-    bodies = [*copies(), *CERTAIN]
+    bodies = [*copies(), *generators(), *CERTAIN]
     sources = {f"step{number}": function(f"step{number}", body.splitlines()) for number, body in enumerate(bodies)}
-    source = CONSTANTS + "".join(sources.values()) + "def last(r): r['unsupplied']\n"
+    source = CONSTANTS + HELPERS + "".join(sources.values()) + "def last(r): r['unsupplied']\n"
     report = Report(IMPORTS + source, [*sources, "last"], ["other"])
 
     module, certain, dropped = load(IMPORTS + source, computed=computed), report.certain_steps(), report.dropped()
