@@ -27,7 +27,8 @@
 - Conditions aren't compared with each other, and a module's constant never rules out a branch. That
   includes each item of its tuples, lists and dictionaries.
 - A star import may replace any constant or function above it, so a step that relies on one is uncertain.
-- A generator that's passed to a function is taken to run during that call, if at all.
+- A generator that uses the record makes a step uncertain, unless it goes straight to a function that's
+  known to be done with it at once, such as `sum`, `list` or `join`.
 - Any line inside a `try` may raise, and any `with` but `open` may swallow the exception.
 - Printing or logging the record, or looping over it, counts as reading all of it, and isn't uncertain.
   But a step that lists the record's keys, and then fills any dictionary by keys that it computes, is.

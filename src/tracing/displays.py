@@ -30,7 +30,7 @@ class Displays:
 
     def evaluate_update(self, call):
         """Returns the dictionaries that the arguments of dict() or update() stand for."""
-        positional = [self.evaluate_argument(argument) for argument in call.args]
+        positional = [self.evaluate_argument(call, argument) for argument in call.args]
         keywords = (
             self.evaluate_entry(Literal(keyword.arg), keyword.value) if keyword.arg else self.evaluate(keyword.value)
             for keyword in call.keywords

@@ -29,6 +29,13 @@ LISTERS = {"list", "set", "sorted", "tuple", "json.dumps"}
 DICT_MAKERS = {"collections.OrderedDict", "collections.defaultdict", "dict.fromkeys", "json.loads"}
 FILLING_METHODS = {"setdefault", "update"}
 
+# These are done with a generator by the time that they return.
+CONSUMERS = {
+    "all", "any", "dict", "frozenset", "list", "max", "min", "next", "set", "sorted", "sum", "tuple",
+    "collections.Counter", "math.fsum", "statistics.mean",
+}
+CONSUMING_METHODS = {"extend", "join", "update"}
+
 COPIERS = {"copy.copy", "copy.deepcopy"}
 
 # These reach variables without naming them.
@@ -230,10 +237,14 @@ class Expressions:
                 self.release(value, f"passes the record to {callee_name(node)}")
         return UNKNOWN
 
-    def evaluate_argument(self, node):
-        if isinstance(node, ast.GeneratorExp):
-            return self.comprehend(node)  # The callee is taken to use it at once.
-        return self.evaluate(node)
+    def evaluate_argument(self, call, node):
+        if not isinstance(node, ast.GeneratorExp):
+            return self.evaluate(node)
+        if self.library_name(call.func) not in CONSUMERS and getattr(call.func, "attr", None) not in CONSUMING_METHODS:
+            # Only what its first clause loops over is worked out at once.
+            first, *others = node.generators
+            self.put_off([node.elt, first.target, *first.ifs, *others])
+        return self.comprehend(node)
 
     def call_record_method(self, record, node):
         if node.func.attr == "update":

@@ -31,7 +31,8 @@ class Helpers:
         return any(isinstance(name, ast.Name) and isinstance(self.load(name.id), Record) for name in call.args)
 
     def evaluate_arguments(self, call):
-        return [self.evaluate_argument(argument) for argument in call.args + [word.value for word in call.keywords]]
+        arguments = call.args + [word.value for word in call.keywords]
+        return [self.evaluate_argument(call, argument) for argument in arguments]
 
     def default_values(self, function):
         arguments = function.args

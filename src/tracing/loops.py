@@ -89,9 +89,13 @@ class Loops:
     evaluate_ListComp = evaluate_SetComp = evaluate_DictComp = comprehend
 
     def evaluate_GeneratorExp(self, node):
-        if any(may_be_record(self.load(name)) for name in names_in(node)):
-            self.graph.lose_track("uses the record in a generator that may run at any time")
+        self.put_off([node])
         return UNKNOWN
+
+    def put_off(self, parts):
+        """Notes that these parts of a generator run at a time that isn't known."""
+        if any(may_be_record(self.load(name)) for part in parts for name in names_in(part)):
+            self.graph.lose_track("uses the record in a generator that may run at any time")
 
     def run_clauses(self, comprehension, clauses, run_element):
         if not clauses:
