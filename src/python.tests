@@ -396,3 +396,8 @@ test "a generator that's passed to a function may run after the call" {
     == "needs a; adds b; removes a; uncertain: line 2 uses the record in a generator that may run at any time"
   expect traced("r['b'] = f(tag for tag in r['a'])") == "needs a; adds b"
 }
+
+test "a method isn't taken for logging by its name alone" {
+  expect traced_file("import catalog\ndef step(r): catalog.info(r)")
+    == "uncertain: line 2 passes the record to info"
+}
