@@ -7,8 +7,16 @@ from against_python import CONSTANTS, check, computed
 from made_up import function, load
 from tracer import Report
 
-IMPORTS = "import collections, itertools, json\n"
-HELPERS = "def kept(values): return values\ndef kept_for(record, values): return values\n"
+IMPORTS = "import collections, itertools, json, logging\n"
+HELPERS = """
+def kept(values): return values
+def kept_for(record, values): return values
+class Catalog:
+    def __getattr__(self, _): return lambda record, *_: record.pop('a')
+catalog = login = Catalog()
+registro = logging.getLogger('cleaning')
+logging.disable()
+"""
 
 
 def copies():
@@ -38,6 +46,13 @@ def generators():
         yield f"later = {taker.replace('G', generator)}\n{change}\nlist(later)"
 
 
+def method_calls():
+    """Yields steps that pass the record to a method that has the name of a harmless function."""
+    methods = "debug info warning error exception critical print list sorted dumps copy deepcopy".split()
+    for owner, method in itertools.product(["catalog", "login", "Catalog()", "kept(catalog)"], methods):
+        yield f"{owner}.{method}(r)"
+
+
 # These are close to the others, but hide nothing.
 CERTAIN = [
     "r['a'] = ', '.join(f'{k}={v}' for k, v in r.items())",
@@ -45,12 +60,13 @@ CERTAIN = [
     "r['a'] = json.dumps(r); r['b'] = {'c': 1}",
     "r['c'] = len(list(r[k] for k in ('a', 'b')))",
     "r['c'] = max(str(r[k]) for k in ('a', 'b'))",
+    "logging.warning('%s', r); registro.info('%s', r); logging.getLogger('other').error('%s', r)",
     "codes = {n: n for n in range(3)}; r['a'] = codes[0]",
 ]
 
 
 def main():
-    bodies = [*copies(), *generators(), *CERTAIN]
+    bodies = [*copies(), *generators(), *method_calls(), *CERTAIN]
     sources = {f"step{number}": function(f"step{number}", body.splitlines()) for number, body in enumerate(bodies)}
     source = CONSTANTS + HELPERS + "".join(sources.values()) + "def last(r): r['unsupplied']\n"
     report = Report(IMPORTS + source, [*sources, "last"], ["other"])
