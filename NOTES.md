@@ -32,6 +32,7 @@
 - Any line inside a `try` may raise, and any `with` but `open` may swallow the exception.
 - Printing or logging the record, or looping over it, counts as reading all of it, and isn't uncertain.
   But a step that lists the record's keys, and then fills any dictionary by keys that it computes, is.
+- A logger is what `logging.getLogger` returns, or anything whose name ends in the word log, logger or logging.
 - Decorated, imported, async and generator steps are uncertain, with no known keys. So is one that never
   returns, or that unrolls to over 50,000 operations. An eighth copy of the record on one path isn't followed.
 - Uncertain steps alone don't change the exit code.

@@ -4,7 +4,7 @@ import ast
 from stet import Action, Reason, Use
 
 from .graph import NOWHERE
-from .values import NONE, UNKNOWN, Literal, Lookup, Record, Table, as_key, lasting, may_be_record
+from .values import LOGGER, NONE, UNKNOWN, Literal, Lookup, Record, Table, as_key, lasting, may_be_record
 
 COMPUTED = {
     Use.demand: Reason.computed_read,
@@ -199,8 +199,10 @@ class Expressions:
     # Calls
 
     def evaluate_Call(self, node):
+        is_logging = False
         if isinstance(node.func, ast.Attribute):
             receiver = self.evaluate(node.func.value)
+            is_logging = node.func.attr in LOG_METHODS and (receiver is LOGGER or is_named_as_log(node.func.value))
             if isinstance(receiver, Record):
                 return self.call_record_method(receiver, node)
             if isinstance(receiver, Table) and node.func.attr in ("keys", "values", "items"):
@@ -226,7 +228,7 @@ class Expressions:
         if name in DICT_MAKERS or method in FILLING_METHODS:
             self.graph.may_copy_keys()
 
-        is_reader = name in READERS or method in LOG_METHODS
+        is_reader = name in READERS or is_logging
         is_spread = any(keyword.arg is None for keyword in node.keywords)
         for value in values:
             if name in LISTERS and not is_spread:
@@ -235,7 +237,7 @@ class Expressions:
                 self.inspect(value)
             else:
                 self.release(value, f"passes the record to {callee_name(node)}")
-        return UNKNOWN
+        return LOGGER if name == "logging.getLogger" else UNKNOWN
 
     def evaluate_argument(self, call, node):
         if not isinstance(node, ast.GeneratorExp):
@@ -376,6 +378,13 @@ class Expressions:
         self.inspect(left)
         self.inspect(right)
         return self.graph.here, self.graph.here
+
+
+def is_named_as_log(node):
+    match node:
+        case ast.Name(id=name) | ast.Attribute(attr=name):
+            return name.lower().rpartition("_")[2] in ("log", "logger", "logging")
+    return False
 
 
 def callee_name(call):

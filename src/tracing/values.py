@@ -7,6 +7,7 @@ UNKNOWN = object()
 # A value that's a traced dictionary on some paths, and something else on others.
 MAYBE_RECORD = object()
 
+LOGGER = object()  # What logging.getLogger returns.
 
 @dataclass(frozen=True)
 class Record:
