@@ -401,3 +401,8 @@ test "a method isn't taken for logging by its name alone" {
   expect traced_file("import catalog\ndef step(r): catalog.info(r)")
     == "uncertain: line 2 passes the record to info"
 }
+
+test "a field isn't guaranteed if the step may hand on a copy from before it was written" {
+  expect traced("before = dict(r)\nr['a'] = 1\nif c: r = before\nreturn r")
+    .starts_with("may add a; uncertain")
+}
