@@ -2,6 +2,7 @@
 """Makes up cleaning steps, runs them for real, and checks that they do nothing that the report left out."""
 import itertools
 import sys
+from contextlib import suppress
 
 from made_up import FIELDS, HELPERS, Maker, load, rng
 from tracer import Report
@@ -97,8 +98,21 @@ def check(module, name, described, dropped):
                     assert says(field, "adds", "may add", "may change"), f"changes {field}"
 
 
-def check_steps(maker, depth, count=STEPS):
-    """Returns the sources of the steps that were certain, and so were checked."""
+def check_guarantees(module, name, described):
+    added = [field for field in FIELDS for line in described if line.startswith("adds") and f'"{field}"' in line]
+    for field, size in itertools.product(added, range(len(FIELDS) + 1)):
+        for _ in range(16):
+            given = dict.fromkeys(rng.sample(FIELDS, size), "x")
+            # An uncertain step may also raise for a field that it isn't known to need.
+            with suppress(KeyError, ValueError, AssertionError, TypeError):
+                after = module[name](given)
+                if field not in (given if after is None else after):
+                    return f"doesn't always add {field}"
+    return None
+
+
+def check_steps(maker, depth, count=STEPS, spells_out_keys=False):
+    """Returns the sources of the steps that were certain, and so were checked in full."""
     sources = {f"step{number}": maker.step(f"step{number}", depth) for number in range(count)}
     # Nothing supplies this field, so there's no search for an order of all these unrelated steps.
     source = HELPERS + CONSTANTS + "".join(sources.values()) + "def last(r): r['unsupplied']\n"
@@ -112,6 +126,12 @@ def check_steps(maker, depth, count=STEPS):
             check(module, name, described, dropped)
         except AssertionError as error:
             sys.exit(f"{sources[name]}\nThe report says {described}, but the step {error}.")
+
+    # What such a step is said to guarantee has to hold even if it's uncertain.
+    if spells_out_keys:
+        for name, described in report.uncertain_steps().items():
+            if error := check_guarantees(module, name, described):
+                sys.exit(f"{sources[name]}\nThe report says {described}, but the step {error}.")
     return [sources[name] for name in certain]
 
 
@@ -122,7 +142,7 @@ def keyed_maker(keys, loops):
 
 def main():
     # A tracer that called every step uncertain would pass all else, so the certain ones are counted.
-    certain = check_steps(Maker(), depth=3)
+    certain = check_steps(Maker(), depth=3, spells_out_keys=True)
     assert len(certain) > STEPS / 2, f"only {len(certain)} steps were certain"
 
     certain = check_steps(keyed_maker(KNOWN_KEYS, KNOWN_LOOPS), depth=2)
@@ -134,6 +154,10 @@ def main():
     for key in COMPUTED_KEYS:
         check_steps(keyed_maker([key, "key"], []), depth=1, count=150)
     check_steps(keyed_maker(["key", "key"], COMPUTED_LOOPS), depth=1, count=300)
+
+    # These often have a variable that holds one dictionary or another.
+    swaps = ["if C: R = S", "if C: R = dict(S)", "R = S if C else dict(R)", "while coin(): R = dict(S)"]
+    check_steps(Maker(statements=swaps * 2, start=["r['c'] = 1"]), depth=1, count=400, spells_out_keys=True)
 
     loops = [[loop] for loop in SWITCHED_LOOPS]
     check_steps(Maker(conditions=SWITCHED_CONDITIONS * 6, blocks=loops, start=["wanted = ON"]), depth=2, count=500)

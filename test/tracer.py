@@ -22,10 +22,16 @@ class Report:
         found = re.search(rf"^{title}\n((?:  .*\n)+)", self.text, re.MULTILINE)
         return found[1] if found else ""
 
-    def certain_steps(self):
-        """Maps the name of each step that isn't uncertain to the lines that describe it."""
-        found = re.findall(r"^  \d+\. (\w+)\n((?: {7}.*\n)*)", self.section("Steps"), re.MULTILINE)
+    def steps_marked(self, mark):
+        """Maps the name of each step that has this after it to the lines that describe it."""
+        found = re.findall(rf"^  \d+\. (\w+){re.escape(mark)}\n((?: {{7}}.*\n)*)", self.section("Steps"), re.MULTILINE)
         return {name: [line.strip() for line in lines.splitlines()] for name, lines in found}
+
+    def certain_steps(self):
+        return self.steps_marked("")
+
+    def uncertain_steps(self):
+        return self.steps_marked(" (uncertain)")
 
     def dropped(self):
         """Returns the name of each step that may drop a field that it needs, with that field."""
