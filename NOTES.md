@@ -35,6 +35,9 @@
 - A logger is what `logging.getLogger` returns, or anything whose name ends in the word log, logger or logging.
 - Decorated, imported, async and generator steps are uncertain, with no known keys. So is one that never
   returns, or that unrolls to over 50,000 operations. An eighth copy of the record on one path isn't followed.
+- A step guarantees nothing if it uses a variable that holds the record on one branch, and a copy or anything
+  else on another. Keys aren't counted through such a variable, or through what `f(record)` returns if `f`
+  isn't followed.
 - Uncertain steps alone don't change the exit code.
 - A value is overwritten unread if every path through a step replaces or removes it, some path
   replaces it, and nothing may have read it. Testing `"a" in r` isn't a read. In an uncertain step, only

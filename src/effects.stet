@@ -178,6 +178,9 @@ pub fn effect_on(step: Flow, field: Text?) -> Effect {
     }
   }
 
+  // Nor is anything guaranteed by a graph that may be following the wrong dictionary.
+  claim if step.is_mixed_up { not result.guarantees() }
+
   // If any path can fail for want of the field, it's required.
   claim every path: [Visit] {
     if step.is_path(field, flow.entry(:absent), path)
@@ -191,12 +194,14 @@ pub fn effect_on(step: Flow, field: Text?) -> Effect {
 
   without = step.visits_from(flow.entry(:absent), field)
   given = step.visits_from(flow.entry(:original), field)
+  var when_absent = endings(step, without)
+  if step.is_mixed_up and when_absent.written { when_absent.absent = true }
   Effect {
     required_at: key_error_line(step, field, without) else refusal_line(step, without, given),
     lost_at: key_error_line(step, field, given),
     replaced_at: given.filter_map(visit => write_line(step, field, visit)).min(),
     is_read: given.any(visit => reads_original(step, field, visit)),
-    when_absent: endings(step, without),
+    when_absent,
     when_present: endings(step, given),
   }
 }

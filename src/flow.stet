@@ -31,8 +31,11 @@ pub type Action =
 pub data Node { action: Action, line: Int, next: List<Size> }
 
 // A step starts at its first node.
-pub data Flow { nodes: List<Node> }
-  where nodes.size > 0 and nodes.all(node => node.next.all(next => next < nodes.size))
+pub data Flow {
+  nodes: List<Node>,
+  // The graph lost track of which dictionary is which, so what it writes may not be handed on.
+  is_mixed_up: Bool = false,
+} where nodes.size > 0 and nodes.all(node => node.next.all(next => next < nodes.size))
 
 // What a dictionary holds under the field. The original is the value that's being followed.
 pub type Value = absent | original | written

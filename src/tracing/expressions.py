@@ -4,7 +4,7 @@ import ast
 from stet import Action, Reason, Use
 
 from .graph import NOWHERE
-from .values import LOGGER, NONE, UNKNOWN, Literal, Lookup, Record, Table, as_key, lasting, may_be_record
+from .values import LOGGER, MAYBE_RECORD, NONE, UNKNOWN, Literal, Lookup, Record, Table, as_key, lasting, may_be_record
 
 COMPUTED = {
     Use.demand: Reason.computed_read,
@@ -102,7 +102,9 @@ class Expressions:
 
     def release(self, value, why="uses the record in a way that can't be followed"):
         """Notes that a value goes where the tracer can't see."""
-        if may_be_record(value):
+        if value is MAYBE_RECORD:
+            self.graph.mix_up(why)
+        elif isinstance(value, Record):
             self.graph.lose_track(why)
 
     def inspect(self, value):

@@ -43,10 +43,11 @@ class Graph:
         self.clearings = defaultdict(list)  # The nodes that empty each traced dictionary.
         self.copies = set()  # The dictionaries that got all of the record's fields from it.
         self.with_computed_keys = set()
+        self.is_mixed_up = False
         self.is_listed = False  # Whether the step has got hold of the record's keys.
 
     def function(self):
-        return Function(Flow(self.nodes), list(self.doubts))
+        return Function(Flow(self.nodes, self.is_mixed_up), list(self.doubts))
 
     def is_reachable(self):
         return self.here.node is not None
@@ -63,6 +64,11 @@ class Graph:
 
     def lose_track(self, why):
         self.doubt(Reason.not_followed(why))
+
+    def mix_up(self, why):
+        """Notes that it's no longer known which of its dictionaries the step is using."""
+        self.is_mixed_up |= self.is_reachable()
+        self.lose_track(why)
 
     def may_copy_keys(self):
         """Notes that a dictionary that isn't traced gets keys that aren't known. They may be the record's."""
@@ -102,7 +108,7 @@ class Graph:
     def new_dict(self):
         """Starts to trace an empty dictionary, or returns None if there are too many."""
         if self.here.dicts == MAX_DICTS:
-            self.lose_track("makes too many copies of the record to follow")
+            self.mix_up("makes too many copies of the record to follow")
             return None
         # Separate branches reuse the same numbers, so each can make its own copy under one name.
         record = Record(self.here.dicts)
@@ -197,6 +203,6 @@ class Graph:
             for variable, value in head.variables.items():
                 latest = self.here.variables.get(variable, value)
                 if latest != value and (may_be_record(latest) or may_be_record(value)):
-                    self.lose_track("changes which variable holds the record inside a loop")
+                    self.mix_up("changes which variable holds the record inside a loop")
             self.nodes[self.here.node].next.append(head.node)
         self.here = NOWHERE

@@ -11,7 +11,7 @@ from .handlers import Handlers
 from .helpers import Helpers
 from .loops import Loops
 from .names import Module, Scope, bindings, changeable_names, positional_parameters
-from .values import GIVEN, UNKNOWN, Literal, Record, Table, as_setting, elements, lasting
+from .values import GIVEN, MAYBE_RECORD, UNKNOWN, Literal, Record, Table, as_setting, elements, lasting
 
 
 class Tracer(Displays, Expressions, Handlers, Helpers, Loops):
@@ -150,7 +150,8 @@ class Tracer(Displays, Expressions, Handlers, Helpers, Loops):
         if isinstance(result, Table):
             result = self.start_tracing([result])
         if not isinstance(result, (Record, Literal)):
-            self.graph.lose_track("returns something that isn't known to be the record")
+            note = self.graph.mix_up if result is MAYBE_RECORD else self.graph.lose_track
+            note("returns something that isn't known to be the record")
         self.graph.finish(result if isinstance(result, Record) else GIVEN)
 
 
