@@ -406,3 +406,10 @@ test "a field isn't guaranteed if the step may hand on a copy from before it was
   expect traced("before = dict(r)\nr['a'] = 1\nif c: r = before\nreturn r")
     .starts_with("may add a; uncertain")
 }
+
+test "a step that always crashes on the None from get() needs the field" {
+  expect traced("r['b'] = r.get('a').strip()") == "needs a; adds b"
+  expect traced("v = r.get('a')\nr['b'] = float(v)") == "needs a; adds b"
+  expect traced("v = r.get('a')\nif isinstance(v, str): r['b'] = v.strip()")
+    == "may read a; may add b"
+}
