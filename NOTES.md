@@ -23,7 +23,7 @@
 - A step that returns None or another constant passes its record on. It isn't taken to drop the record.
 - A read on any branch is a need, unless a test of that same field or a quiet `except KeyError` guards
   it. So `r["a"] if "a" in r else r["b"]` needs "b". The report adds "on some branches".
-- A step also needs a field if it always raises without it, as `assert "a" in r` does.
+- A step also needs a field if it always raises without it, as `assert "a" in r` and `r.get("a").strip()` do.
 - Conditions aren't compared with each other, and a module's constant never rules out a branch. That
   includes each item of its tuples, lists and dictionaries.
 - A star import may replace any constant or function above it, so a step that relies on one is uncertain.

@@ -410,6 +410,7 @@ test "a field isn't guaranteed if the step may hand on a copy from before it was
 test "a step that always crashes on the None from get() needs the field" {
   expect traced("r['b'] = r.get('a').strip()") == "needs a; adds b"
   expect traced("v = r.get('a')\nr['b'] = float(v)") == "needs a; adds b"
+  expect traced("r['b'] = r.get('a') + r.pop('a')") == "needs a; adds b; removes a"
   expect traced("v = r.get('a')\nif isinstance(v, str): r['b'] = v.strip()")
     == "may read a; may add b"
 }

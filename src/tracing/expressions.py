@@ -36,6 +36,10 @@ CONSUMERS = {
 }
 CONSUMING_METHODS = {"extend", "join", "update"}
 
+# These raise TypeError for None.
+CONVERTERS = {"float", "int", "len"}
+ORDERINGS = (ast.Lt, ast.LtE, ast.Gt, ast.GtE)
+
 COPIERS = {"copy.copy", "copy.deepcopy"}
 
 # These reach variables without naming them.
@@ -118,6 +122,20 @@ class Expressions:
         self.inspect(value)
         self.graph.is_listed |= isinstance(value, Record)
 
+    def crash_on_none(self, *values):
+        """Notes an operation that raises if one of these is the None that get() returns for a missing key."""
+        for value in values:
+            if isinstance(value, Lookup) and value.default is None:
+                found, self.graph.here = self.branch_on_key(value.record, Literal(value.key))
+                self.graph.jump("raise")
+                self.graph.here = found
+
+    def evaluate_pair(self, first, second):
+        """Evaluates two operands in turn. If the second removes a key, the first is no longer a lookup."""
+        left, removals = self.evaluate(first), self.graph.removals
+        right = self.evaluate(second)
+        return UNKNOWN if isinstance(left, Lookup) and removals != self.graph.removals else left, right
+
     # Expressions
 
     def evaluate(self, node):
@@ -142,6 +160,15 @@ class Expressions:
     def evaluate_Name(self, node):
         return self.load(node.id)
 
+    def evaluate_Attribute(self, node):
+        self.get_attribute(self.evaluate(node.value), node.attr)
+        return UNKNOWN
+
+    def get_attribute(self, owner, name):
+        self.release(owner)
+        if not hasattr(None, name):
+            self.crash_on_none(owner)
+
     def evaluate_Lambda(self, node):
         return UNKNOWN  # `bind` notices if it can reach the record.
 
@@ -163,7 +190,9 @@ class Expressions:
         return UNKNOWN
 
     def subscript(self, node, *uses):
-        owner, key = self.evaluate(node.value), self.consume(node.slice)
+        owner, key = self.evaluate_pair(node.value, node.slice)
+        self.release(key)
+        self.crash_on_none(owner)
         if isinstance(owner, Record):
             for use in uses:
                 self.access(use, owner, key)
@@ -183,7 +212,9 @@ class Expressions:
         return self.graph.take(result)
 
     def evaluate_BinOp(self, node):
-        left, right = self.evaluate(node.left), self.evaluate(node.right)
+        left, right = self.evaluate_pair(node.left, node.right)
+        if not isinstance(node.op, (ast.BitOr, ast.Mod)):
+            self.crash_on_none(left, right)
         if isinstance(node.op, ast.BitOr) and any(isinstance(side, (Record, Table)) for side in (left, right)):
             return self.combine([left, right])
         self.release(left)
@@ -209,7 +240,7 @@ class Expressions:
                 return self.call_record_method(receiver, node)
             if isinstance(receiver, Table) and node.func.attr in ("keys", "values", "items"):
                 return self.view(receiver, node.func.attr)
-            self.release(receiver)
+            self.get_attribute(receiver, node.func.attr)
         else:
             self.consume(node.func)
 
@@ -225,6 +256,9 @@ class Expressions:
         values = self.evaluate_arguments(node)
         if any(isinstance(value, Record) for value in values) and (function := self.helper(node)):
             return self.call_helper(function, node, values)
+
+        if name in CONVERTERS and len(values) == 1:
+            self.crash_on_none(*values)
 
         method = getattr(node.func, "attr", None)
         if name in DICT_MAKERS or method in FILLING_METHODS:
@@ -355,17 +389,23 @@ class Expressions:
         return node
 
     def branch_on_comparison(self, node):
-        left = self.evaluate(node.left)
+        operator = node.ops[0]
+        left, right = self.evaluate_pair(node.left, self.without_keys(node.comparators[0]))
+        if isinstance(operator, ORDERINGS):
+            self.crash_on_none(left, right)
+        elif isinstance(operator, (ast.In, ast.NotIn)):
+            self.crash_on_none(right)
+
         if len(node.ops) > 1:
             self.inspect(left)
-            ends = []
-            for operand in node.comparators:
+            self.inspect(right)
+            ends = [self.graph.here]
+            for operand in node.comparators[1:]:
                 self.inspect(self.evaluate(operand))
                 ends.append(self.graph.here)
             self.graph.join(ends)
             return self.graph.here, self.graph.here
 
-        operator, right = node.ops[0], self.evaluate(self.without_keys(node.comparators[0]))
         way = -1 if isinstance(operator, (ast.NotIn, ast.IsNot, ast.NotEq)) else 1
         match operator, left, right:
             case ast.In() | ast.NotIn(), _, Record():

@@ -43,6 +43,7 @@ class Graph:
         self.clearings = defaultdict(list)  # The nodes that empty each traced dictionary.
         self.copies = set()  # The dictionaries that got all of the record's fields from it.
         self.with_computed_keys = set()
+        self.removals = 0  # How often earlier lookups have gone out of date.
         self.is_mixed_up = False
         self.is_listed = False  # Whether the step has got hold of the record's keys.
 
@@ -154,6 +155,7 @@ class Graph:
 
     def forget_lookups(self):
         """After a removal, an earlier lookup no longer shows that its key is there."""
+        self.removals += 1
         variables = self.here.variables.items()
         self.set_variables({name: UNKNOWN if isinstance(value, Lookup) else value for name, value in variables})
 

@@ -22,6 +22,7 @@ class Loops:
                 run_body()
             return
 
+        self.crash_on_none(items)
         self.list_keys(items)
         head = self.start_loop([target, *body])
         self.assign(target, UNKNOWN)
