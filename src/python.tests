@@ -414,3 +414,16 @@ test "a step that always crashes on the None from get() needs the field" {
   expect traced("v = r.get('a')\nif isinstance(v, str): r['b'] = v.strip()")
     == "may read a; may add b"
 }
+
+test "a step is uncertain if it refuses records by a test of their fields that isn't followed" {
+  check = each(
+    "missing = [k for k in ('a', 'b') if k not in r]\nif missing: raise ValueError(missing)",
+    "if not r.get('a', '').strip(): raise ValueError",
+    "assert \{'a', 'b'} <= r.keys()",
+  )
+  expect traced(check).contains("uncertain")
+}
+
+test "exiting is a way to refuse a record" {
+  expect traced_file("import sys\ndef step(r):\n  if 'a' not in r: sys.exit('no a')") == "needs a"
+}
