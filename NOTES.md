@@ -24,6 +24,9 @@
 - A read on any branch is a need, unless a test of that same field or a quiet `except KeyError` guards
   it. So `r["a"] if "a" in r else r["b"]` needs "b". The report adds "on some branches".
 - A step also needs a field if it always raises without it, as `assert "a" in r` and `r.get("a").strip()` do.
+  Calling `sys.exit` counts as raising. Any handler around a raise is taken to catch it.
+- A step is uncertain if it looks for a field, and may then raise by a test that isn't followed, as with
+  `if missing: raise ValueError`, or call a function in the file that may.
 - Conditions aren't compared with each other, and a module's constant never rules out a branch. That
   includes each item of its tuples, lists and dictionaries.
 - A star import may replace any constant or function above it, so a step that relies on one is uncertain.

@@ -2,7 +2,13 @@
 import ./flow { Flow }
 
 // Why a step is uncertain.
-pub type Reason = computed_read | computed_write | computed_removal | not_followed(Text)
+pub type Reason =
+  | computed_read
+  | computed_write
+  | computed_removal
+  | unfollowed_check
+  | not_followed(Text)
+
 pub data Doubt { line: Int, reason: Reason }
 
 pub data Function { flow: Flow, doubts: List<Doubt> }

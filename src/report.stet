@@ -40,6 +40,7 @@ fn describe_reason(reason: Reason) -> Text {
     :computed_read => "reads a key that it computes"
     :computed_write => "writes a key that it computes"
     :computed_removal => "may remove keys that it computes"
+    :unfollowed_check => "may refuse a record that lacks a field, by a test that can't be followed"
     :not_followed(why) => why
   }
 }

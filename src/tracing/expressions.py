@@ -3,7 +3,7 @@ import ast
 
 from stet import Action, Reason, Use
 
-from .graph import NOWHERE
+from .graph import EVERY_KEY, NOWHERE
 from .values import LOGGER, MAYBE_RECORD, NONE, UNKNOWN, Literal, Lookup, Record, Table, as_key, lasting, may_be_record
 
 COMPUTED = {
@@ -120,7 +120,8 @@ class Expressions:
 
     def list_keys(self, value):
         self.inspect(value)
-        self.graph.is_listed |= isinstance(value, Record)
+        if isinstance(value, Record):
+            self.graph.asked_about.add(EVERY_KEY)
 
     def crash_on_none(self, *values):
         """Notes an operation that raises if one of these is the None that get() returns for a missing key."""
@@ -273,6 +274,7 @@ class Expressions:
                 self.inspect(value)
             else:
                 self.release(value, f"passes the record to {callee_name(node)}")
+        self.may_refuse_in(node)
         return LOGGER if name == "logging.getLogger" else UNKNOWN
 
     def evaluate_argument(self, call, node):
@@ -332,6 +334,12 @@ class Expressions:
     # Conditions. Each of these returns the point where the test held, and the point where it didn't.
 
     def branch(self, node, is_value_used=False):
+        held, failed = self.branch_on_node(node, is_value_used)
+        if held is failed:
+            self.guess_outcome(node)
+        return held, failed
+
+    def branch_on_node(self, node, is_value_used):
         with self.graph.at(node.lineno):
             match node:
                 case ast.UnaryOp(op=ast.Not()):
@@ -389,11 +397,12 @@ class Expressions:
         return node
 
     def branch_on_comparison(self, node):
-        operator = node.ops[0]
-        left, right = self.evaluate_pair(node.left, self.without_keys(node.comparators[0]))
+        operator, second = node.ops[0], node.comparators[0]
+        is_membership = isinstance(operator, (ast.In, ast.NotIn))
+        left, right = self.evaluate_pair(node.left, self.without_keys(second) if is_membership else second)
         if isinstance(operator, ORDERINGS):
             self.crash_on_none(left, right)
-        elif isinstance(operator, (ast.In, ast.NotIn)):
+        elif is_membership:
             self.crash_on_none(right)
 
         if len(node.ops) > 1:
@@ -410,6 +419,7 @@ class Expressions:
         match operator, left, right:
             case ast.In() | ast.NotIn(), _, Record():
                 self.release(left)
+                self.graph.asked_about.add(as_key(left))
                 return self.branch_on_key(right, left)[::way]
             case ast.Is() | ast.IsNot(), Record(), Literal():
                 return (NOWHERE, self.graph.here)[::way]

@@ -2,7 +2,7 @@
 from collections import defaultdict
 from contextlib import contextmanager
 from dataclasses import dataclass, replace
-
+from functools import reduce
 from stet import Access, Action, Doubt, Flow, Function, Merge, Node, Reason, Use
 
 from .values import GIVEN, UNKNOWN, Lookup, Record, either, may_be_record
@@ -15,9 +15,12 @@ class Point:
     node: int | None  # This is None where no path leads.
     variables: dict
     dicts: int = 1  # How many dictionaries a path to here may be tracing.
+    found: frozenset = frozenset()  # The keys that every path to here has found.
 
 
 NOWHERE = Point(None, {})
+
+EVERY_KEY = object()  # What a step asks about when it lists the record's keys.
 
 # Unrolling loops and following helpers can multiply a step's size without end.
 MAX_NODES = 50_000
@@ -45,7 +48,10 @@ class Graph:
         self.with_computed_keys = set()
         self.removals = 0  # How often earlier lookups have gone out of date.
         self.is_mixed_up = False
-        self.is_listed = False  # Whether the step has got hold of the record's keys.
+
+        # The keys that the step has looked for so far, and those that a test that isn't followed may rest on.
+        self.asked_about = set()
+        self.guessed_at = set()
 
     def function(self):
         return Function(Flow(self.nodes, self.is_mixed_up), list(self.doubts))
@@ -73,7 +79,7 @@ class Graph:
 
     def may_copy_keys(self):
         """Notes that a dictionary that isn't traced gets keys that aren't known. They may be the record's."""
-        if self.is_listed:
+        if EVERY_KEY in self.asked_about:
             self.doubt(Reason.computed_read)
 
     def add_node(self, action, sources, variables):
@@ -82,7 +88,8 @@ class Graph:
         for node in {source.node for source in sources}:
             self.nodes[node].next.append(len(self.nodes))
         self.nodes.append(Node(action, self.line, []))
-        self.move_to(Point(len(self.nodes) - 1, variables, max(source.dicts for source in sources)))
+        found = reduce(frozenset.intersection, (source.found for source in sources))
+        self.move_to(Point(len(self.nodes) - 1, variables, max(source.dicts for source in sources), found))
 
     def move_to(self, point):
         self.here = point
@@ -105,6 +112,10 @@ class Graph:
             self.access(Use.found, record, key)
             use = Use.look
         self.emit(Action.access(Access(use, record.number, key)))
+        if use == Use.look:
+            self.asked_about.add(key)
+        elif use in (Use.demand, Use.found):
+            self.here = replace(self.here, found=self.here.found | {key})
 
     def new_dict(self):
         """Starts to trace an empty dictionary, or returns None if there are too many."""

@@ -37,8 +37,10 @@ class Loops:
         self.graph.join([self.graph.here, *caught["continue"]])
 
     def run_For(self, node):
-        breaks = []
-        self.iterate(self.evaluate(node.iter), node.target, node.body, lambda: self.run_loop_body(node.body, breaks))
+        breaks, items = [], self.evaluate(node.iter)
+        if elements(items) is None:
+            self.guess_outcome(node.iter)
+        self.iterate(items, node.target, node.body, lambda: self.run_loop_body(node.body, breaks))
         self.run(node.orelse)
         self.graph.join([self.graph.here, *breaks])
 

@@ -11,10 +11,11 @@ from .handlers import Handlers
 from .helpers import Helpers
 from .loops import Loops
 from .names import Module, Scope, bindings, changeable_names, positional_parameters
+from .refusals import Refusals
 from .values import GIVEN, MAYBE_RECORD, UNKNOWN, Literal, Record, Table, as_setting, elements, lasting
 
 
-class Tracer(Displays, Expressions, Handlers, Helpers, Loops):
+class Tracer(Displays, Expressions, Handlers, Helpers, Loops, Refusals):
     """Traces one step. Each kind of node has a method, run_Kind or evaluate_Kind."""
 
     def __init__(self, module, graph, frame):
@@ -118,6 +119,7 @@ class Tracer(Displays, Expressions, Handlers, Helpers, Loops):
 
     def run_Match(self, node):
         self.consume(node.subject)
+        self.guess_outcome(node.subject)
         ends = []
         for case in node.cases:
             self.forget_bindings(case.pattern)
@@ -130,19 +132,6 @@ class Tracer(Displays, Expressions, Handlers, Helpers, Loops):
             ends.append(self.graph.here)
             self.graph.join(missed)
         self.graph.join([*ends, self.graph.here])
-
-    def run_Raise(self, node):
-        self.refuse([node.exc, node.cause])
-
-    def run_Assert(self, node):
-        held, self.graph.here = self.branch(node.test)
-        self.refuse([node.msg])
-        self.graph.here = held
-
-    def refuse(self, details):
-        for detail in filter(None, details):
-            self.evaluate(detail)
-        self.graph.jump("raise")
 
     def finish(self):
         """Hands on the record that the step returned, or else the one that it was given."""

@@ -1,0 +1,60 @@
+"""Traces the ways in which a step refuses a record.
+
+Where the graph shows that a step always raises without a field, the field is needed. But a step may
+ask about a field, pass the answer through a list or a string, and raise on a test of that. The graph
+can't show this, so the step is uncertain.
+"""
+import ast
+
+from stet import Reason
+
+from .names import walk_scope
+from .values import Literal, Record
+
+EXITS = {"exit", "quit", "sys.exit"}
+
+
+class Refusals:
+    """This is a part of steps.Tracer."""
+
+    def run_Raise(self, node):
+        self.refuse([node.exc, node.cause])
+
+    def run_Assert(self, node):
+        held, self.graph.here = self.branch(node.test)
+        self.refuse([node.msg])
+        self.graph.here = held
+
+    def refuse(self, details):
+        for detail in filter(None, details):
+            self.evaluate(detail)
+        self.may_refuse()
+        self.graph.jump("raise")
+
+    def may_refuse(self):
+        if self.graph.guessed_at - self.graph.here.found:
+            self.graph.doubt(Reason.unfollowed_check)
+
+    def guess(self):
+        """Notes a choice that isn't followed, and may depend on any field that the step has asked about."""
+        if self.graph.is_reachable():
+            self.graph.guessed_at |= self.graph.asked_about - self.graph.here.found
+
+    def guess_outcome(self, test):
+        """Like `guess`, unless the test only has constants, globals and subscripts of the record to go on."""
+        nodes = list(ast.walk(test))
+        owners = {node.value for node in nodes if isinstance(node, ast.Subscript)}
+        for node in nodes:
+            if isinstance(node, ast.Name) and self.frame.is_local(node.id):
+                value = self.load(node.id)
+                if not (isinstance(value, Literal) or isinstance(value, Record) and node in owners):
+                    return self.guess()
+
+    def may_refuse_in(self, call):
+        """Notes a call that isn't followed, in case it exits, or is to a function in this file that raises."""
+        function = self.helper(call)
+        if self.library_name(call.func) in EXITS:
+            self.refuse([])
+        elif function and any(isinstance(node, (ast.Raise, ast.Assert)) for node in walk_scope(function.body)):
+            self.guess()
+            self.may_refuse()
