@@ -168,3 +168,8 @@ test "an uncertain step doesn't hide an overwrite, but is named as a possible re
   expect overwritten("", ["r['x'] = 1\nf(r[k])\nr['x'] = 2"]).ends_with("might read it.")
   expect not overwritten("", [between, "r['x'] = 1", "r['x'] = 2"]).contains("uncertain")
 }
+
+test "asking for the record's type or size doesn't read its values" {
+  question = each("assert isinstance(r, dict)", "f(len(r))", "f(bool(r))")
+  expect overwritten("x", [question, "r['x'] = 2"]).ends_with("the collection's own value.")
+}
