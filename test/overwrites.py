@@ -14,12 +14,15 @@ LINES = [
     "made(r.get(K))", "made(r.pop(K, 0))", "r.pop(K, 0)", "K in r",
 ]
 GUARDS = ["", "", "", "", "if coin(): ", "if K in r: ", "if K not in r: "]
-WHOLE_RECORD_LINES = ["repr(r)", "return", "return {**r, K: made()}", "return {K: made(), **r}", "return {K: made()}"]
+WHOLE_RECORD_LINES = [
+    "repr(r)", "return", "return {**r, K: made()}", "return {K: made(), **r}", "return {K: made()}",
+    "str(r)", "f'{r}'", "len(r)", "bool(r)", "isinstance(r, dict)", "1 if r else 0", "r is None",
+]
 MAX_COINS = 7
 
 
 def make_line():
-    if rng.random() < 0.12:
+    if rng.random() < 0.25:
         line = rng.choice(["", "if coin(): "]) + rng.choice(WHOLE_RECORD_LINES)
     else:
         line = rng.choice(GUARDS) + rng.choice(LINES)
