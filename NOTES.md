@@ -43,7 +43,7 @@
   isn't followed.
 - Uncertain steps alone don't change the exit code.
 - A value is overwritten unread if every path through a step replaces or removes it, some path
-  replaces it, and nothing may have read it. Testing `"a" in r` isn't a read. In an uncertain step, only
+  replaces it, and nothing may have read it. Neither `"a" in r` nor `len(r)` is a read. In an uncertain step, only
   a field that it names can count as read. A value that a step was given only counts as replaced if the
   step hands on another in its place. A default that can never be written isn't reported.
 - A misspelling is a field that nothing supplies, or a new one that no other step names, that's close to

@@ -15,9 +15,12 @@ COMPUTED = {
     Use.remove: Reason.computed_removal,
 }
 
+# These don't look inside a dictionary.
+GLANCERS = {"bool", "isinstance", "len"}
+
 # These may read all of a dictionary, but they don't need any key, change it or keep it.
 READERS = {
-    "bool", "isinstance", "len", "print", "repr", "str", "pprint.pformat", "pprint.pprint",
+    "print", "repr", "str", "pprint.pformat", "pprint.pprint",
     "Exception", "KeyError", "RuntimeError", "TypeError", "ValueError",
 }
 LOG_METHODS = {"debug", "info", "warning", "error", "exception", "critical"}
@@ -268,6 +271,8 @@ class Expressions:
         is_reader = name in READERS or is_logging
         is_spread = any(keyword.arg is None for keyword in node.keywords)
         for value in values:
+            if name in GLANCERS and isinstance(value, Record) and not is_spread:
+                continue
             if name in LISTERS and not is_spread:
                 self.list_keys(value)
             elif is_reader and not is_spread:
