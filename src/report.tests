@@ -173,3 +173,8 @@ test "asking for the record's type or size doesn't read its values" {
   question = each("assert isinstance(r, dict)", "f(len(r))", "f(bool(r))")
   expect overwritten("x", [question, "r['x'] = 2"]).ends_with("the collection's own value.")
 }
+
+test "an overwrite's line is that of a value that's handed on" {
+  expect overwritten("x", ["trial = dict(r)\ntrial['x'] = 1\nr['x'] = 2"])
+    .starts_with("a (step 1) overwrites x at line 4.")
+}
