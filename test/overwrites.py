@@ -11,7 +11,7 @@ FIELDS = "abc"
 LINES = [
     "r[K] = made()", "r[K] = made()", "r[K] = made()", "r[K] = made(r.get(K))", "r.update({K: made()})",
     "r.setdefault(K, made())", "r |= {K: made()}", "new = {}; new[K] = made(); r.update(new)",
-    "made(r.get(K))", "made(r.pop(K, 0))", "r.pop(K, 0)", "K in r",
+    "made(r.get(K))", "made(r.pop(K, 0))", "r.pop(K, 0)", "K in r", "trial = dict(r); trial[K] = made()",
 ]
 GUARDS = ["", "", "", "", "if coin(): ", "if K in r: ", "if K not in r: "]
 WHOLE_RECORD_LINES = [
@@ -59,8 +59,11 @@ def one_function_per_line(source):
     return steps
 
 
-def fates(steps, columns, flip):
-    """Runs one record, and returns each field and value that it held, where that was last held, and if it was replaced."""
+def fates(steps, columns, flip, handed_on):
+    """Runs one record, and returns each field and value that it held, where that was last held, and if it was replaced.
+
+    It adds the field, place and line of each write that outlasts its step to `handed_on`.
+    """
     record, ends = {column: Value(None) for column in columns}, {}
     for place, lines in enumerate(steps):
         given = dict(record)
@@ -79,6 +82,8 @@ def fates(steps, columns, flip):
             if result is not NotImplemented:
                 break
 
+        handed_on.update((field, *value.source) for field, value in record.items() if value.source)
+
         # Of a value that a step was given, all that counts is what the step hands on in its place.
         for field, value in given.items():
             ends[field, value] = (place, record.get(field, value) is not value)
@@ -89,8 +94,8 @@ def fates(steps, columns, flip):
 
 def check(source, order, columns, report):
     assert len(report.certain_steps()) == len(order), "no step computes a key"
-    steps, ends, read = one_function_per_line(source), defaultdict(set), set()
-    for run in every_way(lambda flip: fates(steps, columns, flip)):
+    steps, ends, read, handed_on = one_function_per_line(source), defaultdict(set), set(), set()
+    for run in every_way(lambda flip: fates(steps, columns, flip, handed_on)):
         for field, value, place, is_replaced in run:
             ends[field, value.source].add((place, is_replaced))
             if value.is_read:
@@ -101,6 +106,8 @@ def check(source, order, columns, report):
     reported = report.overwritten()
     assert not reported - expected, f"these aren't overwritten unread: {reported - expected}"
     assert not expected - reported, f"these are overwritten unread too: {expected - reported}"
+    blamed = report.overwriting_lines()
+    assert blamed <= handed_on, f"what these lines write is never handed on: {blamed - handed_on}"
     assert report.exit_code == 1 or not expected, "an overwritten value is a problem"
     return len(expected)
 

@@ -50,6 +50,13 @@ class Report:
         )
         return {(field, (int(step) - 1, int(line)) if step else None, int(by) - 1) for by, field, step, line in found}
 
+    def overwriting_lines(self):
+        """Returns each field, the place that overwrites a value that it was given there, and the line that does."""
+        found = re.findall(
+            r'\(step (\d+)\) overwrites "(\w+)" at line (\d+).*\n(?!.*\(step \1\))', self.section("Overwritten unread")
+        )
+        return {(field, int(by) - 1, int(line)) for by, field, line in found}
+
     def proposal(self):
         return [line.split()[0] for line in self.section("Proposed order").splitlines()]
 
