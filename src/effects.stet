@@ -9,8 +9,8 @@ pub data Effect {
   required_at: Int? = none,
   // The line at which it can fail even if it's given the field, as after removing it.
   lost_at: Int? = none,
-  // The first line that may write the field when it's already there.
-  replaced_at: Int? = none,
+  // Whether some path writes the field, to any dictionary, if the step is given it.
+  is_written: Bool = false,
   // Whether some path reads the value that the step was given.
   is_read: Bool = false,
   when_absent: Endings = Endings { absent: true },
@@ -69,10 +69,10 @@ fn key_error_line(step: Flow, field: Text?, visits: Set<Visit>) -> Int? {
   none
 }
 
-fn write_line(step: Flow, field: Text?, visit: Visit) -> Int? {
-  node = step.nodes[visit.node]
-  :access(access) = node.action else return none
-  if access.use == :write and field == access.field { node.line } else { none }
+fn is_write(step: Flow, field: Text?, visit: Visit) -> Bool {
+  step.nodes[visit.node].action is :access(access)
+    and access.use == :write
+    and field == access.field
 }
 
 pub fn reads_original(step: Flow, field: Text?, visit: Visit) -> Bool {
@@ -199,7 +199,7 @@ pub fn effect_on(step: Flow, field: Text?) -> Effect {
   Effect {
     required_at: key_error_line(step, field, without) else refusal_line(step, without, given),
     lost_at: key_error_line(step, field, given),
-    replaced_at: given.filter_map(visit => write_line(step, field, visit)).min(),
+    is_written: given.any(visit => is_write(step, field, visit)),
     is_read: given.any(visit => reads_original(step, field, visit)),
     when_absent,
     when_present: endings(step, given),

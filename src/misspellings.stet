@@ -110,8 +110,7 @@ fn suspected_slip(step: Step, field: Str, usage: Usage) -> Slip? {
   effect = step.effect(field)
 
   // A field that a step writes for itself, and removes again, concerns no other.
-  is_private =
-    effect.replaced_at is not none and effect.always_removes() and not effect.is_required()
+  is_private = effect.is_written and effect.always_removes() and not effect.is_required()
   if not usage.is_supplied() and not is_private { return :nothing_supplies }
   if not usage.is_column and usage.named_by.size == 1 and effect.may_add() { return :nothing_uses }
   none

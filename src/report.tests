@@ -177,4 +177,5 @@ test "asking for the record's type or size doesn't read its values" {
 test "an overwrite's line is that of a value that's handed on" {
   expect overwritten("x", ["trial = dict(r)\ntrial['x'] = 1\nr['x'] = 2"])
     .starts_with("a (step 1) overwrites x at line 4.")
+  expect overwritten("", ["r['x'] = 1\ntrial = dict(r)\ntrial['x'] = 2\ndel r['x']"]) == ""
 }

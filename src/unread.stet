@@ -20,7 +20,13 @@ table rank(fate: Fate) -> Int {
 }
 
 // A default is only written if the step isn't given the field, and a cleaned value only if it is.
-pub data Write { line: Int, when_absent: Fate = :dropped, when_present: Fate = :dropped }
+pub data Write {
+  line: Int,
+  when_absent: Fate = :dropped,
+  when_present: Fate = :dropped,
+  // Whether the step may hand it on in place of a value that it was given.
+  replaces_given: Bool = false,
+}
 
 // What a record may be like, as to one field, when a step's turn comes.
 data Presence { may_lack: Bool, may_have: Bool }
@@ -69,22 +75,33 @@ fn merges_record(step: Flow, node: Size, source: flow.Dict) -> Bool {
     .any(visit => visit.node == node and visit.values[source] == :original)
 }
 
+// Whether the dictionary got its value from another that still has it, and goes nowhere from here.
+fn is_scratch_copy(step: Flow, field: Text, visit: Visit, dict: flow.Dict) -> Bool {
+  if dict == 0 or visit.values.count(value => value == :original) == 1 { return false }
+  not step.visits_from(visit, field).any(later => match step.nodes[later.node].action {
+    :finish(handed_on) => handed_on == dict
+    :merge(merge) => merge.source == dict
+    else => false
+  })
+}
+
 fn replaces_original(step: Flow, field: Text, visit: Visit) -> Bool {
   match step.nodes[visit.node].action {
-    :access(_) => written_dict(step, field, visit) is some(dict) and visit.values[dict] == :original
+    :access(_) => written_dict(step, field, visit) is some(dict)
+      and visit.values[dict] == :original
+      and not is_scratch_copy(step, field, visit, dict)
     :merge(merge) => visit.values[merge.target] == :original
       and visit.values[merge.source] == :written
       and not merges_record(step, visit.node, merge.source)
+      and not is_scratch_copy(step, field, visit, merge.target)
     // The step leaves its record behind, for a new one with another value.
     :finish(dict) => visit.values[0] == :original and visit.values[dict] == :written
     :nothing | :look_at_all(_) | :clear(_) | :refuse => false
   }
 }
 
-// Takes the visits that paths make to one write.
-fn fate_of(step: Flow, field: Text, visits: [Visit]) -> Fate {
-  dict = written_dict(step, field, visits[0]) else panic("only writes were kept")
-  after = visits_after(step, field, visits, dict)
+// Takes the visits that can follow one write.
+fn fate_of(step: Flow, field: Text, after: Set<Visit>) -> Fate {
   if after.any(visit => effects.reads_original(step, field, visit)) { return :read }
 
   endings = effects.endings(step, after)
@@ -101,8 +118,14 @@ pub fn writes_of(step: Flow, field: Text) -> List<Write> {
       .filter(visit => written_dict(step, field, visit) is not none)
     for node, visits in reached.keys().group_by(visit => visit.node) {
       edit write = writes.get_or_insert(node, Write { line: step.nodes[node].line })
-      fate = fate_of(step, field, visits)
-      if given == :absent { write.when_absent = fate } else { write.when_present = fate }
+      dict = written_dict(step, field, visits[0]) else panic("only writes were kept")
+      after = visits_after(step, field, visits, dict)
+      if given == :absent {
+        write.when_absent = fate_of(step, field, after)
+      } else {
+        write.when_present = fate_of(step, field, after)
+        write.replaces_given = effects.endings(step, after).original
+      }
     }
   }
 
@@ -159,20 +182,22 @@ fn overwrites_of(pipeline: Pipeline, field: Text) -> List<Overwrite> {
     invariant every source in unread { is_unread_before(pipeline, field, source, id) }
 
     effect = step.effect(field)
+    writes = step.writes.get(field) else []
     if is_known_to_read(step, field) { unread.clear() }
 
     // A step that only sometimes replaces a value is correcting it, and one that removes it means
     // to.
     if not effect.when_present.original {
       if effect.when_present.written {
-        line = effect.replaced_at else panic("a written value comes from a write")
+        line = writes.filter(write => write.replaces_given).map(write => write.line).min()
+          else panic("a written value comes from a write")
         for source in unread { found.push(Overwrite { field, source, by: id, line }) }
       }
 
       unread.clear()
     }
 
-    for write in step.writes.get(field) else [] {
+    for write in writes {
       source: Source = :step(id, write.line)
       match write.fate(presence) {
         :replaced(line) => found.push_unique(Overwrite { field, source, by: id, line })
