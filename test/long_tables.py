@@ -1,0 +1,20 @@
+#!/usr/bin/env python3
+"""Traces steps that loop over a table of thousands of names, and may write the same field on every turn."""
+import time
+
+from made_up import function
+from tracer import Report
+
+TABLE = f"NAMES = {dict((f'old{n}', f'new{n}') for n in range(6000))}\n"
+BODIES = [
+    "if old in r['locality']: r['canton'] = new",
+]
+
+for body in BODIES:
+    start = time.monotonic()
+    step = function("step", ["for old, new in NAMES.items():", *(f"    {line}" for line in body.splitlines())])
+    report = Report(TABLE + step, ["step"], ["id", "locality"])
+    assert report.text.endswith("No problems found.\n"), report.text
+
+    # Each takes a second or two. Work that grows as the square of the table takes over a minute.
+    assert time.monotonic() - start < 30, f"this took {time.monotonic() - start:.0f} s:\n{step}"
