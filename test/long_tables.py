@@ -8,7 +8,11 @@ from tracer import Report
 TABLE = f"NAMES = {dict((f'old{n}', f'new{n}') for n in range(6000))}\n"
 BODIES = [
     "if old in r['locality']: r['canton'] = new",
-]
+    "r['locality'] = r['locality'].replace(old, new)",
+    "if r['locality'] == old: r['locality'] = new",
+    "if old in r['locality']: r.update(canton=new); break",
+    "if old in r['locality']: r.setdefault('canton', new)",
+    "try: r['canton'] = look_up(r['locality'], new)\nexcept ValueError: pass",]
 
 for body in BODIES:
     start = time.monotonic()
