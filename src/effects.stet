@@ -30,11 +30,11 @@ pub fn Effect.guarantees(self) -> Bool {
   @may_add() and not (@when_absent.absent or @may_remove() or @is_required())
 }
 
-fn ending(step: Flow, visit: Visit) -> Value? {
+pub fn ending(step: Flow, visit: Visit) -> Value? {
   if step.nodes[visit.node].action is :finish(dict) { visit.values[dict] } else { none }
 }
 
-pub fn endings(step: Flow, visits: Set<Visit>) -> Endings {
+fn endings(step: Flow, visits: Set<Visit>) -> Endings {
   Endings {
     absent: visits.any(visit => ending(step, visit) == :absent),
     original: visits.any(visit => ending(step, visit) == :original),

@@ -46,24 +46,6 @@ fn Write.fate(self, given: Presence) -> Fate {
   if rank(@when_absent) > rank(@when_present) { @when_absent } else { @when_present }
 }
 
-// Returns the visits that can follow a write, with the value that it wrote as the original.
-fn visits_after(step: Flow, field: Text, writes: [Visit], dict: flow.Dict) -> Set<Visit> {
-  var visits = Set<Visit>()
-  for write in writes {
-    var values = write.values
-    for edit value in values {
-      if value == :original { value = :written }
-    }
-
-    values[dict] = :original
-    for node in step.nodes[write.node].next {
-      visits.add_all(step.visits_from(Visit { node, values }, field))
-    }
-  }
-
-  visits
-}
-
 fn written_dict(step: Flow, field: Text, visit: Visit) -> flow.Dict? {
   :access(access) = step.nodes[visit.node].action else return none
   if access.use == :write and access.field == field { access.dict } else { none }
@@ -100,15 +82,75 @@ fn replaces_original(step: Flow, field: Text, visit: Visit) -> Bool {
   }
 }
 
-// Takes the visits that can follow one write.
-fn fate_of(step: Flow, field: Text, after: Set<Visit>) -> Fate {
-  if after.any(visit => effects.reads_original(step, field, visit)) { return :read }
+// Returns the visits that come straight after a write, with the value that it wrote as the
+// original.
+fn visits_after(step: Flow, field: Text, write: Visit) -> List<Visit> {
+  dict = written_dict(step, field, write) else panic("only writes were kept")
+  var values = write.values
+  for edit value in values {
+    if value == :original { value = :written }
+  }
 
-  endings = effects.endings(step, after)
-  if endings.original { return :handed_on }
-  if endings.is_empty() { return :dropped }
-  replacing = after.keys().first_where(visit => replaces_original(step, field, visit))
-  if replacing is some(visit) { :replaced(step.nodes[visit.node].line) } else { :dropped }
+  values[dict] = :original
+  step.nodes[write.node].next.map(node => Visit { node, values })
+}
+
+// Maps each visit that can follow one of the starts to those that come straight before it.
+fn predecessors(step: Flow, field: Text, starts: [Visit]) -> Map<Visit, List<Visit>> {
+  var before = Map.of(starts, start => (start, List<Visit>())), pending = before.keys()
+  while pending.pop() is some(visit) {
+    values = step.nodes[visit.node].action.apply(field, visit.values) else continue
+    for node in step.nodes[visit.node].next {
+      following = Visit { node, values }
+      if not before.has(following) { pending.push(following) }
+      before.get_or_insert(following, []).push(visit)
+    }
+  }
+
+  before
+}
+
+// Maps each visit from which a path leads to a goal to the earliest node that has such a goal.
+fn leading_to(before: Map<Visit, List<Visit>>, is_goal: fn(Visit) -> Bool) -> Map<Visit, Size> {
+  var found = Map<Visit, Size>()
+  for goal in before.keys().filter(visit => is_goal(visit)).sorted_by(visit => visit.node) {
+    var pending: List<Visit> = [goal]
+    while pending.pop() is some(visit) {
+      if found.has(visit) { continue }
+      found[visit] = goal.node
+      pending.extend(before[visit])
+    }
+  }
+
+  found
+}
+
+// What may become of a value from each visit on. An unrolled loop has thousands of writes with
+// much the same future, so it's worked out once for them all.
+data Future {
+  read: Map<Visit, Size>,
+  handed_on: Map<Visit, Size>,
+  finished: Map<Visit, Size>,
+  replaced: Map<Visit, Size>,
+}
+
+fn Future.of(step: Flow, field: Text, starts: [Visit]) -> Future {
+  before = predecessors(step, field, starts)
+  Future {
+    read: leading_to(before, visit => effects.reads_original(step, field, visit)),
+    handed_on: leading_to(before, visit => effects.ending(step, visit) == :original),
+    finished: leading_to(before, visit => effects.ending(step, visit) is not none),
+    replaced: leading_to(before, visit => replaces_original(step, field, visit)),
+  }
+}
+
+// Takes the visits that come straight after one write.
+fn Future.fate(self, step: Flow, after: [Visit]) -> Fate {
+  if after.any(visit => @read.has(visit)) { return :read }
+  if after.any(visit => @handed_on.has(visit)) { return :handed_on }
+  if not after.any(visit => @finished.has(visit)) { return :dropped }
+  node = after.filter_map(visit => @replaced.get(visit)).min() else return :dropped
+  :replaced(step.nodes[node].line)
 }
 
 pub fn writes_of(step: Flow, field: Text) -> List<Write> {
@@ -116,15 +158,16 @@ pub fn writes_of(step: Flow, field: Text) -> List<Write> {
   for given in [flow.Value.absent, :original] {
     reached = step.visits_from(flow.entry(given), field)
       .filter(visit => written_dict(step, field, visit) is not none)
-    for node, visits in reached.keys().group_by(visit => visit.node) {
+      .keys()
+    future = Future.of(step, field, reached.flat_map(visit => visits_after(step, field, visit)))
+    for node, visits in reached.group_by(visit => visit.node) {
       edit write = writes.get_or_insert(node, Write { line: step.nodes[node].line })
-      dict = written_dict(step, field, visits[0]) else panic("only writes were kept")
-      after = visits_after(step, field, visits, dict)
+      after = visits.flat_map(visit => visits_after(step, field, visit))
       if given == :absent {
-        write.when_absent = fate_of(step, field, after)
+        write.when_absent = future.fate(step, after)
       } else {
-        write.when_present = fate_of(step, field, after)
-        write.replaces_given = effects.endings(step, after).original
+        write.when_present = future.fate(step, after)
+        write.replaces_given = after.any(visit => future.handed_on.has(visit))
       }
     }
   }
