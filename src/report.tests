@@ -179,3 +179,8 @@ test "an overwrite's line is that of a value that's handed on" {
     .starts_with("a (step 1) overwrites x at line 4.")
   expect overwritten("", ["r['x'] = 1\ntrial = dict(r)\ntrial['x'] = 2\ndel r['x']"]) == ""
 }
+
+test "a misspelling names the uncertain step that might supply the field" {
+  expect misspelled("Genus", ["return \{k.lower(): v for k, v in r.items()}", "f(r.get('genus'))"])
+    .ends_with("the column Genus. a (step 1) is uncertain, and might add it.")
+}
