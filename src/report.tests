@@ -184,3 +184,31 @@ test "a misspelling names the uncertain step that might supply the field" {
   expect misspelled("Genus", ["return \{k.lower(): v for k, v in r.items()}", "f(r.get('genus'))"])
     .ends_with("the column Genus. a (step 1) is uncertain, and might add it.")
 }
+
+fn findings(bodies: [Str]) -> List<Finding> {
+  sample = samples.of("genus", bodies)
+  missing_fields(sample) + likely_misspellings(sample) + overwritten_values(sample)
+}
+
+test "a finding names an uncertain step whose key could make the finding go away" {
+  uncertain = each("r[K] = r['genus']", "f(r.get(K))")
+  other = each("f(r['gneus'])", "f(r.get('gneus'))", "r['gneus'] = r['genus']", "r['genus'] = 'x'")
+  for finding in findings([other, "pass"]) + findings(["pass", other]) {
+    expect not as_text([finding]).contains("uncertain")
+  }
+
+  // It stands on both sides of the other step, and its key is then spelled out as each field.
+  around = uncertain.replace("K", "k")
+  for finding in findings([around, other, around]) {
+    if not finding.summary.starts_with("b (step 2)") { continue }
+    may_go_away = ["'genus'", "'gneus'"].any(key => {
+      known = uncertain.replace("K", key)
+      findings([known, other, known])
+        .all(left => left.summary.cut_text(" at line").0 != finding.summary.cut_text(" at line").0)
+    })
+
+    if may_go_away {
+      expect as_text([finding]).contains("is uncertain, and might")
+    }
+  }
+}
