@@ -27,6 +27,7 @@ The report lists what each step does, and then goes on like this:
     Likely misspellings
       tidy_collector (step 5) looks for "colector" at line 28, which nothing supplies.
         It's spelled like the column "collector".
+        strip_spaces (step 2) is uncertain, and might add it.
 
     Overwritten unread
       set_country (step 6) overwrites "country" at line 33.

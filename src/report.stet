@@ -202,10 +202,18 @@ fn likely_misspellings(pipeline: Pipeline) -> List<Finding> {
       none => "the column {quoted(found.likely)}"
     }
 
-    Finding {
-      summary: "{label(pipeline, found.step)} {slip}.",
-      details: ["It's spelled like {likely}."],
+    var details: List<Text> = ["It's spelled like {likely}."]
+    for id, step in pipeline.steps {
+      if found.slip == :nothing_supplies and step.may_write_any() {
+        details.push("{label(pipeline, id)} is uncertain, and might add it.")
+      } else if found.slip == :nothing_uses
+          and id != found.step
+          and (step.may_read_any() or step.may_write_any()) {
+        details.push("{label(pipeline, id)} is uncertain, and might use it.")
+      }
     }
+
+    Finding { summary: "{label(pipeline, found.step)} {slip}.", details }
   })
 }
 
