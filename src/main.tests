@@ -82,3 +82,22 @@ test "a report that can't be written exits with 3" {
   expect run_on(rename, "rename", "a") == 3
   expect Log.lines[0].starts_with("tracer: the report is incomplete")
 }
+
+test "a comma in a name doesn't hide the header's real separator" {
+  columns = each(
+    "a;Lat (grados, minutos, segundos)\n1;9 56 0\n",
+    "a\tLat (grados, minutos, segundos)\n1\t9 56 0\n",
+    "\"a\";\"Lat (grados, minutos)\"\n",
+  )
+  expect run_on(rename, "rename", columns) == 0
+  expect Stdout.out.starts_with("1 step, 2 columns\n")
+}
+
+test "every name in a list may be in quotes" {
+  expect run_on(rename, "rename", "\"c\"\n\"a\"\n") == 0
+}
+
+test "a header that repeats one name doesn't start a list" {
+  expect run_on(rename, "rename", "c,c\na\n") == 1
+  expect Stdout.out.starts_with("1 step, 1 column\n")
+}
