@@ -101,3 +101,41 @@ test "a header that repeats one name doesn't start a list" {
   expect run_on(rename, "rename", "c,c\na\n") == 1
   expect Stdout.out.starts_with("1 step, 1 column\n")
 }
+
+table Name | text: Str {
+  plain    | "genus"
+  accented | "país"
+  spaced   | " Name "
+  commas   | "Lat (g, m, s)"
+  others   | "sex; age | stage"
+  quoted   | `size (")`
+}
+
+table Separator | text: Str {
+  comma         | ","
+  semicolon     | ";"
+  tab           | "\t"
+  bar           | "|"
+  line_break    | "\r\n"
+}
+
+fn cell(name: Str, separator: Str, is_always_quoted: Bool) -> Text {
+  needs_quotes = name.contains(separator) or name.has('"')
+  if needs_quotes or is_always_quoted { "\"{name.replace("\"", "\"\"")}\"" } else { "{name}" }
+}
+
+test "the names that a spreadsheet writes are the ones that are read" (
+  others: List<Name>,
+  separator: Separator,
+  is_always_quoted: Bool,
+) {
+  var names: List<Text> = ["genus", "genus"]
+  for name in others { names.insert(1, name.text) }
+  var text = names.map(name => cell(name, separator.text, is_always_quoted)).join(separator.text)
+  if separator != :line_break {
+    text.add("\r\n{names.map(_ => "1").join(separator.text)}\r\n")
+  }
+
+  Fs.files["columns.csv"] = copy text.bytes
+  expect read_column_names("columns.csv") == Set.of(names)
+}
