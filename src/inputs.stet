@@ -22,15 +22,41 @@ pub fn parse_order(text: Str) -> List<Text> {
   names
 }
 
+const separators: List<csv.Separator> = [',', ';', '\t', '|']
+
+// Returns none if the text isn't a row with this separator.
+fn cells(text: Str, separator: csv.Separator) -> List<Text>? {
+  rows = csv.rows(text, separator) catch _ { return none }
+  rows.first()
+}
+
+// A name may have another separator in it, so the line under the header settles which is meant.
+fn separator_of(header: Str, next_line: Str) -> csv.Separator {
+  splitting = separators.filter(separator => (cells(header, separator)?.size else 0) > 1)
+  fitting = splitting.filter(separator => {
+    cells(header, separator)?.size == cells(next_line, separator)?.size
+  })
+
+  if fitting is [only] { return only }
+  if splitting is [only] { return only }
+  csv.guess_separator(header)
+}
+
 // Reads the header of a delimited file. Names are kept exactly, since they become the records'
 // keys.
-pub fn parse_columns(header: [u8]) -> Set<Text> {
+pub fn parse_columns(header: [u8], next_line: [u8] = []) -> List<Text> {
   text = header.utf8() else fail Problem.not_utf8
 
   // UTF-16 without a byte-order mark passes for UTF-8 that's full of zero bytes.
   if text.has(0) { fail Problem.not_utf8 }
-  rows = csv.rows(text, csv.guess_separator(text))
-  Set.of(rows.first() else fail Problem.no_columns)
+  rows = csv.rows(text, separator_of(text, next_line.utf8_lossy()))
+  rows.first() else fail Problem.no_columns
+}
+
+// Reads a line of a list of names, which may be in quotes as a header's may.
+pub fn parse_listed_name(line: [u8]) -> Text {
+  text = line.utf8() else fail Problem.not_utf8
+  if cells(text, ',') is some([name]) { name } else { text }
 }
 
 // Whether a line opens or closes a quoted cell that has a line break in it.
@@ -44,12 +70,12 @@ test "an order may have comments and blank lines" {
 
 test "columns may be separated in any of the usual ways" {
   separator = each(",", ";", "\t", "|")
-  expect parse_columns("id{separator}país{separator}\"a, b\"").keys() == ["id", "país", "a, b"]
+  expect parse_columns("id{separator}país{separator}\"a, b\"") == ["id", "país", "a, b"]
 }
 
 test "a column's name is kept exactly" {
-  expect parse_columns("id, Name ").keys() == ["id", " Name "]
-  expect parse_columns("id").keys() == ["id"]
+  expect parse_columns("id, Name ") == ["id", " Name "]
+  expect parse_columns("id") == ["id"]
 }
 
 test "a header that can't be read is refused" {

@@ -42,14 +42,18 @@ fn read_header(edit reader: io.Reader) -> List<u8> {
   header
 }
 
-// The file may be the whole collection, so this stops after a header. But a first line with only
-// one name starts a list, with a name on each line.
+// The file may be the whole collection, so this stops at the line under a header. But a first line
+// with only one name starts a list, with a name on each line.
 fn read_column_names(path: Path) -> Set<Text> {
   var reader = io.reader(path)
-  var columns = inputs.parse_columns(read_header(edit reader))
-  if columns.size > 1 { return columns }
-  while reader.read_line() is some(line) {
-    if not line.is_empty() { columns.add(line.utf8() else fail inputs.Problem.not_utf8) }
+  header = read_header(edit reader)
+  var next_line = reader.read_line()
+  names = inputs.parse_columns(header, next_line else [])
+  var columns = Set.of(names)
+  if names.size > 1 { return columns }
+  while next_line is some(line) {
+    if not line.is_empty() { columns.add(inputs.parse_listed_name(line)) }
+    next_line = reader.read_line()
   }
 
   columns
