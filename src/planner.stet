@@ -205,10 +205,10 @@ pub spec fn works(pipeline: Pipeline, order: [StepId]) -> Bool {
 }
 
 // With hundreds of steps that fight over the same fields, even a few dead ends take too long.
-pub fn plan_in_time(pipeline: Pipeline) -> Plan {
+pub fn plan_in_time(pipeline: Pipeline, time: Duration = max_time) -> Plan {
   claim if result is :order(found) { works(pipeline, found) }
 
-  tasks.isolated(limits: tasks.Limits { cpu: :total(max_time) }, () => plan(pipeline)) catch stop {
+  tasks.isolated(limits: tasks.Limits { cpu: :total(time) }, () => plan(pipeline)) catch stop {
     if stop.reason is not :cpu { panic("the search for an order failed: {stop}") }
     :gave_up
   }

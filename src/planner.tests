@@ -1,4 +1,5 @@
 import random
+import sim
 import ./flow { Access, Flow, Node }
 import ./python { Function }
 import ./samples
@@ -151,4 +152,10 @@ test "dozens of shuffled steps are put in order" {
 
 test "a search that runs out of tries doesn't say that there's no order" {
   expect plan(samples.of("x", ["del r['x']", "del r['x']"]), dead_ends: 0) == :gave_up
+}
+
+test "nor does one that runs out of time" {
+  set_time_limit(120s)
+  sim.allow_panics(1)  // The search is meant to be stopped.
+  expect plan_in_time(pipeline_of(Set(), shuffled_steps(0, 400, 25)), time: 50ms) == :gave_up
 }
