@@ -12,7 +12,8 @@ BODIES = [
     "if r['locality'] == old: r['locality'] = new",
     "if old in r['locality']: r.update(canton=new); break",
     "if old in r['locality']: r.setdefault('canton', new)",
-    "try: r['canton'] = look_up(r['locality'], new)\nexcept ValueError: pass",]
+    "try: r['canton'] = look_up(r['locality'], new)\nexcept ValueError: pass",
+]
 
 for body in BODIES:
     start = time.monotonic()

@@ -56,6 +56,7 @@ class Displays:
         if not table.is_complete():
             self.graph.may_copy_keys()
         return table
+
     def start_tracing(self, parts):
         """Like `combine`, but the dictionary is traced even if no part is a record."""
         record = self.graph.new_dict()

@@ -260,27 +260,25 @@ class Expressions:
         values = self.evaluate_arguments(node)
         if any(isinstance(value, Record) for value in values) and (function := self.helper(node)):
             return self.call_helper(function, node, values)
+        self.call_unfollowed(node, name, values, is_logging)
+        return LOGGER if name == "logging.getLogger" else UNKNOWN
 
+    def call_unfollowed(self, node, name, values, is_logging):
         if name in CONVERTERS and len(values) == 1:
             self.crash_on_none(*values)
-
-        method = getattr(node.func, "attr", None)
-        if name in DICT_MAKERS or method in FILLING_METHODS:
+        if name in DICT_MAKERS or getattr(node.func, "attr", None) in FILLING_METHODS:
             self.graph.may_copy_keys()
 
-        is_reader = name in READERS or is_logging
+        is_harmless = is_logging or name in GLANCERS | LISTERS | READERS
         is_spread = any(keyword.arg is None for keyword in node.keywords)
         for value in values:
-            if name in GLANCERS and isinstance(value, Record) and not is_spread:
-                continue
-            if name in LISTERS and not is_spread:
-                self.list_keys(value)
-            elif is_reader and not is_spread:
-                self.inspect(value)
-            else:
+            if is_spread or not is_harmless or value is MAYBE_RECORD:
                 self.release(value, f"passes the record to {callee_name(node)}")
+            elif name in LISTERS:
+                self.list_keys(value)
+            elif name not in GLANCERS:
+                self.inspect(value)
         self.may_refuse_in(node)
-        return LOGGER if name == "logging.getLogger" else UNKNOWN
 
     def evaluate_argument(self, call, node):
         if not isinstance(node, ast.GeneratorExp):

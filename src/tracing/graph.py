@@ -3,6 +3,7 @@ from collections import defaultdict
 from contextlib import contextmanager
 from dataclasses import dataclass, replace
 from functools import reduce
+
 from stet import Access, Action, Doubt, Flow, Function, Merge, Node, Reason, Use
 
 from .values import GIVEN, UNKNOWN, Lookup, Record, either, may_be_record

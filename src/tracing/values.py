@@ -9,6 +9,7 @@ MAYBE_RECORD = object()
 
 LOGGER = object()  # What logging.getLogger returns.
 
+
 @dataclass(frozen=True)
 class Record:
     """A traced dictionary, by its number in the graph."""
