@@ -10,6 +10,13 @@
   order has the function as often as the curator's did.
 - When does moving a step "help"? Only when the new order meets every known requirement. So while
   some field has no supplier at all, nothing is proposed, though the report names late suppliers.
+- Does a step need a field if it only sometimes fails without it, other than by KeyError? It's taken not
+  to. So nothing is reported for `r.get("a").strip()` on one branch, or under a handler for some other
+  exception, or for `re.sub(x, y, r.get("a"))`. Counting those would also accuse steps that check the value first.
+- Is a module's list of keys fixed, or a setting? Its keys are trusted, but a test of one is taken both ways.
+  So `for k in KEYS: if k == "a": continue` still needs "a" if the loop goes on to read `r[k]`, which is a false
+  alarm. Trusting the test too would guarantee fields that a table's switch can turn off.
+- Can a record be empty? It's taken that it can. So a step that starts with `if not r: return` guarantees nothing.
 
 ## Rules that must always hold
 1. A field that's written on only some branches is never treated as guaranteed.
@@ -23,6 +30,7 @@
 - A step that returns None or another constant passes its record on. It isn't taken to drop the record.
 - A read on any branch is a need, unless a test of that same field or a quiet `except KeyError` guards
   it. So `r["a"] if "a" in r else r["b"]` needs "b". The report adds "on some branches".
+  The tests are `"a" in r`, and whether `r.get("a")` is true, is None or equals a string. `isinstance` isn't one.
 - A step also needs a field if it always raises without it, as `assert "a" in r` and `r.get("a").strip()` do.
   Calling `sys.exit` counts as raising. Any handler around a raise is taken to catch it.
 - A step is uncertain if it looks for a field, and may then raise by a test that isn't followed, as with
@@ -43,9 +51,10 @@
   isn't followed.
 - Uncertain steps alone don't change the exit code.
 - A value is overwritten unread if every path through a step replaces or removes it, some path
-  replaces it, and nothing may have read it. Neither `"a" in r` nor `len(r)` is a read. In an uncertain step, only
-  a field that it names can count as read. A value that a step was given only counts as replaced if the
-  step hands on another in its place. A default that can never be written isn't reported.
+  replaces it, and nothing may have read it. Neither `"a" in r` nor `len(r)` is a read. In an uncertain step,
+  only a field that it names can count as read. A value that a step was given only counts as replaced if the
+  step hands on another in its place, and the line is where that one is written. A write to a copy that goes
+  nowhere replaces nothing. A default that can never be written isn't reported.
 - A misspelling is a field that nothing supplies, or a new one that no other step names, that's close to
   one that is supplied. Case, accents and punctuation are ignored, and digits have to match. Names of 4
   to 7 letters may be one edit apart, and longer ones two, or one if the field is new. An edit adds,
@@ -56,3 +65,4 @@
   lists the pairs that it swapped for no gap of theirs. It moves few steps, but not always the fewest.
 - The search for an order stops after 10,000 dead ends or 30 seconds.
 - Column names are kept exactly, spaces included. If the first line has one name, so has every line.
+  If a header has more than one kind of separator, the line under it settles which is meant.

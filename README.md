@@ -53,12 +53,15 @@ of the record, and helpers in the same file. A key may be a string, a constant, 
 list or dictionary that's written out and never changed.
 
 A step is **uncertain** if it computes a key in any other way, or lets the record out of sight, as by
-passing it to an imported function. Only the keys that such a step spells out are counted.
+passing it to an imported function. So is one that may refuse a record that lacks a field, by a test that
+can't be followed. Only the keys that such a step spells out are counted.
 
 ## What's proved
 Python turns each function into a graph of its branches, and the proofs start from those graphs. They
-cover every graph, every order and every way through the branches, for runs that don't crash. An
-uncertain step's graph has only the keys that it spells out, so they say nothing of its other keys.
+cover every graph, every order and every way through the branches, as long as the tracer itself doesn't
+crash. An uncertain step's graph has only the keys that were counted, so they say nothing of what else it
+does. "KeyError" here means reading or deleting a field that the record lacks. One that a step raises
+itself, or gets from a table of its own, isn't covered.
 
 - **Guarantees.** A step is only said to guarantee a field if every path through it writes the field or
   finds it there, and hands it on. A field that's treated as guaranteed at a step's turn is there,
@@ -79,17 +82,21 @@ uncertain step's graph has only the keys that it spells out, so they say nothing
 - **Turning Python into a graph, and marking steps uncertain.** test/against_python.py makes up
   thousands of steps, with written-out keys, constants, switches and computed keys. It runs those that
   aren't marked uncertain, and checks that they compute no key, and add, change, remove and need nothing
-  that the report left out.
+  that the report left out. It checks the guarantees of some uncertain ones too. test/out_of_sight.py does
+  the same for a list of roundabout ways to copy the record or pass it on.
+- **That a step needs a field if it always fails without it,** other than by KeyError. test/refusals.py
+  runs a list of common checks and crashes, and expects each step to need the field or be uncertain.
 - **That the tracer isn't too cautious,** and finds an order whenever there is one. test/pipelines.py
   runs made-up pipelines for real, in the given order and the proposed one. For simple steps, it also
   expects the first failure that's reported to be real. The search is compared with trying every order
-  of up to seven steps. A search that takes too long is stopped, and the report says so. The limit on
-  dead ends is tested, and the limit of 30 seconds isn't.
+  of up to seven steps. A search that takes too long is stopped, and the report says so.
 - **Which values are overwritten unread.** test/overwrites.py follows each value down every branch of
   made-up pipelines that have no loops or helpers, and expects exactly the overwrites that happen.
 - **Which names are misspellings.** They're compared with a plain model, for steps that use one field each.
-- **By examples alone:** that a step needs a field if it raises its own exception without it, misspellings
-  in a step that uses both names, reading the files, line numbers, explanations and the rest of the wording.
+- **Reading the column names.** Made-up headers and lists are written out, and read back.
+- **By examples alone:** misspellings in a step that uses both names, reading the other files, most line
+  numbers, explanations and the rest of the wording.
 - **That the functions are never run,** also by examples. The Python that reads them is in a sandbox.
 
-Those three scripts take a seed, for a longer search: `PROGRAM=$PWD/tmp/main test/pipelines.py 7`.
+against_python.py, pipelines.py and overwrites.py take a seed, for a longer search:
+`PROGRAM=$PWD/tmp/main test/pipelines.py 7`.
