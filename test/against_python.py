@@ -4,7 +4,7 @@ import itertools
 import sys
 from contextlib import suppress
 
-from made_up import FIELDS, HELPERS, Maker, load, rng
+from made_up import FIELDS, HELPERS, Maker, function, load, rng
 from tracer import Report
 
 STEPS = 1000
@@ -140,7 +140,23 @@ def keyed_maker(keys, loops):
     return Maker(keys=keys, statements=statements, blocks=[[loop] for loop in loops], start=["key = 'c'"])
 
 
+def is_seen_to_compute(body):
+    """Whether `check` objects to a step's computed key, when the report allows for all else."""
+    module = load(CONSTANTS + function("step", body.splitlines()), computed=computed)
+    try:
+        check(module, "step", [f"{verb} every field" for verb in ["needs", "may add", "may remove"]], set())
+    except AssertionError as error:
+        return str(error) == "computes a key"
+    return False
+
+
+def check_the_check():
+    assert not is_seen_to_compute("try: return {computed(): 1}\nfinally: return")
+
+
 def main():
+    check_the_check()
+
     # A tracer that called every step uncertain would pass all else, so the certain ones are counted.
     certain = check_steps(Maker(), depth=3, spells_out_keys=True)
     assert len(certain) > STEPS / 2, f"only {len(certain)} steps were certain"
