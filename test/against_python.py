@@ -151,7 +151,13 @@ def is_seen_to_compute(body):
 
 
 def check_the_check():
-    assert not is_seen_to_compute("try: return {computed(): 1}\nfinally: return")
+    on_record = [
+        "r[K] = 1", "r.get(K)", "K in r", "r.pop(K, 0)", "r.update({K: 1})", "r |= {K: 1}", "return {'a': r.get(K)}",
+        "return {r.pop(K, 'a'): 1}", "return {(key := K): r.get(key)}",
+    ]
+    for statement, ending in itertools.product([*on_record, "return {K: 1}"], ["pass", "return", "raise ValueError"]):
+        body = f"try: {statement.replace('K', 'computed()')}\nfinally: {ending}"
+        assert is_seen_to_compute(body) == (statement in on_record or ending == "pass"), f"this is misjudged:\n{body}"
 
 
 def main():
