@@ -1,5 +1,6 @@
 #!/usr/bin/env python3
 """Makes up cleaning steps, runs them for real, and checks that they do nothing that the report left out."""
+import ast
 import itertools
 import sys
 from contextlib import suppress
@@ -60,6 +61,23 @@ def computed():
     return Computed(rng.choice(FIELDS + UNNAMED))
 
 
+class Returned(str):
+    """A computed key in a new dictionary that's being returned. A `finally` may yet discard that."""
+
+
+def as_returned(key):
+    return Returned(key) if isinstance(key, Computed) else key
+
+
+def load_steps(source):
+    tree = ast.parse(source)
+    for node in ast.walk(tree):
+        match node:
+            case ast.Return(value=ast.Dict(keys=keys)) if None not in keys:
+                keys[:] = [ast.Call(ast.Name("as_returned", ast.Load()), [key], []) for key in keys]
+    return load(ast.unparse(tree), computed=computed, as_returned=as_returned)
+
+
 def set_switches(module):
     """The report has to hold for settings other than the ones that were traced."""
     module.update(rng.choice(SETTINGS))
@@ -88,6 +106,7 @@ def check(module, name, described, dropped):
                 assert not Computed.was_used, "computes a key"
 
             after = given if after is None else after
+            assert not any(isinstance(key, Returned) for key in after), "computes a key"
             for field in FIELDS + UNNAMED:
                 if field not in after:
                     assert not says(field, "adds"), f"doesn't always add {field}"
@@ -119,7 +138,7 @@ def check_steps(maker, depth, count=STEPS, spells_out_keys=False):
     report = Report(SWITCHES.format(True, "strict") + source, [*sources, "last"], ["other"])
     assert report.exit_code == 1
 
-    module, certain, dropped = load(source, computed=computed), report.certain_steps(), report.dropped()
+    module, certain, dropped = load_steps(source), report.certain_steps(), report.dropped()
     del certain["last"]
     for name, described in certain.items():
         try:
@@ -142,7 +161,7 @@ def keyed_maker(keys, loops):
 
 def is_seen_to_compute(body):
     """Whether `check` objects to a step's computed key, when the report allows for all else."""
-    module = load(CONSTANTS + function("step", body.splitlines()), computed=computed)
+    module = load_steps(CONSTANTS + function("step", body.splitlines()))
     try:
         check(module, "step", [f"{verb} every field" for verb in ["needs", "may add", "may remove"]], set())
     except AssertionError as error:
