@@ -139,3 +139,16 @@ test "the names that a spreadsheet writes are the ones that are read" (
   Fs.files["columns.csv"] = copy text.bytes
   expect read_column_names("columns.csv") == Set.of(names)
 }
+
+test "Excel's separator line isn't the header" {
+  columns = "sep=;\r\ngenus;year;height, m\r\nInga;1998;4,5\r\n"
+  expect run_on("def show(r): print(r['genus'])", "show", columns) == 0
+  expect Stdout.out
+    == "1 step, 3 columns\n\nSteps\n  1. show\n       needs \"genus\"\n\nNo problems found.\n"
+}
+
+test "a separator line with no header after it exits with 2" {
+  expect run_on(rename, "rename", each("sep=;", "sep=;\n", "sep=;\n\na;c\n")) == 2
+  expect Log.lines == ["tracer: columns.csv: no column names follow its sep= line"]
+  expect Stdout.out == ""
+}
