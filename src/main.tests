@@ -152,3 +152,24 @@ test "a separator line with no header after it exits with 2" {
   expect Log.lines == ["tracer: columns.csv: no column names follow its sep= line"]
   expect Stdout.out == ""
 }
+
+test "a header under a separator line is read back, whatever rows follow" (
+  others: List<Name>,
+  is_always_quoted: Bool,
+  has_mark: Bool,
+  rows: List<u8>,
+) {
+  names = others.map(name => name.text) + ["a, b; c"]
+  for separator in [",", ";", "\t", "|"] {
+    header = names.map(name => cell(name, separator, is_always_quoted)).join(separator)
+    mark = if has_mark { "\u{feff}" } else { "" }
+    Fs.files["columns.csv"] = concat(["{mark}sep={separator}\r\n{header}\r\n", rows])
+    expect read_column_names("columns.csv") == Set.of(names.map(name => "{name}"))
+  }
+}
+
+test "only a first line that's exactly sep= and a separator names one" {
+  first = each("sep=", "sep=:", "sep=; ", "sep=;;", " sep=;", "SEP=;", "\"sep=;\"", "a\nsep=;")
+  Fs.files["columns.csv"] = concat([first, "\nb;c\n"])
+  expect read_column_names("columns.csv").any(name => name.lower_ascii().contains("sep="))
+}
