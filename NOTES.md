@@ -66,3 +66,4 @@
 - The search for an order stops after 10,000 dead ends or 30 seconds.
 - Column names are kept exactly, spaces included. If the first line has one name, so has every line.
   If a header has more than one kind of separator, the line under it settles which is meant.
+  A header with a bare quote or CR-only line ends is refused, and so is a blank one under a `sep=` line.

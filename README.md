@@ -15,7 +15,8 @@ The three files are:
 2. **Their order,** with a function's name on each line. A `#` starts a comment, so a proposed order
    can be pasted in as it's printed.
 3. **The column names,** in UTF-8. Give the collection itself, with a header that's separated by commas,
-   semicolons, tabs or bars, or give a list with a name on each line.
+   semicolons, tabs or bars, or give a list with a name on each line. If the first line is exactly `sep=`
+   and one of those separators, as Excel writes it, the next line is the header, even if it has one name.
 
 The report lists what each step does, and then goes on like this:
 

@@ -6,6 +6,7 @@ pub table Problem | message: Str {
   not_utf8        | "it isn't UTF-8 text"
   no_steps        | "it lists no steps"
   no_columns      | "its first line has no column names"
+  no_header       | "no column names follow its sep= line"
 }
 
 // Reads a function's name from each line. A # starts a comment.
@@ -42,15 +43,32 @@ fn separator_of(header: Str, next_line: Str) -> csv.Separator {
   csv.guess_separator(header)
 }
 
-// Reads the header of a delimited file. Names are kept exactly, since they become the records'
-// keys.
-pub fn parse_columns(header: [u8], next_line: [u8] = []) -> List<Text> {
+// Excel may start a file with a line such as sep=;
+pub fn named_separator(first_line: [u8]) -> csv.Separator? {
+  some([named]) = first_line.strip_prefix("sep=") else return none
+  separators.first_where(separator => separator == named)
+}
+
+fn header_text(header: [u8]) -> Str {
   text = header.utf8() else fail Problem.not_utf8
 
   // UTF-16 without a byte-order mark passes for UTF-8 that's full of zero bytes.
   if text.has(0) { fail Problem.not_utf8 }
+  text
+}
+
+// Reads the header of a delimited file. Names are kept exactly, since they become the records'
+// keys.
+pub fn parse_columns(header: [u8], next_line: [u8] = []) -> List<Text> {
+  text = header_text(header)
   rows = csv.rows(text, separator_of(text, next_line.utf8_lossy()))
   rows.first() else fail Problem.no_columns
+}
+
+// Reads the header under a line that named its separator.
+pub fn parse_columns_by(header: [u8], separator: csv.Separator) -> List<Text> {
+  rows = csv.rows(header_text(header), separator)
+  rows.first() else fail Problem.no_header
 }
 
 // Reads a line of a list of names, which may be in quotes as a header's may.

@@ -47,6 +47,10 @@ fn read_header(edit reader: io.Reader) -> List<u8> {
 fn read_column_names(path: Path) -> Set<Text> {
   var reader = io.reader(path)
   header = read_header(edit reader)
+  if inputs.named_separator(header) is some(separator) {
+    return Set.of(inputs.parse_columns_by(read_header(edit reader), separator))
+  }
+
   var next_line = reader.read_line()
   names = inputs.parse_columns(header, next_line else [])
   var columns = Set.of(names)
