@@ -427,3 +427,8 @@ test "a step is uncertain if it refuses records by a test of their fields that i
 test "exiting is a way to refuse a record" {
   expect traced_file("import sys\ndef step(r):\n  if 'a' not in r: sys.exit('no a')") == "needs a"
 }
+
+test "isinstance of what get() returns guards a read" {
+  expect traced("if isinstance(r.get('notes'), str):\n  r['notes'] = r['notes'].strip()")
+    == "may read notes; may change notes"
+}
