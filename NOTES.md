@@ -30,7 +30,8 @@
 - A step that returns None or another constant passes its record on. It isn't taken to drop the record.
 - A read on any branch is a need, unless a test of that same field or a quiet `except KeyError` guards
   it. So `r["a"] if "a" in r else r["b"]` needs "b". The report adds "on some branches".
-  The tests are `"a" in r`, and whether `r.get("a")` is true, is None or equals a string. `isinstance` isn't one.
+  The tests are `"a" in r`, and whether `r.get("a")` is true, is None or equals a string. So is `isinstance` of
+  it, with no default but None, and types among str, int, float, list and dict. If that fails, the field may still be there.
 - A step also needs a field if it always raises without it, as `assert "a" in r` and `r.get("a").strip()` do.
   Calling `sys.exit` counts as raising. Any handler around a raise is taken to catch it.
 - A step is uncertain if it looks for a field, and may then raise by a test that isn't followed, as with

@@ -43,6 +43,9 @@ CONSUMING_METHODS = {"extend", "join", "update"}
 CONVERTERS = {"float", "int", "len"}
 ORDERINGS = (ast.Lt, ast.LtE, ast.Gt, ast.GtE)
 
+# None is an instance of none of these.
+VALUE_TYPES = {"dict", "float", "int", "list", "str"}
+
 COPIERS = {"copy.copy", "copy.deepcopy"}
 
 # These reach variables without naming them.
@@ -357,6 +360,9 @@ class Expressions:
                     name = self.library_name(node.func)
                     if name in ("all", "any"):
                         return self.branch_on_each(tests, 1 if name == "all" else -1)
+                case ast.Call(args=[_, types], keywords=[]) if self.library_name(node.func) == "isinstance":
+                    if self.are_value_types(types):
+                        return self.branch_on_type(node)
             value = self.consume(node) if is_value_used else self.evaluate(node)
             return self.branch_on_value(value, bool)
 
@@ -373,6 +379,21 @@ class Expressions:
                 return start, start
         self.release(value)
         return start, start
+
+    def are_value_types(self, node):
+        match node:
+            case ast.Tuple():
+                return all(map(self.are_value_types, node.elts))
+            case ast.BinOp(op=ast.BitOr()):
+                return self.are_value_types(node.left) and self.are_value_types(node.right)
+        return self.library_name(node) in VALUE_TYPES
+
+    def branch_on_type(self, call):
+        value = self.evaluate_argument(call, call.args[0])
+        if isinstance(value, Lookup) and value.default is None:
+            return self.branch_on_value(value, lambda _: False)
+        self.call_unfollowed(call, "isinstance", [value], is_logging=False)
+        return self.graph.here, self.graph.here
 
     def branch_on_key(self, record, key):
         start, ends = self.graph.here, []
