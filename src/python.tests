@@ -432,3 +432,24 @@ test "isinstance of what get() returns guards a read" {
   expect traced("if isinstance(r.get('notes'), str):\n  r['notes'] = r['notes'].strip()")
     == "may read notes; may change notes"
 }
+
+test "a key that a loop over a module's table skips isn't needed" {
+  trim = """
+    KEYS = ("id", "genus")
+    def step(r):
+      for k in KEYS:
+        if k == "id": continue
+        r[k] = r[k].strip()
+    """
+  expect traced_file(trim) == "needs genus; may change genus"
+}
+
+test "a loop that renames the keys that differ guarantees them" {
+  translate = """
+    NAMES = \{"genero": "genus", "year": "year"}
+    def step(r):
+      for old, new in NAMES.items():
+        if old != new: r[new] = r.pop(old)
+    """
+  expect traced_file(translate) == "needs genero; adds genus; removes genero"
+}
