@@ -13,9 +13,6 @@
 - Does a step need a field if it only sometimes fails without it, other than by KeyError? It's taken not
   to. So nothing is reported for `r.get("a").strip()` on one branch, or under a handler for some other
   exception, or for `re.sub(x, y, r.get("a"))`. Counting those would also accuse steps that check the value first.
-- Is a module's list of keys fixed, or a setting? Its keys are trusted, but a test of one is taken both ways.
-  So `for k in KEYS: if k == "a": continue` still needs "a" if the loop goes on to read `r[k]`, which is a false
-  alarm. Trusting the test too would guarantee fields that a table's switch can turn off.
 - Can a record be empty? It's taken that it can. So a step that starts with `if not r: return` guarantees nothing.
 
 ## Rules that must always hold
@@ -37,7 +34,10 @@
 - A step is uncertain if it looks for a field, and may then raise by a test that isn't followed, as with
   `if missing: raise ValueError`, or call a function in the file that may.
 - Conditions aren't compared with each other, and a module's constant never rules out a branch. That
-  includes each item of its tuples, lists and dictionaries.
+  includes each item of its tuples, lists and dictionaries, with one exception.
+- In a loop over a module's table that's written out and never changed, the strings that the loop takes from it
+  are fixed, and so is `NAMES[old]` in a loop over `NAMES`. `==` and `!=` between two of them, or one and a
+  written-out string, have their real outcome. So have `in` and `not in` against a written-out tuple or list of strings.
 - A star import may replace any constant or function above it, so a step that relies on one is uncertain.
 - A generator that uses the record makes a step uncertain, unless it goes straight to a function that's
   known to be done with it at once, such as `sum`, `list` or `join`.

@@ -78,4 +78,5 @@ class Displays:
         if not table.is_complete():
             return UNKNOWN
         entries = dict(table.entries)
-        return Items(tuple(map(Items, entries.items()) if method == "items" else getattr(entries, method)()))
+        values = map(Items, entries.items()) if method == "items" else getattr(entries, method)()
+        return Items(tuple(values), constant=table.constant)

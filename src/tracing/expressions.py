@@ -4,7 +4,10 @@ import ast
 from stet import Action, Reason, Use
 
 from .graph import EVERY_KEY, NOWHERE
-from .values import LOGGER, MAYBE_RECORD, NONE, UNKNOWN, Literal, Lookup, Record, Table, as_key, lasting, may_be_record
+from .values import (
+    LOGGER, MAYBE_RECORD, NONE, UNKNOWN, Items, Literal, Lookup, Record, Table,
+    are_fixed_strings, as_fixed, as_key, lasting, may_be_record,
+)
 
 COMPUTED = {
     Use.demand: Reason.computed_read,
@@ -193,7 +196,9 @@ class Expressions:
     def evaluate_Subscript(self, node):
         owner, key = self.subscript(node, Use.demand)
         if isinstance(owner, Table) and owner.is_complete():
-            return dict(owner.entries).get(key, UNKNOWN)
+            entry = dict(owner.entries).get(key, UNKNOWN)
+            is_looped_over = owner.constant and isinstance(key, Literal) and key.fixed_by == owner.constant
+            return as_fixed(entry, owner.constant) if is_looped_over else entry
         return UNKNOWN
 
     def subscript(self, node, *uses):
@@ -366,12 +371,15 @@ class Expressions:
             value = self.consume(node) if is_value_used else self.evaluate(node)
             return self.branch_on_value(value, bool)
 
+    def branch_on_fact(self, holds):
+        return (self.graph.here, NOWHERE) if holds else (NOWHERE, self.graph.here)
+
     def branch_on_value(self, value, test):
         """`test` gives the condition's outcome for a constant."""
         start = self.graph.here
         match value:
             case Literal(is_setting=False):
-                return (start, NOWHERE) if test(value.value) else (NOWHERE, start)
+                return self.branch_on_fact(test(value.value))
             case Lookup(record, key, default):
                 self.graph.access(Use.found, record, key)
                 return (start, self.graph.here) if test(default) else (self.graph.here, start)
@@ -445,8 +453,12 @@ class Expressions:
                 self.release(left)
                 self.graph.asked_about.add(as_key(left))
                 return self.branch_on_key(right, left)[::way]
+            case ast.In() | ast.NotIn(), _, Items() if are_fixed_strings(left, *right.values):
+                return self.branch_on_fact(left in right.values)[::way]
+            case ast.Eq() | ast.NotEq(), _, _ if are_fixed_strings(left, right):
+                return self.branch_on_fact(left == right)[::way]
             case ast.Is() | ast.IsNot(), Record(), Literal():
-                return (NOWHERE, self.graph.here)[::way]
+                return self.branch_on_fact(False)[::way]
             case ast.Is() | ast.IsNot(), _, Literal(None, is_setting=False):
                 return self.branch_on_value(left, lambda value: value is None)[::way]
             case ast.Eq() | ast.NotEq(), _, Literal(str()) if isinstance(left, Lookup) or not right.is_setting:

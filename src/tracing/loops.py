@@ -4,7 +4,7 @@ import ast
 from stet import Action
 
 from .names import bindings, names_in
-from .values import UNKNOWN, elements, may_be_record
+from .values import UNKNOWN, as_fixed, elements, may_be_record
 
 
 class Loops:
@@ -18,7 +18,7 @@ class Loops:
         if elements(items) is not None:
             for element in elements(items):
                 self.graph.emit(Action.nothing)  # Every turn counts towards the graph's limit.
-                self.assign(target, element)
+                self.assign(target, as_fixed(element, items.constant) if items.constant else element)
                 run_body()
             return
 

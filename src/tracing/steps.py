@@ -156,7 +156,7 @@ def read_module(tree):
             ) if module.is_bound_once(name):
                 with suppress(RecursionError, TooLarge):  # Then it isn't a known constant.
                     constant = Tracer(module, Graph(statement.lineno), no_function).evaluate(value)
-                    module.constants[name] = as_setting(lasting(constant) if name in changeable else constant)
+                    module.constants[name] = as_setting(lasting(constant) if name in changeable else constant, name)
     return module
 
 

@@ -1,5 +1,5 @@
 """What the tracer knows about the value of an expression."""
-from dataclasses import dataclass, field
+from dataclasses import dataclass, field, replace
 
 # Anything that isn't one of the dictionaries that are being traced.
 UNKNOWN = object()
@@ -22,6 +22,8 @@ class Literal:
     value: object
     # A module's constant may be a switch that its users flip, so it never rules out a branch.
     is_setting: bool = field(default=False, compare=False)
+    # But a string can be compared if a loop got it from a module's table. This is that table's name.
+    fixed_by: str | None = field(default=None, compare=False)
 
 
 @dataclass(frozen=True)
@@ -39,6 +41,7 @@ class Items:
 
     values: tuple
     is_list: bool = False
+    constant: str | None = field(default=None, compare=False)  # The module's constant that it is, or is in.
 
 
 @dataclass(frozen=True)
@@ -46,6 +49,7 @@ class Table:
     """A dictionary that's written out in the code, and isn't being traced."""
 
     entries: tuple  # Pairs of a key and a value. A key that isn't known is UNKNOWN.
+    constant: str | None = field(default=None, compare=False)  # The module's constant that it is.
 
     def is_complete(self):
         return all(key is not UNKNOWN for key, _ in self.entries)
@@ -74,16 +78,30 @@ def elements(value):
     return None
 
 
-def as_setting(value):
+def as_setting(value, constant=None):
     """Marks each constant in the value as one that the module's users may set another way."""
     match value:
         case Literal():
             return Literal(value.value, is_setting=True)
         case Items():
-            return Items(tuple(map(as_setting, value.values)), value.is_list)
+            return Items(tuple(as_setting(item, constant) for item in value.values), value.is_list, constant)
         case Table():
-            return Table(tuple((as_setting(key), as_setting(entry)) for key, entry in value.entries))
+            return Table(tuple((as_setting(key), as_setting(entry, constant)) for key, entry in value.entries), constant)
     return value
+
+
+def as_fixed(value, constant):
+    """Marks the strings in a value that a loop got from the module's table with this name."""
+    match value:
+        case Literal(str()):
+            return replace(value, fixed_by=constant)
+        case Items():
+            return replace(value, values=tuple(as_fixed(item, constant) for item in value.values))
+    return value
+
+
+def are_fixed_strings(*values):
+    return all(as_key(value) is not None and (value.fixed_by or not value.is_setting) for value in values)
 
 
 def has_setting(value):
