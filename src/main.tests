@@ -173,3 +173,14 @@ test "only a first line that's exactly sep= and a separator names one" {
   Fs.files["columns.csv"] = concat([first, "\nb;c\n"])
   expect read_column_names("columns.csv").any(name => name.lower_ascii().contains("sep="))
 }
+
+test "a crash on one branch is reported as a subscript there would be" {
+  use = each("r['b'] = r.get('name').strip()", "assert (\n      'name' in r\n    )", "r['name']")
+  expect run_on("def label(r):\n  if r['year']:\n    {use}\n", "label", "genus,year\n") == 1
+  expect Stdout.out.contains("  label (step 1) needs \"name\" at line 3, on some branches.\n")
+}
+
+test "asserting that a field is there doesn't read it" {
+  expect run_on("def step(r):\n  assert 'a' in r\n  r['a'] = 1\n", "step", "a") == 1
+  expect Stdout.out.contains("  step (step 1) overwrites \"a\" at line 3.\n")
+}

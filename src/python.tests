@@ -453,3 +453,17 @@ test "a loop that renames the keys that differ guarantees them" {
     """
   expect traced_file(translate) == "needs genero; adds genus; removes genero"
 }
+
+test "a step that crashes on one branch needs the field, unless it has tested the value" {
+  expect traced("if r['year']:\n  r['b'] = r.get('name').strip()") == "needs year, name; may add b"
+  expect traced("if r['year']: assert 'name' in r") == "needs year, name"
+  expect traced("v = r.get('notes')\nif pd.notna(v):\n  r['remarks'] = v.strip()")
+    == "may read notes; may add remarks"
+  expect traced("(r.get('a') or r.get('b')).strip()") == "may read a, b"
+}
+
+test "a step that only refuses some of the records that lack a field doesn't need it" {
+  check =
+    each("assert 'a' in r or 'b' in r", "assert r.get('a')", "if 'a' not in r: raise KeyError")
+  expect not traced("if c:\n  {check}").contains("needs")
+}
