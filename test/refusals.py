@@ -11,18 +11,44 @@ USES = [
     "V.strip()", "V.strip", "V[0]", "float(V)", "int(V)", "len(V)", "V + 'x'", "'x' + V", "V * 2", "V > ''", "'' < V < 'z'",
     "'x' in V", "[c for c in V]", "str(V)", 'f"{V}"', "'%s' % V", "V == 'x'", "V in ('x', 'y')", "(V or '').strip()",
     "V and V.strip()", "V.__class__",
+    "assert 'a' in r", "assert 'a' in r.keys(), 'no a'", "assert 'b' in r and 'a' in r", "assert 'a' in r or 'b' in r",
 ]
 SETTINGS = [
     "r['c'] = USE", "if r['b']: USE", "if 'a' in r: USE", "if V is not None: USE", "if isinstance(V, str): USE",
-    "try: USE\nexcept (AttributeError, TypeError): pass",
+    "try: USE\nexcept (AssertionError, AttributeError, TypeError): pass",
+]
+
+# None of these keeps the use from a record that lacks the field.
+BRANCHES = [
+    "if r['b']: return\nUSE", "b = r['b']\nif b: USE", "b = r.get('b')\nif notna(b): USE", "match r['b']:\n    case '1': USE",
+    "str(V)\nif notna(r['b']): USE", "r['d'] = V\nif r['b']: USE", "if V or r['b']: USE", "if notna(V) or r['b']: USE",
+    "if notna(V): r['d'] = 1\nif r['b']: USE", "if notna(V): r['a'] = V.strip()\nif r['b']: USE",
+    "if r['b']:\n    if isna(V): return\nUSE", "if r['b']: USE\nif isna(V): return", "if V == '': return\nif r['b']: USE",
+    "ok = notna(V)\nok = r['b']\nif ok: USE", "if r['b']:\n    if notna(V): USE\nelse: USE",
+]
+
+# Each of these does, by a test that the tracer doesn't follow.
+TESTS = [
+    "if notna(V): USE", "if isna(V): return\nUSE", "if V == None: return\nif r['b']: USE", "if type(V) is str: USE",
+    "if V in ('1', '2'): USE", "if r.get('a', '').strip(): USE", "if notna(V) or V == 'x': USE", "if notna(V): USE; USE",
+    "if notna(V) or type(V) is int: USE", "if r['b'] and notna(V): USE", "if isna(V): pass\nelif r['b']: USE",
+    "if notna(V):\n    if isna(V): pass\n    USE", "if None in (V, r['b']): return\nUSE", "match V:\n    case str(): USE",
+    "match V:\n    case None: pass\n    case _: USE", "if all(notna(x) for x in (V, r['b'])): USE",
+    "if r['b']:\n    if isna(V): return\nelif not V: return\nUSE", "ok = V is not None\nif ok: USE",
+    "text = V or ''\nsize = len(text)\nif size > 0: USE", "ok = False\nif V: ok = True\nif ok: USE",
+    "errors = []\nif 'a' not in r: errors.append('a')\nif not errors: USE", "seen = {}\nseen[1] = notna(V)\nif seen[1]: USE",
+    "r['d'] = notna(V)\nif r['d']: USE", "if not absent(r): USE", "if {'a'} <= r.keys(): USE", "for _ in V or '': USE",
+    "while notna(V): USE; break", "ok = False\nfor _ in r['b']:\n    if notna(V): ok = True\nif ok: USE",
+    "if isna(V): r['a'] = '1'\nr.get('a').strip()",
 ]
 
 
 def crashes():
-    for use, setting in itertools.product(USES, SETTINGS):
-        body = setting.replace("USE", use)
+    for use, setting in itertools.product(USES, SETTINGS + BRANCHES + TESTS):
+        body = setting.replace("USE", use).replace("r['c'] = assert", "assert")
         yield body.replace("V", "r.get('a')")
-        yield body.replace("V", "r.get('a', '1')")
+        if "V" in use and setting in SETTINGS:
+            yield body.replace("V", "r.get('a', '1')")
         yield "v = r.get('a')\n" + body.replace("V", "v")
 
 
@@ -41,6 +67,8 @@ REFUSALS = ["raise ValueError", "assert False", "sys.exit(1)", "fail('no a')"]
 HELPERS = """
 import sys
 def absent(record): return [k for k in ('a', 'b') if k not in record]
+def isna(value): return value is None
+def notna(value): return value is not None
 def fail(message): raise ValueError(message)
 """
 
@@ -56,14 +84,14 @@ def refusals(checks):
     return [check.replace("S", refusal) for check in checks for refusal in REFUSALS]
 
 
-def always_fails(step, fields):
+def failures(step, fields):
+    """Yields whether the step fails, for a record that takes each of its branches."""
     for other in ["", "1"]:
         try:
             step({"b": other, **fields})
-            return False
+            yield False
         except (AssertionError, AttributeError, SystemExit, TypeError, ValueError):
-            pass
-    return True
+            yield True
 
 
 def main():
@@ -74,14 +102,16 @@ def main():
     report = Report(source + "def last(r): r['unsupplied']\n", [*sources, "last"], ["other"])
 
     module, certain = load(source), report.certain_steps()
+    described = certain | report.uncertain_steps()
     for body, name in zip(bodies, sources):
-        assert not always_fails(module[name], {"a": "1"}), sources[name]
-        is_needed = always_fails(module[name], {})
-        is_told = any(line.startswith("needs") and '"a"' in line for line in certain.get(name, []))
-        is_right = is_needed == is_told if name in certain else body in may_be_uncertain
-        if not is_right:
-            truth = "always fails" if is_needed else "can work"
-            sys.exit(f"{sources[name]}\nThe report says {certain.get(name, 'uncertain')}, but without a the step {truth}.")
+        assert not any(failures(module[name], {"a": "1"})), sources[name]
+        is_needed = any(failures(module[name], {}))
+        is_told = any(line.startswith("needs") and '"a"' in line for line in described[name])
+        # An assert after a test that isn't followed also makes the step uncertain.
+        is_right = is_needed == is_told and (name in certain or "assert '" in body)
+        if not (is_right or name not in certain and body in may_be_uncertain):
+            truth = "can fail" if is_needed else "always works"
+            sys.exit(f"{sources[name]}\nThe report says {described[name]}, but without a the step {truth}.")
 
 
 main()
