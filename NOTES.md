@@ -10,9 +10,6 @@
   order has the function as often as the curator's did.
 - When does moving a step "help"? Only when the new order meets every known requirement. So while
   some field has no supplier at all, nothing is proposed, though the report names late suppliers.
-- Does a step need a field if it only sometimes fails without it, other than by KeyError? It's taken not
-  to. So nothing is reported for `r.get("a").strip()` on one branch, or under a handler for some other
-  exception, or for `re.sub(x, y, r.get("a"))`. Counting those would also accuse steps that check the value first.
 - Can a record be empty? It's taken that it can. So a step that starts with `if not r: return` guarantees nothing.
 
 ## Rules that must always hold
@@ -29,7 +26,13 @@
   it. So `r["a"] if "a" in r else r["b"]` needs "b". The report adds "on some branches".
   The tests are `"a" in r`, and whether `r.get("a")` is true, is None or equals a string. So is `isinstance` of
   it, with no default but None, and types among str, int, float, list and dict. If that fails, the field may still be there.
-- A step also needs a field if it always raises without it, as `assert "a" in r` and `r.get("a").strip()` do.
+- A crash on get's None is a need on any branch, as `r["a"]` would be there. The known crashes are an attribute,
+  a subscript, arithmetic, an ordering, a loop over it, `in` it, and `float`, `int` or `len` of it. So is
+  `assert "a" in r`, alone or joined to other tests by `and`. Passing the None to any other function makes no need,
+  and nor does `(r.get("a") or r.get("b")).strip()`.
+- A test that isn't followed excuses such a crash on both of its branches, until they meet again, if it's a test of the
+  value or of anything worked out from it. One that is followed, such as `v != ""`, only does if it keeps None out.
+- A step that raises in any other way needs a field only if it always raises without it.
   Calling `sys.exit` counts as raising. Any handler around a raise is taken to catch it.
 - A step is uncertain if it looks for a field, and may then raise by a test that isn't followed, as with
   `if missing: raise ValueError`, or call a function in the file that may.

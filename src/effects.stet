@@ -45,14 +45,14 @@ fn endings(step: Flow, visits: Set<Visit>) -> Endings {
 fn raises_key_error(step: Flow, field: Text?, visit: Visit) -> Bool {
   step.nodes[visit.node].action is :access(access)
     and field == access.field
-    and access.use == :demand
+    and access.use is :demand | :rely
     and visit.values[access.dict] == :absent
 }
 
 spec fn is_key_error(step: Flow, field: Text?, visit: Visit) -> Bool {
   visit.node < step.nodes.size
     and step.nodes[visit.node].action is :access(access)
-    and access.use == :demand
+    and access.use is :demand | :rely
     and field == access.field
     and visit.values[access.dict] == :absent
 }

@@ -10,6 +10,7 @@ pub type Dict = Int where 0 <= it < max_dicts
 
 pub type Use =
   | demand  // Reads the field, and raises KeyError if it isn't there.
+  | rely    // Raises some other error if the field isn't there, and doesn't read it.
   | look    // Reads the field if it's there.
   | write
   | remove     // Removes the field if it's there.
@@ -55,13 +56,13 @@ pub fn entry(given: Value) -> Visit {
 
 // Returns none if the path can't go on.
 table value_after(use: Use, value: Value) -> Value? {
-  :write            | _       => :written
-  :remove           | _       => :absent
-  :look             | _       => value
-  :demand or :found | :absent => none
-  :demand or :found | _       => value
-  :not_found        | :absent => value
-  :not_found        | _       => none
+  :write                     | _       => :written
+  :remove                    | _       => :absent
+  :look                      | _       => value
+  :demand or :rely or :found | :absent => none
+  :demand or :rely or :found | _       => value
+  :not_found                 | :absent => value
+  :not_found                 | _       => none
 }
 
 // Returns none if the path can't go on. A field of none stands for any that the step doesn't name.
@@ -81,11 +82,12 @@ pub fn Action.apply(self, field: Text?, values: Values) -> Values? {
     }
   }
 
-  // A path stops only at the step's end, at a KeyError, or at a test that went the other way.
+  // A path stops only at the step's end, for want of the field, or at a test that went the other
+  // way.
   claim (result is none) == match self {
     :refuse | :finish(_) => true
     :access(access) if field == access.field => if values[access.dict] == :absent {
-      access.use is :demand | :found
+      access.use is :demand | :rely | :found
     } else {
       access.use == :not_found
     }

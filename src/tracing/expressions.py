@@ -3,6 +3,7 @@ import ast
 
 from stet import Action, Reason, Use
 
+from .clues import Clues
 from .graph import EVERY_KEY, NOWHERE
 from .values import (
     LOGGER, MAYBE_RECORD, NONE, UNKNOWN, Items, Literal, Lookup, Record, Table,
@@ -71,6 +72,10 @@ class Frame:
     def variable(self, name):
         return self.hidden.get(name, self), name
 
+    def clues_in(self, name):
+        """Returns the variable that holds the clues in this one."""
+        return *self.variable(name), Clues
+
 
 class Expressions:
     """This is a part of steps.Tracer."""
@@ -92,7 +97,16 @@ class Expressions:
             value = UNKNOWN
         elif name in scope.changeable and not isinstance(value, Lookup):
             value = lasting(value)
-        self.graph.assign(self.frame.variable(name), value)
+        assigned = {self.frame.variable(name): value, self.frame.clues_in(name): Clues(self.graph.clues)}
+        self.graph.set_variables(self.graph.here.variables | assigned)
+
+    def clues_in(self, name):
+        return self.graph.here.variables.get(self.frame.clues_in(name), Clues())
+
+    def change_in_place(self, node):
+        """Notes that the statement's clues may go into a variable, as they do by `errors.append(…)`."""
+        if isinstance(node, ast.Name) and not isinstance(self.load(node.id), Record):
+            self.graph.assign(self.frame.clues_in(node.id), Clues(self.clues_in(node.id) | self.graph.clues))
 
     def library_name(self, node):
         match node:
@@ -108,6 +122,7 @@ class Expressions:
         key = as_key(key_value)
         if key is None:
             self.graph.doubt(COMPUTED[use])
+            self.graph.clues.add(EVERY_KEY)
             if use == Use.write:
                 self.graph.with_computed_keys.add(record)
         else:
@@ -115,6 +130,8 @@ class Expressions:
 
     def release(self, value, why="uses the record in a way that can't be followed"):
         """Notes that a value goes where the tracer can't see."""
+        if may_be_record(value):
+            self.graph.clues.add(EVERY_KEY)
         if value is MAYBE_RECORD:
             self.graph.mix_up(why)
         elif isinstance(value, Record):
@@ -131,14 +148,13 @@ class Expressions:
         self.inspect(value)
         if isinstance(value, Record):
             self.graph.asked_about.add(EVERY_KEY)
+            self.graph.clues.add(EVERY_KEY)
 
     def crash_on_none(self, *values):
         """Notes an operation that raises if one of these is the None that get() returns for a missing key."""
         for value in values:
             if isinstance(value, Lookup) and value.default is None:
-                found, self.graph.here = self.branch_on_key(value.record, Literal(value.key))
-                self.graph.jump("raise")
-                self.graph.here = found
+                self.crash_without(value.record, value.key)
 
     def evaluate_pair(self, first, second):
         """Evaluates two operands in turn. If the second removes a key, the first is no longer a lookup."""
@@ -168,7 +184,10 @@ class Expressions:
         return Literal(node.value)
 
     def evaluate_Name(self, node):
-        return self.load(node.id)
+        value = self.load(node.id)
+        if not isinstance(value, (Literal, Record)):
+            self.graph.clues |= self.clues_in(node.id)
+        return value
 
     def evaluate_Attribute(self, node):
         self.get_attribute(self.evaluate(node.value), node.attr)
@@ -345,10 +364,13 @@ class Expressions:
     # Conditions. Each of these returns the point where the test held, and the point where it didn't.
 
     def branch(self, node, is_value_used=False):
-        held, failed = self.branch_on_node(node, is_value_used)
-        if held is failed:
-            self.guess_outcome(node)
-        return held, failed
+        with self.graph.gathering_clues() as clues:
+            held, failed = self.branch_on_node(node, is_value_used)
+        if held is not failed:
+            return held, failed
+        self.guess_outcome(node)
+        self.graph.here = held
+        return self.graph.split(clues)
 
     def branch_on_node(self, node, is_value_used):
         with self.graph.at(node.lineno):
@@ -452,6 +474,8 @@ class Expressions:
             case ast.In() | ast.NotIn(), _, Record():
                 self.release(left)
                 self.graph.asked_about.add(as_key(left))
+                if isinstance(operator, ast.In):
+                    self.note_if_asserted(node, right, as_key(left))
                 return self.branch_on_key(right, left)[::way]
             case ast.In() | ast.NotIn(), _, Items() if are_fixed_strings(left, *right.values):
                 return self.branch_on_fact(left in right.values)[::way]

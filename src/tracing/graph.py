@@ -1,11 +1,12 @@
 """Builds a step's graph, in the order that its code runs."""
 from collections import defaultdict
 from contextlib import contextmanager
-from dataclasses import dataclass, replace
+from dataclasses import dataclass, field, replace
 from functools import reduce
 
 from stet import Access, Action, Doubt, Flow, Function, Merge, Node, Reason, Use
 
+from .clues import Clues, deciding_keys, tested_after, with_outcomes
 from .values import GIVEN, UNKNOWN, Lookup, Record, either, may_be_record
 
 
@@ -17,6 +18,9 @@ class Point:
     variables: dict
     dicts: int = 1  # How many dictionaries a path to here may be tracing.
     found: frozenset = frozenset()  # The keys that every path to here has found.
+    secured: frozenset = frozenset()  # Those that every path has found or written.
+    # For each key that's been through a test that isn't followed, the outcomes that lead here without it.
+    tested: dict = field(default_factory=dict)
 
 
 NOWHERE = Point(None, {})
@@ -54,6 +58,9 @@ class Graph:
         self.asked_about = set()
         self.guessed_at = set()
 
+        self.clues = set()  # Those in the statement or the test that's being traced.
+        self.clues_in_fields = defaultdict(set)
+
     def function(self):
         return Function(Flow(self.nodes, self.is_mixed_up), list(self.doubts))
 
@@ -65,6 +72,22 @@ class Graph:
         outer, self.line = self.line, line
         yield
         self.line = outer
+
+    @contextmanager
+    def gathering_clues(self, start=()):
+        outer, self.clues = self.clues, set(start)
+        yield self.clues
+        outer |= self.clues
+        self.clues = outer
+
+    def split(self, clues):
+        """Returns the points after a test that isn't followed, of a value with these clues."""
+        if not clues or not self.is_reachable():
+            return self.here, self.here
+        return tuple(replace(self.here, tested=tested) for tested in with_outcomes(self.here.tested, clues))
+
+    def has_tested(self, key):
+        return key in self.here.tested or EVERY_KEY in self.here.tested
 
     def doubt(self, reason):
         if self.is_reachable():
@@ -90,7 +113,9 @@ class Graph:
             self.nodes[node].next.append(len(self.nodes))
         self.nodes.append(Node(action, self.line, []))
         found = reduce(frozenset.intersection, (source.found for source in sources))
-        self.move_to(Point(len(self.nodes) - 1, variables, max(source.dicts for source in sources), found))
+        secured = reduce(frozenset.intersection, (source.secured for source in sources))
+        dicts = max(source.dicts for source in sources)
+        self.move_to(Point(len(self.nodes) - 1, variables, dicts, found, secured, tested_after(sources)))
 
     def move_to(self, point):
         self.here = point
@@ -115,8 +140,22 @@ class Graph:
         self.emit(Action.access(Access(use, record.number, key)))
         if use == Use.look:
             self.asked_about.add(key)
-        elif use in (Use.demand, Use.found):
+        elif use in (Use.demand, Use.rely, Use.found):
             self.here = replace(self.here, found=self.here.found | {key})
+
+        if use in (Use.found, Use.write):
+            self.secure(key)
+        if use == Use.write:
+            self.clues_in_fields[key] |= self.clues
+        else:
+            self.clues |= self.clues_in_fields[key] | {key}
+
+    def secure(self, key):
+        """Notes that no record goes on from here without the key, whichever outcomes led here."""
+        here = self.here
+        if key not in here.secured:
+            tested = here.tested | {key: frozenset()} if key in here.tested else here.tested
+            self.here = replace(here, secured=here.secured | {key}, tested=tested)
 
     def new_dict(self):
         """Starts to trace an empty dictionary, or returns None if there are too many."""
@@ -178,10 +217,15 @@ class Graph:
             self.here = sources[0] if sources else NOWHERE
             return
 
-        variables = {}
+        variables, deciding = {}, deciding_keys(sources)
         for source in sources:
             for name, value in source.variables.items():
-                variables[name] = either(variables.get(name, value), value)
+                earlier = variables.get(name, value)
+                if isinstance(value, Clues) and value is not earlier:
+                    # A variable that's assigned on one branch gives away which was taken.
+                    variables[name] = Clues(earlier | value | deciding)
+                else:
+                    variables[name] = either(earlier, value)
         self.add_node(Action.nothing, sources, variables)
 
     def jump(self, kind):
@@ -216,7 +260,9 @@ class Graph:
         if self.is_reachable():
             for variable, value in head.variables.items():
                 latest = self.here.variables.get(variable, value)
-                if latest != value and (may_be_record(latest) or may_be_record(value)):
+                if isinstance(value, Clues):
+                    value |= latest
+                elif latest != value and (may_be_record(latest) or may_be_record(value)):
                     self.mix_up("changes which variable holds the record inside a loop")
             self.nodes[self.here.node].next.append(head.node)
         self.here = NOWHERE

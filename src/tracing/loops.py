@@ -3,6 +3,7 @@ import ast
 
 from stet import Action
 
+from .graph import EVERY_KEY
 from .names import bindings, names_in
 from .values import UNKNOWN, as_fixed, elements, may_be_record
 
@@ -15,17 +16,21 @@ class Loops:
 
     def iterate(self, items, target, body, run_body):
         """Runs the body for each of the items, and goes on from where they ran out."""
+        clues = self.graph.clues - {EVERY_KEY}  # One of the record's items says nothing of the others.
         if elements(items) is not None:
             for element in elements(items):
                 self.graph.emit(Action.nothing)  # Every turn counts towards the graph's limit.
-                self.assign(target, as_fixed(element, items.constant) if items.constant else element)
+                with self.graph.gathering_clues(clues):
+                    self.assign(target, as_fixed(element, items.constant) if items.constant else element)
                 run_body()
             return
 
         self.crash_on_none(items)
         self.list_keys(items)
         head = self.start_loop([target, *body])
-        self.assign(target, UNKNOWN)
+        self.graph.here, _ = self.graph.split(clues)
+        with self.graph.gathering_clues(clues):
+            self.assign(target, UNKNOWN)
         run_body()
         self.graph.repeat(head)
         self.graph.here = head

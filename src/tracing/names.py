@@ -81,6 +81,12 @@ def names_handed_on(function):
     return {node.id for node in used if isinstance(node, ast.Name)}
 
 
+def conjuncts(test):
+    if isinstance(test, ast.BoolOp) and isinstance(test.op, ast.And):
+        return [part for operand in test.values for part in conjuncts(operand)]
+    return [test]
+
+
 def parameters(function):
     arguments = function.args
     every = [*arguments.posonlyargs, *arguments.args, arguments.vararg, *arguments.kwonlyargs, arguments.kwarg]
@@ -103,6 +109,9 @@ class Scope:
         self.changeable = changeable_names(function, module)
         self.handed_on = names_handed_on(function)
         self.discarded = {node.value for node in walk_scope(function.body) if isinstance(node, ast.Expr)}
+        # The tests that an assert can't hold without, each with that assert.
+        assertions = [node for node in walk_scope(function.body) if isinstance(node, ast.Assert)]
+        self.asserted = {test: assertion for assertion in assertions for test in conjuncts(assertion.test)}
 
 
 class Module:

@@ -1,12 +1,13 @@
 """Traces the ways in which a step refuses a record.
 
-Where the graph shows that a step always raises without a field, the field is needed. But a step may
+A field is needed if any branch crashes without it, or if the graph shows that the step always raises. But a step may
 ask about a field, pass the answer through a list or a string, and raise on a test of that. The graph
 can't show this, so the step is uncertain.
 """
 import ast
+from dataclasses import replace
 
-from stet import Reason
+from stet import Reason, Use
 
 from .names import walk_scope
 from .values import Literal, Record
@@ -24,6 +25,26 @@ class Refusals:
         held, self.graph.here = self.branch(node.test)
         self.refuse([node.msg])
         self.graph.here = held
+
+    def note_if_asserted(self, test, record, key):
+        """Notes a test of `key in record`, in case an assert can't hold without it."""
+        assertion = self.frame.scope.asserted.get(test)
+        if assertion and key is not None and not self.is_excused(key):
+            with self.graph.at(assertion.lineno):
+                self.graph.access(Use.rely, record, key)
+
+    def crash_without(self, record, key):
+        if not self.is_excused(key):
+            return self.graph.access(Use.rely, record, key)
+
+        tested = self.graph.here.tested  # A crash is no guard for what comes after it.
+        found, self.graph.here = self.branch_on_key(record, Literal(key))
+        self.graph.jump("raise")
+        self.graph.here = replace(found, tested=tested)
+
+    def is_excused(self, key):
+        """Whether a crash here, for want of the key, may never happen or be dealt with."""
+        return self.graph.has_tested(key) or "raise" in self.graph.jumps
 
     def refuse(self, details):
         for detail in filter(None, details):

@@ -28,7 +28,7 @@ class Tracer(Displays, Expressions, Handlers, Helpers, Loops, Refusals):
             if not self.graph.is_reachable():
                 break
             self.graph.may_raise()
-            with self.graph.at(statement.lineno):
+            with self.graph.at(statement.lineno), self.graph.gathering_clues():
                 getattr(self, f"run_{type(statement).__name__}", self.run_unknown)(statement)
 
     def run_unknown(self, node):
@@ -44,6 +44,9 @@ class Tracer(Displays, Expressions, Handlers, Helpers, Loops, Refusals):
 
     def run_Expr(self, node):
         self.evaluate(node.value)
+        match node.value:
+            case ast.Call(func=ast.Attribute(value=receiver)):
+                self.change_in_place(receiver)
 
     # Assignments
 
@@ -56,6 +59,7 @@ class Tracer(Displays, Expressions, Handlers, Helpers, Loops, Refusals):
             match target:
                 case ast.Subscript():
                     self.subscript(target, Use.write)
+                    self.change_in_place(target.value)
                 case ast.Tuple() | ast.List():
                     values = elements(value) or ()
                     has_star = any(isinstance(part, ast.Starred) for part in target.elts)
@@ -67,6 +71,7 @@ class Tracer(Displays, Expressions, Handlers, Helpers, Loops, Refusals):
                     self.assign(target.value, UNKNOWN)
                 case ast.Attribute():
                     self.consume(target.value)
+                    self.change_in_place(target.value)
 
     def run_Assign(self, node):
         value = self.evaluate(node.value)
@@ -120,11 +125,12 @@ class Tracer(Displays, Expressions, Handlers, Helpers, Loops, Refusals):
     def run_Match(self, node):
         self.consume(node.subject)
         self.guess_outcome(node.subject)
-        ends = []
+        ends, clues = [], set(self.graph.clues)
         for case in node.cases:
             self.forget_bindings(case.pattern)
             matches_all = isinstance(case.pattern, ast.MatchAs) and case.pattern.pattern is None
-            missed = [] if matches_all else [self.graph.here]
+            self.graph.here, failed = self.branch_on_fact(True) if matches_all else self.graph.split(clues)
+            missed = [failed]
             if case.guard:
                 self.graph.here, failed = self.branch(case.guard)
                 missed.append(failed)
