@@ -184,3 +184,41 @@ test "asserting that a field is there doesn't read it" {
   expect run_on("def step(r):\n  assert 'a' in r\n  r['a'] = 1\n", "step", "a") == 1
   expect Stdout.out.contains("  step (step 1) overwrites \"a\" at line 3.\n")
 }
+
+test "a handler only excuses a crash that it would catch" {
+  functions = """
+    def latitude(r):
+        try:
+            r["lat"] = float(r.get("latitud"))
+        except ValueError:
+            r["lat"] = None
+
+    def height(r):
+        try:
+            r["meters"] = float(r.get("elevation"))
+        except (TypeError, ValueError):
+            r["meters"] = None
+    """
+  expect run_on(functions, "latitude\nheight\n", "genus,year\n") == 1
+  expect Stdout.out == """
+    2 steps, 2 columns
+
+    Steps
+      1. latitude
+           needs "latitud"
+           adds "lat"
+      2. height
+           may read "elevation"
+           adds "meters"
+
+    Missing fields
+      latitude (step 1) needs "latitud" at line 3, on some branches.
+        It isn't a column, and no other step is known to add it.
+
+    No order is proposed
+      No column or step guarantees "latitud".
+
+    1 problem found.
+
+    """
+}

@@ -467,3 +467,9 @@ test "a step that only refuses some of the records that lack a field doesn't nee
     each("assert 'a' in r or 'b' in r", "assert r.get('a')", "if 'a' not in r: raise KeyError")
   expect not traced("if c:\n  {check}").contains("needs")
 }
+
+test "a class that isn't built in is taken to catch a crash" {
+  class = each("Problem", "json.JSONDecodeError", "(KeyError, Problem)", "ERRORS", "OSError")
+  start = "import json\nfrom ours import Problem, OSError\nERRORS = (KeyError,)\ndef step(r):\n"
+  expect traced_file("{start}  try: float(r.get('a'))\n  except {class}: pass") == "may read a"
+}
