@@ -1,6 +1,7 @@
 #!/usr/bin/env python3
 """Runs steps that may fail without a field, though not by KeyError. The curator has to be told."""
 import itertools
+import re
 import sys
 
 from made_up import function, load
@@ -42,14 +43,30 @@ TESTS = [
     "if isna(V): r['a'] = '1'\nr.get('a').strip()",
 ]
 
+CLASSES = ["ValueError", "TypeError", "AttributeError", "AssertionError", "(KeyError, TypeError)", "Exception"]
+HANDLERS = [
+    *(f"try: USE\nexcept {classes}: pass" for classes in ["", "BaseException", *CLASSES]),
+    *(f"with suppress({classes.strip('()')}): USE" for classes in CLASSES),
+    "with nullcontext(): USE", "try: USE\nfinally: return", "try: USE\nfinally:\n    if r['b']: return",
+    "try: USE\nexcept ValueError: raise\nexcept TypeError: pass", "try: USE\nexcept TypeError: raise\nexcept: pass",
+    "try: USE\nexcept Exception:\n    if r['b']: sys.exit(1)", "try: pass\nexcept: pass\nelse: USE",
+    "try: int(r['b'])\nexcept: USE", "try:\n    try: USE\n    except ValueError: pass\nexcept TypeError: pass",
+    "try:\n    try: USE\n    except Exception: raise\nexcept TypeError: pass",
+    "try:\n    try: USE\n    except TypeError: raise ValueError('no a')\nexcept ValueError: pass",
+    "try: float(V)\nexcept TypeError: return\nUSE", "try: float(V)\nexcept TypeError: pass\nif r['b']: USE",
+    "try: check(V)\nexcept ValueError: return\nUSE", "try: check(V)\nexcept ValueError: pass\nif r['b']: USE",
+    "try: notna(V); USE\nexcept ValueError: pass", "try: ord(V); USE\nexcept TypeError: pass",
+    "try: str(V); int(r['b'])\nexcept ValueError: return\nUSE",
+]
+
 
 def crashes():
-    for use, setting in itertools.product(USES, SETTINGS + BRANCHES + TESTS):
+    for use, setting in itertools.product(USES, SETTINGS + BRANCHES + TESTS + HANDLERS):
         body = setting.replace("USE", use).replace("r['c'] = assert", "assert")
-        yield body.replace("V", "r.get('a')")
+        yield re.sub(r"\bV\b", "r.get('a')", body)
         if "V" in use and setting in SETTINGS:
-            yield body.replace("V", "r.get('a', '1')")
-        yield "v = r.get('a')\n" + body.replace("V", "v")
+            yield re.sub(r"\bV\b", "r.get('a', '1')", body)
+        yield "v = r.get('a')\n" + re.sub(r"\bV\b", "v", body)
 
 
 # Each of these is true of a record without "a". S stands for a statement.
@@ -66,6 +83,8 @@ CHECKS = [
 REFUSALS = ["raise ValueError", "assert False", "sys.exit(1)", "fail('no a')"]
 HELPERS = """
 import sys
+from contextlib import nullcontext, suppress
+def check(value): int(str(value))
 def absent(record): return [k for k in ('a', 'b') if k not in record]
 def isna(value): return value is None
 def notna(value): return value is not None
