@@ -32,6 +32,11 @@
   and nor does `(r.get("a") or r.get("b")).strip()`.
 - A test that isn't followed excuses such a crash on both of its branches, until they meet again, if it's a test of the
   value or of anything worked out from it. One that is followed, such as `v != ""`, only does if it keeps None out.
+- A handler excuses such a crash only if it would catch it: by its class, one above it or a bare `except`. A class that
+  isn't one of Python's built-in ones is taken to catch it. `suppress` and `finally: return` are handlers, but no other
+  `with` is. One that may raise or exit is no excuse, unless a handler further out deals with that.
+- Passing the value to a function under a handler counts as a test of it, once the `try` is over. It does at once if
+  a TypeError would be dealt with.
 - A step that raises in any other way needs a field only if it always raises without it.
   Calling `sys.exit` counts as raising. Any handler around a raise is taken to catch it.
 - A step is uncertain if it looks for a field, and may then raise by a test that isn't followed, as with

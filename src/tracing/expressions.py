@@ -150,11 +150,11 @@ class Expressions:
             self.graph.asked_about.add(EVERY_KEY)
             self.graph.clues.add(EVERY_KEY)
 
-    def crash_on_none(self, *values):
+    def crash_on_none(self, *values, error=TypeError):
         """Notes an operation that raises if one of these is the None that get() returns for a missing key."""
         for value in values:
             if isinstance(value, Lookup) and value.default is None:
-                self.crash_without(value.record, value.key)
+                self.crash_without(value.record, value.key, error)
 
     def evaluate_pair(self, first, second):
         """Evaluates two operands in turn. If the second removes a key, the first is no longer a lookup."""
@@ -196,7 +196,7 @@ class Expressions:
     def get_attribute(self, owner, name):
         self.release(owner)
         if not hasattr(None, name):
-            self.crash_on_none(owner)
+            self.crash_on_none(owner, error=AttributeError)
 
     def evaluate_Lambda(self, node):
         return UNKNOWN  # `bind` notices if it can reach the record.
@@ -299,7 +299,9 @@ class Expressions:
         is_harmless = is_logging or name in GLANCERS | LISTERS | READERS
         is_spread = any(keyword.arg is None for keyword in node.keywords)
         for value in values:
-            if is_spread or not is_harmless or value is MAYBE_RECORD:
+            if isinstance(value, Lookup) and not is_harmless and name not in CONVERTERS:
+                self.try_out(value.key)
+            elif is_spread or not is_harmless or value is MAYBE_RECORD:
                 self.release(value, f"passes the record to {callee_name(node)}")
             elif name in LISTERS:
                 self.list_keys(value)

@@ -47,6 +47,8 @@ class Graph:
         self.jumps = {}
         # For each enclosing `try` that catches KeyError, whether it deals with it quietly.
         self.key_error_handlers = []
+        self.handlers = []  # For other errors, those of each enclosing `try` or `with`.
+        self.tried_out = []  # The keys whose lookups have been passed to functions.
 
         self.clearings = defaultdict(list)  # The nodes that empty each traced dictionary.
         self.copies = set()  # The dictionaries that got all of the record's fields from it.

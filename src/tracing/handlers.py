@@ -1,11 +1,44 @@
 """Traces `try` and `with`."""
 import ast
+import builtins
 from contextlib import contextmanager
+from dataclasses import dataclass
 
 from .names import walk_scope
+from .refusals import EXITS
 from .values import UNKNOWN
 
 KEY_ERROR_BASES = {"KeyError", "LookupError", "Exception", "BaseException"}
+
+AGAIN = object()  # What a bare `raise` raises.
+
+
+@dataclass(frozen=True)
+class Handler:
+    """Each of these is one of Python's own exception classes, or None for any other."""
+
+    catches: tuple
+    raises: tuple = ()
+
+    def is_sure_to_catch(self, error):
+        return error is not None and issubclass(error, tuple(filter(None, self.catches)))
+
+    def may_catch(self, error):
+        return error is None or None in self.catches or self.is_sure_to_catch(error)
+
+
+def deals_with(blocks, error):
+    """Whether the step may go on after the error, given the handlers of each block that it's in."""
+    if not blocks:
+        return False
+    *outer, handlers = blocks
+    for handler in handlers:
+        passed_on = [error if raised is AGAIN else raised for raised in handler.raises]
+        if handler.may_catch(error) and all(deals_with(outer, raised) for raised in passed_on):
+            return True
+        if handler.is_sure_to_catch(error):
+            return False
+    return deals_with(outer, error)
 
 
 class Handlers:
@@ -18,20 +51,70 @@ class Handlers:
             return any(map(self.catches_key_error, classes.elts))
         return self.library_name(classes) in KEY_ERROR_BASES
 
+    def built_in_error(self, node):
+        error = getattr(builtins, (self.library_name(node) or "").removeprefix("builtins."), None)
+        return error if isinstance(error, type) and issubclass(error, BaseException) else None
+
+    def error_classes(self, node):
+        if node is None:
+            return (BaseException,)
+        if isinstance(node, ast.Tuple):
+            return sum(map(self.error_classes, node.elts), ())
+        return (self.built_in_error(node),)
+
+    def read_handler(self, handler):
+        raises = []
+        for node in walk_scope(handler.body):
+            match node:
+                case ast.Raise(exc=None):
+                    raises.append(AGAIN)
+                case ast.Raise(exc=ast.Name(id=name)) if name == handler.name:
+                    raises.append(AGAIN)
+                case ast.Raise(exc=ast.Call(func=error) | error):
+                    raises.append(self.built_in_error(error))
+                case ast.Call() if self.library_name(node.func) in EXITS:
+                    raises.append(SystemExit)
+        return Handler(self.error_classes(handler.type), tuple(raises))
+
+    def is_dealt_with(self, error):
+        return deals_with(self.graph.handlers, error)
+
     @contextmanager
-    def guarded(self, key_error_handlers):
+    def handled_by(self, handlers):
+        self.graph.handlers.append(handlers)
+        yield
+        self.graph.handlers.pop()
+
+    @contextmanager
+    def guarded(self, key_error_handlers, handlers):
         """Traces the code inside, and then leaves in the list each point where it may have raised."""
-        outer = self.graph.key_error_handlers
+        outer, start = self.graph.key_error_handlers, len(self.graph.tried_out)
         self.graph.key_error_handlers = outer + key_error_handlers
-        with self.graph.catching("raise") as caught:
+        with self.graph.catching("raise") as caught, self.handled_by(handlers):
             yield caught["raise"]
+            if any(not handler.raises for handler in handlers):
+                self.test_by_raising(set(self.graph.tried_out[start:]))
         self.graph.key_error_handlers = outer
+
+    def try_out(self, key):
+        """Notes that a function is given what get() returned. Under a handler, that's a way to test it."""
+        self.graph.tried_out.append(key)
+        if self.is_dealt_with(TypeError):
+            self.test_by_raising({key})
+
+    def test_by_raising(self, keys):
+        passed, self.graph.here = self.graph.split(keys)
+        self.graph.may_raise()
+        self.graph.here = passed
 
     def run_Try(self, node):
         if not node.finalbody:
             return self.run_handled(node)
 
-        with self.graph.catching("raise", "return", "break", "continue") as caught:
+        # A `finally` that jumps away discards any exception.
+        is_discarding = isinstance(node.finalbody[-1], (ast.Return, ast.Break, ast.Continue))
+        handlers = [Handler((BaseException,))] if is_discarding else []
+        with self.graph.catching("raise", "return", "break", "continue") as caught, self.handled_by(handlers):
             self.run_handled(node)
         end = self.graph.here
         for kind, points in caught.items():
@@ -45,7 +128,8 @@ class Handlers:
     def run_handled(self, node):
         # A handler that may raise again is no protection against a missing key.
         for_key_error = [handler for handler in node.handlers if self.catches_key_error(handler.type)]
-        with self.guarded([is_quiet(handler) for handler in for_key_error[:1]]) as raised:
+        handlers = [self.read_handler(handler) for handler in node.handlers]
+        with self.guarded([is_quiet(handler) for handler in for_key_error[:1]], handlers) as raised:
             self.run(node.body)
         self.run(node.orelse)
         ends = [self.graph.here]
@@ -79,8 +163,9 @@ class Handlers:
             return self.enter_managers(items[1:], body)
 
         # Any other manager may swallow an exception, and so skip the rest of the body.
-        hides_key_error = name == "contextlib.suppress" and any(map(self.catches_key_error, manager.args))
-        with self.guarded([True] if hides_key_error else []) as raised:
+        hidden = manager.args if name == "contextlib.suppress" else []
+        handlers = [Handler(self.error_classes(classes)) for classes in hidden]
+        with self.guarded([True] if any(map(self.catches_key_error, hidden)) else [], handlers) as raised:
             self.enter_managers(items[1:], body)
         self.graph.join([self.graph.here, *raised])
 

@@ -29,12 +29,12 @@ class Refusals:
     def note_if_asserted(self, test, record, key):
         """Notes a test of `key in record`, in case an assert can't hold without it."""
         assertion = self.frame.scope.asserted.get(test)
-        if assertion and key is not None and not self.is_excused(key):
+        if assertion and key is not None and not self.is_excused(AssertionError, key):
             with self.graph.at(assertion.lineno):
                 self.graph.access(Use.rely, record, key)
 
-    def crash_without(self, record, key):
-        if not self.is_excused(key):
+    def crash_without(self, record, key, error):
+        if not self.is_excused(error, key):
             return self.graph.access(Use.rely, record, key)
 
         tested = self.graph.here.tested  # A crash is no guard for what comes after it.
@@ -42,9 +42,9 @@ class Refusals:
         self.graph.jump("raise")
         self.graph.here = replace(found, tested=tested)
 
-    def is_excused(self, key):
+    def is_excused(self, error, key):
         """Whether a crash here, for want of the key, may never happen or be dealt with."""
-        return self.graph.has_tested(key) or "raise" in self.graph.jumps
+        return self.graph.has_tested(key) or self.is_dealt_with(error)
 
     def refuse(self, details):
         for detail in filter(None, details):
