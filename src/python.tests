@@ -473,3 +473,9 @@ test "a class that isn't built in is taken to catch a crash" {
   start = "import json\nfrom ours import Problem, OSError\nERRORS = (KeyError,)\ndef step(r):\n"
   expect traced_file("{start}  try: float(r.get('a'))\n  except {class}: pass") == "may read a"
 }
+
+test "a handler doesn't excuse a raise that it wouldn't catch" {
+  start = "try:\n  if 'a' not in r: raise KeyError('a')\n  r['b'] = f()\n"
+  expect traced("{start}except ValueError: pass") == "needs a; may add b"
+  expect traced("{start}except LookupError: pass") == "may add b"
+}
