@@ -3,6 +3,7 @@
 import itertools
 import re
 import sys
+import textwrap
 
 from made_up import function, load
 from tracer import Report
@@ -84,6 +85,7 @@ REFUSALS = ["raise ValueError", "assert False", "sys.exit(1)", "fail('no a')"]
 HELPERS = """
 import sys
 from contextlib import nullcontext, suppress
+class Refused(ValueError): pass
 def check(value): int(str(value))
 def absent(record): return [k for k in ('a', 'b') if k not in record]
 def isna(value): return value is None
@@ -103,6 +105,21 @@ def refusals(checks):
     return [check.replace("S", refusal) for check in checks for refusal in REFUSALS]
 
 
+def handled_refusals():
+    checks = ["if 'a' not in r: S", "if not r.get('a'): S", "if r.get('a'): return\nS"]
+    ways = ["raise ValueError", "raise TypeError('no a')", "raise Refused", "assert False", "sys.exit(1)"]
+    for check, way, classes in itertools.product(checks, ways, ["BaseException", *CLASSES]):
+        if way != "raise Refused" or classes == "Exception":  # Any handler is taken to catch a class that isn't built in.
+            body = textwrap.indent(check.replace("S", way), "    ")
+            yield f"try:\n{body}\nexcept {classes}: pass"
+            yield f"with suppress({classes.strip('()')}):\n{body}"
+            yield f"with suppress({classes.strip('()')}), suppress(KeyError):\n{body}"
+
+    # These refuse something else, and deal with the missing field.
+    for use in ["r['a']", "float(r.get('a'))", "assert 'a' in r", "if 'a' not in r: raise KeyError"]:
+        yield f"try:\n    if r['b'] == 'x': raise ValueError\n    {use}\nexcept (AssertionError, KeyError, TypeError): pass"
+
+
 def failures(step, fields):
     """Yields whether the step fails, for a record that takes each of its branches."""
     for other in ["", "1"]:
@@ -115,7 +132,7 @@ def failures(step, fields):
 
 def main():
     may_be_uncertain = refusals(CHECKS)
-    bodies = [*crashes(), *refusals(VALUE_CHECKS), *may_be_uncertain]
+    bodies = [*crashes(), *handled_refusals(), *refusals(VALUE_CHECKS), *may_be_uncertain]
     sources = {f"step{number}": function(f"step{number}", body.splitlines()) for number, body in enumerate(bodies)}
     source = HELPERS + "".join(sources.values())
     report = Report(source + "def last(r): r['unsupplied']\n", [*sources, "last"], ["other"])
