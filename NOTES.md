@@ -38,7 +38,7 @@
 - Passing the value to a function under a handler counts as a test of it, once the `try` is over. It does at once if
   a TypeError would be dealt with.
 - A step that raises in any other way needs a field only if it always raises without it.
-  Calling `sys.exit` counts as raising. Any handler around a raise is taken to catch it.
+  Calling `sys.exit` counts as raising. A handler excuses a raise if it would catch it, or if either class isn't built in.
 - A step is uncertain if it looks for a field, and may then raise by a test that isn't followed, as with
   `if missing: raise ValueError`, or call a function in the file that may.
 - Conditions aren't compared with each other, and a module's constant never rules out a branch. That

@@ -81,7 +81,7 @@ pub fn reads_original(step: Flow, field: Text?, visit: Visit) -> Bool {
       and access.use is :demand | :look
       and visit.values[access.dict] == :original
     :look_at_all(dict) => visit.values[dict] == :original
-    :nothing | :clear(_) | :merge(_) | :refuse | :finish(_) => false
+    :nothing | :clear(_) | :merge(_) | :refuse | :mishap | :finish(_) => false
   }
 }
 
@@ -93,6 +93,19 @@ fn refusal_line(step: Flow, without: Set<Visit>, given: Set<Visit>) -> Int? {
   // A `raise` inside a `try` has no node, and then the first line of the step stands in for it.
   refusals = without.map(visit => step.nodes[visit.node]).filter(node => node.action is :refuse)
   refusals.last()?.line else step.nodes[0].line
+}
+
+// Any line in a `try` may lead to its handler, but that's no excuse for a `raise` that it wouldn't
+// catch. So this asks the same of the step when nothing else goes wrong.
+fn uncaught_refusal_line(step: Flow, field: Text?) -> Int? {
+  if not step.nodes.any(node => node.action is :mishap) { return none }
+  var lucky = copy step
+  for edit node in lucky.nodes {
+    if node.action is :mishap { node.next.clear() }
+  }
+
+  without = lucky.visits_from(flow.entry(:absent), field)
+  refusal_line(lucky, without, lucky.visits_from(flow.entry(:original), field))
 }
 
 // Whether the path's last visit hands on a record that lacks the field.
@@ -197,7 +210,9 @@ pub fn effect_on(step: Flow, field: Text?) -> Effect {
   var when_absent = endings(step, without)
   if step.is_mixed_up and when_absent.written { when_absent.absent = true }
   Effect {
-    required_at: key_error_line(step, field, without) else refusal_line(step, without, given),
+    required_at: key_error_line(step, field, without)
+      else refusal_line(step, without, given)
+      else uncaught_refusal_line(step, field),
     lost_at: key_error_line(step, field, given),
     is_written: given.any(visit => is_write(step, field, visit)),
     is_read: given.any(visit => reads_original(step, field, visit)),

@@ -27,6 +27,7 @@ pub type Action =
   | clear(Dict)
   | merge(Merge)  // As target.update(source) does.
   | refuse        // Raises an exception that leaves the step.
+  | mishap        // Starts a branch that's only taken if a line raises for no known reason.
   | finish(Dict)  // Hands this dictionary to the next step.
 
 pub data Node { action: Action, line: Int, next: List<Size> }
@@ -96,7 +97,7 @@ pub fn Action.apply(self, field: Text?, values: Values) -> Values? {
 
   var after = values
   match self {
-    :nothing | :look_at_all(_) => {}
+    :nothing | :look_at_all(_) | :mishap => {}
     :access(access) => if field == access.field {
       after[access.dict] = try value_after(access.use, values[access.dict])
     }

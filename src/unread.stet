@@ -78,7 +78,7 @@ fn replaces_original(step: Flow, field: Text, visit: Visit) -> Bool {
       and not is_scratch_copy(step, field, visit, merge.target)
     // The step leaves its record behind, for a new one with another value.
     :finish(dict) => visit.values[0] == :original and visit.values[dict] == :written
-    :nothing | :look_at_all(_) | :clear(_) | :refuse => false
+    :nothing | :look_at_all(_) | :clear(_) | :refuse | :mishap => false
   }
 }
 

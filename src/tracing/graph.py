@@ -48,6 +48,8 @@ class Graph:
         # For each enclosing `try` that catches KeyError, whether it deals with it quietly.
         self.key_error_handlers = []
         self.handlers = []  # For other errors, those of each enclosing `try` or `with`.
+        self.known_errors = []  # The points where a handler may catch an error whose reason is known.
+        self.escapes = 0  # How many raises get past all of the handlers around them.
         self.tried_out = []  # The keys whose lookups have been passed to functions.
 
         self.clearings = defaultdict(list)  # The nodes that empty each traced dictionary.
@@ -132,11 +134,18 @@ class Graph:
         if self.is_reachable():
             self.add_node(action, [self.here], self.here.variables)
 
+    def dead_end(self, action):
+        """Adds a branch that ends with this action, and stays here."""
+        here, jumps, self.jumps = self.here, self.jumps, {}
+        self.emit(action)
+        self.here, self.jumps = here, jumps
+
     def access(self, use, record, key):
         if use == Use.remove:
             self.forget_lookups()
         if use == Use.demand and self.key_error_handlers and self.key_error_handlers[-1]:
             # Without the key, the only way on is by the handler.
+            self.known_errors.append(self.here)
             self.access(Use.found, record, key)
             use = Use.look
         self.emit(Action.access(Access(use, record.number, key)))

@@ -4,6 +4,8 @@ import builtins
 from contextlib import contextmanager
 from dataclasses import dataclass
 
+from stet import Action
+
 from .names import walk_scope
 from .refusals import EXITS
 from .values import UNKNOWN
@@ -55,6 +57,9 @@ class Handlers:
         error = getattr(builtins, (self.library_name(node) or "").removeprefix("builtins."), None)
         return error if isinstance(error, type) and issubclass(error, BaseException) else None
 
+    def error_raised_by(self, statement):
+        return self.built_in_error(statement.exc.func if isinstance(statement.exc, ast.Call) else statement.exc)
+
     def error_classes(self, node):
         if node is None:
             return (BaseException,)
@@ -70,14 +75,23 @@ class Handlers:
                     raises.append(AGAIN)
                 case ast.Raise(exc=ast.Name(id=name)) if name == handler.name:
                     raises.append(AGAIN)
-                case ast.Raise(exc=ast.Call(func=error) | error):
-                    raises.append(self.built_in_error(error))
+                case ast.Raise():
+                    raises.append(self.error_raised_by(node))
                 case ast.Call() if self.library_name(node.func) in EXITS:
                     raises.append(SystemExit)
         return Handler(self.error_classes(handler.type), tuple(raises))
 
     def is_dealt_with(self, error):
         return deals_with(self.graph.handlers, error)
+
+    def throw(self, error):
+        handlers = [handler for block in self.graph.handlers for handler in block]
+        if any(handler.may_catch(error) for handler in handlers):
+            self.graph.known_errors.append(self.graph.here)
+        elif handlers and self.graph.is_reachable():
+            self.graph.escapes += 1
+            self.graph.dead_end(Action.refuse)
+        self.graph.jump("raise")
 
     @contextmanager
     def handled_by(self, handlers):
@@ -89,12 +103,20 @@ class Handlers:
     def guarded(self, key_error_handlers, handlers):
         """Traces the code inside, and then leaves in the list each point where it may have raised."""
         outer, start = self.graph.key_error_handlers, len(self.graph.tried_out)
+        known, escapes = len(self.graph.known_errors), self.graph.escapes
         self.graph.key_error_handlers = outer + key_error_handlers
         with self.graph.catching("raise") as caught, self.handled_by(handlers):
             yield caught["raise"]
             if any(not handler.raises for handler in handlers):
                 self.test_by_raising(set(self.graph.tried_out[start:]))
         self.graph.key_error_handlers = outer
+
+        if handlers and self.graph.escapes > escapes:
+            end = self.graph.here
+            self.graph.join(caught["raise"])
+            self.graph.emit(Action.mishap)
+            caught["raise"][:] = [self.graph.here, *self.graph.known_errors[known:]]
+            self.graph.here = end
 
     def try_out(self, key):
         """Notes that a function is given what get() returned. Under a handler, that's a way to test it."""
@@ -103,9 +125,11 @@ class Handlers:
             self.test_by_raising({key})
 
     def test_by_raising(self, keys):
-        passed, self.graph.here = self.graph.split(keys)
-        self.graph.may_raise()
-        self.graph.here = passed
+        if keys:
+            passed, self.graph.here = self.graph.split(keys)
+            self.graph.known_errors.append(self.graph.here)
+            self.graph.may_raise()
+            self.graph.here = passed
 
     def run_Try(self, node):
         if not node.finalbody:

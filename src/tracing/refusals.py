@@ -19,11 +19,11 @@ class Refusals:
     """This is a part of steps.Tracer."""
 
     def run_Raise(self, node):
-        self.refuse([node.exc, node.cause])
+        self.refuse(self.error_raised_by(node), [node.exc, node.cause])
 
     def run_Assert(self, node):
         held, self.graph.here = self.branch(node.test)
-        self.refuse([node.msg])
+        self.refuse(AssertionError, [node.msg])
         self.graph.here = held
 
     def note_if_asserted(self, test, record, key):
@@ -39,6 +39,7 @@ class Refusals:
 
         tested = self.graph.here.tested  # A crash is no guard for what comes after it.
         found, self.graph.here = self.branch_on_key(record, Literal(key))
+        self.graph.known_errors.append(self.graph.here)
         self.graph.jump("raise")
         self.graph.here = replace(found, tested=tested)
 
@@ -46,11 +47,11 @@ class Refusals:
         """Whether a crash here, for want of the key, may never happen or be dealt with."""
         return self.graph.has_tested(key) or self.is_dealt_with(error)
 
-    def refuse(self, details):
+    def refuse(self, error, details):
         for detail in filter(None, details):
             self.evaluate(detail)
         self.may_refuse()
-        self.graph.jump("raise")
+        self.throw(error)
 
     def may_refuse(self):
         if self.graph.guessed_at - self.graph.here.found:
@@ -75,7 +76,7 @@ class Refusals:
         """Notes a call that isn't followed, in case it exits, or is to a function in this file that raises."""
         function = self.helper(call)
         if self.library_name(call.func) in EXITS:
-            self.refuse([])
+            self.refuse(SystemExit, [])
         elif function and any(isinstance(node, (ast.Raise, ast.Assert)) for node in walk_scope(function.body)):
             self.guess()
             self.may_refuse()
