@@ -479,3 +479,8 @@ test "a handler doesn't excuse a raise that it wouldn't catch" {
   expect traced("{start}except ValueError: pass") == "needs a; may add b"
   expect traced("{start}except LookupError: pass") == "may add b"
 }
+
+test "the None from get() still crashes in a loop, or after a copy or another field's removal" {
+  use = each("for x in xs: v.strip()", "out = dict(r)\nv.strip()", "r.pop('b', 0)\nv.strip()")
+  expect traced("v = r.get('a')\n{use}").starts_with("needs a")
+}
