@@ -27,6 +27,8 @@ BRANCHES = [
     "if notna(V): r['d'] = 1\nif r['b']: USE", "if notna(V): r['a'] = V.strip()\nif r['b']: USE",
     "if r['b']:\n    if isna(V): return\nUSE", "if r['b']: USE\nif isna(V): return", "if V == '': return\nif r['b']: USE",
     "ok = notna(V)\nok = r['b']\nif ok: USE", "if r['b']:\n    if notna(V): USE\nelse: USE",
+    "for _ in r['b']: USE", "while r['b']: USE; break", "out = dict(r)\nif out['b']: USE", "r.pop('d', 0)\nUSE",
+    "if r['b']: r.pop('d', 0)\nif r['b']: USE",
 ]
 
 # Each of these does, by a test that the tracer doesn't follow.
@@ -41,7 +43,8 @@ TESTS = [
     "errors = []\nif 'a' not in r: errors.append('a')\nif not errors: USE", "seen = {}\nseen[1] = notna(V)\nif seen[1]: USE",
     "r['d'] = notna(V)\nif r['d']: USE", "if not absent(r): USE", "if {'a'} <= r.keys(): USE", "for _ in V or '': USE",
     "while notna(V): USE; break", "ok = False\nfor _ in r['b']:\n    if notna(V): ok = True\nif ok: USE",
-    "if isna(V): r['a'] = '1'\nr.get('a').strip()",
+    "if isna(V): r['a'] = '1'\nr.get('a').strip()", "r.pop('d', 0)\nif V: USE",
+    "out = dict(r)\nif notna(V): out['a'] = 1; USE",
 ]
 
 CLASSES = ["ValueError", "TypeError", "AttributeError", "AssertionError", "(KeyError, TypeError)", "Exception"]
@@ -69,6 +72,11 @@ def crashes():
             yield re.sub(r"\bV\b", "r.get('a', '1')", body)
         yield "v = r.get('a')\n" + re.sub(r"\bV\b", "v", body)
 
+    # The value outlives the field.
+    for removal in ["r.pop('a', 0)", "r.clear()", "drop(r)"]:
+        yield f"v = r.get('a')\nif not v: return\n{removal}\nv.strip()"
+        yield f"v = r.get('a')\nif not v: return\nfor _ in range(2): v.strip(); {removal}"
+
 
 # Each of these is true of a record without "a". S stands for a statement.
 CHECKS = [
@@ -88,6 +96,7 @@ from contextlib import nullcontext, suppress
 class Refused(ValueError): pass
 def check(value): int(str(value))
 def absent(record): return [k for k in ('a', 'b') if k not in record]
+def drop(record): record.pop('a', 0)
 def isna(value): return value is None
 def notna(value): return value is not None
 def fail(message): raise ValueError(message)
@@ -138,8 +147,9 @@ def main():
     report = Report(source + "def last(r): r['unsupplied']\n", [*sources, "last"], ["other"])
 
     module, certain = load(source), report.certain_steps()
-    described = certain | report.uncertain_steps()
+    described, dropped = certain | report.uncertain_steps(), report.dropped()
     for body, name in zip(bodies, sources):
+        assert (name, "a") not in dropped, f"this is said to drop a:\n{sources[name]}"
         assert not any(failures(module[name], {"a": "1"})), sources[name]
         is_needed = any(failures(module[name], {}))
         is_told = any(line.startswith("needs") and '"a"' in line for line in described[name])
