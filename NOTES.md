@@ -30,6 +30,8 @@
   a subscript, arithmetic, an ordering, a loop over it, `in` it, and `float`, `int` or `len` of it. So is
   `assert "a" in r`, alone or joined to other tests by `and`. Passing the None to any other function makes no need,
   and nor does `(r.get("a") or r.get("b")).strip()`.
+- A variable that holds get's None is followed until the step writes or removes that field, or starts a loop that may
+  remove any. It isn't followed into a helper, a tuple or a list.
 - A test that isn't followed excuses such a crash on both of its branches, until they meet again, if it's a test of the
   value or of anything worked out from it. One that is followed, such as `v != ""`, only does if it keeps None out.
 - A handler excuses such a crash only if it would catch it: by its class, one above it or a bare `except`. A class that

@@ -404,7 +404,7 @@ class Expressions:
         match value:
             case Literal(is_setting=False):
                 return self.branch_on_fact(test(value.value))
-            case Lookup(record, key, default):
+            case Lookup(record, key, default, is_stale=False):
                 self.graph.access(Use.found, record, key)
                 return (start, self.graph.here) if test(default) else (self.graph.here, start)
             case Record():

@@ -142,7 +142,7 @@ class Graph:
 
     def access(self, use, record, key):
         if use == Use.remove:
-            self.forget_lookups()
+            self.forget_lookups(lambda lookup: lookup.key == key)
         if use == Use.demand and self.key_error_handlers and self.key_error_handlers[-1]:
             # Without the key, the only way on is by the handler.
             self.known_errors.append(self.here)
@@ -181,7 +181,7 @@ class Graph:
 
     def clear(self, record):
         if self.is_reachable():
-            self.forget_lookups()
+            self.forget_lookups(lambda lookup: lookup.record == record)
             self.clearings[record].append(len(self.nodes))
             self.emit(Action.clear(record.number))
 
@@ -215,11 +215,14 @@ class Graph:
         self.set_variables(variables)
         return value
 
-    def forget_lookups(self):
+    def forget_lookups(self, may_be_removed):
         """After a removal, an earlier lookup no longer shows that its key is there."""
         self.removals += 1
-        variables = self.here.variables.items()
-        self.set_variables({name: UNKNOWN if isinstance(value, Lookup) else value for name, value in variables})
+        variables = dict(self.here.variables)
+        for name, value in variables.items():
+            if isinstance(value, Lookup):
+                variables[name] = UNKNOWN if may_be_removed(value) else replace(value, is_stale=True)
+        self.set_variables(variables)
 
     def join(self, points):
         """Goes on from where any of these points left off."""
@@ -257,9 +260,9 @@ class Graph:
         yield caught
         self.jumps = outer
 
-    def start_loop(self, assigned):
+    def start_loop(self, assigned, may_remove):
         """Returns the loop's head, where only a record is still known of the variables that it assigns."""
-        self.forget_lookups()
+        self.forget_lookups(lambda _: may_remove)
         for variable in assigned:
             if not may_be_record(self.here.variables.get(variable)):
                 self.assign(variable, UNKNOWN)

@@ -4,7 +4,7 @@ import ast
 from stet import Action
 
 from .graph import EVERY_KEY
-from .names import bindings, names_in
+from .names import bindings, names_in, walk_scope
 from .values import UNKNOWN, as_fixed, elements, may_be_record
 
 
@@ -12,7 +12,13 @@ class Loops:
     """This is a part of steps.Tracer."""
 
     def start_loop(self, nodes):
-        return self.graph.start_loop([self.frame.variable(name) for name in bindings(nodes)])
+        assigned = [self.frame.variable(name) for name in bindings(nodes)]
+        return self.graph.start_loop(assigned, any(map(self.may_remove, walk_scope(nodes))))
+
+    def may_remove(self, node):
+        if isinstance(node, ast.Call):
+            return getattr(node.func, "attr", None) in ("pop", "clear") or self.helper(node) is not None
+        return isinstance(node, ast.Delete)
 
     def iterate(self, items, target, body, run_body):
         """Runs the body for each of the items, and goes on from where they ran out."""

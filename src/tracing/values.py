@@ -33,6 +33,8 @@ class Lookup:
     record: Record
     key: str
     default: object
+    # After a removal, a test of it isn't followed. But it's still the default if the record lacks the key.
+    is_stale: bool = False
 
 
 @dataclass(frozen=True)
@@ -120,6 +122,8 @@ def either(first, second):
         return first
     if first == second:
         return as_setting(first) if has_setting(second) else first
+    if isinstance(first, Lookup) and replace(first, is_stale=not first.is_stale) == second:
+        return replace(first, is_stale=True)
     return MAYBE_RECORD if may_be_record(first) or may_be_record(second) else UNKNOWN
 
 
