@@ -1,5 +1,4 @@
 import random
-import sim
 import ./flow { Access, Flow, Node }
 import ./python { Function }
 import ./samples
@@ -156,6 +155,5 @@ test "a search that runs out of tries doesn't say that there's no order" {
 
 test "nor does one that runs out of time" {
   set_time_limit(120s)
-  sim.allow_panics(1)  // The search is meant to be stopped.
   expect plan_in_time(pipeline_of(Set(), shuffled_steps(0, 400, 25)), time: 50ms) == :gave_up
 }

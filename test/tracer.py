@@ -16,7 +16,8 @@ class Report:
                 Path(folder, name).write_text(text)
             run = subprocess.run([os.environ["PROGRAM"], *inputs], cwd=folder, capture_output=True, text=True)
         assert run.returncode in (0, 1), f"{source}\n{run.stderr}"
-        self.text, self.errors, self.exit_code = run.stdout, run.stderr, run.returncode
+        assert run.stderr == "", f"a report came with this on standard error:\n{run.stderr}"
+        self.text, self.exit_code = run.stdout, run.returncode
 
     def section(self, title):
         found = re.search(rf"^{title}\n((?:  .*\n)+)", self.text, re.MULTILINE)
