@@ -3,7 +3,7 @@
 // It starts from the curator's order. While that has a gap, it adds a rule that would close it, and
 // goes back to try another if the rules contradict each other. Any order that works follows one of
 // the rules on offer for each gap, so the search misses none.
-import tasks
+import runtime
 import ./pipeline { Gap, Pipeline, StepId }
 import ./precedence { Pair, Precedence, Style }
 import ./runs
@@ -11,12 +11,25 @@ import ./steps { Step }
 
 // With removals the problem is NP-hard, and the other findings shouldn't wait on it for hours.
 const max_dead_ends = 10_000
+
+// With hundreds of steps that fight over the same fields, even a few dead ends take too long.
 const max_time = 30s
 
 pub type Plan =
   | order(List<StepId>)
   | impossible(Gap)  // No order works. This is the first gap that couldn't be closed.
   | gave_up
+
+// The search watches its own time, since a task that the runtime stops prints a stack trace.
+data Deadline { cpu_micros: Int }
+type OutOfTime {}
+
+// Where the runtime doesn't count CPU time, as in a test, the clock stands in for it.
+fn cpu_micros() -> Int { runtime.read(:cpu_micros) else Clock.monotonic_micros() }
+
+fn Deadline.check(self) {
+  if cpu_micros() >= @cpu_micros { fail OutOfTime {} }
+}
 
 // Returns the fields that make the order of two steps matter: one changes it, and the other uses
 // it.
@@ -35,9 +48,10 @@ pub fn shared_fields(one: Step, other: Step) -> List<Text> {
 // Returns the pairs of steps that should keep the curator's order if they can, most important
 // first. A step that tidies a name has to stay ahead of the one that looks it up, though either
 // order meets their requirements.
-fn ties(pipeline: Pipeline, style: Style) -> List<Pair> {
+fn ties(pipeline: Pipeline, style: Style, deadline: Deadline) -> List<Pair> {
   var known = List<Pair>(), possible = List<Pair>()
   for second, later in pipeline.steps {
+    deadline.check()
     for first in reverse 0..second {
       earlier = pipeline.steps[first]
       if not shared_fields(earlier, later).is_empty() {
@@ -81,6 +95,7 @@ pub fn moved_steps(order: [StepId]) -> List<StepId> {
 type Search {
   style: Style,
   ties: List<Pair>,
+  deadline: Deadline,
   dead_ends_left: Int = 0,
   // How often each need couldn't be met, in this attempt and earlier ones.
   failures: Map<(StepId, Text), Int> = Map(),
@@ -94,10 +109,12 @@ fn Search.ease(self, pipeline: Pipeline, rules: Precedence, gap: Gap) -> F64 {
 }
 
 fn Search.arrange(self, pipeline: Pipeline, rules: Precedence) -> List<StepId> {
-  claim is_permutation(result, pipeline.given_order())
+  claim if succeeds { is_permutation(result, pipeline.given_order()) }
 
+  @deadline.check()
   var with_ties = copy rules
-  for pair in @ties {
+  for at, pair in @ties {
+    if at % 1000 == 999 { @deadline.check() }  // There may be millions.
     if with_ties.allows(pair) { with_ties.add(pair) }
   }
 
@@ -125,7 +142,7 @@ fn with_repair(rules: Precedence, way: [Pair]) -> Precedence {
 }
 
 fn Search.run(edit self, pipeline: Pipeline, rules: Precedence) -> Plan {
-  claim if result is :order(found) {
+  claim if succeeds and result is :order(found) {
     is_permutation(found, pipeline.given_order()) and pipeline.meets_needs(found)
   }
 
@@ -161,12 +178,12 @@ fn Search.run(edit self, pipeline: Pipeline, rules: Precedence) -> Plan {
 
 // One bad choice early on can cost a very long search, so this starts again from time to time, with
 // what it has learned and more patience.
-fn search(pipeline: Pipeline, style: Style, dead_ends: Size) -> Plan {
-  claim if result is :order(found) {
+fn search(pipeline: Pipeline, style: Style, dead_ends: Size, deadline: Deadline) -> Plan {
+  claim if succeeds and result is :order(found) {
     is_permutation(found, pipeline.given_order()) and pipeline.meets_needs(found)
   }
 
-  var state = Search { style, ties: ties(pipeline, style) }, spent = 0
+  var state = Search { style, ties: ties(pipeline, style, deadline), deadline }, spent = 0
   loop {
     patience = min(5 + spent / 8, dead_ends - spent)
     state.dead_ends_left = patience
@@ -176,7 +193,11 @@ fn search(pipeline: Pipeline, style: Style, dead_ends: Size) -> Plan {
   }
 }
 
-pub fn plan(pipeline: Pipeline, dead_ends: Size = max_dead_ends) -> Plan {
+pub fn plan(
+  pipeline: Pipeline,
+  dead_ends: Size = max_dead_ends,
+  time: Duration = max_time,
+) -> Plan {
   // A proposed order contains every step exactly once, and supplies each known requirement in time.
   claim if result is :order(found) { is_permutation(found, pipeline.given_order()) }
   claim if result is :order(found) { pipeline.meets_needs(found) }
@@ -186,10 +207,13 @@ pub fn plan(pipeline: Pipeline, dead_ends: Size = max_dead_ends) -> Plan {
     if result is :order(found) { runs.met_needs_never_starve(pipeline, found) }
   }
 
-  first = search(pipeline, :bring_forward, dead_ends)
+  claim if result is :order(found) { works(pipeline, found) }
+
+  deadline = Deadline { cpu_micros: cpu_micros() + time.micros() }
+  first = search(pipeline, :bring_forward, dead_ends, deadline) catch OutOfTime(_) { :gave_up }
   :order(order) = first else return first
-  if search(pipeline, :put_off, dead_ends) is :order(other)
-      and moved_steps(other).size < moved_steps(order).size {
+  second = search(pipeline, :put_off, dead_ends, deadline) catch OutOfTime(_) { return :gave_up }
+  if second is :order(other) and moved_steps(other).size < moved_steps(order).size {
     return :order(other)
   }
 
@@ -202,14 +226,4 @@ pub spec fn works(pipeline: Pipeline, order: [StepId]) -> Bool {
     and (every id in 0..pipeline.steps.size { order.count_of(id) == 1 })
     and pipeline.meets_needs(order)
     and runs.never_starves(pipeline, order)
-}
-
-// With hundreds of steps that fight over the same fields, even a few dead ends take too long.
-pub fn plan_in_time(pipeline: Pipeline, time: Duration = max_time) -> Plan {
-  claim if result is :order(found) { works(pipeline, found) }
-
-  tasks.isolated(limits: tasks.Limits { cpu: :total(time) }, () => plan(pipeline)) catch stop {
-    if stop.reason is not :cpu { panic("the search for an order failed: {stop}") }
-    :gave_up
-  }
 }

@@ -155,5 +155,9 @@ test "a search that runs out of tries doesn't say that there's no order" {
 
 test "nor does one that runs out of time" {
   set_time_limit(120s)
-  expect plan_in_time(pipeline_of(Set(), shuffled_steps(0, 400, 25)), time: 50ms) == :gave_up
+
+  // Each look at the clock takes this long, so time runs out at different stages of the search.
+  tick = each(50, 100, 1000)
+  for micros in 0..=50_000 by tick { Clock.monotonic_micros.answer_next(micros) }
+  expect plan(pipeline_of(Set(), shuffled_steps(0, 400, 25)), time: 50ms) == :gave_up
 }

@@ -313,7 +313,7 @@ fn propose(pipeline: Pipeline) -> Proposal {
     return Proposal { why_not: ["No column or step guarantees {fields}."] }
   }
 
-  match planner.plan_in_time(pipeline) {
+  match planner.plan(pipeline) {
     :order(order) => Proposal {
       order: order_lines(pipeline, order),
       warnings: side_effects(pipeline, gaps, order),
