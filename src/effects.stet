@@ -42,14 +42,14 @@ fn endings(step: Flow, visits: Set<Visit>) -> Endings {
   }
 }
 
-fn raises_key_error(step: Flow, field: Text?, visit: Visit) -> Bool {
+fn fails_without(step: Flow, field: Text?, visit: Visit) -> Bool {
   step.nodes[visit.node].action is :access(access)
     and field == access.field
     and access.use is :demand | :rely
     and visit.values[access.dict] == :absent
 }
 
-spec fn is_key_error(step: Flow, field: Text?, visit: Visit) -> Bool {
+spec fn is_failure(step: Flow, field: Text?, visit: Visit) -> Bool {
   visit.node < step.nodes.size
     and step.nodes[visit.node].action is :access(access)
     and access.use is :demand | :rely
@@ -57,13 +57,13 @@ spec fn is_key_error(step: Flow, field: Text?, visit: Visit) -> Bool {
     and visit.values[access.dict] == :absent
 }
 
-fn key_error_line(step: Flow, field: Text?, visits: Set<Visit>) -> Int? {
+fn failure_line(step: Flow, field: Text?, visits: Set<Visit>) -> Int? {
   claim every visit in visits {
-    if is_key_error(step, field, visit) { result is not none }
+    if is_failure(step, field, visit) { result is not none }
   }
 
   for visit in visits {
-    if raises_key_error(step, field, visit) { return step.nodes[visit.node].line }
+    if fails_without(step, field, visit) { return step.nodes[visit.node].line }
   }
 
   none
@@ -116,8 +116,8 @@ pub spec fn ends_without(step: Flow, path: [Visit]) -> Bool {
     and last.values[dict] == :absent
 }
 
-pub spec fn ends_in_key_error(step: Flow, field: Text?, path: [Visit]) -> Bool {
-  is_key_error(step, field, path[path.size - 1])
+pub spec fn ends_in_failure(step: Flow, field: Text?, path: [Visit]) -> Bool {
+  is_failure(step, field, path[path.size - 1])
 }
 
 spec fn writes(step: Flow, field: Text?, visit: Visit) -> Bool {
@@ -142,7 +142,7 @@ proof fn stays_absent(step: Flow, field: Text?, path: [Visit]) {
 }
 
 // Whether the effect owns up to the worst that any path does to the field: handing on a record
-// without it, or raising KeyError for it.
+// without it, or failing for want of it.
 pub spec fn Effect.covers(self, step: Flow, field: Text?) -> Bool {
   opaque
 
@@ -150,9 +150,9 @@ pub spec fn Effect.covers(self, step: Flow, field: Text?) -> Bool {
     if_absent = step.is_path(field, flow.entry(:absent), path)
     if_present = step.is_path(field, flow.entry(:original), path)
     (if if_absent and ends_without(step, path) { @when_absent.absent })
-      and (if if_absent and ends_in_key_error(step, field, path) { @required_at is not none })
+      and (if if_absent and ends_in_failure(step, field, path) { @required_at is not none })
       and (if if_present and ends_without(step, path) { @when_present.absent })
-      and (if if_present and ends_in_key_error(step, field, path) { @lost_at is not none })
+      and (if if_present and ends_in_failure(step, field, path) { @lost_at is not none })
   }
 }
 
@@ -197,7 +197,7 @@ pub fn effect_on(step: Flow, field: Text?) -> Effect {
   // If any path can fail for want of the field, it's required.
   claim every path: [Visit] {
     if step.is_path(field, flow.entry(:absent), path)
-        and is_key_error(step, field, path[path.size - 1]) {
+        and is_failure(step, field, path[path.size - 1]) {
       result.is_required()
     }
   }
@@ -210,10 +210,10 @@ pub fn effect_on(step: Flow, field: Text?) -> Effect {
   var when_absent = endings(step, without)
   if step.is_mixed_up and when_absent.written { when_absent.absent = true }
   Effect {
-    required_at: key_error_line(step, field, without)
+    required_at: failure_line(step, field, without)
       else refusal_line(step, without, given)
       else uncaught_refusal_line(step, field),
-    lost_at: key_error_line(step, field, given),
+    lost_at: failure_line(step, field, given),
     is_written: given.any(visit => is_write(step, field, visit)),
     is_read: given.any(visit => reads_original(step, field, visit)),
     when_absent,

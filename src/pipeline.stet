@@ -44,7 +44,7 @@ pub spec fn Pipeline.meets_needs(self, order: [StepId]) -> Bool {
   }
 }
 
-// Whether the step may raise KeyError for the field even if it's given it. No order helps with
+// Whether the step may fail for want of the field even if it's given it. No order helps with
 // that.
 pub spec fn Pipeline.drops(self, id: StepId, field: Text) -> Bool {
   id < @steps.size and @steps[id].effects.get(field) is some(effect) and effect.lost_at is not none

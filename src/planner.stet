@@ -202,7 +202,7 @@ pub fn plan(
   claim if result is :order(found) { is_permutation(found, pipeline.given_order()) }
   claim if result is :order(found) { pipeline.meets_needs(found) }
 
-  // So whichever branches its steps take, none raises KeyError for a field that it wasn't given.
+  // So whichever branches its steps take, none fails for want of a field that it wasn't given.
   claim if result is :order(found) { runs.never_starves(pipeline, found) } by {
     if result is :order(found) { runs.met_needs_never_starve(pipeline, found) }
   }

@@ -31,11 +31,11 @@ pub spec fn Run.is_possible(self, pipeline: Pipeline, order: [StepId]) -> Bool {
   }
 }
 
-// Whether a record can go this way, until the step at this place raises KeyError for the field.
+// Whether a record can go this way, until the step at this place fails for want of the field.
 pub spec fn Run.fails_at(self, pipeline: Pipeline, order: [StepId], place: Int) -> Bool {
   @is_possible(pipeline, order)
     and place == @paths.size - 1
-    and effects.ends_in_key_error(pipeline.steps[order[place]].flow, @field, @paths[place])
+    and effects.ends_in_failure(pipeline.steps[order[place]].flow, @field, @paths[place])
 }
 
 // A field that's treated as guaranteed is there, whichever branches the earlier steps took.
@@ -54,8 +54,8 @@ pub proof fn sure_fields_arrive(pipeline: Pipeline, order: [StepId], run: Run, p
   }
 }
 
-// Every KeyError is foreseen: either as a gap, or as a field that the step itself may have dropped.
-pub proof fn key_errors_are_foreseen(pipeline: Pipeline, order: [StepId], run: Run, place: Int) {
+// Every failure is foreseen: either as a gap, or as a field that the step itself may have dropped.
+pub proof fn failures_are_foreseen(pipeline: Pipeline, order: [StepId], run: Run, place: Int) {
   require run.fails_at(pipeline, order, place)
   claim if run.has_field_at(pipeline, order, place) {
     pipeline.drops(order[place], run.field)
@@ -66,7 +66,7 @@ pub proof fn key_errors_are_foreseen(pipeline: Pipeline, order: [StepId], run: R
   sure_fields_arrive(pipeline, order, run, place)
 }
 
-// Whether no record can reach a step without a field for which that step then raises KeyError.
+// Whether no record can reach a step without a field for want of which that step then fails.
 pub spec fn never_starves(pipeline: Pipeline, order: [StepId]) -> Bool {
   every run: Run {
     place = run.paths.size - 1
@@ -83,11 +83,11 @@ pub proof fn met_needs_never_starve(pipeline: Pipeline, order: [StepId]) {
       run.has_field_at(pipeline, order, run.paths.size - 1)
     }
   } by {
-    key_errors_are_foreseen(pipeline, order, run, run.paths.size - 1)
+    failures_are_foreseen(pipeline, order, run, run.paths.size - 1)
   }
 }
 
-// Whether no record can make any step raise KeyError for a field.
+// Whether no record can make any step fail for want of a field.
 pub spec fn never_fails(pipeline: Pipeline, order: [StepId]) -> Bool {
   every run: Run { not run.fails_at(pipeline, order, run.paths.size - 1) }
 }
@@ -103,7 +103,7 @@ pub proof fn nothing_missing_never_fails(pipeline: Pipeline) {
     not run.fails_at(pipeline, pipeline.given_order(), run.paths.size - 1)
   } by {
     if run.fails_at(pipeline, pipeline.given_order(), run.paths.size - 1) {
-      key_errors_are_foreseen(pipeline, pipeline.given_order(), run, run.paths.size - 1)
+      failures_are_foreseen(pipeline, pipeline.given_order(), run, run.paths.size - 1)
     }
   }
 }
