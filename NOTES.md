@@ -1,26 +1,31 @@
 # Notes
 
 ## Open questions about the spec
-- The spec doesn't say how a step is called. A step is taken to be a top-level function whose first
-  parameter is the record. If it returns a dictionary, that is the next step's record. If it returns
-  nothing, the record that it was given goes on, with its changes.
-- What may be assumed of an uncertain step? Only the keys that it spells out count towards
-  guarantees and orders. The report says wherever its other keys could change the answer.
-- May the order list a function twice? It may. Each line is then a step of its own, and a proposed
-  order has the function as often as the curator's did.
-- When does moving a step "help"? Only when the new order meets every known requirement. So while
-  some field has no supplier at all, nothing is proposed, though the report names late suppliers.
-- Can a record be empty? It's taken that it can. So a step that starts with `if not r: return` guarantees nothing.
+- Is a module's `SKIP = ("id",)` a written-out tuple, in `if k in SKIP`? It's taken to be a setting, as `ID = "id"`
+  is in `k == ID`. So those tests go both ways, and a key that they skip can still be called missing.
+- Does `a.strip() if a else b.strip()` take either of two fields? It's taken to need the second, as
+  `r["a"] if "a" in r else r["b"]` does.
 
 ## Rules that must always hold
-1. A field that's written on only some branches is never treated as guaranteed.
+1. A field that's written on only some of the branches that can run is never treated as guaranteed.
 2. If a step needs a field that isn't guaranteed when its turn comes, I'm told.
 3. A proposed order contains every step exactly once.
 4. A proposed order supplies each known requirement before it's needed.
 5. A step that computes its keys, or that the tracer can't follow, is marked uncertain.
 6. My cleaning functions are only read, and never run.
+7. If a step is known to crash for want of a field that isn't guaranteed, on any branch, I'm told, unless its
+   handler would catch that crash.
 
 ## Other rules
+- A step is a top-level function whose first parameter is the record. If it returns a dictionary, that is the
+  next step's record. If it returns nothing, the record that it was given goes on, with its changes.
+- Only the keys that an uncertain step spells out count towards guarantees and orders. The report says wherever
+  its other keys could change the answer.
+- The order may list a function twice. Each line is then a step of its own, and a proposed order has the function
+  as often as the curator's did.
+- Moving a step only "helps" when the new order meets every known requirement. So while some field has no
+  supplier at all, nothing is proposed, though the report names late suppliers.
+- A record may be empty. So a step that starts with `if not r: return` guarantees nothing.
 - A step that returns None or another constant passes its record on. It isn't taken to drop the record.
 - A read on any branch is a need, unless a test of that same field or a quiet `except KeyError` guards
   it. So `r["a"] if "a" in r else r["b"]` needs "b". The report adds "on some branches".

@@ -57,21 +57,29 @@ A step is **uncertain** if it computes a key in any other way, or lets the recor
 passing it to an imported function. So is one that may refuse a record that lacks a field, by a test that
 can't be followed. Only the keys that such a step spells out are counted.
 
+A step needs a field if any branch would crash without it, as on `r["a"]`, `r.get("a").strip()`,
+`float(r.get("a"))` or `assert "a" in r`. It doesn't if it tests the field first, or has a handler that would
+catch that crash. NOTES.md has the details. These limits are worth knowing:
+- Passing get's None to a function such as `re.sub` makes no need, though the function may crash on it.
+- After `r = imported(r)` the step is uncertain, and no keys are counted through `r`, even written-out ones.
+- After `v = r.get("a")`, a crash on `v` is missed if the step has written or removed "a" in between.
+
 ## What's proved
 Python turns each function into a graph of its branches, and the proofs start from those graphs. They
 cover every graph, every order and every way through the branches, as long as the tracer itself doesn't
 crash. An uncertain step's graph has only the keys that were counted, so they say nothing of what else it
-does. "KeyError" here means reading or deleting a field that the record lacks. One that a step raises
-itself, or gets from a table of its own, isn't covered.
+does. To "fail" here is to read or delete a field that the record lacks, or to reach a crash on get's None or
+an assert that the graph has marked as needing it. Which ones get marked is only tested. An error that a step
+raises itself, or gets from a table of its own, isn't covered.
 
 - **Guarantees.** A step is only said to guarantee a field if every path through it writes the field or
   finds it there, and hands it on. A field that's treated as guaranteed at a step's turn is there,
   whichever branches the earlier steps took, and whether or not they name it.
-- **Missing fields.** If a record can make a step raise KeyError for a field, that step and field are
+- **Missing fields.** If a record can make a step fail for want of a field, that step and field are
   printed under "Missing fields". So if it finds no problems, no record can. Each finding there is
   for a field that the step counts as needing and isn't guaranteed, or that it may have dropped itself.
 - **A proposed order,** as it's printed, contains every step exactly once, and supplies each known
-  requirement before it's needed. In that order, no step raises KeyError for a field that it wasn't given.
+  requirement before it's needed. In that order, no step fails for want of a field that it wasn't given.
 - **The output.** If tracing ends with exit code 0 or 1, the whole report was printed, on the columns and
   steps that were read, in the order that was read.
 - **No false accusations of these kinds.** The search for misspellings never picks a column's name, and
@@ -84,13 +92,16 @@ itself, or gets from a table of its own, isn't covered.
   thousands of steps, with written-out keys, constants, switches and computed keys. It runs those that
   aren't marked uncertain, and checks that they compute no key, and add, change, remove and need nothing
   that the report left out. It checks the guarantees of some uncertain ones too. test/out_of_sight.py does
-  the same for a list of roundabout ways to copy the record or pass it on.
-- **That a step needs a field if it always fails without it,** other than by KeyError. test/refusals.py
-  runs a list of common checks and crashes, and expects each step to need the field or be uncertain.
+  the same for a list of roundabout ways to copy the record or pass it on. test/guards.py runs steps that use
+  `isinstance` or pick keys from a table, and expects exactly their real needs and guarantees.
+- **Which crashes make a need,** other than by KeyError. test/refusals.py runs each known crash behind a list
+  of branches, tests and handlers, and expects a need just where the step can fail. It also runs a list of
+  common checks, and expects each step to need the field or be uncertain.
 - **That the tracer isn't too cautious,** and finds an order whenever there is one. test/pipelines.py
   runs made-up pipelines for real, in the given order and the proposed one. For simple steps, it also
   expects the first failure that's reported to be real. The search is compared with trying every order
   of up to seven steps. A search that takes too long is stopped, and the report says so.
+  test/out_of_time.py checks that nothing else is printed.
 - **Which values are overwritten unread.** test/overwrites.py follows each value down every branch of
   made-up pipelines that have no loops or helpers, and expects exactly the overwrites that happen.
 - **Which names are misspellings.** They're compared with a plain model, for steps that use one field each.
