@@ -1,10 +1,15 @@
 # Notes
 
 ## Open questions about the spec
-- Is a module's `SKIP = ("id",)` a written-out tuple, in `if k in SKIP`? It's taken to be a setting, as `ID = "id"`
-  is in `k == ID`. So those tests go both ways, and a key that they skip can still be called missing.
-- Does `a.strip() if a else b.strip()` take either of two fields? It's taken to need the second, as
-  `r["a"] if "a" in r else r["b"]` does.
+These are all about `--this-collection`.
+- Which fields does "No column or step guarantees" list? The ticket's fourth case lists "eventDate", which
+  translate_date would supply if it ran first. So once some field has no supplier anywhere, the line lists each missing
+  field that no step guarantees in my order.
+- After `if "a" not in r: raise`, with "a" absent, is the rest of the step ruled out, or traced so that one fault hides
+  no other? It's ruled out, so a later `r["b"]` in that step needs nothing. But each field without which the step always
+  raises or fails an assert is still reported.
+- Is a missing field there after `r["a"] = r["a"].strip()`? It's taken to be for the rest of that step. For later steps
+  it stays as it was, so they're reported too.
 
 ## Rules that must always hold
 1. A field that's written on only some of the branches that can run is never treated as guaranteed.
@@ -14,7 +19,10 @@
 5. A step that computes its keys, or that the tracer can't follow, is marked uncertain.
 6. My cleaning functions are only read, and never run.
 7. If a step is known to crash for want of a field that isn't guaranteed, on any branch, I'm told, unless its
-   handler would catch that crash.
+   handler would catch that crash. With `--this-collection`, that's any branch that isn't ruled out.
+8. A branch is only ruled out if no record that starts with exactly these columns can take it.
+9. An order proposed with `--this-collection`, when pasted in and traced with it, meets every known requirement.
+10. Nothing that `--this-collection` does changes a report that's made without it.
 
 ## Other rules
 - A step is a top-level function whose first parameter is the record. If it returns a dictionary, that is the
@@ -53,6 +61,9 @@
 - In a loop over a module's table that's written out and never changed, the strings that the loop takes from it
   are fixed, and so is `NAMES[old]` in a loop over `NAMES`. `==` and `!=` between two of them, or one and a
   written-out string, have their real outcome. So have `in` and `not in` against a written-out tuple or list of strings.
+- A module's `SKIP = ("id",)` is a setting, and not a written-out tuple. So `k in SKIP` goes both ways, as `k == ID` does,
+  and a key that it skips can still be called missing.
+- `a.strip() if a else b.strip()` needs the second field, as it does with subscripts.
 - A star import may replace any constant or function above it, so a step that relies on one is uncertain.
 - A generator that uses the record makes a step uncertain, unless it goes straight to a function that's
   known to be done with it at once, such as `sum`, `list` or `join`.
@@ -83,3 +94,30 @@
 - Column names are kept exactly, spaces included. If the first line has one name, so has every line.
   If a header has more than one kind of separator, the line under it settles which is meant.
   A header with a bare quote or CR-only line ends is refused, and so is a blank one under a `sep=` line.
+
+### With `--this-collection`
+- Every record starts with exactly the columns, with any values. At each point, inside a step too, a field is there,
+  absent or unknown, going by all the branches that can run. Tracing goes on past a missing field, which stays as it was.
+- `in` and `not in` are settled for a field that's there or absent. A followed test of `r.get("a")`, or a read under a quiet
+  `except KeyError`, is settled only if it's absent. `setdefault` and an excused crash on get's None aren't tests.
+  In a loop that isn't unrolled, a test is settled only if it goes the same way on every turn.
+- A branch that's ruled out needs, reads, writes and removes nothing. "Steps", "Likely misspellings" and a proposal's
+  warnings still go by all branches.
+- A step needs an unknown field if the branches that are left always raise without it.
+- If a step may add keys that aren't known, no test is settled by a field's absence, in that step or after it, until a
+  later step removes the field. If it may remove such keys, none is settled by its presence, until a later step writes it.
+  A step that can't be followed may do both. Guarantees pass through either kind. Inside a branch of a later step's own
+  test of the field, it's known again.
+- `r[k] = …` in a loop over the record's keys or items unsettles nothing, unless a named field may be removed first. The
+  loop may be over a `list`, `sorted` or copy of them. Nor does an unfiltered `{k: … for k, v in r.items()}` that's returned
+  or poured back into the record, unless the keys of either may change in between.
+- "Settled by this collection" lists the fields of each step's settled tests that can run, and those that it guarantees
+  only with the option, in the order that the step first names them. These aren't problems.
+- A step "refuses every record" if settled tests leave it only branches that raise, and no field is reported missing for it.
+  A handler that wouldn't catch the raise is no way out. That's one problem, listed at the step's turn, and an unmet
+  requirement. Either way, it overwrites nothing, and later steps are traced as if its tests went both ways.
+- Each order is judged by its own settled tests. A step that would guarantee a field if it ran elsewhere is a supplier.
+  Nothing is proposed while a missing field has none, even if a move would rule out the branch that needs it.
+- A proposal only rules out a branch that needs a field if it finds no order that supplies the fields instead. It never
+  makes a step drop a field that it needs itself, unless that's already reported for my order.
+- The search may give up, and say so, but never wrongly says that no order exists.
