@@ -99,11 +99,7 @@ fn refusal_line(step: Flow, without: Set<Visit>, given: Set<Visit>) -> Int? {
 // catch. So this asks the same of the step when nothing else goes wrong.
 fn uncaught_refusal_line(step: Flow, field: Text?) -> Int? {
   if not step.nodes.any(node => node.action is :mishap) { return none }
-  var lucky = copy step
-  for edit node in lucky.nodes {
-    if node.action is :mishap { node.next.clear() }
-  }
-
+  lucky = step.without_mishaps()
   without = lucky.visits_from(flow.entry(:absent), field)
   refusal_line(lucky, without, lucky.visits_from(flow.entry(:original), field))
 }

@@ -17,7 +17,14 @@ pub type Use =
   | found      // Starts a branch that's only taken if the field is there.
   | not_found  // Starts a branch that's only taken if it isn't.
 
-pub data Access { use: Use, dict: Dict, field: Text }
+// What makes a step branch on whether a field is there.
+pub type Fork =
+  | condition  // A test, or a read under a quiet `except KeyError`.
+  | set_default
+  | crash  // A crash on get's None that a test or a handler excuses.
+
+// Only :found and :not_found have a fork that means anything.
+pub data Access { use: Use, dict: Dict, field: Text, fork: Fork = :condition }
 pub data Merge { source: Dict, target: Dict }
 
 pub type Action =
@@ -38,6 +45,16 @@ pub data Flow {
   // The graph lost track of which dictionary is which, so what it writes may not be handed on.
   is_mixed_up: Bool = false,
 } where nodes.size > 0 and nodes.all(node => node.next.all(next => next < nodes.size))
+
+// Returns the step as it runs if no line raises for an unknown reason.
+pub fn Flow.without_mishaps(self) -> Flow {
+  var lucky = copy self
+  for edit node in lucky.nodes {
+    if node.action is :mishap { node.next.clear() }
+  }
+
+  lucky
+}
 
 // What a dictionary holds under the field. The original is the value that's being followed.
 pub type Value = absent | original | written

@@ -1,7 +1,7 @@
 """Traces expressions. A record that's used in any way that isn't listed here makes the step uncertain."""
 import ast
 
-from stet import Action, Reason, Use
+from stet import Action, Fork, Reason, Use
 
 from .clues import Clues
 from .graph import EVERY_KEY, NOWHERE
@@ -118,7 +118,7 @@ class Expressions:
 
     # Uses of a record
 
-    def access(self, use, record, key_value):
+    def access(self, use, record, key_value, fork=Fork.condition):
         key = as_key(key_value)
         if key is None:
             self.graph.doubt(COMPUTED[use])
@@ -126,7 +126,7 @@ class Expressions:
             if use == Use.write:
                 self.graph.with_computed_keys.add(record)
         else:
-            self.graph.access(use, record, key)
+            self.graph.access(use, record, key, fork)
 
     def release(self, value, why="uses the record in a way that can't be followed"):
         """Notes that a value goes where the tracer can't see."""
@@ -359,7 +359,7 @@ class Expressions:
         return UNKNOWN
 
     def set_default(self, record, key):
-        found, self.graph.here = self.branch_on_key(record, key)
+        found, self.graph.here = self.branch_on_key(record, key, Fork.set_default)
         self.access(Use.write, record, key)
         self.graph.join([found, self.graph.here])
 
@@ -427,11 +427,11 @@ class Expressions:
         self.call_unfollowed(call, "isinstance", [value], is_logging=False)
         return self.graph.here, self.graph.here
 
-    def branch_on_key(self, record, key):
+    def branch_on_key(self, record, key, fork):
         start, ends = self.graph.here, []
         for use in (Use.found, Use.not_found):
             self.graph.here = start
-            self.access(use, record, key)
+            self.access(use, record, key, fork)
             ends.append(self.graph.here)
         return ends
 
@@ -478,7 +478,7 @@ class Expressions:
                 self.graph.asked_about.add(as_key(left))
                 if isinstance(operator, ast.In):
                     self.note_if_asserted(node, right, as_key(left))
-                return self.branch_on_key(right, left)[::way]
+                return self.branch_on_key(right, left, Fork.condition)[::way]
             case ast.In() | ast.NotIn(), _, Items() if are_fixed_strings(left, *right.values):
                 return self.branch_on_fact(left in right.values)[::way]
             case ast.Eq() | ast.NotEq(), _, _ if are_fixed_strings(left, right):

@@ -4,7 +4,7 @@ from contextlib import contextmanager
 from dataclasses import dataclass, field, replace
 from functools import reduce
 
-from stet import Access, Action, Doubt, Flow, Function, Merge, Node, Reason, Use
+from stet import Access, Action, Doubt, Flow, Fork, Function, Merge, Node, Reason, Use
 
 from .clues import Clues, deciding_keys, tested_after, with_outcomes
 from .values import GIVEN, UNKNOWN, Lookup, Record, either, may_be_record
@@ -140,7 +140,7 @@ class Graph:
         self.emit(action)
         self.here, self.jumps = here, jumps
 
-    def access(self, use, record, key):
+    def access(self, use, record, key, fork=Fork.condition):
         if use == Use.remove:
             self.forget_lookups(lambda lookup: lookup.key == key)
         if use == Use.demand and self.key_error_handlers and self.key_error_handlers[-1]:
@@ -148,7 +148,7 @@ class Graph:
             self.known_errors.append(self.here)
             self.access(Use.found, record, key)
             use = Use.look
-        self.emit(Action.access(Access(use, record.number, key)))
+        self.emit(Action.access(Access(use, record.number, key, fork)))
         if use == Use.look:
             self.asked_about.add(key)
         elif use in (Use.demand, Use.rely, Use.found):

@@ -7,7 +7,7 @@ can't show this, so the step is uncertain.
 import ast
 from dataclasses import replace
 
-from stet import Reason, Use
+from stet import Fork, Reason, Use
 
 from .names import walk_scope
 from .values import Literal, Record
@@ -38,7 +38,7 @@ class Refusals:
             return self.graph.access(Use.rely, record, key)
 
         tested = self.graph.here.tested  # A crash is no guard for what comes after it.
-        found, self.graph.here = self.branch_on_key(record, Literal(key))
+        found, self.graph.here = self.branch_on_key(record, Literal(key), Fork.crash)
         self.graph.known_errors.append(self.graph.here)
         self.graph.jump("raise")
         self.graph.here = replace(found, tested=tested)

@@ -1,0 +1,117 @@
+// Rules out the branches of one step that no record can take, given what's known of its fields.
+import bitset { BitSet }
+import ./flow { Access, Action, Flow, Value, Values, Visit }
+import ./knowledge { Knowledge, Unseen }
+
+// What came of a step's tests.
+pub data Settled {
+  found: Set<Text> = Set(),
+  not_found: Set<Text> = Set(),
+  // Whether they leave it only branches that raise.
+  refuses: Bool = false,
+  // The fields that an uncertain step tests, and may or may not hand on. Its unseen keys can send
+  // a record down a path that its graph doesn't allow.
+  unsure: Set<Text> = Set(),
+}
+
+// In this graph, nothing follows the outcome of a test that's ruled out.
+pub data Ruling { flow: Flow, settled: Settled }
+
+// Returns the outcome of a test that the action stands for.
+pub fn outcome(action: Action) -> Access? {
+  :access(access) = action else return none
+  if access.use is :found | :not_found { access } else { none }
+}
+
+// Returns what stands in for an access, so that only a test that can be settled stops a path. Any
+// other outcome is taken to come true, and tracing goes on past a missing field.
+fn loosened(access: Access, unseen: Unseen) -> flow.Use {
+  match access.use {
+    :demand | :rely => :look
+    :found | :not_found if access.fork == :crash => :look
+    :found if unseen.adds or access.fork == :set_default => :write
+    :not_found if access.fork == :set_default => :look
+    :not_found if unseen.removes => :remove
+    else => access.use
+  }
+}
+
+// Follows all the known fields at once, since a test of one decides where the others can go.
+data Walk {
+  fields: List<Text>,
+  // Here and below, a field is its place in `fields`.
+  pending: List<(Size, Visit)> = [],
+  seen: Map<(Size, Values), BitSet> = Map(),
+  // The outcomes that their own field has got past, and the visits that wait at the others.
+  open: BitSet = BitSet.new(),
+  waiting: Map<Size, List<(Size, Visit)>> = Map(),
+  // The fields that may be handed on, and those that may not be.
+  kept: Set<Text> = Set(),
+  lacking: Set<Text> = Set(),
+}
+
+fn Walk.go_on(edit self, step: Flow, field: Size, visit: Visit) {
+  node = step.nodes[visit.node]
+  if node.action is :finish(dict) {
+    edit ended = if visit.values[dict] == :absent { @lacking } else { @kept }
+    ended.add(@fields[field])
+  }
+
+  values = node.action.apply(@fields[field], visit.values) else return
+  edit seen = @seen.get_or_insert((field, values), BitSet.new())
+  for next in node.next {
+    if seen.add(next) { @pending.push((field, Visit { node: next, values })) }
+  }
+}
+
+fn Walk.through(take step: Flow, unseen: Unseen, known: Map<Text, Knowledge>) -> Walk {
+  for edit node in step.nodes {
+    if edit node.action is :access(access) { access.use = loosened(access, unseen) }
+  }
+
+  var walk = Walk { fields: known.keys() }
+  for field, state in known.values() {
+    for given in state.values() { walk.pending.push((field, flow.entry(given))) }
+  }
+
+  while walk.pending.pop() is some((field, visit)) {
+    action = step.nodes[visit.node].action
+    if not walk.open.has(visit.node)
+        and outcome(action) is some(access)
+        and known.has(access.field) {
+      if access.field != walk.fields[field] or action.apply(access.field, visit.values) is none {
+        walk.waiting.get_or_insert(visit.node, []).push((field, visit))
+        continue
+      }
+
+      walk.open.add(visit.node)
+      walk.pending.append(walk.waiting.swap_remove(visit.node) else [])
+    }
+
+    walk.go_on(step, field, visit)
+  }
+
+  walk
+}
+
+fn can_finish(step: Flow) -> Bool {
+  step.visits_from(flow.entry(:absent), none)
+    .any(visit => step.nodes[visit.node].action is :finish(_))
+}
+
+// Settles the tests of the fields in `known`. Any other test goes both ways.
+pub fn rule_on(step: Flow, unseen: Unseen, known: Map<Text, Knowledge>) -> Ruling {
+  walk = Walk.through(step, unseen, known)
+  var left = copy step, settled = Settled {}
+  for node, _ in walk.waiting {
+    left.nodes[node].next.clear()
+    access = outcome(step.nodes[node].action) else panic("visits only wait at a test")
+    edit fields = if access.use == :found { settled.not_found } else { settled.found }
+    fields.add(access.field)
+  }
+
+  settled.refuses = (can_finish(step) and not can_finish(left))
+    or (can_finish(step.without_mishaps()) and not can_finish(left.without_mishaps()))
+  if unseen.adds or unseen.removes { settled.unsure = walk.kept.intersection(walk.lacking) }
+  Ruling { flow: left, settled }
+}
