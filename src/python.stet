@@ -9,7 +9,12 @@ pub type Reason =
   | unfollowed_check
   | not_followed(Text)
 
-pub data Doubt { line: Int, reason: Reason }
+pub data Doubt {
+  line: Int,
+  reason: Reason,
+  // Whether the line only rewrites values under the record's own keys.
+  keeps_keys: Bool,
+}
 
 pub data Function { flow: Flow, doubts: List<Doubt> }
 

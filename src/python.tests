@@ -1,5 +1,6 @@
 // These trace real Python, and compare what the report would say of it.
 import ./effects
+import ./knowledge { Unseen }
 import ./report
 import ./steps
 
@@ -483,4 +484,69 @@ test "a handler doesn't excuse a raise that it wouldn't catch" {
 test "the None from get() still crashes in a loop, or after a copy or another field's removal" {
   use = each("for x in xs: v.strip()", "out = dict(r)\nv.strip()", "r.pop('b', 0)\nv.strip()")
   expect traced("v = r.get('a')\n{use}").starts_with("needs a")
+}
+
+fn unseen(body: Str) -> Unseen {
+  others = """
+    def put(r, k): r[k] = 1
+    def tidy(r): return \{k: 1 for k in r}
+    def emptied(r, new): new.clear(); return new
+    """
+  lines = body.replace("SAME", "\{k: v.strip() for k, v in r.items()}").replace("\n", "\n  ")
+  step = steps.read("{others}\ndef step(r):\n  {lines}\n", ["step"])[0]
+  expect step.is_uncertain()
+  step.unseen()
+}
+
+test "rewriting values under the record's own keys adds and removes nothing" {
+  body = each(
+    "for k in r: r[k] = f(r[k])",
+    "for k in sorted(r.keys()): r[k] += 'x'",
+    "for k, v in list(r.items()):\n  if v: r[k] = f(k, v)",
+    "for k, v in r.copy().items(): put(r, k)",
+    "out = dict(r)\nfor k in out: out[k] = 1\nreturn out",
+    "del r['a']\nfor k in r: r[k] = 1\ndel r['b']",
+    "return SAME",
+    "return tidy(r)",
+    "if c: return SAME\nr['a'] = 1",
+    "r['a'] = 1\nr = SAME\nreturn r",
+    "r.update(SAME)",
+  )
+  expect unseen(body) == Unseen {}
+}
+
+test "a key that may not be the record's own is added" {
+  body = each(
+    "for k in list(r): r[k.lower()] = 1",
+    "for k in list(r):\n  if c: k = f(k)\n  r[k] = 1",
+    "for k, v in list(r.items()): r[k] = r[v] = 1",
+    "for k, k in list(r.items()): r[k] = 1",
+    "for k in list(r.items()): r[k] = 1",
+    "for k, _ in list(r): r[k] = 1",
+    "for k in list(r.values()): r[k] = 1",
+    "for k in list(r):\n  r[k] = 1\n  r.pop('a', 0)",
+    "old = dict(r)\ndel r['a']\nfor k in old: r[k] = 1",
+    "new = SAME\ndel r['a']\nr.update(new)",
+  )
+  expect unseen(body) == Unseen { adds: true }
+}
+
+test "a new dictionary that may have other keys adds and removes" {
+  body = each(
+    "return \{k: v for k, v in r.items() if v}",
+    "return \{k.strip(): v for k, v in r.items()}",
+    "return \{v: k for k, v in r.items()}",
+    "return \{k: x for k, v in r.items() for x in v}",
+    "return \{k: f(r) for k in list(r)}",
+    "for k in r: return \{k: 1 for _ in r}",
+    "new = SAME\nr['a'] = 1\nreturn new",
+    "new = SAME\ndel new['a']\nreturn new",
+    "new = SAME\nother = new\nother.clear()\nreturn new",
+    "new = (other := SAME)\nother.clear()\nreturn new",
+    "def spoil(): new.clear()\nnew = SAME\nspoil()\nreturn new",
+    "return emptied(r, SAME)",
+    "try: return SAME\nfinally: r['a'] = 1",
+    "r = dict(r, a=1)\nreturn SAME",
+  )
+  expect unseen(body) == Unseen { adds: true, removes: true }
 }

@@ -1,6 +1,7 @@
 // All that the tracer knows about one cleaning step.
 import ./effects { Effect }
 import ./flow { Flow }
+import ./knowledge { Unseen }
 import ./python { Doubt, Function, Python, Reason }
 import ./unread { Write }
 
@@ -56,14 +57,23 @@ pub fn Step.touches(self, field: Str) -> Bool {
 
 pub fn Step.is_uncertain(self) -> Bool { not @doubts.is_empty() }
 
-// Whether an uncertain step may do this to a field that it doesn't name.
-fn Step.may_secretly(self, reason: Reason) -> Bool {
-  @doubts.any(doubt => doubt.reason == reason or doubt.reason is :not_followed(_))
+fn may_hide(doubt: Doubt, reason: Reason) -> Bool {
+  doubt.reason == reason or doubt.reason is :not_followed(_)
 }
+
+// Whether an uncertain step may do this to a field that it doesn't name.
+fn Step.may_secretly(self, reason: Reason) -> Bool { @doubts.any(doubt => may_hide(doubt, reason)) }
 
 pub fn Step.may_read_any(self) -> Bool { @may_secretly(:computed_read) }
 pub fn Step.may_write_any(self) -> Bool { @may_secretly(:computed_write) }
 pub fn Step.may_remove_any(self) -> Bool { @may_secretly(:computed_removal) }
+
+pub fn Step.unseen(self) -> Unseen {
+  Unseen {
+    adds: @doubts.any(doubt => may_hide(doubt, :computed_write) and not doubt.keeps_keys),
+    removes: @doubts.any(doubt => may_hide(doubt, :computed_removal) and not doubt.keeps_keys),
+  }
+}
 
 // Traces the functions with these names in a Python file.
 pub fn read(source: [u8], names: [Text]) -> List<Step> {

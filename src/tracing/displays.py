@@ -4,7 +4,7 @@ from itertools import chain
 
 from stet import Use
 
-from .values import UNKNOWN, Items, Literal, Record, Table, as_key, lasting
+from .values import UNKNOWN, Items, Literal, Record, SameKeys, Table, as_key, lasting
 
 
 class Displays:
@@ -70,6 +70,8 @@ class Displays:
         for part in parts:
             if isinstance(part, Record):
                 self.graph.merge(part, record)
+            elif isinstance(part, SameKeys):
+                self.access(Use.write, record, part.key)
             else:
                 for key, _ in self.entries(part):
                     self.access(Use.write, record, key)

@@ -6,7 +6,7 @@ from stet import Action, Fork, Reason, Use
 from .clues import Clues
 from .graph import EVERY_KEY, NOWHERE
 from .values import (
-    LOGGER, MAYBE_RECORD, NONE, UNKNOWN, Items, Literal, Lookup, Record, Table,
+    LOGGER, MAYBE_RECORD, NONE, UNKNOWN, Items, Literal, Lookup, OwnKey, Record, SameKeys, Table,
     are_fixed_strings, as_fixed, as_key, lasting, may_be_record,
 )
 
@@ -95,7 +95,9 @@ class Expressions:
             self.graph.lose_track(f"shares {name} with code that may run at any time")
         if name in scope.reassignable:
             value = UNKNOWN
-        elif name in scope.changeable and not isinstance(value, Lookup):
+        elif isinstance(value, SameKeys):
+            value = UNKNOWN if name in scope.changeable_from(self.graph.line) else value
+        elif name in scope.changeable and not isinstance(value, (Lookup, OwnKey)):
             value = lasting(value)
         assigned = {self.frame.variable(name): value, self.frame.clues_in(name): Clues(self.graph.clues)}
         self.graph.set_variables(self.graph.here.variables | assigned)
@@ -121,7 +123,8 @@ class Expressions:
     def access(self, use, record, key_value, fork=Fork.condition):
         key = as_key(key_value)
         if key is None:
-            self.graph.doubt(COMPUTED[use])
+            is_rewrite = use == Use.write and isinstance(key_value, OwnKey) and key_value.record == record
+            self.graph.doubt(COMPUTED[use], key_value if is_rewrite else None)
             self.graph.clues.add(EVERY_KEY)
             if use == Use.write:
                 self.graph.with_computed_keys.add(record)
@@ -204,7 +207,7 @@ class Expressions:
     def evaluate_NamedExpr(self, node):
         value = self.evaluate(node.value)
         self.bind(node.target.id, value if isinstance(value, Lookup) else lasting(value))
-        return value
+        return UNKNOWN if isinstance(value, SameKeys) else value
 
     def evaluate_FormattedValue(self, node):
         self.inspect(self.evaluate(node.value))

@@ -7,6 +7,7 @@ from functools import reduce
 from stet import Access, Action, Doubt, Flow, Fork, Function, Merge, Node, Reason, Use
 
 from .clues import Clues, deciding_keys, tested_after, with_outcomes
+from .own_keys import stale_listings
 from .values import GIVEN, UNKNOWN, Lookup, Record, either, may_be_record
 
 
@@ -41,7 +42,8 @@ class Graph:
     def __init__(self, line):
         self.line = line
         self.nodes = [Node(Action.nothing, line, [])]
-        self.doubts = {}  # An ordered set.
+        # For each line and reason, the nodes where it came up, each with the OwnKey or SameKeys that it's about, or None.
+        self.doubts = defaultdict(list)
         self.here = Point(0, {})
         # The points that jump to each kind of target, such as "return", innermost target only.
         self.jumps = {}
@@ -53,6 +55,8 @@ class Graph:
         self.tried_out = []  # The keys whose lookups have been passed to functions.
 
         self.clearings = defaultdict(list)  # The nodes that empty each traced dictionary.
+        self.gains = defaultdict(set)  # The nodes that may give each one a key.
+        self.losses = defaultdict(set)  # Those that may take one away.
         self.copies = set()  # The dictionaries that got all of the record's fields from it.
         self.with_computed_keys = set()
         self.removals = 0  # How often earlier lookups have gone out of date.
@@ -66,7 +70,12 @@ class Graph:
         self.clues_in_fields = defaultdict(set)
 
     def function(self):
-        return Function(Flow(self.nodes, self.is_mixed_up), list(self.doubts))
+        stale = stale_listings(self)
+        doubts = [
+            Doubt(line, reason, all(listing and listing not in stale for _, listing in uses))
+            for (line, reason), uses in self.doubts.items()
+        ]
+        return Function(Flow(self.nodes, self.is_mixed_up), doubts)
 
     def is_reachable(self):
         return self.here.node is not None
@@ -93,12 +102,12 @@ class Graph:
     def has_tested(self, key):
         return key in self.here.tested or EVERY_KEY in self.here.tested
 
-    def doubt(self, reason):
+    def doubt(self, reason, listing=None):
         if self.is_reachable():
-            self.doubts[Doubt(self.line, reason)] = None
+            self.doubts[self.line, reason].append((self.here.node, listing))
 
-    def lose_track(self, why):
-        self.doubt(Reason.not_followed(why))
+    def lose_track(self, why, listing=None):
+        self.doubt(Reason.not_followed(why), listing)
 
     def mix_up(self, why):
         """Notes that it's no longer known which of its dictionaries the step is using."""
@@ -149,7 +158,9 @@ class Graph:
             self.access(Use.found, record, key)
             use = Use.look
         self.emit(Action.access(Access(use, record.number, key, fork)))
-        if use == Use.look:
+        if use in (Use.write, Use.remove):
+            (self.gains if use == Use.write else self.losses)[record].add(self.here.node)
+        elif use == Use.look:
             self.asked_about.add(key)
         elif use in (Use.demand, Use.rely, Use.found):
             self.here = replace(self.here, found=self.here.found | {key})
@@ -184,6 +195,7 @@ class Graph:
             self.forget_lookups(lambda lookup: lookup.record == record)
             self.clearings[record].append(len(self.nodes))
             self.emit(Action.clear(record.number))
+            self.losses[record].add(self.here.node)
 
     def merge(self, source, target):
         if target != GIVEN and (source == GIVEN or source in self.copies):
@@ -191,6 +203,7 @@ class Graph:
         if source in self.with_computed_keys:
             self.with_computed_keys.add(target)
         self.emit(Action.merge(Merge(source.number, target.number)))
+        self.gains[target].add(self.here.node)
 
     def finish(self, record):
         # A step that refills an empty dictionary by computed keys is copying the record in its own

@@ -5,7 +5,7 @@ from stet import Action
 
 from .expressions import Frame
 from .names import Scope, parameters, positional_parameters
-from .values import NONE, UNKNOWN, Literal, Lookup, Record
+from .values import NONE, UNKNOWN, Literal, Lookup, Record, SameKeys
 
 RESULT = "return"  # No variable can have this name.
 
@@ -50,7 +50,7 @@ class Helpers:
         self.frame = Frame(Scope(function, self.module), (*caller.callers, function), is_condition)
         for name in parameters(function):
             value = given.get(name, UNKNOWN)
-            self.bind(name, UNKNOWN if isinstance(value, Lookup) else value)
+            self.bind(name, UNKNOWN if isinstance(value, (Lookup, SameKeys)) else value)
 
         ends = []
         for point in self.run_function(function):

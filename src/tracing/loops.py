@@ -5,7 +5,7 @@ from stet import Action
 
 from .graph import EVERY_KEY
 from .names import bindings, names_in, walk_scope
-from .values import UNKNOWN, as_fixed, elements, may_be_record
+from .values import UNKNOWN, OwnKey, SameKeys, as_fixed, elements, may_be_record
 
 
 class Loops:
@@ -20,8 +20,8 @@ class Loops:
             return getattr(node.func, "attr", None) in ("pop", "clear") or self.helper(node) is not None
         return isinstance(node, ast.Delete)
 
-    def iterate(self, items, target, body, run_body):
-        """Runs the body for each of the items, and goes on from where they ran out."""
+    def iterate(self, items, target, body, run_body, any_item):
+        """Runs the body for each of the items, or for `any_item` if they aren't known, and goes on from their end."""
         clues = self.graph.clues - {EVERY_KEY}  # One of the record's items says nothing of the others.
         if elements(items) is not None:
             for element in elements(items):
@@ -36,7 +36,7 @@ class Loops:
         head = self.start_loop([target, *body])
         self.graph.here, _ = self.graph.split(clues)
         with self.graph.gathering_clues(clues):
-            self.assign(target, UNKNOWN)
+            self.assign(target, any_item)
         run_body()
         self.graph.repeat(head)
         self.graph.here = head
@@ -48,10 +48,10 @@ class Loops:
         self.graph.join([self.graph.here, *caught["continue"]])
 
     def run_For(self, node):
-        breaks, items = [], self.evaluate(node.iter)
+        breaks, any_item, items = [], self.any_item(node), self.evaluate(node.iter)
         if elements(items) is None:
             self.guess_outcome(node.iter)
-        self.iterate(items, node.target, node.body, lambda: self.run_loop_body(node.body, breaks))
+        self.iterate(items, node.target, node.body, lambda: self.run_loop_body(node.body, breaks), any_item)
         self.run(node.orelse)
         self.graph.join([self.graph.here, *breaks])
 
@@ -73,18 +73,21 @@ class Loops:
 
     def comprehend(self, node):
         parts = [node.key, node.value] if isinstance(node, ast.DictComp) else [node.elt]
-        stopped = []
+        start, stopped, keys = self.graph.here.node, [], []
 
         def run_element():
             if isinstance(node, ast.GeneratorExp):
                 stopped.append(self.graph.here)  # Whatever uses a generator needn't finish it.
-            for part in parts:
-                self.consume(part)
+            first, *_ = [self.consume(part) for part in parts]
+            keys.append(first)
 
         self.run_clauses(node, node.generators, run_element)
         self.graph.join([self.graph.here, *stopped])
         if isinstance(node, ast.DictComp):
             self.graph.may_copy_keys()
+            match node.generators, keys:
+                case [ast.comprehension(ifs=[])], [OwnKey() as key] if key.listed_at == start:
+                    return SameKeys(key)
         return UNKNOWN
 
     def branch_on_each(self, generator, way):
@@ -126,7 +129,7 @@ class Loops:
             self.graph.join([self.graph.here, *skipped])
 
         clause, outer = clauses[0], self.frame.hidden
-        items = self.evaluate(clause.iter)
+        any_item, items = self.any_item(clause), self.evaluate(clause.iter)
         self.frame.hidden = {**outer, **dict.fromkeys(bindings([clause.target]), clause)}
-        self.iterate(items, clause.target, [comprehension], run_body)
+        self.iterate(items, clause.target, [comprehension], run_body, any_item)
         self.frame.hidden = outer

@@ -45,9 +45,9 @@ def declared(kind, tree):
     return {name for node in ast.walk(tree) if isinstance(node, kind) for name in node.names}
 
 
-def changeable_names(tree, module=None):
+def changeable_names(tree, module=None, harmless=()):
     """Returns the names that are used in some way that could change a list or a dictionary."""
-    only_read = set()
+    only_read = set(harmless)
     for node in ast.walk(tree):
         match node:
             case ast.For(iter=used) | ast.comprehension(iter=used) | ast.Subscript(value=used, ctx=ast.Load()):
@@ -101,6 +101,7 @@ class Scope:
     """The names of one function."""
 
     def __init__(self, function, module):
+        self.function = function
         nested = [node for node in walk_scope(function.body) if isinstance(node, NESTED_SCOPES)]
         self.locals = {*parameters(function), *bindings(function.body)}
         # Names that other code can assign, and names that it can read, at times that aren't known.
@@ -112,6 +113,14 @@ class Scope:
         # The tests that an assert can't hold without, each with that assert.
         assertions = [node for node in walk_scope(function.body) if isinstance(node, ast.Assert)]
         self.asserted = {test: assertion for assertion in assertions for test in conjuncts(assertion.test)}
+
+    def changeable_from(self, line):
+        """Returns the names whose values the function may change between this line and its return."""
+        nodes = list(walk_scope(self.function.body))
+        later = [statement for statement in self.function.body if statement.end_lineno >= line]
+        later += [node for node in nodes if isinstance(node, (*NESTED_SCOPES, ast.GeneratorExp))]
+        returned = [node.value for node in nodes if isinstance(node, ast.Return)]
+        return changeable_names(ast.Module(later, []), harmless=returned)
 
 
 class Module:

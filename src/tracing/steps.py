@@ -11,11 +11,12 @@ from .handlers import Handlers
 from .helpers import Helpers
 from .loops import Loops
 from .names import Module, Scope, bindings, changeable_names, positional_parameters
+from .own_keys import OwnKeys
 from .refusals import Refusals
-from .values import GIVEN, MAYBE_RECORD, UNKNOWN, Literal, Record, Table, as_setting, elements, lasting
+from .values import GIVEN, MAYBE_RECORD, UNKNOWN, Literal, Record, SameKeys, Table, as_setting, elements, lasting
 
 
-class Tracer(Displays, Expressions, Handlers, Helpers, Loops, Refusals):
+class Tracer(Displays, Expressions, Handlers, Helpers, Loops, OwnKeys, Refusals):
     """Traces one step. Each kind of node has a method, run_Kind or evaluate_Kind."""
 
     def __init__(self, module, graph, frame):
@@ -144,9 +145,11 @@ class Tracer(Displays, Expressions, Handlers, Helpers, Loops, Refusals):
         result = self.take_result()
         if isinstance(result, Table):
             result = self.start_tracing([result])
-        if not isinstance(result, (Record, Literal)):
-            note = self.graph.mix_up if result is MAYBE_RECORD else self.graph.lose_track
-            note("returns something that isn't known to be the record")
+        why = "returns something that isn't known to be the record"
+        if result is MAYBE_RECORD:
+            self.graph.mix_up(why)
+        elif not isinstance(result, (Record, Literal)):
+            self.graph.lose_track(why, result if isinstance(result, SameKeys) and result.key.record == GIVEN else None)
         self.graph.finish(result if isinstance(result, Record) else GIVEN)
 
 

@@ -57,6 +57,21 @@ class Table:
         return all(key is not UNKNOWN for key, _ in self.entries)
 
 
+@dataclass(frozen=True)
+class OwnKey:
+    """Some key that a record had at a node of the graph. In all else it's like UNKNOWN."""
+
+    record: Record
+    listed_at: int
+
+
+@dataclass(frozen=True)
+class SameKeys:
+    """A dictionary that isn't traced, and has each of those keys and no other. In all else it's like UNKNOWN."""
+
+    key: OwnKey
+
+
 GIVEN = Record(0)
 NONE = Literal(None)
 
@@ -67,8 +82,8 @@ def may_be_record(value):
 
 def lasting(value):
     """Returns what's still known about a value once other code has had a chance to change things."""
-    is_mutable = isinstance(value, Table) or isinstance(value, Items) and value.is_list
-    return UNKNOWN if is_mutable or isinstance(value, Lookup) else value
+    is_mutable = isinstance(value, (Table, SameKeys)) or isinstance(value, Items) and value.is_list
+    return UNKNOWN if is_mutable or isinstance(value, (Lookup, OwnKey)) else value
 
 
 def elements(value):

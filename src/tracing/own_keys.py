@@ -1,0 +1,70 @@
+"""Tells a step that only rewrites values under the record's own keys from one that may add or remove keys."""
+import ast
+from collections import defaultdict
+
+from .values import UNKNOWN, Items, OwnKey, Record, SameKeys
+
+# A loop over what these return gets the same items as one over their argument.
+WRAPPERS = {"list", "reversed", "set", "sorted", "tuple"}
+
+
+class OwnKeys:
+    """This is a part of steps.Tracer."""
+
+    def any_item(self, loop):
+        """Returns what's known of each item of a `for`, before what it loops over is evaluated."""
+        source = loop.iter
+        while isinstance(source, ast.Call) and len(source.args) == 1 and self.library_name(source.func) in WRAPPERS:
+            source = source.args[0]
+        match source, loop.target:
+            case ast.Call(func=ast.Attribute(value=owner, attr="items")), ast.Tuple(elts=[_, _]) | ast.List(elts=[_, _]):
+                return Items((self.any_key(owner), UNKNOWN))
+            case ast.Call(func=ast.Attribute(value=owner, attr="keys")), _:
+                return self.any_key(owner)
+        return self.any_key(source)
+
+    def any_key(self, node):
+        match node:
+            case ast.Name(id=name) if isinstance(self.load(name), Record):
+                return OwnKey(self.load(name), self.graph.here.node)
+            case ast.Call(func=ast.Attribute(value=original, attr="copy"), args=[]):
+                return self.any_key(original)
+            case ast.Call(args=[original], keywords=[]) if self.library_name(node.func) == "dict":
+                return self.any_key(original)
+        return UNKNOWN
+
+
+def stale_listings(graph):
+    """Returns each OwnKey that its record may have lost when it's used, and each SameKeys that may no longer match."""
+    used_at = defaultdict(list)
+    for uses in graph.doubts.values():
+        for node, listing in uses:
+            if listing:
+                used_at[listing].append(node)
+    if not used_at:
+        return set()
+
+    sources = defaultdict(list)
+    for number, node in enumerate(graph.nodes):
+        for following in node.next:
+            sources[following].append(number)
+
+    stale = set()
+    for listing, ends in used_at.items():
+        is_whole = isinstance(listing, SameKeys)
+        key = listing.key if is_whole else listing
+        between = nodes_between(key.listed_at, ends, sources)
+        is_bypassed = 0 in between
+        if is_bypassed or between & graph.losses[key.record] or is_whole and between & graph.gains[key.record]:
+            stale.add(listing)
+    return stale
+
+
+def nodes_between(start, ends, sources):
+    """Returns the nodes that lead to one of the ends without passing the start."""
+    seen, pending = {start}, list(ends)
+    while pending:
+        if (node := pending.pop()) not in seen:
+            seen.add(node)
+            pending += sources[node]
+    return seen - {start}
