@@ -1,5 +1,6 @@
 // Rules out the branches of one step that no record can take, given what's known of its fields.
 import bitset { BitSet }
+import ./effects { Effect }
 import ./flow { Access, Action, Flow, Value, Values, Visit }
 import ./knowledge { Knowledge, Unseen }
 
@@ -14,13 +15,22 @@ pub data Settled {
   unsure: Set<Text> = Set(),
 }
 
-// In this graph, nothing follows the outcome of a test that's ruled out.
-pub data Ruling { flow: Flow, settled: Settled }
+pub data Ruling {
+  // The step's graph, but nothing follows the outcome of a test that's ruled out.
+  flow: Flow,
+  settled: Settled,
+  // The fields without which it always raises. That doesn't show in a graph that never finishes.
+  insisted_on: Set<Text>,
+}
 
 // Returns the outcome of a test that the action stands for.
 pub fn outcome(action: Action) -> Access? {
   :access(access) = action else return none
   if access.use is :found | :not_found { access } else { none }
+}
+
+pub fn tested_fields(step: Flow) -> List<Text> {
+  Set.of(step.nodes.filter_map(node => outcome(node.action)?.field)).keys()
 }
 
 // Returns what stands in for an access, so that only a test that can be settled stops a path. Any
@@ -94,9 +104,22 @@ fn Walk.through(take step: Flow, unseen: Unseen, known: Map<Text, Knowledge>) ->
   walk
 }
 
-fn can_finish(step: Flow) -> Bool {
-  step.visits_from(flow.entry(:absent), none)
-    .any(visit => step.nodes[visit.node].action is :finish(_))
+pub fn reached_actions(step: Flow) -> List<Action> {
+  step.visits_from(flow.entry(:absent), none).map(visit => step.nodes[visit.node].action)
+}
+
+fn can_finish(step: Flow) -> Bool { reached_actions(step).any(action => action is :finish(_)) }
+
+// A check that's ruled out only counts if it's behind another that fails for one missing field, so
+// that one fault hides no other.
+fn insisted_on(step: Flow, left: Flow, settled: Settled) -> Set<Text> {
+  if not settled.refuses and not step.nodes.any(node => outcome(node.action)?.fork == :crash) {
+    return Set()
+  }
+
+  fields = Set.of(tested_fields(step).filter(field => effects.insists_on(step, field)))
+  if fields.has_any(settled.not_found) { return fields }
+  fields.intersection(Set.of(reached_actions(left).filter_map(action => outcome(action)?.field)))
 }
 
 // Settles the tests of the fields in `known`. Any other test goes both ways.
@@ -113,5 +136,31 @@ pub fn rule_on(step: Flow, unseen: Unseen, known: Map<Text, Knowledge>) -> Rulin
   settled.refuses = (can_finish(step) and not can_finish(left))
     or (can_finish(step.without_mishaps()) and not can_finish(left.without_mishaps()))
   if unseen.adds or unseen.removes { settled.unsure = walk.kept.intersection(walk.lacking) }
-  Ruling { flow: left, settled }
+  Ruling { flow: left, settled, insisted_on: insisted_on(step, left, settled) }
+}
+
+// Returns what the branches that are left do to a field, given what the whole step does.
+pub fn Ruling.effect_on(self, field: Text?, whole: Effect) -> Effect {
+  left = effects.effect_on(@flow, field)
+  is_insisted_on = whole.is_required() and field is some(name) and @insisted_on.has(name)
+  required_at = left.required_at else if is_insisted_on { whole.required_at } else { none }
+
+  // Later steps are traced as if a step that refuses every record had no settled tests.
+  if @settled.refuses {
+    return Effect { ..whole, required_at, lost_at: left.lost_at }
+  }
+
+  Effect { ..left, required_at }
+}
+
+// Returns what's known of a field after the step.
+pub fn Settled.leaves(
+  self,
+  field: Str,
+  given: Knowledge,
+  effect: Effect,
+  unseen: Unseen,
+) -> Knowledge {
+  given.after(effect)
+    .despite(if @unsure.has(field) { Unseen { adds: true, removes: true } } else { unseen })
 }

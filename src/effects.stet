@@ -104,6 +104,16 @@ fn uncaught_refusal_line(step: Flow, field: Text?) -> Int? {
   refusal_line(lucky, without, lucky.visits_from(flow.entry(:original), field))
 }
 
+// Whether the step always raises or fails an assert without the field, even if no read of it fails.
+pub fn insists_on(step: Flow, field: Text?) -> Bool {
+  var checks = copy step
+  for edit node in checks.nodes {
+    if node.action is :access(access) and access.use is :demand | :rely { node.action = :nothing }
+  }
+
+  effect_on(checks, field).is_required()
+}
+
 // Whether the path's last visit hands on a record that lacks the field.
 pub spec fn ends_without(step: Flow, path: [Visit]) -> Bool {
   last = path[path.size - 1]

@@ -1,7 +1,12 @@
 // Which fields are sure to be there when each step's turn comes.
 import ./steps { Step }
 
-pub data Pipeline { columns: Set<Text>, steps: List<Step> }
+pub data Pipeline {
+  columns: Set<Text>,
+  steps: List<Step>,
+  // Whether every record starts with exactly the columns, so that they can settle tests.
+  is_one_collection: Bool = false,
+}
 
 // A step's place in the curator's order, counting from 0. Another order is a list of these.
 pub type StepId = Size

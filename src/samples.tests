@@ -18,3 +18,8 @@ pub fn of(columns: Str, bodies: [Str]) -> Pipeline {
     steps: steps.read(source, names),
   }
 }
+
+// The same, as --this-collection takes it.
+pub fn collection(columns: Str, bodies: [Str]) -> Pipeline {
+  Pipeline { ..of(columns, bodies), is_one_collection: true }
+}

@@ -1,14 +1,15 @@
 // All that the tracer knows about one cleaning step.
+import ./branches { Settled }
 import ./effects { Effect }
 import ./flow { Flow }
-import ./knowledge { Unseen }
+import ./knowledge { Knowledge, Unseen }
 import ./python { Doubt, Function, Python, Reason }
 import ./unread { Write }
 
 pub type Step {
   pub readonly name: Text,
-  // The graph that the rest sums up. Only the proofs keep it.
-  pub readonly flow: ProofOnly<Flow>,
+  // The graph that the rest sums up.
+  pub readonly flow: Frozen<Flow>,
   // The fields that the step names, and the first line that names each.
   pub readonly named: Map<Text, Int>,
   pub readonly effects: Map<Text, Effect>,
@@ -16,6 +17,9 @@ pub type Step {
   pub readonly effect_on_others: Effect,
   pub readonly writes: Map<Text, List<Write>>,
   pub readonly doubts: List<Doubt>,
+  // The fields whose presence it branches on.
+  pub readonly tested: List<Text>,
+  pub readonly settled: Settled = Settled {},
 }
   claim every field: Text { @effects.has(field) == @flow.names(field) }
   claim every field, effect in @effects { effect.covers(@flow, field) }
@@ -27,13 +31,38 @@ pub fn Step.of(name: Str, function: Function) -> Step {
   named = function.flow.named_fields()
   Step {
     name,
-    flow: proof_only(function.flow),
+    flow: Frozen.of(function.flow),
     named,
     effects: Map.of(named.keys(), field => (field, effects.effect_on(function.flow, field))),
     effect_on_others: effects.effect_on(function.flow, none),
     writes: Map.of(named.keys(), field => (field, unread.writes_of(function.flow, field))),
     doubts: function.doubts,
+    tested: branches.tested_fields(function.flow),
   }
+}
+
+// Returns the step without the branches that are ruled out by what's known of its tested fields.
+pub fn Step.narrowed(self, known: Map<Text, Knowledge>) -> Step {
+  ruling = branches.rule_on(@flow, @unseen(), known)
+  traced = if ruling.settled.refuses { @flow.value } else { ruling.flow }
+  still_named = Set.of(branches.reached_actions(traced).filter_map(action => {
+    if action is :access(access) { access.field } else { none }
+  }))
+
+  Step {
+    ..self,
+    flow: Frozen.of(ruling.flow),
+    named: @named.filter((field, _) => still_named.has(field)),
+    effects: Map.of(@effects.keys(), field => (field, ruling.effect_on(field, @effects[field]))),
+    effect_on_others: ruling.effect_on(none, @effect_on_others),
+    writes: Map.of(still_named.keys(), field => (field, unread.writes_of(traced, field))),
+    settled: ruling.settled,
+  }
+}
+
+// Returns what's known of a field after a step that has been narrowed.
+pub fn Step.leaves(self, field: Str, given: Knowledge) -> Knowledge {
+  @settled.leaves(field, given, @effect(field), @unseen())
 }
 
 pub fn Step.effect(self, field: Str) -> Effect {
