@@ -158,3 +158,6 @@ pub fn Pipeline.steps_where(self, is_wanted: fn(Step) -> Bool) -> List<StepId> {
 pub fn Pipeline.suppliers(self, field: Str) -> List<StepId> {
   @steps_where(step => step.effect(field).guarantees())
 }
+
+// Returns the steps that settled tests leave with only branches that raise.
+pub fn Pipeline.refusers(self) -> List<StepId> { @steps_where(step => step.settled.refuses) }

@@ -7,6 +7,7 @@ import ./pipeline { Gap, Loss, Pipeline, StepId }
 import ./planner
 import ./python { Reason }
 import ./runs
+import ./settling
 import ./steps { Step }
 import ./unread
 
@@ -106,8 +107,45 @@ fn describe_steps(pipeline: Pipeline) -> List<Text> {
   lines
 }
 
+// Here and below, `whole` has all of the steps' branches, and `pipeline` those that can run.
+fn describe_settled(whole: Pipeline, pipeline: Pipeline) -> List<Text> {
+  var lines = List<Text>()
+  for id, step in pipeline.steps {
+    named = whole.steps[id].named.keys()
+    added = Set.of(named.filter(field => {
+      step.effect(field).guarantees()
+        and not whole.steps[id].effect(field).guarantees()
+        and not step.settled.refuses
+    }))
+
+    lists = [
+      ("finds", step.settled.found),
+      ("doesn't find", step.settled.not_found),
+      ("is sure to add", added),
+    ]
+    for (verb, listed) in lists {
+      fields = named.filter(field => listed.has(field)).map(field => quoted(field))
+      if not fields.is_empty() {
+        lines.push("{label(pipeline, id)} {verb} {fields.join(", ")}.")
+      }
+    }
+  }
+
+  lines
+}
+
+// Whether a step that may add the missing field only does so on branches that are ruled out.
+fn would_add(pipeline: Pipeline, id: StepId, gap: Gap) -> Bool {
+  step = pipeline.steps[id]
+  if step.settled.refuses { return id >= gap.step }
+  if step.effect(gap.field).may_add() { return false }
+
+  // A step that finds the field there can't add it, but may write it on a branch that's left.
+  not (step.settled.found.has(gap.field) and step.effect(gap.field).may_write())
+}
+
 // Returns sentences that say why the field isn't guaranteed, and which steps could help.
-fn explain_gap(pipeline: Pipeline, gap: Gap) -> List<Text> {
+fn explain_gap(whole: Pipeline, pipeline: Pipeline, gap: Gap) -> List<Text> {
   var reasons = List<Text>()
   if gap.removed_by is some(id) {
     is_certain = pipeline.steps[id].effect(gap.field).always_removes()
@@ -115,9 +153,14 @@ fn explain_gap(pipeline: Pipeline, gap: Gap) -> List<Text> {
   }
 
   since = gap.removed_by else 0
-  for id in pipeline.steps_where(step => step.effect(gap.field).may_add()) {
+  for id in whole.steps_where(step => step.effect(gap.field).may_add()).filter(id => id >= since) {
     is_guaranteed = pipeline.steps[id].effect(gap.field).guarantees()
-    if since <= id < gap.step {
+      or whole.steps[id].effect(gap.field).guarantees()
+    if would_add(pipeline, id, gap) {
+      reasons.push(
+        "{label(pipeline, id)} would add it, but on a branch that this collection doesn't take."
+      )
+    } else if id < gap.step {
       reasons.push("{label(pipeline, id)} adds it on only some branches.")
     } else if id > gap.step {
       reasons.push(
@@ -147,7 +190,7 @@ fn need(pipeline: Pipeline, id: StepId, field: Text) -> Text {
   "{label(pipeline, id)} needs {quoted(field)} at line "
 }
 
-fn gap_finding(pipeline: Pipeline, gap: Gap) -> Finding {
+fn gap_finding(whole: Pipeline, pipeline: Pipeline, gap: Gap) -> Finding {
   claim result.summary.starts_with(need(pipeline, gap.step, gap.field))
 
   effect = pipeline.steps[gap.step].effect(gap.field)
@@ -155,7 +198,7 @@ fn gap_finding(pipeline: Pipeline, gap: Gap) -> Finding {
   when = if effect.when_absent.is_empty() { "" } else { ", on some branches" }
   Finding {
     summary: "{need(pipeline, gap.step, gap.field)}{line}{when}.",
-    details: explain_gap(pipeline, gap),
+    details: explain_gap(whole, pipeline, gap),
   }
 }
 
@@ -167,7 +210,9 @@ fn loss_finding(pipeline: Pipeline, loss: Loss) -> Finding {
   }
 }
 
-fn missing_fields(pipeline: Pipeline) -> List<Finding> {
+fn refusal(pipeline: Pipeline, id: StepId) -> Text { "{label(pipeline, id)} refuses every record." }
+
+fn missing_fields(whole: Pipeline, pipeline: Pipeline) -> List<Finding> {
   claim every id in 0..pipeline.steps.size {
     every field: Text {
       if pipeline.is_missing(id, field) {
@@ -178,14 +223,23 @@ fn missing_fields(pipeline: Pipeline) -> List<Finding> {
 
   claim every finding in result {
     any id in 0..pipeline.steps.size {
-      any field: Text {
-        pipeline.is_missing(id, field) and finding.summary.starts_with(need(pipeline, id, field))
-      }
+      (pipeline.steps[id].settled.refuses and finding.summary == refusal(pipeline, id))
+        or any field: Text {
+          pipeline.is_missing(id, field) and finding.summary.starts_with(need(pipeline, id, field))
+        }
     }
   }
 
-  pipeline.gaps(pipeline.given_order()).map(gap => gap_finding(pipeline, gap))
-    + pipeline.losses().map(loss => loss_finding(pipeline, loss))
+  gaps = pipeline.gaps(pipeline.given_order())
+  losses = pipeline.losses()
+  refusers = pipeline.refusers().filter(id => {
+    not gaps.any(gap => gap.step == id) and not losses.any(loss => loss.step == id)
+  })
+
+  by_step = gaps.map(gap => (gap.step, gap_finding(whole, pipeline, gap)))
+    + refusers.map(id => (id, Finding { summary: refusal(pipeline, id) }))
+  by_step.sorted_by(found => found.0).map(found => found.1)
+    + losses.map(loss => loss_finding(pipeline, loss))
 }
 
 fn likely_misspellings(pipeline: Pipeline) -> List<Finding> {
@@ -218,7 +272,8 @@ fn likely_misspellings(pipeline: Pipeline) -> List<Finding> {
 }
 
 fn overwritten_values(pipeline: Pipeline) -> List<Finding> {
-  unread.overwrites(pipeline).map(found => {
+  overwrites = unread.overwrites(pipeline)
+  overwrites.filter(found => not pipeline.steps[found.by].settled.refuses).map(found => {
     lost = match found.source {
       :column => "the collection's own value"
       :step(id, line) => "what {label(pipeline, id)} wrote at line {line}"
@@ -366,9 +421,21 @@ fn Proposal.text(self) -> Text {
 
 pub data Report { text: Text, problems: Int }
 
-pub fn render(pipeline: Pipeline) -> Report {
+pub fn render(whole: Pipeline) -> Report {
+  claim any settling.trace(traced, order) returned pipeline {
+    identical(traced, whole)
+      and order == whole.given_order()
+      and any render_traced(all, left) returned report {
+        identical(all, whole) and identical(left, pipeline) and result == report
+      }
+  }
+
+  render_traced(whole, settling.trace(whole, whole.given_order()))
+}
+
+fn render_traced(whole: Pipeline, pipeline: Pipeline) -> Report {
   claim result.text.bytes.contains(
-    printed_section("Missing fields", finding_lines(missing_fields(pipeline)))
+    printed_section("Missing fields", finding_lines(missing_fields(whole, pipeline)))
   )
   claim any propose(_) returned proposal {
     proposal.is_sound(pipeline)
@@ -377,8 +444,8 @@ pub fn render(pipeline: Pipeline) -> Report {
 
   claim if result.problems == 0 { runs.never_fails(pipeline, pipeline.given_order()) }
 
-  missing = missing_fields(pipeline)
-  misspelled = likely_misspellings(pipeline)
+  missing = missing_fields(whole, pipeline)
+  misspelled = likely_misspellings(whole)
   overwritten = overwritten_values(pipeline)
   problems = missing.size + misspelled.size + overwritten.size
   prove if problems == 0 { runs.never_fails(pipeline, pipeline.given_order()) } by {
@@ -387,7 +454,8 @@ pub fn render(pipeline: Pipeline) -> Report {
 
   findings =
     "{pipeline.steps.size.with_noun("step")}, {pipeline.columns.size.with_noun("column")}\n"
-      + section("Steps", describe_steps(pipeline))
+      + section("Steps", describe_steps(whole))
+      + section("Settled by this collection", describe_settled(whole, pipeline))
       + section("Missing fields", finding_lines(missing))
       + section("Likely misspellings", finding_lines(misspelled))
       + section("Overwritten unread", finding_lines(overwritten))

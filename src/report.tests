@@ -5,7 +5,8 @@ fn as_text(findings: [Finding]) -> Text {
 }
 
 fn missing(columns: Str, bodies: [Str]) -> Text {
-  as_text(missing_fields(samples.of(columns, bodies)))
+  sample = samples.of(columns, bodies)
+  as_text(missing_fields(sample, sample))
 }
 
 test "a column, or a field that an earlier step guarantees, isn't missing" {
@@ -187,7 +188,7 @@ test "a misspelling names the uncertain step that might supply the field" {
 
 fn findings(bodies: [Str]) -> List<Finding> {
   sample = samples.of("genus", bodies)
-  missing_fields(sample) + likely_misspellings(sample) + overwritten_values(sample)
+  missing_fields(sample, sample) + likely_misspellings(sample) + overwritten_values(sample)
 }
 
 test "a finding names an uncertain step whose key could make the finding go away" {
@@ -211,4 +212,60 @@ test "a finding names an uncertain step whose key could make the finding go away
       expect as_text([finding]).contains("is uncertain, and might")
     }
   }
+}
+
+// Returns one section of the report that --this-collection gives.
+fn part(title: Str, columns: Str, bodies: [Str]) -> Text {
+  text = render(samples.collection(columns, bodies)).text
+  (_, some(rest)) = text.cut_text("\n{title}\n") else return ""
+  rest.cut_text("\n\n").0.lines().map(line => line.trim().replace("\"", "")).join(" ")
+}
+
+test "what was settled is listed in the order that the step names it" {
+  body = "r['w'] = r.get('v')\nif 'x' in r and 'y' not in r and 'v' in r: r['z'] = r['y'] = 1"
+  expect part("Settled by this collection", "x v", [body, "r['x']"])
+    == "a (step 1) finds v, x. a (step 1) doesn't find y. a (step 1) is sure to add y, z."
+  expect part("Settled by this collection", "x", ["if 'x' in r: r['x'] += 1"])
+    == "a (step 1) finds x."
+  expect not render(samples.collection("x", ["if r.get('x'): f()"])).text.contains("Settled")
+}
+
+test "a step may add a missing field only on a branch that's ruled out" {
+  adder = "if 'y' in r: r['x'] = 1"
+  would = "would add it, but on a branch that this collection doesn't take."
+  expect part("Missing fields", "", [adder, "r['x']"]).ends_with(". a (step 1) {would}")
+  expect part("Missing fields", "", ["r['x']", adder]).ends_with(". b (step 2) {would}")
+  expect part("Missing fields", "", ["{adder}\nr['x']"]).ends_with(". a (step 1) {would}")
+  expect part("Missing fields", "y", ["r['x']", adder, "f('x' in r); r['x'] = 1"])
+    .ends_with("b (step 2) adds it, but too late. c (step 3) adds it, but too late.")
+}
+
+const either = "if 'x' not in r and 'y' not in r: raise ValueError"
+
+test "a step that refuses every record is one problem, unless it lacks a field" {
+  ruled_out = each("r['z']", "assert 'z' in r", "r['v'] = 1")
+  expect render(samples.collection("v", ["{either}\n{ruled_out}"])).problems == 1
+  expect part("Missing fields", "v", ["{either}\n{ruled_out}", "r['w']"])
+    .starts_with("a (step 1) refuses every record. b (step 2) needs w")
+  expect part("Missing fields", "", ["r['z']\n{either}"])
+    == "a (step 1) needs z at line 2. It isn't a column, and no other step is known to add it."
+}
+
+test "a check for single fields reports each, as it does without the option" {
+  check = each(
+    "for k in ('x', 'y'):\n  if k not in r: raise ValueError",
+    "assert 'x' in r and 'y' in r",
+    "if not r.get('x'): raise ValueError",
+    "try:\n  if 'x' not in r: raise ValueError\nexcept TypeError: pass",
+    "v = r.get('x')\nf('x' in r)\nv.strip() if f(v) else v.lower()",
+  )
+  expect part("Missing fields", "", [check, "r['x']"]) == missing("", [check, "r['x']"])
+}
+
+test "a branch that's ruled out reads and writes nothing" {
+  reader = each("if 'y' in r: f(r['x'])", "if 'y' in r: f(r['x'])\nfor k in r: r[k] += 1")
+  expect part("Overwritten unread", "x", [reader, "r['x'] = 1"])
+    .starts_with("b (step 2) overwrites x")
+  expect part("Overwritten unread", "x y", [reader, "r['x'] = 1"]) == ""
+  expect part("Overwritten unread", "", ["if 'y' in r: r['x'] = 1", "r['x'] = 2"]) == ""
 }
