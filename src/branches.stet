@@ -135,7 +135,11 @@ pub fn rule_on(step: Flow, unseen: Unseen, known: Map<Text, Knowledge>) -> Rulin
 
   settled.refuses = (can_finish(step) and not can_finish(left))
     or (can_finish(step.without_mishaps()) and not can_finish(left.without_mishaps()))
-  if unseen.adds or unseen.removes { settled.unsure = walk.kept.intersection(walk.lacking) }
+  if unseen.adds or unseen.removes {
+    settled.unsure =
+      Set.of(tested_fields(step).filter(field => walk.kept.has(field) and walk.lacking.has(field)))
+  }
+
   Ruling { flow: left, settled, insisted_on: insisted_on(step, left, settled) }
 }
 

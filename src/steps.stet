@@ -84,6 +84,17 @@ pub fn Step.touches(self, field: Str) -> Bool {
   @named.has(field) or @effect(field).is_read or @changes(field)
 }
 
+// Whether the step may change what's known of the field, however it's narrowed.
+pub fn Step.may_alter(self, field: Str, given: Knowledge) -> Bool {
+  if @tested.is_empty() { return @leaves(field, given) != given }
+  effect = @effect(field)
+  @unseen() != Unseen {} or match given {
+    :absent => effect.may_add()
+    :unknown | :presumed => @named.has(field) or effect.may_remove()
+    :there => effect.may_remove() or effect.lost_at is not none
+  }
+}
+
 pub fn Step.is_uncertain(self) -> Bool { not @doubts.is_empty() }
 
 fn may_hide(doubt: Doubt, reason: Reason) -> Bool {
