@@ -2,11 +2,15 @@
 //
 // It starts from the curator's order. While that has a gap, it adds a rule that would close it, and
 // goes back to try another if the rules contradict each other. Any order that works follows one of
-// the rules on offer for each gap, so the search misses none.
+// the rules on offer for each gap, so the search misses none. For one collection, that includes
+// the rules that would change a settled test.
 import runtime
-import ./pipeline { Gap, Pipeline, StepId }
+import ./causes { Trial, Way }
+import ./deciders { Deciders }
+import ./pipeline { Gap, Loss, Pipeline, StepId }
 import ./precedence { Pair, Precedence, Style }
 import ./runs
+import ./settling { Memo }
 import ./steps { Step }
 
 // With removals the problem is NP-hard, and the other findings shouldn't wait on it for hours.
@@ -15,9 +19,12 @@ const max_dead_ends = 10_000
 // With hundreds of steps that fight over the same fields, even a few dead ends take too long.
 const max_time = 30s
 
+// A step's need for a field. With none, it's for a record that the step won't refuse.
+pub data Need { step: StepId, field: Text? }
+
 pub type Plan =
   | order(List<StepId>)
-  | impossible(Gap)  // No order works. This is the first gap that couldn't be closed.
+  | impossible(Need)  // No order works. This is the first need that couldn't be met.
   | gave_up
 
 // The search watches its own time, since a task that the runtime stops prints a stack trace.
@@ -92,20 +99,42 @@ pub fn moved_steps(order: [StepId]) -> List<StepId> {
   moved.reversed()
 }
 
+// What a search for one collection has to know.
+data Collection {
+  deciders: List<Deciders>,
+  // An order may keep the losses that the curator's has, but mustn't add any.
+  losses: List<Loss>,
+  // Whether to try ruling out a branch that needs or removes a field.
+  may_dodge: Bool = false,
+}
+
 type Search {
   style: Style,
   ties: List<Pair>,
   deadline: Deadline,
+  collection: Collection?,
+  memo: Memo = Memo {},
   dead_ends_left: Int = 0,
   // How often each need couldn't be met, in this attempt and earlier ones.
-  failures: Map<(StepId, Text), Int> = Map(),
+  failures: Map<Need, Int> = Map(),
 }
 
-// A gap with few ways to close it, or one that has often failed, shows a dead end soonest.
-fn Search.ease(self, pipeline: Pipeline, rules: Precedence, gap: Gap) -> F64 {
-  ways = repairs(pipeline, rules, gap).size
+// A need that an order doesn't meet, and each way to meet it that the rules still allow.
+data Fault { need: Need, ways: List<Way> }
+
+fn Fault.new(step: StepId, field: Text?, ways: [Way], rules: Precedence) -> Fault {
+  // A remover is allowed before the step, as it's there now. So two pairs can't make a cycle.
+  Fault {
+    need: Need { step, field },
+    ways: ways.filter(way => way.pairs.all(pair => rules.allows(pair))),
+  }
+}
+
+// A fault with few ways to mend it, or one that has often failed, shows a dead end soonest.
+fn Search.ease(self, fault: Fault) -> F64 {
+  ways = fault.ways.size
   if ways <= 1 { return F64(ways - 2) }
-  F64(ways) / F64(1 + (@failures.get((gap.step, gap.field)) else 0))
+  F64(ways) / F64(1 + (@failures.get(fault.need) else 0))
 }
 
 fn Search.arrange(self, pipeline: Pipeline, rules: Precedence) -> List<StepId> {
@@ -121,18 +150,94 @@ fn Search.arrange(self, pipeline: Pipeline, rules: Precedence) -> List<StepId> {
   with_ties.arrange(@style, pipeline.given_order())
 }
 
-// Returns each way to close the gap that the rules still allow.
-fn repairs(pipeline: Pipeline, rules: Precedence, gap: Gap) -> List<List<Pair>> {
-  var ways = List<List<Pair>>()
-  if gap.removed_by is some(remover) { ways.push([Pair { first: gap.step, second: remover }]) }
-  for supplier in pipeline.suppliers(gap.field) {
-    var way: List<Pair> = [Pair { first: supplier, second: gap.step }]
-    if gap.removed_by is some(remover) { way.push(Pair { first: remover, second: supplier }) }
-    ways.push(way)
+// Returns each way to close the gap by moving its step, its remover or one of the suppliers.
+fn repairs(gap: Gap, suppliers: [StepId]) -> List<Way> {
+  var ways = List<Way>()
+  if gap.removed_by is some(remover) {
+    ways.push(Way { pairs: [Pair { first: gap.step, second: remover }] })
   }
 
-  // The remover is allowed before the step, as it's there now. So two pairs can't make a cycle.
-  ways.filter(way => way.all(pair => rules.allows(pair)))
+  for supplier in suppliers {
+    var pairs: List<Pair> = [Pair { first: supplier, second: gap.step }]
+    if gap.removed_by is some(remover) { pairs.push(Pair { first: remover, second: supplier }) }
+    ways.push(Way { pairs })
+  }
+
+  ways
+}
+
+fn follows(order: [StepId], way: Way) -> Bool {
+  way.pairs.all(
+    pair => order.first_where(id => id == pair.first or id == pair.second) == pair.first
+  )
+}
+
+fn Collection.repairs(self, trial: Trial, gap: Gap) -> List<Way> {
+  var ways = repairs(gap, trial.suppliers(gap.field)).filter(way => not follows(trial.order, way))
+  ways.append(trial.ways_to_enable(gap))
+  if gap.removed_by is some(remover) {
+    ways.append(
+      trial.ways_to_avoid(remover, gap.field).filter(way => @may_dodge or not way.is_hiding)
+    )
+  }
+
+  // A step that's given more may supply itself.
+  may_add = trial.whole.steps[gap.step].effect(gap.field).is_written
+  ways.append(
+    trial.ways_to_avoid(gap.step, gap.field)
+      .filter(way => @may_dodge or (may_add and not way.is_hiding))
+  )
+  Set.of(ways).keys()
+}
+
+// Returns the needs that aren't met, apart from gaps.
+fn Collection.other_needs(self, traced: Pipeline) -> List<Need> {
+  new_losses = traced.losses().filter(loss => {
+    not @losses.any(known => known.step == loss.step and known.field == loss.field)
+  })
+
+  traced.refusers().map(step => Need { step, field: none })
+    + new_losses.map(loss => Need { step: loss.step, field: loss.field })
+}
+
+fn Search.faults(edit self, pipeline: Pipeline, rules: Precedence, order: [StepId]) -> List<Fault> {
+  collection = @collection else return pipeline.gaps(order)
+    .map(gap => Fault(gap.step, gap.field, repairs(gap, pipeline.suppliers(gap.field)), rules))
+
+  traced = @memo.trace(pipeline, order)
+  trial = Trial { whole: pipeline, deciders: collection.deciders, order, traced }
+  var faults = List<Fault>()
+  for gap in traced.gaps(order) {
+    @deadline.check()
+    faults.push(Fault(gap.step, gap.field, collection.repairs(trial, gap), rules))
+  }
+
+  for need in collection.other_needs(traced) {
+    @deadline.check()
+    faults.push(Fault(need.step, need.field, trial.ways_to_avoid(need.step, need.field), rules))
+  }
+
+  faults
+}
+
+// The way that moves the fewest steps is tried first. For one collection, a way may hide a field or
+// take more rules to work, and those come after the others.
+fn Search.rank(
+  edit self,
+  pipeline: Pipeline,
+  rules: Precedence,
+  need: Need,
+  way: Way,
+) -> (Bool, Bool, Int) {
+  order = @arrange(pipeline, with_repair(rules, way.pairs))
+  var is_unmet = false
+  if @collection is some(collection) {
+    traced = @memo.trace(pipeline, order)
+    is_unmet = collection.other_needs(traced).has(need)
+      or traced.gaps(order).any(gap => gap.step == need.step and need.field == gap.field)
+  }
+
+  (way.is_hiding, is_unmet, moved_steps(order).size)
 }
 
 fn with_repair(rules: Precedence, way: [Pair]) -> Precedence {
@@ -148,42 +253,55 @@ fn Search.run(edit self, pipeline: Pipeline, rules: Precedence) -> Plan {
 
   order = @arrange(pipeline, rules)
 
-  gap = pipeline.gaps(order).min_by(gap => @ease(pipeline, rules, gap)) else return :order(order)
-  var ways = repairs(pipeline, rules, gap)
+  faults = @faults(pipeline, rules, order)
+  fault = faults.min_by(fault => @ease(fault)) else return :order(order)
+  var ways = fault.ways
   if ways.is_empty() {
     if @dead_ends_left == 0 { return :gave_up }
     @dead_ends_left -= 1
-    @failures.increment((gap.step, gap.field))
-    return :impossible(gap)
+    @failures.increment(fault.need)
+    return :impossible(fault.need)
   }
 
-  // The way that moves the fewest steps is tried first.
   if ways.size > 1 {
     ways = ways
-      .map(way => (moved_steps(@arrange(pipeline, with_repair(rules, way))).size, way))
+      .map(way => (@rank(pipeline, rules, fault.need, way), way))
       .sorted_by(ranked => ranked.0)
       .map(ranked => ranked.1)
   }
 
-  var stuck_on: Gap? = none
+  var stuck_on: Need? = none, left = copy rules
   for way in ways {
-    outcome = @run(pipeline, with_repair(rules, way))
+    if not way.pairs.all(pair => left.allows(pair)) { continue }
+    outcome = @run(pipeline, with_repair(left, way.pairs))
     :impossible(cause) = outcome else return outcome
     if stuck_on is none { stuck_on = cause }
+
+    // Settled tests offer many ways, whose searches would otherwise repeat each other.
+    if pipeline.is_one_collection and way.pairs is [pair] {
+      left.add(Pair { first: pair.second, second: pair.first })
+    }
   }
 
-  @failures.increment((gap.step, gap.field))
+  @failures.increment(fault.need)
   :impossible(stuck_on else panic("there was a way to try"))
 }
 
 // One bad choice early on can cost a very long search, so this starts again from time to time, with
 // what it has learned and more patience.
-fn search(pipeline: Pipeline, style: Style, dead_ends: Size, deadline: Deadline) -> Plan {
+fn search(
+  pipeline: Pipeline,
+  collection: Collection?,
+  style: Style,
+  dead_ends: Size,
+  deadline: Deadline,
+) -> Plan {
   claim if succeeds and result is :order(found) {
     is_permutation(found, pipeline.given_order()) and pipeline.meets_needs(found)
   }
 
-  var state = Search { style, ties: ties(pipeline, style, deadline), deadline }, spent = 0
+  var state = Search { style, ties: ties(pipeline, style, deadline), deadline, collection }
+  var spent = 0
   loop {
     patience = min(5 + spent / 8, dead_ends - spent)
     state.dead_ends_left = patience
@@ -210,9 +328,31 @@ pub fn plan(
   claim if result is :order(found) { works(pipeline, found) }
 
   deadline = Deadline { cpu_micros: cpu_micros() + time.micros() }
-  first = search(pipeline, :bring_forward, dead_ends, deadline) catch OutOfTime(_) { :gave_up }
+  var collection: Collection? = none
+  if pipeline.is_one_collection {
+    collection = Collection {
+      deciders: pipeline.steps.map(step => Deciders.of(step.flow)),
+      losses: settling.trace(pipeline, pipeline.given_order()).losses(),
+    }
+  }
+
+  var first = search(pipeline, collection, :bring_forward, dead_ends, deadline) catch OutOfTime(_) {
+    return :gave_up
+  }
+
+  // Ruling out a branch stops a step from doing its job, so that's a last resort.
+  if first is not :order(_) and edit collection is some(settled) {
+    settled.may_dodge = true
+    first = search(pipeline, collection, :bring_forward, dead_ends, deadline) catch OutOfTime(_) {
+      return :gave_up
+    }
+  }
+
   :order(order) = first else return first
-  second = search(pipeline, :put_off, dead_ends, deadline) catch OutOfTime(_) { return :gave_up }
+  second = search(pipeline, collection, :put_off, dead_ends, deadline) catch OutOfTime(_) {
+    return :gave_up
+  }
+
   if second is :order(other) and moved_steps(other).size < moved_steps(order).size {
     return :order(other)
   }

@@ -4,11 +4,12 @@ import ./python { Function }
 import ./samples
 
 // Returns the steps' names in the order that's proposed.
-fn proposal(columns: Str, bodies: [Str]) -> Text {
-  sample = samples.of(columns, bodies)
+fn proposal(columns: Str, bodies: [Str]) -> Text { proposal_for(samples.of(columns, bodies)) }
+
+fn proposal_for(sample: Pipeline) -> Text {
   match plan(sample) {
     :order(order) => order.map(id => sample.steps[id].name).join("")
-    :impossible(gap) => "stuck on {gap.field}"
+    :impossible(need) => "stuck on {need.field else "a refusal"}"
     :gave_up => "gave up"
   }
 }
@@ -160,4 +161,102 @@ test "nor does one that runs out of time" {
   tick = each(50, 100, 1000)
   for micros in 0..=50_000 by tick { Clock.monotonic_micros.answer_next(micros) }
   expect plan(pipeline_of(Set(), shuffled_steps(0, 400, 25)), time: 50ms) == :gave_up
+}
+
+fn settled_proposal(columns: Str, bodies: [Str]) -> Text {
+  proposal_for(samples.collection(columns, bodies))
+}
+
+test "a move can make another step a supplier" {
+  use = "f(r['x'])"
+  from_y = "if 'y' in r: r['x'] = 1"
+  expect settled_proposal("", [from_y, "r['y'] = 1", use]) == "bac"
+  expect settled_proposal("", [use, from_y, "if 'z' in r: r['y'] = 1", "r['z'] = 1"]) == "dcba"
+  expect settled_proposal("y", [each("del r['y']", "del r[k]"), from_y, use]) == "bac"
+}
+
+test "a step that refuses every record has a need" {
+  check = "if 'x' not in r and 'y' not in r: raise ValueError"
+  expect settled_proposal("", [check, "r['y'] = 1"]) == "ba"
+  expect settled_proposal("", [check, "r['z'] = 1"]) == "stuck on a refusal"
+}
+
+test "a branch is only ruled out if its field can't be supplied" {
+  use = "if 'y' in r: f(r['x'])\nr['w'] = 1"
+  expect settled_proposal("", ["r['y'] = 1", use, "if 'z' in r: r['x'] = 1", "r['z'] = 1"])
+    == "adcb"
+  expect settled_proposal("", ["r['y'] = 1", use, "r['x'] = r['w']"]) == "bac"
+}
+
+test "a move mustn't make a step drop a field that it needs" {
+  dropping = "f(r['x'])\nif 'y' in r: f(r.pop('z'), r['z'])"
+  expect settled_proposal("z", [dropping, "r['x'] = r['y'] = 1"]) == "stuck on z"
+  expect settled_proposal("y z", [dropping, "r['x'] = r['y'] = 1"]) == "ba"
+}
+
+// K, L and M are fields.
+const made_up_lines: List<Text> = [
+  "r[K] = 1",
+  "r[K]",
+  "r[K] = r[L]",
+  "r[K] += 1",
+  "r.pop(K, 0)",
+  "r.setdefault(K)",
+  "if c: r[K] = 1",
+  "if K in r: r[L] = 1",
+  "if K in r: r[L] = r.pop(K)",
+  "if K in r: r[L] = r[M]",
+  "if K not in r: r[L] = 1",
+  "if K in r and L in r: r[M] = 1",
+  "if K in r: r.pop(L, 0)",
+  "if K not in r: r[L]",
+  "if r.get(K): r[L]",
+  "if K not in r: return",
+  "if K in r: return \{L: 1}",
+  "if K not in r and L not in r: raise ValueError",
+  "if K in r: raise ValueError",
+  "assert K in r",
+  "r[k] = 1",
+  "del r[k]",
+  "try: r[L] = r[K]\nexcept KeyError: r[M] = 1",
+  "try: r[L] = int(r.get(K))\nexcept TypeError: pass",
+]
+
+fn made_up_body(edit rng: random.Rng) -> Text {
+  var lines = List<Text>()
+  for _ in 0..=rng.below(2) {
+    var line = made_up_lines[rng.below(made_up_lines.size)].replace("KeyError", "#")
+    for slot in ["K", "L", "M"] { line = line.replace(slot, "'f{rng.below(4)}'") }
+    lines.push(line.replace("#", "KeyError"))
+  }
+
+  lines.join("\n")
+}
+
+fn works_when_traced(sample: Pipeline, order: [StepId], edit memo: Memo) -> Bool {
+  traced = memo.trace(sample, order)
+  if not traced.gaps(order).is_empty() or not traced.refusers().is_empty() { return false }
+  given = memo.trace(sample, sample.given_order()).losses().map(loss => (loss.step, loss.field))
+  traced.losses().all(loss => not order.has(loss.step) or given.has((loss.step, loss.field)))
+}
+
+fn can_be_finished(sample: Pipeline, start: List<StepId>, edit memo: Memo) -> Bool {
+  if not works_when_traced(sample, start, edit memo) { return false }
+  left = sample.given_order().filter(id => not start.has(id))
+  left.is_empty() or left.any(id => can_be_finished(sample, start + [id], edit memo))
+}
+
+test "for one collection too, an order is found whenever trying them all finds one" (seed: u32) {
+  set_time_limit(120s)
+  var rng = random.new(seed)
+  for _ in 0..5 {
+    bodies = List.filled_by(2 + rng.below(5), _ => made_up_body(edit rng))
+    sample = samples.collection(["", "f0", "f0 f1"][rng.below(3)], bodies.map(body => body[..]))
+    var memo = Memo {}
+    match plan(sample) {
+      :order(order) => expect works_when_traced(sample, order, edit memo)
+      :impossible(_) => expect not can_be_finished(sample, [], edit memo)
+      :gave_up => panic("a small search gave up")
+    }
+  }
 }

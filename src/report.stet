@@ -373,10 +373,14 @@ fn propose(pipeline: Pipeline) -> Proposal {
       order: order_lines(pipeline, order),
       warnings: side_effects(pipeline, gaps, order),
     }
-    :impossible(gap) => Proposal {
+    :impossible(stuck) => Proposal {
       why_not: [
         "The known requirements contradict each other, so no order meets them all.",
-        "Start with {label(pipeline, gap.step)}, and its need for {quoted(gap.field)}.",
+        match stuck.field {
+          some(field) =>
+            "Start with {label(pipeline, stuck.step)}, and its need for {quoted(field)}."
+          none => "Start with {label(pipeline, stuck.step)}, and the records that it refuses."
+        },
       ],
     }
     :gave_up => Proposal {
