@@ -1,4 +1,4 @@
-// tracer FUNCTIONS ORDER COLUMNS
+// tracer [--this-collection] FUNCTIONS ORDER COLUMNS
 //
 // Reads the three files, and prints a report. It exits with 0 if it found no problems, 1 if it
 // found some, 2 if an input can't be used and 3 if the report couldn't be written.
@@ -17,6 +17,8 @@ data Options {
   functions: cli.File,  // a Python file with the cleaning functions, which is never run
   order: cli.File,  // a function's name on each line, in the order that they run
   columns: cli.File,  // a file with a CSV or tab-separated header, or a column's name on each line
+  // follow only the branches that records with exactly these columns can take
+  this_collection: Bool,
 }
 
 Options is cli.Cli {
@@ -104,6 +106,7 @@ fn run(options: Options) -> u8 {
 
   claim before report.render(pipeline) {
     (any read_columns(_) returned columns { identical(pipeline.columns, columns) })
+      and pipeline.is_one_collection == options.this_collection
       and any read_steps(_, _) returned traced { identical(pipeline.steps, traced) }
   }
 
@@ -115,7 +118,12 @@ fn run(options: Options) -> u8 {
   }
 
   columns = read_columns(options.columns)
-  pipeline = Pipeline { columns, steps: read_steps(options.functions, read_order(options.order)) }
+  pipeline = Pipeline {
+    columns,
+    steps: read_steps(options.functions, read_order(options.order)),
+    is_one_collection: options.this_collection,
+  }
+
   found = report.render(pipeline)
   io.write_stdout(found.text) catch e {
     return io.report(3, "tracer: the report is incomplete: {e}")

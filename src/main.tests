@@ -6,11 +6,12 @@ with Env = FakeEnv.new(),
   Log = FakeLog.new(),
   Stdout, Console = FakeStdout.new()
 
-fn run_on(functions: Str, order: Str, columns: [u8]) -> u8 {
+fn run_on(functions: Str, order: Str, columns: [u8], is_one_collection: Bool = false) -> u8 {
   Fs.files["steps.py"] = copy functions.bytes
   Fs.files["order.txt"] = copy order.bytes
   Fs.files["columns.csv"] = copy columns
   Env.arguments = ["steps.py", "order.txt", "columns.csv"]
+  if is_one_collection { Env.arguments.insert(each(0, 3), "--this-collection") }
   main()
 }
 
@@ -221,4 +222,10 @@ test "a handler only excuses a crash that it would catch" {
     1 problem found.
 
     """
+}
+
+test "only --this-collection counts on a field that's renamed if it's there" {
+  functions = "def rename(r):\n  if 'a' in r: r['b'] = r.pop('a')\ndef use(r): r['b']"
+  expect run_on(functions, "rename\nuse", "a,c") == 1 and not Stdout.out.contains("Settled")
+  expect run_on(functions, "rename\nuse", "a,c", is_one_collection: true) == 0
 }

@@ -9,6 +9,7 @@ import ./python { Reason }
 import ./runs
 import ./settling
 import ./steps { Step }
+import ./suppliers
 import ./unread
 
 table Verb   | label: Str {
@@ -355,23 +356,24 @@ spec fn Proposal.is_sound(self, pipeline: Pipeline) -> Bool {
   }
 }
 
-fn propose(pipeline: Pipeline) -> Proposal {
-  claim result.is_sound(pipeline)
+fn propose(whole: Pipeline, pipeline: Pipeline) -> Proposal {
+  claim result.is_sound(whole)
 
   gaps = pipeline.gaps(pipeline.given_order())
-  if gaps.is_empty() { return Proposal {} }
+  if gaps.is_empty() and pipeline.refusers().is_empty() { return Proposal {} }
 
   unsupplied = Set.of(gaps.map(gap => gap.field))
     .filter(field => not pipeline.columns.has(field) and pipeline.suppliers(field).is_empty())
-  if not unsupplied.is_empty() {
+  if not unsupplied.is_empty()
+      and not (whole.is_one_collection and suppliers.may_supply(whole, unsupplied.keys())) {
     fields = unsupplied.map(field => quoted(field)).join(", ")
     return Proposal { why_not: ["No column or step guarantees {fields}."] }
   }
 
-  match planner.plan(pipeline) {
+  match planner.plan(whole) {
     :order(order) => Proposal {
-      order: order_lines(pipeline, order),
-      warnings: side_effects(pipeline, gaps, order),
+      order: order_lines(whole, order),
+      warnings: side_effects(whole, gaps, order),
     }
     :impossible(stuck) => Proposal {
       why_not: [
@@ -441,8 +443,8 @@ fn render_traced(whole: Pipeline, pipeline: Pipeline) -> Report {
   claim result.text.bytes.contains(
     printed_section("Missing fields", finding_lines(missing_fields(whole, pipeline)))
   )
-  claim any propose(_) returned proposal {
-    proposal.is_sound(pipeline)
+  claim any propose(_, _) returned proposal {
+    proposal.is_sound(whole)
       and result.text.bytes.contains(printed_section("Proposed order", proposal.order))
   }
 
@@ -463,7 +465,7 @@ fn render_traced(whole: Pipeline, pipeline: Pipeline) -> Report {
       + section("Missing fields", finding_lines(missing))
       + section("Likely misspellings", finding_lines(misspelled))
       + section("Overwritten unread", finding_lines(overwritten))
-  proposal = propose(pipeline)
+  proposal = propose(whole, pipeline)
   text = findings + proposal.text() + "\n{verdict(pipeline, problems)}\n"
   prove appears_at(text.bytes, printed_section("Proposed order", proposal.order), findings.size)
   Report { text, problems }

@@ -140,7 +140,10 @@ test "names that differ on purpose are left alone" {
   expect misspelled("#", ["f(r['%'])"]) == ""
 }
 
-fn proposal(columns: Str, bodies: [Str]) -> Text { propose(samples.of(columns, bodies)).text() }
+fn proposal(columns: Str, bodies: [Str]) -> Text {
+  sample = samples.of(columns, bodies)
+  propose(sample, sample).text()
+}
 
 test "an order that works is left alone" { expect proposal("x", ["f(r['x'])", "r['x'] = 1"]) == "" }
 
@@ -268,4 +271,18 @@ test "a branch that's ruled out reads and writes nothing" {
     .starts_with("b (step 2) overwrites x")
   expect part("Overwritten unread", "x y", [reader, "r['x'] = 1"]) == ""
   expect part("Overwritten unread", "", ["if 'y' in r: r['x'] = 1", "r['x'] = 2"]) == ""
+}
+
+test "a field with no supplier stops a proposal, even one that would rule out its branch" {
+  bodies: List<Str> = [
+    "r['y'] = 1",
+    "if 'y' in r: f(r['x'])",
+    each("if c: r['x'] = 1", "if 'z' in r: r['x'] = 1"),
+  ]
+  expect part("No order is proposed", "", bodies) == "No column or step guarantees x."
+}
+
+test "a refusal that no order ends is named" {
+  expect part("No order is proposed", "", [either])
+    .ends_with("a (step 1), and the records that it refuses.")
 }
