@@ -229,3 +229,469 @@ test "only --this-collection counts on a field that's renamed if it's there" {
   expect run_on(functions, "rename\nuse", "a,c") == 1 and not Stdout.out.contains("Settled")
   expect run_on(functions, "rename\nuse", "a,c", is_one_collection: true) == 0
 }
+
+test "one collection: renamed fields are found, past steps that rewrite every value" {
+  functions = """
+    NAMES = \{"especie": "name", "provincia": "province", "altitud": "metres"}
+
+    def strip_spaces(r):
+        return \{k: v.strip() for k, v in r.items()}
+
+    def squeeze(r):
+        for k, v in r.items():
+            r[k] = " ".join(v.split())
+
+    def translate(r):
+        for old, new in NAMES.items():
+            if old in r:
+                r[new] = r.pop(old)
+
+    def split_name(r):
+        r["genus"] = r["name"].split()[0]
+
+    def elevation(r):
+        if "metres" not in r:
+            r["elevation"] = float(r["feet"]) * 0.3048
+        else:
+            r["elevation"] = float(r["metres"])
+
+    def utm(r):
+        if "norte" in r:
+            r["grid"] = r["norte"] + " " + r["este"]
+    """
+  order = "strip_spaces\nsqueeze\ntranslate\nsplit_name\nelevation\nutm\n"
+  expect run_on(functions, order, "especie,altitud\nInga vera,50\n", is_one_collection: true) == 0
+  expect Stdout.out == """
+    6 steps, 2 columns
+
+    Steps
+      1. strip_spaces (uncertain)
+           uncertain: line 4 reads a key that it computes
+           uncertain: line 4 returns something that isn't known to be the record
+           check that it keeps what later steps need: "name", "feet", "este"
+      2. squeeze (uncertain)
+           uncertain: line 8 writes a key that it computes
+      3. translate
+           may read "especie", "provincia", "altitud"
+           may add "name", "province", "metres"
+           removes "especie", "provincia", "altitud"
+      4. split_name
+           needs "name"
+           adds "genus"
+      5. elevation
+           needs "feet"
+           may read "metres"
+           adds "elevation"
+      6. utm
+           needs "este"
+           may read "norte"
+           may add "grid"
+
+    Settled by this collection
+      translate (step 3) finds "especie", "altitud".
+      translate (step 3) doesn't find "provincia".
+      translate (step 3) is sure to add "name", "metres".
+      elevation (step 5) finds "metres".
+      utm (step 6) doesn't find "norte".
+
+    No problems found. There may be more in the uncertain steps: strip_spaces (step 1), squeeze (step 2).
+
+    """
+}
+
+test "one collection: a field that's only added on a branch that's ruled out is missing" {
+  functions = """
+    def translate(r):
+        if "norte" in r:
+            r["northing"] = r.pop("norte")
+        if "este" in r:
+            r["easting"] = r.pop("este")
+
+    def utm(r):
+        if "northing" in r:
+            if r["id"]:
+                r["grid"] = r["northing"] + " " + r["easting"]
+
+    def tidy_collector(r):
+        if "colector" in r:
+            r["colector"] = r["colector"].title()
+    """
+  order = "translate\nutm\ntidy_collector\n"
+  expect run_on(functions, order, "id,norte,collector\n", is_one_collection: true) == 1
+  expect Stdout.out == """
+    3 steps, 3 columns
+
+    Steps
+      1. translate
+           may read "norte", "este"
+           may add "northing", "easting"
+           removes "norte", "este"
+      2. utm
+           needs "id", "easting"
+           may read "northing"
+           may add "grid"
+      3. tidy_collector
+           may read "colector"
+           may change "colector"
+
+    Settled by this collection
+      translate (step 1) finds "norte".
+      translate (step 1) doesn't find "este".
+      translate (step 1) is sure to add "northing".
+      utm (step 2) finds "northing".
+      tidy_collector (step 3) doesn't find "colector".
+
+    Missing fields
+      utm (step 2) needs "easting" at line 10, on some branches.
+        translate (step 1) would add it, but on a branch that this collection doesn't take.
+
+    Likely misspellings
+      tidy_collector (step 3) looks for "colector" at line 13, which nothing supplies.
+        It's spelled like the column "collector".
+
+    No order is proposed
+      No column or step guarantees "easting".
+
+    2 problems found.
+
+    """
+}
+
+test "one collection: get and a quiet handler are settled only by absence" {
+  functions = """
+    def year(r):
+        if r.get("fecha"):
+            r["year"] = r["fecha"][-4:]
+
+    def age(r):
+        if "year" in r:
+            r["age"] = int(r["today"]) - int(r["year"])
+
+    def remarks(r):
+        if r.get("notas"):
+            r["remarks"] = r["idioma"] + ": " + r["notas"]
+
+    def depth(r):
+        try:
+            fathoms = r["brazas"]
+        except KeyError:
+            return
+        r["depth"] = fathoms + r["unit"]
+    """
+  order = "year\nage\nremarks\ndepth\n"
+  expect run_on(functions, order, "id,fecha\n1,03/04/1998\n", is_one_collection: true) == 1
+  expect Stdout.out == """
+    4 steps, 2 columns
+
+    Steps
+      1. year
+           may read "fecha"
+           may add "year"
+      2. age
+           needs "today"
+           may read "year"
+           may add "age"
+      3. remarks
+           needs "idioma"
+           may read "notas"
+           may add "remarks"
+      4. depth
+           needs "unit"
+           may read "brazas"
+           may add "depth"
+
+    Settled by this collection
+      remarks (step 3) doesn't find "notas".
+      depth (step 4) doesn't find "brazas".
+
+    Missing fields
+      age (step 2) needs "today" at line 7, on some branches.
+        It isn't a column, and no other step is known to add it.
+
+    No order is proposed
+      No column or step guarantees "today".
+
+    1 problem found.
+
+    """
+}
+
+test "one collection: uncertain steps unsettle tests" {
+  functions = """
+    from gazetteer import look_up
+
+    def enrich(r):
+        r.update(look_up(r["id"]))
+
+    def utm(r):
+        if "norte" in r:
+            r["grid"] = r["norte"] + " " + r["este"]
+
+    def translate_name(r):
+        if "especie" in r:
+            r["name"] = r.pop("especie")
+
+    def drop_blanks(r):
+        return \{k: v for k, v in r.items() if v}
+
+    def translate_date(r):
+        if "fecha" in r:
+            r["eventDate"] = r.pop("fecha")
+
+    def label(r):
+        r["label"] = r["name"] + r["eventDate"]
+    """
+  order = "enrich\nutm\ntranslate_name\ndrop_blanks\ntranslate_date\nlabel\n"
+  expect run_on(functions, order, "id,especie,fecha\n", is_one_collection: true) == 1
+  expect Stdout.out == """
+    6 steps, 3 columns
+
+    Steps
+      1. enrich (uncertain)
+           needs "id"
+           uncertain: line 4 writes a key that it computes
+      2. utm
+           needs "este"
+           may read "norte"
+           may add "grid"
+      3. translate_name
+           may read "especie"
+           may add "name"
+           removes "especie"
+      4. drop_blanks (uncertain)
+           uncertain: line 15 reads a key that it computes
+           uncertain: line 15 returns something that isn't known to be the record
+           check that it keeps what later steps need: "name", "eventDate"
+      5. translate_date
+           may read "fecha"
+           may add "eventDate"
+           removes "fecha"
+      6. label
+           needs "name", "eventDate"
+           adds "label"
+
+    Settled by this collection
+      translate_name (step 3) finds "especie".
+      translate_name (step 3) is sure to add "name".
+
+    Missing fields
+      utm (step 2) needs "este" at line 8, on some branches.
+        It isn't a column, and no other step is known to add it.
+        enrich (step 1) is uncertain, and might add it.
+      label (step 6) needs "eventDate" at line 22.
+        translate_date (step 5) adds it on only some branches.
+        enrich (step 1) is uncertain, and might add it.
+        drop_blanks (step 4) is uncertain, and might add it.
+
+    No order is proposed
+      No column or step guarantees "este", "eventDate".
+
+    2 problems found. There may be more in the uncertain steps: enrich (step 1), drop_blanks (step 4).
+
+    """
+}
+
+test "one collection: a step's own changes settle its later tests" {
+  functions = """
+    def note_border(r):
+        if "frontera" in r:
+            r["remarks"] = "Border of " + r["country"]
+
+    def translate(r):
+        if "nacion" in r:
+            r["pais"] = r.pop("nacion")
+        if "pais" in r:
+            r["country"] = r.pop("pais")
+        if "nacion" in r:
+            r["doubt"] = r["source"]
+    """
+  order = "note_border\ntranslate\n"
+  expect run_on(functions, order, "nacion,country\n", is_one_collection: true) == 1
+  expect Stdout.out == """
+    2 steps, 2 columns
+
+    Steps
+      1. note_border
+           needs "country"
+           may add "remarks"
+      2. translate
+           needs "source"
+           may read "nacion", "pais"
+           may add "country", "doubt"
+           removes "nacion", "pais"
+
+    Settled by this collection
+      note_border (step 1) doesn't find "frontera".
+      translate (step 2) finds "nacion", "pais".
+      translate (step 2) doesn't find "nacion".
+      translate (step 2) is sure to add "country".
+
+    Overwritten unread
+      translate (step 2) overwrites "country" at line 9.
+        Nothing has read the collection's own value.
+
+    1 problem found.
+
+    """
+}
+
+test "one collection: a move makes another step a supplier" {
+  functions = """
+    def parse_latitude(r):
+        if "verbatim" in r:
+            r["degrees"] = float(r["verbatim"])
+
+    def translate(r):
+        if "latitud" in r:
+            r["verbatim"] = r.pop("latitud")
+
+    def flag_outside(r):
+        r["outside"] = r["degrees"] > 11.3
+    """
+  order = "parse_latitude\ntranslate\nflag_outside\n"
+  expect run_on(functions, order, "id,latitud\n", is_one_collection: true) == 1
+  expect Stdout.out == """
+    3 steps, 2 columns
+
+    Steps
+      1. parse_latitude
+           may read "verbatim"
+           may add "degrees"
+      2. translate
+           may read "latitud"
+           may add "verbatim"
+           removes "latitud"
+      3. flag_outside
+           needs "degrees"
+           adds "outside"
+
+    Settled by this collection
+      parse_latitude (step 1) doesn't find "verbatim".
+      translate (step 2) finds "latitud".
+      translate (step 2) is sure to add "verbatim".
+
+    Missing fields
+      flag_outside (step 3) needs "degrees" at line 10.
+        parse_latitude (step 1) would add it, but on a branch that this collection doesn't take.
+
+    Proposed order
+      translate  # moved from step 2
+      parse_latitude
+      flag_outside
+
+    Check before you use it
+      translate now runs before parse_latitude, and both use "verbatim".
+
+    1 problem found.
+
+    """
+}
+
+test "one collection: a step that refuses every record is moved" {
+  functions = """
+    def check_place(r):
+        if "degrees" not in r and "grid" not in r:
+            raise ValueError("no place")
+
+    def translate(r):
+        if "latitud" in r:
+            r["degrees"] = r.pop("latitud")
+    """
+  order = "check_place\ntranslate\n"
+  expect run_on(functions, order, "id,latitud\n", is_one_collection: true) == 1
+  expect Stdout.out == """
+    2 steps, 2 columns
+
+    Steps
+      1. check_place
+      2. translate
+           may read "latitud"
+           may add "degrees"
+           removes "latitud"
+
+    Settled by this collection
+      check_place (step 1) doesn't find "degrees", "grid".
+      translate (step 2) finds "latitud".
+      translate (step 2) is sure to add "degrees".
+
+    Missing fields
+      check_place (step 1) refuses every record.
+
+    Proposed order
+      translate  # moved from step 2
+      check_place
+
+    Check before you use it
+      translate now runs before check_place, and both use "degrees".
+
+    1 problem found.
+
+    """
+}
+
+test "one collection: a step is put off until the one that's sure to supply it" {
+  functions = """
+    def family(r):
+        r["family"] = look_up(r["genus"])
+
+    def translate(r):
+        if "especie" in r:
+            r["name"] = r.pop("especie")
+
+    def split_name(r):
+        if "name" not in r:
+            return
+        r["genus"] = r["name"].split()[0]
+
+    def hide_rare(r):
+        if "protegida" in r:
+            del r["locality"]
+
+    def label(r):
+        r["label"] = r["family"] + r["locality"]
+    """
+  order = "family\ntranslate\nsplit_name\nhide_rare\nlabel\n"
+  expect run_on(functions, order, "especie;locality\n", is_one_collection: true) == 1
+  expect Stdout.out == """
+    5 steps, 2 columns
+
+    Steps
+      1. family
+           needs "genus"
+           adds "family"
+      2. translate
+           may read "especie"
+           may add "name"
+           removes "especie"
+      3. split_name
+           may read "name"
+           may add "genus"
+      4. hide_rare
+           needs "locality"
+           may remove "locality"
+      5. label
+           needs "family", "locality"
+           adds "label"
+
+    Settled by this collection
+      translate (step 2) finds "especie".
+      translate (step 2) is sure to add "name".
+      split_name (step 3) finds "name".
+      split_name (step 3) is sure to add "genus".
+      hide_rare (step 4) doesn't find "protegida".
+
+    Missing fields
+      family (step 1) needs "genus" at line 2.
+        split_name (step 3) adds it, but too late.
+
+    Proposed order
+      translate
+      split_name
+      family  # moved from step 1
+      hide_rare
+      label
+
+    1 problem found.
+
+    """
+}
