@@ -9,12 +9,12 @@ from pathlib import Path
 
 
 class Report:
-    def __init__(self, source, order, columns):
+    def __init__(self, source, order, columns, options=()):
         inputs = {"steps.py": source, "order.txt": "\n".join(order), "columns.csv": ",".join(columns)}
         with tempfile.TemporaryDirectory(dir=".") as folder:
             for name, text in inputs.items():
                 Path(folder, name).write_text(text)
-            run = subprocess.run([os.environ["PROGRAM"], *inputs], cwd=folder, capture_output=True, text=True)
+            run = subprocess.run([os.environ["PROGRAM"], *options, *inputs], cwd=folder, capture_output=True, text=True)
         assert run.returncode in (0, 1), f"{source}\n{run.stderr}"
         assert run.stderr == "", f"a report came with this on standard error:\n{run.stderr}"
         self.text, self.exit_code = run.stdout, run.returncode
@@ -43,6 +43,14 @@ class Report:
         found = re.findall(r'^  \w+ \(step (\d+)\) needs "(\w+)"', self.section("Missing fields"), re.MULTILINE)
         return {(int(number) - 1, field) for number, field in found}
 
+    def refusers(self):
+        found = re.findall(r"\(step (\d+)\) refuses every record", self.section("Missing fields"))
+        return {int(number) - 1 for number in found}
+
+    def settled(self, place, verb):
+        found = re.search(rf"\(step {place + 1}\) {verb} (.*)", self.section("Settled by this collection"))
+        return set(re.findall(r'"(\w+)"', found[1])) if found else set()
+
     def overwritten(self):
         """Returns each field, the place and line that its value came from, and the place that overwrites it."""
         found = re.findall(
@@ -62,10 +70,10 @@ class Report:
         return [line.split()[0] for line in self.section("Proposed order").splitlines()]
 
 
-def check_each(pipelines, check):
+def check_each(pipelines, check, options=()):
     """Traces each (source, order, columns), and returns what `check` says of it and its report."""
     with ThreadPoolExecutor(3) as pool:
-        reports = list(pool.map(lambda pipeline: Report(*pipeline), pipelines))
+        reports = list(pool.map(lambda pipeline: Report(*pipeline, options), pipelines))
     outcomes = []
     for (source, order, columns), report in zip(pipelines, reports):
         try:
