@@ -7,6 +7,7 @@
 import runtime
 import ./causes { Trial, Way }
 import ./deciders { Deciders }
+import ./knowledge { Unseen }
 import ./pipeline { Gap, Loss, Pipeline, StepId }
 import ./precedence { Pair, Precedence, Style }
 import ./runs
@@ -75,6 +76,14 @@ fn ties(pipeline: Pipeline, style: Style, deadline: Deadline) -> List<Pair> {
   }
 
   known + possible
+}
+
+// Returns the pairs that put each step with tests ahead of the uncertain steps that unsettle them.
+fn tests_first(pipeline: Pipeline) -> List<Pair> {
+  testers = pipeline.steps_where(step => not step.tested.is_empty() and step.unseen() == Unseen {})
+  pipeline
+    .steps_where(step => step.unseen() != Unseen {})
+    .flat_map(second => testers.map(first => Pair { first, second }))
 }
 
 // Returns the fewest steps that have to be moved to turn the curator's order into this one.
@@ -221,23 +230,25 @@ fn Search.faults(edit self, pipeline: Pipeline, rules: Precedence, order: [StepI
 }
 
 // The way that moves the fewest steps is tried first. For one collection, a way may hide a field or
-// take more rules to work, and those come after the others.
+// take more rules to work, and those come after the others. Of those that take more, the best is
+// the one that lets the most tests find their fields.
 fn Search.rank(
   edit self,
   pipeline: Pipeline,
   rules: Precedence,
   need: Need,
   way: Way,
-) -> (Bool, Bool, Int) {
+) -> (Bool, Bool, Int, Int) {
   order = @arrange(pipeline, with_repair(rules, way.pairs))
-  var is_unmet = false
+  var is_unmet = false, progress = 0
   if @collection is some(collection) {
     traced = @memo.trace(pipeline, order)
     is_unmet = collection.other_needs(traced).has(need)
       or traced.gaps(order).any(gap => gap.step == need.step and need.field == gap.field)
+    if is_unmet { progress = traced.steps.sum(step => step.settled.found.size) }
   }
 
-  (way.is_hiding, is_unmet, moved_steps(order).size)
+  (way.is_hiding, is_unmet, -progress, moved_steps(order).size)
 }
 
 fn with_repair(rules: Precedence, way: [Pair]) -> Precedence {
@@ -300,14 +311,18 @@ fn search(
     is_permutation(found, pipeline.given_order()) and pipeline.meets_needs(found)
   }
 
-  var state = Search { style, ties: ties(pipeline, style, deadline), deadline, collection }
-  var spent = 0
+  usual = ties(pipeline, style, deadline)
+  var other_ties = if pipeline.is_one_collection { tests_first(pipeline) + usual } else { [] }
+  var state = Search { style, ties: usual, deadline, collection }, spent = 0
   loop {
     patience = min(5 + spent / 8, dead_ends - spent)
     state.dead_ends_left = patience
     outcome = state.run(pipeline, Precedence(pipeline.steps.size))
     spent += patience
     if outcome is not :gave_up or spent == dead_ends { return outcome }
+
+    // Every other attempt starts with its tests settled. That moves more steps, but is far easier.
+    if pipeline.is_one_collection { swap(edit state.ties, edit other_ties) }
   }
 }
 
@@ -336,7 +351,11 @@ pub fn plan(
     }
   }
 
-  var first = search(pipeline, collection, :bring_forward, dead_ends, deadline) catch OutOfTime(_) {
+  // One collection's dead ends are slow, so most are kept for the search that misses no order.
+  some_dead_ends = if pipeline.is_one_collection { dead_ends / 10 } else { dead_ends }
+  var first = search(
+    pipeline, collection, :bring_forward, some_dead_ends, deadline,
+  ) catch OutOfTime(_) {
     return :gave_up
   }
 
@@ -349,8 +368,8 @@ pub fn plan(
   }
 
   :order(order) = first else return first
-  second = search(pipeline, collection, :put_off, dead_ends, deadline) catch OutOfTime(_) {
-    return :gave_up
+  second = search(pipeline, collection, :put_off, some_dead_ends, deadline) catch OutOfTime(_) {
+    return if pipeline.is_one_collection { first } else { :gave_up }
   }
 
   if second is :order(other) and moved_steps(other).size < moved_steps(order).size {

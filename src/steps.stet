@@ -90,7 +90,8 @@ pub fn Step.may_alter(self, field: Str, given: Knowledge) -> Bool {
   effect = @effect(field)
   @unseen() != Unseen {} or match given {
     :absent => effect.may_add()
-    :unknown | :presumed => @named.has(field) or effect.may_remove()
+    :unknown => @named.has(field) or effect.may_remove()
+    :presumed => @changes(field)
     :there => effect.may_remove() or effect.lost_at is not none
   }
 }

@@ -14,7 +14,7 @@ BODIES = [
 ]
 
 
-def make_pipeline(steps, out_of_place, names):
+def make_pipeline(steps, out_of_place, names, filters=0):
     columns = [f"old{n}" for n in range(0, names, 2)]
     source = f"NAMES = {dict((f'old{n}', f'term{n}') for n in range(names))}\n"
     source += function("step0", ["for old, new in NAMES.items():", "    if old in r: r[new] = r.pop(old)"])
@@ -30,6 +30,11 @@ def make_pipeline(steps, out_of_place, names):
     order = [f"step{n}" for n in range(steps)]
     for _ in range(out_of_place):
         order.insert(rng.randrange(steps), order.pop(rng.randrange(steps)))
+
+    # This step unsettles every test after it, so it belongs near the end.
+    source += function("drop_blanks", ["return {k: v for k, v in r.items() if v}"])
+    for _ in range(filters):
+        order.insert(rng.randrange(steps), "drop_blanks")
     return source, order, columns
 
 
@@ -43,6 +48,6 @@ def check(source, order, columns, report):
 
 
 if __name__ == "__main__":
-    sizes = [(40, 4, 40), (60, 8, 40)] * 8 + [(150, 8, 300)]
+    sizes = [(40, 4, 40), (60, 8, 40)] * 8 + [(150, 8, 300)] + [(40, 0, 40, 3)] * 8
     proposed = check_each([make_pipeline(*size) for size in sizes], check, OPTION)
     assert sum(proposed) > len(sizes) / 2, "too few of the orders were spoiled"
