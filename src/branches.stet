@@ -74,11 +74,8 @@ fn Walk.go_on(edit self, step: Flow, field: Size, visit: Visit) {
   }
 }
 
-fn Walk.through(take step: Flow, unseen: Unseen, known: Map<Text, Knowledge>) -> Walk {
-  for edit node in step.nodes {
-    if edit node.action is :access(access) { access.use = loosened(access, unseen) }
-  }
-
+fn Walk.through(whole: Flow, unseen: Unseen, known: Map<Text, Knowledge>) -> Walk {
+  step = whole.with_uses(access => loosened(access, unseen))
   var walk = Walk { fields: known.keys() }
   for field, state in known.values() {
     for given in state.values() { walk.pending.push((field, flow.entry(given))) }
@@ -113,6 +110,7 @@ fn can_finish(step: Flow) -> Bool { reached_actions(step).any(action => action i
 // A check that's ruled out only counts if it's behind another that fails for one missing field, so
 // that one fault hides no other.
 fn insisted_on(step: Flow, left: Flow, settled: Settled) -> Set<Text> {
+  // Otherwise only a crash, which is never settled, can stop every record without the field.
   if not settled.refuses and not step.nodes.any(node => outcome(node.action)?.fork == :crash) {
     return Set()
   }

@@ -106,11 +106,7 @@ fn uncaught_refusal_line(step: Flow, field: Text?) -> Int? {
 
 // Whether the step always raises or fails an assert without the field, even if no read of it fails.
 pub fn insists_on(step: Flow, field: Text?) -> Bool {
-  var checks = copy step
-  for edit node in checks.nodes {
-    if node.action is :access(access) and access.use is :demand | :rely { node.action = :nothing }
-  }
-
+  checks = step.with_uses(access => if access.use is :demand | :rely { :look } else { access.use })
   effect_on(checks, field).is_required()
 }
 

@@ -46,6 +46,16 @@ pub data Flow {
   is_mixed_up: Bool = false,
 } where nodes.size > 0 and nodes.all(node => node.next.all(next => next < nodes.size))
 
+// Returns the same graph, with what `use_for` gives as the use of each access.
+pub fn Flow.with_uses(self, use_for: fn(Access) -> Use) -> Flow {
+  var nodes = copy @nodes
+  for edit node in nodes {
+    if edit node.action is :access(access) { access.use = use_for(access) }
+  }
+
+  Flow { nodes, is_mixed_up: @is_mixed_up }
+}
+
 // Returns the step as it runs if no line raises for an unknown reason.
 pub fn Flow.without_mishaps(self) -> Flow {
   var lucky = copy self
