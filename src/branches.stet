@@ -16,7 +16,8 @@ pub data Settled {
 }
 
 pub data Ruling {
-  // The step's graph, but nothing follows the outcome of a test that's ruled out.
+  whole: ProofOnly<Flow>,
+  // The same graph, but nothing follows the outcome of a test that's ruled out.
   flow: Flow,
   settled: Settled,
   // The fields without which it always raises. That doesn't show in a graph that never finishes.
@@ -120,12 +121,112 @@ fn insisted_on(step: Flow, left: Flow, settled: Settled) -> Set<Text> {
   fields.intersection(Set.of(reached_actions(left).filter_map(action => outcome(action)?.field)))
 }
 
+pub spec fn is_test_of(step: Flow, node: Int, field: Text) -> Bool {
+  0 <= node < step.nodes.size
+    and step.nodes[node].action is :access(access)
+    and access.field == field
+}
+
+// Whether the field gets past none of its own tests at these nodes, by any path through the graph.
+pub spec fn is_stopped(step: Flow, ends: Set<Size>, field: Text, given: Value) -> Bool {
+  every path: [Visit] {
+    if step.is_path(field, flow.entry(given), path) {
+      last = path[path.size - 1]
+      if ends.has(last.node) and is_test_of(step, last.node, field) {
+        step.nodes[last.node].action.apply(field, last.values) is none
+      }
+    }
+  }
+}
+
+fn stops(step: Flow, ends: Set<Size>, field: Text, state: Knowledge) -> Bool {
+  claim every given: Value {
+    if result and state.allows(given) { is_stopped(step, ends, field, given) }
+  }
+
+  (state == :there or stops_from(step, ends, field, :absent))
+    and (state == :absent or stops_from(step, ends, field, :original))
+}
+
+fn stops_from(step: Flow, ends: Set<Size>, field: Text, given: Value) -> Bool {
+  claim if result { is_stopped(step, ends, field, given) }
+
+  for visit in step.visits_from(flow.entry(given), field) {
+    action = step.nodes[visit.node].action
+    if ends.has(visit.node)
+        and action is :access(access)
+        and access.field == field
+        and action.apply(field, visit.values) is not none {
+      return false
+    }
+  }
+
+  true
+}
+
+pub spec fn is_cut_fairly(
+  whole: Flow,
+  left: Flow,
+  known: Map<Text, Knowledge>,
+  ends: Set<Size>,
+) -> Bool {
+  (every at in 0..whole.nodes.size {
+    ends.has(at) or (at < left.nodes.size and left.nodes[at].next == whole.nodes[at].next)
+  })
+    and (every at in ends {
+      at < whole.nodes.size
+        and whole.nodes[at].action is :access(access)
+        and known.has(access.field)
+    })
+    and every field, state in known {
+      every given: Value {
+        if state.allows(given) { is_stopped(left, ends, field, given) }
+      }
+    }
+}
+
+// Whether each branch that's been cut starts with a test that its own field can't get past.
+pub spec fn is_fair(whole: Flow, left: Flow, known: Map<Text, Knowledge>) -> Bool {
+  left.is_part_of(whole) and any ends: Set<Size> { is_cut_fairly(whole, left, known, ends) }
+}
+
+// The walk isn't proved, so this checks what it ruled out, one field at a time.
+fn checked_cut(step: Flow, ends: Set<Size>, known: Map<Text, Knowledge>) -> Flow {
+  claim is_fair(step, result, known)
+
+  left = step.cut_at(ends)
+  for at in ends {
+    if not (step.nodes[at].action is :access(access) and known.has(access.field)) {
+      panic("only a known field's test is settled")
+    }
+  }
+
+  for field, state in known {
+    if not stops(left, ends, field, state) { panic("a branch that can be taken was ruled out") }
+  }
+
+  prove is_cut_fairly(step, left, known, ends)
+  left
+}
+
 // Settles the tests of the fields in `known`. Any other test goes both ways.
 pub fn rule_on(step: Flow, unseen: Unseen, known: Map<Text, Knowledge>) -> Ruling {
+  claim result.whole == step and is_fair(step, result.flow, known)
+
   walk = Walk.through(step, unseen, known)
-  var left = copy step, settled = Settled {}
-  for node, _ in walk.waiting {
-    left.nodes[node].next.clear()
+  left = checked_cut(step, Set.of(walk.waiting.keys()), known)
+  settled = walk.settled(step, left, unseen)
+  Ruling {
+    whole: proof_only(step),
+    flow: left,
+    settled,
+    insisted_on: insisted_on(step, left, settled),
+  }
+}
+
+fn Walk.settled(self, step: Flow, left: Flow, unseen: Unseen) -> Settled {
+  var settled = Settled {}
+  for node, _ in @waiting {
     access = outcome(step.nodes[node].action) else panic("visits only wait at a test")
     edit fields = if access.use == :found { settled.not_found } else { settled.found }
     fields.add(access.field)
@@ -135,24 +236,41 @@ pub fn rule_on(step: Flow, unseen: Unseen, known: Map<Text, Knowledge>) -> Rulin
     or (can_finish(step.without_mishaps()) and not can_finish(left.without_mishaps()))
   if unseen.adds or unseen.removes {
     settled.unsure =
-      Set.of(tested_fields(step).filter(field => walk.kept.has(field) and walk.lacking.has(field)))
+      Set.of(tested_fields(step).filter(field => @kept.has(field) and @lacking.has(field)))
   }
 
-  Ruling { flow: left, settled, insisted_on: insisted_on(step, left, settled) }
+  settled
 }
 
 // Returns what the branches that are left do to a field, given what the whole step does.
 pub fn Ruling.effect_on(self, field: Text?, whole: Effect) -> Effect {
+  claim if @flow.is_part_of(@whole) and whole.covers(@whole, field) { result.covers(@flow, field) }
+
   left = effects.effect_on(@flow, field)
   is_insisted_on = whole.is_required() and field is some(name) and @insisted_on.has(name)
   required_at = left.required_at else if is_insisted_on { whole.required_at } else { none }
 
   // Later steps are traced as if a step that refuses every record had no settled tests.
-  if @settled.refuses {
-    return Effect { ..whole, required_at, lost_at: left.lost_at }
+  handed_on = if @settled.refuses { whole } else { left }
+  effect = Effect { ..handed_on, required_at, lost_at: left.lost_at }
+  prove if @flow.is_part_of(@whole) and whole.covers(@whole, field) {
+    effect.covers(@flow, field)
+  } by {
+    effects.covers_a_part(effect, @flow, left, @whole, whole, field)
   }
 
-  Effect { ..left, required_at }
+  effect
+}
+
+pub fn Ruling.effects_on(self, whole: Map<Text, Effect>) -> Map<Text, Effect> {
+  proved require @flow.is_part_of(@whole),
+    every field, effect in whole { effect.covers(@whole, field) }
+  claim every field: Text { result.has(field) == whole.has(field) }
+  claim every field, effect in result { effect.covers(@flow, field) }
+
+  var left = Map<Text, Effect>()
+  for field, effect in whole { left[field] = @effect_on(field, effect) }
+  left
 }
 
 // Returns what's known of a field after the step.

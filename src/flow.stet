@@ -208,6 +208,41 @@ pub fn Flow.visits_from(self, start: Visit, field: Text?) -> Set<Visit> {
   seen
 }
 
+// Whether this is the whole graph, but that nothing follows some of its nodes.
+pub spec fn Flow.is_part_of(self, whole: Flow) -> Bool {
+  @nodes.size == whole.nodes.size and every at in 0..@nodes.size {
+    @nodes[at].action == whole.nodes[at].action
+      and (@nodes[at].next == whole.nodes[at].next or @nodes[at].next.size == 0)
+  }
+}
+
+pub fn Flow.cut_at(self, ends: Set<Size>) -> Flow {
+  claim result.is_part_of(self)
+  claim every at in 0..@nodes.size { ends.has(at) or result.nodes[at].next == @nodes[at].next }
+
+  nodes = List.filled_by(@nodes.size, at => {
+    Node { ..@nodes[at], next: if ends.has(at) { [] } else { @nodes[at].next } }
+  })
+
+  Flow { nodes, is_mixed_up: @is_mixed_up }
+}
+
+pub proof fn part_has_no_new_path(
+  part: Flow,
+  whole: Flow,
+  field: Text?,
+  start: Visit,
+  path: [Visit],
+) {
+  require part.is_part_of(whole)
+  claim if part.is_path(field, start, path) { whole.is_path(field, start, path) }
+}
+
+pub proof fn part_names_the_same(part: Flow, whole: Flow) {
+  require part.is_part_of(whole)
+  claim every field: Text { part.names(field) == whole.names(field) }
+}
+
 pub spec fn Flow.names(self, field: Text) -> Bool {
   any node in @nodes { node.action is :access(access) and access.field == field }
 }

@@ -19,6 +19,10 @@ pub fn Knowledge.values(self) -> List<Value> {
   }
 }
 
+pub spec fn Knowledge.allows(self, given: Value) -> Bool {
+  (given == :absent and self != :there) or (given == :original and self != :absent)
+}
+
 // What an uncertain step may do to keys that its graph doesn't show.
 pub data Unseen { adds: Bool = false, removes: Bool = false }
 

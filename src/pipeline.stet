@@ -160,4 +160,10 @@ pub fn Pipeline.suppliers(self, field: Str) -> List<StepId> {
 }
 
 // Returns the steps that settled tests leave with only branches that raise.
-pub fn Pipeline.refusers(self) -> List<StepId> { @steps_where(step => step.settled.refuses) }
+pub fn Pipeline.refusers(self) -> List<StepId> {
+  claim every id: StepId {
+    result.has(id) == (id < @steps.size and @steps[id].settled.refuses)
+  }
+
+  @steps_where(step => step.settled.refuses)
+}

@@ -210,9 +210,16 @@ fn Collection.other_needs(self, traced: Pipeline) -> List<Need> {
 }
 
 fn Search.faults(edit self, pipeline: Pipeline, rules: Precedence, order: [StepId]) -> List<Fault> {
-  collection = @collection else return pipeline.gaps(order)
-    .map(gap => Fault(gap.step, gap.field, repairs(gap, pipeline.suppliers(gap.field)), rules))
+  claim if succeeds and result.size == 0 and not pipeline.is_one_collection {
+    pipeline.meets_needs(order)
+  }
 
+  if not pipeline.is_one_collection {
+    return pipeline.gaps(order)
+      .map(gap => Fault(gap.step, gap.field, repairs(gap, pipeline.suppliers(gap.field)), rules))
+  }
+
+  collection = @collection else panic("a search for one collection is given it")
   traced = @memo.trace(pipeline, order)
   trial = Trial { whole: pipeline, deciders: collection.deciders, order, traced }
   var faults = List<Fault>()
@@ -259,7 +266,8 @@ fn with_repair(rules: Precedence, way: [Pair]) -> Precedence {
 
 fn Search.run(edit self, pipeline: Pipeline, rules: Precedence) -> Plan {
   claim if succeeds and result is :order(found) {
-    is_permutation(found, pipeline.given_order()) and pipeline.meets_needs(found)
+    is_permutation(found, pipeline.given_order())
+      and (pipeline.is_one_collection or pipeline.meets_needs(found))
   }
 
   order = @arrange(pipeline, rules)
@@ -308,7 +316,8 @@ fn search(
   deadline: Deadline,
 ) -> Plan {
   claim if succeeds and result is :order(found) {
-    is_permutation(found, pipeline.given_order()) and pipeline.meets_needs(found)
+    is_permutation(found, pipeline.given_order())
+      and (pipeline.is_one_collection or pipeline.meets_needs(found))
   }
 
   usual = ties(pipeline, style, deadline)
@@ -326,21 +335,11 @@ fn search(
   }
 }
 
-pub fn plan(
-  pipeline: Pipeline,
-  dead_ends: Size = max_dead_ends,
-  time: Duration = max_time,
-) -> Plan {
-  // A proposed order contains every step exactly once, and supplies each known requirement in time.
-  claim if result is :order(found) { is_permutation(found, pipeline.given_order()) }
-  claim if result is :order(found) { pipeline.meets_needs(found) }
-
-  // So whichever branches its steps take, none fails for want of a field that it wasn't given.
-  claim if result is :order(found) { runs.never_starves(pipeline, found) } by {
-    if result is :order(found) { runs.met_needs_never_starve(pipeline, found) }
+fn best_plan(pipeline: Pipeline, dead_ends: Size, time: Duration) -> Plan {
+  claim if result is :order(found) {
+    is_permutation(found, pipeline.given_order())
+      and (pipeline.is_one_collection or pipeline.meets_needs(found))
   }
-
-  claim if result is :order(found) { works(pipeline, found) }
 
   deadline = Deadline { cpu_micros: cpu_micros() + time.micros() }
   var collection: Collection? = none
@@ -379,10 +378,50 @@ pub fn plan(
   first
 }
 
+pub fn plan(
+  pipeline: Pipeline,
+  dead_ends: Size = max_dead_ends,
+  time: Duration = max_time,
+) -> Plan {
+  // A proposed order contains every step exactly once, and supplies each known requirement in time.
+  claim if result is :order(found) { is_permutation(found, pipeline.given_order()) }
+  claim if result is :order(found) { works(pipeline, found) }
+
+  best = best_plan(pipeline, dead_ends, time)
+  :order(order) = best else return best
+  if pipeline.is_one_collection {
+    // The search relied on its memo, so the order is traced afresh, as it will be when it's pasted
+    // in.
+    traced = settling.trace(pipeline, order)
+    if not traced.gaps(order).is_empty() or not traced.refusers().is_empty() {
+      panic("the search only returns an order that works")
+    }
+
+    proof runs.met_needs_never_starve(traced, order)
+    prove is_served(traced, order)
+  } else {
+    proof runs.met_needs_never_starve(pipeline, order)
+  }
+
+  best
+}
+
+// Whether each need is met, so that no step fails for want of a field that it wasn't given.
+spec fn is_served(pipeline: Pipeline, order: [StepId]) -> Bool {
+  pipeline.meets_needs(order) and runs.never_starves(pipeline, order)
+}
+
 // All that's promised of a proposed order.
 pub spec fn works(pipeline: Pipeline, order: [StepId]) -> Bool {
   order.size == pipeline.steps.size
     and (every id in 0..pipeline.steps.size { order.count_of(id) == 1 })
-    and pipeline.meets_needs(order)
-    and runs.never_starves(pipeline, order)
+    and if pipeline.is_one_collection {
+      any traced: Pipeline {
+        settling.is_traced(pipeline, order, traced)
+          and is_served(traced, order)
+          and every step in traced.steps { not step.settled.refuses }
+      }
+    } else {
+      is_served(pipeline, order)
+    }
 }

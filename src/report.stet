@@ -213,6 +213,15 @@ fn loss_finding(pipeline: Pipeline, loss: Loss) -> Finding {
 
 fn refusal(pipeline: Pipeline, id: StepId) -> Text { "{label(pipeline, id)} refuses every record." }
 
+spec fn is_founded(pipeline: Pipeline, finding: Finding) -> Bool {
+  any id in 0..pipeline.steps.size {
+    (pipeline.steps[id].settled.refuses and finding.summary == refusal(pipeline, id))
+      or any field: Text {
+        pipeline.is_missing(id, field) and finding.summary.starts_with(need(pipeline, id, field))
+      }
+  }
+}
+
 fn missing_fields(whole: Pipeline, pipeline: Pipeline) -> List<Finding> {
   claim every id in 0..pipeline.steps.size {
     every field: Text {
@@ -222,14 +231,7 @@ fn missing_fields(whole: Pipeline, pipeline: Pipeline) -> List<Finding> {
     }
   }
 
-  claim every finding in result {
-    any id in 0..pipeline.steps.size {
-      (pipeline.steps[id].settled.refuses and finding.summary == refusal(pipeline, id))
-        or any field: Text {
-          pipeline.is_missing(id, field) and finding.summary.starts_with(need(pipeline, id, field))
-        }
-    }
-  }
+  claim every finding in result { is_founded(pipeline, finding) }
 
   gaps = pipeline.gaps(pipeline.given_order())
   losses = pipeline.losses()
@@ -239,6 +241,7 @@ fn missing_fields(whole: Pipeline, pipeline: Pipeline) -> List<Finding> {
 
   by_step = gaps.map(gap => (gap.step, gap_finding(whole, pipeline, gap)))
     + refusers.map(id => (id, Finding { summary: refusal(pipeline, id) }))
+  prove every found in by_step { is_founded(pipeline, found.1) }
   by_step.sorted_by(found => found.0).map(found => found.1)
     + losses.map(loss => loss_finding(pipeline, loss))
 }

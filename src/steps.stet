@@ -25,6 +25,15 @@ pub type Step {
   claim every field, effect in @effects { effect.covers(@flow, field) }
   claim @effect_on_others.covers(@flow, none)
 
+fn effects_on(step: Flow, fields: [Text]) -> Map<Text, Effect> {
+  claim every field: Text { result.has(field) == fields.has(field) }
+  claim every field, effect in result { effect.covers(step, field) }
+
+  var found = Map<Text, Effect>()
+  for field in fields { found[field] = effects.effect_on(step, field) }
+  found
+}
+
 pub fn Step.of(name: Str, function: Function) -> Step {
   claim result.name == name and result.flow == function.flow and result.doubts == function.doubts
 
@@ -33,7 +42,7 @@ pub fn Step.of(name: Str, function: Function) -> Step {
     name,
     flow: Frozen.of(function.flow),
     named,
-    effects: Map.of(named.keys(), field => (field, effects.effect_on(function.flow, field))),
+    effects: effects_on(function.flow, named.keys()),
     effect_on_others: effects.effect_on(function.flow, none),
     writes: Map.of(named.keys(), field => (field, unread.writes_of(function.flow, field))),
     doubts: function.doubts,
@@ -43,7 +52,15 @@ pub fn Step.of(name: Str, function: Function) -> Step {
 
 // Returns the step without the branches that are ruled out by what's known of its tested fields.
 pub fn Step.narrowed(self, known: Map<Text, Knowledge>) -> Step {
+  claim branches.is_fair(@flow, result.flow, known)
+
+  if known.is_empty() {
+    prove branches.is_cut_fairly(@flow, @flow, known, Set())
+    return self
+  }
+
   ruling = branches.rule_on(@flow, @unseen(), known)
+  proof flow.part_names_the_same(ruling.flow, @flow)
   traced = if ruling.settled.refuses { @flow.value } else { ruling.flow }
   still_named = Set.of(branches.reached_actions(traced).filter_map(action => {
     if action is :access(access) { access.field } else { none }
@@ -53,7 +70,7 @@ pub fn Step.narrowed(self, known: Map<Text, Knowledge>) -> Step {
     ..self,
     flow: Frozen.of(ruling.flow),
     named: @named.filter((field, _) => still_named.has(field)),
-    effects: Map.of(@effects.keys(), field => (field, ruling.effect_on(field, @effects[field]))),
+    effects: ruling.effects_on(@effects),
     effect_on_others: ruling.effect_on(none, @effect_on_others),
     writes: Map.of(still_named.keys(), field => (field, unread.writes_of(traced, field))),
     settled: ruling.settled,
