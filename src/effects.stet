@@ -18,6 +18,7 @@ pub data Effect {
 }
 
 pub fn Endings.is_empty(self) -> Bool { not (@absent or @original or @written) }
+pub fn Endings.has_value(self) -> Bool { @original or @written }
 
 pub fn Effect.is_required(self) -> Bool { @required_at is not none }
 pub fn Effect.may_add(self) -> Bool { @when_absent.written }
@@ -135,6 +136,10 @@ pub spec fn finishes(step: Flow, path: [Visit]) -> Bool {
   last.node < step.nodes.size and step.nodes[last.node].action is :finish(_)
 }
 
+pub spec fn ends_with(step: Flow, path: [Visit]) -> Bool {
+  finishes(step, path) and not ends_without(step, path)
+}
+
 proof fn stays_absent(step: Flow, field: Text?, path: [Visit]) {
   require step.is_path(field, flow.entry(:absent), path)
   require every visit in path { not writes(step, field, visit) }
@@ -144,7 +149,7 @@ proof fn stays_absent(step: Flow, field: Text?, path: [Visit]) {
 }
 
 // Whether the effect owns up to the worst that any path does to the field: handing on a record
-// without it, or failing for want of it.
+// without it, or failing for want of it. It also has to own up to handing it on.
 pub spec fn Effect.covers(self, step: Flow, field: Text?) -> Bool {
   opaque
 
@@ -155,6 +160,8 @@ pub spec fn Effect.covers(self, step: Flow, field: Text?) -> Bool {
       and (if if_absent and ends_in_failure(step, field, path) { @required_at is not none })
       and (if if_present and ends_without(step, path) { @when_present.absent })
       and (if if_present and ends_in_failure(step, field, path) { @lost_at is not none })
+      and (if if_absent and ends_with(step, path) { @when_absent.has_value() })
+      and (if if_present and ends_with(step, path) { @when_present.has_value() })
   }
 }
 

@@ -35,8 +35,8 @@ pub fn Knowledge.after(self, effect: Effect) -> Knowledge {
     return if is_sure and effect.lost_at is none { :there } else { :presumed }
   }
 
-  may_gain = self != :there and effect.may_add()
-  may_keep = self != :absent and (given.original or given.written)
+  may_gain = self != :there and effect.when_absent.has_value()
+  may_keep = self != :absent and given.has_value()
   if may_gain or may_keep { :unknown } else { :absent }
 }
 

@@ -10,6 +10,7 @@ import ./deciders { Deciders }
 import ./knowledge { Unseen }
 import ./pipeline { Gap, Loss, Pipeline, StepId }
 import ./precedence { Pair, Precedence, Style }
+import ./records
 import ./runs
 import ./settling { Memo }
 import ./steps { Step }
@@ -398,6 +399,7 @@ pub fn plan(
     }
 
     proof runs.met_needs_never_starve(traced, order)
+    proof records.tracing_loses_no_record(pipeline, order, traced)
     prove is_served(traced, order)
   } else {
     proof runs.met_needs_never_starve(pipeline, order)
@@ -418,6 +420,7 @@ pub spec fn works(pipeline: Pipeline, order: [StepId]) -> Bool {
     and if pipeline.is_one_collection {
       any traced: Pipeline {
         settling.is_traced(pipeline, order, traced)
+          and records.loses_no_record(pipeline, order, traced)
           and is_served(traced, order)
           and every step in traced.steps { not step.settled.refuses }
       }

@@ -6,6 +6,7 @@ import ./misspellings
 import ./pipeline { Gap, Loss, Pipeline, StepId }
 import ./planner
 import ./python { Reason }
+import ./records
 import ./runs
 import ./settling
 import ./steps { Step }
@@ -434,12 +435,24 @@ pub fn render(whole: Pipeline) -> Report {
   claim any settling.trace(traced, order) returned pipeline {
     identical(traced, whole)
       and order == whole.given_order()
+      and (if whole.is_one_collection {
+        records.loses_no_record(whole, order, pipeline)
+      } else {
+        identical(pipeline, whole)
+      })
       and any render_traced(all, left) returned report {
         identical(all, whole) and identical(left, pipeline) and result == report
       }
   }
 
-  render_traced(whole, settling.trace(whole, whole.given_order()))
+  narrowed = settling.trace(whole, whole.given_order())
+  prove if whole.is_one_collection {
+    records.loses_no_record(whole, whole.given_order(), narrowed)
+  } by {
+    records.tracing_loses_no_record(whole, whole.given_order(), narrowed)
+  }
+
+  render_traced(whole, narrowed)
 }
 
 fn render_traced(whole: Pipeline, pipeline: Pipeline) -> Report {
