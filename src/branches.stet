@@ -252,14 +252,7 @@ pub fn Ruling.effect_on(self, field: Text?, whole: Effect) -> Effect {
 
   // Later steps are traced as if a step that refuses every record had no settled tests.
   handed_on = if @settled.refuses { whole } else { left }
-  effect = Effect { ..handed_on, required_at, lost_at: left.lost_at }
-  prove if @flow.is_part_of(@whole) and whole.covers(@whole, field) {
-    effect.covers(@flow, field)
-  } by {
-    effects.covers_a_part(effect, @flow, left, @whole, whole, field)
-  }
-
-  effect
+  Effect { ..handed_on, required_at, lost_at: left.lost_at }
 }
 
 pub fn Ruling.effects_on(self, whole: Map<Text, Effect>) -> Map<Text, Effect> {

@@ -171,32 +171,6 @@ pub proof fn covers_unnamed_fields(effect: Effect, step: Flow, field: Text) {
   claim effect.covers(step, field)
 }
 
-// What the whole step hands on can stand in for what a part of it does.
-pub proof fn covers_a_part(
-  mixed: Effect,
-  part: Flow,
-  of_part: Effect,
-  whole: Flow,
-  of_whole: Effect,
-  field: Text?,
-) {
-  require part.is_part_of(whole), of_part.covers(part, field), of_whole.covers(whole, field)
-  require mixed.lost_at == of_part.lost_at, mixed.is_required() or not of_part.is_required()
-  require mixed.when_absent == of_part.when_absent or mixed.when_absent == of_whole.when_absent
-  require mixed.when_present == of_part.when_present or mixed.when_present == of_whole.when_present
-  claim mixed.covers(part, field)
-
-  prove every given: Value {
-    every path: [Visit] {
-      if part.is_path(field, flow.entry(given), path) {
-        whole.is_path(field, flow.entry(given), path)
-      }
-    }
-  } by {
-    flow.part_has_no_new_path(part, whole, field, flow.entry(given), path)
-  }
-}
-
 // A field of none stands for any that the step doesn't name.
 pub fn effect_on(step: Flow, field: Text?) -> Effect {
   // Some branches aren't enough: every way through the step writes a field that it guarantees.

@@ -227,22 +227,6 @@ pub fn Flow.cut_at(self, ends: Set<Size>) -> Flow {
   Flow { nodes, is_mixed_up: @is_mixed_up }
 }
 
-pub proof fn part_has_no_new_path(
-  part: Flow,
-  whole: Flow,
-  field: Text?,
-  start: Visit,
-  path: [Visit],
-) {
-  require part.is_part_of(whole)
-  claim if part.is_path(field, start, path) { whole.is_path(field, start, path) }
-}
-
-pub proof fn part_names_the_same(part: Flow, whole: Flow) {
-  require part.is_part_of(whole)
-  claim every field: Text { part.names(field) == whole.names(field) }
-}
-
 pub spec fn Flow.names(self, field: Text) -> Bool {
   any node in @nodes { node.action is :access(access) and access.field == field }
 }

@@ -401,8 +401,6 @@ pub fn plan(
     proof runs.met_needs_never_starve(traced, order)
     proof records.tracing_loses_no_record(pipeline, order, traced)
     prove is_served(traced, order)
-  } else {
-    proof runs.met_needs_never_starve(pipeline, order)
   }
 
   best

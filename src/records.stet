@@ -109,8 +109,6 @@ proof fn knowledge_is_true(
   if place > 0 {
     knowledge_is_true(whole, order, traced, run, place - 1)
     step = traced.steps[order[place - 1]]
-    prove settling.is_traced_at(whole, order, traced, place - 1)
-    prove step.flow.is_part_of(whole.steps[order[place - 1]].flow)
     prove step.effect(run.field).covers(step.flow, run.field)
   }
 }
@@ -154,22 +152,17 @@ proof fn stays_inside_step(
 
   if count > 1 {
     prove every other in record { is_left(whole, order, traced, other, place, count - 1) } by {
-      prove go_together(run, other)
       stays_inside_step(whole, order, traced, record, other, place, count - 1)
     }
 
     step = whole.steps[order[place]].flow
     left = traced.steps[order[place]].flow
     node = run.paths[place][count - 2].node
-    prove step.leads_to(run.field, run.paths[place][count - 2], run.paths[place][count - 1])
     prove every other in record {
       other.paths[place][count - 2].node == node
         and step.leads_to(other.field, other.paths[place][count - 2], other.paths[place][count - 1])
-    } by {
-      prove go_together(run, other)
     }
 
-    prove left.is_part_of(step)
     prove every other in record {
       if branches.is_test_of(step, node, other.field) {
         left.nodes[node].next == step.nodes[node].next
@@ -187,7 +180,6 @@ proof fn stays_inside_step(
     }
 
     prove if step.nodes[node].action is :access(access) { step.names(access.field) }
-    prove left.nodes[node].next == step.nodes[node].next
   }
 }
 
@@ -207,7 +199,6 @@ proof fn stays_inside_steps(
   if end > 0 {
     stays_inside_steps(whole, order, traced, record, run, end - 1)
     prove every other in record { is_as_known(whole, order, traced, other, end - 1) } by {
-      prove go_together(run, other)
       stays_inside_steps(whole, order, traced, record, other, end - 1)
       knowledge_is_true(whole, order, traced, other, end - 1)
     }
@@ -227,15 +218,6 @@ proof fn is_still_possible(
   claim run.is_possible(traced, order)
 
   stays_inside_steps(whole, order, traced, record, run, run.paths.size)
-  prove every place in 0..order.size {
-    traced.steps[order[place]].flow.is_part_of(whole.steps[order[place]].flow)
-  } by {
-    prove settling.is_traced_at(whole, order, traced, place)
-  }
-
-  prove every place in 0..run.paths.size {
-    run.has_field_at(traced, order, place) == run.has_field_at(whole, order, place)
-  }
 }
 
 pub proof fn tracing_loses_no_record(whole: Pipeline, order: [StepId], traced: Pipeline) {

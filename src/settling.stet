@@ -104,15 +104,12 @@ pub fn trace(pipeline: Pipeline, order: [StepId]) -> Pipeline {
   if not pipeline.is_one_collection { return pipeline }
   var traced = copy pipeline
   for place, id in order {
-    invariant identical(traced.columns, pipeline.columns)
-      and traced.steps.size == pipeline.steps.size
     invariant every earlier in 0..place { is_traced_at(pipeline, order, traced, earlier) }
 
     spec before = traced
     known = known_at(traced, order, place)
     traced.steps[id] = pipeline.steps[id].narrowed(known)
     proof later_steps_teach_nothing(before, traced, order, place)
-    prove is_traced_at(pipeline, order, traced, place)
     prove every earlier in 0..place { is_traced_at(pipeline, order, traced, earlier) } by {
       stays_traced(pipeline, order, before, traced, earlier)
     }

@@ -60,7 +60,6 @@ pub fn Step.narrowed(self, known: Map<Text, Knowledge>) -> Step {
   }
 
   ruling = branches.rule_on(@flow, @unseen(), known)
-  proof flow.part_names_the_same(ruling.flow, @flow)
   traced = if ruling.settled.refuses { @flow.value } else { ruling.flow }
   still_named = Set.of(branches.reached_actions(traced).filter_map(action => {
     if action is :access(access) { access.field } else { none }
