@@ -16,12 +16,12 @@ pub data Settled {
 }
 
 pub data Ruling {
-  whole: ProofOnly<Flow>,
+  whole: Flow,
   // The same graph, but nothing follows the outcome of a test that's ruled out.
   flow: Flow,
   settled: Settled,
-  // The fields without which it always raises. That doesn't show in a graph that never finishes.
-  insisted_on: Set<Text>,
+  // The fields whose tests can make them needs.
+  checked: Set<Text>,
 }
 
 // Returns the outcome of a test that the action stands for.
@@ -110,15 +110,12 @@ fn can_finish(step: Flow) -> Bool { reached_actions(step).any(action => action i
 
 // A check that's ruled out only counts if it's behind another that fails for one missing field, so
 // that one fault hides no other.
-fn insisted_on(step: Flow, left: Flow, settled: Settled) -> Set<Text> {
-  // Otherwise only a crash, which is never settled, can stop every record without the field.
-  if not settled.refuses and not step.nodes.any(node => outcome(node.action)?.fork == :crash) {
-    return Set()
+fn checked_fields(step: Flow, left: Flow, settled: Settled) -> Set<Text> {
+  if settled.refuses and settled.not_found.any(field => effects.insists_on(step, field)) {
+    return Set.of(tested_fields(step))
   }
 
-  fields = Set.of(tested_fields(step).filter(field => effects.insists_on(step, field)))
-  if fields.has_any(settled.not_found) { return fields }
-  fields.intersection(Set.of(reached_actions(left).filter_map(action => outcome(action)?.field)))
+  Set.of(reached_actions(left).filter_map(action => outcome(action)?.field))
 }
 
 pub spec fn is_test_of(step: Flow, node: Int, field: Text) -> Bool {
@@ -216,12 +213,7 @@ pub fn rule_on(step: Flow, unseen: Unseen, known: Map<Text, Knowledge>) -> Rulin
   walk = Walk.through(step, unseen, known)
   left = checked_cut(step, Set.of(walk.waiting.keys()), known)
   settled = walk.settled(step, left, unseen)
-  Ruling {
-    whole: proof_only(step),
-    flow: left,
-    settled,
-    insisted_on: insisted_on(step, left, settled),
-  }
+  Ruling { whole: step, flow: left, settled, checked: checked_fields(step, left, settled) }
 }
 
 fn Walk.settled(self, step: Flow, left: Flow, unseen: Unseen) -> Settled {
@@ -247,8 +239,14 @@ pub fn Ruling.effect_on(self, field: Text?, whole: Effect) -> Effect {
   claim if @flow.is_part_of(@whole) and whole.covers(@whole, field) { result.covers(@flow, field) }
 
   left = effects.effect_on(@flow, field)
-  is_insisted_on = whole.is_required() and field is some(name) and @insisted_on.has(name)
-  required_at = left.required_at else if is_insisted_on { whole.required_at } else { none }
+
+  // A graph that's been cut can't show that the step would finish if only it had the field.
+  is_insisted_on = whole.is_required()
+    and not left.is_required()
+    and field is some(name)
+    and @checked.has(name)
+    and effects.insists_on(@whole, field)
+  required_at = if is_insisted_on { whole.required_at } else { left.required_at }
 
   // Later steps are traced as if a step that refuses every record had no settled tests.
   handed_on = if @settled.refuses { whole } else { left }

@@ -23,3 +23,9 @@ for body in BODIES:
 
     # Each takes a second or two. Work that grows as the square of the table takes over a minute.
     assert time.monotonic() - start < 30, f"this took {time.monotonic() - start:.0f} s:\n{step}"
+
+# With --this-collection, looking for suppliers of these fields once took the cube of their number.
+start = time.monotonic()
+step = function("step", [f"for name in {[f'old{n}' for n in range(600)]}:", "    if name not in r: raise ValueError"])
+assert len(Report(step, ["step"], ["id", "locality"], ["--this-collection"]).missing()) == 600
+assert time.monotonic() - start < 60, f"checking for 600 fields took {time.monotonic() - start:.0f} s"
