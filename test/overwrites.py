@@ -14,6 +14,8 @@ LINES = [
     "made(r.get(K))", "made(r.pop(K, 0))", "r.pop(K, 0)", "K in r", "trial = dict(r); trial[K] = made()",
 ]
 GUARDS = ["", "", "", "", "if coin(): ", "if K in r: ", "if K not in r: "]
+# No record has "z", which only --this-collection makes use of.
+SETTLED_GUARDS = ["if 'z' in r: ", "if 'z' not in r: ", "if r.get('z'): "]
 WHOLE_RECORD_LINES = [
     "repr(r)", "return", "return {**r, K: made()}", "return {K: made(), **r}", "return {K: made()}",
     "str(r)", "f'{r}'", "len(r)", "bool(r)", "isinstance(r, dict)", "1 if r else 0", "r is None",
@@ -21,19 +23,19 @@ WHOLE_RECORD_LINES = [
 MAX_COINS = 7
 
 
-def make_line():
+def make_line(guards):
     if rng.random() < 0.25:
         line = rng.choice(["", "if coin(): "]) + rng.choice(WHOLE_RECORD_LINES)
     else:
-        line = rng.choice(GUARDS) + rng.choice(LINES)
+        line = rng.choice(guards) + rng.choice(LINES)
     return line.replace("K", repr(rng.choice("aaabbc")))
 
 
-def make_pipeline():
+def make_pipeline(guards):
     order = [f"step{number}" for number in range(rng.randint(1, 4))]
-    source = "".join(function(name, [make_line() for _ in range(rng.randint(1, 6))]) for name in order)
+    source = "".join(function(name, [make_line(guards) for _ in range(rng.randint(1, 6))]) for name in order)
     if source.count("coin") > MAX_COINS:
-        return make_pipeline()
+        return make_pipeline(guards)
     return source, order, ["id", *(field for field in FIELDS if rng.random() < 0.5)]
 
 
@@ -112,5 +114,6 @@ def check(source, order, columns, report):
     return len(expected)
 
 
-found = check_each([make_pipeline() for _ in range(PIPELINES)], check)
-assert sum(found) > PIPELINES and 0 in found, "the pipelines were too much alike"
+for guards, options in [(GUARDS, []), (GUARDS + SETTLED_GUARDS, ["--this-collection"])]:
+    found = check_each([make_pipeline(guards) for _ in range(PIPELINES)], check, options)
+    assert sum(found) > PIPELINES and 0 in found, "the pipelines were too much alike"
