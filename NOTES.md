@@ -118,6 +118,7 @@ These are all about `--this-collection`.
   requirement. Either way, it overwrites nothing, and later steps are traced as if its tests went both ways.
 - Each order is judged by its own settled tests. A step that would guarantee a field if it ran elsewhere is a supplier.
   Nothing is proposed while a missing field has none, even if a move would rule out the branch that needs it.
-- A proposal only rules out a branch that needs a field if it finds no order that supplies the fields instead. It never
+  The fields that a supplier tests are each looked at alone, so one may count though no order gives it them all.
+- The search tries to supply the missing fields before it tries to rule out the branches that need them. A proposal never
   makes a step drop a field that it needs itself, unless that's already reported for my order.
 - The search may give up, and say so, but never wrongly says that no order exists.

@@ -48,6 +48,24 @@ The report lists what each step does, and then goes on like this:
 It exits with 0 if it found no problems, 1 if it found some, 2 if an input can't be used, and 3 if
 the report couldn't be written.
 
+## One collection
+Steps that serve many collections test for their fields, as in `if old in r: r[new] = r.pop(old)`. With
+`--this-collection`, every record is taken to start with exactly the columns, and a branch that no such record
+can take is ruled out. It then counts for nothing in guarantees, missing fields, overwritten values and
+proposals. "Steps" and "Likely misspellings" don't change, and a new section shows what was settled:
+
+    Settled by this collection
+      translate (step 1) finds "especie", "fecha".
+      translate (step 1) doesn't find "altitud".
+      translate (step 1) is sure to add "name", "date".
+
+A step that's left with only branches that raise "refuses every record". Each order is judged by its own settled
+tests, so trace a proposed one with the option too.
+
+An uncertain step that may add or remove unknown keys unsettles the tests from there on. One that only rewrites
+values under the record's own keys doesn't, as with `return {k: v.strip() for k, v in r.items()}`. It does if it goes on
+to change that new dictionary, since that isn't followed.
+
 ## What it follows
 It follows subscripts, `del`, `in` and the dictionary's methods through branches, loops, `try`, copies
 of the record, and helpers in the same file. A key may be a string, a constant, or an item of a tuple,
@@ -72,14 +90,20 @@ does. To "fail" here is to read or delete a field that the record lacks, or to r
 an assert that the graph has marked as needing it. Which ones get marked is only tested. An error that a step
 raises itself, or gets from a table of its own, isn't covered.
 
+- **Branches that are ruled out.** With `--this-collection`, a record that starts with exactly the columns never takes
+  one, in your order or a proposed one. The proof rests on a check of each step's ruled-out branches, which is
+  made on every call. The points below are then about the branches that are left.
 - **Guarantees.** A step is only said to guarantee a field if every path through it writes the field or
   finds it there, and hands it on. A field that's treated as guaranteed at a step's turn is there,
   whichever branches the earlier steps took, and whether or not they name it.
 - **Missing fields.** If a record can make a step fail for want of a field, that step and field are
   printed under "Missing fields". So if it finds no problems, no record can. Each finding there is
-  for a field that the step counts as needing and isn't guaranteed, or that it may have dropped itself.
+  for a field that the step counts as needing and isn't guaranteed, or that it may have dropped itself,
+  or else for a step that's been found to refuse every record.
 - **A proposed order,** as it's printed, contains every step exactly once, and supplies each known
   requirement before it's needed. In that order, no step fails for want of a field that it wasn't given.
+  With `--this-collection`, that's checked on every call by tracing the order afresh, and so is that no step is
+  found to refuse every record.
 - **The output.** If tracing ends with exit code 0 or 1, the whole report was printed, on the columns and
   steps that were read, in the order that was read.
 - **No false accusations of these kinds.** The search for misspellings never picks a column's name, and
@@ -102,6 +126,11 @@ raises itself, or gets from a table of its own, isn't covered.
   expects the first failure that's reported to be real. The search is compared with trying every order
   of up to seven steps. A search that takes too long is stopped, and the report says so.
   test/out_of_time.py checks that nothing else is printed.
+- **Which tests `--this-collection` settles,** which steps refuse every record, and what uncertain steps unsettle.
+  test/one_collection.py runs made-up pipelines for real, checks each field that's said to be there or absent
+  between steps, and pastes each proposal back in. For steps that only test for fields, it expects exactly the real
+  first failure. The search is compared with trying every order of up to six steps, and test/dozens.py gives it
+  40 to 150. It can give up on 70 steps if several of them may remove unknown keys.
 - **Which values are overwritten unread.** test/overwrites.py follows each value down every branch of
   made-up pipelines that have no loops or helpers, and expects exactly the overwrites that happen.
 - **Which names are misspellings.** They're compared with a plain model, for steps that use one field each.
@@ -110,5 +139,5 @@ raises itself, or gets from a table of its own, isn't covered.
   numbers, explanations and the rest of the wording.
 - **That the functions are never run,** also by examples. The Python that reads them is in a sandbox.
 
-against_python.py, pipelines.py and overwrites.py take a seed, for a longer search:
+against_python.py, pipelines.py, one_collection.py and overwrites.py take a seed, for a longer search:
 `PROGRAM=$PWD/tmp/main test/pipelines.py 7`.
