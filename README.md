@@ -129,8 +129,9 @@ raises itself, or gets from a table of its own, isn't covered.
 - **Which tests `--this-collection` settles,** which steps refuse every record, and what uncertain steps unsettle.
   test/one_collection.py runs made-up pipelines for real, checks each field that's said to be there or absent
   between steps, and pastes each proposal back in. For steps that only test for fields, it expects exactly the real
-  first failure. The search is compared with trying every order of up to six steps, and test/dozens.py gives it
-  40 to 150. It can give up on 70 steps if several of them may remove unknown keys.
+  first failure. test/ruled_out.py checks that no real record takes a branch that's ruled out, in uncertain steps too.
+  The search is compared with trying every order of up to six steps, and test/dozens.py gives it 40 to 150. It can
+  give up on 70 steps if several of them may remove unknown keys.
 - **Which values are overwritten unread.** test/overwrites.py follows each value down every branch of
   made-up pipelines that have no loops or helpers, and expects exactly the overwrites that happen.
 - **Which names are misspellings.** They're compared with a plain model, for steps that use one field each.
@@ -139,5 +140,5 @@ raises itself, or gets from a table of its own, isn't covered.
   numbers, explanations and the rest of the wording.
 - **That the functions are never run,** also by examples. The Python that reads them is in a sandbox.
 
-against_python.py, pipelines.py, one_collection.py and overwrites.py take a seed, for a longer search:
+against_python.py, pipelines.py, one_collection.py, ruled_out.py and overwrites.py take a seed, for a longer search:
 `PROGRAM=$PWD/tmp/main test/pipelines.py 7`.
