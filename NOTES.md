@@ -10,6 +10,9 @@ These are all about `--this-collection`.
   raises or fails an assert is still reported.
 - Is a missing field there after `r["a"] = r["a"].strip()`? It's taken to be for the rest of that step. For later steps
   it stays as it was, so they're reported too.
+- Does a step "add keys that aren't known" if it only does so on a branch that's ruled out? It's taken not to, since
+  that branch writes nothing. So `if "a" not in r: r.update(f())` unsettles nothing if "a" is there. But
+  `if "a" in r: r.update(f())` does even if "a" is absent, since absence settles no test "in that step".
 
 ## Rules that must always hold
 1. A field that's written on only some of the branches that can run is never treated as guaranteed.
@@ -108,6 +111,8 @@ These are all about `--this-collection`.
   later step removes the field. If it may remove such keys, none is settled by its presence, until a later step writes it.
   A step that can't be followed may do both. Guarantees pass through either kind. Inside a branch of a later step's own
   test of the field, it's known again.
+- An uncertain line on a branch that's ruled out unsettles nothing, and no finding says that it might add or read a field.
+  The step is still listed as uncertain.
 - `r[k] = …` in a loop over the record's keys or items unsettles nothing, unless a named field may be removed first. The
   loop may be over a `list`, `sorted` or copy of them. Nor does an unfiltered `{k: … for k, v in r.items()}` that's returned
   or poured back into the record, unless the keys of either may change in between.

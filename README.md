@@ -64,7 +64,7 @@ tests, so trace a proposed one with the option too.
 
 An uncertain step that may add or remove unknown keys unsettles the tests from there on. One that only rewrites
 values under the record's own keys doesn't, as with `return {k: v.strip() for k, v in r.items()}`. It does if it goes on
-to change that new dictionary, since that isn't followed.
+to change that new dictionary, since that isn't followed. Unknown keys on a branch that's ruled out unsettle nothing.
 
 ## What it follows
 It follows subscripts, `del`, `in` and the dictionary's methods through branches, loops, `try`, copies

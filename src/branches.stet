@@ -19,6 +19,8 @@ pub data Ruling {
   whole: Flow,
   // The same graph, but nothing follows the outcome of a test that's ruled out.
   flow: Flow,
+  // The nodes of those outcomes.
+  ends: Set<Size>,
   settled: Settled,
   // The fields whose tests can make them needs.
   checked: Set<Text>,
@@ -211,9 +213,15 @@ pub fn rule_on(step: Flow, unseen: Unseen, known: Map<Text, Knowledge>) -> Rulin
   claim result.whole == step and is_fair(step, result.flow, known)
 
   walk = Walk.through(step, unseen, known)
-  left = checked_cut(step, Set.of(walk.waiting.keys()), known)
+  ends = Set.of(walk.waiting.keys())
+  left = checked_cut(step, ends, known)
   settled = walk.settled(step, left, unseen)
-  Ruling { whole: step, flow: left, settled, checked: checked_fields(step, left, settled) }
+  Ruling { whole: step, flow: left, ends, settled, checked: checked_fields(step, left, settled) }
+}
+
+// Returns the nodes that a record may get past.
+pub fn Ruling.passed_nodes(self) -> Set<Size> {
+  Set.of(@flow.visits_from(flow.entry(:absent), none).map(visit => visit.node)).difference(@ends)
 }
 
 fn Walk.settled(self, step: Flow, left: Flow, unseen: Unseen) -> Settled {

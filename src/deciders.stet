@@ -4,9 +4,11 @@
 import bitset { BitSet }
 import ./branches
 import ./flow { Flow }
+import ./knowledge { Unseen }
+import ./steps { Step }
 
 pub type Deciders {
-  // The tested fields that may decide anything, as by an early return.
+  // The tested fields that may decide anything, as by an early return or a computed key.
   of_all: Set<Text> = Set(),
   // For each field, those whose tests have it on a branch.
   by_field: Map<Text, Set<Text>> = Map(),
@@ -36,7 +38,14 @@ fn Deciders.note(edit self, tested: Text, action: flow.Action) {
   }
 }
 
-pub fn Deciders.of(step: Flow) -> Deciders {
+pub fn Deciders.of(whole: Step) -> Deciders {
+  step = whole.flow
+  unsettling = Set.of(
+    whole.doubts
+      .filter(doubt => steps.unseen_in([doubt]) != Unseen {})
+      .flat_map(doubt => doubt.nodes)
+  )
+
   var deciders = Deciders {}, noted = Map<Text, BitSet>()
   for fork, node in step.nodes {
     for tested in Set.of(
@@ -50,6 +59,7 @@ pub fn Deciders.of(step: Flow) -> Deciders {
         continue
       }
 
+      if inside.any(at => unsettling.has(at)) { deciders.of_all.add(tested) }
       for at in inside {
         if done.add(at) { deciders.note(tested, step.nodes[at].action) }
       }

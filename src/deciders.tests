@@ -1,7 +1,7 @@
 import ./samples
 
 fn behind_x(body: Str) -> Text {
-  Deciders.of(samples.of("", [body]).steps[0].flow).behind("x").sorted().join(" ")
+  Deciders.of(samples.of("", [body]).steps[0]).behind("x").sorted().join(" ")
 }
 
 test "each new name hangs on its own old one" {
@@ -16,6 +16,7 @@ test "a test may decide a later test" {
 }
 
 test "a branch that may not come back, or changes a whole dictionary, decides everything" {
-  branch = each("return", "raise ValueError", "r.clear()", "\n  while True: pass")
+  branch =
+    each("return", "raise ValueError", "r.clear()", "r[k] = 1", "del r[k]", "\n  while True: pass")
   expect behind_x("if 'a' in r: {branch}\nr['x'] = 1") == "a"
 }

@@ -346,7 +346,7 @@ fn best_plan(pipeline: Pipeline, dead_ends: Size, time: Duration) -> Plan {
   var collection: Collection? = none
   if pipeline.is_one_collection {
     collection = Collection {
-      deciders: pipeline.steps.map(step => Deciders.of(step.flow)),
+      deciders: pipeline.steps.map(step => Deciders.of(step)),
       losses: settling.trace(pipeline, pipeline.given_order()).losses(),
     }
   }

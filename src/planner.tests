@@ -175,6 +175,11 @@ test "a move can make another step a supplier" {
   expect settled_proposal("y", [each("del r['y']", "del r[k]"), from_y, use]) == "bac"
 }
 
+test "a move can rule out the branch that unsettles a step's other tests" {
+  rename = "if 'z' in r: del r[k]\nif 'y' in r: r['x'] = 1"
+  expect settled_proposal("y z", [rename, "del r['z']", "f(r['x'])"]) == "bac"
+}
+
 test "a step that refuses every record has a need" {
   check = "if 'x' not in r and 'y' not in r: raise ValueError"
   expect settled_proposal("", [check, "r['y'] = 1"]) == "ba"
@@ -218,6 +223,8 @@ const made_up_lines: List<Text> = [
   "assert K in r",
   "r[k] = 1",
   "del r[k]",
+  "if K not in r: r[k] = 1",
+  "if K in r: del r[k]",
   "try: r[L] = r[K]\nexcept KeyError: r[M] = 1",
   "try: r[L] = int(r.get(K))\nexcept TypeError: pass",
 ]

@@ -14,6 +14,8 @@ pub data Doubt {
   reason: Reason,
   // Whether the line only rewrites values under the record's own keys.
   keeps_keys: Bool,
+  // The line only runs straight after one of these nodes of the graph.
+  nodes: List<Size>,
 }
 
 pub data Function { flow: Flow, doubts: List<Doubt> }

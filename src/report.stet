@@ -482,7 +482,7 @@ fn render_traced(whole: Pipeline, pipeline: Pipeline) -> Report {
       + section("Likely misspellings", finding_lines(misspelled))
       + section("Overwritten unread", finding_lines(overwritten))
   proposal = propose(whole, pipeline)
-  text = findings + proposal.text() + "\n{verdict(pipeline, problems)}\n"
+  text = findings + proposal.text() + "\n{verdict(whole, problems)}\n"
   prove appears_at(text.bytes, printed_section("Proposed order", proposal.order), findings.size)
   Report { text, problems }
 }

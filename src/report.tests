@@ -273,6 +273,14 @@ test "a branch that's ruled out reads and writes nothing" {
   expect part("Overwritten unread", "", ["if 'y' in r: r['x'] = 1", "r['x'] = 2"]) == ""
 }
 
+test "a step whose computed keys are ruled out is still uncertain, but explains no finding" {
+  bodies: List<Str> = ["if 'y' not in r: r[k] = r[j]", "r['x'] = r['z']"]
+  text = render(samples.collection("x y", bodies)).text
+  expect not text.contains("might")
+  expect text.ends_with("2 problems found. There may be more in the uncertain steps: a (step 1).\n")
+  expect part("Missing fields", "x", bodies).ends_with("a (step 1) is uncertain, and might add it.")
+}
+
 test "a field with no supplier stops a proposal, even one that would rule out its branch" {
   bodies: List<Str> = [
     "r['y'] = 1",

@@ -39,6 +39,24 @@ test "unknown keys that may be removed unsettle presence, until a later write" {
   expect known("x", ["del r[k]", each("r['x'] = 1", "r['x'] += 1", "r.setdefault('x')")]) == :there
 }
 
+test "unknown keys on a branch that's ruled out unsettle nothing" {
+  expect known("y", ["if 'y' not in r: r.update(f())"]) == :absent
+  expect known("x", ["if 'y' in r: del r[k]"]) == :there
+  expect known("y", ["if 'y' in r: r.update(f())"]) == :unknown
+  expect known("old", ["if 'y' in r: del r[k]\n{rename}"]) == :there
+  expect known("", ["for k in 'y', 'z':\n  if k not in r: r[f()] = 1"]) == :unknown
+}
+
+test "but they can't be ruled out by a test that they unsettle" {
+  expect known("", [each("if 'y' in r: r.update(f())", "if 'y' in r: f(r)")]) == :unknown
+  expect known("x", ["if 'x' not in r: del r[k]"]) == :presumed
+}
+
+test "a clear that's taken for a refill unsettles presence, whichever return is ruled out" {
+  body = "for k in r: r[k] = 1\nif 'y' in r: return\nr.clear()\nreturn dict(r)"
+  expect known("x", [body]) == :presumed
+}
+
 test "an unknown key may turn up in the middle of a step" {
   body = "r.pop('x', 0)\nr[k] = 1\nif 'x' in r: del r['x']\nelse: r['x'] = 1"
   expect known("", [body]) == :presumed
@@ -49,4 +67,5 @@ test "the tests of a step that refuses every record go both ways for later steps
   check = each("if 'a' not in r and 'b' not in r: raise ValueError", "assert 'a' in r")
   expect known("", ["{check}\nr['x'] = 1"]) == :there
   expect known("old", ["{rename}\n{check}"]) == :unknown
+  expect known("x", ["{check}\ndel r[k]"]) == :presumed
 }

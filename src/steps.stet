@@ -1,5 +1,5 @@
 // All that the tracer knows about one cleaning step.
-import ./branches { Settled }
+import ./branches { Ruling, Settled }
 import ./effects { Effect }
 import ./flow { Flow }
 import ./knowledge { Knowledge, Unseen }
@@ -50,6 +50,23 @@ pub fn Step.of(name: Str, function: Function) -> Step {
   }
 }
 
+// Settles the tests of the fields in `known`, and returns the doubts on the branches that are left.
+// With fewer doubts, more of the tests may be settled.
+pub fn Step.rule_on(self, known: Map<Text, Knowledge>) -> (Ruling, List<Doubt>) {
+  claim result.0.whole == @flow and branches.is_fair(@flow, result.0.flow, known)
+
+  var doubts = copy @doubts
+  loop {
+    unseen = unseen_in(doubts)
+    ruling = branches.rule_on(@flow, unseen, known)
+    if @doubts.is_empty() or ruling.settled.refuses { return (ruling, @doubts) }
+
+    passed = ruling.passed_nodes()
+    doubts.retain(doubt => doubt.nodes.any(node => passed.has(node)))
+    if unseen_in(doubts) == unseen { return (ruling, doubts) }
+  }
+}
+
 // Returns the step without the branches that are ruled out by what's known of its tested fields.
 pub fn Step.narrowed(self, known: Map<Text, Knowledge>) -> Step {
   claim branches.is_fair(@flow, result.flow, known)
@@ -59,7 +76,7 @@ pub fn Step.narrowed(self, known: Map<Text, Knowledge>) -> Step {
     return self
   }
 
-  ruling = branches.rule_on(@flow, @unseen(), known)
+  (ruling, doubts) = @rule_on(known)
   traced = if ruling.settled.refuses { @flow.value } else { ruling.flow }
   still_named = Set.of(branches.reached_actions(traced).filter_map(action => {
     if action is :access(access) { access.field } else { none }
@@ -72,6 +89,7 @@ pub fn Step.narrowed(self, known: Map<Text, Knowledge>) -> Step {
     effects: ruling.effects_on(@effects),
     effect_on_others: ruling.effect_on(none, @effect_on_others),
     writes: Map.of(still_named.keys(), field => (field, unread.writes_of(traced, field))),
+    doubts,
     settled: ruling.settled,
   }
 }
@@ -125,12 +143,14 @@ pub fn Step.may_read_any(self) -> Bool { @may_secretly(:computed_read) }
 pub fn Step.may_write_any(self) -> Bool { @may_secretly(:computed_write) }
 pub fn Step.may_remove_any(self) -> Bool { @may_secretly(:computed_removal) }
 
-pub fn Step.unseen(self) -> Unseen {
+pub fn unseen_in(doubts: [Doubt]) -> Unseen {
   Unseen {
-    adds: @doubts.any(doubt => may_hide(doubt, :computed_write) and not doubt.keeps_keys),
-    removes: @doubts.any(doubt => may_hide(doubt, :computed_removal) and not doubt.keeps_keys),
+    adds: doubts.any(doubt => may_hide(doubt, :computed_write) and not doubt.keeps_keys),
+    removes: doubts.any(doubt => may_hide(doubt, :computed_removal) and not doubt.keeps_keys),
   }
 }
+
+pub fn Step.unseen(self) -> Unseen { unseen_in(@doubts) }
 
 // Traces the functions with these names in a Python file.
 pub fn read(source: [u8], names: [Text]) -> List<Step> {

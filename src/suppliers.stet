@@ -4,11 +4,11 @@
 // facts about different fields can hold at once, so it may find a supplier too many, but misses
 // none.
 import bitset { BitSet }
-import ./branches
 import ./deciders { Deciders }
 import ./knowledge { Knowledge }
 import ./pipeline { Pipeline, StepId }
 import ./settling
+import ./steps
 
 // With more cases than this to try, a step is taken to do all that it might.
 const max_cases = 1024
@@ -57,18 +57,16 @@ fn outcomes(pipeline: Pipeline, change: Change, facts: Facts) -> List<(Knowledge
   }
 
   tried.map(case => {
-    ruling = branches.rule_on(step.flow, step.unseen(), case.known)
+    (ruling, doubts) = step.rule_on(case.known)
     effect = ruling.effect_on(change.field, whole)
-    (
-      ruling.settled.leaves(change.field, case.known[change.field], effect, step.unseen()),
-      case.earlier,
-    )
+    given = case.known[change.field]
+    (ruling.settled.leaves(change.field, given, effect, steps.unseen_in(doubts)), case.earlier)
   })
 }
 
 // Returns the changes to these fields, to the fields that those depend on, and so on.
 fn changes_behind(pipeline: Pipeline, fields: [Text]) -> List<Change> {
-  deciders = pipeline.steps.map(step => Deciders.of(step.flow))
+  deciders = pipeline.steps.map(step => Deciders.of(step))
   var changes = List<Change>(), seen = Set<Text>(), pending = copy fields
   while pending.pop() is some(field) {
     if not seen.add(field) { continue }

@@ -10,6 +10,7 @@ test "a step supplies what it would add if it ran elsewhere" {
   expect supplies_x("b", [from_a, "if 'b' in r: r['a'] = 1"])
   expect supplies_x("a", [each("del r['a']", "del r[k]", "return \{}"), from_a])
   expect supplies_x("a", ["if 'a' not in r: r['x'] = 1", "del r['a']"])
+  expect supplies_x("a b", ["if 'b' in r: del r[k]\n{from_a}", "del r['b']"])
 }
 
 test "it doesn't if no order would make that sure" {

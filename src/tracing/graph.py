@@ -72,7 +72,7 @@ class Graph:
     def function(self):
         stale = stale_listings(self)
         doubts = [
-            Doubt(line, reason, all(listing and listing not in stale for _, listing in uses))
+            Doubt(line, reason, all(listing and listing not in stale for _, listing in uses), [node for node, _ in uses])
             for (line, reason), uses in self.doubts.items()
         ]
         return Function(Flow(self.nodes, self.is_mixed_up), doubts)
@@ -212,6 +212,7 @@ class Graph:
             self.doubt(Reason.computed_removal)
             for node in self.clearings[record]:
                 self.nodes[node] = self.nodes[node]._replace(action=Action.merge(Merge(GIVEN.number, record.number)))
+                self.doubts[self.line, Reason.computed_removal].append((node, None))  # It may lead to another return.
         self.emit(Action.finish(record.number))
 
     def set_variables(self, variables):
