@@ -1,18 +1,9 @@
 # Notes
 
 ## Open questions about the spec
-These are all about `--this-collection`.
-- Which fields does "No column or step guarantees" list? The ticket's fourth case lists "eventDate", which
-  translate_date would supply if it ran first. So once some field has no supplier anywhere, the line lists each missing
-  field that no step guarantees in my order.
-- After `if "a" not in r: raise`, with "a" absent, is the rest of the step ruled out, or traced so that one fault hides
-  no other? It's ruled out, so a later `r["b"]` in that step needs nothing. But each field without which the step always
-  raises or fails an assert is still reported.
-- Is a missing field there after `r["a"] = r["a"].strip()`? It's taken to be for the rest of that step. For later steps
-  it stays as it was, so they're reported too.
-- Does a step "add keys that aren't known" if it only does so on a branch that's ruled out? It's taken not to, since
-  that branch writes nothing. So `if "a" not in r: r.update(f())` unsettles nothing if "a" is there. But
-  `if "a" in r: r.update(f())` does even if "a" is absent, since absence settles no test "in that step".
+- Is a dictionary "written out" if the helper keeps it in a variable? It is if nothing changes it before it's returned.
+  One that's filled key by key, as by `out["genus"] = …`, isn't. So that leaves the step uncertain, unless the helper is
+  given the record, and so is followed line by line.
 
 ## Rules that must always hold
 1. A field that's written on only some of the branches that can run is never treated as guaranteed.
@@ -26,6 +17,8 @@ These are all about `--this-collection`.
 8. A branch is only ruled out if no record that starts with exactly these columns can take it.
 9. An order proposed with `--this-collection`, when pasted in and traced with it, meets every known requirement.
 10. Nothing that `--this-collection` does changes a report that's made without it.
+11. If a step needs a field that a helper doesn't name, and nothing else supplies it, I'm told.
+12. Counting what helpers return changes no report in which no step calls such a helper.
 
 ## Other rules
 - A step is a top-level function whose first parameter is the record. If it returns a dictionary, that is the
@@ -98,21 +91,38 @@ These are all about `--this-collection`.
   If a header has more than one kind of separator, the line under it settles which is meant.
   A header with a bare quote or CR-only line ends is refused, and so is a blank one under a `sep=` line.
 
+### Helpers that return fields
+- A helper's result counts as a written-out dictionary if the helper is a plain top-level function, and every way through it
+  raises or returns one. That's `{…}`, `dict(a=…)`, such a helper's result, one of those joined by `|`, or a variable
+  that's only given those and never changed. A helper that may reach its end without a `return` doesn't count.
+- A key that's in only some of the returns is one that the step may add. If the helper is given the record, its own tests
+  decide which return is taken, as they would in the step. They don't if the step loops over the result, or for more results
+  with the same such key than there are copies of the record to spare.
+- A key may be a string that the helper is passed. Spreading a dictionary that isn't known is like a computed key.
+- The line of such a write, or of a computed key, is where the result goes into the record or a copy of it. If the step
+  hands on the variable that holds the result, it's the line that assigns that.
+- The result doesn't count where a written-out dictionary wouldn't, as in `r.update(parse(x) if x else {})` or `r |= parts`.
+  Nor does it if the call is outside any function, as in `DEFAULTS = defaults()`.
+
 ### With `--this-collection`
 - Every record starts with exactly the columns, with any values. At each point, inside a step too, a field is there,
   absent or unknown, going by all the branches that can run. Tracing goes on past a missing field, which stays as it was.
+  So after `r["a"] = r["a"].strip()`, a missing "a" is there for the rest of that step, and still missing for later ones.
 - `in` and `not in` are settled for a field that's there or absent. A followed test of `r.get("a")`, or a read under a quiet
   `except KeyError`, is settled only if it's absent. `setdefault` and an excused crash on get's None aren't tests.
   In a loop that isn't unrolled, a test is settled only if it goes the same way on every turn.
 - A branch that's ruled out needs, reads, writes and removes nothing. "Steps", "Likely misspellings" and a proposal's
   warnings still go by all branches.
+- After `if "a" not in r: raise`, with "a" absent, the rest of the step is ruled out, so a later `r["b"]` in it needs nothing.
+  But each field without which the step always raises or fails an assert is still reported.
 - A step needs an unknown field if the branches that are left always raise without it.
 - If a step may add keys that aren't known, no test is settled by a field's absence, in that step or after it, until a
   later step removes the field. If it may remove such keys, none is settled by its presence, until a later step writes it.
   A step that can't be followed may do both. Guarantees pass through either kind. Inside a branch of a later step's own
   test of the field, it's known again.
 - An uncertain line on a branch that's ruled out unsettles nothing, and no finding says that it might add or read a field.
-  The step is still listed as uncertain.
+  The step is still listed as uncertain. So `if "a" not in r: r.update(f())` unsettles nothing if "a" is there. But
+  `if "a" in r: r.update(f())` does even if "a" is absent, since absence settles no test in that step.
 - `r[k] = …` in a loop over the record's keys or items unsettles nothing, unless a named field may be removed first. The
   loop may be over a `list`, `sorted` or copy of them. Nor does an unfiltered `{k: … for k, v in r.items()}` that's returned
   or poured back into the record, unless the keys of either may change in between.
@@ -124,6 +134,8 @@ These are all about `--this-collection`.
 - Each order is judged by its own settled tests. A step that would guarantee a field if it ran elsewhere is a supplier.
   Nothing is proposed while a missing field has none, even if a move would rule out the branch that needs it.
   The fields that a supplier tests are each looked at alone, so one may count though no order gives it them all.
+- Once some field has no supplier anywhere, "No column or step guarantees" lists each missing field that no step
+  guarantees in my order, even one that a move would supply.
 - The search tries to supply the missing fields before it tries to rule out the branches that need them. A proposal never
   makes a step drop a field that it needs itself, unless that's already reported for my order.
 - The search may give up, and say so, but never wrongly says that no order exists.
