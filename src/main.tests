@@ -695,3 +695,255 @@ test "one collection: a step is put off until the one that's sure to supply it" 
 
     """
 }
+
+test "a helper's fields are there for a later step" {
+  functions = """
+    def parse_name(name):
+        parts = name.split()
+        return \{"genus": parts[0], "epithet": " ".join(parts[1:])}
+
+    def split_name(r):
+        r.update(parse_name(r["name"]))
+
+    def family(r):
+        r["family"] = look_up(r["genus"])
+    """
+  order = "split_name\nfamily\n"
+  expect run_on(functions, order, "name,collector\nInga vera,A. Mora\n") == 0
+  expect Stdout.out == """
+    2 steps, 2 columns
+
+    Steps
+      1. split_name
+           needs "name"
+           adds "genus", "epithet"
+      2. family
+           needs "genus"
+           adds "family"
+
+    No problems found.
+
+    """
+}
+
+test "a helper's fields are supplied too late" {
+  functions = """
+    def parse_date(text):
+        if "/" in text:
+            day, month, year = text.split("/")
+            return \{"year": year, "month": month}
+        return \{"year": text[:4], "month": text[5:7]}
+
+    def season(r):
+        r["wet"] = 5 <= int(r["month"]) <= 11
+
+    def split_date(r):
+        return \{**r, **parse_date(r["date"])}
+    """
+  order = "season\nsplit_date\n"
+  expect run_on(functions, order, "id,date\n1,03/04/1998\n") == 1
+  expect Stdout.out == """
+    2 steps, 2 columns
+
+    Steps
+      1. season
+           needs "month"
+           adds "wet"
+      2. split_date
+           needs "date"
+           adds "year", "month"
+
+    Missing fields
+      season (step 1) needs "month" at line 8.
+        split_date (step 2) adds it, but too late.
+
+    Proposed order
+      split_date  # moved from step 2
+      season
+
+    1 problem found.
+
+    """
+}
+
+test "a helper's field overwrites a column where it goes into the record" {
+  functions = """
+    def parse_name(name):
+        parts = name.split()
+        return \{"genus": parts[0], "epithet": " ".join(parts[1:])}
+
+    def split_name(r):
+        parts = parse_name(r["name"])
+        r.update(parts)
+        return r
+    """
+  order = "split_name\n"
+  expect run_on(functions, order, "name,genus\nInga vera,Inga\n") == 1
+  expect Stdout.out == """
+    1 step, 2 columns
+
+    Steps
+      1. split_name
+           needs "name"
+           adds "genus", "epithet"
+
+    Overwritten unread
+      split_name (step 1) overwrites "genus" at line 7.
+        Nothing has read the collection's own value.
+
+    1 problem found.
+
+    """
+}
+
+test "a field that a helper doesn't name is still missing" {
+  functions = """
+    def parse_name(name):
+        parts = name.split()
+        return \{"genus": parts[0], "epithet": " ".join(parts[1:])}
+
+    def split_name(r):
+        return r | parse_name(r["name"])
+
+    def label(r):
+        r["label"] = r["genus"] + " " + r["epitet"] + " " + r["author"]
+    """
+  order = "split_name\nlabel\n"
+  expect run_on(functions, order, "id,name\n1,Inga vera\n") == 1
+  expect Stdout.out == """
+    2 steps, 2 columns
+
+    Steps
+      1. split_name
+           needs "name"
+           adds "genus", "epithet"
+      2. label
+           needs "genus", "epitet", "author"
+           adds "label"
+
+    Missing fields
+      label (step 2) needs "epitet" at line 9.
+        It isn't a column, and no other step is known to add it.
+      label (step 2) needs "author" at line 9.
+        It isn't a column, and no other step is known to add it.
+
+    Likely misspellings
+      label (step 2) looks for "epitet" at line 9, which nothing supplies.
+        It's spelled like "epithet", which split_name (step 1) adds.
+
+    No order is proposed
+      No column or step guarantees "epitet", "author".
+
+    3 problems found.
+
+    """
+}
+
+test "a helper's computed key, and an imported helper, leave steps uncertain" {
+  functions = """
+    from gazetteer import locate
+
+    def parse_name(name):
+        parts = name.split()
+        return \{"genus": parts[0], parts[-2]: parts[-1]}
+
+    def split_name(r):
+        r.update(parse_name(r["name"]))
+
+    def place(r):
+        r.update(locate(r["locality"]))
+
+    def label(r):
+        r["label"] = r["genus"] + " " + r["canton"]
+    """
+  order = "split_name\nplace\nlabel\n"
+  expect run_on(functions, order, "name,locality\nInga vera,La Selva\n") == 1
+  expect Stdout.out == """
+    3 steps, 2 columns
+
+    Steps
+      1. split_name (uncertain)
+           needs "name"
+           adds "genus"
+           uncertain: line 8 writes a key that it computes
+      2. place (uncertain)
+           needs "locality"
+           uncertain: line 11 writes a key that it computes
+      3. label
+           needs "genus", "canton"
+           adds "label"
+
+    Missing fields
+      label (step 3) needs "canton" at line 14.
+        It isn't a column, and no other step is known to add it.
+        split_name (step 1) is uncertain, and might add it.
+        place (step 2) is uncertain, and might add it.
+
+    No order is proposed
+      No column or step guarantees "canton".
+
+    1 problem found. There may be more in the uncertain steps: split_name (step 1), place (step 2).
+
+    """
+}
+
+test "one collection: a step that adds a helper's fields is moved" {
+  functions = """
+    def parse_name(name):
+        parts = name.split()
+        return \{"genus": parts[0], "epithet": " ".join(parts[1:])}
+
+    def translate(r):
+        if "especie" in r:
+            r["name"] = r.pop("especie")
+
+    def split_name(r):
+        r |= parse_name(r["name"])
+
+    def utm(r):
+        if "norte" in r:
+            r["grid"] = r["norte"] + " " + r["este"]
+
+    def family(r):
+        r["family"] = look_up(r["genus"])
+    """
+  order = "translate\nfamily\nsplit_name\nutm\n"
+  expect run_on(functions, order, "numero,especie\n1,Inga vera\n", is_one_collection: true) == 1
+  expect Stdout.out == """
+    4 steps, 2 columns
+
+    Steps
+      1. translate
+           may read "especie"
+           may add "name"
+           removes "especie"
+      2. family
+           needs "genus"
+           adds "family"
+      3. split_name
+           needs "name"
+           adds "genus", "epithet"
+      4. utm
+           needs "este"
+           may read "norte"
+           may add "grid"
+
+    Settled by this collection
+      translate (step 1) finds "especie".
+      translate (step 1) is sure to add "name".
+      utm (step 4) doesn't find "norte".
+
+    Missing fields
+      family (step 2) needs "genus" at line 17.
+        split_name (step 3) adds it, but too late.
+
+    Proposed order
+      translate
+      split_name  # moved from step 3
+      family
+      utm
+
+    1 problem found.
+
+    """
+}

@@ -550,3 +550,100 @@ test "a new dictionary that may have other keys adds and removes" {
   )
   expect unseen(body) == Unseen { adds: true, removes: true }
 }
+
+// The step's first line is line 3, and the helper is `parse`.
+fn traced_with_parser(helper: Str, body: Str) -> Text {
+  start = "import ours\ndef step(r):\n  {body.replace("\n", "\n  ")}\n"
+  traced_file("{start}def parse(x, key='c'):\n  {helper.replace("\n", "\n  ")}\n{parsers}")
+}
+
+const parsers = """
+  KEY = 'b'
+  def base(x): return \{'a': x}
+  def spread(*parts, **named): return \{'a': parts}
+  @ours.cached
+  def cached(x): return \{'a': x}
+  async def later(x): return \{'a': x}
+  def each_of(x):
+    yield x
+    return \{'a': x}
+  DEFAULTS = base(1)
+  """
+
+const computed_write = "uncertain: line 3 writes a key that it computes"
+
+test "a helper's result counts wherever a written-out dictionary does" {
+  body = each(
+    "r.update(NEW)",
+    "r.update(z=1, **NEW)",
+    "r |= NEW",
+    "return r | NEW",
+    "return NEW | r",
+    "return \{**r, **NEW}",
+    "return dict(r, **NEW)",
+    "return NEW",
+    "if c: r.update(NEW)",
+    "try: r.update(NEW)\nexcept ValueError: pass",
+    "new = NEW\nr.update(new)",
+    "new = NEW\ndel new['a']\nr.update(new)",
+    "new = NEW\nours.spoil(new)\nr.update(new)",
+    "if c: new = NEW\nelse: new = NEW\nr.update(new)",
+    "for k, v in NEW.items(): r[k] = v",
+    "r['z'] = NEW",
+  )
+  call = each("parse(v)", "parse(x=v)", "parse(*v)", "parse(r)")
+  expect traced_with_parser("return \{'a': f(), 'b': f()}", body.replace("NEW", call))
+    == traced(body.replace("NEW", "\{'a': f(), 'b': f()}")).replace("line 3", "line 4")
+}
+
+test "a helper may write its dictionary out in any of the ways that a step may" {
+  helper = each(
+    "return dict(a=x, b=x)",
+    "return \{'a': x, KEY: x}",
+    "return \{**base(x), 'b': x}",
+    "return base(x) | \{'b': x}",
+    "if not x: raise ValueError\nreturn \{'a': x, 'b': x}",
+    "return \{'a': parse(x[1:]), 'b': x}",
+  )
+  expect traced_with_parser(helper, "r.update(parse(r['v']))") == "needs v; adds a, b"
+}
+
+test "a key may be a string that the helper is passed" {
+  helper = "return \{key: x}"
+  expect traced_with_parser(helper, "r.update(parse(v), **parse(v, 'd'))") == "adds c, d"
+  expect traced_with_parser(helper, "r.update(parse(*v))") == computed_write
+  expect traced_with_parser(helper, "r.update(spread(1, 2, a=3))") == "adds a"
+}
+
+test "the keys beside a helper's computed one still count" {
+  helper = each(
+    "return \{'a': 1, x: 1}",
+    "return \{**x, 'a': 1}",
+    "return \{**parse(x), 'a': 1}",
+    "more = \{'b': 1}\nmore.clear()\nreturn \{'a': 1, **more}",
+  )
+  expect traced_with_parser(helper, "r.update(parse(v))") == "adds a; {computed_write}"
+}
+
+test "a helper that may return anything else leaves the step uncertain" {
+  helper = each(
+    "if x: return \{'a': 1}",
+    "if x: return \{'a': 1}\nreturn",
+    "return \{'a': 1} if x else None",
+    "if x: return \{'a': 1}\nreturn ours.parse(x)",
+    "if x: return \{'a': 1}\nreturn dict(zip(x, x))",
+    "if x: return \{'a': 1}\nreturn x | 1",
+    "try: return \{'a': int(x)}\nexcept ValueError: pass",
+    "try: f()\nexcept* ValueError: pass\nreturn \{'a': 1}",
+    "return \{k: 1 for k in x}",
+    "base = x\nreturn base(x)",
+    "return parse(x)",
+    "raise ValueError",
+  )
+  expect traced_with_parser(helper, "r.update(parse(v))") == computed_write
+}
+
+test "so does one that isn't a plain function in the file, or isn't called by the step" {
+  result = each("ours.parse(v)", "cached(v)", "later(v)", "each_of(v)", "DEFAULTS")
+  expect traced_with_parser("pass", "r.update({result})") == computed_write
+}

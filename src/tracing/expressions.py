@@ -89,7 +89,7 @@ class Expressions:
 
     def bind(self, name, value):
         scope = self.frame.scope
-        if isinstance(value, Table) and name in scope.handed_on and name in scope.changeable:
+        if isinstance(value, Table) and name in scope.handed_on and name in scope.changeable and not self.is_aside:
             value = self.start_tracing([value])
         if may_be_record(value) and name in scope.shared:
             self.graph.lose_track(f"shares {name} with code that may run at any time")
@@ -289,9 +289,9 @@ class Expressions:
 
         values = self.evaluate_arguments(node)
         if any(isinstance(value, Record) for value in values) and (function := self.helper(node)):
-            return self.call_helper(function, node, values)
+            return self.call_helper(function, node, self.given_values(function, node, values))
         self.call_unfollowed(node, name, values, is_logging)
-        return LOGGER if name == "logging.getLogger" else UNKNOWN
+        return LOGGER if name == "logging.getLogger" else self.result_of(node, values)
 
     def call_unfollowed(self, node, name, values, is_logging):
         if name in CONVERTERS and len(values) == 1:

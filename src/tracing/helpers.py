@@ -13,12 +13,17 @@ RESULT = "return"  # No variable can have this name.
 class Helpers:
     """This is a part of steps.Tracer."""
 
-    def helper(self, call):
-        """Returns the function that a call runs, if it can be traced as if it were written there."""
+    def callee(self, call):
+        """Returns the function in this file that a call runs, unless it's running already."""
         if not isinstance(call.func, ast.Name) or self.frame.is_local(call.func.id):
             return None
         function = self.module.function(call.func.id)
-        if function is None or function in self.frame.callers:
+        return None if function in self.frame.callers else function
+
+    def helper(self, call):
+        """Returns the function that a call runs, if it can be traced as if it were written there."""
+        function = self.callee(call)
+        if function is None:
             return None
 
         positional, keywords = positional_parameters(function), [keyword.arg for keyword in call.keywords]
@@ -42,10 +47,12 @@ class Helpers:
         ]
         return {name: Literal(default.value) for name, default in defaults if isinstance(default, ast.Constant)}
 
-    def run_helper(self, function, call, values, is_condition):
-        """Returns each point at which the helper returns, with its result there."""
+    def given_values(self, function, call, values):
         names = positional_parameters(function)[: len(call.args)] + [word.arg for word in call.keywords]
-        given = self.default_values(function) | dict(zip(names, values))
+        return self.default_values(function) | dict(zip(names, values))
+
+    def run_helper(self, function, given, is_condition):
+        """Returns each point at which the helper returns, with its result there."""
         caller = self.frame
         self.frame = Frame(Scope(function, self.module), (*caller.callers, function), is_condition)
         for name in parameters(function):
@@ -62,9 +69,9 @@ class Helpers:
         self.frame = caller
         return ends
 
-    def call_helper(self, function, call, values):
+    def call_helper(self, function, call, given):
         variable, ends = (self.frame, call), []
-        for point, result in self.run_helper(function, call, values, is_condition=False):
+        for point, result in self.run_helper(function, given, is_condition=False):
             self.graph.here = point
             self.graph.assign(variable, result)
             ends.append(self.graph.here)
@@ -72,8 +79,8 @@ class Helpers:
         return self.graph.take(variable)
 
     def branch_on_helper(self, function, call):
-        outcomes = []
-        for point, result in self.run_helper(function, call, self.evaluate_arguments(call), is_condition=True):
+        outcomes, given = [], self.given_values(function, call, self.evaluate_arguments(call))
+        for point, result in self.run_helper(function, given, is_condition=True):
             self.graph.here = point
             outcomes.append(self.branch_on_value(result, bool))
         self.graph.join([held for held, _ in outcomes])

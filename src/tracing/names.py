@@ -81,6 +81,19 @@ def names_handed_on(function):
     return {node.id for node in used if isinstance(node, ast.Name)}
 
 
+def returned_values(function):
+    """Returns each expression whose value the function may return, with None for a bare `return`."""
+    pending = [node.value for node in walk_scope(function.body) if isinstance(node, ast.Return)]
+    values = []
+    while pending:
+        match pending.pop():
+            case ast.IfExp(body=one, orelse=other):
+                pending += [one, other]
+            case value:
+                values.append(value)
+    return values
+
+
 def conjuncts(test):
     if isinstance(test, ast.BoolOp) and isinstance(test.op, ast.And):
         return [part for operand in test.values for part in conjuncts(operand)]
@@ -129,7 +142,7 @@ class Module:
         self.bindings = bindings(tree.body)
         self.reassignable = declared(ast.Global, tree)
         self.top_level = set(tree.body)
-        self.read_only_parameters = {}  # A cache.
+        self.read_only_parameters, self.writers_out = {}, {}  # These are caches.
 
         # What each imported name stands for, such as "copy.deepcopy".
         self.imports = {}
@@ -165,6 +178,29 @@ class Module:
             positional = positional_parameters(function) if function else []
             self.read_only_parameters[name] = [parameter not in changeable for parameter in positional]
         return self.read_only_parameters[name]
+
+    def writes_out(self, function):
+        """Whether each of the function's returns has the form of a dictionary that's written out."""
+        if function not in self.writers_out:
+            self.writers_out[function] = self.has_written_out_returns(function)
+        return self.writers_out[function]
+
+    def has_written_out_returns(self, function):
+        seen, pending = {function}, [function]
+        while pending:
+            for value in returned_values(pending.pop()) or [None]:
+                match value:
+                    case ast.Dict() | ast.BinOp(op=ast.BitOr()):
+                        pass
+                    case ast.Call(func=ast.Name(id=name)) if self.library_name(name) == "dict":
+                        if value.args and not value.keywords:
+                            return False
+                    case ast.Call(func=ast.Name(id=name)) if other := self.function(name):
+                        pending += {other} - seen
+                        seen.add(other)
+                    case _:
+                        return False
+        return True
 
     def library_name(self, name):
         """Returns the full name of the builtin or the import that a global name stands for."""

@@ -13,16 +13,22 @@ from .loops import Loops
 from .names import Module, Scope, bindings, changeable_names, positional_parameters
 from .own_keys import OwnKeys
 from .refusals import Refusals
+from .results import Asides, Results
 from .values import GIVEN, MAYBE_RECORD, UNKNOWN, Literal, Record, SameKeys, Table, as_setting, elements, lasting
 
 
-class Tracer(Displays, Expressions, Handlers, Helpers, Loops, OwnKeys, Refusals):
+class Tracer(Displays, Expressions, Handlers, Helpers, Loops, OwnKeys, Refusals, Results):
     """Traces one step. Each kind of node has a method, run_Kind or evaluate_Kind."""
 
-    def __init__(self, module, graph, frame):
+    def __init__(self, module, graph, frame, asides=None):
         self.module = module
         self.graph = graph
         self.frame = frame
+        self.is_aside = asides is not None  # Whether it's only tracing a helper for its result.
+        self.asides = asides or Asides()
+
+    def aside(self, graph):
+        return Tracer(self.module, graph, self.frame, self.asides)
 
     def run(self, statements):
         for statement in statements:

@@ -1,0 +1,44 @@
+"""Finds the keys of the written-out dictionaries that a helper returns.
+
+A helper that isn't given the record can't do anything to it. So it's traced aside, in a graph that's thrown away,
+and only its result reaches the step.
+"""
+from contextlib import suppress
+
+from .graph import MAX_NODES, Graph, TooLarge
+from .values import UNKNOWN, Literal, Table
+
+
+class Asides:
+    """What's been traced aside for one step."""
+
+    def __init__(self):
+        self.results = {}
+        self.nodes = 0
+
+
+class Results:
+    """This is a part of steps.Tracer."""
+
+    def result_of(self, call, values):
+        """Returns what's known of the result of a call that isn't followed."""
+        function = self.callee(call)
+        is_in_step = self.frame.callers and self.graph.is_reachable()
+        if not (is_in_step and function and self.module.writes_out(function)):
+            return UNKNOWN
+
+        # Each new set of constants takes a trace of its own, so in the end a long loop has to do without them.
+        is_affordable = self.asides.nodes < MAX_NODES
+        given = self.given_values(function, call, values) if is_affordable and self.helper(call) else {}
+        constants = {name: value for name, value in given.items() if isinstance(value, Literal)}
+        case = function, repr(constants)
+        if case not in self.asides.results:
+            self.asides.results[case] = self.trace_aside(function, call, constants)
+        return self.asides.results[case]
+
+    def trace_aside(self, function, call, given):
+        aside, result = self.aside(Graph(function.lineno)), UNKNOWN
+        with suppress(RecursionError, TooLarge):
+            result = aside.call_helper(function, call, given)
+        self.asides.nodes += len(aside.graph.nodes)
+        return result if isinstance(result, Table) and not aside.graph.doubts else UNKNOWN
