@@ -560,6 +560,7 @@ fn traced_with_parser(helper: Str, body: Str) -> Text {
 const parsers = """
   KEY = 'b'
   def base(x): return \{'a': x}
+  def either(x): return \{'a': x} if x else \{'b': x}
   def spread(*parts, **named): return \{'a': parts}
   @ours.cached
   def cached(x): return \{'a': x}
@@ -646,4 +647,40 @@ test "a helper that may return anything else leaves the step uncertain" {
 test "so does one that isn't a plain function in the file, or isn't called by the step" {
   result = each("ours.parse(v)", "cached(v)", "later(v)", "each_of(v)", "DEFAULTS")
   expect traced_with_parser("pass", "r.update({result})") == computed_write
+}
+
+test "a key that's in only some of a helper's returns isn't guaranteed" {
+  helper = each(
+    "if c: return \{'a': 1}\nreturn \{'b': 1, 'a': 2}",
+    "return \{'a': 1, 'b': 1} if c else base(1)",
+    "try: return \{'a': 1, 'b': f()}\nexcept ValueError: return \{'a': 1}",
+    "try:\n  if c: return \{'a': 1}\n  return \{'a': 1, 'b': 1}\nfinally: f()",
+    "for y in ys: return \{'a': 1, 'b': y}\nreturn \{'a': 1}",
+    "return \{'a': None, **either(c)}",
+  )
+  body = each("r.update(parse(X))", "return r | parse(X)", "new = parse(X)\nr.update(new)")
+  expect traced_with_parser(helper, body.replace("X", each("v", "r"))) == "adds a; may add b"
+}
+
+test "a helper's returns may have the same keys with other values" {
+  helper = "if c: return \{'a': True}\nreturn \{'a': False}"
+  body = "new = parse({each("v", "r")})\nr.update(new)\nif new['a']: r['b'] = 1"
+  expect traced_with_parser(helper, body) == "adds a; may add b"
+}
+
+test "a constant that a helper is passed may decide its return, but a module's switch doesn't" {
+  helper = "if x: return \{'a': 1}\nreturn \{}"
+  expect traced_with_parser(helper, "r.update(parse(True))") == "adds a"
+  expect traced_with_parser(helper, "parse('b')\nr.update(parse(KEY))") == "may add a"
+}
+
+test "a computed key in one of a helper's returns leaves the step uncertain" {
+  helper = "if c: return \{k: 1}\nreturn \{'a': 1}"
+  expect traced_with_parser(helper, "r.update(parse({each("v", "r")}))")
+    == "may add a; {computed_write}"
+}
+
+test "a step may call such helpers any number of times" {
+  body = "r.update(parse({each("v", "r")}))\n".repeat(20) + "return dict(r)"
+  expect traced_with_parser("return either(c)", body) == "may add a, b"
 }

@@ -4,7 +4,7 @@ from itertools import chain
 
 from stet import Use
 
-from .values import UNKNOWN, Items, Literal, Record, SameKeys, Table, as_key, lasting
+from .values import UNKNOWN, Choice, Items, Literal, Record, SameKeys, Table, as_key, has_unknown_key, lasting
 
 
 class Displays:
@@ -53,7 +53,7 @@ class Displays:
                 return self.start_tracing(chain([Table(tuple(entries)), part], parts))
             entries += self.entries(part)
         table = Table(tuple(entries))
-        if not table.is_complete():
+        if has_unknown_key(table):
             self.graph.may_copy_keys()
         return table
 
@@ -74,7 +74,11 @@ class Displays:
                 self.access(Use.write, record, part.key)
             else:
                 for key, _ in self.entries(part):
-                    self.access(Use.write, record, key)
+                    if isinstance(key, Choice):
+                        for one in key.named:
+                            self.write_if_returned(record, one, key)
+                    else:
+                        self.access(Use.write, record, key)
 
     def view(self, table, method):
         if not table.is_complete():

@@ -5,7 +5,7 @@ from stet import Action
 
 from .expressions import Frame
 from .names import Scope, parameters, positional_parameters
-from .values import NONE, UNKNOWN, Literal, Lookup, Record, SameKeys
+from .values import NONE, UNKNOWN, Literal, Lookup, Record, SameKeys, as_table
 
 RESULT = "return"  # No variable can have this name.
 
@@ -76,7 +76,7 @@ class Helpers:
             self.graph.assign(variable, result)
             ends.append(self.graph.here)
         self.graph.join(ends)
-        return self.graph.take(variable)
+        return as_table(self.graph.take(variable))
 
     def branch_on_helper(self, function, call):
         outcomes, given = [], self.given_values(function, call, self.evaluate_arguments(call))
@@ -107,7 +107,7 @@ class Helpers:
                 self.graph.here = start
                 self.run_Return(ast.Return(value=arm))
         else:
-            self.leave(self.evaluate(node.value))
+            self.leave(self.as_result(self.evaluate(node.value)))
 
     def leave(self, result):
         self.graph.assign((self.frame, RESULT), result)

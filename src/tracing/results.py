@@ -5,8 +5,10 @@ and only its result reaches the step.
 """
 from contextlib import suppress
 
+from stet import Action, Use
+
 from .graph import MAX_NODES, Graph, TooLarge
-from .values import UNKNOWN, Literal, Table
+from .values import UNKNOWN, Choice, Literal, Returns, Table
 
 
 class Asides:
@@ -42,3 +44,19 @@ class Results:
             result = aside.call_helper(function, call, given)
         self.asides.nodes += len(aside.graph.nodes)
         return result if isinstance(result, Table) and not aside.graph.doubts else UNKNOWN
+
+    def as_result(self, value):
+        """Keeps a written-out dictionary that a helper returns apart from the others that it may."""
+        is_in_helper = len(self.frame.callers) > 1
+        if not (isinstance(value, Table) and is_in_helper and self.module.writes_out(self.frame.scope.function)):
+            return value
+        self.graph.emit(Action.nothing)
+        return Returns({self.graph.here.node: value})
+
+    def write_if_returned(self, record, key, choice):
+        if key in choice.sure:
+            return self.access(Use.write, record, key)
+
+        start = self.graph.here
+        self.access(Use.write, record, key)
+        self.graph.join([start, self.graph.here])

@@ -1,5 +1,7 @@
 """What the tracer knows about the value of an expression."""
+from collections import defaultdict
 from dataclasses import dataclass, field, replace
+from functools import reduce
 
 # Anything that isn't one of the dictionaries that are being traced.
 UNKNOWN = object()
@@ -50,11 +52,48 @@ class Items:
 class Table:
     """A dictionary that's written out in the code, and isn't being traced."""
 
-    entries: tuple  # Pairs of a key and a value. A key that isn't known is UNKNOWN.
+    entries: tuple  # Pairs of a key and a value. A key that isn't known is UNKNOWN, and a Choice stands for several.
     constant: str | None = field(default=None, compare=False)  # The module's constant that it is.
 
     def is_complete(self):
-        return all(key is not UNKNOWN for key, _ in self.entries)
+        return all(isinstance(key, Literal) for key, _ in self.entries)
+
+
+class Option:
+    """The keys of one of a helper's returns, as a Table has them."""
+
+    def __init__(self, keys):
+        self.keys = keys
+        self.named = dict.fromkeys(one for key in keys for one in (key.named if isinstance(key, Choice) else [key]))
+        self.sure = {one for key in keys for one in (key.sure if isinstance(key, Choice) else [key])}
+
+
+class Choice:
+    """The keys of a helper's result, where they depend on which return is taken."""
+
+    def __init__(self, options):
+        self.options = options
+        self.named = dict.fromkeys(key for option in options for key in option.named)  # Those that it may have.
+        self.sure = set.intersection(*(option.sure for option in options))
+
+
+@dataclass(frozen=True)
+class Returns:
+    """The written-out dictionaries that a helper may be about to return."""
+
+    tables: dict  # Each is under the node that leads to it.
+
+    def table(self):
+        """Returns one dictionary that stands for them all."""
+        alike = defaultdict(list)
+        for _, table in sorted(self.tables.items()):
+            entries = dict(table.entries)
+            alike[tuple(entries)].append(entries)
+
+        keys, *others = alike
+        if others or any(isinstance(key, Choice) for key in keys):
+            return Table(((Choice(list(map(Option, alike))), UNKNOWN),))
+        return Table(tuple((key, reduce(either, (entries[key] for entries in alike[keys]))) for key in keys))
 
 
 @dataclass(frozen=True)
@@ -135,11 +174,21 @@ def has_setting(value):
 def either(first, second):
     if first is second:
         return first
+    if isinstance(first, Returns) and isinstance(second, Returns):
+        return Returns(first.tables | second.tables)
     if first == second:
         return as_setting(first) if has_setting(second) else first
     if isinstance(first, Lookup) and replace(first, is_stale=not first.is_stale) == second:
         return replace(first, is_stale=True)
     return MAYBE_RECORD if may_be_record(first) or may_be_record(second) else UNKNOWN
+
+
+def as_table(value):
+    return value.table() if isinstance(value, Returns) else value
+
+
+def has_unknown_key(table):
+    return any(UNKNOWN in key.named if isinstance(key, Choice) else key is UNKNOWN for key, _ in table.entries)
 
 
 def as_key(value):
