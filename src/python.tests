@@ -684,3 +684,37 @@ test "a step may call such helpers any number of times" {
   body = "r.update(parse({each("v", "r")}))\n".repeat(20) + "return dict(r)"
   expect traced_with_parser("return either(c)", body) == "may add a, b"
 }
+
+test "a helper may keep its dictionary in a variable, if nothing changes it" {
+  helper = each(
+    "if c: return \{'a': 1}\nout = \{'a': 1, 'b': 1}\nreturn out",
+    "if c: out = \{'a': 1}\nelse: out = \{'a': 2, 'b': 2}\nreturn out",
+    "out: dict = \{'a': 1, 'b': 1}\nreturn out if out['b'] > c else \{'a': 1}",
+  )
+  expect traced_with_parser(helper, "r.update(parse({each("v", "r")}))") == "adds a; may add b"
+}
+
+test "a variable that may be changed isn't a written-out dictionary" {
+  change = each(
+    "del out['a']",
+    "out['b'] = 1",
+    "ours.spoil(out)",
+    "same = out\nsame.clear()",
+    "def get(): return out\nget().clear()",
+    "for out in x: pass",
+    "if c: out = x",
+    "locals()['out'].clear()",
+  )
+  helper = "out = \{'a': 1}\n{change}\nreturn out"
+  expect traced_with_parser(helper, "r.update(parse(v))") == computed_write
+}
+
+test "a variable that's returned by a helper that's given the record is still followed" {
+  expect traced_with_parser("out = \{'a': 1}\nreturn out", "new = parse(r)\nr |= new") == "adds a"
+}
+
+test "a helper that's given the record may still return a copy of it or a new one" {
+  helper = "if c: out = \{'a': 1}\nelse: out = \{**x, 'a': 2}\nreturn out"
+  expect traced_with_parser(helper, "return parse(r)")
+    == "adds a; may remove every field that it doesn't name"
+}

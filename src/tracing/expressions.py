@@ -7,7 +7,7 @@ from .clues import Clues
 from .graph import EVERY_KEY, NOWHERE
 from .values import (
     LOGGER, MAYBE_RECORD, NONE, UNKNOWN, Items, Literal, Lookup, OwnKey, Record, SameKeys, Table,
-    are_fixed_strings, as_fixed, as_key, lasting, may_be_record,
+    are_fixed_strings, as_fixed, as_key, as_table, lasting, may_be_record,
 )
 
 COMPUTED = {
@@ -85,10 +85,12 @@ class Expressions:
     def load(self, name):
         if not self.frame.is_local(name):
             return self.module.constants.get(name, UNKNOWN)
-        return self.graph.here.variables.get(self.frame.variable(name), UNKNOWN)
+        return as_table(self.graph.here.variables.get(self.frame.variable(name), UNKNOWN))
 
     def bind(self, name, value):
         scope = self.frame.scope
+        if isinstance(value, Table) and self.is_only_returned(name):
+            value = self.as_kept_result(value)
         if isinstance(value, Table) and name in scope.handed_on and name in scope.changeable and not self.is_aside:
             value = self.start_tracing([value])
         if may_be_record(value) and name in scope.shared:

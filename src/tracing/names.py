@@ -81,17 +81,38 @@ def names_handed_on(function):
     return {node.id for node in used if isinstance(node, ast.Name)}
 
 
-def returned_values(function):
-    """Returns each expression whose value the function may return, with None for a bare `return`."""
-    pending = [node.value for node in walk_scope(function.body) if isinstance(node, ast.Return)]
-    values = []
+def arms(values):
+    """Replaces each conditional expression by its two arms."""
+    found, pending = [], list(values)
     while pending:
         match pending.pop():
             case ast.IfExp(body=one, orelse=other):
                 pending += [one, other]
             case value:
-                values.append(value)
-    return values
+                found.append(value)
+    return found
+
+
+class Returned:
+    """What one function returns."""
+
+    def __init__(self, function, module):
+        nodes = list(walk_scope(function.body))
+        returned = arms(node.value for node in nodes if isinstance(node, ast.Return))
+        assigned = {node.targets[0]: node.value for node in nodes if isinstance(node, ast.Assign)}
+        assigned |= {node.target: node.value for node in nodes if isinstance(node, ast.AnnAssign)}
+        bound = bindings(function.body)
+
+        # The variables that it returns just as they were assigned.
+        self.variables = {value.id for value in returned if isinstance(value, ast.Name)} & bound.keys()
+        self.variables -= {*parameters(function), *changeable_names(function, module, harmless=returned)}
+        # The expressions that it gets its results from. None stands for anything else.
+        self.sources = [value for value in returned or [None] if getattr(value, "id", None) not in self.variables]
+        self.sources += arms(assigned.get(target) for name in self.variables for target in bound[name])
+        # Whether it returns some dictionary as it writes it out, and none that could be a copy of another.
+        self.is_direct = any(isinstance(value, ast.Dict) for value in returned) and all(
+            isinstance(source, ast.Dict) and None not in source.keys for source in self.sources
+        )
 
 
 def conjuncts(test):
@@ -142,7 +163,7 @@ class Module:
         self.bindings = bindings(tree.body)
         self.reassignable = declared(ast.Global, tree)
         self.top_level = set(tree.body)
-        self.read_only_parameters, self.writers_out = {}, {}  # These are caches.
+        self.read_only_parameters, self.returned, self.writers_out = {}, {}, {}  # These are caches.
 
         # What each imported name stands for, such as "copy.deepcopy".
         self.imports = {}
@@ -179,6 +200,11 @@ class Module:
             self.read_only_parameters[name] = [parameter not in changeable for parameter in positional]
         return self.read_only_parameters[name]
 
+    def returned_by(self, function):
+        if function not in self.returned:
+            self.returned[function] = Returned(function, self)
+        return self.returned[function]
+
     def writes_out(self, function):
         """Whether each of the function's returns has the form of a dictionary that's written out."""
         if function not in self.writers_out:
@@ -188,7 +214,7 @@ class Module:
     def has_written_out_returns(self, function):
         seen, pending = {function}, [function]
         while pending:
-            for value in returned_values(pending.pop()) or [None]:
+            for value in self.returned_by(pending.pop()).sources:
                 match value:
                     case ast.Dict() | ast.BinOp(op=ast.BitOr()):
                         pass

@@ -45,10 +45,20 @@ class Results:
         self.asides.nodes += len(aside.graph.nodes)
         return result if isinstance(result, Table) and not aside.graph.doubts else UNKNOWN
 
+    def is_in_such_helper(self):
+        return len(self.frame.callers) > 1 and self.module.writes_out(self.frame.scope.function)
+
+    def is_only_returned(self, name):
+        return self.is_in_such_helper() and name in self.module.returned_by(self.frame.scope.function).variables
+
+    def as_kept_result(self, table):
+        """Like `as_result`, for a variable. A helper that's given the record traces that, unless its other results aren't."""
+        is_traced = not (self.is_aside or self.module.returned_by(self.frame.scope.function).is_direct)
+        return table if is_traced else self.as_result(table)
+
     def as_result(self, value):
         """Keeps a written-out dictionary that a helper returns apart from the others that it may."""
-        is_in_helper = len(self.frame.callers) > 1
-        if not (isinstance(value, Table) and is_in_helper and self.module.writes_out(self.frame.scope.function)):
+        if not (isinstance(value, Table) and self.is_in_such_helper()):
             return value
         self.graph.emit(Action.nothing)
         return Returns({self.graph.here.node: value})
