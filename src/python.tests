@@ -718,3 +718,33 @@ test "a helper that's given the record may still return a copy of it or a new on
   expect traced_with_parser(helper, "return parse(r)")
     == "adds a; may remove every field that it doesn't name"
 }
+
+test "a helper's result is written at the line where it goes into the record" {
+  body = each(
+    "f()\nf()\nr.update(NEW)\nreturn dict(r)",
+    "new = NEW\nf()\nr.update(new)",
+    "new = NEW\nnew['z'] = 1\nr.update(new)",
+    "new = NEW\nif new:\n  r.update(new)\nr.update(new)",
+    "new = \{}\nnew.update(NEW)\nr.update(new)",
+    "new = \{'z': 1, **NEW}\nprint(new)\nout = \{**new, **r}\nreturn dict(out)",
+    "if c: return dict(r)\nnew = NEW; print(new)\nreturn \{**r, **new}",
+    "f()\nout = dict(r)\nout.update(NEW)\nreturn dict(out)",
+    "f()\nf()\nreturn NEW",
+  )
+  helper = each(
+    "return \{'a': 1, k: 1}",
+    "return \{k: 1, 'a': 1} if c else \{}",
+    "out = \{k: 1, 'a': 1}; return out",
+  )
+  lines = body.replace("NEW", each("parse(v)", "parse(r)")).replace("\n", "\n  ")
+  step = steps.read("def step(r):\n  {lines}\ndef parse(x): {helper}\n", ["step"])[0]
+  expect step.named["a"] == 4 and step.writes["a"].all(write => write.line == 4)
+  expect step.doubts.filter(doubt => doubt.reason == :computed_write).map(doubt => doubt.line).min()
+    == 4
+}
+
+test "a key that a helper's dictionary has twice is written once" {
+  helper = each("\{**base(x), 'a': 1}", "\{**either(x), 'a': 1}")
+  source = "def step(r): r.update(parse(v))\ndef parse(x): return {helper}\n{parsers}"
+  expect steps.read(source, ["step"])[0].writes["a"].size == 1
+}

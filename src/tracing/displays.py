@@ -4,7 +4,7 @@ from itertools import chain
 
 from stet import Use
 
-from .values import UNKNOWN, Choice, Items, Literal, Record, SameKeys, Table, as_key, has_unknown_key, lasting
+from .values import UNKNOWN, Items, Literal, Record, SameKeys, Table, as_key, has_unknown_key, lasting
 
 
 class Displays:
@@ -47,12 +47,13 @@ class Displays:
 
     def combine(self, parts):
         """Returns a new dictionary with the entries of all these."""
-        parts, entries = iter(parts), []
+        parts, entries, is_returned = iter(parts), [], False
         for part in parts:
             if isinstance(part, Record):
-                return self.start_tracing(chain([Table(tuple(entries)), part], parts))
+                return self.start_tracing(chain([Table(tuple(entries), is_returned=is_returned), part], parts))
             entries += self.entries(part)
-        table = Table(tuple(entries))
+            is_returned |= isinstance(part, Table) and part.is_returned
+        table = Table(tuple(entries), is_returned=is_returned)
         if has_unknown_key(table):
             self.graph.may_copy_keys()
         return table
@@ -72,13 +73,11 @@ class Displays:
                 self.graph.merge(part, record)
             elif isinstance(part, SameKeys):
                 self.access(Use.write, record, part.key)
+            elif isinstance(part, Table) and part.is_returned:
+                self.write_result(record, part)
             else:
                 for key, _ in self.entries(part):
-                    if isinstance(key, Choice):
-                        for one in key.named:
-                            self.write_if_returned(record, one, key)
-                    else:
-                        self.access(Use.write, record, key)
+                    self.access(Use.write, record, key)
 
     def view(self, table, method):
         if not table.is_complete():

@@ -22,6 +22,8 @@ class Point:
     secured: frozenset = frozenset()  # Those that every path has found or written.
     # For each key that's been through a test that isn't followed, the outcomes that lead here without it.
     tested: dict = field(default_factory=dict)
+    # Pairs of a traced dictionary and what it may hold: GIVEN's fields, or the nodes that wrote a helper's result.
+    held: frozenset = frozenset({(GIVEN, GIVEN)})
 
 
 NOWHERE = Point(None, {})
@@ -59,6 +61,7 @@ class Graph:
         self.losses = defaultdict(set)  # Those that may take one away.
         self.copies = set()  # The dictionaries that got all of the record's fields from it.
         self.with_computed_keys = set()
+        self.placed = set()  # The helpers' results that have gone into the record or a copy of it.
         self.removals = 0  # How often earlier lookups have gone out of date.
         self.is_mixed_up = False
 
@@ -74,6 +77,7 @@ class Graph:
         doubts = [
             Doubt(line, reason, all(listing and listing not in stale for _, listing in uses), [node for node, _ in uses])
             for (line, reason), uses in self.doubts.items()
+            if uses
         ]
         return Function(Flow(self.nodes, self.is_mixed_up), doubts)
 
@@ -128,7 +132,8 @@ class Graph:
         found = reduce(frozenset.intersection, (source.found for source in sources))
         secured = reduce(frozenset.intersection, (source.secured for source in sources))
         dicts = max(source.dicts for source in sources)
-        self.move_to(Point(len(self.nodes) - 1, variables, dicts, found, secured, tested_after(sources)))
+        held = reduce(frozenset.union, (source.held for source in sources))
+        self.move_to(Point(len(self.nodes) - 1, variables, dicts, found, secured, tested_after(sources), held))
 
     def move_to(self, point):
         self.here = point
@@ -204,6 +209,30 @@ class Graph:
             self.with_computed_keys.add(target)
         self.emit(Action.merge(Merge(source.number, target.number)))
         self.gains[target].add(self.here.node)
+        self.bring_results_here(source)
+        for content in self.held_by(source):
+            self.hold(target, content)
+
+    def held_by(self, record):
+        return {content for holder, content in self.here.held if holder == record}
+
+    def hold(self, record, content):
+        if (record, GIVEN) in self.here.held:
+            self.placed.add(content)
+        elif self.is_reachable():
+            self.move_to(replace(self.here, held=self.here.held | {(record, content)}))
+
+    def bring_results_here(self, record):
+        """Gives this line to the writes of each helper's result in a dictionary that's still apart from the record."""
+        contents = self.held_by(record)
+        if GIVEN in contents:
+            return
+        for node in sorted(node for nodes in contents - self.placed for node in nodes):
+            old = self.nodes[node].line, Reason.computed_write
+            self.nodes[node] = self.nodes[node]._replace(line=self.line)
+            if (node, None) in self.doubts.get(old, ()):
+                self.doubts[old].remove((node, None))
+                self.doubts[self.line, Reason.computed_write].append((node, None))
 
     def finish(self, record):
         # A step that refills an empty dictionary by computed keys is copying the record in its own

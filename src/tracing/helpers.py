@@ -76,7 +76,9 @@ class Helpers:
             self.graph.assign(variable, result)
             ends.append(self.graph.here)
         self.graph.join(ends)
-        return as_table(self.graph.take(variable))
+        result = as_table(self.graph.take(variable))
+        self.graph.bring_results_here(result)
+        return result
 
     def branch_on_helper(self, function, call):
         outcomes, given = [], self.given_values(function, call, self.evaluate_arguments(call))

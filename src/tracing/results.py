@@ -4,6 +4,7 @@ A helper that isn't given the record can't do anything to it. So it's traced asi
 and only its result reaches the step.
 """
 from contextlib import suppress
+from dataclasses import replace
 
 from stet import Action, Use
 
@@ -54,7 +55,7 @@ class Results:
     def as_kept_result(self, table):
         """Like `as_result`, for a variable. A helper that's given the record traces that, unless its other results aren't."""
         is_traced = not (self.is_aside or self.module.returned_by(self.frame.scope.function).is_direct)
-        return table if is_traced else self.as_result(table)
+        return replace(table, is_returned=True) if is_traced else self.as_result(table)
 
     def as_result(self, value):
         """Keeps a written-out dictionary that a helper returns apart from the others that it may."""
@@ -62,6 +63,17 @@ class Results:
             return value
         self.graph.emit(Action.nothing)
         return Returns({self.graph.here.node: value})
+
+    def write_result(self, record, table):
+        first = len(self.graph.nodes)
+        self.graph.emit(Action.nothing)  # A computed key's doubt moves with this node.
+        for key, _ in table.entries:
+            if isinstance(key, Choice):
+                for one in key.named:
+                    self.write_if_returned(record, one, key)
+            else:
+                self.access(Use.write, record, key)
+        self.graph.hold(record, range(first, len(self.graph.nodes)))
 
     def write_if_returned(self, record, key, choice):
         if key in choice.sure:

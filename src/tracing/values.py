@@ -54,6 +54,7 @@ class Table:
 
     entries: tuple  # Pairs of a key and a value. A key that isn't known is UNKNOWN, and a Choice stands for several.
     constant: str | None = field(default=None, compare=False)  # The module's constant that it is.
+    is_returned: bool = field(default=False, compare=False)  # Whether it holds a helper's result.
 
     def is_complete(self):
         return all(isinstance(key, Literal) for key, _ in self.entries)
@@ -92,8 +93,9 @@ class Returns:
 
         keys, *others = alike
         if others or any(isinstance(key, Choice) for key in keys):
-            return Table(((Choice(list(map(Option, alike))), UNKNOWN),))
-        return Table(tuple((key, reduce(either, (entries[key] for entries in alike[keys]))) for key in keys))
+            return Table(((Choice(list(map(Option, alike))), UNKNOWN),), is_returned=True)
+        values = [reduce(either, (entries[key] for entries in alike[keys])) for key in keys]
+        return Table(tuple(zip(keys, values)), is_returned=True)
 
 
 @dataclass(frozen=True)
@@ -142,7 +144,8 @@ def as_setting(value, constant=None):
         case Items():
             return Items(tuple(as_setting(item, constant) for item in value.values), value.is_list, constant)
         case Table():
-            return Table(tuple((as_setting(key), as_setting(entry, constant)) for key, entry in value.entries), constant)
+            entries = tuple((as_setting(key), as_setting(entry, constant)) for key, entry in value.entries)
+            return replace(value, entries=entries, constant=constant)
     return value
 
 
