@@ -748,3 +748,12 @@ test "a key that a helper's dictionary has twice is written once" {
   source = "def step(r): r.update(parse(v))\ndef parse(x): return {helper}\n{parsers}"
   expect steps.read(source, ["step"])[0].writes["a"].size == 1
 }
+
+test "a loop over a helper's result is followed for each of its returns" {
+  helper = each("if c: return \{'a': 1, 'b': 1}\nreturn \{'b': 1}", "return other(c)")
+    + "\nreturn \{'b': 1}"
+  start = "def other(x): return \{'a': 1, 'b': 1} if x else \{'b': 1}\n"
+    + "def parse(x):\n  {helper.replace("\n", "\n  ")}\ndef step(r):\n  "
+  expect traced_file("{start}for k, v in parse(v).items(): r[k] = v") == "adds b; may add a"
+  expect traced_file("{start}for k in parse(v): r[k] = 1; break") == "may add a, b"
+}

@@ -4,7 +4,7 @@ from itertools import chain
 
 from stet import Use
 
-from .values import UNKNOWN, Items, Literal, Record, SameKeys, Table, as_key, has_unknown_key, lasting
+from .values import UNKNOWN, Items, Literal, Record, SameKeys, Table, Views, as_key, has_unknown_key, lasting, versions
 
 
 class Displays:
@@ -80,6 +80,8 @@ class Displays:
                     self.access(Use.write, record, key)
 
     def view(self, table, method):
+        if tables := versions(table):
+            return Views(tuple(self.view(version, method) for version in tables))
         if not table.is_complete():
             return UNKNOWN
         entries = dict(table.entries)

@@ -5,7 +5,7 @@ from stet import Action
 
 from .graph import EVERY_KEY
 from .names import bindings, names_in, walk_scope
-from .values import UNKNOWN, OwnKey, SameKeys, as_fixed, elements, may_be_record
+from .values import UNKNOWN, OwnKey, SameKeys, as_fixed, elements, may_be_record, versions
 
 
 class Loops:
@@ -23,6 +23,14 @@ class Loops:
     def iterate(self, items, target, body, run_body, any_item):
         """Runs the body for each of the items, or for `any_item` if they aren't known, and goes on from their end."""
         clues = self.graph.clues - {EVERY_KEY}  # One of the record's items says nothing of the others.
+        if choices := versions(items):
+            ends, (start, others) = [], self.graph.split(clues)
+            for choice in choices:
+                self.graph.here, start = start, others
+                self.iterate(choice, target, body, run_body, any_item)
+                ends.append(self.graph.here)
+            return self.graph.join(ends)
+
         if elements(items) is not None:
             for element in elements(items):
                 self.graph.emit(Action.nothing)  # Every turn counts towards the graph's limit.

@@ -77,6 +77,18 @@ class Choice:
         self.named = dict.fromkeys(key for option in options for key in option.named)  # Those that it may have.
         self.sure = set.intersection(*(option.sure for option in options))
 
+    def tables(self):
+        """Returns each dictionary that the result may be, without its values."""
+        tables = (Table(tuple((key, UNKNOWN) for key in option.keys)) for option in self.options)
+        return tuple(dict.fromkeys(version for table in tables for version in versions(table) or [table]))
+
+
+@dataclass(frozen=True)
+class Views:
+    """What keys(), values() or items() returns for each dictionary that a helper's result may be."""
+
+    versions: tuple
+
 
 @dataclass(frozen=True)
 class Returns:
@@ -134,6 +146,16 @@ def elements(value):
     if isinstance(value, Table) and value.is_complete():
         return tuple(dict(value.entries))
     return None
+
+
+def versions(value):
+    """Returns each thing that a helper's result or a view of it may be, or nothing for any other value."""
+    match value:
+        case Table(entries=[(Choice() as choice, _)]):
+            return choice.tables()
+        case Views():
+            return value.versions
+    return ()
 
 
 def as_setting(value, constant=None):
