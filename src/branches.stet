@@ -42,6 +42,7 @@ fn loosened(access: Access, unseen: Unseen) -> flow.Use {
   match access.use {
     :demand | :rely => :look
     :found | :not_found if access.fork == :crash => :look
+    :found | :not_found if access.fork == :returned => access.use
     :found if unseen.adds or access.fork == :set_default => :write
     :not_found if access.fork == :set_default => :look
     :not_found if unseen.removes => :remove
@@ -228,6 +229,7 @@ fn Walk.settled(self, step: Flow, left: Flow, unseen: Unseen) -> Settled {
   var settled = Settled {}
   for node, _ in @waiting {
     access = outcome(step.nodes[node].action) else panic("visits only wait at a test")
+    if access.fork == :returned { continue }
     edit fields = if access.use == :found { settled.not_found } else { settled.found }
     fields.add(access.field)
   }

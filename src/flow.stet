@@ -22,6 +22,9 @@ pub type Fork =
   | condition  // A test, or a read under a quiet `except KeyError`.
   | set_default
   | crash  // A crash on get's None that a test or a handler excuses.
+  // Whether a helper returned the field. Its returns note that in a dictionary that nothing else
+  // uses.
+  | returned
 
 // Only :found and :not_found have a fork that means anything.
 pub data Access { use: Use, dict: Dict, field: Text, fork: Fork = :condition }

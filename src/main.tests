@@ -947,3 +947,35 @@ test "one collection: a step that adds a helper's fields is moved" {
 
     """
 }
+
+test "one collection: a helper's own test settles which fields it returns" {
+  functions = """
+    def position(r):
+        if "norte" in r:
+            return \{"grid": r["norte"]}
+        return \{"place": r["sitio"]}
+
+    def locate(r):
+        r.update(position(r))
+
+    def label(r):
+        r["label"] = r["grid"]
+
+    def translate(r):
+        r["norte"] = r.pop("y")
+    """
+  expect run_on(functions, "locate\nlabel\ntranslate\n", "y,sitio\n", is_one_collection: true) == 1
+  expect Stdout.out.contains("""
+    Settled by this collection
+      locate (step 1) doesn't find "norte".
+      locate (step 1) is sure to add "place".
+
+    Missing fields
+    """)
+  expect Stdout.out.contains("""
+    Proposed order
+      translate  # moved from step 3
+      locate
+      label
+    """)
+}

@@ -561,6 +561,7 @@ const parsers = """
   KEY = 'b'
   def base(x): return \{'a': x}
   def either(x): return \{'a': x} if x else \{'b': x}
+  def default(r): return \{} if 'a' in r else \{'a': 1}
   def spread(*parts, **named): return \{'a': parts}
   @ours.cached
   def cached(x): return \{'a': x}
@@ -756,4 +757,25 @@ test "a loop over a helper's result is followed for each of its returns" {
     + "def parse(x):\n  {helper.replace("\n", "\n  ")}\ndef step(r):\n  "
   expect traced_file("{start}for k, v in parse(v).items(): r[k] = v") == "adds b; may add a"
   expect traced_file("{start}for k in parse(v): r[k] = 1; break") == "may add a, b"
+}
+
+test "the tests in a helper that's given the record decide what it returns" {
+  helper = each(
+    "if 'a' in x: return \{}\nreturn \{'a': 1}",
+    "if 'a' in x: out = \{}\nelse: out = \{'a': 1}\nreturn out",
+    "return \{**default(x)}",
+  )
+  body = each(
+    "r.update(parse(r))",
+    "return \{**parse(r), **r}",
+    "new = parse(r)\nr.pop('z', 0)\nr.update(new)",
+    "while True:\n  r.update(parse(r))\n  if c: break",
+  )
+  expect traced_with_parser(helper, body).starts_with("adds a")
+}
+
+test "two results of such a helper are told apart" {
+  body = "old = default(r)\ndel r['a']\nnew = default(r)\nr.update({each("old", "new")})"
+  expect traced_with_parser("pass", body)
+    == if body.ends_with("(old)") { "needs a; removes a" } else { "needs a; may change a" }
 }

@@ -8,7 +8,7 @@ from stet import Access, Action, Doubt, Flow, Fork, Function, Merge, Node, Reaso
 
 from .clues import Clues, deciding_keys, tested_after, with_outcomes
 from .own_keys import stale_listings
-from .values import GIVEN, UNKNOWN, Lookup, Record, either, may_be_record
+from .values import GIVEN, UNKNOWN, Lookup, Record, as_key, either, may_be_record
 
 
 @dataclass(frozen=True)
@@ -62,6 +62,8 @@ class Graph:
         self.copies = set()  # The dictionaries that got all of the record's fields from it.
         self.with_computed_keys = set()
         self.placed = set()  # The helpers' results that have gone into the record or a copy of it.
+        self.dicts = 1  # The most dictionaries that any path traces.
+        self.return_forks = defaultdict(list)  # For each Choice and key, the nodes that start its two branches.
         self.removals = 0  # How often earlier lookups have gone out of date.
         self.is_mixed_up = False
 
@@ -74,6 +76,7 @@ class Graph:
 
     def function(self):
         stale = stale_listings(self)
+        self.tie_forks_to_returns()
         doubts = [
             Doubt(line, reason, all(listing and listing not in stale for _, listing in uses), [node for node, _ in uses])
             for (line, reason), uses in self.doubts.items()
@@ -192,6 +195,7 @@ class Graph:
         # Separate branches reuse the same numbers, so each can make its own copy under one name.
         record = Record(self.here.dicts)
         self.here = replace(self.here, dicts=record.number + 1)
+        self.dicts = max(self.dicts, self.here.dicts)
         self.clear(record)
         return record
 
@@ -233,6 +237,48 @@ class Graph:
             if (node, None) in self.doubts.get(old, ()):
                 self.doubts[old].remove((node, None))
                 self.doubts[self.line, Reason.computed_write].append((node, None))
+
+    def branch_on_return(self, choice, key):
+        """Returns the point where a helper's result lacks the key, and the point where it may have it."""
+        start = self.here
+        if all(key in option.named for option in choice.options):
+            return NOWHERE, start
+        if not (choice.is_in_graph and as_key(key) is not None and self.is_reachable()):
+            return start, start
+
+        ends = []
+        for use in (Use.not_found, Use.found):
+            self.here = start
+            self.emit(Action.nothing)
+            self.return_forks[choice, key].append((self.here.node, use))
+            ends.append(self.here)
+        return ends
+
+    def tie_forks_to_returns(self):
+        """Makes each of those forks go by the return that was taken, which notes its key in a spare dictionary.
+
+        Only now is it known which dictionaries are spare. If none is left for a key, its fork goes both ways.
+        """
+        spare = defaultdict(lambda: list(range(self.dicts, MAX_DICTS)))
+        for (choice, key), forks in self.return_forks.items():
+            returns = [(node, key in option.named) for option in choice.options for node in option.nodes]
+            if not spare[key] or len(self.nodes) + 2 * len(returns) > MAX_NODES:
+                continue
+            number, line = spare[key].pop(), self.nodes[forks[0][0]].line
+
+            def action(use):
+                return Action.access(Access(use, number, key.value, Fork.returned))
+
+            for node, use in forks:
+                self.nodes[node] = self.nodes[node]._replace(action=action(use))
+            for node, has_key in returns:
+                if has_key:
+                    self.insert_after(node, action(Use.write), line)
+                self.insert_after(node, action(Use.remove), line)  # An earlier turn of a loop may have left it there.
+
+    def insert_after(self, node, action, line):
+        self.nodes.append(Node(action, line, self.nodes[node].next))
+        self.nodes[node] = self.nodes[node]._replace(next=[len(self.nodes) - 1])
 
     def finish(self, record):
         # A step that refills an empty dictionary by computed keys is copying the record in its own

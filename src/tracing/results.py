@@ -62,7 +62,7 @@ class Results:
         if not (isinstance(value, Table) and self.is_in_such_helper()):
             return value
         self.graph.emit(Action.nothing)
-        return Returns({self.graph.here.node: value})
+        return Returns({self.graph.here.node: value}, is_in_graph=not self.is_aside)
 
     def write_result(self, record, table):
         first = len(self.graph.nodes)
@@ -79,6 +79,18 @@ class Results:
         if key in choice.sure:
             return self.access(Use.write, record, key)
 
-        start = self.graph.here
-        self.access(Use.write, record, key)
-        self.graph.join([start, self.graph.here])
+        lacking, having = self.graph.branch_on_return(choice, key)
+        ends, options = [lacking], [option for option in choice.options if key in option.named]
+        if not choice.is_in_graph or any(key in option.sure for option in options):
+            self.graph.here = having
+            self.access(Use.write, record, key)
+            ends.append(self.graph.here)
+
+        # These returns only have the key if another helper gave it to them.
+        for option in (option for option in options if key not in option.sure):
+            self.graph.here = having
+            for inner in option.keys if choice.is_in_graph else ():
+                if isinstance(inner, Choice) and key in inner.named:
+                    self.write_if_returned(record, key, inner)
+            ends.append(self.graph.here)
+        self.graph.join(ends)

@@ -63,8 +63,9 @@ class Table:
 class Option:
     """The keys of one of a helper's returns, as a Table has them."""
 
-    def __init__(self, keys):
+    def __init__(self, keys, nodes):
         self.keys = keys
+        self.nodes = nodes  # The returns that have these keys.
         self.named = dict.fromkeys(one for key in keys for one in (key.named if isinstance(key, Choice) else [key]))
         self.sure = {one for key in keys for one in (key.sure if isinstance(key, Choice) else [key])}
 
@@ -72,8 +73,9 @@ class Option:
 class Choice:
     """The keys of a helper's result, where they depend on which return is taken."""
 
-    def __init__(self, options):
+    def __init__(self, options, is_in_graph):
         self.options = options
+        self.is_in_graph = is_in_graph  # Whether its returns are nodes of the step's own graph.
         self.named = dict.fromkeys(key for option in options for key in option.named)  # Those that it may have.
         self.sure = set.intersection(*(option.sure for option in options))
 
@@ -95,18 +97,20 @@ class Returns:
     """The written-out dictionaries that a helper may be about to return."""
 
     tables: dict  # Each is under the node that leads to it.
+    is_in_graph: bool
 
     def table(self):
         """Returns one dictionary that stands for them all."""
-        alike = defaultdict(list)
-        for _, table in sorted(self.tables.items()):
+        alike = defaultdict(dict)
+        for node, table in sorted(self.tables.items()):
             entries = dict(table.entries)
-            alike[tuple(entries)].append(entries)
+            alike[tuple(entries)][node] = entries
 
         keys, *others = alike
         if others or any(isinstance(key, Choice) for key in keys):
-            return Table(((Choice(list(map(Option, alike))), UNKNOWN),), is_returned=True)
-        values = [reduce(either, (entries[key] for entries in alike[keys])) for key in keys]
+            choice = Choice([Option(keys, list(nodes)) for keys, nodes in alike.items()], self.is_in_graph)
+            return Table(((choice, UNKNOWN),), is_returned=True)
+        values = [reduce(either, (entries[key] for entries in alike[keys].values())) for key in keys]
         return Table(tuple(zip(keys, values)), is_returned=True)
 
 
@@ -200,7 +204,7 @@ def either(first, second):
     if first is second:
         return first
     if isinstance(first, Returns) and isinstance(second, Returns):
-        return Returns(first.tables | second.tables)
+        return replace(first, tables=first.tables | second.tables)
     if first == second:
         return as_setting(first) if has_setting(second) else first
     if isinstance(first, Lookup) and replace(first, is_stale=not first.is_stale) == second:
