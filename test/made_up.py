@@ -32,6 +32,7 @@ HELPERS = """
 from contextlib import suppress
 def has(record, key): return key in record
 def stamped(record): return {**record, 'b': 1}
+def implied(record, old, new): return {new: 1} if old in record else {}
 def move(record, old, new):
     if coin(): return
     record[new] = record.pop(old)

@@ -14,6 +14,7 @@ EXACT = [
     "r[K] = 1", "r[K]", "r[K] = r[L]", "r.pop(K, 0)", "r.setdefault(K, 1)", "if K in r: r[L] = 1", "if K in r: r[L]",
     "if K in r: r[L] = r.pop(K)", "if K not in r: r[L] = 1", "if K in r: r.pop(L, 0)", "if K not in r: return",
     "if K in r: return {L: 1}", "if K not in r and L not in r: raise ValueError", "if has(r, K): return {**r, L: 1}",
+    "r.update(implied(r, K, L))", "return implied(r, K, L) | r",
 ]
 UNCERTAIN = [
     "R[computed()] = 1", "R.pop(computed(), 0)", "for k in list(R): S[k] = V", "for k, _ in list(R.items()): R[k] = 1",

@@ -12,7 +12,7 @@ from tracer import check_each
 
 PIPELINES = 200
 
-RENAMES = ["if K in R: R[L] = R.pop(K)", "R[K] = 1", "R.pop(K, 0)"] * 4
+RENAMES = ["if K in R: R[L] = R.pop(K)", "R[K] = 1", "R.pop(K, 0)", "R.update(implied(S, K, L))"] * 4
 UNCERTAIN = [
     "R[computed()] = 1", "R.pop(computed(), 0)", "R.popitem()", "spoil(R)", "out = R if C else S",
     "if K not in R: R[computed()] = 1", "if K in R: R.pop(computed(), 0)", "if C: R[computed()] = R.pop(computed(), 0)",
