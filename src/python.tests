@@ -779,3 +779,9 @@ test "two results of such a helper are told apart" {
   expect traced_with_parser("pass", body)
     == if body.ends_with("(old)") { "needs a; removes a" } else { "needs a; may change a" }
 }
+
+test "what may be a copy of the record isn't taken for a helper's own dictionary" {
+  expect traced_with_parser("return \{**x, 'a': 1}", "return parse(r, *v)")
+    == "uncertain: line 3 passes the record to parse; "
+      + "uncertain: line 3 returns something that isn't known to be the record"
+}

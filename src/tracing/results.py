@@ -9,7 +9,7 @@ from dataclasses import replace
 from stet import Action, Use
 
 from .graph import MAX_NODES, Graph, TooLarge
-from .values import UNKNOWN, Choice, Literal, Returns, Table
+from .values import UNKNOWN, Choice, Literal, Returns, Table, has_unknown_key, may_be_record
 
 
 class Asides:
@@ -37,7 +37,9 @@ class Results:
         case = function, repr(constants)
         if case not in self.asides.results:
             self.asides.results[case] = self.trace_aside(function, call, constants)
-        return self.asides.results[case]
+        result = self.asides.results[case]
+        may_be_copy = isinstance(result, Table) and has_unknown_key(result) and any(map(may_be_record, values))
+        return UNKNOWN if may_be_copy else result
 
     def trace_aside(self, function, call, given):
         aside, result = self.aside(Graph(function.lineno)), UNKNOWN
