@@ -96,9 +96,11 @@
   raises or returns one. That's `{…}`, `dict(a=…)`, such a helper's result, one of those joined by `|`, or a variable
   that's only given those and never changed. A helper that may reach its end without a `return` doesn't count.
 - A key that's in only some of the returns is one that the step may add. If the helper is given the record, its own tests
-  decide which return is taken, as they would in the step. They don't if the step loops over the result, or for more results
-  with the same such key than there are copies of the record to spare.
-- A key may be a string that the helper is passed. Spreading a dictionary that isn't known is like a computed key.
+  decide which return is taken, as they would in the step. Any return is taken to be possible if the step loops over the
+  result, and for a computed key. So it is for a key that would take the step past its 50,000 operations, or past seven
+  copies of the record, where each result that may lack the key counts as one.
+- A key may be a string that the helper is passed. Spreading a dictionary that isn't known is like a computed key. But if
+  such a helper may be given the record by a call that isn't followed, none of its keys count.
 - The line of such a write, or of a computed key, is where the result goes into the record or a copy of it. If the step
   hands on the variable that holds the result, it's the line that assigns that.
 - The result doesn't count where a written-out dictionary wouldn't, as in `r.update(parse(x) if x else {})` or `r |= parts`.

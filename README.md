@@ -71,6 +71,20 @@ It follows subscripts, `del`, `in` and the dictionary's methods through branches
 of the record, and helpers in the same file. A key may be a string, a constant, or an item of a tuple,
 list or dictionary that's written out and never changed.
 
+A helper that returns written-out dictionaries needn't be given the record. Its keys count wherever those of a dictionary
+that's written out in the step would, at the line where they go into the record:
+
+    def parse_name(name):
+        parts = name.split()
+        return {"genus": parts[0], "epithet": " ".join(parts[1:])}
+
+    def split_name(r):
+        r.update(parse_name(r["name"]))  # adds "genus", "epithet"
+
+A key that's in only some of its returns isn't guaranteed. The step stays uncertain if the helper computes a key, is
+imported or decorated, or may return anything else. That includes None, and a dictionary that it fills key by key without
+being given the record.
+
 A step is **uncertain** if it computes a key in any other way, or lets the record out of sight, as by
 passing it to an imported function. So is one that may refuse a record that lacks a field, by a test that
 can't be followed. Only the keys that such a step spells out are counted.
@@ -118,6 +132,9 @@ raises itself, or gets from a table of its own, isn't covered.
   that the report left out. It checks the guarantees of some uncertain ones too. test/out_of_sight.py does
   the same for a list of roundabout ways to copy the record or pass it on. test/guards.py runs steps that use
   `isinstance` or pick keys from a table, and expects exactly their real needs and guarantees.
+- **Which fields a helper returns.** test/returned.py makes up helpers, and runs the steps that call them, with the same
+  checks. It also expects the same findings, with and without `--this-collection`, as when a helper's branches are written
+  out in the step. The line that's given for such a field is tested by examples.
 - **Which crashes make a need,** other than by KeyError. test/refusals.py runs each known crash behind a list
   of branches, tests and handlers, and expects a need just where the step can fail. It also runs a list of
   common checks, and expects each step to need the field or be uncertain.
@@ -140,5 +157,5 @@ raises itself, or gets from a table of its own, isn't covered.
   numbers, explanations and the rest of the wording.
 - **That the functions are never run,** also by examples. The Python that reads them is in a sandbox.
 
-against_python.py, pipelines.py, one_collection.py, ruled_out.py and overwrites.py take a seed, for a longer search:
+against_python.py, pipelines.py, one_collection.py, ruled_out.py, returned.py and overwrites.py take a seed, for a longer search:
 `PROGRAM=$PWD/tmp/main test/pipelines.py 7`.
