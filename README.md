@@ -99,21 +99,25 @@ catch that crash. NOTES.md has the details. These limits are worth knowing:
 ## What's proved
 Python turns each function into a graph of its branches, and the proofs start from those graphs. They
 cover every graph, every order and every way through the branches, as long as the tracer itself doesn't
-crash. An uncertain step's graph has only the keys that were counted, so they say nothing of what else it
-does. To "fail" here is to read or delete a field that the record lacks, or to reach a crash on get's None or
-an assert that the graph has marked as needing it. Which ones get marked is only tested. An error that a step
-raises itself, or gets from a table of its own, isn't covered.
+crash. Three gaps apply to all of the points below:
+- That a graph matches your function is only tested.
+- An uncertain step is taken to keep every field that it isn't seen to remove. If it really drops one, that
+  field still counts as guaranteed, and a later step can fail with no problem reported.
+- To "fail" here is to read or delete a missing field, crash on get's None or fail an assert, at a line that the graph
+  marks as needing the field. Some real crashes aren't marked, and REVIEWS.md lists those that are known. An error
+  that a step raises itself, or gets from a table of its own, isn't covered.
 
+Within those limits, these are proved:
 - **Branches that are ruled out.** With `--this-collection`, a record that starts with exactly the columns never takes
-  one, in your order or a proposed one. The proof rests on a check of each step's ruled-out branches, which is
-  made on every call. The points below are then about the branches that are left.
+  one, in your order or a proposed one. That's checked on every call. The points below are then about the branches
+  that are left.
 - **Guarantees.** A step is only said to guarantee a field if every path through it writes the field or
   finds it there, and hands it on. A field that's treated as guaranteed at a step's turn is there,
   whichever branches the earlier steps took, and whether or not they name it.
 - **Missing fields.** If a record can make a step fail for want of a field, that step and field are
-  printed under "Missing fields". So if it finds no problems, no record can. Each finding there is
-  for a field that the step counts as needing and isn't guaranteed, or that it may have dropped itself,
-  or else for a step that's been found to refuse every record.
+  printed under "Missing fields". So if it finds no problems, no record can. Each finding there comes from
+  the graph: a need that isn't guaranteed, a field that the step may have dropped itself, or a step that refuses
+  every record. It can still be a false alarm, since the graph may have a path that no real record takes.
 - **A proposed order,** as it's printed, contains every step exactly once, and supplies each known
   requirement before it's needed. In that order, no step fails for want of a field that it wasn't given.
   With `--this-collection`, that's checked on every call by tracing the order afresh, and so is that no step is
@@ -122,8 +126,7 @@ raises itself, or gets from a table of its own, isn't covered.
   steps that were read, in the order that was read.
 - **No false accusations of these kinds.** The search for misspellings never picks a column's name, and
   only suggests a column or a field that a step may add. The search for overwrites never picks a value
-  that a later step, up to the one that overwrites it, counts as reading. These two proofs stop before
-  the wording.
+  that a later step is known to read in time. Finding those reads is only tested, and so is the wording of both.
 
 ## What's only tested
 - **Turning Python into a graph, and marking steps uncertain.** test/against_python.py makes up
