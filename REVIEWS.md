@@ -99,3 +99,132 @@ These follow NOTES.md or aren't covered by it, but could hurt. In the first five
 - **A misspelled key of a helper's result,** as in `parts["genu"]`, isn't reported, though the keys are known.
 - **False alarms on common guards.** `if r.get("a", "").strip(): r["a"] = r["a"].title()` needs "a". And
   `if parts: r.update(parts)` guarantees nothing, even if the helper always returns the same keys. Either can block a proposal.
+
+## 2027-01-07, at d96e6d1
+The code is the same as in the review above, whose findings aren't repeated. Tried, on the built program:
+- About 120 hand-written pipelines, each also run for real in Python. They cover refusals, variables that hold a `get`,
+  overwritten values, misspellings, the choice between proposals, and constants that other code changes.
+- 3,000 made-up pipelines that mix copies, `finally`, `suppress`, `:=`, table loops and helpers that are given the record, with
+  and without `--this-collection`. None of the 6,000 runs crashed. The 2,756 reports with no uncertain step were checked against
+  real runs, and none missed a KeyError or wrongly said that a step refuses every record. All 177 of their proposals worked.
+  Where 35 said that no order exists, every order was traced, and none worked.
+- Six ways to rename columns by a table, with 300 and 1,000 names and 30 later steps. Apart from bug 4, each took under 20 s.
+- 12 more headers and lists, with byte-order marks, `sep=`, CRLF and two kinds of separator.
+
+### Bugs, worst first
+In each, the columns are `id,name`, and the order is the steps s1, s2 and so on. No step is marked uncertain.
+All but 4 are the same with or without `--this-collection`.
+
+**1. A step that stops the run through a small helper is passed as fine.**
+
+    import sys
+
+    def die(message):
+        sys.exit(message)
+
+    def s1(r):
+        if "lat" not in r:
+            die("no latitude")
+
+    def s2(r):
+        r["lat"] = "9.9"
+
+The first record ends the run. By NOTES.md, `sys.exit` counts as raising, and a step is uncertain if it looks for a field and
+may then call a function in the file that may raise. So s1 should need "lat", or at least be uncertain. The program lists
+nothing under s1, prints "No problems found." and exits with 0. With `sys.exit` in s1 itself, it reports "lat" and proposes s2
+first. With `raise` in `die`, s1 is uncertain. These get "No problems found." too:
+- `try: lat = r["lat"]`, with `except KeyError: die("no latitude")`.
+- A call of `reject(…)`, which calls a `die` that has a plain `raise ValueError`.
+- `sys.exit` in s1 itself, if `import sys` is inside s1.
+
+**2. A crash on get's None is missed if a loop, or the removal of another field, comes between.** Each of these is a step's body,
+and `tidy` is `def tidy(word): return word.strip(".")`:
+
+    author = r.get("author")
+    words = [tidy(w) for w in r["name"].split()]
+    r["full"] = " ".join(words) + " " + author
+
+    r["full"] = r.get("author") + " ".join([w for w in r["name"].split()])
+
+    r["full"] = r.get("author") + r.pop("name")
+
+    lat = r.get("lat")
+    del r["id"]
+    if lat != "":
+        r["latitude"] = float(lat)
+
+Every record raises TypeError, so "author" or "lat" should be missing, by rule 7. NOTES.md only stops following a variable at a
+write or removal of that field, or at a loop that may remove one, and these have neither. The program says "may read", prints
+"No problems found." and exits with 0. It does report the first with `w.strip(".")` for `tidy(w)`, the second with its operands
+swapped, and the last without the `del`. It also misses the first if the loop only calls `pop` on a list of words.
+
+**3. A guarded read is called a need if a loop, a copy or another field's removal comes between. That blocks proposals.**
+
+    def s1(r):
+        lat = r.get("lat")
+        lon = r.get("lon")
+        if lat:
+            r["latitude"] = r.pop("lat")
+        if lon:
+            r["longitude"] = r.pop("lon")
+
+    def s2(r): r["family"] = r["genus"]
+    def s3(r): r["genus"] = r["name"].split()[0]
+
+s1 can't fail, and README.md says that a step doesn't need a field that it tests first. So "genus" should be the one problem,
+with s1, s3, s2 proposed. The program says `s1 (step 1) needs "lon" at line 7, on some branches`, and proposes nothing, since
+`No column or step guarantees "lon"`. It's right if the second `get` is moved down to its `if`. The same false need follows
+from `out = dict(r)` between a `get` and its test, or from a loop over `r["name"].split()`, even one whose body is `pass`.
+
+**4. With `--this-collection`, a renaming step that checks for clashes takes minutes if a field is missing.**
+
+    NAMES = {"old0": "new0", "old1": "new1", …}  # written out, up to "old399"
+
+    def s1(r):
+        for old, new in NAMES.items():
+            if old in r:
+                if new in r: raise ValueError(new)
+                r[new] = r.pop(old)
+
+    def s2(r): r["x"] = r["new0"]
+
+It should take seconds. It takes under 2 s without the option, without the `raise` line, or if "old0" is a column. As it stands,
+100 names take 3 s, 200 take 18 s, 300 take 55 s and 400 take nearly two minutes. Nothing is printed meanwhile, and the search's
+limit of 30 seconds doesn't stop it. The answer is right in the end. `assert new not in r` is as slow. A table of the
+spellings that many collections use for their columns could well be that long.
+
+**5. A write to a helper's own dictionary is reported as an overwritten field.**
+
+    import json
+
+    def properties(r):
+        props = {"name": "unknown"}
+        props["name"] = r["name"]
+        return json.dumps(props)
+
+    def s1(r):
+        r["properties"] = properties(r)
+
+`props` never becomes the record or goes into it, and the record's "name" is never written. So there should be no problem.
+The program exits with 1, and says `s1 (step 1) overwrites "name"`, though "Steps" lists no write of "name".
+
+### For the owner to decide
+These follow NOTES.md or aren't covered by it, but could hurt.
+- **A proposal can put a default ahead of the real value.** Take a step that needs "genus", then one with
+  `if r["name"]: r["genus"] = …`, then one with `r.setdefault("genus", "unknown")`. The proposal is 3, 1, 2, so every record
+  is looked up as "unknown". 2, 3, 1 also takes one move, and gets the real genus. The only warning is that two steps both use
+  "genus", and there's none if the default was listed before the step with the real value.
+- **A guarded step that runs too early isn't reported.** With `if "genus" in r: r["family"] = …` ahead of the step that adds
+  "genus", no record gets a family, and no problem is found. `--this-collection` only adds that it "doesn't find" the field.
+- **A misspelling is hidden if it's made twice.** `r["colector"] = r.get("colector", "").title()`, beside the column
+  "collector", isn't reported if two steps do it, or if that one step is listed twice.
+- **More crashes for want of a field make no need.** Each of these fails on every record, and no problem is found:
+  - `float(r.get("lat", ""))`, which is a common way to write it.
+  - `lat, lon = r.get("lat"), r.get("lon")`, and then `float(lat)`.
+  - `lat = r.get("lat")`, and then `if lat not in ("", "NA"): float(lat)`.
+  - `if "lat" in r: lat = r["lat"]`, and then any use of `lat`.
+  - `r["genus"] = r.get("genero")`, and then `r["genus"].strip()` in a later step.
+- **Renaming under `try` guarantees nothing,** even with `--this-collection`. After `try: r["sci"] = r.pop("name")` with
+  `except KeyError: pass`, "sci" is called missing though "name" is a column, and no order is proposed.
+- **Two handlers that do catch a KeyError still leave a need:** `finally: return r`, and an `except ValueError` around a helper
+  that turns the KeyError into a ValueError. README.md says that a handler that would catch the crash removes the need.
