@@ -979,3 +979,56 @@ test "one collection: a helper's own test settles which fields it returns" {
       label
     """)
 }
+
+// Runs on the columns id and name, with and without --this-collection.
+fn run_either_way(functions: Str, order: Str) -> u8 {
+  run_on(functions, order, "id,name\n1,Inga vera\n", is_one_collection: each(false, true))
+}
+
+fn report_without_settled() -> Text {
+  printed = Stdout.out.utf8_lossy()
+  (start, some(settled)) = printed.cut_text("Settled by this collection\n") else return printed
+  (_, some(rest)) = settled.cut_text("\n\n") else panic("a verdict follows")
+  "{start}{rest}"
+}
+
+test "a proposal leaves a default behind the step that finds the real value" {
+  functions = """
+    def family(r):
+        r["family"] = look_up(r["genus"])
+
+    def split_name(r):
+        if r["name"]:
+            r["genus"] = r["name"].split()[0]
+
+    def default_genus(r):
+        r.setdefault("genus", "unknown")
+    """
+  expect run_either_way(functions, "family\nsplit_name\ndefault_genus\n") == 1
+  expect report_without_settled() == """
+    3 steps, 2 columns
+
+    Steps
+      1. family
+           needs "genus"
+           adds "family"
+      2. split_name
+           needs "name"
+           may add "genus"
+      3. default_genus
+           adds "genus"
+
+    Missing fields
+      family (step 1) needs "genus" at line 2.
+        split_name (step 2) may add it, but too late.
+        default_genus (step 3) adds it, but too late.
+
+    Proposed order
+      split_name
+      default_genus
+      family  # moved from step 1
+
+    1 problem found.
+
+    """
+}
