@@ -267,3 +267,56 @@ test "for one collection too, an order is found whenever trying them all finds o
     }
   }
 }
+
+// Whether some order that starts this way works, and has each of these pairs in the given order.
+fn can_keep(sample: Pipeline, start: List<StepId>, pairs: [Pair], edit memo: Memo) -> Bool {
+  if not works_when_traced(sample, start, edit memo) { return false }
+  left = sample.given_order().filter(id => not start.has(id))
+  ready = left.filter(id => not pairs.any(pair => pair.second == id and left.has(pair.first)))
+  left.is_empty() or ready.any(id => can_keep(sample, start + [id], pairs, edit memo))
+}
+
+// Each line comes with whether it may write K. L is a field that it needs.
+const writing_lines: List<(Text, Bool)> = [
+  ("r[K] = 1", true),
+  ("r[K] = r[L]", true),
+  ("r[K] += 1", true),
+  ("if c: r[K] = 1", true),
+  ("r.setdefault(K, 1)", true),
+  ("r[L]", false),
+  ("r.pop(L, 0)", false),
+]
+
+test "steps that may write the same field only swap if the needs leave no other way" (seed: u32) {
+  set_time_limit(120s)
+  var rng = random.new(seed), bodies = List<Text>(), written = List<Set<Text>>()
+  for _ in 0..3 + rng.below(4) {
+    // The lines of one step have no field in common.
+    var fields: List<Text> = ["'w'", "'x'", "'y'", "'z'"], body = "", writes = Set<Text>()
+    rng.shuffle(edit fields)
+    for at in 0..=rng.below(2) {
+      (line, is_write) = writing_lines[rng.below(writing_lines.size)]
+      body.add("{line.replace("K", fields[at]).replace("L", fields[at + 2])}\n")
+      if is_write { writes.add(fields[at]) }
+    }
+
+    bodies.push(body)
+    written.push(writes)
+  }
+
+  sample = Pipeline {
+    ..samples.of("w", bodies.map(body => body[..])),
+    is_one_collection: each(false, true),
+  }
+
+  :order(order) = plan(sample) else return
+  var kept = List<Pair>(), swapped = List<Pair>(), memo = Memo {}
+  for place, one in order {
+    for other in order[place + 1..].filter(other => written[one].has_any(written[other])) {
+      edit pairs = if one < other { kept } else { swapped }
+      pairs.push(Pair { first: min(one, other), second: max(one, other) })
+    }
+  }
+
+  for pair in swapped { expect not can_keep(sample, [], kept + [pair], edit memo) }
+}
