@@ -86,7 +86,10 @@
   unless it needs the one that nothing supplies. Two steps that add two spellings are one problem.
 - A proposal keeps the order of steps that share a field, and of uncertain steps, where it can, and
   lists the pairs that it swapped for no gap of theirs. It moves few steps, but not always the fewest.
-- The search for an order stops after 10,000 dead ends or 30 seconds.
+- Steps that may write the same field keep their order where the needs allow it, even if that moves more steps. If only
+  one of two such pairs can, it's a pair that may both add a missing field.
+- The search for an order stops after 10,000 dead ends or 30 seconds. Within that time, it searches again briefly for up to
+  25 swapped pairs that may add a missing field, and 25 that may write any. So a badly shuffled order may keep a needless swap.
 - Column names are kept exactly, spaces included. If the first line has one name, so has every line.
   If a header has more than one kind of separator, the line under it settles which is meant.
   A header with a bare quote or CR-only line ends is refused, and so is a blank one under a `sep=` line.

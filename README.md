@@ -48,6 +48,10 @@ The report lists what each step does, and then goes on like this:
 It exits with 0 if it found no problems, 1 if it found some, 2 if an input can't be used, and 3 if
 the report couldn't be written.
 
+In a proposed order, steps that may write the same field keep your order where the needs allow it. So a default stays behind
+the step that finds the real value. "Check before you use it" lists steps that share a field and were swapped, unless that
+supplies the field to one of them. A need is met by any value, so a step can still be left ahead of one that corrects its field.
+
 ## One collection
 Steps that serve many collections test for their fields, as in `if old in r: r[new] = r.pop(old)`. With
 `--this-collection`, every record is taken to start with exactly the columns, and a branch that no such record
@@ -146,6 +150,7 @@ Within those limits, these are proved:
   expects the first failure that's reported to be real. The search is compared with trying every order
   of up to seven steps. A search that takes too long is stopped, and the report says so.
   test/out_of_time.py checks that nothing else is printed.
+- **That steps which write the same field keep their order.** Proposals for up to six steps are compared with every order.
 - **Which tests `--this-collection` settles,** which steps refuse every record, and what uncertain steps unsettle.
   test/one_collection.py runs made-up pipelines for real, checks each field that's said to be there or absent
   between steps, and pastes each proposal back in. For steps that only test for fields, it expects exactly the real

@@ -21,6 +21,9 @@ const max_dead_ends = 10_000
 // With hundreds of steps that fight over the same fields, even a few dead ends take too long.
 const max_time = 30s
 
+// Undoing a swap takes a search of its own, and an order that's badly shuffled has thousands.
+const max_retries = 25
+
 // A step's need for a field. With none, it's for a record that the step won't refuse.
 pub data Need { step: StepId, field: Text? }
 
@@ -54,29 +57,51 @@ pub fn shared_fields(one: Step, other: Step) -> List<Text> {
   fields
 }
 
-// Returns the pairs of steps that should keep the curator's order if they can, most important
-// first. A step that tidies a name has to stay ahead of the one that looks it up, though either
-// order meets their requirements.
-fn ties(pipeline: Pipeline, style: Style, deadline: Deadline) -> List<Pair> {
-  var known = List<Pair>(), possible = List<Pair>()
+// Why two steps should keep the curator's order if they can, most important first.
+type Tie =
+  // A default has to stay behind the step that finds the real value, or the step that's missing the
+  // field would be given the default.
+  | both_may_supply
+  | both_may_write
+  // A step that tidies a name has to stay ahead of the one that looks it up, though either order
+  // meets their requirements.
+  | shared_field
+  | uncertain
+
+fn tie_between(one: Step, other: Step, missing: Set<Text>) -> Tie? {
+  shared = shared_fields(one, other)
+  written =
+    shared.filter(field => one.effect(field).may_write() and other.effect(field).may_write())
+  added = written.filter(field => one.effect(field).may_add() and other.effect(field).may_add())
+  if added.any(field => missing.has(field)) { return :both_may_supply }
+  if not written.is_empty() { return :both_may_write }
+  if not shared.is_empty() { return :shared_field }
+  if one.is_uncertain() or other.is_uncertain() { :uncertain } else { none }
+}
+
+// The pairs of steps that have each kind of tie.
+type Ties { pairs: List<List<Pair>> }
+
+fn Ties.of(pipeline: Pipeline, deadline: Deadline) -> Ties {
+  missing = Set.of(pipeline.gaps(pipeline.given_order()).map(gap => gap.field))
+  var pairs = List.filled(Tie.all.size, List<Pair>())
   for second, later in pipeline.steps {
     deadline.check()
     for first in reverse 0..second {
-      earlier = pipeline.steps[first]
-      if not shared_fields(earlier, later).is_empty() {
-        known.push(Pair { first, second })
-      } else if earlier.is_uncertain() or later.is_uncertain() {
-        possible.push(Pair { first, second })
-      }
+      tie = tie_between(pipeline.steps[first], later, missing) else continue
+      pairs[Int(tie)].push(Pair { first, second })
     }
   }
 
-  if style == :put_off {
-    known.sort_by(pair => (-pair.first, pair.second))
-    possible.sort_by(pair => (-pair.first, pair.second))
-  }
+  Ties { pairs }
+}
 
-  known + possible
+// Returns the pairs whose ties matter at least as much as this one, most important first.
+fn Ties.down_to(self, weakest: Tie, style: Style) -> List<Pair> {
+  @pairs[..Int(weakest) + 1].flat_map(pairs => match style {
+    :bring_forward => copy pairs
+    :put_off => pairs.sorted_by(pair => (-pair.first, pair.second))
+  })
 }
 
 // Returns the pairs that put each step with tests ahead of the uncertain steps that unsettle them.
@@ -176,11 +201,11 @@ fn repairs(gap: Gap, suppliers: [StepId]) -> List<Way> {
   ways
 }
 
-fn follows(order: [StepId], way: Way) -> Bool {
-  way.pairs.all(
-    pair => order.first_where(id => id == pair.first or id == pair.second) == pair.first
-  )
+fn is_kept(order: [StepId], pair: Pair) -> Bool {
+  order.first_where(id => id == pair.first or id == pair.second) == pair.first
 }
+
+fn follows(order: [StepId], way: Way) -> Bool { way.pairs.all(pair => is_kept(order, pair)) }
 
 fn Collection.repairs(self, trial: Trial, gap: Gap) -> List<Way> {
   var ways = repairs(gap, trial.suppliers(gap.field)).filter(way => not follows(trial.order, way))
@@ -265,11 +290,14 @@ fn with_repair(rules: Precedence, way: [Pair]) -> Precedence {
   repaired
 }
 
+// An order for one collection is checked afresh at the end, so less is claimed of it here.
+spec fn is_answer(pipeline: Pipeline, order: [StepId]) -> Bool {
+  is_permutation(order, pipeline.given_order())
+    and (pipeline.is_one_collection or pipeline.meets_needs(order))
+}
+
 fn Search.run(edit self, pipeline: Pipeline, rules: Precedence) -> Plan {
-  claim if succeeds and result is :order(found) {
-    is_permutation(found, pipeline.given_order())
-      and (pipeline.is_one_collection or pipeline.meets_needs(found))
-  }
+  claim if succeeds and result is :order(found) { is_answer(pipeline, found) }
 
   order = @arrange(pipeline, rules)
 
@@ -307,27 +335,28 @@ fn Search.run(edit self, pipeline: Pipeline, rules: Precedence) -> Plan {
   :impossible(stuck_on else panic("there was a way to try"))
 }
 
+// What all the searches for one proposal have in common.
+data Brief { ties: Ties, collection: Collection?, deadline: Deadline }
+
 // One bad choice early on can cost a very long search, so this starts again from time to time, with
 // what it has learned and more patience.
 fn search(
   pipeline: Pipeline,
-  collection: Collection?,
+  brief: Brief,
+  rules: Precedence,
   style: Style,
   dead_ends: Size,
-  deadline: Deadline,
 ) -> Plan {
-  claim if succeeds and result is :order(found) {
-    is_permutation(found, pipeline.given_order())
-      and (pipeline.is_one_collection or pipeline.meets_needs(found))
-  }
+  claim if succeeds and result is :order(found) { is_answer(pipeline, found) }
 
-  usual = ties(pipeline, style, deadline)
+  usual = brief.ties.down_to(:uncertain, style)
   var other_ties = if pipeline.is_one_collection { tests_first(pipeline) + usual } else { [] }
-  var state = Search { style, ties: usual, deadline, collection }, spent = 0
+  var state = Search { style, ties: usual, deadline: brief.deadline, collection: brief.collection }
+  var spent = 0
   loop {
     patience = min(5 + spent / 8, dead_ends - spent)
     state.dead_ends_left = patience
-    outcome = state.run(pipeline, Precedence(pipeline.steps.size))
+    outcome = state.run(pipeline, rules)
     spent += patience
     if outcome is not :gave_up or spent == dead_ends { return outcome }
 
@@ -336,11 +365,64 @@ fn search(
   }
 }
 
-fn best_plan(pipeline: Pipeline, dead_ends: Size, time: Duration) -> Plan {
-  claim if result is :order(found) {
-    is_permutation(found, pipeline.given_order())
-      and (pipeline.is_one_collection or pipeline.meets_needs(found))
+// Replaces the order if putting steps off finds one that moves fewer.
+fn try_putting_off(
+  pipeline: Pipeline,
+  brief: Brief,
+  rules: Precedence,
+  dead_ends: Size,
+  edit order: List<StepId>,
+) {
+  claim if is_answer(pipeline, old order) { is_answer(pipeline, order) }
+
+  :order(other) = search(pipeline, brief, rules, :put_off, dead_ends) else return
+  if moved_steps(other).size < moved_steps(order).size { order = other }
+}
+
+// Returns the pairs in which the second step needs a field that only the first may add.
+fn sole_supplies(pipeline: Pipeline, order: [StepId]) -> List<Pair> {
+  var pairs = List<Pair>(), memo = Memo {}
+  traced = if pipeline.is_one_collection { memo.trace(pipeline, order) } else { pipeline }
+  for second, needy in traced.steps {
+    for field, effect in needy.effects {
+      if not effect.is_required() or pipeline.columns.has(field) { continue }
+      [first] = pipeline.steps_where(step => step.effect(field).may_add()) else continue
+      pairs.push(Pair { first, second })
+    }
   }
+
+  pairs
+}
+
+// The way that was chosen to close a gap may have swapped one of these pairs, where another way
+// wouldn't. So this searches again for each that's swapped, with it and those that aren't as rules.
+fn undo_swaps(
+  pipeline: Pipeline,
+  brief: Brief,
+  pairs: [Pair],
+  dead_ends: Size,
+  edit order: List<StepId>,
+) {
+  claim if is_answer(pipeline, old order) { is_answer(pipeline, order) }
+
+  if pairs.all(pair => is_kept(order, pair)) { return }
+  fixed = (sole_supplies(pipeline, order) + copy pairs).filter(pair => is_kept(order, pair))
+  var kept = with_repair(Precedence(order.size), fixed)
+  swapped = pairs.filter(pair => kept.allows(pair) and not is_kept(order, pair))
+  tried = swapped.first_items(max_retries)
+  for pair in tried {
+    if is_kept(order, pair) or not kept.allows(pair) { continue }
+    rules = with_repair(kept, [pair])
+    share = dead_ends / tried.size
+    :order(better) = search(pipeline, brief, rules, :bring_forward, share) else continue
+    order = better
+    try_putting_off(pipeline, brief, rules, share, edit order)
+    kept = with_repair(kept, swapped.filter(other => is_kept(order, other)))
+  }
+}
+
+fn best_plan(pipeline: Pipeline, dead_ends: Size, time: Duration) -> Plan {
+  claim if result is :order(found) { is_answer(pipeline, found) }
 
   deadline = Deadline { cpu_micros: cpu_micros() + time.micros() }
   var collection: Collection? = none
@@ -351,32 +433,37 @@ fn best_plan(pipeline: Pipeline, dead_ends: Size, time: Duration) -> Plan {
     }
   }
 
+  ties = Ties.of(pipeline, deadline) catch OutOfTime(_) { return :gave_up }
+  var brief = Brief { ties, collection, deadline }
+  no_rules = Precedence(pipeline.steps.size)
+
   // One collection's dead ends are slow, so most are kept for the search that misses no order.
   some_dead_ends = if pipeline.is_one_collection { dead_ends / 10 } else { dead_ends }
-  var first = search(
-    pipeline, collection, :bring_forward, some_dead_ends, deadline,
-  ) catch OutOfTime(_) {
+  var first = search(pipeline, brief, no_rules, :bring_forward, some_dead_ends) catch OutOfTime(_) {
     return :gave_up
   }
 
   // Ruling out a branch stops a step from doing its job, so that's a last resort.
-  if first is not :order(_) and edit collection is some(settled) {
+  if first is not :order(_) and edit brief.collection is some(settled) {
     settled.may_dodge = true
-    first = search(pipeline, collection, :bring_forward, dead_ends, deadline) catch OutOfTime(_) {
+    first = search(pipeline, brief, no_rules, :bring_forward, dead_ends) catch OutOfTime(_) {
       return :gave_up
     }
   }
 
-  :order(order) = first else return first
-  second = search(pipeline, collection, :put_off, some_dead_ends, deadline) catch OutOfTime(_) {
+  :order(found) = first else return first
+  var order = copy found
+  try_putting_off(pipeline, brief, no_rules, some_dead_ends, edit order) catch OutOfTime(_) {
     return if pipeline.is_one_collection { first } else { :gave_up }
   }
 
-  if second is :order(other) and moved_steps(other).size < moved_steps(order).size {
-    return :order(other)
+  // The order works already, and the report warns of any swap that there's no time to undo.
+  for tie in [Tie.both_may_supply, :both_may_write] {
+    pairs = brief.ties.down_to(tie, :bring_forward)
+    undo_swaps(pipeline, brief, pairs, some_dead_ends / 10, edit order) catch OutOfTime(_) { break }
   }
 
-  first
+  :order(order)
 }
 
 pub fn plan(

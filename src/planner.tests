@@ -42,6 +42,15 @@ test "steps that share a field keep their order, and so do uncertain ones" {
   expect proposal("", ["r[k] = 1", "f(r['x'])", "r['x'] = 1"]) == "acb"
 }
 
+test "a default stays behind the real value, whatever else the step that needs it writes" {
+  use = each("f(r['x'])", "r['x'] += 1", "r['y'] = r['x']")
+  expect proposal("", [use, "if c: r['x'] = r['y'] = 1", "r.setdefault('x', 0)"]) == "bca"
+}
+
+test "a gap is closed in a way that keeps two steps that write a field in order" {
+  expect proposal("x", ["r.pop('x', 0)\nr['y'] = 1", "r['y'] = r['x']", "r['x'] = 1"]) == "acb"
+}
+
 type Field = x | y | z
 type Use = needs | adds | may_add | removes | takes
 
