@@ -1032,3 +1032,36 @@ test "a proposal leaves a default behind the step that finds the real value" {
 
     """
 }
+
+test "reading a helper's result needs no field of the record" {
+  functions = """
+    def parse_name(name):
+        if not name:
+            return \{}
+        return \{"genus": name.split()[0]}
+
+    def split_name(r):
+        parts = parse_name(r["name"])
+        if parts:
+            r.update(parts)
+            r["initial"] = parts["genus"][0]
+
+    def capitals(r):
+        r["genus"] = r.get("genus", "").upper()
+    """
+  expect run_either_way(functions, "split_name\ncapitals\n") == 0
+  expect report_without_settled() == """
+    2 steps, 2 columns
+
+    Steps
+      1. split_name
+           needs "name"
+           may add "genus", "initial"
+      2. capitals
+           may read "genus"
+           adds "genus"
+
+    No problems found.
+
+    """
+}

@@ -785,3 +785,13 @@ test "what may be a copy of the record isn't taken for a helper's own dictionary
     == "uncertain: line 3 passes the record to parse; "
       + "uncertain: line 3 returns something that isn't known to be the record"
 }
+
+test "reading a dictionary that the step filled needs no field" {
+  expect traced("parts = \{}\nif c: parts['a'] = 1\nif parts:\n  r.update(parts)\n  f(parts['a'])")
+    == "may add a"
+}
+
+test "passing such a dictionary on isn't passing the record" {
+  expect traced("parts = \{'a': 1}\ndrop_blanks(parts)\nr.update(parts)")
+    == "adds a; uncertain: line 3 passes a dictionary of its own to drop_blanks"
+}

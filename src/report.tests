@@ -294,3 +294,9 @@ test "a refusal that no order ends is named" {
   expect part("No order is proposed", "", [either])
     .ends_with("a (step 1), and the records that it refuses.")
 }
+
+test "a dictionary that never goes into the record overwrites and misspells nothing" {
+  body =
+    "props = \{'name': 0, 'Genus': 0}\nprops['name'] = 1\nf(props['Genus'])\nother.update(props)"
+  expect overwritten("name", [body]) == "" and misspelled("genus", [body]) == ""
+}
