@@ -1,9 +1,7 @@
 # Notes
 
 ## Open questions about the spec
-- Is a dictionary "written out" if the helper keeps it in a variable? It is if nothing changes it before it's returned.
-  One that's filled key by key, as by `out["genus"] = …`, isn't. So that leaves the step uncertain, unless the helper is
-  given the record, and so is followed line by line.
+None.
 
 ## Rules that must always hold
 1. A field that's written on only some of the branches that can run is never treated as guaranteed.
@@ -72,6 +70,9 @@
 - A step guarantees nothing if it uses a variable that holds the record on one branch, and a copy or anything
   else on another. Keys aren't counted through such a variable, or through what `f(record)` returns if `f`
   isn't followed.
+- A dictionary is the step's own if it neither came from the record nor is returned as it. Pouring it into the record doesn't
+  change that. Reading it needs no field, and its tests aren't listed as settled. If the record's keys have been listed, one
+  that's filled by computed keys is taken to come from the record. Letting an own one out of sight may make the step uncertain.
 - Uncertain steps alone don't change the exit code.
 - A value is overwritten unread if every path through a step replaces or removes it, some path
   replaces it, and nothing may have read it. Neither `"a" in r` nor `len(r)` is a read. In an uncertain step,
@@ -98,6 +99,8 @@
 - A helper's result counts as a written-out dictionary if the helper is a plain top-level function, and every way through it
   raises or returns one. That's `{…}`, `dict(a=…)`, such a helper's result, one of those joined by `|`, or a variable
   that's only given those and never changed. A helper that may reach its end without a `return` doesn't count.
+- So a dictionary that's returned unchanged from a variable is written out, and one that's filled key by key, as by
+  `out["genus"] = …`, isn't. That leaves the step uncertain, unless the helper is given the record, and so is followed line by line.
 - A key that's in only some of the returns is one that the step may add. If the helper is given the record, its own tests
   decide which return is taken, as they would in the step. Any return is taken to be possible if the step loops over the
   result, and for a computed key. So it is for a key that would take the step past its 50,000 operations, or past seven

@@ -89,6 +89,9 @@ A key that's in only some of its returns isn't guaranteed. The step stays uncert
 imported or decorated, or may return anything else. That includes None, and a dictionary that it fills key by key without
 being given the record.
 
+Reading a dictionary that neither came from the record nor becomes it needs no field, whether a helper returned it or the
+step filled it. So a key that's missing from such a dictionary isn't reported.
+
 A step is **uncertain** if it computes a key in any other way, or lets the record out of sight, as by
 passing it to an imported function. So is one that may refuse a record that lacks a field, by a test that
 can't be followed. Only the keys that such a step spells out are counted.
@@ -142,6 +145,8 @@ Within those limits, these are proved:
 - **Which fields a helper returns.** test/returned.py makes up helpers, and runs the steps that call them, with the same
   checks. It also expects the same findings, with and without `--this-collection`, as when a helper's branches are written
   out in the step. The line that's given for such a field is tested by examples.
+- **Which dictionaries are the step's own.** test/own_dictionaries.py reads dictionaries of many origins and fates, and expects
+  a need only of those that came from the record or become it.
 - **Which crashes make a need,** other than by KeyError. test/refusals.py runs each known crash behind a list
   of branches, tests and handlers, and expects a need just where the step can fail. It also runs a list of
   common checks, and expects each step to need the field or be uncertain.

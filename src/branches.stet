@@ -229,7 +229,7 @@ fn Walk.settled(self, step: Flow, left: Flow, unseen: Unseen) -> Settled {
   var settled = Settled {}
   for node, _ in @waiting {
     access = outcome(step.nodes[node].action) else panic("visits only wait at a test")
-    if access.fork == :returned { continue }
+    if access.fork is :own | :returned { continue }
     edit fields = if access.use == :found { settled.not_found } else { settled.found }
     fields.add(access.field)
   }

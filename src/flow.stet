@@ -20,6 +20,7 @@ pub type Use =
 // What makes a step branch on whether a field is there.
 pub type Fork =
   | condition  // A test, or a read under a quiet `except KeyError`.
+  | own        // The same, of a dictionary that neither came from the record nor becomes it.
   | set_default
   | crash  // A crash on get's None that a test or a handler excuses.
   // Whether a helper returned the field. Its returns note that in a dictionary that nothing else

@@ -5,7 +5,7 @@ import itertools
 import sys
 from contextlib import suppress
 
-from made_up import FIELDS, HELPERS, Maker, function, load, rng
+from made_up import FIELDS, HELPERS, Maker, OwnKeyError, function, load, load_marked, rng, run_step
 from tracer import Report
 
 STEPS = 1000
@@ -75,7 +75,7 @@ def load_steps(source):
         match node:
             case ast.Return(value=ast.Dict(keys=keys)) if None not in keys:
                 keys[:] = [ast.Call(ast.Name("as_returned", ast.Load()), [key], []) for key in keys]
-    return load(ast.unparse(tree), computed=computed, as_returned=as_returned)
+    return load_marked(ast.unparse(tree), computed=computed, as_returned=as_returned)
 
 
 def set_switches(module):
@@ -93,9 +93,11 @@ def check(module, name, described, dropped):
         for _ in range(8):
             module["reconfigure"]()
             set_switches(module)
-            given, Computed.was_used = dict(before), False
+            Computed.was_used = False
             try:
-                after = module[name](given)
+                after = run_step(module[name], before)
+            except OwnKeyError:
+                continue
             except KeyError as error:
                 field = error.args[0]
                 assert (name, field) in dropped or field not in before and says(field, "needs"), f"needs {field}"
@@ -105,7 +107,6 @@ def check(module, name, described, dropped):
             finally:
                 assert not Computed.was_used, "computes a key"
 
-            after = given if after is None else after
             assert not any(isinstance(key, Returned) for key in after), "computes a key"
             for field in FIELDS + UNNAMED:
                 if field not in after:

@@ -1,4 +1,5 @@
 """Makes up cleaning steps for the other scripts, and the world that they run in."""
+import ast
 import itertools
 import random
 import re
@@ -64,7 +65,7 @@ class Maker:
 
     def step(self, name, depth):
         start = [rng.choice(["out = r", "out = dict(r)"]), "v = coin()", *self.start]
-        # The last line never runs. It makes `out` a record, so that its KeyErrors are the tracer's business.
+        # The last line never runs. It has the tracer follow `out`, even where that's a new dictionary.
         return function(name, [*start, *self.block(depth, False), self.fill("return R"), "return out"])
 
 
@@ -87,6 +88,51 @@ def load(source, **names):
     module = {"coin": coin, "risky": risky, **names}
     exec(source, module)
     return module
+
+
+MARK = "mark"  # While a step runs, this key shows which dictionaries came from its record.
+
+
+class OwnKeyError(KeyError):
+    """A dictionary that didn't come from the record lacks a key. No field is to blame."""
+
+
+def expected(dictionary, key):
+    if MARK not in dictionary and key not in dictionary:
+        raise OwnKeyError(key)
+    return key
+
+
+def clear(dictionary):
+    for key in dictionary.keys() - {MARK}:
+        del dictionary[key]
+
+
+def load_marked(source, **names):
+    """Like `load`, but a step that's given to `run_step` raises OwnKeyError where that applies."""
+
+    def checked(owner, key):
+        return ast.Call(ast.Name("expected", ast.Load()), [owner, key], [])
+
+    tree = ast.parse(source)
+    for node in list(ast.walk(tree)):
+        match node:
+            case ast.Subscript(value=ast.Name(id="r" | "out" | "record") as owner, ctx=ast.Load() | ast.Del()):
+                node.slice = checked(owner, node.slice)
+            case ast.Call(func=ast.Attribute(value=ast.Name() as owner, attr="pop"), args=[key]):
+                node.args = [checked(owner, key)]
+            case ast.Call(func=ast.Attribute(value=owner, attr="clear")):
+                node.func, node.args = ast.Name("clear", ast.Load()), [owner]
+    return load(ast.unparse(tree), expected=expected, clear=clear, **names)
+
+
+def run_step(step, record):
+    """Returns the record that the step hands on."""
+    record = {MARK: True, **record}
+    result = step(record)
+    record = record if result is None else result
+    record.pop(MARK, None)
+    return record
 
 
 def every_way(run):

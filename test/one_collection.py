@@ -3,7 +3,7 @@
 import itertools
 from collections import Counter
 
-from made_up import FIELDS, HELPERS, Maker, coin, function, load, rng
+from made_up import FIELDS, HELPERS, Maker, coin, function, load, load_marked, rng, run_step
 from tracer import Report, check_each
 
 PIPELINES = 150
@@ -49,16 +49,15 @@ def run(module, order, columns):
     held = [set(record)]
     for name in order:
         try:
-            result = module[name](record)
+            record = run_step(module[name], record)
         except (KeyError, ValueError, AssertionError, TypeError) as error:
             return held, error
-        record = record if result is None else result
         held.append(set(record))
     return held, None
 
 
 def check_any(source, order, columns, report):
-    module, certain = load(source, computed=lambda: rng.choice(FIELDS)), report.certain_steps()
+    module, certain = load_marked(source, computed=lambda: rng.choice(FIELDS)), report.certain_steps()
     for _ in range(100):
         held, error = run(module, order, columns)
         for place, (name, fields) in enumerate(zip(order, held)):
@@ -68,7 +67,7 @@ def check_any(source, order, columns, report):
         for place, fields in enumerate(held[1:]):
             if order[place] in certain:
                 assert report.settled(place, "is sure to add") <= fields, f"step {place + 1} hands on {fields}"
-        if isinstance(error, KeyError) and error.args[0] in FIELDS and set(order[: len(held)]) <= set(certain):
+        if type(error) is KeyError and error.args[0] in FIELDS and set(order[: len(held)]) <= set(certain):
             assert (len(held) - 1, error.args[0]) in report.missing(), f"step {len(held)} can't find {error}"
 
     if not report.proposal():

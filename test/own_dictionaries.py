@@ -32,7 +32,7 @@ ESCAPES = ["drop_blanks(d)", "x = [d]", "x = (d[k] for k in ks)", "f(lambda: d)"
 
 # USE stands for one of those.
 POURED = [
-    "USE\nr.update(d)", "r.update(d)\nUSE", "USE\nreturn {**r, **d}", "USE\nelsewhere.update(d)",
+    "USE\nr.update(d)", "r.update(d)\nUSE", "USE\nreturn {**r, **d}", "USE\nunused = {**d}",
     "if c:\n    r.update(d)\n    return r\nUSE",
 ]
 RETURNED = ["USE\nreturn d", "USE\nif c: return d"]

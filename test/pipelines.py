@@ -4,7 +4,7 @@ import itertools
 from collections import Counter
 from functools import cache
 
-from made_up import FIELDS, HELPERS, Maker, coin, every_way, function, load, rng
+from made_up import FIELDS, HELPERS, Maker, OwnKeyError, coin, every_way, function, load, load_marked, rng, run_step
 from tracer import check_each
 
 PIPELINES = 150
@@ -37,11 +37,6 @@ def make_pipeline(make_step):
     return source, order, ["id", *(field for field in FIELDS if rng.random() < 0.4)]
 
 
-def run_step(step, record):
-    result = step(record)
-    return record if result is None else result
-
-
 def key_errors(module, order, columns):
     """Returns the KeyErrors that some records meet: each one's place, its field and whether the step was given it."""
     found = set()
@@ -51,6 +46,8 @@ def key_errors(module, order, columns):
             given = set(record)
             try:
                 record = run_step(module[name], record)
+            except OwnKeyError:
+                break
             except KeyError as error:
                 # No step reads "new". In a handler, Python 3.11 raises KeyError for dict(**r, new=1) if r
                 # already has it, where it means TypeError.
@@ -66,7 +63,7 @@ def check_any(source, order, columns, report):
     if len(report.certain_steps()) < len(set(order)):
         return "uncertain"
 
-    module, proposal = load(source), report.proposal()
+    module, proposal = load_marked(source), report.proposal()
     for place, field, _ in key_errors(module, order, columns):
         assert (place, field) in report.missing(), f"step {place + 1} can't find {field}"
     if not proposal:

@@ -129,7 +129,7 @@ class Expressions:
             self.graph.doubt(COMPUTED[use], key_value if is_rewrite else None)
             self.graph.clues.add(EVERY_KEY)
             if use == Use.write:
-                self.graph.with_computed_keys.add(record)
+                self.graph.write_computed_key(record)
         else:
             self.graph.access(use, record, key, fork)
 
@@ -138,9 +138,9 @@ class Expressions:
         if may_be_record(value):
             self.graph.clues.add(EVERY_KEY)
         if value is MAYBE_RECORD:
-            self.graph.mix_up(why)
+            self.graph.mix_up(why, [value])
         elif isinstance(value, Record):
-            self.graph.lose_track(why)
+            self.graph.lose_sight([value], why)
 
     def inspect(self, value):
         """Notes that a value may be read all through, and that nothing else is done with it."""
@@ -152,6 +152,7 @@ class Expressions:
     def list_keys(self, value):
         self.inspect(value)
         if isinstance(value, Record):
+            self.graph.has_listed_record |= self.graph.came_from_record(value)
             self.graph.asked_about.add(EVERY_KEY)
             self.graph.clues.add(EVERY_KEY)
 
@@ -360,7 +361,7 @@ class Expressions:
             case "popitem", []:
                 self.graph.doubt(Reason.computed_removal)
             case method, _:
-                self.graph.lose_track(f"calls the record's method {method}")
+                self.graph.lose_sight([record], f"calls the record's method {method}")
         return UNKNOWN
 
     def set_default(self, record, key):
@@ -480,7 +481,7 @@ class Expressions:
         match operator, left, right:
             case ast.In() | ast.NotIn(), _, Record():
                 self.release(left)
-                self.graph.asked_about.add(as_key(left))
+                self.graph.ask_about(right, as_key(left))
                 if isinstance(operator, ast.In):
                     self.note_if_asserted(node, right, as_key(left))
                 return self.branch_on_key(right, left, Fork.condition)[::way]

@@ -7,8 +7,9 @@ from functools import reduce
 from stet import Access, Action, Doubt, Flow, Fork, Function, Merge, Node, Reason, Use
 
 from .clues import Clues, deciding_keys, tested_after, with_outcomes
+from .own_dicts import OwnDicts, about_own_dict
 from .own_keys import stale_listings
-from .values import GIVEN, UNKNOWN, Lookup, Record, as_key, either, may_be_record
+from .values import GIVEN, MAYBE_RECORD, UNKNOWN, Lookup, Record, as_key, either, may_be_record
 
 
 @dataclass(frozen=True)
@@ -46,6 +47,7 @@ class Graph:
         self.nodes = [Node(Action.nothing, line, [])]
         # For each line and reason, the nodes where it came up, each with the OwnKey or SameKeys that it's about, or None.
         self.doubts = defaultdict(list)
+        self.lost = defaultdict(set)  # For the doubts that are about "the record", the nodes and dictionaries meant.
         self.here = Point(0, {})
         # The points that jump to each kind of target, such as "return", innermost target only.
         self.jumps = {}
@@ -61,6 +63,9 @@ class Graph:
         self.losses = defaultdict(set)  # Those that may take one away.
         self.copies = set()  # The dictionaries that got all of the record's fields from it.
         self.with_computed_keys = set()
+        self.has_listed_record = False
+        self.copied_by_keys = []  # The nodes and dictionaries at which a computed key may be one that was listed.
+        self.in_doubt = set()  # The dictionaries that a MAYBE_RECORD may be.
         self.placed = set()  # The helpers' results that have gone into the record or a copy of it.
         self.dicts = 1  # The most dictionaries that any path traces.
         self.return_forks = defaultdict(list)  # For each Choice and key, the nodes that start its two branches.
@@ -76,12 +81,18 @@ class Graph:
 
     def function(self):
         stale = stale_listings(self)
+        own = OwnDicts(self.nodes, self.copied_by_keys)
+        own.set_apart()
         self.tie_forks_to_returns()
-        doubts = [
-            Doubt(line, reason, all(listing and listing not in stale for _, listing in uses), [node for node, _ in uses])
-            for (line, reason), uses in self.doubts.items()
-            if uses
-        ]
+
+        doubts = []
+        for (line, reason), uses in self.doubts.items():
+            match reason, self.lost.get((line, reason)):
+                case Reason.not_followed(why), set(places) if all(own.is_own(*place) for place in places):
+                    reason = Reason.not_followed(about_own_dict(why))
+            if uses:
+                keeps_keys = all(listing and listing not in stale for _, listing in uses)
+                doubts.append(Doubt(line, reason, keeps_keys, [node for node, _ in uses]))
         return Function(Flow(self.nodes, self.is_mixed_up), doubts)
 
     def is_reachable(self):
@@ -116,10 +127,31 @@ class Graph:
     def lose_track(self, why, listing=None):
         self.doubt(Reason.not_followed(why), listing)
 
-    def mix_up(self, why):
+    def lose_sight(self, values, why):
+        """Like `lose_track`, where "the record" stands for the traced dictionaries among these values."""
+        self.lose_track(why)
+        if self.is_reachable():
+            records = [value for value in values if isinstance(value, Record)]
+            if MAYBE_RECORD in values:
+                records += self.in_doubt
+            self.lost[self.line, Reason.not_followed(why)].update((self.here.node, record.number) for record in records)
+
+    def mix_up(self, why, values=(GIVEN,)):
         """Notes that it's no longer known which of its dictionaries the step is using."""
         self.is_mixed_up |= self.is_reachable()
-        self.lose_track(why)
+        self.lose_sight(values, why)
+
+    def came_from_record(self, record):
+        return (record, GIVEN) in self.here.held
+
+    def ask_about(self, record, key):
+        if self.came_from_record(record):
+            self.asked_about.add(key)
+
+    def write_computed_key(self, record):
+        self.with_computed_keys.add(record)
+        if self.has_listed_record and self.is_reachable():
+            self.copied_by_keys.append((self.here.node, record.number))
 
     def may_copy_keys(self):
         """Notes that a dictionary that isn't traced gets keys that aren't known. They may be the record's."""
@@ -169,8 +201,8 @@ class Graph:
         if use in (Use.write, Use.remove):
             (self.gains if use == Use.write else self.losses)[record].add(self.here.node)
         elif use == Use.look:
-            self.asked_about.add(key)
-        elif use in (Use.demand, Use.rely, Use.found):
+            self.ask_about(record, key)
+        elif use in (Use.demand, Use.rely, Use.found) and self.came_from_record(record):
             self.here = replace(self.here, found=self.here.found | {key})
 
         if use in (Use.found, Use.write):
@@ -221,7 +253,7 @@ class Graph:
         return {content for holder, content in self.here.held if holder == record}
 
     def hold(self, record, content):
-        if (record, GIVEN) in self.here.held:
+        if self.came_from_record(record):
             self.placed.add(content)
         elif self.is_reachable():
             self.move_to(replace(self.here, held=self.here.held | {(record, content)}))
@@ -329,6 +361,8 @@ class Graph:
                     variables[name] = Clues(earlier | value | deciding)
                 else:
                     variables[name] = either(earlier, value)
+                    if variables[name] is MAYBE_RECORD:
+                        self.in_doubt.update(one for one in (earlier, value) if isinstance(one, Record))
         self.add_node(Action.nothing, sources, variables)
 
     def jump(self, kind):
@@ -366,6 +400,6 @@ class Graph:
                 if isinstance(value, Clues):
                     value |= latest
                 elif latest != value and (may_be_record(latest) or may_be_record(value)):
-                    self.mix_up("changes which variable holds the record inside a loop")
+                    self.mix_up("changes which variable holds the record inside a loop", [value, latest])
             self.nodes[self.here.node].next.append(head.node)
         self.here = NOWHERE

@@ -119,8 +119,9 @@ class Loops:
 
     def put_off(self, parts):
         """Notes that these parts of a generator run at a time that isn't known."""
-        if any(may_be_record(self.load(name)) for part in parts for name in names_in(part)):
-            self.graph.lose_track("uses the record in a generator that may run at any time")
+        values = [self.load(name) for part in parts for name in names_in(part)]
+        if any(map(may_be_record, values)):
+            self.graph.lose_sight(values, "uses the record in a generator that may run at any time")
 
     def run_clauses(self, comprehension, clauses, run_element):
         if not clauses:
