@@ -1065,3 +1065,99 @@ test "reading a helper's result needs no field of the record" {
 
     """
 }
+
+test "a step that exits through a helper needs the field" {
+  functions = """
+    import sys
+
+    def die(message):
+        sys.exit(message)
+
+    def check_place(r):
+        if "lat" not in r:
+            die("no latitude")
+
+    def locate(r):
+        r["lat"] = look_up(r["id"])
+    """
+  expect run_either_way(functions, "check_place\nlocate\n") == 1
+  expect report_without_settled() == """
+    2 steps, 2 columns
+
+    Steps
+      1. check_place
+           needs "lat"
+      2. locate
+           needs "id"
+           adds "lat"
+
+    Missing fields
+      check_place (step 1) needs "lat" at line 8.
+        locate (step 2) adds it, but too late.
+
+    Proposed order
+      locate  # moved from step 2
+      check_place
+
+    1 problem found.
+
+    """
+}
+
+test "so does one that raises two helpers deep" {
+  functions = """
+    def die(message):
+        raise ValueError(message)
+
+    def reject(field):
+        die("no " + field)
+
+    def check_place(r):
+        if "lat" not in r:
+            reject("latitude")
+    """
+  expect run_either_way(functions, "check_place\n") == 1
+  expect report_without_settled() == """
+    1 step, 2 columns
+
+    Steps
+      1. check_place
+           needs "lat"
+
+    Missing fields
+      check_place (step 1) needs "lat" at line 9.
+        It isn't a column, and no other step is known to add it.
+
+    No order is proposed
+      No column or step guarantees "lat".
+
+    1 problem found.
+
+    """
+}
+
+test "a helper that only may exit leaves the step uncertain" {
+  functions = """
+    import os
+    import sys
+
+    def complain(message):
+        if os.environ.get("STRICT"):
+            sys.exit(message)
+
+    def check_place(r):
+        if "lat" not in r:
+            complain("no latitude")
+    """
+  expect run_either_way(functions, "check_place\n") == 0
+  expect report_without_settled() == """
+    1 step, 2 columns
+
+    Steps
+      1. check_place (uncertain)
+           uncertain: line 10 may refuse a record that lacks a field, by a test that can't be followed
+
+    No problems found. There may be more in the uncertain steps: check_place (step 1).
+
+    """
+}

@@ -795,3 +795,26 @@ test "passing such a dictionary on isn't passing the record" {
   expect traced("parts = \{'a': 1}\ndrop_blanks(parts)\nr.update(parts)")
     == "adds a; uncertain: line 3 passes a dictionary of its own to drop_blanks"
 }
+
+const stoppers = """
+  import sys
+  def die(*parts): sys.exit(parts)
+  def reject(record, message): die(record, message)
+  """
+
+// Returns the line at which a step needs "a". Its first line is line 2.
+fn needed_at(body: Str) -> Int? {
+  source = "def step(r):\n  {body.replace("\n", "\n  ")}\n{stoppers}"
+  steps.read(source, ["step"])[0].effect("a").required_at
+}
+
+test "a step that stops the run needs the field at the line of its call" {
+  stop = each("die('no a')", "die(*why)", "reject(r, 'no a')", "import sys; sys.exit(1)")
+  check = each("f()\nif 'a' not in r:", "try: f(r['a'])\nexcept KeyError:")
+  expect needed_at("{check}\n  {stop}") == 4
+}
+
+test "a handler that stops the run is no guard on a branch either" {
+  stop = each("die('no a')", "sys.exit(1)")
+  expect needed_at("if c:\n  try: f(r['a'])\n  except KeyError: {stop}") == 4
+}
