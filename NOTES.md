@@ -10,8 +10,8 @@ None.
 4. A proposed order supplies each known requirement before it's needed.
 5. A step that computes its keys, or that the tracer can't follow, is marked uncertain.
 6. My cleaning functions are only read, and never run.
-7. If a step is known to crash for want of a field that isn't guaranteed, on any branch, I'm told, unless its
-   handler would catch that crash. With `--this-collection`, that's any branch that isn't ruled out.
+7. If a step is known to crash or stop the run for want of a field that isn't guaranteed, I'm told, unless its handler
+   would catch that. A crash counts on any branch. With `--this-collection`, that's any branch that isn't ruled out.
 8. A branch is only ruled out if no record that starts with exactly these columns can take it.
 9. An order proposed with `--this-collection`, when pasted in and traced with it, meets every known requirement.
 10. Nothing that `--this-collection` does changes a report that's made without it.
@@ -47,9 +47,13 @@ None.
 - Passing the value to a function under a handler counts as a test of it, once the `try` is over. It does at once if
   a TypeError would be dealt with.
 - A step that raises in any other way needs a field only if it always raises without it.
-  Calling `sys.exit` counts as raising. A handler excuses a raise if it would catch it, or if either class isn't built in.
+  A handler excuses a raise if it would catch it, or if either class isn't built in.
+- Calling `sys.exit`, `exit`, `quit`, `os._exit` or `os.abort` counts as raising, wherever it's imported. So does calling a plain
+  top-level function that always raises or exits, whatever its arguments and however deep. The line is that of the call, in
+  the step or in a helper that it follows. Under `except KeyError`, such a call makes the read a need on any branch.
 - A step is uncertain if it looks for a field, and may then raise by a test that isn't followed, as with
-  `if missing: raise ValueError`, or call a function in the file that may.
+  `if missing: raise ValueError`, or call a function in the file that may raise or exit, however deep. Here a call is
+  taken to run any function or method of that name, even a nested or decorated one.
 - Conditions aren't compared with each other, and a module's constant never rules out a branch. That
   includes each item of its tuples, lists and dictionaries, with one exception.
 - In a loop over a module's table that's written out and never changed, the strings that the loop takes from it

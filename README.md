@@ -96,7 +96,10 @@ A step is **uncertain** if it computes a key in any other way, or lets the recor
 passing it to an imported function. So is one that may refuse a record that lacks a field, by a test that
 can't be followed. Only the keys that such a step spells out are counted.
 
-A step needs a field if any branch would crash without it, as on `r["a"]`, `r.get("a").strip()`,
+A step needs a field if it always raises or exits without it. Calling a helper in the file that always does so counts, however
+deep. If the helper only may, and isn't given the record, a step that has looked for a field is uncertain.
+
+A step also needs a field if any branch would crash without it, as on `r["a"]`, `r.get("a").strip()`,
 `float(r.get("a"))` or `assert "a" in r`. It doesn't if it tests the field first, or has a handler that would
 catch that crash. NOTES.md has the details. These limits are worth knowing:
 - Passing get's None to a function such as `re.sub` makes no need, though the function may crash on it.
@@ -149,7 +152,8 @@ Within those limits, these are proved:
   a need only of those that came from the record or become it.
 - **Which crashes make a need,** other than by KeyError. test/refusals.py runs each known crash behind a list
   of branches, tests and handlers, and expects a need just where the step can fail. It also runs a list of
-  common checks, and expects each step to need the field or be uncertain.
+  common checks, and expects each step to need the field or be uncertain. test/stops.py does the same for helpers that raise
+  or exit, and allows no uncertainty if they always do.
 - **That the tracer isn't too cautious,** and finds an order whenever there is one. test/pipelines.py
   runs made-up pipelines for real, in the given order and the proposed one. For simple steps, it also
   expects the first failure that's reported to be real. The search is compared with trying every order

@@ -640,9 +640,16 @@ test "a helper that may return anything else leaves the step uncertain" {
     "return \{k: 1 for k in x}",
     "base = x\nreturn base(x)",
     "return parse(x)",
-    "raise ValueError",
   )
   expect traced_with_parser(helper, "r.update(parse(v))") == computed_write
+}
+
+test "a helper that always raises counts as a raise, in a step or in another helper" {
+  expect traced_with_parser("raise ValueError", "r.update(parse(v))")
+    == "uncertain: line 2 never returns"
+  expect traced_file(
+    "def step(r): r.update(parse(v))\ndef parse(x):\n  if x: return \{'a': x}\n  die()\n{stoppers}"
+  ) == "adds a"
 }
 
 test "so does one that isn't a plain function in the file, or isn't called by the step" {

@@ -116,6 +116,8 @@ class Expressions:
         match node:
             case ast.Name(id=name) if not self.frame.is_local(name):
                 return self.module.library_name(name)
+            case ast.Name(id=name) if name not in self.frame.hidden:
+                return self.frame.scope.imports.get(name)
             case ast.Attribute(value=owner, attr=name) if prefix := self.library_name(owner):
                 return f"{prefix}.{name}"
         return None

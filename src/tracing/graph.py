@@ -51,11 +51,11 @@ class Graph:
         self.here = Point(0, {})
         # The points that jump to each kind of target, such as "return", innermost target only.
         self.jumps = {}
-        # For each enclosing `try` that catches KeyError, whether it deals with it quietly.
-        self.key_error_handlers = []
+        self.key_error_handlers = []  # One for each enclosing `try` or `with` that catches KeyError.
         self.handlers = []  # For other errors, those of each enclosing `try` or `with`.
         self.known_errors = []  # The points where a handler may catch an error whose reason is known.
         self.escapes = 0  # How many raises get past all of the handlers around them.
+        self.raised = set()  # The classes of the raises that no handler catches.
         self.tried_out = []  # The keys whose lookups have been passed to functions.
 
         self.clearings = defaultdict(list)  # The nodes that empty each traced dictionary.
@@ -189,10 +189,20 @@ class Graph:
         self.emit(action)
         self.here, self.jumps = here, jumps
 
+    def bring_refusals_here(self, first):
+        """Gives this line to the raises from that node on."""
+        for at, node in enumerate(self.nodes[first:], first):
+            if node.action == Action.refuse:
+                self.nodes[at] = node._replace(line=self.line)
+
     def access(self, use, record, key, fork=Fork.condition):
         if use == Use.remove:
             self.forget_lookups(lambda lookup: lookup.key == key)
-        if use == Use.demand and self.key_error_handlers and self.key_error_handlers[-1]:
+        if use == Use.demand and self.key_error_handlers and self.key_error_handlers[-1].is_quiet:
+            if line := self.key_error_handlers[-1].stops_at:
+                self.access(Use.look, record, key)  # This line is still the first to name the key.
+                with self.at(line):
+                    self.dead_end(Action.access(Access(Use.rely, record.number, key, fork)))
             # Without the key, the only way on is by the handler.
             self.known_errors.append(self.here)
             self.access(Use.found, record, key)

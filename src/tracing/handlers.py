@@ -7,7 +7,6 @@ from dataclasses import dataclass
 from stet import Action
 
 from .names import walk_scope
-from .refusals import EXITS
 from .values import UNKNOWN
 
 KEY_ERROR_BASES = {"KeyError", "LookupError", "Exception", "BaseException"}
@@ -27,6 +26,12 @@ class Handler:
 
     def may_catch(self, error):
         return error is None or None in self.catches or self.is_sure_to_catch(error)
+
+
+@dataclass(frozen=True)
+class KeyErrorHandler:
+    is_quiet: bool = True  # Whether it has no `raise`.
+    stops_at: int | None = None  # The line of a call in it that stops the run.
 
 
 def deals_with(blocks, error):
@@ -77,9 +82,15 @@ class Handlers:
                     raises.append(AGAIN)
                 case ast.Raise():
                     raises.append(self.error_raised_by(node))
-                case ast.Call() if self.library_name(node.func) in EXITS:
-                    raises.append(SystemExit)
+                case ast.Call():
+                    raises += self.errors_raised_by(node)
         return Handler(self.error_classes(handler.type), tuple(raises))
+
+    def read_key_error_handler(self, handler):
+        nodes = list(walk_scope(handler.body))
+        calls = [node for node in nodes if isinstance(node, ast.Call)]
+        lines = (call.lineno for call in calls if not all(map(self.is_dealt_with, self.errors_raised_by(call))))
+        return KeyErrorHandler(not any(isinstance(node, ast.Raise) for node in nodes), next(lines, None))
 
     def is_dealt_with(self, error):
         return deals_with(self.graph.handlers, error)
@@ -88,9 +99,11 @@ class Handlers:
         handlers = [handler for block in self.graph.handlers for handler in block]
         if any(handler.may_catch(error) for handler in handlers):
             self.graph.known_errors.append(self.graph.here)
-        elif handlers and self.graph.is_reachable():
-            self.graph.escapes += 1
-            self.graph.dead_end(Action.refuse)
+        elif self.graph.is_reachable():
+            self.graph.raised.add(error)
+            if handlers:
+                self.graph.escapes += 1
+                self.graph.dead_end(Action.refuse)
         self.graph.jump("raise")
 
     @contextmanager
@@ -153,7 +166,7 @@ class Handlers:
         # A handler that may raise again is no protection against a missing key.
         for_key_error = [handler for handler in node.handlers if self.catches_key_error(handler.type)]
         handlers = [self.read_handler(handler) for handler in node.handlers]
-        with self.guarded([is_quiet(handler) for handler in for_key_error[:1]], handlers) as raised:
+        with self.guarded([self.read_key_error_handler(handler) for handler in for_key_error[:1]], handlers) as raised:
             self.run(node.body)
         self.run(node.orelse)
         ends = [self.graph.here]
@@ -189,10 +202,6 @@ class Handlers:
         # Any other manager may swallow an exception, and so skip the rest of the body.
         hidden = manager.args if name == "contextlib.suppress" else []
         handlers = [Handler(self.error_classes(classes)) for classes in hidden]
-        with self.guarded([True] if any(map(self.catches_key_error, hidden)) else [], handlers) as raised:
+        with self.guarded([KeyErrorHandler()] if any(map(self.catches_key_error, hidden)) else [], handlers) as raised:
             self.enter_managers(items[1:], body)
         self.graph.join([self.graph.here, *raised])
-
-
-def is_quiet(handler):
-    return not any(isinstance(node, ast.Raise) for node in walk_scope(handler.body))

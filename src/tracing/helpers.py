@@ -53,7 +53,7 @@ class Helpers:
 
     def run_helper(self, function, given, is_condition):
         """Returns each point at which the helper returns, with its result there."""
-        caller = self.frame
+        caller, first = self.frame, len(self.graph.nodes)
         self.frame = Frame(Scope(function, self.module), (*caller.callers, function), is_condition)
         for name in parameters(function):
             value = given.get(name, UNKNOWN)
@@ -67,6 +67,8 @@ class Helpers:
             self.graph.set_variables({name: value for name, value in variables if name[0] is not self.frame})
             ends.append((self.graph.here, UNKNOWN if isinstance(result, Lookup) else result))
         self.frame = caller
+        if not ends:
+            self.graph.bring_refusals_here(first)
         return ends
 
     def call_helper(self, function, call, given):

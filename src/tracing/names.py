@@ -37,6 +37,18 @@ def bindings(nodes):
     return dict(found)
 
 
+def imports(nodes):
+    """Maps each name that the code only binds by importing one thing to that thing's full name, such as "copy.deepcopy"."""
+    full_names = {}
+    for node in walk_scope(nodes):
+        if isinstance(node, ast.ImportFrom):
+            full_names |= {alias: f"{node.module}.{alias.name}" for alias in node.names}
+        elif isinstance(node, ast.Import):
+            full_names |= {alias: alias.name if alias.asname else alias.name.partition(".")[0] for alias in node.names}
+    meanings = {name: {full_names.get(node) for node in binders} for name, binders in bindings(nodes).items()}
+    return {name: meant.pop() for name, meant in meanings.items() if len(meant) == 1 and None not in meant}
+
+
 def names_in(node):
     return {child.id for child in ast.walk(node) if isinstance(child, ast.Name)}
 
@@ -138,6 +150,7 @@ class Scope:
         self.function = function
         nested = [node for node in walk_scope(function.body) if isinstance(node, NESTED_SCOPES)]
         self.locals = {*parameters(function), *bindings(function.body)}
+        self.imports = {name: full for name, full in imports(function.body).items() if name not in parameters(function)}
         # Names that other code can assign, and names that it can read, at times that aren't known.
         self.reassignable = declared((ast.Global, ast.Nonlocal), function)
         self.shared = self.reassignable.union(*map(names_in, nested))
@@ -164,13 +177,17 @@ class Module:
         self.reassignable = declared(ast.Global, tree)
         self.top_level = set(tree.body)
         self.read_only_parameters, self.returned, self.writers_out = {}, {}, {}  # These are caches.
+        # For each function that's been surveyed: None if it has no way to raise or exit, and else the classes that it
+        # may raise if it always does.
+        self.stops = {}
+        self.imports = imports(tree.body)
 
-        # What each imported name stands for, such as "copy.deepcopy".
-        self.imports = {}
-        for node in tree.body:
-            if isinstance(node, (ast.Import, ast.ImportFrom)):
-                prefix = f"{node.module}." if isinstance(node, ast.ImportFrom) else ""
-                self.imports.update({alias.asname or alias.name: prefix + alias.name for alias in node.names})
+        # The functions at any depth, by their names and whether they're methods.
+        self.definitions = defaultdict(list)
+        for parent in ast.walk(tree):
+            for node in ast.iter_child_nodes(parent):
+                if isinstance(node, FUNCTIONS):
+                    self.definitions[node.name, isinstance(parent, ast.ClassDef)].append(node)
 
         # A star import may replace any constant or function above it, as `from local_settings import *` is meant to.
         for star in self.bindings.pop("*", []):
@@ -190,6 +207,13 @@ class Module:
             return None
         is_generator = any(isinstance(node, (ast.Yield, ast.YieldFrom)) for node in walk_scope(last.body))
         return None if is_generator else last
+
+    def named_by(self, call):
+        """Returns the functions in this file that a call may run, going by its name alone."""
+        match call.func:
+            case ast.Name(id=name) | ast.Attribute(attr=name):
+                return self.definitions.get((name, isinstance(call.func, ast.Attribute)), [])
+        return []
 
     def only_reads(self, name):
         """Says of each of a function's parameters whether the function is sure to leave it unchanged."""
@@ -232,4 +256,4 @@ class Module:
         """Returns the full name of the builtin or the import that a global name stands for."""
         if name not in self.bindings:
             return name
-        return self.imports.get(name) if self.is_bound_once(name) else None
+        return None if name in self.reassignable else self.imports.get(name)

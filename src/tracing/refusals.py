@@ -9,10 +9,7 @@ from dataclasses import replace
 
 from stet import Fork, Reason, Use
 
-from .names import walk_scope
 from .values import Literal, Record
-
-EXITS = {"exit", "quit", "sys.exit"}
 
 
 class Refusals:
@@ -73,10 +70,11 @@ class Refusals:
                     return self.guess()
 
     def may_refuse_in(self, call):
-        """Notes a call that isn't followed, in case it exits, or is to a function in this file that raises."""
-        function = self.helper(call)
-        if self.library_name(call.func) in EXITS:
-            self.refuse(SystemExit, [])
-        elif function and any(isinstance(node, (ast.Raise, ast.Assert)) for node in walk_scope(function.body)):
+        """Notes a call that isn't followed, in case it exits, or is to a function in this file that raises or exits."""
+        start, errors = self.graph.here, self.errors_raised_by(call)
+        for error in errors:
+            self.graph.here = start
+            self.refuse(error, [])
+        if not errors and self.may_stop(call):
             self.guess()
             self.may_refuse()

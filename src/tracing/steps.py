@@ -14,10 +14,11 @@ from .names import Module, Scope, bindings, changeable_names, positional_paramet
 from .own_keys import OwnKeys
 from .refusals import Refusals
 from .results import Asides, Results
+from .stops import Stops
 from .values import GIVEN, MAYBE_RECORD, UNKNOWN, Literal, Record, SameKeys, Table, as_setting, elements, lasting
 
 
-class Tracer(Displays, Expressions, Handlers, Helpers, Loops, OwnKeys, Refusals, Results):
+class Tracer(Displays, Expressions, Handlers, Helpers, Loops, OwnKeys, Refusals, Results, Stops):
     """Traces one step. Each kind of node has a method, run_Kind or evaluate_Kind."""
 
     def __init__(self, module, graph, frame, asides=None):
@@ -29,6 +30,10 @@ class Tracer(Displays, Expressions, Handlers, Helpers, Loops, OwnKeys, Refusals,
 
     def aside(self, graph):
         return Tracer(self.module, graph, self.frame, self.asides)
+
+    def apart(self, function):
+        """Returns a tracer for a function by itself, which shares nothing with this step's."""
+        return Tracer(self.module, Graph(function.lineno), Frame(Scope(function, self.module), (function,)), Asides())
 
     def run(self, statements):
         for statement in statements:

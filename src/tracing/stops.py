@@ -1,0 +1,59 @@
+"""Finds the functions in the file that may raise or exit, and those that always do."""
+import ast
+from collections import defaultdict
+from contextlib import suppress
+
+from .graph import TooLarge
+from .names import walk_scope
+
+EXITS = {"exit", "quit", "sys.exit", "os._exit", "os.abort"}
+
+
+class Stops:
+    """This is a part of steps.Tracer."""
+
+    def errors_raised_by(self, call):
+        """Returns the classes that a call may raise, if it always raises or exits. Otherwise there are none."""
+        if self.library_name(call.func) in EXITS:
+            return [SystemExit]
+        if not (self.may_stop(call) and isinstance(call.func, ast.Name)) or self.frame.is_local(call.func.id):
+            return []
+        return sorted(self.module.stops.get(self.module.function(call.func.id)) or (), key=str)
+
+    def may_stop(self, call):
+        """Whether a call may be to a function in this file that raises or exits, however deep."""
+        functions = self.module.named_by(call) if self.frame.callers else []
+        self.survey(functions)
+        return any(self.module.stops[function] is not None for function in functions)
+
+    def survey(self, functions):
+        """Fills in `module.stops` for these functions and all that they call. It doesn't recurse, so any depth will do."""
+        stops, callers, unsettled, pending = self.module.stops, defaultdict(list), [], list(functions)
+        while pending:
+            if (function := pending.pop()) not in stops:
+                stops[function] = None
+                unsettled.append(function)
+                for call in (node for node in walk_scope(function.body) if isinstance(node, ast.Call)):
+                    for callee in self.module.named_by(call):
+                        callers[callee].append(function)
+                        pending.append(callee)
+
+        while unsettled:
+            function = unsettled.pop()
+            errors = self.apart(function).how_it_stops(function)
+            if errors is not None and (stops[function] is None or errors - stops[function]):
+                stops[function] = errors.union(stops[function] or ())
+                unsettled += callers[function]
+
+    def how_it_stops(self, function):
+        if not any(map(self.is_way_to_stop, walk_scope(function.body))):
+            return None
+        with suppress(RecursionError, TooLarge):
+            if not self.run_function(function) and not self.graph.doubts:
+                return self.graph.raised
+        return set()
+
+    def is_way_to_stop(self, node):
+        if isinstance(node, ast.Call):
+            return self.library_name(node.func) in EXITS or self.may_stop(node)
+        return isinstance(node, (ast.Raise, ast.Assert))
