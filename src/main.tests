@@ -1161,3 +1161,49 @@ test "a helper that only may exit leaves the step uncertain" {
 
     """
 }
+
+test "a field that's tested first isn't needed, though another is removed in between" {
+  functions = """
+    def rename(r):
+        lat = r.get("lat")
+        lon = r.get("lon")
+        if lat:
+            r["latitude"] = r.pop("lat")
+        if lon:
+            r["longitude"] = r.pop("lon")
+
+    def family(r):
+        r["family"] = look_up(r["genus"])
+
+    def split_name(r):
+        r["genus"] = r["name"].split()[0]
+    """
+  expect run_either_way(functions, "rename\nfamily\nsplit_name\n") == 1
+  expect report_without_settled() == """
+    3 steps, 2 columns
+
+    Steps
+      1. rename
+           may read "lat", "lon"
+           may add "latitude", "longitude"
+           may remove "lat", "lon"
+      2. family
+           needs "genus"
+           adds "family"
+      3. split_name
+           needs "name"
+           adds "genus"
+
+    Missing fields
+      family (step 2) needs "genus" at line 10.
+        split_name (step 3) adds it, but too late.
+
+    Proposed order
+      rename
+      split_name  # moved from step 3
+      family
+
+    1 problem found.
+
+    """
+}

@@ -825,3 +825,10 @@ test "a handler that stops the run is no guard on a branch either" {
   stop = each("die('no a')", "sys.exit(1)")
   expect needed_at("if c:\n  try: f(r['a'])\n  except KeyError: {stop}") == 4
 }
+
+test "a test of get's result holds until that same field may have been removed" {
+  work = each("out = dict(r)", "for w in words: pass", "for w in words: r.pop('b', 0)")
+  expect traced("v = r.get('a')\n{work}\nif v: f(r['a'])").starts_with("may read a")
+  expect traced("v = r.get('a')\nfor w in words:\n  if v: f(r['a'])\n  r.pop('a', 0)")
+    == "needs a; may remove a"
+}
