@@ -1207,3 +1207,61 @@ test "a field that's tested first isn't needed, though another is removed in bet
 
     """
 }
+
+test "a crash on get's None is found past a loop" {
+  functions = """
+    def tidy(word):
+        return word.strip(".")
+
+    def full_name(r):
+        author = r.get("author")
+        words = [tidy(w) for w in r["name"].split()]
+        r["full"] = " ".join(words) + " " + author
+    """
+  expect run_either_way(functions, "full_name\n") == 1
+  expect report_without_settled() == """
+    1 step, 2 columns
+
+    Steps
+      1. full_name
+           needs "author", "name"
+           adds "full"
+
+    Missing fields
+      full_name (step 1) needs "author" at line 7.
+        It isn't a column, and no other step is known to add it.
+
+    No order is proposed
+      No column or step guarantees "author".
+
+    1 problem found.
+
+    """
+}
+
+test "pop's None counts as get's does" {
+  functions = """
+    def latitude(r):
+        r["latitude"] = float(r.pop("lat", None))
+    """
+  expect run_either_way(functions, "latitude\n") == 1
+  expect report_without_settled() == """
+    1 step, 2 columns
+
+    Steps
+      1. latitude
+           needs "lat"
+           adds "latitude"
+           removes "lat"
+
+    Missing fields
+      latitude (step 1) needs "lat" at line 2.
+        It isn't a column, and no other step is known to add it.
+
+    No order is proposed
+      No column or step guarantees "lat".
+
+    1 problem found.
+
+    """
+}

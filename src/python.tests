@@ -832,3 +832,20 @@ test "a test of get's result holds until that same field may have been removed" 
   expect traced("v = r.get('a')\nfor w in words:\n  if v: f(r['a'])\n  r.pop('a', 0)")
     == "needs a; may remove a"
 }
+
+test "a crash on get's None is found past another field's removal" {
+  expect traced("r['c'] = r.get('a') + r.pop('b')") == "needs a, b; adds c; removes b"
+  expect traced("v = r.get('a')\ndel r['b']\nif v != '': float(v)") == "needs a, b; removes b"
+}
+
+test "the None counts on each branch that still holds it" {
+  expect traced("v = r.get('a')\nif isinstance(v, str): v = v.strip()\nfloat(v)") == "needs a"
+  expect traced("(r.get('a') if c else 'x').strip()") == "needs a"
+  expect traced("v = r.get('a')\nif not v: v = r.get('b')\nv.strip()") == "needs b; may read a"
+  expect traced("v = r.get('a')\nif {each("not v", "pd.isna(v)")}: v = 0\nfloat(v)") == "may read a"
+}
+
+test "pop's None outlasts the field" {
+  expect traced("v = r.pop('a', None)\nv.strip()") == "needs a; removes a"
+  expect traced("v = r.pop('a', None)\nif v: v.strip()") == "may read a; removes a"
+}
