@@ -71,9 +71,7 @@ fn failure_line(step: Flow, field: Text?, visits: Set<Visit>) -> Int? {
 }
 
 fn is_write(step: Flow, field: Text?, visit: Visit) -> Bool {
-  step.nodes[visit.node].action is :access(access)
-    and access.use == :write
-    and field == access.field
+  step.nodes[visit.node].action is :access(access) and access.is_write() and field == access.field
 }
 
 pub fn reads_original(step: Flow, field: Text?, visit: Visit) -> Bool {

@@ -55,3 +55,13 @@ test "only the dictionary that's handed on counts" {
   expect effect_on_x([[copied, on_x(:remove), :finish(0)]]).may_remove()
   expect effect_on(one_of([[:finish(1)]]), none).may_remove()
 }
+
+test "a note remembers whether the field was there, and is no write" {
+  noted: Action = :access(Access { use: :note(0), dict: 1, field: "x" })
+  relied_on: Action = :access(Access { use: :rely, dict: 1, field: "x" })
+  effect = effect_on_x([[noted, on_x(:remove), relied_on, :finish(0)]])
+  expect effect.required_at == 3 and effect.lost_at is none and not effect.is_read
+
+  replaced: Action = :access(Access { use: :write, dict: 1, field: "x", fork: :held })
+  expect effect_on_x([[noted, replaced, relied_on, :finish(0)]]) == Effect {}
+}

@@ -13,9 +13,10 @@ pub type Use =
   | rely    // Raises some other error if the field isn't there, and doesn't read it.
   | look    // Reads the field if it's there.
   | write
-  | remove     // Removes the field if it's there.
-  | found      // Starts a branch that's only taken if the field is there.
-  | not_found  // Starts a branch that's only taken if it isn't.
+  | remove      // Removes the field if it's there.
+  | found       // Starts a branch that's only taken if the field is there.
+  | not_found   // Starts a branch that's only taken if it isn't.
+  | note(Dict)  // Gives the field some value if that other dictionary has it.
 
 // What makes a step branch on whether a field is there.
 pub type Fork =
@@ -26,9 +27,16 @@ pub type Fork =
   // Whether a helper returned the field. Its returns note that in a dictionary that nothing else
   // uses.
   | returned
+  // Whether a variable holds something other than get's default. That's noted in such a dictionary
+  // too.
+  | held
 
-// Only :found and :not_found have a fork that means anything.
+// Only :found and :not_found have a fork that means anything, apart from a write that's :held.
 pub data Access { use: Use, dict: Dict, field: Text, fork: Fork = :condition }
+
+// Whether this puts a value in a dictionary that the step itself has.
+pub fn Access.is_write(self) -> Bool { @use == :write and @fork != :held }
+
 pub data Merge { source: Dict, target: Dict }
 
 pub type Action =
@@ -90,7 +98,7 @@ pub fn entry(given: Value) -> Visit {
 table value_after(use: Use, value: Value) -> Value? {
   :write                     | _       => :written
   :remove                    | _       => :absent
-  :look                      | _       => value
+  :look or :note(_)          | _       => value
   :demand or :rely or :found | :absent => none
   :demand or :rely or :found | _       => value
   :not_found                 | :absent => value
@@ -100,13 +108,14 @@ table value_after(use: Use, value: Value) -> Value? {
 // Returns none if the path can't go on. A field of none stands for any that the step doesn't name.
 pub fn Action.apply(self, field: Text?, values: Values) -> Values? {
   // Every proof about paths uses this function, so these say for themselves how dictionaries work.
-  // A field appears only by a write or a merge, and goes only by a removal or a clear.
+  // A field appears only by a write, a note or a merge, and goes only by a removal or a clear.
   claim if result is some(after) {
     every dict in 0..max_dicts {
       had = values[dict] != :absent
       (after[dict] != :absent) == match self {
-        :access(access) if access.dict == dict and field == access.field =>
-          access.use == :write or (had and access.use != :remove)
+        :access(access) if access.dict == dict and field == access.field => access.use == :write
+          or (access.use is :note(source) and values[source] != :absent)
+          or (had and access.use != :remove)
         :merge(merge) if merge.target == dict => had or values[merge.source] != :absent
         :clear(cleared) if cleared == dict => false
         else => had
@@ -131,6 +140,7 @@ pub fn Action.apply(self, field: Text?, values: Values) -> Values? {
     :nothing | :look_at_all(_) | :mishap => {}
     :access(access) => if field == access.field {
       after[access.dict] = try value_after(access.use, values[access.dict])
+      if access.use is :note(source) and values[source] != :absent { after[access.dict] = :written }
     }
     :clear(dict) => after[dict] = :absent
     :merge(merge) => if values[merge.source] != :absent {

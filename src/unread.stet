@@ -48,7 +48,7 @@ fn Write.fate(self, given: Presence) -> Fate {
 
 fn written_dict(step: Flow, field: Text, visit: Visit) -> flow.Dict? {
   :access(access) = step.nodes[visit.node].action else return none
-  if access.use == :write and access.field == field { access.dict } else { none }
+  if access.is_write() and access.field == field { access.dict } else { none }
 }
 
 // Whether a merge pours the record over some defaults, as {"a": 0, **record} does.
