@@ -17,6 +17,7 @@ None.
 10. Nothing that `--this-collection` does changes a report that's made without it.
 11. If a step needs a field that a helper doesn't name, and nothing else supplies it, I'm told.
 12. Counting what helpers return changes no report in which no step calls such a helper.
+13. Unrelated work between a get and its use doesn't change whether the step needs that field.
 
 ## Other rules
 - A step is a top-level function whose first parameter is the record. If it returns a dictionary, that is the
@@ -37,8 +38,12 @@ None.
   a subscript, arithmetic, an ordering, a loop over it, `in` it, and `float`, `int` or `len` of it. So is
   `assert "a" in r`, alone or joined to other tests by `and`. Passing the None to any other function makes no need,
   and nor does `(r.get("a") or r.get("b")).strip()`.
-- A variable that holds get's None is followed until the step writes or removes that field, or starts a loop that may
-  remove any. It isn't followed into a helper, a tuple or a list.
+- Get's None counts on each branch that still holds it, until that branch writes or removes the same field. A test of get's
+  result holds until the field may have been removed. The result isn't followed into a helper, a tuple or a list, or from
+  one turn of a loop into the next unless it was looked up before the loop.
+- A branch that still holds the None after a test that isn't followed is excused for good, if another branch replaces it.
+  So `if isna(v): v = 0` is a guard. A step is uncertain if following such values would take it past seven copies of the
+  record, where each value that's held at once under the same key counts as one, or if that would add 50,000 operations.
 - A test that isn't followed excuses such a crash on both of its branches, until they meet again, if it's a test of the
   value or of anything worked out from it. One that is followed, such as `v != ""`, only does if it keeps None out.
 - A handler excuses such a crash only if it would catch it: by its class, one above it or a bare `except`. A class that

@@ -6,8 +6,8 @@ from stet import Action, Fork, Reason, Use
 from .clues import Clues
 from .graph import EVERY_KEY, NOWHERE
 from .values import (
-    LOGGER, MAYBE_RECORD, NONE, UNKNOWN, Items, Literal, Lookup, OwnKey, Record, SameKeys, Table,
-    are_fixed_strings, as_fixed, as_key, as_table, lasting, may_be_record,
+    LOGGER, MAYBE_RECORD, NONE, UNKNOWN, Held, Items, Literal, Lookup, OwnKey, Record, SameKeys, Table,
+    are_fixed_strings, as_fixed, as_key, as_table, is_mixed, lasting, lookups, may_be_record, without,
 )
 
 COMPUTED = {
@@ -99,7 +99,7 @@ class Expressions:
             value = UNKNOWN
         elif isinstance(value, SameKeys):
             value = UNKNOWN if name in scope.changeable_from(self.graph.line) else value
-        elif name in scope.changeable and not isinstance(value, (Lookup, OwnKey)):
+        elif name in scope.changeable and not isinstance(value, (Held, Lookup, OwnKey)):
             value = lasting(value)
         assigned = {self.frame.variable(name): value, self.frame.clues_in(name): Clues(self.graph.clues)}
         self.graph.set_variables(self.graph.here.variables | assigned)
@@ -161,14 +161,18 @@ class Expressions:
     def crash_on_none(self, *values, error=TypeError):
         """Notes an operation that raises if one of these is the None that get() returns for a missing key."""
         for value in values:
-            if isinstance(value, Lookup) and value.default is None:
-                self.crash_without(value.record, value.key, error)
+            for lookup in lookups(value):
+                if lookup.default is None:
+                    self.crash_without(value, lookup, error)
 
     def evaluate_pair(self, first, second):
-        """Evaluates two operands in turn. If the second removes a key, the first is no longer a lookup."""
-        left, removals = self.evaluate(first), self.graph.removals
+        """Evaluates two operands in turn. A lookup waits in a variable, since the second may remove its key."""
+        left, variable = self.evaluate(first), (self.frame, first)
+        if not lookups(left):
+            return left, self.evaluate(second)
+        self.graph.assign(variable, left)
         right = self.evaluate(second)
-        return UNKNOWN if isinstance(left, Lookup) and removals != self.graph.removals else left, right
+        return self.graph.take(variable), right
 
     # Expressions
 
@@ -211,7 +215,7 @@ class Expressions:
 
     def evaluate_NamedExpr(self, node):
         value = self.evaluate(node.value)
-        self.bind(node.target.id, value if isinstance(value, Lookup) else lasting(value))
+        self.bind(node.target.id, value if lookups(value) else lasting(value))
         return UNKNOWN if isinstance(value, SameKeys) else value
 
     def evaluate_FormattedValue(self, node):
@@ -307,8 +311,9 @@ class Expressions:
         is_harmless = is_logging or name in GLANCERS | LISTERS | READERS
         is_spread = any(keyword.arg is None for keyword in node.keywords)
         for value in values:
-            if isinstance(value, Lookup) and not is_harmless and name not in CONVERTERS:
-                self.try_out(value.key)
+            if lookups(value) and not is_harmless and name not in CONVERTERS:
+                for lookup in lookups(value):
+                    self.try_out(lookup.key)
             elif is_spread or not is_harmless or value is MAYBE_RECORD:
                 self.release(value, f"passes the record to {callee_name(node)}")
             elif name in LISTERS:
@@ -412,13 +417,28 @@ class Expressions:
         match value:
             case Literal(is_setting=False):
                 return self.branch_on_fact(test(value.value))
-            case Lookup(record, key, default, is_stale=False):
-                self.graph.access(Use.found, record, key)
-                return (start, self.graph.here) if test(default) else (self.graph.here, start)
+            case Held() | Lookup():
+                return self.branch_on_lookups(value, test)
             case Record():
                 return start, start
         self.release(value)
         return start, start
+
+    def branch_on_lookups(self, value, test):
+        """The branch that a lookup's default doesn't take shows that its key was found."""
+        starts, ends = [self.graph.here] * 2, []
+        if is_mixed(value):  # The test isn't followed for whatever else the value may be.
+            self.guess()
+            starts = self.graph.split(self.graph.clues - {lookup.key for lookup in lookups(value)})
+        for start, outcome in zip(starts, [True, False]):
+            self.graph.here = start
+            kept_out = [lookup for lookup in lookups(value) if test(lookup.default) != outcome]
+            for lookup in kept_out:
+                self.graph.access_result(Use.found, value, lookup)
+            if is_mixed(value):
+                self.graph.here, _ = self.graph.split({lookup.key for lookup in kept_out})
+            ends.append(self.graph.here)
+        return tuple(ends)
 
     def are_value_types(self, node):
         match node:
@@ -430,8 +450,8 @@ class Expressions:
 
     def branch_on_type(self, call):
         value = self.evaluate_argument(call, call.args[0])
-        if isinstance(value, Lookup) and value.default is None:
-            return self.branch_on_value(value, lambda _: False)
+        if lookups(may_be_none := without(value, lambda lookup: lookup.default is not None)):
+            return self.branch_on_lookups(may_be_none, lambda _: False)
         self.call_unfollowed(call, "isinstance", [value], is_logging=False)
         return self.graph.here, self.graph.here
 
@@ -495,7 +515,7 @@ class Expressions:
                 return self.branch_on_fact(False)[::way]
             case ast.Is() | ast.IsNot(), _, Literal(None, is_setting=False):
                 return self.branch_on_value(left, lambda value: value is None)[::way]
-            case ast.Eq() | ast.NotEq(), _, Literal(str()) if isinstance(left, Lookup) or not right.is_setting:
+            case ast.Eq() | ast.NotEq(), _, Literal(str()) if lookups(left) or not right.is_setting:
                 return self.branch_on_value(left, lambda value: value == right.value)[::way]
         self.inspect(left)
         self.inspect(right)

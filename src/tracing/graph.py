@@ -7,9 +7,13 @@ from functools import reduce
 from stet import Access, Action, Doubt, Flow, Fork, Function, Merge, Node, Reason, Use
 
 from .clues import Clues, deciding_keys, tested_after, with_outcomes
+from .held import Notes
 from .own_dicts import OwnDicts, about_own_dict
 from .own_keys import stale_listings
-from .values import GIVEN, MAYBE_RECORD, UNKNOWN, Lookup, Record, as_key, either, may_be_record
+from .values import (
+    GIVEN, MAYBE_RECORD, UNKNOWN, Held, Lookup, Meeting, Record,
+    as_key, either, is_mixed, lookups, lookups_in, may_be_record, origin, without,
+)
 
 
 @dataclass(frozen=True)
@@ -25,6 +29,13 @@ class Point:
     tested: dict = field(default_factory=dict)
     # Pairs of a traced dictionary and what it may hold: GIVEN's fields, or the nodes that wrote a helper's result.
     held: frozenset = frozenset({(GIVEN, GIVEN)})
+
+    def has_tested(self, key):
+        return key in self.tested or EVERY_KEY in self.tested
+
+    def without_tested(self, value):
+        """A test that isn't followed may be what keeps a lookup's default from getting here."""
+        return without(value, lambda lookup: self.has_tested(lookup.key))
 
 
 NOWHERE = Point(None, {})
@@ -69,7 +80,8 @@ class Graph:
         self.placed = set()  # The helpers' results that have gone into the record or a copy of it.
         self.dicts = 1  # The most dictionaries that any path traces.
         self.return_forks = defaultdict(list)  # For each Choice and key, the nodes that start its two branches.
-        self.removals = 0  # How often earlier lookups have gone out of date.
+        self.ways = {}  # For the node of each Meeting, the node that each way into it comes from.
+        self.held_uses = {}  # The accesses that are about a Held value, each with its meeting and one of its lookups.
         self.is_mixed_up = False
 
         # The keys that the step has looked for so far, and those that a test that isn't followed may rest on.
@@ -83,16 +95,20 @@ class Graph:
         stale = stale_listings(self)
         own = OwnDicts(self.nodes, self.copied_by_keys)
         own.set_apart()
-        self.tie_forks_to_returns()
 
-        doubts = []
+        # Only now is it known which dictionaries are spare. Each key can use them all.
+        spare, notes = defaultdict(lambda: list(range(self.dicts, MAX_DICTS))), Notes(self)
+        for node in notes.add(spare, MAX_NODES):
+            self.doubts[self.nodes[node].line, Reason.not_followed("keeps too many of get's results to follow")].append((node, None))
+        self.tie_forks_to_returns(spare)
+        numbers, doubts = notes.put_in_order(), []
         for (line, reason), uses in self.doubts.items():
             match reason, self.lost.get((line, reason)):
                 case Reason.not_followed(why), set(places) if all(own.is_own(*place) for place in places):
                     reason = Reason.not_followed(about_own_dict(why))
             if uses:
                 keeps_keys = all(listing and listing not in stale for _, listing in uses)
-                doubts.append(Doubt(line, reason, keeps_keys, [node for node, _ in uses]))
+                doubts.append(Doubt(line, reason, keeps_keys, [numbers[node] for node, _ in uses]))
         return Function(Flow(self.nodes, self.is_mixed_up), doubts)
 
     def is_reachable(self):
@@ -116,9 +132,6 @@ class Graph:
         if not clues or not self.is_reachable():
             return self.here, self.here
         return tuple(replace(self.here, tested=tested) for tested in with_outcomes(self.here.tested, clues))
-
-    def has_tested(self, key):
-        return key in self.here.tested or EVERY_KEY in self.here.tested
 
     def doubt(self, reason, listing=None):
         if self.is_reachable():
@@ -197,7 +210,7 @@ class Graph:
 
     def access(self, use, record, key, fork=Fork.condition):
         if use == Use.remove:
-            self.forget_lookups(lambda lookup: lookup.key == key)
+            self.forget_lookups(lambda lookup: (lookup.record, lookup.key) == (record, key))
         if use == Use.demand and self.key_error_handlers and self.key_error_handlers[-1].is_quiet:
             if line := self.key_error_handlers[-1].stops_at:
                 self.access(Use.look, record, key)  # This line is still the first to name the key.
@@ -221,6 +234,15 @@ class Graph:
             self.clues_in_fields[key] |= self.clues
         else:
             self.clues |= self.clues_in_fields[key] | {key}
+
+    def access_result(self, use, value, lookup, fork=Fork.condition):
+        """Like `access`, but it's about whether the lookup that may have given this value found its key."""
+        if is_mixed(value):  # A record that lacks the key may get past this with another value.
+            self.emit(Action.access(Access(use, lookup.record.number, lookup.key, fork)))
+        else:
+            self.access(use, lookup.record, lookup.key, fork)
+        if isinstance(value, Held) and self.is_reachable():
+            self.held_uses[self.here.node] = value.meeting, lookup
 
     def secure(self, key):
         """Notes that no record goes on from here without the key, whichever outcomes led here."""
@@ -296,17 +318,16 @@ class Graph:
             ends.append(self.here)
         return ends
 
-    def tie_forks_to_returns(self):
+    def tie_forks_to_returns(self, spare):
         """Makes each of those forks go by the return that was taken, which notes its key in a spare dictionary.
 
-        Only now is it known which dictionaries are spare. If none is left for a key, its fork goes both ways.
+        If none is left for a key, its fork goes both ways.
         """
-        spare = defaultdict(lambda: list(range(self.dicts, MAX_DICTS)))
         for (choice, key), forks in self.return_forks.items():
             returns = [(node, key in option.named) for option in choice.options for node in option.nodes]
-            if not spare[key] or len(self.nodes) + 2 * len(returns) > MAX_NODES:
+            if not spare[key.value] or len(self.nodes) + 2 * len(returns) > MAX_NODES:
                 continue
-            number, line = spare[key].pop(), self.nodes[forks[0][0]].line
+            number, line = spare[key.value].pop(), self.nodes[forks[0][0]].line
 
             def action(use):
                 return Action.access(Access(use, number, key.value, Fork.returned))
@@ -346,14 +367,9 @@ class Graph:
         self.set_variables(variables)
         return value
 
-    def forget_lookups(self, may_be_removed):
-        """After a removal, an earlier lookup no longer shows that its key is there."""
-        self.removals += 1
-        variables = dict(self.here.variables)
-        for name, value in variables.items():
-            if isinstance(value, Lookup):
-                variables[name] = UNKNOWN if may_be_removed(value) else replace(value, is_stale=True)
-        self.set_variables(variables)
+    def forget_lookups(self, is_removed):
+        """After its key's removal, an earlier lookup is no longer followed."""
+        self.set_variables({name: without(value, is_removed) for name, value in self.here.variables.items()})
 
     def join(self, points):
         """Goes on from where any of these points left off."""
@@ -362,7 +378,7 @@ class Graph:
             self.here = sources[0] if sources else NOWHERE
             return
 
-        variables, deciding = {}, deciding_keys(sources)
+        variables, deciding, looked_up = {}, deciding_keys(sources), set()
         for source in sources:
             for name, value in source.variables.items():
                 earlier = variables.get(name, value)
@@ -373,7 +389,22 @@ class Graph:
                     variables[name] = either(earlier, value)
                     if variables[name] is MAYBE_RECORD:
                         self.in_doubt.update(one for one in (earlier, value) if isinstance(one, Record))
+                    elif isinstance(value, (Held, Lookup)):
+                        looked_up.add(name)
+        for name in looked_up:
+            if not isinstance(variables[name], Lookup) and variables[name] is not MAYBE_RECORD:
+                variables[name] = self.meet(sources, [source.variables.get(name, UNKNOWN) for source in sources])
         self.add_node(Action.nothing, sources, variables)
+
+    def meet(self, sources, values):
+        """Returns a variable's value at the next node, given those that it has at the points that lead there."""
+        if all(value is values[0] for value in values):
+            return values[0]
+        self.ways[len(self.nodes)] = [source.node for source in sources]
+        if all(origin(value) == origin(values[0]) for value in values):
+            return Held(Meeting(len(self.nodes), values), lookups_in(values), origin(values[0]))
+        values = [source.without_tested(value) for source, value in zip(sources, values)]
+        return Held(Meeting(len(self.nodes), values), lookups_in(values)) if any(map(lookups, values)) else UNKNOWN
 
     def jump(self, kind):
         if kind in self.jumps:
@@ -394,16 +425,22 @@ class Graph:
         self.jumps = outer
 
     def start_loop(self, assigned, may_remove):
-        """Returns the loop's head, where only a record is still known of the variables that it assigns."""
-        self.forget_lookups(lambda _: may_remove)
-        for variable in assigned:
-            if not may_be_record(self.here.variables.get(variable)):
-                self.assign(variable, UNKNOWN)
-        self.emit(Action.nothing)
+        """Returns the loop's head. Of the variables that it assigns, only a record or a lookup is still known there."""
+        if not self.is_reachable():
+            return self.here
+        variables, node = dict(self.here.variables), len(self.nodes)
+        for variable, value in (dict.fromkeys(assigned, UNKNOWN) | variables).items():
+            if variable in assigned and not may_be_record(value):
+                variables[variable] = Held(Meeting(node, [value]), lookups(value)) if lookups(value) else UNKNOWN
+            elif lookups(value) and may_remove:
+                variables[variable] = Held(Meeting(node, [value]), lookups(value), origin(value))
+        self.ways[node] = [self.here.node]
+        self.add_node(Action.nothing, [self.here], variables)
         return self.here
 
     def repeat(self, head):
-        """Goes back to a loop's head."""
+        """Goes back to a loop's head. Returns that point again, with the lookups that a turn may leave in its variables."""
+        variables = dict(head.variables)
         if self.is_reachable():
             for variable, value in head.variables.items():
                 latest = self.here.variables.get(variable, value)
@@ -411,5 +448,19 @@ class Graph:
                     value |= latest
                 elif latest != value and (may_be_record(latest) or may_be_record(value)):
                     self.mix_up("changes which variable holds the record inside a loop", [value, latest])
+                    latest = UNKNOWN
+                if isinstance(value, Held) and value.meeting.node == head.node or value is UNKNOWN and lookups(latest):
+                    variables[variable] = self.meet_again(head.node, value, latest)
             self.nodes[self.here.node].next.append(head.node)
+            self.ways[head.node].append(self.here.node)
         self.here = NOWHERE
+        return replace(head, variables=variables)
+
+    def meet_again(self, node, value, latest):
+        """Adds the way back to a variable's meeting at a loop's head. Returns its value once any number of turns are over."""
+        held = Held(Meeting(node, [UNKNOWN]), ()) if value is UNKNOWN else value
+        if origin(latest) != held.origin:
+            held.origin, latest = object(), self.here.without_tested(latest)
+        held.meeting.values.append(latest)
+        every = lookups_in([held, latest])
+        return value if every == held.lookups else Held(held.meeting, every)

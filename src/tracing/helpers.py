@@ -5,7 +5,7 @@ from stet import Action
 
 from .expressions import Frame
 from .names import Scope, parameters, positional_parameters
-from .values import NONE, UNKNOWN, Literal, Lookup, Record, SameKeys, as_table
+from .values import NONE, UNKNOWN, Held, Literal, Lookup, Record, SameKeys, as_table
 
 RESULT = "return"  # No variable can have this name.
 
@@ -57,7 +57,7 @@ class Helpers:
         self.frame = Frame(Scope(function, self.module), (*caller.callers, function), is_condition)
         for name in parameters(function):
             value = given.get(name, UNKNOWN)
-            self.bind(name, UNKNOWN if isinstance(value, (Lookup, SameKeys)) else value)
+            self.bind(name, UNKNOWN if isinstance(value, (Held, Lookup, SameKeys)) else value)
 
         ends = []
         for point in self.run_function(function):
@@ -65,7 +65,7 @@ class Helpers:
             result = self.take_result()
             variables = self.graph.here.variables.items()
             self.graph.set_variables({name: value for name, value in variables if name[0] is not self.frame})
-            ends.append((self.graph.here, UNKNOWN if isinstance(result, Lookup) else result))
+            ends.append((self.graph.here, UNKNOWN if isinstance(result, (Held, Lookup)) else result))
         self.frame = caller
         if not ends:
             self.graph.bring_refusals_here(first)

@@ -12,7 +12,7 @@ class Loops:
     """This is a part of steps.Tracer."""
 
     def start_loop(self, nodes):
-        assigned = [self.frame.variable(name) for name in bindings(nodes)]
+        assigned = {self.frame.variable(name) for name in bindings(nodes)}
         return self.graph.start_loop(assigned, any(map(self.may_remove, walk_scope(nodes))))
 
     def may_remove(self, node):
@@ -46,8 +46,7 @@ class Loops:
         with self.graph.gathering_clues(clues):
             self.assign(target, any_item)
         run_body()
-        self.graph.repeat(head)
-        self.graph.here = head
+        self.graph.here = self.graph.repeat(head)
 
     def run_loop_body(self, body, breaks):
         with self.graph.catching("break", "continue") as caught:

@@ -3,10 +3,9 @@
 A dictionary is the step's own if it neither came from the record nor becomes it. That's only known once the graph is
 whole. Separate branches reuse the same numbers, so a place here is a node and a dictionary's number.
 """
-from collections import defaultdict
-
 from stet import Action, Fork, Use
 
+from .own_keys import sources_of
 from .values import GIVEN
 
 
@@ -26,11 +25,9 @@ def spread(starts, neighbors):
 class OwnDicts:
     def __init__(self, nodes, copied_by_keys):
         """`copied_by_keys` has the places where a computed key may be one of the record's."""
-        self.nodes, self.sources = nodes, defaultdict(list)
+        self.nodes, self.sources = nodes, sources_of(nodes)
         self.merges, self.accesses, self.finishes = {}, {}, []
         for at, node in enumerate(nodes):
-            for following in node.next:
-                self.sources[following].append(at)
             match node.action:
                 case Action.merge(merge):
                     self.merges[at] = merge

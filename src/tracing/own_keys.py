@@ -44,12 +44,7 @@ def stale_listings(graph):
     if not used_at:
         return set()
 
-    sources = defaultdict(list)
-    for number, node in enumerate(graph.nodes):
-        for following in node.next:
-            sources[following].append(number)
-
-    stale = set()
+    sources, stale = sources_of(graph.nodes), set()
     for listing, ends in used_at.items():
         is_whole = isinstance(listing, SameKeys)
         key = listing.key if is_whole else listing
@@ -58,6 +53,15 @@ def stale_listings(graph):
         if is_bypassed or between & graph.losses[key.record] or is_whole and between & graph.gains[key.record]:
             stale.add(listing)
     return stale
+
+
+def sources_of(nodes):
+    """Maps each node to those that lead straight to it."""
+    sources = defaultdict(list)
+    for number, node in enumerate(nodes):
+        for following in node.next:
+            sources[following].append(number)
+    return sources
 
 
 def nodes_between(start, ends, sources):

@@ -30,19 +30,21 @@ class Refusals:
             with self.graph.at(assertion.lineno):
                 self.graph.access(Use.rely, record, key)
 
-    def crash_without(self, record, key, error):
-        if not self.is_excused(error, key):
-            return self.graph.access(Use.rely, record, key)
+    def crash_without(self, value, lookup, error):
+        if not self.is_excused(error, lookup.key):
+            return self.graph.access_result(Use.rely, value, lookup)
 
-        tested = self.graph.here.tested  # A crash is no guard for what comes after it.
-        found, self.graph.here = self.branch_on_key(record, Literal(key), Fork.crash)
+        start = self.graph.here
+        self.graph.access_result(Use.found, value, lookup, Fork.crash)
+        found, self.graph.here = self.graph.here, start
+        self.graph.access_result(Use.not_found, value, lookup, Fork.crash)
         self.graph.known_errors.append(self.graph.here)
         self.graph.jump("raise")
-        self.graph.here = replace(found, tested=tested)
+        self.graph.here = replace(found, tested=start.tested)  # A crash is no guard for what comes after it.
 
     def is_excused(self, error, key):
         """Whether a crash here, for want of the key, may never happen or be dealt with."""
-        return self.graph.has_tested(key) or self.is_dealt_with(error)
+        return self.graph.here.has_tested(key) or self.is_dealt_with(error)
 
     def refuse(self, error, details):
         for detail in filter(None, details):

@@ -35,8 +35,24 @@ class Lookup:
     record: Record
     key: str
     default: object
-    # After a removal, a test of it isn't followed. But it's still the default if the record lacks the key.
-    is_stale: bool = False
+
+
+@dataclass(frozen=True, eq=False)
+class Meeting:
+    """A node, and what one variable holds on each of the ways into it."""
+
+    node: int
+    values: list
+
+
+@dataclass(eq=False)
+class Held:
+    """A value that may be the result of one of these lookups, by the way that it came to a meeting."""
+
+    meeting: Meeting
+    lookups: tuple
+    # This is the lookup if every way brings the same one. Otherwise it only tells one mixture from another.
+    origin: object = field(default_factory=object)
 
 
 @dataclass(frozen=True)
@@ -137,10 +153,35 @@ def may_be_record(value):
     return isinstance(value, Record) or value is MAYBE_RECORD
 
 
+def lookups(value):
+    """Returns the lookups whose result the value may be."""
+    return value.lookups if isinstance(value, Held) else (value,) if isinstance(value, Lookup) else ()
+
+
+def lookups_in(values):
+    return tuple(dict.fromkeys(lookup for value in values for lookup in lookups(value)))
+
+
+def origin(value):
+    return value.origin if isinstance(value, Held) else value
+
+
+def is_mixed(value):
+    return isinstance(value, Held) and not isinstance(value.origin, Lookup)
+
+
+def without(value, is_unwanted):
+    """Returns what's known of the value once some lookups are no longer followed."""
+    left = tuple(lookup for lookup in lookups(value) if not is_unwanted(lookup))
+    if left == lookups(value):
+        return value
+    return Held(value.meeting, left) if left else UNKNOWN
+
+
 def lasting(value):
     """Returns what's still known about a value once other code has had a chance to change things."""
     is_mutable = isinstance(value, (Table, SameKeys)) or isinstance(value, Items) and value.is_list
-    return UNKNOWN if is_mutable or isinstance(value, (Lookup, OwnKey)) else value
+    return UNKNOWN if is_mutable or isinstance(value, (Held, Lookup, OwnKey)) else value
 
 
 def elements(value):
@@ -207,8 +248,6 @@ def either(first, second):
         return replace(first, tables=first.tables | second.tables)
     if first == second:
         return as_setting(first) if has_setting(second) else first
-    if isinstance(first, Lookup) and replace(first, is_stale=not first.is_stale) == second:
-        return replace(first, is_stale=True)
     return MAYBE_RECORD if may_be_record(first) or may_be_record(second) else UNKNOWN
 
 
