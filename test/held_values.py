@@ -18,10 +18,10 @@ def words(): return ['x'] * coin()
 
 # The field is "a". WORK stands for lines that have nothing to do with it, and TEXT for such an expression.
 WORK = [
-    "out = dict(r)", "r.pop('d', 0)", "drop(r, 'd')", "for w in words(): pass", "for w in words(): r.pop('d', 0)",
+    "r.copy()", "r.pop('d', 0)", "drop(r, 'd')", "for w in words(): pass", "for w in words(): r.pop('d', 0)",
     "x = [tidy(w) for w in words()]", "x = ''.join(tidy(w) for w in words())", "x = words()\nwhile x: x.pop()",
     "if coin():\n    for w in words(): drop(r, 'd')", "try: x = [tidy(w) for w in words()]\nexcept ValueError: pass",
-    "x = {**r}\nx.pop('a', 0)\nx.clear()",
+    "out = dict(r)\nout.pop('a', 0)\nout.clear()\ndel out",
 ]
 TEXTS = ["r.pop('d', '1')", "''.join([tidy(w) for w in words()])", "str(len(dict(r)))"]
 

@@ -352,6 +352,8 @@ class Expressions:
                     self.access(Use.demand, record, key)
                 elif is_used:
                     self.access(Use.look, record, key)
+                    if default == [NONE] and as_key(key) is not None:
+                        return self.graph.pop(Lookup(record, as_key(key), None))
                 self.access(Use.remove, record, key)
             case "setdefault", [key, *_]:
                 self.set_default(record, key)

@@ -244,6 +244,14 @@ class Graph:
         if isinstance(value, Held) and self.is_reachable():
             self.held_uses[self.here.node] = value.meeting, lookup
 
+    def pop(self, lookup):
+        """Removes the lookup's key, and returns its result, which outlasts that."""
+        node = len(self.nodes)
+        if self.is_reachable():
+            self.ways[node] = [self.here.node]
+        self.access(Use.remove, lookup.record, lookup.key)
+        return Held(Meeting(node, [lookup]), (lookup,), lookup)
+
     def secure(self, key):
         """Notes that no record goes on from here without the key, whichever outcomes led here."""
         here = self.here

@@ -1,8 +1,8 @@
 """Follows the result of a lookup where the record no longer shows whether it's the default.
 
-That's so once branches that gave a variable different values meet, and in a loop that may remove the key. Each way into
-such a meeting notes the key in a spare dictionary, unless it brings that lookup's default. A later test or crash then
-goes by that dictionary. The notes are only added once the graph is whole, and only for the values that were used.
+That's so once branches that gave a variable different values meet, in a loop that may remove the key, and after a pop.
+Each way into such a meeting notes the key in a spare dictionary, unless it brings that lookup's default. A later test or
+crash then goes by that dictionary. The notes are only added once the graph is whole, and only for the values that were used.
 """
 from collections import defaultdict
 
