@@ -849,3 +849,10 @@ test "pop's None outlasts the field" {
   expect traced("v = r.pop('a', None)\nv.strip()") == "needs a; removes a"
   expect traced("v = r.pop('a', None)\nif v: v.strip()") == "may read a; removes a"
 }
+
+test "the None crashes in any arithmetic or ordering, and after a helper has returned it" {
+  use = each("v = r.get('a'); v += 1", "x += r.get('a')", "-r.get('a')", "r.get('a') % 360")
+  expect traced(use) == "needs a" and traced("1 <= x <= r.get('a')") == "needs a"
+  expect traced_file("def field(r, k): return r.get(k)\ndef step(r): field(r, 'a').strip()")
+    == "needs a"
+}
