@@ -63,6 +63,14 @@ HANDLERS = [
     "try: str(V); int(r['b'])\nexcept ValueError: return\nUSE",
 ]
 
+OPERATORS = ["+", "-", "*", "/", "//", "%", "**", "<<", "&"]
+OPERATIONS = [
+    *(f"V {operator} 2" for operator in OPERATORS), *(f"v = V; v {operator}= 2" for operator in OPERATORS),
+    *(f"x {operator}= V" for operator in OPERATORS if operator != "%"), "r['c'] = 1; r['c'] += V",
+    "-V", "+V", "~V", "not V", "0 <= 1 <= V", "0 != 1 != V", "x = '%s'; x %= V",
+]
+LOOKUPS = ["r.get('a')", "r.pop('a', None)", "field(r, 'a')", "taken(r, 'a')"]
+
 
 def crashes():
     for use, setting in itertools.product(USES, SETTINGS + BRANCHES + TESTS + HANDLERS):
@@ -76,6 +84,14 @@ def crashes():
     for removal in ["r.pop('a', 0)", "r.clear()", "drop(r)"]:
         yield f"v = r.get('a')\nif not v: return\n{removal}\nv.strip()"
         yield f"v = r.get('a')\nif not v: return\nfor _ in range(2): v.strip(); {removal}"
+
+
+def operations():
+    """Yields each operator, in each of its forms, on a number that may be None."""
+    for use, lookup in itertools.product(OPERATIONS, LOOKUPS):
+        start = "x = 2\nif 'a' in r: r['a'] = 1\n"
+        yield start + use.replace("V", lookup)
+        yield start + f"u = {lookup}\n" + use.replace("V", "u")
 
 
 # Each of these is true of a record without "a". S stands for a statement.
@@ -97,6 +113,8 @@ class Refused(ValueError): pass
 def check(value): int(str(value))
 def absent(record): return [k for k in ('a', 'b') if k not in record]
 def drop(record): record.pop('a', 0)
+def field(record, key): return record.get(key)
+def taken(record, key): return record.pop(key, None)
 def isna(value): return value is None
 def notna(value): return value is not None
 def fail(message): raise ValueError(message)
@@ -141,7 +159,7 @@ def failures(step, fields):
 
 def main():
     may_be_uncertain = refusals(CHECKS)
-    bodies = [*crashes(), *handled_refusals(), *refusals(VALUE_CHECKS), *may_be_uncertain]
+    bodies = [*crashes(), *operations(), *handled_refusals(), *refusals(VALUE_CHECKS), *may_be_uncertain]
     sources = {f"step{number}": function(f"step{number}", body.splitlines()) for number, body in enumerate(bodies)}
     source = HELPERS + "".join(sources.values())
     report = Report(source + "def last(r): r['unsupplied']\n", [*sources, "last"], ["other"])
