@@ -40,8 +40,8 @@ None.
   and nor does `(r.get("a") or r.get("b")).strip()`.
 - Get's None counts on each branch that still holds it, until that branch writes or removes the same field. A test of get's
   result holds until the field may have been removed. The result of `r.pop("a", None)` counts as get's does, in crashes and
-  in tests, from after its own removal. Neither is followed into a helper, a tuple or a list, or from
-  one turn of a loop into the next unless it was looked up before the loop.
+  in tests. Either is followed out of a helper that's given the record, but not into a helper, a tuple or a list. One that's
+  looked up in a loop that isn't unrolled isn't followed into the next turn, or past the failed test that ends a `while`.
 - A branch that still holds the None after a test that isn't followed is excused for good, if another branch replaces it.
   So `if isna(v): v = 0` is a guard. A step is uncertain if following such values would take it past seven copies of the
   record, where each value that's held at once under the same key counts as one, or if that would add 50,000 operations.

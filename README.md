@@ -101,10 +101,12 @@ deep. If the helper only may, and isn't given the record, a step that has looked
 
 A step also needs a field if any branch would crash without it, as on `r["a"]`, `r.get("a").strip()`,
 `float(r.get("a"))` or `assert "a" in r`. It doesn't if it tests the field first, or has a handler that would
-catch that crash. NOTES.md has the details. These limits are worth knowing:
+catch that crash. The None from `r.get("a")` or `r.pop("a", None)` counts on each branch that still holds it, whatever
+other work comes between. NOTES.md has the details. These limits are worth knowing:
 - Passing get's None to a function such as `re.sub` makes no need, though the function may crash on it.
 - After `r = imported(r)` the step is uncertain, and no keys are counted through `r`, even written-out ones.
-- After `v = r.get("a")`, a crash on `v` is missed if the step has written or removed "a" in between.
+- After `v = r.get("a")`, a crash on `v` is missed if the step has written or removed "a" in between, or if it's in a
+  helper that `v` is passed to.
 
 ## What's proved
 Python turns each function into a graph of its branches, and the proofs start from those graphs. They
@@ -154,6 +156,8 @@ Within those limits, these are proved:
   of branches, tests and handlers, and expects a need just where the step can fail. It also runs a list of
   common checks, and expects each step to need the field or be uncertain. test/stops.py does the same for helpers that raise
   or exit, and allows no uncertainty if they always do.
+- **Following get's result through other work.** test/held_values.py makes up steps with loops, copies, removals and other
+  assignments between a lookup and its use. It expects their real needs, and the same needs without the unrelated work.
 - **That the tracer isn't too cautious,** and finds an order whenever there is one. test/pipelines.py
   runs made-up pipelines for real, in the given order and the proposed one. For simple steps, it also
   expects the first failure that's reported to be real. The search is compared with trying every order
@@ -174,5 +178,5 @@ Within those limits, these are proved:
   numbers, explanations and the rest of the wording.
 - **That the functions are never run,** also by examples. The Python that reads them is in a sandbox.
 
-against_python.py, pipelines.py, one_collection.py, ruled_out.py, returned.py and overwrites.py take a seed, for a longer search:
+against_python.py, pipelines.py, one_collection.py, ruled_out.py, returned.py, held_values.py and overwrites.py take a seed, for a longer search:
 `PROGRAM=$PWD/tmp/main test/pipelines.py 7`.

@@ -165,6 +165,12 @@ class Expressions:
                 if lookup.default is None:
                     self.crash_without(value, lookup, error)
 
+    def crash_in_arithmetic(self, left, operator, right):
+        if isinstance(operator, ast.Mod):
+            self.crash_on_none(left)  # A string can format None.
+        elif not isinstance(operator, ast.BitOr):
+            self.crash_on_none(left, right)
+
     def evaluate_pair(self, first, second):
         """Evaluates two operands in turn. A lookup waits in a variable, since the second may remove its key."""
         left, variable = self.evaluate(first), (self.frame, first)
@@ -256,12 +262,17 @@ class Expressions:
 
     def evaluate_BinOp(self, node):
         left, right = self.evaluate_pair(node.left, node.right)
-        if not isinstance(node.op, (ast.BitOr, ast.Mod)):
-            self.crash_on_none(left, right)
+        self.crash_in_arithmetic(left, node.op, right)
         if isinstance(node.op, ast.BitOr) and any(isinstance(side, (Record, Table)) for side in (left, right)):
             return self.combine([left, right])
         self.release(left)
         self.release(right)
+        return UNKNOWN
+
+    def evaluate_UnaryOp(self, node):
+        operand = self.consume(node.operand)
+        if not isinstance(node.op, ast.Not):
+            self.crash_on_none(operand)
         return UNKNOWN
 
     def evaluate_BoolOp(self, node):
@@ -495,8 +506,10 @@ class Expressions:
             self.inspect(left)
             self.inspect(right)
             ends = [self.graph.here]
-            for operand in node.comparators[1:]:
-                self.inspect(self.evaluate(operand))
+            for later, operand in zip(node.ops[1:], node.comparators[1:]):
+                self.inspect(value := self.evaluate(operand))
+                if isinstance(later, (*ORDERINGS, ast.In, ast.NotIn)):
+                    self.crash_on_none(value)
                 ends.append(self.graph.here)
             self.graph.join(ends)
             return self.graph.here, self.graph.here

@@ -65,7 +65,7 @@ class Helpers:
             result = self.take_result()
             variables = self.graph.here.variables.items()
             self.graph.set_variables({name: value for name, value in variables if name[0] is not self.frame})
-            ends.append((self.graph.here, UNKNOWN if isinstance(result, (Held, Lookup)) else result))
+            ends.append((self.graph.here, result))
         self.frame = caller
         if not ends:
             self.graph.bring_refusals_here(first)

@@ -97,14 +97,16 @@ class Tracer(Displays, Expressions, Handlers, Helpers, Loops, OwnKeys, Refusals,
     def run_AugAssign(self, node):
         if isinstance(node.target, ast.Subscript):
             owner, key = self.subscript(node.target, Use.demand)
-            self.consume(node.value)
+            self.crash_in_arithmetic(UNKNOWN, node.op, self.consume(node.value))
             if isinstance(owner, Record):
                 self.access(Use.write, owner, key)
         elif isinstance(node.op, ast.BitOr) and isinstance(owner := self.evaluate(node.target), Record):
             self.update(owner, [self.evaluate(node.value)])
         else:
-            self.consume(node.target)
-            self.consume(node.value)
+            left, right = self.evaluate_pair(node.target, node.value)
+            self.release(left)
+            self.release(right)
+            self.crash_in_arithmetic(left, node.op, right)
             self.forget_bindings(node.target)
 
     def run_Delete(self, node):
