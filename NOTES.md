@@ -43,8 +43,9 @@ None.
   in tests. Either is followed out of a helper that's given the record, but not into a helper, a tuple or a list. One that's
   looked up in a loop that isn't unrolled isn't followed into the next turn, or past the failed test that ends a `while`.
 - A branch that still holds the None after a test that isn't followed is excused for good, if another branch replaces it.
-  So `if isna(v): v = 0` is a guard. A step is uncertain if following such values would take it past seven copies of the
-  record, where each value that's held at once under the same key counts as one, or if that would add 50,000 operations.
+  So `if isna(v): v = 0` is a guard. A crash that can't be traced back to its lookup makes the step uncertain. That's so past
+  seven copies of the record, where each such value that's held at once under one key counts as one, and for a variable that
+  may hold any of some dozens of fields.
 - A test that isn't followed excuses such a crash on both of its branches, until they meet again, if it's a test of the
   value or of anything worked out from it. One that is followed, such as `v != ""`, only does if it keeps None out.
 - A handler excuses such a crash only if it would catch it: by its class, one above it or a bare `except`. A class that

@@ -856,3 +856,8 @@ test "the None crashes in any arithmetic or ordering, and after a helper has ret
   expect traced_file("def field(r, k): return r.get(k)\ndef step(r): field(r, 'a').strip()")
     == "needs a"
 }
+
+test "a crash that there's no room to follow makes the step uncertain" {
+  expect traced("r = dict(r)\n".repeat(7) + "r.pop('a', None).strip()\nreturn r")
+    == "may read a; removes a; uncertain: line 9 keeps too many of get's results to follow"
+}

@@ -24,6 +24,14 @@ for body in BODIES:
     # Each takes a second or two. Work that grows as the square of the table takes over a minute.
     assert time.monotonic() - start < 30, f"this took {time.monotonic() - start:.0f} s:\n{step}"
 
+# A variable may hold any of these fields. Following each through every turn would take their square.
+for body in ["if old in r: v = r.get(old)", "v = r.get(old)\n    if v: break"]:
+    start, names = time.monotonic(), [f"old{n}" for n in range(400)]
+    step = function("step", f"v = None\nfor old in {names}:\n    {body}\nif v: r['name'] = v.strip()".splitlines())
+    report = Report(step, ["step"], ["id", "locality"], ["--this-collection"])
+    assert report.text.endswith("No problems found.\n"), report.text[-500:]
+    assert time.monotonic() - start < 30, f"this took {time.monotonic() - start:.0f} s:\n{body}"
+
 # With --this-collection, looking for suppliers of these fields once took the cube of their number.
 start = time.monotonic()
 step = function("step", [f"for name in {[f'old{n}' for n in range(600)]}:", "    if name not in r: raise ValueError"])

@@ -81,7 +81,7 @@ class Graph:
         self.dicts = 1  # The most dictionaries that any path traces.
         self.return_forks = defaultdict(list)  # For each Choice and key, the nodes that start its two branches.
         self.ways = {}  # For the node of each Meeting, the node that each way into it comes from.
-        self.held_uses = {}  # The accesses that are about a Held value, each with its meeting and one of its lookups.
+        self.held_uses = {}  # The accesses that are about a Held value, each with it and one of its lookups.
         self.is_mixed_up = False
 
         # The keys that the step has looked for so far, and those that a test that isn't followed may rest on.
@@ -98,8 +98,9 @@ class Graph:
 
         # Only now is it known which dictionaries are spare. Each key can use them all.
         spare, notes = defaultdict(lambda: list(range(self.dicts, MAX_DICTS))), Notes(self)
-        for node in notes.add(spare, MAX_NODES):
-            self.doubts[self.nodes[node].line, Reason.not_followed("keeps too many of get's results to follow")].append((node, None))
+        too_many = Reason.not_followed("keeps too many of get's results to follow")
+        for node in notes.add(spare):
+            self.doubts[self.nodes[node].line, too_many].append((node, None))
         self.tie_forks_to_returns(spare)
         numbers, doubts = notes.put_in_order(), []
         for (line, reason), uses in self.doubts.items():
@@ -242,7 +243,7 @@ class Graph:
         else:
             self.access(use, lookup.record, lookup.key, fork)
         if isinstance(value, Held) and self.is_reachable():
-            self.held_uses[self.here.node] = value.meeting, lookup
+            self.held_uses[self.here.node] = value, lookup
 
     def pop(self, lookup):
         """Removes the lookup's key, and returns its result, which outlasts that."""

@@ -9,7 +9,10 @@ from collections import defaultdict
 from stet import Access, Action, Fork, Merge, Node, Use
 
 from .own_keys import nodes_between, sources_of
-from .values import Held, lookups
+from .values import Held, is_mixed, lookups
+
+# A variable that's given any of hundreds of fields would take the square of that many notes.
+MIN_ROOM = 2000
 
 
 class Notes:
@@ -20,29 +23,31 @@ class Notes:
         self.after = defaultdict(list)
         self.places = {}  # Where each node that's been added belongs among the others.
 
-    def add(self, spare, room):
-        """Adds no more than about `room` nodes. Returns those of the uses for which there was no room."""
-        by_key, left_out = defaultdict(dict), []
-        for at, (meeting, lookup) in self.graph.held_uses.items():
-            if self.graph.nodes[at].action != Action.nothing:  # It may have been about one of the step's own dictionaries.
-                by_key[lookup.key][at] = meeting, lookup
+    def add(self, spare):
+        """Adds the notes that there's room for. Returns the uses that are left out, and that may hide a need."""
+        nodes, by_key, unsure = self.graph.nodes, defaultdict(dict), []
+        for at, (value, lookup) in self.graph.held_uses.items():
+            match nodes[at].action:
+                case Action.access(access):  # It's gone if it was about one of the step's own dictionaries.
+                    by_key[lookup.key][at] = value, lookup, access
 
+        room = MIN_ROOM + 2 * len(nodes)
         for key, uses in by_key.items():
-            spans = self.spans(uses, room)
+            spans = self.spans({at: (value.meeting, lookup) for at, (value, lookup, _) in uses.items()}, room)
             if spans and self.give_numbers(spans, spare[key]):
                 room -= sum(len(meeting.values) for meeting, _ in spans)
                 for (meeting, lookup), span in spans.items():
                     self.plan(meeting, lookup, span)
-                for at, held in uses.items():
-                    match self.graph.nodes[at].action:
-                        case Action.access(access):
-                            self.set_action(at, Action.access(access._replace(dict=self.numbers[held])))
+                for at, (value, lookup, access) in uses.items():
+                    self.set_action(at, Action.access(access._replace(dict=self.numbers[value.meeting, lookup])))
             else:
-                left_out += uses
-                for at in uses:
+                for at, (value, _, access) in uses.items():
                     self.set_action(at, Action.nothing)
+                    # A mixture's test has been noted as one that isn't followed.
+                    if access.use == Use.rely or not is_mixed(value):
+                        unsure.append(at)
         self.insert()
-        return left_out
+        return unsure
 
     def set_action(self, at, action):
         self.graph.nodes[at] = self.graph.nodes[at]._replace(action=action)
