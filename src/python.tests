@@ -861,3 +861,8 @@ test "a crash that there's no room to follow makes the step uncertain" {
   expect traced("r = dict(r)\n".repeat(7) + "r.pop('a', None).strip()\nreturn r")
     == "may read a; removes a; uncertain: line 9 keeps too many of get's results to follow"
 }
+
+test "a default counts in a dictionary that the record is poured into afterwards" {
+  expect traced("out = \{'a': 1, **r}\nf(out['a'])") == "may read a"
+  expect traced("out = \{'a': 1, **r}\nif out.get('a'): del r['a']") == "needs a; may remove a"
+}

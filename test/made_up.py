@@ -21,7 +21,7 @@ STATEMENTS = [
     "R |= {K: V}", "R.update(S)", "R.clear()", "move(R, K, L)", "assert C", "[R.pop(k) for k in (K, L) if C]",
     "out = {**R, K: V}", "out = {K: V, **R}", "out = {K: V}", "out = R", "out = stamped(R)",
     "return R", "return", "return dict(R, a=V)", "return {K: V}", "raise ValueError",
-    "return dict(**R, new=V)",
+    "return dict(**R, new=V)", "v = R.pop(K, None)", "v = R.get(K) if C else v",
 ]
 BLOCKS = [
     ["if C:"], ["if C:", "else:"], ["if C:", "elif C:", "else:"],

@@ -55,7 +55,8 @@ class OwnDicts:
         """Leaves only what the step's own dictionaries do to the record, and to which branch is taken."""
         own = {at: access for at, access in self.accesses.items() if self.is_own(at, access.dict)}
         tests = [(at, access.dict) for at, access in own.items() if access.use in (Use.found, Use.not_found)]
-        in_use = spread(tests + [(at, merge.source) for at, merge in self.merges.items()], self.earlier)
+        poured = [(at, merge.source) for at, merge in self.merges.items()]
+        in_use = spread([*tests, *poured, *self.records], self.earlier)
         written = {access.field for at, access in own.items() if access.use == Use.write and (at, access.dict) in in_use}
 
         for at, access in own.items():
