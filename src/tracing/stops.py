@@ -49,7 +49,8 @@ class Stops:
         if not any(map(self.is_way_to_stop, walk_scope(function.body))):
             return None
         with suppress(RecursionError, TooLarge):
-            if not self.run_function(function) and not self.graph.doubts:
+            is_plain = self.module.function(function.name) is function  # No call is sure to run any other.
+            if is_plain and not self.run_function(function) and not self.graph.doubts:
                 return self.graph.raised
         return set()
 
