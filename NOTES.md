@@ -1,7 +1,8 @@
 # Notes
 
 ## Open questions about the spec
-None.
+- Should a check on a branch make a need, as in `if r["name"] and "lat" not in r: die(…)`? It doesn't, since the call counts
+  as a raise, and a raise only makes a need if every record without the field meets it. Nor is that step uncertain.
 
 ## Rules that must always hold
 1. A field that's written on only some of the branches that can run is never treated as guaranteed.

@@ -1,4 +1,6 @@
 # Reviews
+The bugs below have since been fixed, apart from the slow search, which is bug 4 at d96e6d1. Of the points for the owner,
+these two have been: pop's None, and the proposal that swaps a default with the step that finds the real value.
 
 ## 2027-01-07, at f993854
 Tried, on the built program:

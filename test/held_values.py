@@ -67,7 +67,10 @@ def make_lines(more_changes):
 def with_work(lines, work=WORK, texts=TEXTS):
     for line in lines:
         indent, is_work, _ = line.partition("WORK")
-        yield from (indent + part for part in rng.choice(work).splitlines()) if is_work else [line.replace("TEXT", rng.choice(texts))]
+        if is_work:
+            yield from (indent + part for part in rng.choice(work).splitlines())
+        else:
+            yield line.replace("TEXT", rng.choice(texts))
 
 
 def trace(bodies, options):
@@ -107,7 +110,7 @@ def main():
         plain = trace([with_work(lines, ["pass"], ["'1'"]) for lines in bodies], options)
         for (source, missing), (_, expected) in zip(trace(map(with_work, bodies), options), plain):
             if missing != expected:
-                sys.exit(f"{source}\nWith {options}, {missing or 'nothing'} is missing. Without the work, {expected or 'nothing'} is.")
+                sys.exit(f"{source}\nWith {options}, {list(missing)} are missing. Without the work, {list(expected)} are.")
 
 
 main()

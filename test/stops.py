@@ -48,7 +48,9 @@ ALWAYS = [
     "cleans_up('no')", "is_given(r, 'no')", f"deep{DEPTH}('no')", "return exits('no')", "r['c'] = str(raises('no'))",
     "import sys; sys.exit(1)", "import sys as system; system.exit(1)", "from sys import exit; exit(1)", "sys.exit(1)",
 ]
-MAYBE = ["may_exit('no')", "may_raise('no')", "calls_one('no')", "again('no')", "decorated('no')", "Checker().refuse('no')", "inner()"]
+MAYBE = [
+    "may_exit('no')", "may_raise('no')", "calls_one('no')", "again('no')", "decorated('no')", "Checker().refuse('no')", "inner()",
+]
 NEVER = ["returns('no')", "calls_that('no')"]
 
 # S stands for one of those.
