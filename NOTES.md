@@ -1,24 +1,17 @@
 # Notes
 
-## Open questions about the spec
-- Should a check on a branch make a need, as in `if r["name"] and "lat" not in r: die(…)`? It doesn't, since the call counts
-  as a raise, and a raise only makes a need if every record without the field meets it. Nor is that step uncertain.
-
 ## Rules that must always hold
 1. A field that's written on only some of the branches that can run is never treated as guaranteed.
-2. If a step needs a field that isn't guaranteed when its turn comes, I'm told.
+2. If a step needs a field that isn't guaranteed when its turn comes, I'm told. A known crash for want of the field makes a
+   need on any branch that isn't ruled out, unless a test or a handler excuses it. A raise or an exit only makes a need if
+   every record without the field meets it, apart from the asserts and handlers that are listed below.
 3. A proposed order contains every step exactly once.
-4. A proposed order supplies each known requirement before it's needed.
+4. A proposed order supplies each known requirement before it's needed. One that's proposed with `--this-collection` does so
+   when it's pasted in and traced with that option.
 5. A step that computes its keys, or that the tracer can't follow, is marked uncertain.
 6. My cleaning functions are only read, and never run.
-7. If a step is known to crash or stop the run for want of a field that isn't guaranteed, I'm told, unless its handler
-   would catch that. A crash counts on any branch. With `--this-collection`, that's any branch that isn't ruled out.
-8. A branch is only ruled out if no record that starts with exactly these columns can take it.
-9. An order proposed with `--this-collection`, when pasted in and traced with it, meets every known requirement.
-10. Nothing that `--this-collection` does changes a report that's made without it.
-11. If a step needs a field that a helper doesn't name, and nothing else supplies it, I'm told.
-12. Counting what helpers return changes no report in which no step calls such a helper.
-13. Unrelated work between a get and its use doesn't change whether the step needs that field.
+7. A branch is only ruled out if no record that starts with exactly the columns can take it.
+8. Unrelated work between a get and its use doesn't change whether the step needs that field.
 
 ## Other rules
 - A step is a top-level function whose first parameter is the record. If it returns a dictionary, that is the
@@ -54,8 +47,7 @@
   `with` is. One that may raise or exit is no excuse, unless a handler further out deals with that.
 - Passing the value to a function under a handler counts as a test of it, once the `try` is over. It does at once if
   a TypeError would be dealt with.
-- A step that raises in any other way needs a field only if it always raises without it.
-  A handler excuses a raise if it would catch it, or if either class isn't built in.
+- A handler excuses a raise if it would catch it, or if either class isn't built in.
 - Calling `sys.exit`, `exit`, `quit`, `os._exit` or `os.abort` counts as raising, wherever it's imported. So does calling a plain
   top-level function that always raises or exits, whatever its arguments and however deep. The line is that of the call, in
   the step or in a helper that it follows. Under `except KeyError`, such a call makes the read a need on any branch.
