@@ -1265,3 +1265,276 @@ test "pop's None counts as get's does" {
 
     """
 }
+
+test "two steps that each remove the field that both need can't be ordered" {
+  functions = """
+    def to_metres(r):
+        r["metres"] = r.pop("altitud")
+
+    def to_feet(r):
+        r["feet"] = float(r.pop("altitud")) * 3.28
+    """
+  expect run_on(functions, "to_metres\nto_feet\n", "id,altitud\n") == 1
+  expect Stdout.out == """
+    2 steps, 2 columns
+
+    Steps
+      1. to_metres
+           needs "altitud"
+           adds "metres"
+           removes "altitud"
+      2. to_feet
+           needs "altitud"
+           adds "feet"
+           removes "altitud"
+
+    Missing fields
+      to_feet (step 2) needs "altitud" at line 5.
+        to_metres (step 1) removes it.
+
+    No order is proposed
+      The known requirements contradict each other, so no order meets them all.
+      Start with to_metres (step 1), and its need for "altitud".
+
+    1 problem found.
+
+    """
+}
+
+test "a step that drops a field before it needs it is reported, and no order would help" {
+  functions = """
+    def rename(r):
+        r["date"] = r.pop("fecha")
+        if r["date"]:
+            r["year"] = r["fecha"][:4]
+    """
+  expect run_on(functions, "rename\n", "id,fecha\n") == 1
+  expect Stdout.out == """
+    1 step, 2 columns
+
+    Steps
+      1. rename
+           needs "fecha"
+           adds "date"
+           may add "year"
+           removes "fecha"
+
+    Missing fields
+      rename (step 1) needs "fecha" at line 4, but may have dropped it by then.
+
+    1 problem found.
+
+    """
+}
+
+test "a step that's listed twice overwrites its own value, beside a misspelling" {
+  functions = """
+    def set_country(r):
+        r["country"] = "Costa Rica"
+
+    def tidy_collector(r):
+        r["colector"] = r["collector"].title()
+    """
+  expect run_on(
+    functions,
+    "set_country  # first\n\ntidy_collector\nset_country\n",
+    "id\ncollector\n",
+  ) == 1
+  expect Stdout.out == """
+    3 steps, 2 columns
+
+    Steps
+      1. set_country
+           adds "country"
+      2. tidy_collector
+           needs "collector"
+           adds "colector"
+      3. set_country
+           adds "country"
+
+    Likely misspellings
+      tidy_collector (step 2) adds "colector" at line 5, which no other step uses.
+        It's spelled like the column "collector".
+
+    Overwritten unread
+      set_country (step 3) overwrites "country" at line 2.
+        Nothing has read what set_country (step 1) wrote at line 2.
+
+    2 problems found.
+
+    """
+}
+
+test "a doubt says whether it's about the record or a dictionary of the step's own" {
+  functions = """
+    from lib import drop_blanks
+
+    def parse_name(name):
+        return \{"genus": name.split()[0]}
+
+    def clean(r):
+        drop_blanks(r)
+
+    def split_name(r):
+        parts = parse_name(r["name"])
+        drop_blanks(parts)
+        r.update(parts)
+    """
+  expect run_on(functions, "clean\nsplit_name\n", "id,name\n") == 0
+  expect Stdout.out == """
+    2 steps, 2 columns
+
+    Steps
+      1. clean (uncertain)
+           uncertain: line 7 passes the record to drop_blanks
+           check that it keeps what later steps need: "name"
+      2. split_name (uncertain)
+           needs "name"
+           adds "genus"
+           uncertain: line 11 passes a dictionary of its own to drop_blanks
+
+    No problems found. There may be more in the uncertain steps: clean (step 1), split_name (step 2).
+
+    """
+}
+
+test "a handler guards a read only if it neither raises nor exits" {
+  functions = """
+    import sys
+
+    def quiet(r):
+        try:
+            r["metres"] = r["altitud"]
+        except LookupError:
+            pass
+
+    def exits(r):
+        if r["name"]:
+            try:
+                r["full"] = r["name"] + " " + r["author"]
+            except KeyError:
+                sys.exit("no author")
+
+    def raises(r):
+        try:
+            r["year"] = r["date"][:4]
+        except KeyError:
+            raise ValueError("no date")
+    """
+  expect run_on(functions, "quiet\nexits\nraises\n", "id,name\n") == 1
+  expect Stdout.out == """
+    3 steps, 2 columns
+
+    Steps
+      1. quiet
+           may read "altitud"
+           may add "metres"
+      2. exits
+           needs "name", "author"
+           may add "full"
+      3. raises
+           needs "date"
+           adds "year"
+
+    Missing fields
+      exits (step 2) needs "author" at line 14, on some branches.
+        It isn't a column, and no other step is known to add it.
+      raises (step 3) needs "date" at line 18.
+        It isn't a column, and no other step is known to add it.
+
+    No order is proposed
+      No column or step guarantees "author", "date".
+
+    2 problems found.
+
+    """
+}
+
+test "a crash on get's None that a helper returned leads to a proposal" {
+  functions = """
+    def field(r, key):
+        return r.get(key)
+
+    def latitude(r):
+        lat = field(r, "lat")
+        if isinstance(lat, str):
+            lat = lat.replace(",", ".")
+        r["latitude"] = float(lat)
+
+    def translate(r):
+        r["lat"] = r.pop("norte")
+    """
+  expect run_on(functions, "latitude\ntranslate\n", "id,norte\n") == 1
+  expect Stdout.out == """
+    2 steps, 2 columns
+
+    Steps
+      1. latitude
+           needs "lat"
+           adds "latitude"
+      2. translate
+           needs "norte"
+           adds "lat"
+           removes "norte"
+
+    Missing fields
+      latitude (step 1) needs "lat" at line 8.
+        translate (step 2) adds it, but too late.
+
+    Proposed order
+      translate  # moved from step 2
+      latitude
+
+    1 problem found.
+
+    """
+}
+
+test "one collection: a check on a branch makes no need, though its test is settled" {
+  functions = """
+    def place(r):
+        if "provincia" in r:
+            return \{"province": r["provincia"]}
+        return \{}
+
+    def locate(r):
+        height = r.pop("altitud", None)
+        r.update(place(r))
+        if height:
+            r["metres"] = float(height)
+
+    def check(r):
+        if r["province"] and "lat" not in r:
+            raise ValueError("no latitude")
+    """
+  expect run_on(functions, "locate\ncheck\n", "id,provincia\n", is_one_collection: true) == 0
+  expect Stdout.out == """
+    2 steps, 2 columns
+
+    Steps
+      1. locate
+           may read "altitud", "provincia"
+           may add "province", "metres"
+           removes "altitud"
+      2. check
+           needs "province"
+
+    Settled by this collection
+      locate (step 1) finds "provincia".
+      locate (step 1) doesn't find "altitud".
+      locate (step 1) is sure to add "province".
+      check (step 2) doesn't find "lat".
+
+    No problems found.
+
+    """
+}
+
+test "a name in the order that isn't a function exits with 2" {
+  functions = """
+    def split_name(r):
+        r["genus"] = r["name"].split()[0]
+    """
+  expect run_on(functions, "split_nane\n", "id,name\n") == 2
+  expect Stdout.out == "" and Log.lines[0].contains("split_nane")
+}
