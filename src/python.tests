@@ -202,6 +202,22 @@ test "a field isn't needed if its KeyError is dealt with" {
   ) == "may read a"
 }
 
+test "a read goes by the innermost handler for KeyError, and the first of its block" {
+  inner = "try:\n  try: f(r['a'])\n  except CLASS: raise\nexcept KeyError: pass"
+  expect traced(inner.replace("CLASS", "ValueError")) == "may read a"
+  expect traced(inner.replace("CLASS", "KeyError")) == "needs a"
+  expect traced("try: f(r['a'])\nexcept KeyError: pass\nexcept Exception: raise") == "may read a"
+  expect traced("try: f(r['a'])\nexcept LookupError: raise\nexcept KeyError: pass") == "needs a"
+}
+
+// These are false alarms, which README.md lists among the limits.
+test "some handlers excuse a crash on get's None, but not a read" {
+  handler = each("finally: return r", "except builtins.Exception: pass", "except Problem: pass")
+  start = "import builtins\nfrom ours import Problem\ndef step(r):\n"
+  expect traced_file("{start}  try: float(r.get('a'))\n  {handler}") == "may read a"
+  expect traced_file("{start}  try: float(r['a'])\n  {handler}") == "needs a"
+}
+
 test "a loop over keys that are written out is followed key by key" {
   expect traced("for k in ('a', 'b'): r[k] = r[k].strip()") == "needs a, b; may change a, b"
   expect traced("for k in ['a', 'b']:\n  r[k] = 1\n  if c: break") == "adds a; may add b"
@@ -801,6 +817,29 @@ test "reading a dictionary that the step filled needs no field" {
 test "passing such a dictionary on isn't passing the record" {
   expect traced("parts = \{'a': 1}\ndrop_blanks(parts)\nr.update(parts)")
     == "adds a; uncertain: line 3 passes a dictionary of its own to drop_blanks"
+}
+
+test "nor is any other way to lose sight of it" {
+  (line, of_record, of_own) = each(
+    ("d.sort()", "calls the record's method sort", "calls its own dictionary's method sort"),
+    (
+      "x = [d]",
+      "uses the record in a way that can't be followed",
+      "uses a dictionary of its own in a way that can't be followed",
+    ),
+    (
+      "x = (d[k] for k in ks)",
+      "uses the record in a generator that may run at any time",
+      "uses a dictionary of its own in a generator that may run at any time",
+    ),
+    (
+      "while c: d = g()",
+      "changes which variable holds the record inside a loop",
+      "changes which variable holds a dictionary of its own inside a loop",
+    ),
+  )
+  expect traced("d = dict(r)\n{line}\nr.update(d)") == "uncertain: line 3 {of_record}"
+  expect traced("d = \{}; d.clear()\n{line}\nr.update(d)") == "uncertain: line 3 {of_own}"
 }
 
 const stoppers = """
