@@ -8,8 +8,8 @@ from collections import defaultdict
 
 from stet import Access, Action, Fork, Merge, Node, Use
 
-from .own_keys import nodes_between, sources_of
 from .values import Held, is_mixed, lookups
+from .walks import nodes_between, sources_of
 
 # A variable that's given any of hundreds of fields would take the square of that many notes.
 MIN_ROOM = 2000

@@ -5,21 +5,12 @@ whole. Separate branches reuse the same numbers, so a place here is a node and a
 """
 from stet import Action, Fork, Use
 
-from .own_keys import sources_of
 from .values import GIVEN
+from .walks import reached_from, sources_of
 
 
 def about_own_dict(why):
     return why.replace("the record's", "its own dictionary's").replace("the record", "a dictionary of its own")
-
-
-def spread(starts, neighbors):
-    seen, pending = set(), list(starts)
-    while pending:
-        if (place := pending.pop()) not in seen:
-            seen.add(place)
-            pending += neighbors(*place)
-    return seen
 
 
 class OwnDicts:
@@ -37,15 +28,17 @@ class OwnDicts:
                     self.finishes.append((at, number))
 
         copies = [(at, merge.target) for at, merge in self.merges.items() if merge.source == GIVEN.number]
-        self.records = spread(copies + copied_by_keys, self.later) | spread(self.finishes, self.earlier)
+        self.records = reached_from(copies + copied_by_keys, self.later) | reached_from(self.finishes, self.earlier)
 
-    def later(self, at, number):
+    def later(self, place):
         """Returns the places that a dictionary's fields go to next."""
+        at, number = place
         places = [(following, number) for following in self.nodes[at].next]
         merge = self.merges.get(at)
         return [*places, (at, merge.target)] if merge and merge.source == number else places
 
-    def earlier(self, at, number):
+    def earlier(self, place):
+        at, number = place
         return [(source, number) for source in self.sources[at]]
 
     def is_own(self, at, number):
@@ -56,7 +49,7 @@ class OwnDicts:
         own = {at: access for at, access in self.accesses.items() if self.is_own(at, access.dict)}
         tests = [(at, access.dict) for at, access in own.items() if access.use in (Use.found, Use.not_found)]
         poured = [(at, merge.source) for at, merge in self.merges.items()]
-        in_use = spread([*tests, *poured, *self.records], self.earlier)
+        in_use = reached_from([*tests, *poured, *self.records], self.earlier)
         written = {access.field for at, access in own.items() if access.use == Use.write and (at, access.dict) in in_use}
 
         for at, access in own.items():

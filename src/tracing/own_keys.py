@@ -3,6 +3,7 @@ import ast
 from collections import defaultdict
 
 from .values import UNKNOWN, Items, OwnKey, Record, SameKeys
+from .walks import nodes_between, sources_of
 
 # A loop over what these return gets the same items as one over their argument.
 WRAPPERS = {"list", "reversed", "set", "sorted", "tuple"}
@@ -53,22 +54,3 @@ def stale_listings(graph):
         if is_bypassed or between & graph.losses[key.record] or is_whole and between & graph.gains[key.record]:
             stale.add(listing)
     return stale
-
-
-def sources_of(nodes):
-    """Maps each node to those that lead straight to it."""
-    sources = defaultdict(list)
-    for number, node in enumerate(nodes):
-        for following in node.next:
-            sources[following].append(number)
-    return sources
-
-
-def nodes_between(start, ends, sources):
-    """Returns the nodes that lead to one of the ends without passing the start."""
-    seen, pending = {start}, list(ends)
-    while pending:
-        if (node := pending.pop()) not in seen:
-            seen.add(node)
-            pending += sources[node]
-    return seen - {start}
