@@ -132,6 +132,8 @@ class Expressions:
             self.graph.clues.add(EVERY_KEY)
             if use == Use.write:
                 self.graph.write_computed_key(record)
+        elif use == Use.demand:
+            self.demand(record, key, fork)
         else:
             self.graph.access(use, record, key, fork)
 

@@ -62,12 +62,6 @@ class Graph:
         self.here = Point(0, {})
         # The points that jump to each kind of target, such as "return", innermost target only.
         self.jumps = {}
-        self.key_error_handlers = []  # One for each enclosing `try` or `with` that catches KeyError.
-        self.handlers = []  # For other errors, those of each enclosing `try` or `with`.
-        self.known_errors = []  # The points where a handler may catch an error whose reason is known.
-        self.escapes = 0  # How many raises get past all of the handlers around them.
-        self.raised = set()  # The classes of the raises that no handler catches.
-        self.tried_out = []  # The keys whose lookups have been passed to functions.
 
         self.clearings = defaultdict(list)  # The nodes that empty each traced dictionary.
         self.gains = defaultdict(set)  # The nodes that may give each one a key.
@@ -212,15 +206,6 @@ class Graph:
     def access(self, use, record, key, fork=Fork.condition):
         if use == Use.remove:
             self.forget_lookups(lambda lookup: (lookup.record, lookup.key) == (record, key))
-        if use == Use.demand and self.key_error_handlers and self.key_error_handlers[-1].is_quiet:
-            if line := self.key_error_handlers[-1].stops_at:
-                self.access(Use.look, record, key)  # This line is still the first to name the key.
-                with self.at(line):
-                    self.dead_end(Action.access(Access(Use.rely, record.number, key, fork)))
-            # Without the key, the only way on is by the handler.
-            self.known_errors.append(self.here)
-            self.access(Use.found, record, key)
-            use = Use.look
         self.emit(Action.access(Access(use, record.number, key, fork)))
         if use in (Use.write, Use.remove):
             (self.gains if use == Use.write else self.losses)[record].add(self.here.node)

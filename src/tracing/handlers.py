@@ -2,24 +2,28 @@
 import ast
 import builtins
 from contextlib import contextmanager
-from dataclasses import dataclass
+from dataclasses import dataclass, field
 
-from stet import Action
+from stet import Access, Action, Use
 
 from .names import walk_scope
 from .values import UNKNOWN
-
-KEY_ERROR_BASES = {"KeyError", "LookupError", "Exception", "BaseException"}
 
 AGAIN = object()  # What a bare `raise` raises.
 
 
 @dataclass(frozen=True)
 class Handler:
-    """Each of these is one of Python's own exception classes, or None for any other."""
+    """An `except`, an argument of `suppress`, or a `finally` that jumps away."""
 
+    # Each of these is one of Python's own exception classes, or None for any other.
     catches: tuple
     raises: tuple = ()
+    # Whether a read's KeyError is taken to come here. That's stricter than `catches`: it has to be a bare `except`, or
+    # give the plain name of KeyError or a class above it.
+    is_for_reads: bool = False
+    has_raise: bool = False  # Whether it has a `raise` of its own, rather than only calls that raise.
+    stops_at: int | None = None  # The line of a call in it that stops the run.
 
     def is_sure_to_catch(self, error):
         return error is not None and issubclass(error, tuple(filter(None, self.catches)))
@@ -28,18 +32,66 @@ class Handler:
         return error is None or None in self.catches or self.is_sure_to_catch(error)
 
 
-@dataclass(frozen=True)
-class KeyErrorHandler:
-    is_quiet: bool = True  # Whether it has no `raise`.
-    stops_at: int | None = None  # The line of a call in it that stops the run.
+@dataclass
+class Block:
+    """A `try` or a `with`, and what has happened inside it so far."""
+
+    handlers: list
+    known_errors: list = field(default_factory=list)  # The points that raise for a known reason, and may be caught.
+    tried_out: set = field(default_factory=set)  # The keys whose lookups have been passed to functions.
+    has_escape: bool = False  # Whether some raise gets past all of the handlers around it.
+
+
+class HandlerStack:
+    """The blocks around the code that's being traced, outermost first."""
+
+    def __init__(self):
+        self.blocks = []
+        self.uncaught = set()  # The classes of the raises that no handler catches.
+
+    @contextmanager
+    def inside(self, handlers):
+        self.blocks.append(Block(handlers))
+        yield self.blocks[-1]
+        self.blocks.pop()
+
+    def has_handlers(self):
+        return any(block.handlers for block in self.blocks)
+
+    def may_catch(self, error):
+        return any(handler.may_catch(error) for block in self.blocks for handler in block.handlers)
+
+    def deals_with(self, error):
+        return deals_with(self.blocks, error)
+
+    def guard_of_reads(self):
+        """Returns the handler that a read's KeyError goes to, unless that may raise again and so is no protection."""
+        for block in reversed(self.blocks):
+            for handler in block.handlers:
+                if handler.is_for_reads:
+                    return None if handler.has_raise else handler
+        return None
+
+    def note_known_error(self, point):
+        for block in self.blocks:
+            block.known_errors.append(point)
+
+    def note_tried_out(self, key):
+        for block in self.blocks:
+            block.tried_out.add(key)
+
+    def note_uncaught(self, error):
+        self.uncaught.add(error)
+        for block in self.blocks:
+            block.has_escape = True
 
 
 def deals_with(blocks, error):
-    """Whether the step may go on after the error, given the handlers of each block that it's in."""
+    """Whether the step may go on after the error, given the blocks that it's in."""
     if not blocks:
         return False
-    *outer, handlers = blocks
-    for handler in handlers:
+    *outer, block = blocks
+    for handler in block.handlers:
         passed_on = [error if raised is AGAIN else raised for raised in handler.raises]
         if handler.may_catch(error) and all(deals_with(outer, raised) for raised in passed_on):
             return True
@@ -48,99 +100,93 @@ def deals_with(blocks, error):
     return deals_with(outer, error)
 
 
+def built_in_error(name):
+    error = getattr(builtins, (name or "").removeprefix("builtins."), None)
+    return error if isinstance(error, type) and issubclass(error, BaseException) else None
+
+
 class Handlers:
     """This is a part of steps.Tracer."""
 
-    def catches_key_error(self, classes):
-        if classes is None:
-            return True
-        if isinstance(classes, ast.Tuple):
-            return any(map(self.catches_key_error, classes.elts))
-        return self.library_name(classes) in KEY_ERROR_BASES
-
-    def built_in_error(self, node):
-        error = getattr(builtins, (self.library_name(node) or "").removeprefix("builtins."), None)
-        return error if isinstance(error, type) and issubclass(error, BaseException) else None
-
     def error_raised_by(self, statement):
-        return self.built_in_error(statement.exc.func if isinstance(statement.exc, ast.Call) else statement.exc)
+        raised = statement.exc.func if isinstance(statement.exc, ast.Call) else statement.exc
+        return built_in_error(self.library_name(raised))
 
-    def error_classes(self, node):
-        if node is None:
-            return (BaseException,)
-        if isinstance(node, ast.Tuple):
-            return sum(map(self.error_classes, node.elts), ())
-        return (self.built_in_error(node),)
+    def class_names(self, classes):
+        if classes is None:
+            return ["BaseException"]
+        if isinstance(classes, ast.Tuple):
+            return sum(map(self.class_names, classes.elts), [])
+        return [self.library_name(classes)]
 
-    def read_handler(self, handler):
-        raises = []
-        for node in walk_scope(handler.body):
-            match node:
-                case ast.Raise(exc=None):
-                    raises.append(AGAIN)
-                case ast.Raise(exc=ast.Name(id=name)) if name == handler.name:
-                    raises.append(AGAIN)
-                case ast.Raise():
-                    raises.append(self.error_raised_by(node))
-                case ast.Call():
-                    raises += self.errors_raised_by(node)
-        return Handler(self.error_classes(handler.type), tuple(raises))
+    def read_handler(self, classes, body=(), variable=None):
+        """Reads `except classes as variable: body`. Call it outside the handler's own block."""
+        raises, has_raise, stops_at = [], False, None
+        for node in walk_scope(body):
+            if isinstance(node, ast.Raise):
+                is_again = node.exc is None or isinstance(node.exc, ast.Name) and node.exc.id == variable
+                raises.append(AGAIN if is_again else self.error_raised_by(node))
+                has_raise = True
+            elif isinstance(node, ast.Call):
+                errors = self.errors_raised_by(node)
+                raises += errors
+                if stops_at is None and not all(map(self.handlers.deals_with, errors)):
+                    stops_at = node.lineno
 
-    def read_key_error_handler(self, handler):
-        nodes = list(walk_scope(handler.body))
-        calls = [node for node in nodes if isinstance(node, ast.Call)]
-        lines = (call.lineno for call in calls if not all(map(self.is_dealt_with, self.errors_raised_by(call))))
-        return KeyErrorHandler(not any(isinstance(node, ast.Raise) for node in nodes), next(lines, None))
+        names = self.class_names(classes)
+        catches = tuple(map(built_in_error, names))
+        is_for_reads = any(error in KeyError.__mro__ and error.__name__ in names for error in catches)
+        return Handler(catches, tuple(raises), is_for_reads, has_raise, stops_at)
 
-    def is_dealt_with(self, error):
-        return deals_with(self.graph.handlers, error)
+    def demand(self, record, key, fork):
+        """Traces a read that raises KeyError without the key. Under a guard, that's a test of the key."""
+        guard = self.handlers.guard_of_reads()
+        if guard is None:
+            return self.graph.access(Use.demand, record, key, fork)
+
+        if guard.stops_at:
+            self.graph.access(Use.look, record, key)  # This line is still the first to name the key.
+            with self.graph.at(guard.stops_at):
+                self.graph.dead_end(Action.access(Access(Use.rely, record.number, key, fork)))
+        # Without the key, the only way on is by the handler.
+        self.handlers.note_known_error(self.graph.here)
+        self.graph.access(Use.found, record, key)
+        self.graph.access(Use.look, record, key, fork)
 
     def throw(self, error):
-        handlers = [handler for block in self.graph.handlers for handler in block]
-        if any(handler.may_catch(error) for handler in handlers):
-            self.graph.known_errors.append(self.graph.here)
+        if self.handlers.may_catch(error):
+            self.handlers.note_known_error(self.graph.here)
         elif self.graph.is_reachable():
-            self.graph.raised.add(error)
-            if handlers:
-                self.graph.escapes += 1
+            self.handlers.note_uncaught(error)
+            if self.handlers.has_handlers():
                 self.graph.dead_end(Action.refuse)
         self.graph.jump("raise")
 
     @contextmanager
-    def handled_by(self, handlers):
-        self.graph.handlers.append(handlers)
-        yield
-        self.graph.handlers.pop()
-
-    @contextmanager
-    def guarded(self, key_error_handlers, handlers):
+    def guarded(self, handlers):
         """Traces the code inside, and then leaves in the list each point where it may have raised."""
-        outer, start = self.graph.key_error_handlers, len(self.graph.tried_out)
-        known, escapes = len(self.graph.known_errors), self.graph.escapes
-        self.graph.key_error_handlers = outer + key_error_handlers
-        with self.graph.catching("raise") as caught, self.handled_by(handlers):
+        with self.graph.catching("raise") as caught, self.handlers.inside(handlers) as block:
             yield caught["raise"]
             if any(not handler.raises for handler in handlers):
-                self.test_by_raising(set(self.graph.tried_out[start:]))
-        self.graph.key_error_handlers = outer
+                self.test_by_raising(block.tried_out)
 
-        if handlers and self.graph.escapes > escapes:
+        if handlers and block.has_escape:
             end = self.graph.here
             self.graph.join(caught["raise"])
             self.graph.emit(Action.mishap)
-            caught["raise"][:] = [self.graph.here, *self.graph.known_errors[known:]]
+            caught["raise"][:] = [self.graph.here, *block.known_errors]
             self.graph.here = end
 
     def try_out(self, key):
         """Notes that a function is given what get() returned. Under a handler, that's a way to test it."""
-        self.graph.tried_out.append(key)
-        if self.is_dealt_with(TypeError):
+        self.handlers.note_tried_out(key)
+        if self.handlers.deals_with(TypeError):
             self.test_by_raising({key})
 
     def test_by_raising(self, keys):
         if keys:
             passed, self.graph.here = self.graph.split(keys)
-            self.graph.known_errors.append(self.graph.here)
+            self.handlers.note_known_error(self.graph.here)
             self.graph.may_raise()
             self.graph.here = passed
 
@@ -151,7 +197,7 @@ class Handlers:
         # A `finally` that jumps away discards any exception.
         is_discarding = isinstance(node.finalbody[-1], (ast.Return, ast.Break, ast.Continue))
         handlers = [Handler((BaseException,))] if is_discarding else []
-        with self.graph.catching("raise", "return", "break", "continue") as caught, self.handled_by(handlers):
+        with self.graph.catching("raise", "return", "break", "continue") as caught, self.handlers.inside(handlers):
             self.run_handled(node)
         end = self.graph.here
         for kind, points in caught.items():
@@ -163,10 +209,8 @@ class Handlers:
         self.run(node.finalbody)
 
     def run_handled(self, node):
-        # A handler that may raise again is no protection against a missing key.
-        for_key_error = [handler for handler in node.handlers if self.catches_key_error(handler.type)]
-        handlers = [self.read_handler(handler) for handler in node.handlers]
-        with self.guarded([self.read_key_error_handler(handler) for handler in for_key_error[:1]], handlers) as raised:
+        handlers = [self.read_handler(clause.type, clause.body, clause.name) for clause in node.handlers]
+        with self.guarded(handlers) as raised:
             self.run(node.body)
         self.run(node.orelse)
         ends = [self.graph.here]
@@ -201,7 +245,6 @@ class Handlers:
 
         # Any other manager may swallow an exception, and so skip the rest of the body.
         hidden = manager.args if name == "contextlib.suppress" else []
-        handlers = [Handler(self.error_classes(classes)) for classes in hidden]
-        with self.guarded([KeyErrorHandler()] if any(map(self.catches_key_error, hidden)) else [], handlers) as raised:
+        with self.guarded([self.read_handler(classes) for classes in hidden]) as raised:
             self.enter_managers(items[1:], body)
         self.graph.join([self.graph.here, *raised])

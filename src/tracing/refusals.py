@@ -38,13 +38,13 @@ class Refusals:
         self.graph.access_result(Use.found, value, lookup, Fork.crash)
         found, self.graph.here = self.graph.here, start
         self.graph.access_result(Use.not_found, value, lookup, Fork.crash)
-        self.graph.known_errors.append(self.graph.here)
+        self.handlers.note_known_error(self.graph.here)
         self.graph.jump("raise")
         self.graph.here = replace(found, tested=start.tested)  # A crash is no guard for what comes after it.
 
     def is_excused(self, error, key):
         """Whether a crash here, for want of the key, may never happen or be dealt with."""
-        return self.graph.here.has_tested(key) or self.is_dealt_with(error)
+        return self.graph.here.has_tested(key) or self.handlers.deals_with(error)
 
     def refuse(self, error, details):
         for detail in filter(None, details):

@@ -7,7 +7,7 @@ from stet import SourceError, Use
 from .displays import Displays
 from .expressions import Expressions, Frame
 from .graph import Graph, TooLarge
-from .handlers import Handlers
+from .handlers import Handlers, HandlerStack
 from .helpers import Helpers
 from .loops import Loops
 from .names import Module, Scope, bindings, changeable_names, positional_parameters
@@ -25,6 +25,7 @@ class Tracer(Displays, Expressions, Handlers, Helpers, Loops, OwnKeys, Refusals,
         self.module = module
         self.graph = graph
         self.frame = frame
+        self.handlers = HandlerStack()
         self.is_aside = asides is not None  # Whether it's only tracing a helper for its result.
         self.asides = asides or Asides()
 

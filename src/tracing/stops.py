@@ -51,7 +51,7 @@ class Stops:
         with suppress(RecursionError, TooLarge):
             is_plain = self.module.function(function.name) is function  # No call is sure to run any other.
             if is_plain and not self.run_function(function) and not self.graph.doubts:
-                return self.graph.raised
+                return self.handlers.uncaught
         return set()
 
     def is_way_to_stop(self, node):
