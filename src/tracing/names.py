@@ -177,9 +177,7 @@ class Module:
         self.reassignable = declared(ast.Global, tree)
         self.top_level = set(tree.body)
         self.read_only_parameters, self.returned, self.writers_out = {}, {}, {}  # These are caches.
-        # For each function that's been surveyed: None if it has no way to raise or exit, and else the classes that it
-        # may raise if it always does.
-        self.stops = {}
+        self.stops = {}  # The stops.Stopping of each function that's been surveyed.
         self.imports = imports(tree.body)
 
         # The functions at any depth, by their names and whether they're methods.

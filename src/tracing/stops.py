@@ -2,11 +2,33 @@
 import ast
 from collections import defaultdict
 from contextlib import suppress
+from dataclasses import dataclass
+from enum import IntEnum
 
 from .graph import TooLarge
 from .names import walk_scope
 
 EXITS = {"exit", "quit", "sys.exit", "os._exit", "os.abort"}
+
+
+class Frequency(IntEnum):
+    NEVER = 0
+    MAYBE = 1
+    ALWAYS = 2
+
+
+@dataclass(frozen=True)
+class Stopping:
+    """Whether a function raises or exits."""
+
+    frequency: Frequency
+    errors: frozenset = frozenset()  # The classes that it may raise, if it always does.
+
+    def joined(self, other):
+        return Stopping(max(self.frequency, other.frequency), self.errors | other.errors)
+
+
+NEVER, MAYBE = Stopping(Frequency.NEVER), Stopping(Frequency.MAYBE)
 
 
 class Stops:
@@ -18,41 +40,42 @@ class Stops:
             return [SystemExit]
         if not (self.may_stop(call) and isinstance(call.func, ast.Name)) or self.frame.is_local(call.func.id):
             return []
-        return sorted(self.module.stops.get(self.module.function(call.func.id)) or (), key=str)
+        return sorted(self.module.stops.get(self.module.function(call.func.id), NEVER).errors, key=str)
 
     def may_stop(self, call):
         """Whether a call may be to a function in this file that raises or exits, however deep."""
         functions = self.module.named_by(call) if self.frame.callers else []
         self.survey(functions)
-        return any(self.module.stops[function] is not None for function in functions)
+        return any(self.module.stops[function] != NEVER for function in functions)
 
     def survey(self, functions):
         """Fills in `module.stops` for these functions and all that they call. It doesn't recurse, so any depth will do."""
         stops, callers, unsettled, pending = self.module.stops, defaultdict(list), [], list(functions)
         while pending:
             if (function := pending.pop()) not in stops:
-                stops[function] = None
+                stops[function] = NEVER
                 unsettled.append(function)
                 for call in (node for node in walk_scope(function.body) if isinstance(node, ast.Call)):
                     for callee in self.module.named_by(call):
                         callers[callee].append(function)
                         pending.append(callee)
 
+        # A function is looked at again whenever more is found out about one that it calls.
         while unsettled:
             function = unsettled.pop()
-            errors = self.apart(function).how_it_stops(function)
-            if errors is not None and (stops[function] is None or errors - stops[function]):
-                stops[function] = errors.union(stops[function] or ())
+            found = self.apart(function).how_it_stops(function).joined(stops[function])
+            if found != stops[function]:
+                stops[function] = found
                 unsettled += callers[function]
 
     def how_it_stops(self, function):
         if not any(map(self.is_way_to_stop, walk_scope(function.body))):
-            return None
+            return NEVER
         with suppress(RecursionError, TooLarge):
             is_plain = self.module.function(function.name) is function  # No call is sure to run any other.
-            if is_plain and not self.run_function(function) and not self.graph.doubts:
-                return self.handlers.uncaught
-        return set()
+            if is_plain and not self.run_function(function) and not self.graph.doubts and self.handlers.uncaught:
+                return Stopping(Frequency.ALWAYS, frozenset(self.handlers.uncaught))
+        return MAYBE
 
     def is_way_to_stop(self, node):
         if isinstance(node, ast.Call):
