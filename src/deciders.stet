@@ -15,7 +15,8 @@ pub type Deciders {
 }
 
 // Returns the nodes between a fork and the point where its branches meet again, or none if a branch
-// may never get there. Only the edge that repeats a loop leads to an earlier node.
+// may never get there. An edge to an earlier node counts as that, whether it repeats a loop or
+// leaves a note. That's safe, since the test is then taken to decide everything.
 fn until_they_meet(step: Flow, fork: Size) -> List<Size>? {
   var inside = List<Size>(), ahead = BitSet.new(), at = fork
   loop {

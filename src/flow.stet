@@ -51,7 +51,9 @@ pub type Action =
 
 pub data Node { action: Action, line: Int, next: List<Size> }
 
-// A step starts at its first node.
+// A step starts at its first node. The nodes are in the order that they run, apart from some notes
+// (see Fork), which come last so that the first node to name a field is the step's own. So an edge
+// only leads to an earlier node if it repeats a loop, or leaves one of those notes.
 pub data Flow {
   nodes: List<Node>,
   // The graph lost track of which dictionary is which, so what it writes may not be handed on.

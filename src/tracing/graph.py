@@ -7,13 +7,15 @@ from functools import reduce
 from stet import Access, Action, Doubt, Flow, Fork, Function, Merge, Node, Reason, Use
 
 from .clues import Clues, deciding_keys, tested_after, with_outcomes
-from .held import Notes
+from .held import HeldNotes
+from .notes import Notes
 from .own_dicts import OwnDicts, about_own_dict
 from .own_keys import stale_listings
 from .values import (
     GIVEN, MAYBE_RECORD, UNKNOWN, Held, Lookup, Meeting, Record,
-    as_key, either, is_mixed, lookups, lookups_in, may_be_record, origin, without,
+    either, is_mixed, lookups, lookups_in, may_be_record, origin, without,
 )
+from .walks import sources_of
 
 
 @dataclass(frozen=True)
@@ -73,7 +75,6 @@ class Graph:
         self.in_doubt = set()  # The dictionaries that a MAYBE_RECORD may be.
         self.placed = set()  # The helpers' results that have gone into the record or a copy of it.
         self.dicts = 1  # The most dictionaries that any path traces.
-        self.return_forks = defaultdict(list)  # For each Choice and key, the nodes that start its two branches.
         self.ways = {}  # For the node of each Meeting, the node that each way into it comes from.
         self.held_uses = {}  # The accesses that are about a Held value, each with it and one of its lookups.
         self.is_mixed_up = False
@@ -85,17 +86,16 @@ class Graph:
         self.clues = set()  # Those in the statement or the test that's being traced.
         self.clues_in_fields = defaultdict(set)
 
-    def function(self):
+    def function(self, return_forks):
         stale = stale_listings(self)
         own = OwnDicts(self.nodes, self.copied_by_keys)
         own.set_apart()
 
-        # Only now is it known which dictionaries are spare. Each key can use them all.
-        spare, notes = defaultdict(lambda: list(range(self.dicts, MAX_DICTS))), Notes(self)
+        notes = Notes(self.nodes, spare=range(self.dicts, MAX_DICTS))
         too_many = Reason.not_followed("keeps too many of get's results to follow")
-        for node in notes.add(spare):
+        for node in HeldNotes(self, sources_of(self.nodes)).add_to(notes):
             self.doubts[self.nodes[node].line, too_many].append((node, None))
-        self.tie_forks_to_returns(spare)
+        return_forks.add_notes(notes)
         numbers, doubts = notes.put_in_order(), []
         for (line, reason), uses in self.doubts.items():
             match reason, self.lost.get((line, reason)):
@@ -190,6 +190,9 @@ class Graph:
     def emit(self, action):
         if self.is_reachable():
             self.add_node(action, [self.here], self.here.variables)
+
+    def set_action(self, at, action):
+        self.nodes[at] = self.nodes[at]._replace(action=action)
 
     def dead_end(self, action):
         """Adds a branch that ends with this action, and stays here."""
@@ -296,54 +299,13 @@ class Graph:
                 self.doubts[old].remove((node, None))
                 self.doubts[self.line, Reason.computed_write].append((node, None))
 
-    def branch_on_return(self, choice, key):
-        """Returns the point where a helper's result lacks the key, and the point where it may have it."""
-        start = self.here
-        if all(key in option.named for option in choice.options):
-            return NOWHERE, start
-        if not (choice.is_in_graph and as_key(key) is not None and self.is_reachable()):
-            return start, start
-
-        ends = []
-        for use in (Use.not_found, Use.found):
-            self.here = start
-            self.emit(Action.nothing)
-            self.return_forks[choice, key].append((self.here.node, use))
-            ends.append(self.here)
-        return ends
-
-    def tie_forks_to_returns(self, spare):
-        """Makes each of those forks go by the return that was taken, which notes its key in a spare dictionary.
-
-        If none is left for a key, its fork goes both ways.
-        """
-        for (choice, key), forks in self.return_forks.items():
-            returns = [(node, key in option.named) for option in choice.options for node in option.nodes]
-            if not spare[key.value] or len(self.nodes) + 2 * len(returns) > MAX_NODES:
-                continue
-            number, line = spare[key.value].pop(), self.nodes[forks[0][0]].line
-
-            def action(use):
-                return Action.access(Access(use, number, key.value, Fork.returned))
-
-            for node, use in forks:
-                self.nodes[node] = self.nodes[node]._replace(action=action(use))
-            for node, has_key in returns:
-                if has_key:
-                    self.insert_after(node, action(Use.write), line)
-                self.insert_after(node, action(Use.remove), line)  # An earlier turn of a loop may have left it there.
-
-    def insert_after(self, node, action, line):
-        self.nodes.append(Node(action, line, self.nodes[node].next))
-        self.nodes[node] = self.nodes[node]._replace(next=[len(self.nodes) - 1])
-
     def finish(self, record):
         # A step that refills an empty dictionary by computed keys is copying the record in its own
         # way. As with any uncertain step, only the removals that it spells out are known.
         if record in self.with_computed_keys and record not in self.copies and self.clearings[record]:
             self.doubt(Reason.computed_removal)
             for node in self.clearings[record]:
-                self.nodes[node] = self.nodes[node]._replace(action=Action.merge(Merge(GIVEN.number, record.number)))
+                self.set_action(node, Action.merge(Merge(GIVEN.number, record.number)))
                 self.doubts[self.line, Reason.computed_removal].append((node, None))  # It may lead to another return.
         self.emit(Action.finish(record.number))
 

@@ -81,7 +81,7 @@ class Results:
         if key in choice.sure:
             return self.access(Use.write, record, key)
 
-        lacking, having = self.graph.branch_on_return(choice, key)
+        lacking, having = self.return_forks.branch(choice, key)
         ends, options = [lacking], [option for option in choice.options if key in option.named]
         if not choice.is_in_graph or any(key in option.sure for option in options):
             self.graph.here = having

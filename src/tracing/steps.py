@@ -2,7 +2,7 @@
 import ast
 from contextlib import suppress
 
-from stet import SourceError, Use
+from stet import Action, Doubt, Flow, Function, Node, Reason, SourceError, Use
 
 from .displays import Displays
 from .expressions import Expressions, Frame
@@ -14,6 +14,7 @@ from .names import Module, Scope, bindings, changeable_names, positional_paramet
 from .own_keys import OwnKeys
 from .refusals import Refusals
 from .results import Asides, Results
+from .return_forks import ReturnForks
 from .stops import Stops
 from .values import GIVEN, MAYBE_RECORD, UNKNOWN, Literal, Record, SameKeys, Table, as_setting, elements, lasting
 
@@ -26,6 +27,7 @@ class Tracer(Displays, Expressions, Handlers, Helpers, Loops, OwnKeys, Refusals,
         self.graph = graph
         self.frame = frame
         self.handlers = HandlerStack()
+        self.return_forks = ReturnForks(graph)
         self.is_aside = asides is not None  # Whether it's only tracing a helper for its result.
         self.asides = asides or Asides()
 
@@ -184,10 +186,9 @@ def read_module(tree):
 
 
 def untraced(line, why):
-    graph = Graph(line)
-    graph.lose_track(why)
-    graph.finish(GIVEN)
-    return graph.function()
+    """Returns an uncertain step that's only known to hand its record on."""
+    nodes = [Node(Action.nothing, line, [1]), Node(Action.finish(GIVEN.number), line, [])]
+    return Function(Flow(nodes, False), [Doubt(line, Reason.not_followed(why), False, [0])])
 
 
 def trace_step(module, name):
@@ -213,4 +214,4 @@ def trace_step(module, name):
     except (RecursionError, TooLarge):
         return untraced(function.lineno, "is too large or too deeply nested to follow")
 
-    return graph.function() if returns else untraced(function.lineno, "never returns")
+    return graph.function(step.return_forks) if returns else untraced(function.lineno, "never returns")
