@@ -4,6 +4,7 @@ import ast
 from stet import Action, Fork, Reason, Use
 
 from .clues import Clues
+from .doubts import USED_UNSEEN, method_called, passed_to
 from .graph import EVERY_KEY, NOWHERE
 from .values import (
     LOGGER, MAYBE_RECORD, NONE, UNKNOWN, Held, Items, Literal, Lookup, OwnKey, Record, SameKeys, Table,
@@ -137,14 +138,13 @@ class Expressions:
         else:
             self.graph.access(use, record, key, fork)
 
-    def release(self, value, why="uses the record in a way that can't be followed"):
+    def release(self, value, wording=USED_UNSEEN):
         """Notes that a value goes where the tracer can't see."""
         if may_be_record(value):
             self.graph.clues.add(EVERY_KEY)
-        if value is MAYBE_RECORD:
-            self.graph.mix_up(why, [value])
-        elif isinstance(value, Record):
-            self.graph.lose_sight([value], why)
+            self.graph.lose_sight([value], wording)
+            if value is MAYBE_RECORD:
+                self.graph.mix_up()
 
     def inspect(self, value):
         """Notes that a value may be read all through, and that nothing else is done with it."""
@@ -328,7 +328,7 @@ class Expressions:
                 for lookup in lookups(value):
                     self.try_out(lookup.key)
             elif is_spread or not is_harmless or value is MAYBE_RECORD:
-                self.release(value, f"passes the record to {callee_name(node)}")
+                self.release(value, passed_to(callee_name(node)))
             elif name in LISTERS:
                 self.list_keys(value)
             elif name not in GLANCERS:
@@ -383,7 +383,7 @@ class Expressions:
             case "popitem", []:
                 self.graph.doubt(Reason.computed_removal)
             case method, _:
-                self.graph.lose_sight([record], f"calls the record's method {method}")
+                self.graph.lose_sight([record], method_called(method))
         return UNKNOWN
 
     def set_default(self, record, key):

@@ -4,12 +4,13 @@ from contextlib import contextmanager
 from dataclasses import dataclass, field, replace
 from functools import reduce
 
-from stet import Access, Action, Doubt, Flow, Fork, Function, Merge, Node, Reason, Use
+from stet import Access, Action, Flow, Fork, Function, Merge, Node, Reason, Use
 
 from .clues import Clues, deciding_keys, tested_after, with_outcomes
+from .doubts import SWAPPED_IN_LOOP, Doubts
 from .held import HeldNotes
 from .notes import Notes
-from .own_dicts import OwnDicts, about_own_dict
+from .own_dicts import OwnDicts
 from .own_keys import stale_listings
 from .values import (
     GIVEN, MAYBE_RECORD, UNKNOWN, Held, Lookup, Meeting, Record,
@@ -58,9 +59,7 @@ class Graph:
     def __init__(self, line):
         self.line = line
         self.nodes = [Node(Action.nothing, line, [])]
-        # For each line and reason, the nodes where it came up, each with the OwnKey or SameKeys that it's about, or None.
-        self.doubts = defaultdict(list)
-        self.lost = defaultdict(set)  # For the doubts that are about "the record", the nodes and dictionaries meant.
+        self.doubts = Doubts()
         self.here = Point(0, {})
         # The points that jump to each kind of target, such as "return", innermost target only.
         self.jumps = {}
@@ -72,12 +71,10 @@ class Graph:
         self.with_computed_keys = set()
         self.has_listed_record = False
         self.copied_by_keys = []  # The nodes and dictionaries at which a computed key may be one that was listed.
-        self.in_doubt = set()  # The dictionaries that a MAYBE_RECORD may be.
         self.placed = set()  # The helpers' results that have gone into the record or a copy of it.
         self.dicts = 1  # The most dictionaries that any path traces.
         self.ways = {}  # For the node of each Meeting, the node that each way into it comes from.
         self.held_uses = {}  # The accesses that are about a Held value, each with it and one of its lookups.
-        self.is_mixed_up = False
 
         # The keys that the step has looked for so far, and those that a test that isn't followed may rest on.
         self.asked_about = set()
@@ -94,17 +91,10 @@ class Graph:
         notes = Notes(self.nodes, spare=range(self.dicts, MAX_DICTS))
         too_many = Reason.not_followed("keeps too many of get's results to follow")
         for node in HeldNotes(self, sources_of(self.nodes)).add_to(notes):
-            self.doubts[self.nodes[node].line, too_many].append((node, None))
+            self.doubts.add(self.nodes[node].line, too_many, node)
         return_forks.add_notes(notes)
-        numbers, doubts = notes.put_in_order(), []
-        for (line, reason), uses in self.doubts.items():
-            match reason, self.lost.get((line, reason)):
-                case Reason.not_followed(why), set(places) if all(own.is_own(*place) for place in places):
-                    reason = Reason.not_followed(about_own_dict(why))
-            if uses:
-                keeps_keys = all(listing and listing not in stale for _, listing in uses)
-                doubts.append(Doubt(line, reason, keeps_keys, [numbers[node] for node, _ in uses]))
-        return Function(Flow(self.nodes, self.is_mixed_up), doubts)
+        doubts = self.doubts.as_list(own.is_own, stale, notes.put_in_order())
+        return Function(Flow(self.nodes, self.doubts.is_mixed_up), doubts)
 
     def is_reachable(self):
         return self.here.node is not None
@@ -130,24 +120,20 @@ class Graph:
 
     def doubt(self, reason, listing=None):
         if self.is_reachable():
-            self.doubts[self.line, reason].append((self.here.node, listing))
+            self.doubts.add(self.line, reason, self.here.node, listing)
 
     def lose_track(self, why, listing=None):
         self.doubt(Reason.not_followed(why), listing)
 
-    def lose_sight(self, values, why):
-        """Like `lose_track`, where "the record" stands for the traced dictionaries among these values."""
-        self.lose_track(why)
+    def lose_sight(self, values, wording):
+        """Like `lose_track`, of the traced dictionaries among these values."""
         if self.is_reachable():
-            records = [value for value in values if isinstance(value, Record)]
-            if MAYBE_RECORD in values:
-                records += self.in_doubt
-            self.lost[self.line, Reason.not_followed(why)].update((self.here.node, record.number) for record in records)
+            self.doubts.add_lost(self.line, wording, self.here.node, values)
 
-    def mix_up(self, why, values=(GIVEN,)):
-        """Notes that it's no longer known which of its dictionaries the step is using."""
-        self.is_mixed_up |= self.is_reachable()
-        self.lose_sight(values, why)
+    def mix_up(self):
+        """Notes that it's no longer known which of its dictionaries the step is using. A doubt has to say why."""
+        if self.is_reachable():
+            self.doubts.note_mix_up()
 
     def came_from_record(self, record):
         return (record, GIVEN) in self.here.held
@@ -251,7 +237,8 @@ class Graph:
     def new_dict(self):
         """Starts to trace an empty dictionary, or returns None if there are too many."""
         if self.here.dicts == MAX_DICTS:
-            self.mix_up("makes too many copies of the record to follow")
+            self.mix_up()
+            self.lose_track("makes too many copies of the record to follow")
             return None
         # Separate branches reuse the same numbers, so each can make its own copy under one name.
         record = Record(self.here.dicts)
@@ -293,11 +280,8 @@ class Graph:
         if GIVEN in contents:
             return
         for node in sorted(node for nodes in contents - self.placed for node in nodes):
-            old = self.nodes[node].line, Reason.computed_write
+            self.doubts.move(Reason.computed_write, node, self.nodes[node].line, self.line)
             self.nodes[node] = self.nodes[node]._replace(line=self.line)
-            if (node, None) in self.doubts.get(old, ()):
-                self.doubts[old].remove((node, None))
-                self.doubts[self.line, Reason.computed_write].append((node, None))
 
     def finish(self, record):
         # A step that refills an empty dictionary by computed keys is copying the record in its own
@@ -306,7 +290,7 @@ class Graph:
             self.doubt(Reason.computed_removal)
             for node in self.clearings[record]:
                 self.set_action(node, Action.merge(Merge(GIVEN.number, record.number)))
-                self.doubts[self.line, Reason.computed_removal].append((node, None))  # It may lead to another return.
+                self.doubts.add(self.line, Reason.computed_removal, node)  # It may lead to another return.
         self.emit(Action.finish(record.number))
 
     def set_variables(self, variables):
@@ -344,7 +328,7 @@ class Graph:
                 else:
                     variables[name] = either(earlier, value)
                     if variables[name] is MAYBE_RECORD:
-                        self.in_doubt.update(one for one in (earlier, value) if isinstance(one, Record))
+                        self.doubts.note_maybe_record(earlier, value)
                     elif isinstance(value, (Held, Lookup)):
                         looked_up.add(name)
         for name in looked_up:
@@ -403,7 +387,8 @@ class Graph:
                 if isinstance(value, Clues):
                     value |= latest
                 elif latest != value and (may_be_record(latest) or may_be_record(value)):
-                    self.mix_up("changes which variable holds the record inside a loop", [value, latest])
+                    self.mix_up()
+                    self.lose_sight([value, latest], SWAPPED_IN_LOOP)
                     latest = UNKNOWN
                 if isinstance(value, Held) and value.meeting.node == head.node or value is UNKNOWN and lookups(latest):
                     variables[variable] = self.meet_again(head.node, value, latest)

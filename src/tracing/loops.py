@@ -3,6 +3,7 @@ import ast
 
 from stet import Action
 
+from .doubts import USED_IN_GENERATOR
 from .graph import EVERY_KEY
 from .names import bindings, names_in, walk_scope
 from .values import UNKNOWN, OwnKey, SameKeys, as_fixed, elements, may_be_record, versions
@@ -120,7 +121,7 @@ class Loops:
         """Notes that these parts of a generator run at a time that isn't known."""
         values = [self.load(name) for part in parts for name in names_in(part)]
         if any(map(may_be_record, values)):
-            self.graph.lose_sight(values, "uses the record in a generator that may run at any time")
+            self.graph.lose_sight(values, USED_IN_GENERATOR)
 
     def run_clauses(self, comprehension, clauses, run_element):
         if not clauses:

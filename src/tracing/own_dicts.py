@@ -9,10 +9,6 @@ from .values import GIVEN
 from .walks import reached_from, sources_of
 
 
-def about_own_dict(why):
-    return why.replace("the record's", "its own dictionary's").replace("the record", "a dictionary of its own")
-
-
 class OwnDicts:
     def __init__(self, nodes, copied_by_keys):
         """`copied_by_keys` has the places where a computed key may be one of the record's."""

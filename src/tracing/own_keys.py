@@ -1,6 +1,5 @@
 """Tells a step that only rewrites values under the record's own keys from one that may add or remove keys."""
 import ast
-from collections import defaultdict
 
 from .values import UNKNOWN, Items, OwnKey, Record, SameKeys
 from .walks import nodes_between, sources_of
@@ -37,11 +36,7 @@ class OwnKeys:
 
 def stale_listings(graph):
     """Returns each OwnKey that its record may have lost when it's used, and each SameKeys that may no longer match."""
-    used_at = defaultdict(list)
-    for uses in graph.doubts.values():
-        for node, listing in uses:
-            if listing:
-                used_at[listing].append(node)
+    used_at = graph.doubts.listings()
     if not used_at:
         return set()
 

@@ -46,7 +46,7 @@ class Results:
         with suppress(RecursionError, TooLarge):
             result = aside.call_helper(function, call, given)
         self.asides.nodes += len(aside.graph.nodes)
-        return result if isinstance(result, Table) and not aside.graph.doubts else UNKNOWN
+        return result if isinstance(result, Table) and aside.graph.doubts.is_empty() else UNKNOWN
 
     def is_in_such_helper(self):
         return len(self.frame.callers) > 1 and self.module.writes_out(self.frame.scope.function)

@@ -161,11 +161,11 @@ class Tracer(Displays, Expressions, Handlers, Helpers, Loops, OwnKeys, Refusals,
         result = self.take_result()
         if isinstance(result, Table):
             result = self.start_tracing([result])
-        why = "returns something that isn't known to be the record"
         if result is MAYBE_RECORD:
-            self.graph.mix_up(why)
-        elif not isinstance(result, (Record, Literal)):
-            self.graph.lose_track(why, result if isinstance(result, SameKeys) and result.key.record == GIVEN else None)
+            self.graph.mix_up()
+        if not isinstance(result, (Record, Literal)):
+            listing = result if isinstance(result, SameKeys) and result.key.record == GIVEN else None
+            self.graph.lose_track("returns something that isn't known to be the record", listing)
         self.graph.finish(result if isinstance(result, Record) else GIVEN)
 
 

@@ -73,7 +73,7 @@ class Stops:
             return NEVER
         with suppress(RecursionError, TooLarge):
             is_plain = self.module.function(function.name) is function  # No call is sure to run any other.
-            if is_plain and not self.run_function(function) and not self.graph.doubts and self.handlers.uncaught:
+            if is_plain and not self.run_function(function) and self.graph.doubts.is_empty() and self.handlers.uncaught:
                 return Stopping(Frequency.ALWAYS, frozenset(self.handlers.uncaught))
         return MAYBE
 
