@@ -4,10 +4,53 @@ A value's clues are the keys whose absence it may give away, as `pd.isna(r.get("
 such a value has two outcomes, and it isn't known which one a record without the key takes. So the key counts as
 tested on both, until they meet again.
 """
+from collections import defaultdict
+from contextlib import contextmanager
+
+EVERY_KEY = object()  # What a step asks about when it lists the record's keys.
 
 
 class Clues(set):
     """The clues in one assignment to a variable."""
+
+
+class ClueLog:
+    """What a step has found out about which keys the record has, and where that may have gone."""
+
+    def __init__(self):
+        self.current = set()  # The clues in the statement or the test that's being traced.
+        self.in_fields = defaultdict(set)  # Those in what's been written under each key.
+        self.asked_about = set()  # The keys that the step has looked for so far.
+        self.guessed_at = set()  # Those that a test that isn't followed may rest on.
+
+    @contextmanager
+    def gathering(self, start=()):
+        outer, self.current = self.current, set(start)
+        yield self.current
+        outer |= self.current
+        self.current = outer
+
+    def add(self, keys):
+        self.current.update(keys)
+
+    def note_write(self, key):
+        self.in_fields[key] |= self.current
+
+    def note_read(self, key):
+        self.current |= self.in_fields[key] | {key}
+
+    def ask_about(self, key):
+        self.asked_about.add(key)
+
+    def has_listed_keys(self):
+        return EVERY_KEY in self.asked_about
+
+    def guess(self, found):
+        """Notes a choice that may depend on any key that's been asked about, apart from those that were found."""
+        self.guessed_at |= self.asked_about - found
+
+    def has_guessed_beyond(self, found):
+        return not self.guessed_at <= found
 
 
 class Test:

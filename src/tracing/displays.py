@@ -55,7 +55,7 @@ class Displays:
             is_returned |= isinstance(part, Table) and part.is_returned
         table = Table(tuple(entries), is_returned=is_returned)
         if has_unknown_key(table):
-            self.graph.may_copy_keys()
+            self.may_copy_keys()
         return table
 
     def start_tracing(self, parts):

@@ -1,24 +1,15 @@
 """Traces expressions. A record that's used in any way that isn't listed here makes the step uncertain."""
 import ast
 
-from stet import Action, Fork, Reason, Use
+from stet import Fork, Reason, Use
 
 from .clues import Clues
-from .doubts import USED_UNSEEN, method_called, passed_to
-from .graph import EVERY_KEY, NOWHERE
+from .doubts import method_called, passed_to
+from .graph import NOWHERE
 from .values import (
     LOGGER, MAYBE_RECORD, NONE, UNKNOWN, Held, Items, Literal, Lookup, OwnKey, Record, SameKeys, Table,
     are_fixed_strings, as_fixed, as_key, as_table, is_mixed, lasting, lookups, may_be_record, without,
 )
-
-COMPUTED = {
-    Use.demand: Reason.computed_read,
-    Use.look: Reason.computed_read,
-    Use.found: Reason.computed_read,
-    Use.not_found: Reason.computed_read,
-    Use.write: Reason.computed_write,
-    Use.remove: Reason.computed_removal,
-}
 
 # These don't look inside a dictionary.
 GLANCERS = {"bool", "isinstance", "len"}
@@ -102,7 +93,7 @@ class Expressions:
             value = UNKNOWN if name in scope.changeable_from(self.graph.line) else value
         elif name in scope.changeable and not isinstance(value, (Held, Lookup, OwnKey)):
             value = lasting(value)
-        assigned = {self.frame.variable(name): value, self.frame.clues_in(name): Clues(self.graph.clues)}
+        assigned = {self.frame.variable(name): value, self.frame.clues_in(name): Clues(self.clues.current)}
         self.graph.set_variables(self.graph.here.variables | assigned)
 
     def clues_in(self, name):
@@ -111,7 +102,7 @@ class Expressions:
     def change_in_place(self, node):
         """Notes that the statement's clues may go into a variable, as they do by `errors.append(…)`."""
         if isinstance(node, ast.Name) and not isinstance(self.load(node.id), Record):
-            self.graph.assign(self.frame.clues_in(node.id), Clues(self.clues_in(node.id) | self.graph.clues))
+            self.graph.assign(self.frame.clues_in(node.id), Clues(self.clues_in(node.id) | self.clues.current))
 
     def library_name(self, node):
         match node:
@@ -122,43 +113,6 @@ class Expressions:
             case ast.Attribute(value=owner, attr=name) if prefix := self.library_name(owner):
                 return f"{prefix}.{name}"
         return None
-
-    # Uses of a record
-
-    def access(self, use, record, key_value, fork=Fork.condition):
-        key = as_key(key_value)
-        if key is None:
-            is_rewrite = use == Use.write and isinstance(key_value, OwnKey) and key_value.record == record
-            self.graph.doubt(COMPUTED[use], key_value if is_rewrite else None)
-            self.graph.clues.add(EVERY_KEY)
-            if use == Use.write:
-                self.graph.write_computed_key(record)
-        elif use == Use.demand:
-            self.demand(record, key, fork)
-        else:
-            self.graph.access(use, record, key, fork)
-
-    def release(self, value, wording=USED_UNSEEN):
-        """Notes that a value goes where the tracer can't see."""
-        if may_be_record(value):
-            self.graph.clues.add(EVERY_KEY)
-            self.graph.lose_sight([value], wording)
-            if value is MAYBE_RECORD:
-                self.graph.mix_up()
-
-    def inspect(self, value):
-        """Notes that a value may be read all through, and that nothing else is done with it."""
-        if isinstance(value, Record):
-            self.graph.emit(Action.look_at_all(value.number))
-        else:
-            self.release(value)
-
-    def list_keys(self, value):
-        self.inspect(value)
-        if isinstance(value, Record):
-            self.graph.has_listed_record |= self.graph.came_from_record(value)
-            self.graph.asked_about.add(EVERY_KEY)
-            self.graph.clues.add(EVERY_KEY)
 
     def crash_on_none(self, *values, error=TypeError):
         """Notes an operation that raises if one of these is the None that get() returns for a missing key."""
@@ -206,7 +160,7 @@ class Expressions:
     def evaluate_Name(self, node):
         value = self.load(node.id)
         if not isinstance(value, (Literal, Record)):
-            self.graph.clues |= self.clues_in(node.id)
+            self.clues.add(self.clues_in(node.id))
         return value
 
     def evaluate_Attribute(self, node):
@@ -250,7 +204,7 @@ class Expressions:
         else:
             self.release(owner)
             if isinstance(node.ctx, ast.Store) and not isinstance(key, Literal):
-                self.graph.may_copy_keys()
+                self.may_copy_keys()
         return owner, key
 
     def evaluate_IfExp(self, node):
@@ -319,7 +273,7 @@ class Expressions:
         if name in CONVERTERS and len(values) == 1:
             self.crash_on_none(*values)
         if name in DICT_MAKERS or getattr(node.func, "attr", None) in FILLING_METHODS:
-            self.graph.may_copy_keys()
+            self.may_copy_keys()
 
         is_harmless = is_logging or name in GLANCERS | LISTERS | READERS
         is_spread = any(keyword.arg is None for keyword in node.keywords)
@@ -366,7 +320,7 @@ class Expressions:
                 elif is_used:
                     self.access(Use.look, record, key)
                     if default == [NONE] and as_key(key) is not None:
-                        return self.graph.pop(Lookup(record, as_key(key), None))
+                        return self.pop(Lookup(record, as_key(key), None))
                 self.access(Use.remove, record, key)
             case "setdefault", [key, *_]:
                 self.set_default(record, key)
@@ -394,7 +348,7 @@ class Expressions:
     # Conditions. Each of these returns the point where the test held, and the point where it didn't.
 
     def branch(self, node, is_value_used=False):
-        with self.graph.gathering_clues() as clues:
+        with self.clues.gathering() as clues:
             held, failed = self.branch_on_node(node, is_value_used)
         if held is not failed:
             return held, failed
@@ -444,12 +398,12 @@ class Expressions:
         starts, ends = [self.graph.here] * 2, []
         if is_mixed(value):  # The test isn't followed for whatever else the value may be.
             self.guess()
-            starts = self.graph.split(self.graph.clues - {lookup.key for lookup in lookups(value)})
+            starts = self.graph.split(self.clues.current - {lookup.key for lookup in lookups(value)})
         for start, outcome in zip(starts, [True, False]):
             self.graph.here = start
             kept_out = [lookup for lookup in lookups(value) if test(lookup.default) != outcome]
             for lookup in kept_out:
-                self.graph.access_result(Use.found, value, lookup)
+                self.access_result(Use.found, value, lookup)
             if is_mixed(value):
                 self.graph.here, _ = self.graph.split({lookup.key for lookup in kept_out})
             ends.append(self.graph.here)
@@ -520,7 +474,7 @@ class Expressions:
         match operator, left, right:
             case ast.In() | ast.NotIn(), _, Record():
                 self.release(left)
-                self.graph.ask_about(right, as_key(left))
+                self.ask_about(right, as_key(left))
                 if isinstance(operator, ast.In):
                     self.note_if_asserted(node, right, as_key(left))
                 return self.branch_on_key(right, left, Fork.condition)[::way]

@@ -4,9 +4,9 @@ from contextlib import contextmanager
 from dataclasses import dataclass, field, replace
 from functools import reduce
 
-from stet import Access, Action, Flow, Fork, Function, Merge, Node, Reason, Use
+from stet import Action, Flow, Function, Merge, Node, Reason, Use
 
-from .clues import Clues, deciding_keys, tested_after, with_outcomes
+from .clues import EVERY_KEY, Clues, deciding_keys, tested_after, with_outcomes
 from .doubts import SWAPPED_IN_LOOP, Doubts
 from .held import HeldNotes
 from .notes import Notes
@@ -14,7 +14,7 @@ from .own_dicts import OwnDicts
 from .own_keys import stale_listings
 from .values import (
     GIVEN, MAYBE_RECORD, UNKNOWN, Held, Lookup, Meeting, Record,
-    either, is_mixed, lookups, lookups_in, may_be_record, origin, without,
+    either, lookups, lookups_in, may_be_record, origin, without,
 )
 from .walks import sources_of
 
@@ -42,8 +42,6 @@ class Point:
 
 
 NOWHERE = Point(None, {})
-
-EVERY_KEY = object()  # What a step asks about when it lists the record's keys.
 
 # Unrolling loops and following helpers can multiply a step's size without end.
 MAX_NODES = 50_000
@@ -76,13 +74,6 @@ class Graph:
         self.ways = {}  # For the node of each Meeting, the node that each way into it comes from.
         self.held_uses = {}  # The accesses that are about a Held value, each with it and one of its lookups.
 
-        # The keys that the step has looked for so far, and those that a test that isn't followed may rest on.
-        self.asked_about = set()
-        self.guessed_at = set()
-
-        self.clues = set()  # Those in the statement or the test that's being traced.
-        self.clues_in_fields = defaultdict(set)
-
     def function(self, return_forks):
         stale = stale_listings(self)
         own = OwnDicts(self.nodes, self.copied_by_keys)
@@ -104,13 +95,6 @@ class Graph:
         outer, self.line = self.line, line
         yield
         self.line = outer
-
-    @contextmanager
-    def gathering_clues(self, start=()):
-        outer, self.clues = self.clues, set(start)
-        yield self.clues
-        outer |= self.clues
-        self.clues = outer
 
     def split(self, clues):
         """Returns the points after a test that isn't followed, of a value with these clues."""
@@ -138,19 +122,10 @@ class Graph:
     def came_from_record(self, record):
         return (record, GIVEN) in self.here.held
 
-    def ask_about(self, record, key):
-        if self.came_from_record(record):
-            self.asked_about.add(key)
-
     def write_computed_key(self, record):
         self.with_computed_keys.add(record)
         if self.has_listed_record and self.is_reachable():
             self.copied_by_keys.append((self.here.node, record.number))
-
-    def may_copy_keys(self):
-        """Notes that a dictionary that isn't traced gets keys that aren't known. They may be the record's."""
-        if EVERY_KEY in self.asked_about:
-            self.doubt(Reason.computed_read)
 
     def add_node(self, action, sources, variables):
         if len(self.nodes) == MAX_NODES:
@@ -192,40 +167,11 @@ class Graph:
             if node.action == Action.refuse:
                 self.nodes[at] = node._replace(line=self.line)
 
-    def access(self, use, record, key, fork=Fork.condition):
-        if use == Use.remove:
-            self.forget_lookups(lambda lookup: (lookup.record, lookup.key) == (record, key))
-        self.emit(Action.access(Access(use, record.number, key, fork)))
-        if use in (Use.write, Use.remove):
-            (self.gains if use == Use.write else self.losses)[record].add(self.here.node)
-        elif use == Use.look:
-            self.ask_about(record, key)
-        elif use in (Use.demand, Use.rely, Use.found) and self.came_from_record(record):
-            self.here = replace(self.here, found=self.here.found | {key})
+    def note_found(self, key):
+        self.here = replace(self.here, found=self.here.found | {key})
 
-        if use in (Use.found, Use.write):
-            self.secure(key)
-        if use == Use.write:
-            self.clues_in_fields[key] |= self.clues
-        else:
-            self.clues |= self.clues_in_fields[key] | {key}
-
-    def access_result(self, use, value, lookup, fork=Fork.condition):
-        """Like `access`, but it's about whether the lookup that may have given this value found its key."""
-        if is_mixed(value):  # A record that lacks the key may get past this with another value.
-            self.emit(Action.access(Access(use, lookup.record.number, lookup.key, fork)))
-        else:
-            self.access(use, lookup.record, lookup.key, fork)
-        if isinstance(value, Held) and self.is_reachable():
-            self.held_uses[self.here.node] = value, lookup
-
-    def pop(self, lookup):
-        """Removes the lookup's key, and returns its result, which outlasts that."""
-        node = len(self.nodes)
-        if self.is_reachable():
-            self.ways[node] = [self.here.node]
-        self.access(Use.remove, lookup.record, lookup.key)
-        return Held(Meeting(node, [lookup]), (lookup,), lookup)
+    def note_change(self, use, record):
+        (self.gains if use == Use.write else self.losses)[record].add(self.here.node)
 
     def secure(self, key):
         """Notes that no record goes on from here without the key, whichever outcomes led here."""

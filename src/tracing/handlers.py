@@ -142,16 +142,16 @@ class Handlers:
         """Traces a read that raises KeyError without the key. Under a guard, that's a test of the key."""
         guard = self.handlers.guard_of_reads()
         if guard is None:
-            return self.graph.access(Use.demand, record, key, fork)
+            return self.access_key(Use.demand, record, key, fork)
 
         if guard.stops_at:
-            self.graph.access(Use.look, record, key)  # This line is still the first to name the key.
+            self.access_key(Use.look, record, key)  # This line is still the first to name the key.
             with self.graph.at(guard.stops_at):
                 self.graph.dead_end(Action.access(Access(Use.rely, record.number, key, fork)))
         # Without the key, the only way on is by the handler.
         self.handlers.note_known_error(self.graph.here)
-        self.graph.access(Use.found, record, key)
-        self.graph.access(Use.look, record, key, fork)
+        self.access_key(Use.found, record, key)
+        self.access_key(Use.look, record, key, fork)
 
     def throw(self, error):
         if self.handlers.may_catch(error):

@@ -3,8 +3,8 @@ import ast
 
 from stet import Action
 
+from .clues import EVERY_KEY
 from .doubts import USED_IN_GENERATOR
-from .graph import EVERY_KEY
 from .names import bindings, names_in, walk_scope
 from .values import UNKNOWN, OwnKey, SameKeys, as_fixed, elements, may_be_record, versions
 
@@ -23,7 +23,7 @@ class Loops:
 
     def iterate(self, items, target, body, run_body, any_item):
         """Runs the body for each of the items, or for `any_item` if they aren't known, and goes on from their end."""
-        clues = self.graph.clues - {EVERY_KEY}  # One of the record's items says nothing of the others.
+        clues = self.clues.current - {EVERY_KEY}  # One of the record's items says nothing of the others.
         if choices := versions(items):
             ends, (start, others) = [], self.graph.split(clues)
             for choice in choices:
@@ -35,7 +35,7 @@ class Loops:
         if elements(items) is not None:
             for element in elements(items):
                 self.graph.emit(Action.nothing)  # Every turn counts towards the graph's limit.
-                with self.graph.gathering_clues(clues):
+                with self.clues.gathering(clues):
                     self.assign(target, as_fixed(element, items.constant) if items.constant else element)
                 run_body()
             return
@@ -44,7 +44,7 @@ class Loops:
         self.list_keys(items)
         head = self.start_loop([target, *body])
         self.graph.here, _ = self.graph.split(clues)
-        with self.graph.gathering_clues(clues):
+        with self.clues.gathering(clues):
             self.assign(target, any_item)
         run_body()
         self.graph.here = self.graph.repeat(head)
@@ -92,7 +92,7 @@ class Loops:
         self.run_clauses(node, node.generators, run_element)
         self.graph.join([self.graph.here, *stopped])
         if isinstance(node, ast.DictComp):
-            self.graph.may_copy_keys()
+            self.may_copy_keys()
             match node.generators, keys:
                 case [ast.comprehension(ifs=[])], [OwnKey() as key] if key.listed_at == start:
                     return SameKeys(key)

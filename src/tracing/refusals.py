@@ -28,16 +28,16 @@ class Refusals:
         assertion = self.frame.scope.asserted.get(test)
         if assertion and key is not None and not self.is_excused(AssertionError, key):
             with self.graph.at(assertion.lineno):
-                self.graph.access(Use.rely, record, key)
+                self.access_key(Use.rely, record, key)
 
     def crash_without(self, value, lookup, error):
         if not self.is_excused(error, lookup.key):
-            return self.graph.access_result(Use.rely, value, lookup)
+            return self.access_result(Use.rely, value, lookup)
 
         start = self.graph.here
-        self.graph.access_result(Use.found, value, lookup, Fork.crash)
+        self.access_result(Use.found, value, lookup, Fork.crash)
         found, self.graph.here = self.graph.here, start
-        self.graph.access_result(Use.not_found, value, lookup, Fork.crash)
+        self.access_result(Use.not_found, value, lookup, Fork.crash)
         self.handlers.note_known_error(self.graph.here)
         self.graph.jump("raise")
         self.graph.here = replace(found, tested=start.tested)  # A crash is no guard for what comes after it.
@@ -53,13 +53,13 @@ class Refusals:
         self.throw(error)
 
     def may_refuse(self):
-        if self.graph.guessed_at - self.graph.here.found:
+        if self.clues.has_guessed_beyond(self.graph.here.found):
             self.graph.doubt(Reason.unfollowed_check)
 
     def guess(self):
         """Notes a choice that isn't followed, and may depend on any field that the step has asked about."""
         if self.graph.is_reachable():
-            self.graph.guessed_at |= self.graph.asked_about - self.graph.here.found
+            self.clues.guess(self.graph.here.found)
 
     def guess_outcome(self, test):
         """Like `guess`, unless the test only has constants, globals and subscripts of the record to go on."""

@@ -4,6 +4,8 @@ from contextlib import suppress
 
 from stet import Action, Doubt, Flow, Function, Node, Reason, SourceError, Use
 
+from .accesses import Accesses
+from .clues import ClueLog
 from .displays import Displays
 from .expressions import Expressions, Frame
 from .graph import Graph, TooLarge
@@ -19,13 +21,14 @@ from .stops import Stops
 from .values import GIVEN, MAYBE_RECORD, UNKNOWN, Literal, Record, SameKeys, Table, as_setting, elements, lasting
 
 
-class Tracer(Displays, Expressions, Handlers, Helpers, Loops, OwnKeys, Refusals, Results, Stops):
+class Tracer(Accesses, Displays, Expressions, Handlers, Helpers, Loops, OwnKeys, Refusals, Results, Stops):
     """Traces one step. Each kind of node has a method, run_Kind or evaluate_Kind."""
 
     def __init__(self, module, graph, frame, asides=None):
         self.module = module
         self.graph = graph
         self.frame = frame
+        self.clues = ClueLog()
         self.handlers = HandlerStack()
         self.return_forks = ReturnForks(graph)
         self.is_aside = asides is not None  # Whether it's only tracing a helper for its result.
@@ -43,7 +46,7 @@ class Tracer(Displays, Expressions, Handlers, Helpers, Loops, OwnKeys, Refusals,
             if not self.graph.is_reachable():
                 break
             self.graph.may_raise()
-            with self.graph.at(statement.lineno), self.graph.gathering_clues():
+            with self.graph.at(statement.lineno), self.clues.gathering():
                 getattr(self, f"run_{type(statement).__name__}", self.run_unknown)(statement)
 
     def run_unknown(self, node):
@@ -142,7 +145,7 @@ class Tracer(Displays, Expressions, Handlers, Helpers, Loops, OwnKeys, Refusals,
     def run_Match(self, node):
         self.consume(node.subject)
         self.guess_outcome(node.subject)
-        ends, clues = [], set(self.graph.clues)
+        ends, clues = [], set(self.clues.current)
         for case in node.cases:
             self.forget_bindings(case.pattern)
             matches_all = isinstance(case.pattern, ast.MatchAs) and case.pattern.pattern is None
