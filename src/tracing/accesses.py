@@ -3,7 +3,7 @@ from stet import Access, Action, Fork, Reason, Use
 
 from .clues import EVERY_KEY
 from .doubts import USED_UNSEEN
-from .values import MAYBE_RECORD, Held, Meeting, OwnKey, Record, as_key, is_mixed, may_be_record
+from .values import MAYBE_RECORD, Held, OwnKey, Record, as_key, is_mixed, may_be_record
 
 COMPUTED = {
     Use.demand: Reason.computed_read,
@@ -58,15 +58,13 @@ class Accesses:
         else:
             self.access_key(use, lookup.record, lookup.key, fork)
         if isinstance(value, Held) and self.graph.is_reachable():
-            self.graph.held_uses[self.graph.here.node] = value, lookup
+            self.graph.meetings.note_use(self.graph.here.node, value, lookup)
 
     def pop(self, lookup):
         """Removes the lookup's key, and returns its result, which outlasts that."""
-        node = len(self.graph.nodes)
-        if self.graph.is_reachable():
-            self.graph.ways[node] = [self.graph.here.node]
+        result = self.graph.meetings.at_pop(len(self.graph.nodes), self.graph.here, lookup)
         self.access_key(Use.remove, lookup.record, lookup.key)
-        return Held(Meeting(node, [lookup]), (lookup,), lookup)
+        return result
 
     def ask_about(self, record, key):
         if self.graph.came_from_record(record):

@@ -59,22 +59,22 @@ class Test:
 
 
 def with_outcomes(tested, keys):
-    """Returns what's tested where a test of these keys held, and what's tested where it didn't."""
+    """Returns what's tested where a test of these keys passed, and what's tested where it didn't."""
     tests = {key: Test(tested.get(key)) for key in keys}
-    return [tested | {key: frozenset({(test, held)}) for key, test in tests.items()} for held in (True, False)]
+    return [tested | {key: frozenset({(test, passed)}) for key, test in tests.items()} for passed in (True, False)]
 
 
 def merge_outcomes(outcomes):
     """Undoes each test that has both of its outcomes here. Returns None if that leaves the key untested."""
     merged, pending = set(), list(outcomes)
     while pending:
-        test, held = pending.pop()
-        if (test, not held) not in merged:
-            merged.add((test, held))
+        test, passed = pending.pop()
+        if (test, not passed) not in merged:
+            merged.add((test, passed))
         elif test.before is None:
             return None
         else:
-            merged.remove((test, not held))
+            merged.remove((test, not passed))
             pending += test.before
     return frozenset(merged)
 

@@ -345,15 +345,15 @@ class Expressions:
         self.access(Use.write, record, key)
         self.graph.join([found, self.graph.here])
 
-    # Conditions. Each of these returns the point where the test held, and the point where it didn't.
+    # Conditions. Each of these returns the point where the test passed, and the point where it didn't.
 
     def branch(self, node, is_value_used=False):
         with self.clues.gathering() as clues:
-            held, failed = self.branch_on_node(node, is_value_used)
-        if held is not failed:
-            return held, failed
+            passed, failed = self.branch_on_node(node, is_value_used)
+        if passed is not failed:
+            return passed, failed
         self.guess_outcome(node)
-        self.graph.here = held
+        self.graph.here = passed
         return self.graph.split(clues)
 
     def branch_on_node(self, node, is_value_used):
@@ -377,8 +377,8 @@ class Expressions:
             value = self.consume(node) if is_value_used else self.evaluate(node)
             return self.branch_on_value(value, bool)
 
-    def branch_on_fact(self, holds):
-        return (self.graph.here, NOWHERE) if holds else (NOWHERE, self.graph.here)
+    def branch_on_fact(self, passes):
+        return (self.graph.here, NOWHERE) if passes else (NOWHERE, self.graph.here)
 
     def branch_on_value(self, value, test):
         """`test` gives the condition's outcome for a constant."""

@@ -9,13 +9,11 @@ from stet import Action, Flow, Function, Merge, Node, Reason, Use
 from .clues import EVERY_KEY, Clues, deciding_keys, tested_after, with_outcomes
 from .doubts import SWAPPED_IN_LOOP, Doubts
 from .held import HeldNotes
+from .meetings import Meetings, after_turns
 from .notes import Notes
 from .own_dicts import OwnDicts
 from .own_keys import stale_listings
-from .values import (
-    GIVEN, MAYBE_RECORD, UNKNOWN, Held, Lookup, Meeting, Record,
-    either, lookups, lookups_in, may_be_record, origin, without,
-)
+from .values import GIVEN, MAYBE_RECORD, UNKNOWN, Held, Lookup, Record, either, may_be_record, without
 from .walks import sources_of
 
 
@@ -30,8 +28,8 @@ class Point:
     secured: frozenset = frozenset()  # Those that every path has found or written.
     # For each key that's been through a test that isn't followed, the outcomes that lead here without it.
     tested: dict = field(default_factory=dict)
-    # Pairs of a traced dictionary and what it may hold: GIVEN's fields, or the nodes that wrote a helper's result.
-    held: frozenset = frozenset({(GIVEN, GIVEN)})
+    # Pairs of a traced dictionary and what it may contain: GIVEN's fields, or the nodes that wrote a helper's result.
+    contents: frozenset = frozenset({(GIVEN, GIVEN)})
 
     def has_tested(self, key):
         return key in self.tested or EVERY_KEY in self.tested
@@ -71,8 +69,7 @@ class Graph:
         self.copied_by_keys = []  # The nodes and dictionaries at which a computed key may be one that was listed.
         self.placed = set()  # The helpers' results that have gone into the record or a copy of it.
         self.dicts = 1  # The most dictionaries that any path traces.
-        self.ways = {}  # For the node of each Meeting, the node that each way into it comes from.
-        self.held_uses = {}  # The accesses that are about a Held value, each with it and one of its lookups.
+        self.meetings = Meetings()
 
     def function(self, return_forks):
         stale = stale_listings(self)
@@ -120,7 +117,7 @@ class Graph:
             self.doubts.note_mix_up()
 
     def came_from_record(self, record):
-        return (record, GIVEN) in self.here.held
+        return (record, GIVEN) in self.here.contents
 
     def write_computed_key(self, record):
         self.with_computed_keys.add(record)
@@ -136,8 +133,8 @@ class Graph:
         found = reduce(frozenset.intersection, (source.found for source in sources))
         secured = reduce(frozenset.intersection, (source.secured for source in sources))
         dicts = max(source.dicts for source in sources)
-        held = reduce(frozenset.union, (source.held for source in sources))
-        self.move_to(Point(len(self.nodes) - 1, variables, dicts, found, secured, tested_after(sources), held))
+        contents = reduce(frozenset.union, (source.contents for source in sources))
+        self.move_to(Point(len(self.nodes) - 1, variables, dicts, found, secured, tested_after(sources), contents))
 
     def move_to(self, point):
         self.here = point
@@ -208,21 +205,21 @@ class Graph:
         self.emit(Action.merge(Merge(source.number, target.number)))
         self.gains[target].add(self.here.node)
         self.bring_results_here(source)
-        for content in self.held_by(source):
-            self.hold(target, content)
+        for content in self.contents_of(source):
+            self.add_content(target, content)
 
-    def held_by(self, record):
-        return {content for holder, content in self.here.held if holder == record}
+    def contents_of(self, record):
+        return {content for holder, content in self.here.contents if holder == record}
 
-    def hold(self, record, content):
+    def add_content(self, record, content):
         if self.came_from_record(record):
             self.placed.add(content)
         elif self.is_reachable():
-            self.move_to(replace(self.here, held=self.here.held | {(record, content)}))
+            self.move_to(replace(self.here, contents=self.here.contents | {(record, content)}))
 
     def bring_results_here(self, record):
         """Gives this line to the writes of each helper's result in a dictionary that's still apart from the record."""
-        contents = self.held_by(record)
+        contents = self.contents_of(record)
         if GIVEN in contents:
             return
         for node in sorted(node for nodes in contents - self.placed for node in nodes):
@@ -279,18 +276,9 @@ class Graph:
                         looked_up.add(name)
         for name in looked_up:
             if not isinstance(variables[name], Lookup) and variables[name] is not MAYBE_RECORD:
-                variables[name] = self.meet(sources, [source.variables.get(name, UNKNOWN) for source in sources])
+                values = [source.variables.get(name, UNKNOWN) for source in sources]
+                variables[name] = self.meetings.at_join(len(self.nodes), sources, values)
         self.add_node(Action.nothing, sources, variables)
-
-    def meet(self, sources, values):
-        """Returns a variable's value at the next node, given those that it has at the points that lead there."""
-        if all(value is values[0] for value in values):
-            return values[0]
-        self.ways[len(self.nodes)] = [source.node for source in sources]
-        if all(origin(value) == origin(values[0]) for value in values):
-            return Held(Meeting(len(self.nodes), values), lookups_in(values), origin(values[0]))
-        values = [source.without_tested(value) for source, value in zip(sources, values)]
-        return Held(Meeting(len(self.nodes), values), lookups_in(values)) if any(map(lookups, values)) else UNKNOWN
 
     def jump(self, kind):
         if kind in self.jumps:
@@ -311,17 +299,10 @@ class Graph:
         self.jumps = outer
 
     def start_loop(self, assigned, may_remove):
-        """Returns the loop's head. Of the variables that it assigns, only a record or a lookup is still known there."""
-        if not self.is_reachable():
-            return self.here
-        variables, node = dict(self.here.variables), len(self.nodes)
-        for variable, value in (dict.fromkeys(assigned, UNKNOWN) | variables).items():
-            if variable in assigned and not may_be_record(value):
-                variables[variable] = Held(Meeting(node, [value]), lookups(value)) if lookups(value) else UNKNOWN
-            elif lookups(value) and may_remove:
-                variables[variable] = Held(Meeting(node, [value]), lookups(value), origin(value))
-        self.ways[node] = [self.here.node]
-        self.add_node(Action.nothing, [self.here], variables)
+        """Returns the head of a loop that assigns these variables."""
+        if self.is_reachable():
+            variables = self.meetings.at_loop(len(self.nodes), self.here, assigned, may_remove)
+            self.add_node(Action.nothing, [self.here], variables)
         return self.here
 
     def repeat(self, head):
@@ -336,18 +317,8 @@ class Graph:
                     self.mix_up()
                     self.lose_sight([value, latest], SWAPPED_IN_LOOP)
                     latest = UNKNOWN
-                if isinstance(value, Held) and value.meeting.node == head.node or value is UNKNOWN and lookups(latest):
-                    variables[variable] = self.meet_again(head.node, value, latest)
+                variables[variable] = after_turns(head.node, value, self.here, latest)
             self.nodes[self.here.node].next.append(head.node)
-            self.ways[head.node].append(self.here.node)
+            self.meetings.add_way_back(head.node, self.here)
         self.here = NOWHERE
         return replace(head, variables=variables)
-
-    def meet_again(self, node, value, latest):
-        """Adds the way back to a variable's meeting at a loop's head. Returns its value once any number of turns are over."""
-        held = Held(Meeting(node, [UNKNOWN]), ()) if value is UNKNOWN else value
-        if origin(latest) != held.origin:
-            held.origin, latest = object(), self.here.without_tested(latest)
-        held.meeting.values.append(latest)
-        every = lookups_in([held, latest])
-        return value if every == held.lookups else Held(held.meeting, every)

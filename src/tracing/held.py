@@ -27,7 +27,7 @@ class HeldNotes:
     def add_to(self, notes):
         """Adds the notes that there's room for. Returns the uses that are left out, and that may hide a need."""
         nodes, by_key, unsure = self.graph.nodes, defaultdict(dict), []
-        for at, (value, lookup) in self.graph.held_uses.items():
+        for at, (value, lookup) in self.graph.meetings.uses.items():
             match nodes[at].action:
                 case Action.access(access):  # It's gone if it was about one of the step's own dictionaries.
                     by_key[lookup.key][at] = value, lookup, access
@@ -60,7 +60,7 @@ class HeldNotes:
                 room -= len(meeting.values)
                 if room < 0:
                     return None
-                for source, value in zip(self.graph.ways[meeting.node], meeting.values):
+                for source, value in zip(self.graph.meetings.ways[meeting.node], meeting.values):
                     if isinstance(value, Held) and lookup in value.lookups:
                         pending.append((source, meeting.node, (value.meeting, lookup)))
             ends[meeting, lookup].append(end)
@@ -92,7 +92,7 @@ class HeldNotes:
     def insert(self, notes):
         # These come first, since they have to find each way leading straight to its meeting.
         for at, accesses in self.before.items():
-            sources = self.graph.ways[at]
+            sources = self.graph.meetings.ways[at]
             ways = [(source, tuple(accesses[way])) for way, source in enumerate(sources)]
             # A loop's notes go last, since they may come before the line that first names their key.
             notes.add_before(at, ways, is_last=max(sources) >= at)

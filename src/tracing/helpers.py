@@ -87,10 +87,10 @@ class Helpers:
         for point, result in self.run_helper(function, given, is_condition=True):
             self.graph.here = point
             outcomes.append(self.branch_on_value(result, bool))
-        self.graph.join([held for held, _ in outcomes])
-        held = self.graph.here
+        self.graph.join([passed for passed, _ in outcomes])
+        passed = self.graph.here
         self.graph.join([failed for _, failed in outcomes])
-        return held, self.graph.here
+        return passed, self.graph.here
 
     def run_function(self, function):
         """Returns the points at which the function returns. Each has a result to take."""

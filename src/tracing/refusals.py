@@ -19,9 +19,9 @@ class Refusals:
         self.refuse(self.error_raised_by(node), [node.exc, node.cause])
 
     def run_Assert(self, node):
-        held, self.graph.here = self.branch(node.test)
+        passed, self.graph.here = self.branch(node.test)
         self.refuse(AssertionError, [node.msg])
-        self.graph.here = held
+        self.graph.here = passed
 
     def note_if_asserted(self, test, record, key):
         """Notes a test of `key in record`, in case an assert can't hold without it."""
