@@ -25,7 +25,7 @@ class Accesses:
             self.graph.doubt(COMPUTED[use], key_value if is_rewrite else None)
             self.clues.add({EVERY_KEY})
             if use == Use.write:
-                self.graph.write_computed_key(record)
+                self.dicts.write_computed_key(record)
         elif use == Use.demand:
             self.demand(record, key, fork)
         else:
@@ -37,11 +37,13 @@ class Accesses:
         if use == Use.remove:
             graph.forget_lookups(lambda lookup: (lookup.record, lookup.key) == (record, key))
         graph.emit(Action.access(Access(use, record.number, key, fork)))
-        if use in (Use.write, Use.remove):
-            graph.note_change(use, record)
+        if use == Use.write:
+            self.listings.note_gain(record, graph.here.node)
+        elif use == Use.remove:
+            self.listings.note_loss(record, graph.here.node)
         elif use == Use.look:
             self.ask_about(record, key)
-        elif use in (Use.demand, Use.rely, Use.found) and graph.came_from_record(record):
+        elif use in (Use.demand, Use.rely, Use.found) and self.dicts.came_from_record(record):
             graph.note_found(key)
 
         if use in (Use.found, Use.write):
@@ -67,7 +69,7 @@ class Accesses:
         return result
 
     def ask_about(self, record, key):
-        if self.graph.came_from_record(record):
+        if self.dicts.came_from_record(record):
             self.clues.ask_about(key)
 
     def release(self, value, wording=USED_UNSEEN):
@@ -88,7 +90,8 @@ class Accesses:
     def list_keys(self, value):
         self.inspect(value)
         if isinstance(value, Record):
-            self.graph.has_listed_record |= self.graph.came_from_record(value)
+            if self.dicts.came_from_record(value):
+                self.listings.note_record_listed()
             self.clues.ask_about(EVERY_KEY)
             self.clues.add({EVERY_KEY})
 

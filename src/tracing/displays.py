@@ -60,7 +60,7 @@ class Displays:
 
     def start_tracing(self, parts):
         """Like `combine`, but the dictionary is traced even if no part is a record."""
-        record = self.graph.new_dict()
+        record = self.dicts.new()
         if record is None:
             list(parts)  # They still have to be evaluated.
             return UNKNOWN
@@ -70,7 +70,7 @@ class Displays:
     def update(self, record, parts):
         for part in parts:
             if isinstance(part, Record):
-                self.graph.merge(part, record)
+                self.dicts.merge(part, record)
             elif isinstance(part, SameKeys):
                 self.access(Use.write, record, part.key)
             elif isinstance(part, Table) and part.is_returned:

@@ -331,7 +331,7 @@ class Expressions:
             case "values", []:
                 self.inspect(record)
             case "clear", []:
-                self.graph.clear(record)
+                self.dicts.clear(record)
             case "copy", []:
                 return self.combine([record])
             case "popitem", []:

@@ -1,20 +1,14 @@
 """Builds a step's graph, in the order that its code runs."""
-from collections import defaultdict
 from contextlib import contextmanager
 from dataclasses import dataclass, field, replace
 from functools import reduce
 
-from stet import Action, Flow, Function, Merge, Node, Reason, Use
+from stet import Action, Node, Reason
 
 from .clues import EVERY_KEY, Clues, deciding_keys, tested_after, with_outcomes
 from .doubts import SWAPPED_IN_LOOP, Doubts
-from .held import HeldNotes
 from .meetings import Meetings, after_turns
-from .notes import Notes
-from .own_dicts import OwnDicts
-from .own_keys import stale_listings
-from .values import GIVEN, MAYBE_RECORD, UNKNOWN, Held, Lookup, Record, either, may_be_record, without
-from .walks import sources_of
+from .values import GIVEN, MAYBE_RECORD, UNKNOWN, Held, Lookup, either, may_be_record, without
 
 
 @dataclass(frozen=True)
@@ -44,45 +38,22 @@ NOWHERE = Point(None, {})
 # Unrolling loops and following helpers can multiply a step's size without end.
 MAX_NODES = 50_000
 
-MAX_DICTS = 8  # This is flow.max_dicts.
-
 
 class TooLarge(Exception):
     pass
 
 
 class Graph:
+    """The nodes so far, and the ways between them. The tracer moves `here` to follow each branch in turn."""
+
     def __init__(self, line):
         self.line = line
         self.nodes = [Node(Action.nothing, line, [])]
-        self.doubts = Doubts()
         self.here = Point(0, {})
         # The points that jump to each kind of target, such as "return", innermost target only.
         self.jumps = {}
-
-        self.clearings = defaultdict(list)  # The nodes that empty each traced dictionary.
-        self.gains = defaultdict(set)  # The nodes that may give each one a key.
-        self.losses = defaultdict(set)  # Those that may take one away.
-        self.copies = set()  # The dictionaries that got all of the record's fields from it.
-        self.with_computed_keys = set()
-        self.has_listed_record = False
-        self.copied_by_keys = []  # The nodes and dictionaries at which a computed key may be one that was listed.
-        self.placed = set()  # The helpers' results that have gone into the record or a copy of it.
-        self.dicts = 1  # The most dictionaries that any path traces.
+        self.doubts = Doubts()
         self.meetings = Meetings()
-
-    def function(self, return_forks):
-        stale = stale_listings(self)
-        own = OwnDicts(self.nodes, self.copied_by_keys)
-        own.set_apart()
-
-        notes = Notes(self.nodes, spare=range(self.dicts, MAX_DICTS))
-        too_many = Reason.not_followed("keeps too many of get's results to follow")
-        for node in HeldNotes(self, sources_of(self.nodes)).add_to(notes):
-            self.doubts.add(self.nodes[node].line, too_many, node)
-        return_forks.add_notes(notes)
-        doubts = self.doubts.as_list(own.is_own, stale, notes.put_in_order())
-        return Function(Flow(self.nodes, self.doubts.is_mixed_up), doubts)
 
     def is_reachable(self):
         return self.here.node is not None
@@ -116,14 +87,6 @@ class Graph:
         if self.is_reachable():
             self.doubts.note_mix_up()
 
-    def came_from_record(self, record):
-        return (record, GIVEN) in self.here.contents
-
-    def write_computed_key(self, record):
-        self.with_computed_keys.add(record)
-        if self.has_listed_record and self.is_reachable():
-            self.copied_by_keys.append((self.here.node, record.number))
-
     def add_node(self, action, sources, variables):
         if len(self.nodes) == MAX_NODES:
             raise TooLarge
@@ -152,6 +115,9 @@ class Graph:
     def set_action(self, at, action):
         self.nodes[at] = self.nodes[at]._replace(action=action)
 
+    def set_line(self, at, line):
+        self.nodes[at] = self.nodes[at]._replace(line=line)
+
     def dead_end(self, action):
         """Adds a branch that ends with this action, and stays here."""
         here, jumps, self.jumps = self.here, self.jumps, {}
@@ -162,13 +128,10 @@ class Graph:
         """Gives this line to the raises from that node on."""
         for at, node in enumerate(self.nodes[first:], first):
             if node.action == Action.refuse:
-                self.nodes[at] = node._replace(line=self.line)
+                self.set_line(at, self.line)
 
     def note_found(self, key):
         self.here = replace(self.here, found=self.here.found | {key})
-
-    def note_change(self, use, record):
-        (self.gains if use == Use.write else self.losses)[record].add(self.here.node)
 
     def secure(self, key):
         """Notes that no record goes on from here without the key, whichever outcomes led here."""
@@ -176,65 +139,6 @@ class Graph:
         if key not in here.secured:
             tested = here.tested | {key: frozenset()} if key in here.tested else here.tested
             self.here = replace(here, secured=here.secured | {key}, tested=tested)
-
-    def new_dict(self):
-        """Starts to trace an empty dictionary, or returns None if there are too many."""
-        if self.here.dicts == MAX_DICTS:
-            self.mix_up()
-            self.lose_track("makes too many copies of the record to follow")
-            return None
-        # Separate branches reuse the same numbers, so each can make its own copy under one name.
-        record = Record(self.here.dicts)
-        self.here = replace(self.here, dicts=record.number + 1)
-        self.dicts = max(self.dicts, self.here.dicts)
-        self.clear(record)
-        return record
-
-    def clear(self, record):
-        if self.is_reachable():
-            self.forget_lookups(lambda lookup: lookup.record == record)
-            self.clearings[record].append(len(self.nodes))
-            self.emit(Action.clear(record.number))
-            self.losses[record].add(self.here.node)
-
-    def merge(self, source, target):
-        if target != GIVEN and (source == GIVEN or source in self.copies):
-            self.copies.add(target)
-        if source in self.with_computed_keys:
-            self.with_computed_keys.add(target)
-        self.emit(Action.merge(Merge(source.number, target.number)))
-        self.gains[target].add(self.here.node)
-        self.bring_results_here(source)
-        for content in self.contents_of(source):
-            self.add_content(target, content)
-
-    def contents_of(self, record):
-        return {content for holder, content in self.here.contents if holder == record}
-
-    def add_content(self, record, content):
-        if self.came_from_record(record):
-            self.placed.add(content)
-        elif self.is_reachable():
-            self.move_to(replace(self.here, contents=self.here.contents | {(record, content)}))
-
-    def bring_results_here(self, record):
-        """Gives this line to the writes of each helper's result in a dictionary that's still apart from the record."""
-        contents = self.contents_of(record)
-        if GIVEN in contents:
-            return
-        for node in sorted(node for nodes in contents - self.placed for node in nodes):
-            self.doubts.move(Reason.computed_write, node, self.nodes[node].line, self.line)
-            self.nodes[node] = self.nodes[node]._replace(line=self.line)
-
-    def finish(self, record):
-        # A step that refills an empty dictionary by computed keys is copying the record in its own
-        # way. As with any uncertain step, only the removals that it spells out are known.
-        if record in self.with_computed_keys and record not in self.copies and self.clearings[record]:
-            self.doubt(Reason.computed_removal)
-            for node in self.clearings[record]:
-                self.set_action(node, Action.merge(Merge(GIVEN.number, record.number)))
-                self.doubts.add(self.line, Reason.computed_removal, node)  # It may lead to another return.
-        self.emit(Action.finish(record.number))
 
     def set_variables(self, variables):
         if self.is_reachable():

@@ -79,7 +79,7 @@ class Helpers:
             ends.append(self.graph.here)
         self.graph.join(ends)
         result = as_table(self.graph.take(variable))
-        self.graph.bring_results_here(result)
+        self.dicts.bring_results_here(result)
         return result
 
     def branch_on_helper(self, function, call):

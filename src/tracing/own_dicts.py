@@ -6,13 +6,13 @@ whole. Separate branches reuse the same numbers, so a place here is a node and a
 from stet import Action, Fork, Use
 
 from .values import GIVEN
-from .walks import reached_from, sources_of
+from .walks import reached_from
 
 
 class OwnDicts:
-    def __init__(self, nodes, copied_by_keys):
+    def __init__(self, nodes, sources, copied_by_keys):
         """`copied_by_keys` has the places where a computed key may be one of the record's."""
-        self.nodes, self.sources = nodes, sources_of(nodes)
+        self.nodes, self.sources = nodes, sources
         self.merges, self.accesses, self.finishes = {}, {}, []
         for at, node in enumerate(nodes):
             match node.action:

@@ -75,7 +75,7 @@ class Results:
                     self.write_if_returned(record, one, key)
             else:
                 self.access(Use.write, record, key)
-        self.graph.add_content(record, range(first, len(self.graph.nodes)))
+        self.dicts.add_content(record, range(first, len(self.graph.nodes)))
 
     def write_if_returned(self, record, key, choice):
         if key in choice.sure:

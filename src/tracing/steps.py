@@ -2,18 +2,20 @@
 import ast
 from contextlib import suppress
 
-from stet import Action, Doubt, Flow, Function, Node, Reason, SourceError, Use
+from stet import SourceError, Use
 
 from .accesses import Accesses
 from .clues import ClueLog
+from .dicts import Dicts
 from .displays import Displays
 from .expressions import Expressions, Frame
+from .finishing import finished, untraced
 from .graph import Graph, TooLarge
 from .handlers import Handlers, HandlerStack
 from .helpers import Helpers
 from .loops import Loops
 from .names import Module, Scope, bindings, changeable_names, positional_parameters
-from .own_keys import OwnKeys
+from .own_keys import Listings, OwnKeys
 from .refusals import Refusals
 from .results import Asides, Results
 from .return_forks import ReturnForks
@@ -28,11 +30,15 @@ class Tracer(Accesses, Displays, Expressions, Handlers, Helpers, Loops, OwnKeys,
         self.module = module
         self.graph = graph
         self.frame = frame
-        self.clues = ClueLog()
-        self.handlers = HandlerStack()
-        self.return_forks = ReturnForks(graph)
         self.is_aside = asides is not None  # Whether it's only tracing a helper for its result.
         self.asides = asides or Asides()
+
+        # What's been found out so far. Each of these is only changed by its own methods.
+        self.clues = ClueLog()
+        self.handlers = HandlerStack()
+        self.listings = Listings()
+        self.dicts = Dicts(graph, self.listings)
+        self.return_forks = ReturnForks(graph)
 
     def aside(self, graph):
         return Tracer(self.module, graph, self.frame, self.asides)
@@ -169,7 +175,7 @@ class Tracer(Accesses, Displays, Expressions, Handlers, Helpers, Loops, OwnKeys,
         if not isinstance(result, (Record, Literal)):
             listing = result if isinstance(result, SameKeys) and result.key.record == GIVEN else None
             self.graph.lose_track("returns something that isn't known to be the record", listing)
-        self.graph.finish(result if isinstance(result, Record) else GIVEN)
+        self.dicts.finish(result if isinstance(result, Record) else GIVEN)
 
 
 def read_module(tree):
@@ -186,12 +192,6 @@ def read_module(tree):
                     constant = Tracer(module, Graph(statement.lineno), no_function).evaluate(value)
                     module.constants[name] = as_setting(lasting(constant) if name in changeable else constant, name)
     return module
-
-
-def untraced(line, why):
-    """Returns an uncertain step that's only known to hand its record on."""
-    nodes = [Node(Action.nothing, line, [1]), Node(Action.finish(GIVEN.number), line, [])]
-    return Function(Flow(nodes, False), [Doubt(line, Reason.not_followed(why), False, [0])])
 
 
 def trace_step(module, name):
@@ -217,4 +217,4 @@ def trace_step(module, name):
     except (RecursionError, TooLarge):
         return untraced(function.lineno, "is too large or too deeply nested to follow")
 
-    return graph.function(step.return_forks) if returns else untraced(function.lineno, "never returns")
+    return finished(step) if returns else untraced(function.lineno, "never returns")
