@@ -3,12 +3,10 @@ import ast
 
 from stet import Fork, Reason, Use
 
-from .clues import Clues
 from .doubts import method_called, passed_to
-from .graph import NOWHERE
 from .values import (
-    LOGGER, MAYBE_RECORD, NONE, UNKNOWN, Held, Items, Literal, Lookup, OwnKey, Record, SameKeys, Table,
-    are_fixed_strings, as_fixed, as_key, as_table, is_mixed, lasting, lookups, may_be_record, without,
+    LOGGER, MAYBE_RECORD, NONE, UNKNOWN, Literal, Lookup, Record, SameKeys, Table,
+    as_fixed, as_key, lasting, lookups, may_be_record,
 )
 
 # These don't look inside a dictionary.
@@ -37,10 +35,6 @@ CONSUMING_METHODS = {"extend", "join", "update"}
 
 # These raise TypeError for None.
 CONVERTERS = {"float", "int", "len"}
-ORDERINGS = (ast.Lt, ast.LtE, ast.Gt, ast.GtE)
-
-# None is an instance of none of these.
-VALUE_TYPES = {"dict", "float", "int", "list", "str"}
 
 COPIERS = {"copy.copy", "copy.deepcopy"}
 
@@ -48,71 +42,8 @@ COPIERS = {"copy.copy", "copy.deepcopy"}
 REFLECTION = {"eval", "exec", "locals", "vars"}
 
 
-class Frame:
-    """One call of a function."""
-
-    def __init__(self, scope, callers, is_condition=False):
-        self.scope = scope
-        self.callers = callers  # The functions that are running, this one included.
-        self.is_condition = is_condition  # Whether the caller only tests the result.
-        # The variables of the comprehensions that are being traced, which hide the function's own.
-        self.hidden = {}
-
-    def is_local(self, name):
-        return name in self.hidden or name in self.scope.locals
-
-    def variable(self, name):
-        return self.hidden.get(name, self), name
-
-    def clues_in(self, name):
-        """Returns the variable that holds the clues in this one."""
-        return *self.variable(name), Clues
-
-
 class Expressions:
     """This is a part of steps.Tracer."""
-
-    # Variables
-
-    def load(self, name):
-        if not self.frame.is_local(name):
-            return self.module.constants.get(name, UNKNOWN)
-        return as_table(self.graph.here.variables.get(self.frame.variable(name), UNKNOWN))
-
-    def bind(self, name, value):
-        scope = self.frame.scope
-        if isinstance(value, Table) and self.is_only_returned(name):
-            value = self.as_kept_result(value)
-        if isinstance(value, Table) and name in scope.handed_on and name in scope.changeable and not self.is_aside:
-            value = self.start_tracing([value])
-        if may_be_record(value) and name in scope.shared:
-            self.graph.lose_track(f"shares {name} with code that may run at any time")
-        if name in scope.reassignable:
-            value = UNKNOWN
-        elif isinstance(value, SameKeys):
-            value = UNKNOWN if name in scope.changeable_from(self.graph.line) else value
-        elif name in scope.changeable and not isinstance(value, (Held, Lookup, OwnKey)):
-            value = lasting(value)
-        assigned = {self.frame.variable(name): value, self.frame.clues_in(name): Clues(self.clues.current)}
-        self.graph.set_variables(self.graph.here.variables | assigned)
-
-    def clues_in(self, name):
-        return self.graph.here.variables.get(self.frame.clues_in(name), Clues())
-
-    def change_in_place(self, node):
-        """Notes that the statement's clues may go into a variable, as they do by `errors.append(…)`."""
-        if isinstance(node, ast.Name) and not isinstance(self.load(node.id), Record):
-            self.graph.assign(self.frame.clues_in(node.id), Clues(self.clues_in(node.id) | self.clues.current))
-
-    def library_name(self, node):
-        match node:
-            case ast.Name(id=name) if not self.frame.is_local(name):
-                return self.module.library_name(name)
-            case ast.Name(id=name) if name not in self.frame.hidden:
-                return self.frame.scope.imports.get(name)
-            case ast.Attribute(value=owner, attr=name) if prefix := self.library_name(owner):
-                return f"{prefix}.{name}"
-        return None
 
     def crash_on_none(self, *values, error=TypeError):
         """Notes an operation that raises if one of these is the None that get() returns for a missing key."""
@@ -344,153 +275,6 @@ class Expressions:
         found, self.graph.here = self.branch_on_key(record, key, Fork.set_default)
         self.access(Use.write, record, key)
         self.graph.join([found, self.graph.here])
-
-    # Conditions. Each of these returns the point where the test passed, and the point where it didn't.
-
-    def branch(self, node, is_value_used=False):
-        with self.clues.gathering() as clues:
-            passed, failed = self.branch_on_node(node, is_value_used)
-        if passed is not failed:
-            return passed, failed
-        self.guess_outcome(node)
-        self.graph.here = passed
-        return self.graph.split(clues)
-
-    def branch_on_node(self, node, is_value_used):
-        with self.graph.at(node.lineno):
-            match node:
-                case ast.UnaryOp(op=ast.Not()):
-                    return self.branch(node.operand)[::-1]
-                case ast.BoolOp():
-                    return self.branch_on_operands(node, is_value_used)
-                case ast.Compare():
-                    return self.branch_on_comparison(node)
-                case ast.Call() if not is_value_used and self.is_given_record(node) and self.helper(node):
-                    return self.branch_on_helper(self.helper(node), node)
-                case ast.Call(args=[ast.GeneratorExp() as tests], keywords=[]):
-                    name = self.library_name(node.func)
-                    if name in ("all", "any"):
-                        return self.branch_on_each(tests, 1 if name == "all" else -1)
-                case ast.Call(args=[_, types], keywords=[]) if self.library_name(node.func) == "isinstance":
-                    if self.are_value_types(types):
-                        return self.branch_on_type(node)
-            value = self.consume(node) if is_value_used else self.evaluate(node)
-            return self.branch_on_value(value, bool)
-
-    def branch_on_fact(self, passes):
-        return (self.graph.here, NOWHERE) if passes else (NOWHERE, self.graph.here)
-
-    def branch_on_value(self, value, test):
-        """`test` gives the condition's outcome for a constant."""
-        start = self.graph.here
-        match value:
-            case Literal(is_setting=False):
-                return self.branch_on_fact(test(value.value))
-            case Held() | Lookup():
-                return self.branch_on_lookups(value, test)
-            case Record():
-                return start, start
-        self.release(value)
-        return start, start
-
-    def branch_on_lookups(self, value, test):
-        """The branch that a lookup's default doesn't take shows that its key was found."""
-        starts, ends = [self.graph.here] * 2, []
-        if is_mixed(value):  # The test isn't followed for whatever else the value may be.
-            self.guess()
-            starts = self.graph.split(self.clues.current - {lookup.key for lookup in lookups(value)})
-        for start, outcome in zip(starts, [True, False]):
-            self.graph.here = start
-            kept_out = [lookup for lookup in lookups(value) if test(lookup.default) != outcome]
-            for lookup in kept_out:
-                self.access_result(Use.found, value, lookup)
-            if is_mixed(value):
-                self.graph.here, _ = self.graph.split({lookup.key for lookup in kept_out})
-            ends.append(self.graph.here)
-        return tuple(ends)
-
-    def are_value_types(self, node):
-        match node:
-            case ast.Tuple():
-                return all(map(self.are_value_types, node.elts))
-            case ast.BinOp(op=ast.BitOr()):
-                return self.are_value_types(node.left) and self.are_value_types(node.right)
-        return self.library_name(node) in VALUE_TYPES
-
-    def branch_on_type(self, call):
-        value = self.evaluate_argument(call, call.args[0])
-        if lookups(may_be_none := without(value, lambda lookup: lookup.default is not None)):
-            return self.branch_on_lookups(may_be_none, lambda _: False)
-        self.call_unfollowed(call, "isinstance", [value], is_logging=False)
-        return self.graph.here, self.graph.here
-
-    def branch_on_key(self, record, key, fork):
-        start, ends = self.graph.here, []
-        for use in (Use.found, Use.not_found):
-            self.graph.here = start
-            self.access(use, record, key, fork)
-            ends.append(self.graph.here)
-        return ends
-
-    def branch_on_operands(self, node, is_value_used):
-        way = 1 if isinstance(node.op, ast.And) else -1
-        cut_short = []
-        for operand in node.values:
-            self.graph.here, stopped = self.branch(operand, is_value_used)[::way]
-            cut_short.append(stopped)
-        went_on = self.graph.here
-        self.graph.join(cut_short)
-        return (went_on, self.graph.here)[::way]
-
-    def without_keys(self, node):
-        """Treats record.keys() as the record."""
-        match node:
-            case ast.Call(func=ast.Attribute(value=ast.Name() as owner, attr="keys"), args=[]):
-                return owner if isinstance(self.load(owner.id), Record) else node
-        return node
-
-    def branch_on_comparison(self, node):
-        operator, second = node.ops[0], node.comparators[0]
-        is_membership = isinstance(operator, (ast.In, ast.NotIn))
-        left, right = self.evaluate_pair(node.left, self.without_keys(second) if is_membership else second)
-        if isinstance(operator, ORDERINGS):
-            self.crash_on_none(left, right)
-        elif is_membership:
-            self.crash_on_none(right)
-
-        if len(node.ops) > 1:
-            self.inspect(left)
-            self.inspect(right)
-            ends = [self.graph.here]
-            for later, operand in zip(node.ops[1:], node.comparators[1:]):
-                self.inspect(value := self.evaluate(operand))
-                if isinstance(later, (*ORDERINGS, ast.In, ast.NotIn)):
-                    self.crash_on_none(value)
-                ends.append(self.graph.here)
-            self.graph.join(ends)
-            return self.graph.here, self.graph.here
-
-        way = -1 if isinstance(operator, (ast.NotIn, ast.IsNot, ast.NotEq)) else 1
-        match operator, left, right:
-            case ast.In() | ast.NotIn(), _, Record():
-                self.release(left)
-                self.ask_about(right, as_key(left))
-                if isinstance(operator, ast.In):
-                    self.note_if_asserted(node, right, as_key(left))
-                return self.branch_on_key(right, left, Fork.condition)[::way]
-            case ast.In() | ast.NotIn(), _, Items() if are_fixed_strings(left, *right.values):
-                return self.branch_on_fact(left in right.values)[::way]
-            case ast.Eq() | ast.NotEq(), _, _ if are_fixed_strings(left, right):
-                return self.branch_on_fact(left == right)[::way]
-            case ast.Is() | ast.IsNot(), Record(), Literal():
-                return self.branch_on_fact(False)[::way]
-            case ast.Is() | ast.IsNot(), _, Literal(None, is_setting=False):
-                return self.branch_on_value(left, lambda value: value is None)[::way]
-            case ast.Eq() | ast.NotEq(), _, Literal(str()) if lookups(left) or not right.is_setting:
-                return self.branch_on_value(left, lambda value: value == right.value)[::way]
-        self.inspect(left)
-        self.inspect(right)
-        return self.graph.here, self.graph.here
 
 
 def is_named_as_log(node):

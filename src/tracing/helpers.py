@@ -3,9 +3,9 @@ import ast
 
 from stet import Action
 
-from .expressions import Frame
 from .names import Scope, parameters, positional_parameters
 from .values import NONE, UNKNOWN, Held, Literal, Lookup, Record, SameKeys, as_table
+from .variables import Frame
 
 RESULT = "return"  # No variable can have this name.
 

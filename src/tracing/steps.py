@@ -6,9 +6,10 @@ from stet import SourceError, Use
 
 from .accesses import Accesses
 from .clues import ClueLog
+from .conditions import Conditions
 from .dicts import Dicts
 from .displays import Displays
-from .expressions import Expressions, Frame
+from .expressions import Expressions
 from .finishing import finished, untraced
 from .graph import Graph, TooLarge
 from .handlers import Handlers, HandlerStack
@@ -21,9 +22,12 @@ from .results import Asides, Results
 from .return_forks import ReturnForks
 from .stops import Stops
 from .values import GIVEN, MAYBE_RECORD, UNKNOWN, Literal, Record, SameKeys, Table, as_setting, elements, lasting
+from .variables import Frame, Variables
 
 
-class Tracer(Accesses, Displays, Expressions, Handlers, Helpers, Loops, OwnKeys, Refusals, Results, Stops):
+class Tracer(
+    Accesses, Conditions, Displays, Expressions, Handlers, Helpers, Loops, OwnKeys, Refusals, Results, Stops, Variables,
+):
     """Traces one step. Each kind of node has a method, run_Kind or evaluate_Kind."""
 
     def __init__(self, module, graph, frame, asides=None):
