@@ -9,7 +9,7 @@ from dataclasses import replace
 
 from stet import Fork, Reason, Use
 
-from .values import Literal, Record
+from .values import Literal, Record, lookups
 
 
 class Refusals:
@@ -29,6 +29,13 @@ class Refusals:
         if assertion and key is not None and not self.is_excused(AssertionError, key):
             with self.graph.at(assertion.lineno):
                 self.access_key(Use.rely, record, key)
+
+    def crash_on_none(self, *values, error=TypeError):
+        """Notes an operation that raises if one of these is the None that get() returns for a missing key."""
+        for value in values:
+            for lookup in lookups(value):
+                if lookup.default is None:
+                    self.crash_without(value, lookup, error)
 
     def crash_without(self, value, lookup, error):
         if not self.is_excused(error, lookup.key):

@@ -5,6 +5,7 @@ from contextlib import suppress
 from stet import SourceError, Use
 
 from .accesses import Accesses
+from .calls import Calls
 from .clues import ClueLog
 from .conditions import Conditions
 from .dicts import Dicts
@@ -16,6 +17,7 @@ from .handlers import Handlers, HandlerStack
 from .helpers import Helpers
 from .loops import Loops
 from .names import Module, Scope, bindings, changeable_names, positional_parameters
+from .operators import Operators
 from .own_keys import Listings, OwnKeys
 from .refusals import Refusals
 from .results import Asides, Results
@@ -26,7 +28,8 @@ from .variables import Frame, Variables
 
 
 class Tracer(
-    Accesses, Conditions, Displays, Expressions, Handlers, Helpers, Loops, OwnKeys, Refusals, Results, Stops, Variables,
+    Accesses, Calls, Conditions, Displays, Expressions, Handlers, Helpers, Loops, Operators, OwnKeys, Refusals, Results,
+    Stops, Variables,
 ):
     """Traces one step. Each kind of node has a method, run_Kind or evaluate_Kind."""
 
