@@ -1,5 +1,6 @@
 """Traces calls. helpers.py follows those that pass the record to another function in the same file."""
 import ast
+from enum import Enum, auto
 
 from stet import Fork, Reason, Use
 
@@ -39,6 +40,23 @@ COPIERS = {"copy.copy", "copy.deepcopy"}
 REFLECTION = {"eval", "exec", "locals", "vars"}
 
 
+class Reach(Enum):
+    """What a function that isn't followed may do with its arguments."""
+
+    GLANCES = auto()
+    READS = auto()
+    LISTS = auto()
+    ANYTHING = auto()
+
+
+def reach_of(name, is_logging):
+    if name in GLANCERS:
+        return Reach.GLANCES
+    if name in LISTERS:
+        return Reach.LISTS
+    return Reach.READS if is_logging or name in READERS else Reach.ANYTHING
+
+
 class Calls:
     """This is a part of steps.Tracer."""
 
@@ -76,19 +94,23 @@ class Calls:
         if name in DICT_MAKERS or getattr(node.func, "attr", None) in FILLING_METHODS:
             self.may_copy_keys()
 
-        is_harmless = is_logging or name in GLANCERS | LISTERS | READERS
-        is_spread = any(keyword.arg is None for keyword in node.keywords)
+        reach = reach_of(name, is_logging)
         for value in values:
-            if lookups(value) and not is_harmless and name not in CONVERTERS:
+            if may_be_record(value):
+                self.pass_record(node, value, reach)
+            elif reach is Reach.ANYTHING and name not in CONVERTERS:
                 for lookup in lookups(value):
                     self.try_out(lookup.key)
-            elif is_spread or not is_harmless or value is MAYBE_RECORD:
-                self.release(value, passed_to(callee_name(node)))
-            elif name in LISTERS:
-                self.list_keys(value)
-            elif name not in GLANCERS:
-                self.inspect(value)
         self.may_refuse_in(node)
+
+    def pass_record(self, call, value, reach):
+        is_spread = any(keyword.arg is None for keyword in call.keywords)
+        if reach is Reach.ANYTHING or is_spread or value is MAYBE_RECORD:
+            self.release(value, passed_to(callee_name(call)))
+        elif reach is Reach.LISTS:
+            self.list_keys(value)
+        elif reach is Reach.READS:
+            self.inspect(value)
 
     def evaluate_argument(self, call, node):
         if not isinstance(node, ast.GeneratorExp):

@@ -4,9 +4,10 @@ import ast
 from stet import Fork, Use
 
 from .graph import NOWHERE
-from .values import Held, Items, Literal, Lookup, Record, are_fixed_strings, as_key, is_mixed, lookups, without
+from .operators import MEMBERSHIPS
+from .values import UNKNOWN, Held, Items, Literal, Lookup, Record, are_fixed_strings, as_key, is_mixed, lookups, without
 
-ORDERINGS = (ast.Lt, ast.LtE, ast.Gt, ast.GtE)
+NEGATIONS = (ast.NotIn, ast.IsNot, ast.NotEq)
 
 # None is an instance of none of these.
 VALUE_TYPES = {"dict", "float", "int", "list", "str"}
@@ -119,43 +120,56 @@ class Conditions:
 
     def branch_on_comparison(self, node):
         operator, second = node.ops[0], node.comparators[0]
-        is_membership = isinstance(operator, (ast.In, ast.NotIn))
+        is_membership = isinstance(operator, MEMBERSHIPS)
         left, right = self.evaluate_pair(node.left, self.without_keys(second) if is_membership else second)
-        if isinstance(operator, ORDERINGS):
-            self.crash_on_none(left, right)
-        elif is_membership:
-            self.crash_on_none(right)
-
+        self.crash_in_comparison(left, operator, right)
         if len(node.ops) > 1:
-            self.inspect(left)
-            self.inspect(right)
-            ends = [self.graph.here]
-            for later, operand in zip(node.ops[1:], node.comparators[1:]):
-                self.inspect(value := self.evaluate(operand))
-                if isinstance(later, (*ORDERINGS, ast.In, ast.NotIn)):
-                    self.crash_on_none(value)
-                ends.append(self.graph.here)
-            self.graph.join(ends)
-            return self.graph.here, self.graph.here
+            return self.branch_on_chain(node, left, right)
 
-        way = -1 if isinstance(operator, (ast.NotIn, ast.IsNot, ast.NotEq)) else 1
+        way = -1 if isinstance(operator, NEGATIONS) else 1
+        if is_membership:
+            return self.branch_on_membership(node, left, right)[::way]
+        return self.branch_on_sameness(left, operator, right)[::way]
+
+    def branch_on_chain(self, node, first, second):
+        """A chain such as `a < b < c` isn't followed, and may stop after any of its comparisons."""
+        self.inspect(first)
+        self.inspect(second)
+        ends = [self.graph.here]
+        for operator, operand in zip(node.ops[1:], node.comparators[1:]):
+            self.inspect(value := self.evaluate(operand))
+            self.crash_in_comparison(UNKNOWN, operator, value)
+            ends.append(self.graph.here)
+        self.graph.join(ends)
+        return self.graph.here, self.graph.here
+
+    def branch_on_membership(self, node, item, container):
+        """Branches on `item in container`, even for `not in`."""
+        match container:
+            case Record():
+                self.release(item)
+                self.ask_about(container, as_key(item))
+                if isinstance(node.ops[0], ast.In):
+                    self.note_if_asserted(node, container, as_key(item))
+                return self.branch_on_key(container, item, Fork.condition)
+            case Items() if are_fixed_strings(item, *container.values):
+                return self.branch_on_fact(item in container.values)
+        return self.branch_unfollowed(item, container)
+
+    def branch_on_sameness(self, left, operator, right):
+        """Branches on `==` or `is`, even for their negations. An ordering isn't followed."""
         match operator, left, right:
-            case ast.In() | ast.NotIn(), _, Record():
-                self.release(left)
-                self.ask_about(right, as_key(left))
-                if isinstance(operator, ast.In):
-                    self.note_if_asserted(node, right, as_key(left))
-                return self.branch_on_key(right, left, Fork.condition)[::way]
-            case ast.In() | ast.NotIn(), _, Items() if are_fixed_strings(left, *right.values):
-                return self.branch_on_fact(left in right.values)[::way]
             case ast.Eq() | ast.NotEq(), _, _ if are_fixed_strings(left, right):
-                return self.branch_on_fact(left == right)[::way]
+                return self.branch_on_fact(left == right)
             case ast.Is() | ast.IsNot(), Record(), Literal():
-                return self.branch_on_fact(False)[::way]
+                return self.branch_on_fact(False)
             case ast.Is() | ast.IsNot(), _, Literal(None, is_setting=False):
-                return self.branch_on_value(left, lambda value: value is None)[::way]
+                return self.branch_on_value(left, lambda value: value is None)
             case ast.Eq() | ast.NotEq(), _, Literal(str()) if lookups(left) or not right.is_setting:
-                return self.branch_on_value(left, lambda value: value == right.value)[::way]
+                return self.branch_on_value(left, lambda value: value == right.value)
+        return self.branch_unfollowed(left, right)
+
+    def branch_unfollowed(self, left, right):
         self.inspect(left)
         self.inspect(right)
         return self.graph.here, self.graph.here

@@ -1,7 +1,10 @@
-"""Traces operators, and those that crash on get's None. conditions.py has the ones that may be tests."""
+"""Traces operators, and their crashes on get's None. conditions.py follows the ones that may be tests."""
 import ast
 
 from .values import UNKNOWN, Record, Table, lookups
+
+MEMBERSHIPS = (ast.In, ast.NotIn)
+ORDERINGS = (ast.Lt, ast.LtE, ast.Gt, ast.GtE)
 
 
 class Operators:
@@ -21,6 +24,12 @@ class Operators:
             self.crash_on_none(left)  # A string can format None.
         elif not isinstance(operator, ast.BitOr):
             self.crash_on_none(left, right)
+
+    def crash_in_comparison(self, left, operator, right):
+        if isinstance(operator, ORDERINGS):
+            self.crash_on_none(left, right)
+        elif isinstance(operator, MEMBERSHIPS):
+            self.crash_on_none(right)
 
     def evaluate_BinOp(self, node):
         left, right = self.evaluate_pair(node.left, node.right)
