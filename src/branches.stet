@@ -39,14 +39,25 @@ pub fn tested_fields(step: Flow) -> List<Text> {
 // Returns what stands in for an access, so that only a test that can be settled stops a path. Any
 // other outcome is taken to come true, and tracing goes on past a missing field.
 fn loosened(access: Access, unseen: Unseen) -> flow.Use {
-  match access.use {
-    :demand | :rely => :look
-    :found | :not_found if access.fork == :crash => :look
-    :found | :not_found if access.fork == :returned => access.use
-    :found if unseen.adds or access.fork == :set_default => :write
-    :not_found if access.fork == :set_default => :look
-    :not_found if unseen.removes => :remove
-    else => access.use
+  if access.use is :demand | :rely { return :look }
+  if access.use is not :found | :not_found { return access.use }
+  is_found = access.use == :found
+  match access.fork {
+    // A crash isn't a test, and going past it shows nothing, as with any missing field.
+    :crash => :look
+    // Nor is setdefault, but the field is there after either of its branches.
+    :set_default => if is_found { :write } else { :look }
+    // Only a helper's returns decide this. Keys that aren't seen can't get into their notes.
+    :returned => access.use
+    // Those keys may get into any of the step's real dictionaries, and make either outcome come
+    // true.
+    :condition | :own | :held => if is_found and unseen.adds {
+      :write
+    } else if not is_found and unseen.removes {
+      :remove
+    } else {
+      access.use
+    }
   }
 }
 
@@ -225,11 +236,18 @@ pub fn Ruling.passed_nodes(self) -> Set<Size> {
   Set.of(@flow.visits_from(flow.entry(:absent), none).map(visit => visit.node)).difference(@ends)
 }
 
+// Whether an outcome that's ruled out says that the record has the field, or lacks it.
+table is_about_record(fork: flow.Fork) -> Bool {
+  // These rule branches out too, but are about a dictionary of the step's own or a helper's result.
+  :own or :returned                             => false
+  :condition or :set_default or :crash or :held => true
+}
+
 fn Walk.settled(self, step: Flow, left: Flow, unseen: Unseen) -> Settled {
   var settled = Settled {}
   for node, _ in @waiting {
     access = outcome(step.nodes[node].action) else panic("visits only wait at a test")
-    if access.fork is :own | :returned { continue }
+    if not is_about_record(access.fork) { continue }
     edit fields = if access.use == :found { settled.not_found } else { settled.found }
     fields.add(access.field)
   }

@@ -19,23 +19,32 @@ pub type Use =
   | note(Dict)  // Gives the field some value if that other dictionary has it.
 
 // What makes a step branch on whether a field is there.
+//
+// The last two go by a note: a key in a dictionary that the step itself doesn't have, by which a
+// path remembers something. src/tracing/notes.py adds them.
 pub type Fork =
   | condition  // A test, or a read under a quiet `except KeyError`.
   | own        // The same, of a dictionary that neither came from the record nor becomes it.
   | set_default
-  | crash  // A crash on get's None that a test or a handler excuses.
-  // Whether a helper returned the field. Its returns note that in a dictionary that nothing else
-  // uses.
-  | returned
-  // Whether a variable holds something other than get's default. That's noted in such a dictionary
-  // too.
+  | crash     // A crash on get's None that a test or a handler excuses.
+  | returned  // Whether a helper returned the field. Its notes have this fork too.
+  // Whether a variable holds something other than get's default. Only its notes have this fork,
+  // since a use of the variable is still a :condition or a :crash.
   | held
 
-// Only :found and :not_found have a fork that means anything, apart from a write that's :held.
+// The fork only means something for :found, :not_found and a note.
 pub data Access { use: Use, dict: Dict, field: Text, fork: Fork = :condition }
 
-// Whether this puts a value in a dictionary that the step itself has.
-pub fn Access.is_write(self) -> Bool { @use == :write and @fork != :held }
+// Whether the step's code puts a value under the field here, in any dictionary.
+pub fn Access.is_write(self) -> Bool {
+  @use == :write and match @fork {
+    // This note stands for an assignment to a variable. The step may never write the field.
+    :held => false
+    // This one stands for the helper's own write, to the dictionary that it returns.
+    :returned => true
+    :condition | :own | :set_default | :crash => true
+  }
+}
 
 pub data Merge { source: Dict, target: Dict }
 
