@@ -172,6 +172,36 @@ test "nor does one that runs out of time" {
   expect plan(pipeline_of(Set(), shuffled_steps(0, 400, 25)), time: 50ms) == :gave_up
 }
 
+// Returns what's proposed as the time runs out later and later, up to the plan that's finished.
+fn proposals_cut_short(sample: Pipeline) -> List<Text> {
+  finished = proposal_for(sample)
+  var proposals = List<Text>()
+  while proposals.last() != finished {
+    for _ in 0..=proposals.size { Clock.monotonic_micros.answer_next(0) }
+    Clock.monotonic_micros.answer_next(max_time.micros())
+    proposals.push(proposal_for(sample))
+  }
+
+  _ = Clock.monotonic_micros()  // The last search may have ended before its time ran out.
+  proposals.dedup()
+  proposals
+}
+
+test "an order that's yet to be compared with putting steps off is only kept for one collection" {
+  bodies = ["f(r['x'])", "pass", "r['z'] = 1", "r['y'] = r['z']", "r['x'] = r['y']"]
+  if each(false, true) {
+    expect proposals_cut_short(samples.collection("", bodies)) == ["gave up", "cdeab", "bcdea"]
+  } else {
+    expect proposals_cut_short(samples.of("", bodies)) == ["gave up", "bcdea"]
+  }
+}
+
+test "an order is kept if there's no time to undo its swaps" {
+  bodies = ["r.pop('x', 0)\nr['y'] = 1", "r['y'] = r['x']", "r['x'] = 1"]
+  sample = Pipeline { ..samples.of("x", bodies), is_one_collection: each(false, true) }
+  expect proposals_cut_short(sample) == ["gave up", "bac", "acb"]
+}
+
 fn settled_proposal(columns: Str, bodies: [Str]) -> Text {
   proposal_for(samples.collection(columns, bodies))
 }
