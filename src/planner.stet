@@ -143,11 +143,38 @@ data Collection {
   may_dodge: Bool = false,
 }
 
+fn Collection.of(pipeline: Pipeline) -> Collection {
+  Collection {
+    deciders: pipeline.steps.map(step => Deciders.of(step)),
+    losses: settling.trace(pipeline, pipeline.given_order()).losses(),
+  }
+}
+
+// What all the searches for one proposal have in common.
+data Brief {
+  pipeline: read Pipeline,
+  // The searches go by this alone to tell whether they're for one collection.
+  collection: Collection?,
+  ties: Ties,
+  deadline: Deadline,
+}
+
+fn Brief.of(pipeline: Pipeline, time: Duration) -> Brief {
+  claim if succeeds {
+    identical(result.pipeline, pipeline)
+      and (result.collection is not none) == pipeline.is_one_collection
+  }
+
+  deadline = Deadline { cpu_micros: cpu_micros() + time.micros() }
+  collection: Collection? = if pipeline.is_one_collection { Collection.of(pipeline) } else { none }
+  Brief { pipeline, collection, ties: Ties.of(pipeline, deadline), deadline }
+}
+
+// One search, and what it has learned so far.
 type Search {
   style: Style,
-  ties: List<Pair>,
-  deadline: Deadline,
-  collection: Collection?,
+  // The pairs to keep in order where the rules allow it, most important first.
+  preferred: List<Pair>,
   memo: Memo = Memo {},
   dead_ends_left: Int = 0,
   // How often each need couldn't be met, in this attempt and earlier ones.
@@ -172,17 +199,17 @@ fn Search.ease(self, fault: Fault) -> F64 {
   F64(ways) / F64(1 + (@failures.get(fault.need) else 0))
 }
 
-fn Search.arrange(self, pipeline: Pipeline, rules: Precedence) -> List<StepId> {
-  claim if succeeds { is_permutation(result, pipeline.given_order()) }
+fn Search.arrange(self, brief: Brief, rules: Precedence) -> List<StepId> {
+  claim if succeeds { is_permutation(result, brief.pipeline.given_order()) }
 
-  @deadline.check()
+  brief.deadline.check()
   var with_ties = copy rules
-  for at, pair in @ties {
-    if at % 1000 == 999 { @deadline.check() }  // There may be millions.
+  for at, pair in @preferred {
+    if at % 1000 == 999 { brief.deadline.check() }  // There may be millions.
     if with_ties.allows(pair) { with_ties.add(pair) }
   }
 
-  with_ties.arrange(@style, pipeline.given_order())
+  with_ties.arrange(@style, brief.pipeline.given_order())
 }
 
 // Returns each way to close the gap by moving its step, its remover or one of the suppliers.
@@ -235,27 +262,25 @@ fn Collection.other_needs(self, traced: Pipeline) -> List<Need> {
     + new_losses.map(loss => Need { step: loss.step, field: loss.field })
 }
 
-fn Search.faults(edit self, pipeline: Pipeline, rules: Precedence, order: [StepId]) -> List<Fault> {
-  claim if succeeds and result.size == 0 and not pipeline.is_one_collection {
-    pipeline.meets_needs(order)
+fn Search.faults(edit self, brief: Brief, rules: Precedence, order: [StepId]) -> List<Fault> {
+  claim if succeeds and result.size == 0 and brief.collection is none {
+    brief.pipeline.meets_needs(order)
   }
 
-  if not pipeline.is_one_collection {
-    return pipeline.gaps(order)
-      .map(gap => Fault(gap.step, gap.field, repairs(gap, pipeline.suppliers(gap.field)), rules))
-  }
+  pipeline = brief.pipeline
+  collection = brief.collection else return pipeline.gaps(order)
+    .map(gap => Fault(gap.step, gap.field, repairs(gap, pipeline.suppliers(gap.field)), rules))
 
-  collection = @collection else panic("a search for one collection is given it")
   traced = @memo.trace(pipeline, order)
   trial = Trial { whole: pipeline, deciders: collection.deciders, order, traced }
   var faults = List<Fault>()
   for gap in traced.gaps(order) {
-    @deadline.check()
+    brief.deadline.check()
     faults.push(Fault(gap.step, gap.field, collection.repairs(trial, gap), rules))
   }
 
   for need in collection.other_needs(traced) {
-    @deadline.check()
+    brief.deadline.check()
     faults.push(Fault(need.step, need.field, trial.ways_to_avoid(need.step, need.field), rules))
   }
 
@@ -267,15 +292,15 @@ fn Search.faults(edit self, pipeline: Pipeline, rules: Precedence, order: [StepI
 // the one that lets the most tests find their fields.
 fn Search.rank(
   edit self,
-  pipeline: Pipeline,
+  brief: Brief,
   rules: Precedence,
   need: Need,
   way: Way,
 ) -> (Bool, Bool, Int, Int) {
-  order = @arrange(pipeline, with_repair(rules, way.pairs))
+  order = @arrange(brief, with_repair(rules, way.pairs))
   var is_unmet = false, progress = 0
-  if @collection is some(collection) {
-    traced = @memo.trace(pipeline, order)
+  if brief.collection is some(collection) {
+    traced = @memo.trace(brief.pipeline, order)
     is_unmet = collection.other_needs(traced).has(need)
       or traced.gaps(order).any(gap => gap.step == need.step and need.field == gap.field)
     if is_unmet { progress = traced.steps.sum(step => step.settled.found.size) }
@@ -291,17 +316,17 @@ fn with_repair(rules: Precedence, way: [Pair]) -> Precedence {
 }
 
 // An order for one collection is checked afresh at the end, so less is claimed of it here.
-spec fn is_answer(pipeline: Pipeline, order: [StepId]) -> Bool {
-  is_permutation(order, pipeline.given_order())
-    and (pipeline.is_one_collection or pipeline.meets_needs(order))
+spec fn Brief.is_answer(self, order: [StepId]) -> Bool {
+  is_permutation(order, @pipeline.given_order())
+    and (@collection is not none or @pipeline.meets_needs(order))
 }
 
-fn Search.run(edit self, pipeline: Pipeline, rules: Precedence) -> Plan {
-  claim if succeeds and result is :order(found) { is_answer(pipeline, found) }
+fn Search.run(edit self, brief: Brief, rules: Precedence) -> Plan {
+  claim if succeeds and result is :order(found) { brief.is_answer(found) }
 
-  order = @arrange(pipeline, rules)
+  order = @arrange(brief, rules)
 
-  faults = @faults(pipeline, rules, order)
+  faults = @faults(brief, rules, order)
   fault = faults.min_by(fault => @ease(fault)) else return :order(order)
   var ways = fault.ways
   if ways.is_empty() {
@@ -313,7 +338,7 @@ fn Search.run(edit self, pipeline: Pipeline, rules: Precedence) -> Plan {
 
   if ways.size > 1 {
     ways = ways
-      .map(way => (@rank(pipeline, rules, fault.need, way), way))
+      .map(way => (@rank(brief, rules, fault.need, way), way))
       .sorted_by(ranked => ranked.0)
       .map(ranked => ranked.1)
   }
@@ -321,12 +346,12 @@ fn Search.run(edit self, pipeline: Pipeline, rules: Precedence) -> Plan {
   var stuck_on: Need? = none, left = copy rules
   for way in ways {
     if not way.pairs.all(pair => left.allows(pair)) { continue }
-    outcome = @run(pipeline, with_repair(left, way.pairs))
+    outcome = @run(brief, with_repair(left, way.pairs))
     :impossible(cause) = outcome else return outcome
     if stuck_on is none { stuck_on = cause }
 
     // Settled tests offer many ways, whose searches would otherwise repeat each other.
-    if pipeline.is_one_collection and way.pairs is [pair] {
+    if brief.collection is not none and way.pairs is [pair] {
       left.add(Pair { first: pair.second, second: pair.first })
     }
   }
@@ -335,54 +360,40 @@ fn Search.run(edit self, pipeline: Pipeline, rules: Precedence) -> Plan {
   :impossible(stuck_on else panic("there was a way to try"))
 }
 
-// What all the searches for one proposal have in common.
-data Brief { ties: Ties, collection: Collection?, deadline: Deadline }
-
 // One bad choice early on can cost a very long search, so this starts again from time to time, with
 // what it has learned and more patience.
-fn search(
-  pipeline: Pipeline,
-  brief: Brief,
-  rules: Precedence,
-  style: Style,
-  dead_ends: Size,
-) -> Plan {
-  claim if succeeds and result is :order(found) { is_answer(pipeline, found) }
+fn search(brief: Brief, rules: Precedence, style: Style, dead_ends: Size) -> Plan {
+  claim if succeeds and result is :order(found) { brief.is_answer(found) }
 
   usual = brief.ties.down_to(:uncertain, style)
-  var other_ties = if pipeline.is_one_collection { tests_first(pipeline) + usual } else { [] }
-  var state = Search { style, ties: usual, deadline: brief.deadline, collection: brief.collection }
+  var other = if brief.collection is not none { tests_first(brief.pipeline) + usual } else { [] }
+  var state = Search { style, preferred: usual }
   var spent = 0
   loop {
     patience = min(5 + spent / 8, dead_ends - spent)
     state.dead_ends_left = patience
-    outcome = state.run(pipeline, rules)
+    outcome = state.run(brief, rules)
     spent += patience
     if outcome is not :gave_up or spent == dead_ends { return outcome }
 
     // Every other attempt starts with its tests settled. That moves more steps, but is far easier.
-    if pipeline.is_one_collection { swap(edit state.ties, edit other_ties) }
+    if brief.collection is not none { swap(edit state.preferred, edit other) }
   }
 }
 
 // Replaces the order if putting steps off finds one that moves fewer.
-fn try_putting_off(
-  pipeline: Pipeline,
-  brief: Brief,
-  rules: Precedence,
-  dead_ends: Size,
-  edit order: List<StepId>,
-) {
-  claim if is_answer(pipeline, old order) { is_answer(pipeline, order) }
+fn try_putting_off(brief: Brief, rules: Precedence, dead_ends: Size, edit order: List<StepId>) {
+  claim if brief.is_answer(old order) { brief.is_answer(order) }
 
-  :order(other) = search(pipeline, brief, rules, :put_off, dead_ends) else return
+  :order(other) = search(brief, rules, :put_off, dead_ends) else return
   if moved_steps(other).size < moved_steps(order).size { order = other }
 }
 
 // Returns the pairs in which the second step needs a field that only the first may add.
-fn sole_supplies(pipeline: Pipeline, order: [StepId]) -> List<Pair> {
+fn sole_supplies(brief: Brief, order: [StepId]) -> List<Pair> {
+  pipeline = brief.pipeline
   var pairs = List<Pair>(), memo = Memo {}
-  traced = if pipeline.is_one_collection { memo.trace(pipeline, order) } else { pipeline }
+  traced = if brief.collection is not none { memo.trace(pipeline, order) } else { pipeline }
   for second, needy in traced.steps {
     for field, effect in needy.effects {
       if not effect.is_required() or pipeline.columns.has(field) { continue }
@@ -396,17 +407,11 @@ fn sole_supplies(pipeline: Pipeline, order: [StepId]) -> List<Pair> {
 
 // The way that was chosen to close a gap may have swapped one of these pairs, where another way
 // wouldn't. So this searches again for each that's swapped, with it and those that aren't as rules.
-fn undo_swaps(
-  pipeline: Pipeline,
-  brief: Brief,
-  pairs: [Pair],
-  dead_ends: Size,
-  edit order: List<StepId>,
-) {
-  claim if is_answer(pipeline, old order) { is_answer(pipeline, order) }
+fn undo_swaps(brief: Brief, pairs: [Pair], dead_ends: Size, edit order: List<StepId>) {
+  claim if brief.is_answer(old order) { brief.is_answer(order) }
 
   if pairs.all(pair => is_kept(order, pair)) { return }
-  fixed = (sole_supplies(pipeline, order) + copy pairs).filter(pair => is_kept(order, pair))
+  fixed = (sole_supplies(brief, order) + copy pairs).filter(pair => is_kept(order, pair))
   var kept = with_repair(Precedence(order.size), fixed)
   swapped = pairs.filter(pair => kept.allows(pair) and not is_kept(order, pair))
   tried = swapped.first_items(max_retries)
@@ -414,53 +419,75 @@ fn undo_swaps(
     if is_kept(order, pair) or not kept.allows(pair) { continue }
     rules = with_repair(kept, [pair])
     share = dead_ends / tried.size
-    :order(better) = search(pipeline, brief, rules, :bring_forward, share) else continue
+    :order(better) = search(brief, rules, :bring_forward, share) else continue
     order = better
-    try_putting_off(pipeline, brief, rules, share, edit order)
+    try_putting_off(brief, rules, share, edit order)
     kept = with_repair(kept, swapped.filter(other => is_kept(order, other)))
   }
 }
 
-fn best_plan(pipeline: Pipeline, dead_ends: Size, time: Duration) -> Plan {
-  claim if result is :order(found) { is_answer(pipeline, found) }
+// How many dead ends each search may meet.
+data Budget {
+  // For the search that misses no order.
+  full: Size,
+  // For any other search of all the orders.
+  trial: Size,
+  // For each round of undoing swaps, whose searches share it.
+  round: Size,
+}
 
-  deadline = Deadline { cpu_micros: cpu_micros() + time.micros() }
-  var collection: Collection? = none
-  if pipeline.is_one_collection {
-    collection = Collection {
-      deciders: pipeline.steps.map(step => Deciders.of(step)),
-      losses: settling.trace(pipeline, pipeline.given_order()).losses(),
-    }
-  }
-
-  ties = Ties.of(pipeline, deadline) catch OutOfTime(_) { return :gave_up }
-  var brief = Brief { ties, collection, deadline }
-  no_rules = Precedence(pipeline.steps.size)
-
+fn Brief.budget(self, dead_ends: Size) -> Budget {
   // One collection's dead ends are slow, so most are kept for the search that misses no order.
-  some_dead_ends = if pipeline.is_one_collection { dead_ends / 10 } else { dead_ends }
-  var first = search(pipeline, brief, no_rules, :bring_forward, some_dead_ends) catch OutOfTime(_) {
-    return :gave_up
-  }
+  trial = if @collection is not none { dead_ends / 10 } else { dead_ends }
+
+  // Undoing a swap only improves an order that works. Often the needs call for the swap, and the
+  // search spends all that it's given on finding that out. So a round only gets a tenth of that.
+  Budget { full: dead_ends, trial, round: trial / 10 }
+}
+
+fn first_plan(edit brief: Brief, budget: Budget) -> Plan {
+  claim identical(brief.pipeline, old brief.pipeline)
+  claim (brief.collection is none) == (old brief.collection is none)
+  claim if succeeds and result is :order(found) { brief.is_answer(found) }
+
+  no_rules = Precedence(brief.pipeline.steps.size)
+  first = search(brief, no_rules, :bring_forward, budget.trial)
+  if first is :order(_) { return first }
 
   // Ruling out a branch stops a step from doing its job, so that's a last resort.
-  if first is not :order(_) and edit brief.collection is some(settled) {
-    settled.may_dodge = true
-    first = search(pipeline, brief, no_rules, :bring_forward, dead_ends) catch OutOfTime(_) {
-      return :gave_up
+  edit collection = brief.collection else return first
+  collection.may_dodge = true
+  search(brief, no_rules, :bring_forward, budget.full)
+}
+
+// Finds an order that works, and improves it while there's time.
+fn best_plan(pipeline: Pipeline, dead_ends: Size, time: Duration) -> Plan {
+  claim if result is :order(found) {
+    is_permutation(found, pipeline.given_order())
+      and (pipeline.is_one_collection or pipeline.meets_needs(found))
+  }
+
+  var order = List<StepId>(), is_good_enough = false
+  {
+    var brief = Brief.of(pipeline, time)
+    budget = brief.budget(dead_ends)
+    first = first_plan(edit brief, budget)
+    :order(found) = first else return first
+    order = found
+
+    // Bringing steps forward may have moved nearly all of them, where putting one off would do. So
+    // an order isn't proposed until that's been tried. One collection's searches are so much slower
+    // that there's often no time for a second, and then any order that works is better than none.
+    is_good_enough = brief.collection is not none
+    try_putting_off(brief, Precedence(order.size), budget.trial, edit order)
+
+    // The report warns of any swap that there's no time to undo.
+    is_good_enough = true
+    for tie in [Tie.both_may_supply, :both_may_write] {
+      undo_swaps(brief, brief.ties.down_to(tie, :bring_forward), budget.round, edit order)
     }
-  }
-
-  :order(found) = first else return first
-  var order = copy found
-  try_putting_off(pipeline, brief, no_rules, some_dead_ends, edit order) catch OutOfTime(_) {
-    return if pipeline.is_one_collection { first } else { :gave_up }
-  }
-
-  // The order works already, and the report warns of any swap that there's no time to undo.
-  for tie in [Tie.both_may_supply, :both_may_write] {
-    pairs = brief.ties.down_to(tie, :bring_forward)
-    undo_swaps(pipeline, brief, pairs, some_dead_ends / 10, edit order) catch OutOfTime(_) { break }
+  } catch OutOfTime(_) {
+    if not is_good_enough { return :gave_up }
   }
 
   :order(order)
