@@ -1,18 +1,12 @@
 """Keeps the reasons why a step is uncertain."""
-from collections import defaultdict
-from typing import NamedTuple
+from collections import defaultdict, namedtuple
 
 from stet import Doubt, Reason
 
 from .values import MAYBE_RECORD, Record
 
-
-class Wording(NamedTuple):
-    """How a step loses sight of a dictionary. Whether that's the record is only known once the graph is whole."""
-
-    of_record: str
-    of_own_dict: str
-
+# How a step loses sight of a dictionary. Whether that's the record is only known once the graph is whole.
+Wording = namedtuple("Wording", ["of_record", "of_own_dict"])
 
 USED_UNSEEN = Wording(
     "uses the record in a way that can't be followed",

@@ -2,7 +2,7 @@
 import ast
 import builtins
 from contextlib import contextmanager
-from dataclasses import dataclass, field
+from dataclasses import dataclass
 
 from stet import Access, Action, Use
 
@@ -32,14 +32,14 @@ class Handler:
         return error is None or None in self.catches or self.is_sure_to_catch(error)
 
 
-@dataclass
 class Block:
     """A `try` or a `with`, and what has happened inside it so far."""
 
-    handlers: list
-    known_errors: list = field(default_factory=list)  # The points that raise for a known reason, and may be caught.
-    tried_out: set = field(default_factory=set)  # The keys whose lookups have been passed to functions.
-    has_escape: bool = False  # Whether some raise gets past all of the handlers around it.
+    def __init__(self, handlers):
+        self.handlers = handlers
+        self.known_errors = []  # The points that raise for a known reason, and may be caught.
+        self.tried_out = set()  # The keys whose lookups have been passed to functions.
+        self.has_escape = False  # Whether some raise gets past all of the handlers around it.
 
 
 class HandlerStack:

@@ -1,8 +1,7 @@
 """Finds the functions in the file that may raise or exit, and those that always do."""
 import ast
-from collections import defaultdict
+from collections import defaultdict, namedtuple
 from contextlib import suppress
-from dataclasses import dataclass
 from enum import IntEnum
 
 from .graph import TooLarge
@@ -17,16 +16,8 @@ class Frequency(IntEnum):
     ALWAYS = 2
 
 
-@dataclass(frozen=True)
-class Stopping:
-    """Whether a function raises or exits."""
-
-    frequency: Frequency
-    errors: frozenset = frozenset()  # The classes that it may raise, if it always does.
-
-    def joined(self, other):
-        return Stopping(max(self.frequency, other.frequency), self.errors | other.errors)
-
+# Whether a function raises or exits, and if it always does, the classes that it may raise.
+Stopping = namedtuple("Stopping", ["frequency", "errors"], defaults=[frozenset()])
 
 NEVER, MAYBE = Stopping(Frequency.NEVER), Stopping(Frequency.MAYBE)
 
@@ -63,8 +54,9 @@ class Stops:
         # A function is looked at again whenever more is found out about one that it calls.
         while unsettled:
             function = unsettled.pop()
-            found = self.apart(function).how_it_stops(function).joined(stops[function])
-            if found != stops[function]:
+            known, latest = stops[function], self.apart(function).how_it_stops(function)
+            found = Stopping(max(known.frequency, latest.frequency), known.errors | latest.errors)
+            if found != known:
                 stops[function] = found
                 unsettled += callers[function]
 
