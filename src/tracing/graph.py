@@ -1,7 +1,6 @@
 """Builds a step's graph, in the order that its code runs."""
 from contextlib import contextmanager
 from dataclasses import dataclass, field, replace
-from functools import reduce
 
 from stet import Action, Node, Reason
 
@@ -93,11 +92,14 @@ class Graph:
         for node in {source.node for source in sources}:
             self.nodes[node].next.append(len(self.nodes))
         self.nodes.append(Node(action, self.line, []))
-        found = reduce(frozenset.intersection, (source.found for source in sources))
-        secured = reduce(frozenset.intersection, (source.secured for source in sources))
-        dicts = max(source.dicts for source in sources)
-        contents = reduce(frozenset.union, (source.contents for source in sources))
-        self.move_to(Point(len(self.nodes) - 1, variables, dicts, found, secured, tested_after(sources), contents))
+
+        first, *others = sources
+        dicts, found, secured, contents = first.dicts, first.found, first.secured, first.contents
+        for other in others:
+            dicts, contents = max(dicts, other.dicts), contents | other.contents
+            found, secured = found & other.found, secured & other.secured
+        tested = tested_after(sources) if others else first.tested
+        self.move_to(Point(len(self.nodes) - 1, variables, dicts, found, secured, tested, contents))
 
     def move_to(self, point):
         self.here = point
