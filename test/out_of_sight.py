@@ -3,8 +3,8 @@
 import itertools
 import sys
 
-from against_python import CONSTANTS, check, computed
 from made_up import function, load
+from real_runs import CONSTANTS, check, computed
 from tracer import Report
 
 IMPORTS = "import collections, itertools, json, logging\n"

@@ -4,8 +4,8 @@ import re
 import sys
 from collections import Counter
 
-from against_python import CONSTANTS, check, load_steps
 from made_up import HELPERS, Maker, function, rng
+from real_runs import CONSTANTS, check, load_steps
 from tracer import Report, check_each
 
 STEPS = 1200
