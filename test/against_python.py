@@ -1,12 +1,11 @@
 #!/usr/bin/env python3
 """Makes up cleaning steps, runs them for real, and checks that they do nothing that the report left out."""
 import itertools
-import sys
 from contextlib import suppress
 
-from made_up import FIELDS, HELPERS, Maker, function, rng
-from real_runs import CONSTANTS, SWITCHES, check, load_steps
-from tracer import Report
+from batches import Batch
+from made_up import FIELDS, HELPERS, Maker, function, rng, step_names
+from real_runs import CONSTANTS, SWITCHES, check, check_certain, load_steps
 
 STEPS = 1000
 
@@ -22,41 +21,29 @@ SWITCHED_CONDITIONS = ["ON", "OPTIONS['on']", "OPTIONS['mode'] == 'strict'", "(T
 SWITCHED_LOOPS = ["for key, wanted in WANTED:", "for _, wanted in OPTIONS.items():"]
 
 
-def check_guarantees(module, name, described):
-    added = [field for field in FIELDS for line in described if line.startswith("adds") and f'"{field}"' in line]
+def check_guarantees(module, step):
+    added = [field for field in FIELDS if field in step.fields("adds")]
     for field, size in itertools.product(added, range(len(FIELDS) + 1)):
         for _ in range(16):
             given = dict.fromkeys(rng.sample(FIELDS, size), "x")
             # An uncertain step may also raise for a field that it isn't known to need.
             with suppress(KeyError, ValueError, AssertionError, TypeError):
-                after = module[name](given)
-                if field not in (given if after is None else after):
-                    return f"doesn't always add {field}"
-    return None
+                after = module[step.name](given)
+                step.expect(field in (given if after is None else after), f"the step doesn't always add {field}")
 
 
 def check_steps(maker, depth, count=STEPS, spells_out_keys=False):
     """Returns the sources of the steps that were certain, and so were checked in full."""
-    sources = {f"step{number}": maker.step(f"step{number}", depth) for number in range(count)}
-    # Nothing supplies this field, so there's no search for an order of all these unrelated steps.
-    source = HELPERS + CONSTANTS + "".join(sources.values()) + "def last(r): r['unsupplied']\n"
-    report = Report(SWITCHES.format(True, "strict") + source, [*sources, "last"], ["other"])
-    assert report.exit_code == 1
-
-    module, certain, dropped = load_steps(source), report.certain_steps(), report.dropped()
-    del certain["last"]
-    for name, described in certain.items():
-        try:
-            check(module, name, described, dropped)
-        except AssertionError as error:
-            sys.exit(f"{sources[name]}\nThe report says {described}, but the step {error}.")
+    sources = [maker.step(name, depth) for name in step_names(count)]
+    batch = Batch(SWITCHES.format(True, "strict") + HELPERS + CONSTANTS, sources)
+    module = load_steps(HELPERS + CONSTANTS + batch.code)
+    certain = check_certain(module, batch)
 
     # What such a step is said to guarantee has to hold even if it's uncertain.
-    if spells_out_keys:
-        for name, described in report.uncertain_steps().items():
-            if error := check_guarantees(module, name, described):
-                sys.exit(f"{sources[name]}\nThe report says {described}, but the step {error}.")
-    return [sources[name] for name in certain]
+    for step in batch.steps:
+        if spells_out_keys and not step.is_certain:
+            check_guarantees(module, step)
+    return certain
 
 
 def keyed_maker(keys, loops):

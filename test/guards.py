@@ -1,10 +1,9 @@
 #!/usr/bin/env python3
 """Runs steps whose tests rule out a branch, and expects exactly the needs and guarantees that they really have."""
 import itertools
-import sys
 
-from made_up import FIELDS, function, load
-from tracer import Report
+from batches import Batch, numbered
+from made_up import FIELDS, load
 
 VALUES = [None, "x", 1, 1.5, [], {}]
 
@@ -88,17 +87,12 @@ def truth(modules, name):
 
 
 def main():
-    bodies = [*type_tests(), *table_tests()]
-    sources = {f"step{number}": function(f"step{number}", body.splitlines()) for number, body in enumerate(bodies)}
-    source = TABLES + "".join(sources.values())
-    report = Report(SETTINGS[0] + source + "def last(r): r['unsupplied']\n", [*sources, "last"], ["other"])
-
-    modules, certain = [load(settings + source) for settings in SETTINGS], report.certain_steps()
-    for name in sources:
-        assert name in certain, f"this is uncertain:\n{sources[name]}"
-        for verb, fields in zip(["needs", "adds"], truth(modules, name)):
-            if fields != {field for field in FIELDS for line in certain[name] if line.startswith(verb) and f'"{field}"' in line}:
-                sys.exit(f"{sources[name]}\nThe report says {certain[name]}, but the step {verb} {sorted(fields)}.")
+    batch = Batch(SETTINGS[0] + TABLES, numbered([*type_tests(), *table_tests()]))
+    modules = [load(settings + TABLES + batch.code) for settings in SETTINGS]
+    for step in batch.steps:
+        step.expect(step.is_certain, "the step can be followed")
+        for verb, fields in zip(["needs", "adds"], truth(modules, step.name)):
+            step.expect(step.fields(verb) == fields, f"the step {verb} {sorted(fields)}")
 
 
 main()

@@ -5,8 +5,8 @@ Unrelated work in between mustn't change what a step needs. And where its tests 
 """
 import sys
 
+from batches import Batch, numbered
 from made_up import every_way, function, load, rng
-from tracer import Report
 
 STEPS = 1000
 
@@ -75,13 +75,11 @@ def with_work(lines, work=WORK, texts=TEXTS):
 
 def trace(bodies, options):
     """Returns each step's source, and the fields that it's said to be missing. The columns are "c" and "other"."""
-    sources = {f"step{number}": function(f"step{number}", body) for number, body in enumerate(bodies)}
     # This puts the record back as it was.
     reset = function("reset", ["return {'c': 1}"])
-    source = HELPERS + reset + "".join(sources.values()) + "def last(r): r['unsupplied']\n"
-    report = Report(source, [*(name for step in sources for name in (step, "reset")), "last"], ["c", "other"], options)
-    gaps = report.missing()
-    return [(source, {field for field in "ab" if (2 * at, field) in gaps}) for at, source in enumerate(sources.values())]
+    batch = Batch(HELPERS + reset, numbered(["\n".join(lines) for lines in bodies]), options, ["c", "other"], ["reset"])
+    gaps = batch.report.missing()
+    return [(step.source, {field for field in "ab" if (step.place, field) in gaps}) for step in batch.steps]
 
 
 def can_fail(source, records):

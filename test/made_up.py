@@ -73,6 +73,10 @@ def function(name, lines):
     return f"def {name}(r):\n" + "".join(f"    {line}\n" for line in lines)
 
 
+def step_names(count):
+    return [f"step{number}" for number in range(count)]
+
+
 def coin():
     return rng.random() < 0.5
 

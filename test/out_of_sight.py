@@ -1,11 +1,10 @@
 #!/usr/bin/env python3
 """Tries roundabout ways to use a record. Each step has to be uncertain, or do nothing that the report left out."""
 import itertools
-import sys
 
-from made_up import function, load
-from real_runs import CONSTANTS, check, computed
-from tracer import Report
+from batches import Batch, numbered
+from made_up import load
+from real_runs import CONSTANTS, check_certain, computed
 
 IMPORTS = "import collections, itertools, json, logging\n"
 HELPERS = """
@@ -67,18 +66,11 @@ CERTAIN = [
 
 def main():
     bodies = [*copies(), *generators(), *method_calls(), *CERTAIN]
-    sources = {f"step{number}": function(f"step{number}", body.splitlines()) for number, body in enumerate(bodies)}
-    source = CONSTANTS + HELPERS + "".join(sources.values()) + "def last(r): r['unsupplied']\n"
-    report = Report(IMPORTS + source, [*sources, "last"], ["other"])
-
-    module, certain, dropped = load(IMPORTS + source, computed=computed), report.certain_steps(), report.dropped()
-    for body, name in zip(bodies, sources):
-        assert name in certain or body not in CERTAIN, f"this is uncertain:\n{sources[name]}"
-        try:
-            if name in certain:
-                check(module, name, certain[name], dropped)
-        except AssertionError as error:
-            sys.exit(f"{sources[name]}\nThe report says {certain[name]}, but the step {error}.")
+    prelude = IMPORTS + CONSTANTS + HELPERS
+    batch = Batch(prelude, numbered(bodies))
+    for body, step in zip(bodies, batch.steps):
+        step.expect(step.is_certain or body not in CERTAIN, "the step hides nothing")
+    check_certain(load(prelude + batch.code, computed=computed), batch)
 
 
 main()

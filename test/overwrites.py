@@ -2,7 +2,7 @@
 """Follows each value down every branch of made-up pipelines, and compares its fate with the report."""
 from collections import defaultdict
 
-from made_up import every_way, function, load, rng
+from made_up import every_way, function, load, rng, step_names
 from tracer import check_each
 
 PIPELINES = 150
@@ -32,7 +32,7 @@ def make_line(guards):
 
 
 def make_pipeline(guards):
-    order = [f"step{number}" for number in range(rng.randint(1, 4))]
+    order = step_names(rng.randint(1, 4))
     source = "".join(function(name, [make_line(guards) for _ in range(rng.randint(1, 6))]) for name in order)
     if source.count("coin") > MAX_COINS:
         return make_pipeline(guards)

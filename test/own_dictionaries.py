@@ -1,10 +1,8 @@
 #!/usr/bin/env python3
 """Reads dictionaries of many origins and fates. Only one that came from the record, or becomes it, needs a field."""
 import itertools
-import sys
 
-from made_up import function
-from tracer import Report
+from batches import Batch, numbered
 
 HELPERS = """
 def parse(x): return {'a': x} if x else {}
@@ -42,41 +40,31 @@ STARTS = ["", "if c: return dict(r)\n"]
 
 
 def trace(starts, uses, fates, options=()):
-    """Returns the report, and each step's place, source and description."""
     choices = itertools.product(STARTS, starts, uses, fates)
     bodies = [f"{first}{start}\n{fate.replace('USE', use)}\nif d: pass" for first, start, use, fate in choices]
-    sources = {f"step{number}": function(f"step{number}", body.splitlines()) for number, body in enumerate(bodies)}
-    source = HELPERS + "".join(sources.values()) + "def last(r): r['unsupplied']\n"
-    report = Report(source, [*sources, "last"], ["other"], options)
-    described = report.certain_steps() | report.uncertain_steps()
-    return report, [(place, source, described[name]) for place, (name, source) in enumerate(sources.items())]
-
-
-def expect(holds, source, described):
-    if not holds:
-        sys.exit(f"{source}\nThe report says {described}.")
+    return Batch(HELPERS, numbered(bodies), options)
 
 
 def main():
     for options in [[], ["--this-collection"]]:
-        report, steps = trace(OWN, READS + TESTS, POURED, options)
-        missing = {place for place, _ in report.missing()}
-        for place, source, described in steps:
-            expect(not any(line.startswith(("needs", "uncertain")) for line in described), source, described)
-            expect(place not in missing, source, "that a field is missing")
-            settled = report.settled(place, "finds") | report.settled(place, "doesn't find")
-            expect(not settled, source, f"that the collection settles {settled}")
+        batch = trace(OWN, READS + TESTS, POURED, options)
+        missing = {place for place, _ in batch.report.missing()}
+        for step in batch.steps:
+            step.expect(step.is_certain and not step.fields("needs"), "the dictionary is the step's own")
+            step.expect(step.place not in missing, "also that a field is missing")
+            settled = batch.report.settled(step.place, "finds") | batch.report.settled(step.place, "doesn't find")
+            step.expect(not settled, f"also that the collection settles {settled}")
 
     for starts, fates in [(FROM_RECORD, POURED + RETURNED), (OWN, RETURNED)]:
         # The last read is of a copy, which is only the record's if the original came from it.
-        for _, source, described in trace(starts, READS if starts is FROM_RECORD else READS[:-1], fates)[1]:
-            expect(any(line.startswith("needs") and '"a"' in line for line in described), source, described)
+        for step in trace(starts, READS if starts is FROM_RECORD else READS[:-1], fates).steps:
+            step.expect("a" in step.fields("needs"), "the step needs a")
 
-    for starts, is_record in [(OWN, False), (FROM_RECORD, True)]:
-        for _, source, described in trace(starts, ESCAPES, POURED[:3])[1]:
-            doubts = [line for line in described if line.startswith("uncertain")]
-            expect(doubts and (is_record or not any("the record" in line for line in doubts)), source, described)
-            expect(not is_record or not any("its own" in line for line in doubts), source, described)
+    for starts, wrong_words in [(OWN, "the record"), (FROM_RECORD, "its own")]:
+        for step in trace(starts, ESCAPES, POURED[:3]).steps:
+            doubts = [line for line in step.described if line.startswith("uncertain")]
+            step.expect(doubts, "the dictionary goes out of sight")
+            step.expect(not any(wrong_words in line for line in doubts), f"the dictionary isn't {wrong_words}")
 
 
 main()

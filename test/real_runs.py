@@ -102,3 +102,14 @@ def check(module, name, described, dropped):
                     assert says(field, "adds", "may add"), f"adds {field}"
                 elif after[field] != before[field]:
                     assert says(field, "adds", "may add", "may change"), f"changes {field}"
+
+
+def check_certain(module, batch):
+    """Checks each step of the batch that isn't marked uncertain, and returns their sources."""
+    certain, dropped = [step for step in batch.steps if step.is_certain], batch.report.dropped()
+    for step in certain:
+        try:
+            check(module, step.name, step.described, dropped)
+        except AssertionError as error:
+            step.expect(False, f"the step {error}")
+    return [step.source for step in certain]

@@ -2,11 +2,10 @@
 """Runs steps that may fail without a field, though not by KeyError. The curator has to be told."""
 import itertools
 import re
-import sys
 import textwrap
 
-from made_up import function, load
-from tracer import Report
+from batches import Batch, numbered
+from made_up import load
 
 # V is the field's value, or None.
 USES = [
@@ -160,22 +159,16 @@ def failures(step, fields):
 def main():
     may_be_uncertain = refusals(CHECKS)
     bodies = [*crashes(), *operations(), *handled_refusals(), *refusals(VALUE_CHECKS), *may_be_uncertain]
-    sources = {f"step{number}": function(f"step{number}", body.splitlines()) for number, body in enumerate(bodies)}
-    source = HELPERS + "".join(sources.values())
-    report = Report(source + "def last(r): r['unsupplied']\n", [*sources, "last"], ["other"])
-
-    module, certain = load(source), report.certain_steps()
-    described, dropped = certain | report.uncertain_steps(), report.dropped()
-    for body, name in zip(bodies, sources):
-        assert (name, "a") not in dropped, f"this is said to drop a:\n{sources[name]}"
-        assert not any(failures(module[name], {"a": "1"})), sources[name]
-        is_needed = any(failures(module[name], {}))
-        is_told = any(line.startswith("needs") and '"a"' in line for line in described[name])
+    batch = Batch(HELPERS, numbered(bodies))
+    module, dropped = load(HELPERS + batch.code), batch.report.dropped()
+    for body, step in zip(bodies, batch.steps):
+        assert (step.name, "a") not in dropped, f"this is said to drop a:\n{step.source}"
+        assert not any(failures(module[step.name], {"a": "1"})), step.source
+        is_needed, is_told = any(failures(module[step.name], {})), "a" in step.fields("needs")
         # An assert after a test that isn't followed also makes the step uncertain.
-        is_right = is_needed == is_told and (name in certain or "assert '" in body)
-        if not (is_right or name not in certain and body in may_be_uncertain):
-            truth = "can fail" if is_needed else "always works"
-            sys.exit(f"{sources[name]}\nThe report says {described[name]}, but without a the step {truth}.")
+        is_right = is_needed == is_told and (step.is_certain or "assert '" in body)
+        truth = "can fail" if is_needed else "always works"
+        step.expect(is_right or not step.is_certain and body in may_be_uncertain, f"without a the step {truth}")
 
 
 main()

@@ -1,11 +1,11 @@
 #!/usr/bin/env python3
 """Makes up helpers that return dictionaries. It runs steps that call them, and compares them with steps that don't."""
 import re
-import sys
 from collections import Counter
 
-from made_up import HELPERS, Maker, function, rng
-from real_runs import CONSTANTS, check, load_steps
+from batches import Batch
+from made_up import HELPERS, Maker, function, rng, step_names
+from real_runs import CONSTANTS, check_certain, load_steps
 from tracer import Report, check_each
 
 STEPS = 1200
@@ -48,18 +48,10 @@ def make_step(name):
 
 def run_for_real():
     """A step that isn't marked uncertain does nothing that the report left out, and adds all that it's said to."""
-    sources = {f"step{number}": make_step(f"step{number}") for number in range(STEPS)}
-    source = HELPERS + CONSTANTS + INNER + "".join(sources.values()) + "def last(r): r['unsupplied']\n"
-    report = Report(source, [*sources, "last"], ["other"])
-    module, certain, dropped = load_steps(source), report.certain_steps(), report.dropped()
-    del certain["last"]
-    for name, described in certain.items():
-        try:
-            check(module, name, described, dropped)
-        except AssertionError as error:
-            sys.exit(f"{sources[name]}\nThe report says {described}, but the step {error}.")
+    prelude = HELPERS + CONSTANTS + INNER
+    batch = Batch(prelude, [make_step(name) for name in step_names(STEPS)])
+    certain = check_certain(load_steps(prelude + batch.code), batch)
     assert len(certain) > STEPS / 2, f"only {len(certain)} steps were certain"
-    assert (STEPS, "unsupplied") in report.missing()
 
 
 PLAIN = ["r[K]", "r[K]", "r[K] = 1", "r.pop(K, 0)", "r[K] = r[L]", "if K in r: r[L] = 1"]
@@ -91,7 +83,7 @@ def findings(report):
 def compare_with_written_out(options):
     pipelines, twins = [], {}
     for _ in range(PIPELINES):
-        order = [f"step{number}" for number in range(rng.randint(2, 4))]
+        order = step_names(rng.randint(2, 4))
         steps, helpers, written_out = ("".join(parts) for parts in zip(*map(make_twins, order)))
         pipelines.append((steps + helpers, order, ["id", *rng.sample("abc", rng.randint(0, 1))]))
         twins[steps + helpers] = written_out

@@ -7,7 +7,7 @@ import itertools
 import re
 from contextlib import suppress
 
-from made_up import FIELDS, HELPERS, Maker, coin, load, rng
+from made_up import FIELDS, HELPERS, Maker, coin, load, rng, step_names
 from tracer import check_each
 
 PIPELINES = 200
@@ -33,7 +33,7 @@ makers = [make_maker(RENAMES), make_maker(RENAMES + UNCERTAIN)]
 
 def make_pipeline():
     """Each block starts by reading a mark of its own. No record has it, so it's missing unless the block is ruled out."""
-    order, numbers = [f"step{number}" for number in range(rng.randint(1, 3))], itertools.count()
+    order, numbers = step_names(rng.randint(1, 3)), itertools.count()
     source = "".join(rng.choice(makers).step(name, depth=rng.randint(1, 2)) for name in order)
     source = re.sub(r":\n( +)", lambda start: f":\n{start[1]}r['mark{next(numbers)}']\n{start[1]}", source)
     return HELPERS + source, order, ["id", *(field for field in FIELDS if coin())]

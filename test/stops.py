@@ -1,10 +1,9 @@
 #!/usr/bin/env python3
 """Runs steps that stop the run through helpers. Each is told of as if it raised there itself, or else is uncertain."""
 import itertools
-import sys
 
-from made_up import function, load
-from tracer import Report
+from batches import Batch, numbered
+from made_up import load
 
 DEPTH = 300
 
@@ -81,19 +80,14 @@ def can_stop(step, fields):
 
 def main():
     for stops in [ALWAYS, MAYBE, NEVER]:
-        sources = {f"step{number}": function(f"step{number}", lines) for number, lines in enumerate(bodies(stops))}
-        source = HELPERS + "".join(sources.values())
-        report = Report(source + "def last(r): r['unsupplied']\n", [*sources, "last"], ["other"])
-
-        module, certain = load(source), report.certain_steps()
-        for name, described in (certain | report.uncertain_steps()).items():
-            if name != "last":
-                assert not can_stop(module[name], {"a": "1"}), sources[name]
-                is_needed = can_stop(module[name], {})
-                is_told = any(line.startswith("needs") and '"a"' in line for line in described)
-                if not (name not in certain and not is_told if stops is MAYBE else name in certain and is_told == is_needed):
-                    truth = "can stop the run" if is_needed else "always works"
-                    sys.exit(f"{sources[name]}\nThe report says {described}, but without a the step {truth}.")
+        batch = Batch(HELPERS, numbered(["\n".join(lines) for lines in bodies(stops)]))
+        module = load(HELPERS + batch.code)
+        for step in batch.steps:
+            assert not can_stop(module[step.name], {"a": "1"}), step.source
+            is_needed, is_told = can_stop(module[step.name], {}), "a" in step.fields("needs")
+            is_right = not step.is_certain and not is_told if stops is MAYBE else step.is_certain and is_told == is_needed
+            truth = "can stop the run" if is_needed else "always works"
+            step.expect(is_right, f"without a the step {truth}")
 
 
 main()
