@@ -1,12 +1,11 @@
 #!/usr/bin/env python3
 """Makes up pipelines, and runs them for real on records with exactly the columns, to check --this-collection."""
 import itertools
-from collections import Counter
 
-from made_up import FIELDS, HELPERS, Maker, coin, function, load, load_marked, rng, run_step
-from tracer import Report, check_each
+from drawn_pipelines import check_many, draw, maker, run
+from made_up import FIELDS, Maker, function, load, load_marked, rng
+from tracer import Report
 
-PIPELINES = 150
 OPTION = ["--this-collection"]
 
 # Exact steps branch only on which fields are there, so the tracer should know all that they do.
@@ -23,52 +22,30 @@ UNCERTAIN = [
 ]
 # What the report says of this step shows all that's known at its turn.
 PROBE = function("probe", [f"{field!r} in r" for field in FIELDS])
-maker, uncertain_maker = Maker(), Maker(statements=UNCERTAIN)
+uncertain_maker = Maker(statements=UNCERTAIN)
 
 
-def exact_step(name):
-    return function(name, [maker.fill(rng.choice(EXACT)) for _ in range(rng.randint(1, 2))])
+def long_step(name):
+    return rng.choice([maker, maker, uncertain_maker]).step(name, depth=rng.randint(1, 2))
 
 
-def any_step(name):
-    if coin():
-        return rng.choice([maker, maker, uncertain_maker]).step(name, depth=rng.randint(1, 2))
-    return exact_step(name)
-
-
-def make_pipeline(make_step, between=()):
-    names = [f"step{number}" for number in range(rng.randint(2, 4))]
-    order = [step for name in names + rng.sample(names, rng.randint(0, 1)) for step in (name, *between)]
-    columns = ["id", *(field for field in FIELDS if rng.random() < 0.4)]
-    return HELPERS + PROBE + "".join(map(make_step, names)), order, columns
-
-
-def run(module, order, columns):
-    """Returns the fields that one record has before each step and after the last, and any error that stops it."""
-    record = {column: rng.choice([None, "x"]) for column in columns}
-    held = [set(record)]
-    for name in order:
-        try:
-            record = run_step(module[name], record)
-        except (KeyError, ValueError, AssertionError, TypeError) as error:
-            return held, error
-        held.append(set(record))
-    return held, None
+def with_probes(order):
+    return [step for name in order for step in (name, "probe")]
 
 
 def check_any(source, order, columns, report):
     module, certain = load_marked(source, computed=lambda: rng.choice(FIELDS)), report.certain_steps()
     for _ in range(100):
-        held, error = run(module, order, columns)
-        for place, (name, fields) in enumerate(zip(order, held)):
+        given, error = run(module, order, columns)
+        for place, (name, fields) in enumerate(zip(order, given)):
             if name == "probe":
                 assert report.settled(place, "finds") <= fields, f"step {place + 1} is given {fields}"
                 assert not report.settled(place, "doesn't find") & fields, f"step {place + 1} is given {fields}"
-        for place, fields in enumerate(held[1:]):
+        for place, fields in enumerate(given[1:]):
             if order[place] in certain:
                 assert report.settled(place, "is sure to add") <= fields, f"step {place + 1} hands on {fields}"
-        if type(error) is KeyError and error.args[0] in FIELDS and set(order[: len(held)]) <= set(certain):
-            assert (len(held) - 1, error.args[0]) in report.missing(), f"step {len(held)} can't find {error}"
+        if type(error) is KeyError and error.args[0] in FIELDS and set(order[: len(given)]) <= set(certain):
+            assert (len(given) - 1, error.args[0]) in report.missing(), f"step {len(given)} can't find {error}"
 
     if not report.proposal():
         return "missing" if report.section("Missing fields") else "complete"
@@ -81,8 +58,8 @@ def check_any(source, order, columns, report):
 
 def check_exact(source, order, columns, report):
     module = load(source)
-    held, error = run(module, order, columns)
-    failure = len(held) - 1 if error else None
+    given, error = run(module, order, columns)
+    failure = len(given) - 1 if error else None
     reported = {place for place, _ in report.missing()} | report.refusers()
     assert failure == min(reported, default=None), f"the first failure is at {failure}"
     if report.proposal():
@@ -101,11 +78,5 @@ def check_exact(source, order, columns, report):
     return check_any(source, order, columns, report)
 
 
-def main():
-    for make_step, between, check in [(any_step, ["probe"], check_any), (exact_step, [], check_exact)]:
-        outcomes = Counter(check_each([make_pipeline(make_step, between) for _ in range(PIPELINES)], check, OPTION))
-        for outcome in ["complete", "missing", "proposed"]:
-            assert outcomes[outcome] >= PIPELINES / 30, f"too few pipelines of each kind were drawn: {outcomes}"
-
-
-main()
+check_many(lambda: draw(EXACT, long_step, PROBE, with_probes), check_any, 1 / 30, OPTION)
+check_many(lambda: draw(EXACT, None, PROBE, list), check_exact, 1 / 30, OPTION)

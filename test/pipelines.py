@@ -1,13 +1,10 @@
 #!/usr/bin/env python3
 """Makes up whole pipelines, and runs them for real, in the curator's order and in the one that's proposed."""
 import itertools
-from collections import Counter
 from functools import cache
 
-from made_up import FIELDS, HELPERS, Maker, OwnKeyError, coin, every_way, function, load, load_marked, rng, run_step
-from tracer import check_each
-
-PIPELINES = 150
+from drawn_pipelines import check_many, draw, maker, run
+from made_up import FIELDS, coin, every_way, function, load, load_marked, rng, run_step
 
 # Plain steps branch only on coins, so the tracer has no excuse for a false alarm about them.
 PLAIN = [
@@ -16,46 +13,26 @@ PLAIN = [
     "if coin(): return {K: 1}", "return {**r, K: 1}", "return {K: r[L]}",
 ]
 SUPPLY = function("supply", [f"r[{field!r}] = 1" for field in FIELDS])
-maker = Maker()
 
 
-def plain_step(name):
-    return function(name, [maker.fill(rng.choice(PLAIN)) for _ in range(rng.randint(1, 2))])
+def long_step(name):
+    return maker.step(name, depth=1)
 
 
-def any_step(name):
-    return maker.step(name, depth=1) if coin() else plain_step(name)
-
-
-def make_pipeline(make_step):
-    names = [f"step{number}" for number in range(rng.randint(2, 4))]
-    order = names + rng.sample(names, rng.randint(0, 1))  # A function may be listed twice.
+def shuffled(order):
     rng.shuffle(order)
-    if coin():
-        order.append("supply")  # This makes it likely that another order works.
-    source = HELPERS + SUPPLY + "".join(map(make_step, names))
-    return source, order, ["id", *(field for field in FIELDS if rng.random() < 0.4)]
+    return order + ["supply"] * coin()  # This makes it likely that another order works.
 
 
 def key_errors(module, order, columns):
     """Returns the KeyErrors that some records meet: each one's place, its field and whether the step was given it."""
     found = set()
     for _ in range(200):
-        record = {column: rng.choice([None, "x"]) for column in columns}
-        for place, name in enumerate(order):
-            given = set(record)
-            try:
-                record = run_step(module[name], record)
-            except OwnKeyError:
-                break
-            except KeyError as error:
-                # No step reads "new". In a handler, Python 3.11 raises KeyError for dict(**r, new=1) if r
-                # already has it, where it means TypeError.
-                if error.args[0] != "new":
-                    found.add((place, error.args[0], error.args[0] in given))
-                break
-            except (ValueError, AssertionError, TypeError):
-                break
+        fields, error = run(module, order, columns)
+        # No step reads "new". In a handler, Python 3.11 raises KeyError for dict(**r, new=1) if r
+        # already has it, where it means TypeError.
+        if type(error) is KeyError and error.args[0] != "new":
+            found.add((len(fields) - 1, error.args[0], error.args[0] in fields[-1]))
     return found
 
 
@@ -83,14 +60,14 @@ def check_plain(source, order, columns, report):
     def outcomes(name, fields):
         """Returns each set of fields that the step can hand on, and None if it can fail."""
 
-        def run(flip):
+        def run_with(flip):
             module["coin"] = flip
             try:
                 return frozenset(run_step(module[name], dict.fromkeys(fields, 1)))
             except KeyError:
                 return None
 
-        return set(every_way(run))
+        return set(every_way(run_with))
 
     def first_failure(names):
         records = {frozenset(columns)}
@@ -112,11 +89,5 @@ def check_plain(source, order, columns, report):
     return check_any(source, order, columns, report)
 
 
-def main():
-    for make_step, check in [(any_step, check_any), (plain_step, check_plain)]:
-        outcomes = Counter(check_each([make_pipeline(make_step) for _ in range(PIPELINES)], check))
-        for outcome in ["complete", "missing", "proposed"]:
-            assert outcomes[outcome] >= PIPELINES / 10, f"too few pipelines of each kind were drawn: {outcomes}"
-
-
-main()
+check_many(lambda: draw(PLAIN, long_step, SUPPLY, shuffled), check_any, 1 / 10)
+check_many(lambda: draw(PLAIN, None, SUPPLY, shuffled), check_plain, 1 / 10)
