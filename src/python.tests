@@ -14,93 +14,7 @@ fn traced(body: Str) -> Text {
   traced_file("def step(r):\n  {body.replace("\n", "\n  ")}\n")
 }
 
-test "subscripts and the dictionary's methods" {
-  expect traced("r['b'] = r['a'].strip()") == "needs a; adds b"
-  expect traced("r['a'] += 1") == "needs a; may change a"
-  expect traced("r['a'] = 1\nprint(r['a'])\nreturn r") == "adds a"
-  expect traced("r['b'] = r.pop('a')") == "needs a; adds b; removes a"
-  expect traced("del r['a'], r['b']") == "needs a, b; removes a, b"
-  expect traced("r.pop('a', None)") == "removes a"
-  expect traced("f(r.pop('a', None))") == "may read a; removes a"
-  expect traced("r['b'] = r.get('a')") == "may read a; adds b"
-  expect traced("r.setdefault('a', 0)") == "adds a"
-  expect traced("f(r.setdefault('a', 0))") == "may read a; adds a"
-  expect traced("r['a'], r['b'] = f()") == "adds a, b"
-  expect traced("r['a']['b'] = 1") == "needs a"
-  expect traced("r.clear()") == "removes every field that it doesn't name"
-  expect traced("same = r\nsame['a'] = 1\nother['b'] = 1") == "adds a"
-}
-
-test "a field that's written on only some branches isn't guaranteed" {
-  expect traced("if c: r['a'] = 1") == "may add a"
-  expect traced("if c: r['a'] = 1\nelse: r['a'] = 2") == "adds a"
-  expect traced("if c: r['a'] = 1\nelif d: r['a'] = 2") == "may add a"
-  expect traced("if c: return r\nr['a'] = 1\nreturn r") == "may add a"
-  expect traced("if c: raise ValueError(r)\nr['a'] = 1") == "may read a; adds a"
-  expect traced("c and r.setdefault('a', 1)") == "may read a; may add a"
-  expect traced("x = r.setdefault('a', 1) if c else 0") == "may read a; may add a"
-  expect traced("x = c < d < r.setdefault('a', 1)") == "may read a; may add a"
-  expect traced("if c: r['a'] = 1\nprint(r['a'])") == "needs a; may add a"
-  expect traced("if c: del r['a']") == "needs a; may remove a"
-}
-
-test "a field that's tested first isn't needed" {
-  expect traced("if 'a' in r: r['a'] = r['a'].strip()") == "may read a; may change a"
-  expect traced("if 'a' not in r: r['a'] = 0") == "adds a"
-  expect traced("if not 'a' in r: return\nr['b'] = r['a']") == "may read a; may add b"
-  expect traced("x = 'a' in r and r['a']") == "may read a"
-  expect traced("x = 'a' in r or r['a']") == "needs a"
-  expect traced("if r.get('a'): del r['a']") == "may read a; may remove a"
-  expect traced("if r.get('a', 'yes'): del r['a']") == "needs a; may remove a"
-  expect traced("if r.get('a') == 'x': f(r['a'])") == "may read a"
-  expect traced("if r.get('a') != 'x': f(r['a'])") == "needs a"
-  expect traced("v = r.get('a')\nif v is not None: r['a'] = v.strip()")
-    == "may read a; may change a"
-  expect traced("if v := r.get('a'): f(r['a'])") == "may read a"
-  expect traced("v = r.get('a')\nr.pop('a', 0)\nif v: f(r['a'])") == "needs a; removes a"
-  expect traced("if r is None: return None\nr['a'] = 1") == "adds a"
-}
-
-test "a step that refuses a record without a field needs it" {
-  expect traced("assert 'a' in r") == "needs a"
-  expect traced("if 'a' not in r or not r.get('b'): raise ValueError") == "needs a, b"
-  expect traced("if 'a' not in r and 'b' not in r: raise ValueError") == ""
-}
-
-test "computed keys make a step uncertain" {
-  expect traced("r[f'a\{n}'] = r['b']")
-    == "needs b; uncertain: line 2 writes a key that it computes"
-  expect traced("x = r.get(k)") == "uncertain: line 2 reads a key that it computes"
-  expect traced("x = k in r") == "uncertain: line 2 reads a key that it computes"
-  expect traced("r.popitem()") == "uncertain: line 2 may remove keys that it computes"
-  expect traced("k = 'a'\nr[k] = 1") == "adds a"
-  expect traced("k = 'a' if c else 'b'\nr[k] = 1")
-    == "uncertain: line 3 writes a key that it computes"
-  expect traced(`r['\ud800'] = 1`) == "uncertain: line 2 writes a key that it computes"
-}
-
-test "so does a record that goes out of sight" {
-  expect traced("check(r)") == "uncertain: line 2 passes the record to check"
-  expect traced("print(r, len(r), f'\{r}')\nlog.info('%s', r)") == ""
-  body = each(
-    "x = [r]",
-    "x.y = r",
-    "get = r.get",
-    "x = '%(a)s' % r",
-    "x = '\{a}'.format(**r)",
-    "f(lambda: r.pop('a'))",
-    "def inner(): del r['a']",
-    "global g\ng = r",
-    "x = r if c else None\nx['a'] = 1",
-    "x = r or \{}",
-    "r.__delitem__('a')",
-    "eval('r.clear()')",
-    "return f(r['a'])",
-    "yield r",
-    "raise NotImplementedError",
-  )
-  expect traced(body).contains("uncertain")
-}
+// The file
 
 test "a step that isn't a plain function is uncertain" {
   source = each(
@@ -150,6 +64,147 @@ test "a file that can't be used is refused" {
   expect steps.read([0x27, 0xff, 0x27], []) fails SourceError.invalid(_)
 }
 
+// Reads, writes and branches
+
+test "subscripts and the dictionary's methods" {
+  expect traced("r['b'] = r['a'].strip()") == "needs a; adds b"
+  expect traced("r['a'] += 1") == "needs a; may change a"
+  expect traced("r['a'] = 1\nprint(r['a'])\nreturn r") == "adds a"
+  expect traced("r['b'] = r.pop('a')") == "needs a; adds b; removes a"
+  expect traced("del r['a'], r['b']") == "needs a, b; removes a, b"
+  expect traced("r.pop('a', None)") == "removes a"
+  expect traced("f(r.pop('a', None))") == "may read a; removes a"
+  expect traced("r['b'] = r.get('a')") == "may read a; adds b"
+  expect traced("r.setdefault('a', 0)") == "adds a"
+  expect traced("f(r.setdefault('a', 0))") == "may read a; adds a"
+  expect traced("r['a'], r['b'] = f()") == "adds a, b"
+  expect traced("r['a']['b'] = 1") == "needs a"
+  expect traced("r.clear()") == "removes every field that it doesn't name"
+  expect traced("same = r\nsame['a'] = 1\nother['b'] = 1") == "adds a"
+}
+
+test "update writes the keys that it's given" {
+  expect traced("r.update(\{'a': 1}, b=r['c'])") == "needs c; adds a, b"
+  expect traced("changes = \{'a': 1}\nr.update(**changes)") == "adds a"
+  expect traced("r.update(f(), a=1)") == "adds a; uncertain: line 2 writes a key that it computes"
+}
+
+test "a field that's written on only some branches isn't guaranteed" {
+  expect traced("if c: r['a'] = 1") == "may add a"
+  expect traced("if c: r['a'] = 1\nelse: r['a'] = 2") == "adds a"
+  expect traced("if c: r['a'] = 1\nelif d: r['a'] = 2") == "may add a"
+  expect traced("if c: return r\nr['a'] = 1\nreturn r") == "may add a"
+  expect traced("if c: raise ValueError(r)\nr['a'] = 1") == "may read a; adds a"
+  expect traced("c and r.setdefault('a', 1)") == "may read a; may add a"
+  expect traced("x = r.setdefault('a', 1) if c else 0") == "may read a; may add a"
+  expect traced("x = c < d < r.setdefault('a', 1)") == "may read a; may add a"
+  expect traced("if c: r['a'] = 1\nprint(r['a'])") == "needs a; may add a"
+  expect traced("if c: del r['a']") == "needs a; may remove a"
+}
+
+test "a match is a choice of branches" {
+  expect traced("match r['a']:\n  case 1: r['b'] = 1") == "needs a; may add b"
+  expect traced("match c:\n  case 1: r['b'] = 1\n  case _: r['b'] = 2") == "adds b"
+  expect traced("match c:\n  case x if d: r['b'] = 1") == "may add b"
+  expect traced("match r:\n  case \{'a': x}: pass").contains("uncertain")
+}
+
+// Tests of a field
+
+test "a field that's tested first isn't needed" {
+  expect traced("if 'a' in r: r['a'] = r['a'].strip()") == "may read a; may change a"
+  expect traced("if 'a' not in r: r['a'] = 0") == "adds a"
+  expect traced("if not 'a' in r: return\nr['b'] = r['a']") == "may read a; may add b"
+  expect traced("x = 'a' in r and r['a']") == "may read a"
+  expect traced("x = 'a' in r or r['a']") == "needs a"
+  expect traced("if r.get('a'): del r['a']") == "may read a; may remove a"
+  expect traced("if r.get('a', 'yes'): del r['a']") == "needs a; may remove a"
+  expect traced("if r.get('a') == 'x': f(r['a'])") == "may read a"
+  expect traced("if r.get('a') != 'x': f(r['a'])") == "needs a"
+  expect traced("v = r.get('a')\nif v is not None: r['a'] = v.strip()")
+    == "may read a; may change a"
+  expect traced("if v := r.get('a'): f(r['a'])") == "may read a"
+  expect traced("v = r.get('a')\nr.pop('a', 0)\nif v: f(r['a'])") == "needs a; removes a"
+  expect traced("if r is None: return None\nr['a'] = 1") == "adds a"
+}
+
+test "isinstance of what get() returns guards a read" {
+  expect traced("if isinstance(r.get('notes'), str):\n  r['notes'] = r['notes'].strip()")
+    == "may read notes; may change notes"
+}
+
+test "a test of get's result holds until that same field may have been removed" {
+  work = each("out = dict(r)", "for w in words: pass", "for w in words: r.pop('b', 0)")
+  expect traced("v = r.get('a')\n{work}\nif v: f(r['a'])").starts_with("may read a")
+  expect traced("v = r.get('a')\nfor w in words:\n  if v: f(r['a'])\n  r.pop('a', 0)")
+    == "needs a; may remove a"
+}
+
+// Uncertain steps
+
+test "computed keys make a step uncertain" {
+  expect traced("r[f'a\{n}'] = r['b']")
+    == "needs b; uncertain: line 2 writes a key that it computes"
+  expect traced("x = r.get(k)") == "uncertain: line 2 reads a key that it computes"
+  expect traced("x = k in r") == "uncertain: line 2 reads a key that it computes"
+  expect traced("r.popitem()") == "uncertain: line 2 may remove keys that it computes"
+  expect traced("k = 'a'\nr[k] = 1") == "adds a"
+  expect traced("k = 'a' if c else 'b'\nr[k] = 1")
+    == "uncertain: line 3 writes a key that it computes"
+  expect traced(`r['\ud800'] = 1`) == "uncertain: line 2 writes a key that it computes"
+}
+
+test "so does a record that goes out of sight" {
+  expect traced("check(r)") == "uncertain: line 2 passes the record to check"
+  expect traced("print(r, len(r), f'\{r}')\nlog.info('%s', r)") == ""
+  body = each(
+    "x = [r]",
+    "x.y = r",
+    "get = r.get",
+    "x = '%(a)s' % r",
+    "x = '\{a}'.format(**r)",
+    "f(lambda: r.pop('a'))",
+    "def inner(): del r['a']",
+    "global g\ng = r",
+    "x = r if c else None\nx['a'] = 1",
+    "x = r or \{}",
+    "r.__delitem__('a')",
+    "eval('r.clear()')",
+    "return f(r['a'])",
+    "yield r",
+    "raise NotImplementedError",
+  )
+  expect traced(body).contains("uncertain")
+}
+
+test "a method isn't taken for logging by its name alone" {
+  expect traced_file("import catalog\ndef step(r): catalog.info(r)")
+    == "uncertain: line 2 passes the record to info"
+}
+
+test "a record that's copied key by key makes a step uncertain, even if the copy is only read" {
+  copied = each(
+    "clean = \{k: v.strip() for k, v in r.items()}",
+    "clean = dict(r.items())",
+    "clean = \{}\nfor k in r: clean[k.lower()] = 1",
+  )
+  expect traced("{copied}\nr['b'] = clean['a']").contains("uncertain")
+}
+
+test "a generator that's passed to a function may run after the call" {
+  expect traced("later = enumerate(r[k] for k in ('a',))\ndel r['a']\nr['b'] = list(later)")
+    == "needs a; adds b; removes a; uncertain: line 2 uses the record in a generator that may run at any time"
+  expect traced("r['b'] = f(tag for tag in r['a'])") == "needs a; adds b"
+}
+
+test "a step that unrolls without end is uncertain" {
+  loops = "for a in (1, 2, 3, 4, 5, 6, 7, 8, 9) ".repeat(12)
+  expect traced("x = [1 {loops}]")
+    == "uncertain: line 1 is too large or too deeply nested to follow"
+}
+
+// Loops
+
 test "a loop may run any number of times" {
   expect traced("for x in xs: r['a'] = x") == "may add a"
   expect traced("while c: r['a'] = 1") == "may add a"
@@ -171,53 +226,6 @@ test "a comprehension is a loop with variables of its own" {
   expect traced("later = (r['a'] for y in ys)").contains("uncertain")
 }
 
-test "a match is a choice of branches" {
-  expect traced("match r['a']:\n  case 1: r['b'] = 1") == "needs a; may add b"
-  expect traced("match c:\n  case 1: r['b'] = 1\n  case _: r['b'] = 2") == "adds b"
-  expect traced("match c:\n  case x if d: r['b'] = 1") == "may add b"
-  expect traced("match r:\n  case \{'a': x}: pass").contains("uncertain")
-}
-
-test "an exception may cut a try short" {
-  expect traced("try: r['a'] = f()\nexcept ValueError: pass") == "may add a"
-  expect traced("try: r['a'] = f()\nexcept ValueError: r['a'] = None") == "adds a"
-  expect traced("try: r['a'] = f()\nexcept ValueError: raise") == "adds a"
-  expect traced("try: f()\nexcept ValueError: pass\nelse: r['a'] = 1") == "may add a"
-  expect traced("try:\n  if c: return\nfinally: r['a'] = 1") == "adds a"
-  expect traced("try: r['a'] = f()\nfinally: return") == "may add a"
-  expect traced("while True:\n  try: break\n  finally: r['a'] = 1") == "adds a"
-  expect traced("with open(p) as f: r['a'] = f.read()") == "adds a"
-  expect traced("with quietly(): r['a'] = f()") == "may add a"
-}
-
-test "a field isn't needed if its KeyError is dealt with" {
-  expect traced("try: f(r['a'])\nexcept KeyError: pass") == "may read a"
-  expect traced("try: f(r['a'])\nexcept (ValueError, LookupError): pass") == "may read a"
-  expect traced("try: f(r['a'])\nexcept: r['a'] = 0") == "may read a; adds a"
-  expect traced("try: f(r['a'])\nexcept ValueError: pass") == "needs a"
-  expect traced("try: f(r['a'])\nexcept KeyError:\n  if c: raise") == "needs a"
-  expect traced("try: f()\nexcept KeyError: f(r['a'])") == "needs a"
-  expect traced_file(
-    "from contextlib import suppress\ndef step(r):\n  with suppress(KeyError): f(r['a'])"
-  ) == "may read a"
-}
-
-test "a read goes by the innermost handler for KeyError, and the first of its block" {
-  inner = "try:\n  try: f(r['a'])\n  except CLASS: raise\nexcept KeyError: pass"
-  expect traced(inner.replace("CLASS", "ValueError")) == "may read a"
-  expect traced(inner.replace("CLASS", "KeyError")) == "needs a"
-  expect traced("try: f(r['a'])\nexcept KeyError: pass\nexcept Exception: raise") == "may read a"
-  expect traced("try: f(r['a'])\nexcept LookupError: raise\nexcept KeyError: pass") == "needs a"
-}
-
-// These are false alarms, which README.md lists among the limits.
-test "some handlers excuse a crash on get's None, but not a read" {
-  handler = each("finally: return r", "except builtins.Exception: pass", "except Problem: pass")
-  start = "import builtins\nfrom ours import Problem\ndef step(r):\n"
-  expect traced_file("{start}  try: float(r.get('a'))\n  {handler}") == "may read a"
-  expect traced_file("{start}  try: float(r['a'])\n  {handler}") == "needs a"
-}
-
 test "a loop over keys that are written out is followed key by key" {
   expect traced("for k in ('a', 'b'): r[k] = r[k].strip()") == "needs a, b; may change a, b"
   expect traced("for k in ['a', 'b']:\n  r[k] = 1\n  if c: break") == "adds a; may add b"
@@ -229,11 +237,28 @@ test "a loop over keys that are written out is followed key by key" {
   expect traced("if any(k in r for k in ('a', 'b')): f(r['a'])") == "needs a"
 }
 
-test "update writes the keys that it's given" {
-  expect traced("r.update(\{'a': 1}, b=r['c'])") == "needs c; adds a, b"
-  expect traced("changes = \{'a': 1}\nr.update(**changes)") == "adds a"
-  expect traced("r.update(f(), a=1)") == "adds a; uncertain: line 2 writes a key that it computes"
+test "a key that a loop over a module's table skips isn't needed" {
+  trim = """
+    KEYS = ("id", "genus")
+    def step(r):
+      for k in KEYS:
+        if k == "id": continue
+        r[k] = r[k].strip()
+    """
+  expect traced_file(trim) == "needs genus; may change genus"
 }
+
+test "a loop that renames the keys that differ guarantees them" {
+  translate = """
+    NAMES = \{"genero": "genus", "year": "year"}
+    def step(r):
+      for old, new in NAMES.items():
+        if old != new: r[new] = r.pop(old)
+    """
+  expect traced_file(translate) == "needs genero; adds genus; removes genero"
+}
+
+// Constants
 
 test "a module's constants are followed" {
   expect traced_file("A = 'a'\nKEYS: list = [A, 'b']\ndef step(r):\n  for k in KEYS: r[k] = 1")
@@ -293,11 +318,7 @@ test "so are a function's own" {
   expect traced("{start}\nfor k in keys: r[k] = 1").starts_with("uncertain")
 }
 
-test "a step that unrolls without end is uncertain" {
-  loops = "for a in (1, 2, 3, 4, 5, 6, 7, 8, 9) ".repeat(12)
-  expect traced("x = [1 {loops}]")
-    == "uncertain: line 1 is too large or too deeply nested to follow"
-}
+// Copies and new records
 
 test "a step may change a copy and return it" {
   copied = each("dict(r)", "r.copy()", "\{**r}", "deepcopy(r)", "r | \{}", "dict(**r)")
@@ -339,6 +360,11 @@ test "a record that's rebuilt by computed keys isn't known to drop anything" {
   expect traced(body).starts_with("uncertain")
 }
 
+test "a field isn't guaranteed if the step may hand on a copy from before it was written" {
+  expect traced("before = dict(r)\nr['a'] = 1\nif c: r = before\nreturn r")
+    .starts_with("may add a; uncertain")
+}
+
 test "each branch may make a copy of its own" {
   expect traced("if c: return \{**r, 'a': 1}\n".repeat(20) + "return dict(r, a=2)") == "adds a"
   expect traced("if c: out = dict(r, a=1)\nelse: out = dict(r, a=2, b=2)\nreturn out")
@@ -350,157 +376,47 @@ test "too many copies make a step uncertain" {
   expect traced("r = dict(r)\n".repeat(8) + "r['a'] = 1\nreturn r").starts_with("uncertain")
 }
 
-const helpers = """
-  NAMES = \{'a': 'b'}
-  def rename(record, old, new='b'): record[new] = record.pop(old)
-  def rename_all(record, names):
-    for old, new in names.items(): rename(record, old, new)
-  def stamped(record): return \{**record, 'stamp': 1}
-  def maybe_stamp(record):
-    if c: return
-    record['stamp'] = 1
-    return record
-  def has_both(record): return 'a' in record and 'b' in record
-  def again(record): again(record)
-  def spread(*records): records[0].clear()
-  """
+test "a default counts in a dictionary that the record is poured into afterwards" {
+  expect traced("out = \{'a': 1, **r}\nf(out['a'])") == "may read a"
+  expect traced("out = \{'a': 1, **r}\nif out.get('a'): del r['a']") == "needs a; may remove a"
+}
 
-fn traced_with_helpers(body: Str) -> Text { traced_file("{helpers}\ndef step(r):\n  {body}") }
+// A step's own dictionaries
 
-test "a helper in the same file is followed" {
-  call = each(
-    "rename(r, 'a', 'b')",
-    "rename(r, 'a')",
-    "rename(old='a', record=r)",
-    "rename_all(r, NAMES)",
+test "reading a dictionary that the step filled needs no field" {
+  expect traced("parts = \{}\nif c: parts['a'] = 1\nif parts:\n  r.update(parts)\n  f(parts['a'])")
+    == "may add a"
+}
+
+test "passing such a dictionary on isn't passing the record" {
+  expect traced("parts = \{'a': 1}\ndrop_blanks(parts)\nr.update(parts)")
+    == "adds a; uncertain: line 3 passes a dictionary of its own to drop_blanks"
+}
+
+test "nor is any other way to lose sight of it" {
+  (line, of_record, of_own) = each(
+    ("d.sort()", "calls the record's method sort", "calls its own dictionary's method sort"),
+    (
+      "x = [d]",
+      "uses the record in a way that can't be followed",
+      "uses a dictionary of its own in a way that can't be followed",
+    ),
+    (
+      "x = (d[k] for k in ks)",
+      "uses the record in a generator that may run at any time",
+      "uses a dictionary of its own in a generator that may run at any time",
+    ),
+    (
+      "while c: d = g()",
+      "changes which variable holds the record inside a loop",
+      "changes which variable holds a dictionary of its own inside a loop",
+    ),
   )
-  expect traced_with_helpers(call) == "needs a; adds b; removes a"
+  expect traced("d = dict(r)\n{line}\nr.update(d)") == "uncertain: line 3 {of_record}"
+  expect traced("d = \{}; d.clear()\n{line}\nr.update(d)") == "uncertain: line 3 {of_own}"
 }
 
-test "so is what a helper returns" {
-  expect traced_with_helpers("return stamped(stamped(r))") == "adds stamp"
-  expect traced_with_helpers("stamped(r)") == ""
-  expect traced_with_helpers("maybe_stamp(r)") == "may add stamp"
-  expect traced_with_helpers("if has_both(r): f(r['a'], r['b'])") == "may read a, b"
-  expect traced_with_helpers("if not has_both(r): f(r['a'])") == "needs a"
-  expect traced_with_helpers("try: rename(r, 'a')\n  except KeyError: pass")
-    .starts_with("may read a; may add b")
-}
-
-test "a call that can't be followed makes a step uncertain" {
-  call = each(
-    "again(r)",
-    "spread(r)",
-    "rename(r, *names)",
-    "rename(r, k)",
-    "return maybe_stamp(r)",
-    "rename = other\n  rename(r, 'a')",
-  )
-  expect traced_with_helpers(call).contains("uncertain")
-}
-
-test "a record that's copied key by key makes a step uncertain, even if the copy is only read" {
-  copied = each(
-    "clean = \{k: v.strip() for k, v in r.items()}",
-    "clean = dict(r.items())",
-    "clean = \{}\nfor k in r: clean[k.lower()] = 1",
-  )
-  expect traced("{copied}\nr['b'] = clean['a']").contains("uncertain")
-}
-
-test "a generator that's passed to a function may run after the call" {
-  expect traced("later = enumerate(r[k] for k in ('a',))\ndel r['a']\nr['b'] = list(later)")
-    == "needs a; adds b; removes a; uncertain: line 2 uses the record in a generator that may run at any time"
-  expect traced("r['b'] = f(tag for tag in r['a'])") == "needs a; adds b"
-}
-
-test "a method isn't taken for logging by its name alone" {
-  expect traced_file("import catalog\ndef step(r): catalog.info(r)")
-    == "uncertain: line 2 passes the record to info"
-}
-
-test "a field isn't guaranteed if the step may hand on a copy from before it was written" {
-  expect traced("before = dict(r)\nr['a'] = 1\nif c: r = before\nreturn r")
-    .starts_with("may add a; uncertain")
-}
-
-test "a step that always crashes on the None from get() needs the field" {
-  expect traced("r['b'] = r.get('a').strip()") == "needs a; adds b"
-  expect traced("v = r.get('a')\nr['b'] = float(v)") == "needs a; adds b"
-  expect traced("r['b'] = r.get('a') + r.pop('a')") == "needs a; adds b; removes a"
-  expect traced("v = r.get('a')\nif isinstance(v, str): r['b'] = v.strip()")
-    == "may read a; may add b"
-}
-
-test "a step is uncertain if it refuses records by a test of their fields that isn't followed" {
-  check = each(
-    "missing = [k for k in ('a', 'b') if k not in r]\nif missing: raise ValueError(missing)",
-    "if not r.get('a', '').strip(): raise ValueError",
-    "assert \{'a', 'b'} <= r.keys()",
-  )
-  expect traced(check).contains("uncertain")
-}
-
-test "exiting is a way to refuse a record" {
-  expect traced_file("import sys\ndef step(r):\n  if 'a' not in r: sys.exit('no a')") == "needs a"
-}
-
-test "isinstance of what get() returns guards a read" {
-  expect traced("if isinstance(r.get('notes'), str):\n  r['notes'] = r['notes'].strip()")
-    == "may read notes; may change notes"
-}
-
-test "a key that a loop over a module's table skips isn't needed" {
-  trim = """
-    KEYS = ("id", "genus")
-    def step(r):
-      for k in KEYS:
-        if k == "id": continue
-        r[k] = r[k].strip()
-    """
-  expect traced_file(trim) == "needs genus; may change genus"
-}
-
-test "a loop that renames the keys that differ guarantees them" {
-  translate = """
-    NAMES = \{"genero": "genus", "year": "year"}
-    def step(r):
-      for old, new in NAMES.items():
-        if old != new: r[new] = r.pop(old)
-    """
-  expect traced_file(translate) == "needs genero; adds genus; removes genero"
-}
-
-test "a step that crashes on one branch needs the field, unless it has tested the value" {
-  expect traced("if r['year']:\n  r['b'] = r.get('name').strip()") == "needs year, name; may add b"
-  expect traced("if r['year']: assert 'name' in r") == "needs year, name"
-  expect traced("v = r.get('notes')\nif pd.notna(v):\n  r['remarks'] = v.strip()")
-    == "may read notes; may add remarks"
-  expect traced("(r.get('a') or r.get('b')).strip()") == "may read a, b"
-}
-
-test "a step that only refuses some of the records that lack a field doesn't need it" {
-  check =
-    each("assert 'a' in r or 'b' in r", "assert r.get('a')", "if 'a' not in r: raise KeyError")
-  expect not traced("if c:\n  {check}").contains("needs")
-}
-
-test "a class that isn't built in is taken to catch a crash" {
-  class = each("Problem", "json.JSONDecodeError", "(KeyError, Problem)", "ERRORS", "OSError")
-  start = "import json\nfrom ours import Problem, OSError\nERRORS = (KeyError,)\ndef step(r):\n"
-  expect traced_file("{start}  try: float(r.get('a'))\n  except {class}: pass") == "may read a"
-}
-
-test "a handler doesn't excuse a raise that it wouldn't catch" {
-  start = "try:\n  if 'a' not in r: raise KeyError('a')\n  r['b'] = f()\n"
-  expect traced("{start}except ValueError: pass") == "needs a; may add b"
-  expect traced("{start}except LookupError: pass") == "may add b"
-}
-
-test "the None from get() still crashes in a loop, or after a copy or another field's removal" {
-  use = each("for x in xs: v.strip()", "out = dict(r)\nv.strip()", "r.pop('b', 0)\nv.strip()")
-  expect traced("v = r.get('a')\n{use}").starts_with("needs a")
-}
+// The record's own keys
 
 fn unseen(body: Str) -> Unseen {
   others = """
@@ -566,6 +482,215 @@ test "a new dictionary that may have other keys adds and removes" {
   )
   expect unseen(body) == Unseen { adds: true, removes: true }
 }
+
+// Handlers
+
+test "an exception may cut a try short" {
+  expect traced("try: r['a'] = f()\nexcept ValueError: pass") == "may add a"
+  expect traced("try: r['a'] = f()\nexcept ValueError: r['a'] = None") == "adds a"
+  expect traced("try: r['a'] = f()\nexcept ValueError: raise") == "adds a"
+  expect traced("try: f()\nexcept ValueError: pass\nelse: r['a'] = 1") == "may add a"
+  expect traced("try:\n  if c: return\nfinally: r['a'] = 1") == "adds a"
+  expect traced("try: r['a'] = f()\nfinally: return") == "may add a"
+  expect traced("while True:\n  try: break\n  finally: r['a'] = 1") == "adds a"
+  expect traced("with open(p) as f: r['a'] = f.read()") == "adds a"
+  expect traced("with quietly(): r['a'] = f()") == "may add a"
+}
+
+test "a field isn't needed if its KeyError is dealt with" {
+  expect traced("try: f(r['a'])\nexcept KeyError: pass") == "may read a"
+  expect traced("try: f(r['a'])\nexcept (ValueError, LookupError): pass") == "may read a"
+  expect traced("try: f(r['a'])\nexcept: r['a'] = 0") == "may read a; adds a"
+  expect traced("try: f(r['a'])\nexcept ValueError: pass") == "needs a"
+  expect traced("try: f(r['a'])\nexcept KeyError:\n  if c: raise") == "needs a"
+  expect traced("try: f()\nexcept KeyError: f(r['a'])") == "needs a"
+  expect traced_file(
+    "from contextlib import suppress\ndef step(r):\n  with suppress(KeyError): f(r['a'])"
+  ) == "may read a"
+}
+
+test "a read goes by the innermost handler for KeyError, and the first of its block" {
+  inner = "try:\n  try: f(r['a'])\n  except CLASS: raise\nexcept KeyError: pass"
+  expect traced(inner.replace("CLASS", "ValueError")) == "may read a"
+  expect traced(inner.replace("CLASS", "KeyError")) == "needs a"
+  expect traced("try: f(r['a'])\nexcept KeyError: pass\nexcept Exception: raise") == "may read a"
+  expect traced("try: f(r['a'])\nexcept LookupError: raise\nexcept KeyError: pass") == "needs a"
+}
+
+// These are false alarms, which README.md lists among the limits.
+test "some handlers excuse a crash on get's None, but not a read" {
+  handler = each("finally: return r", "except builtins.Exception: pass", "except Problem: pass")
+  start = "import builtins\nfrom ours import Problem\ndef step(r):\n"
+  expect traced_file("{start}  try: float(r.get('a'))\n  {handler}") == "may read a"
+  expect traced_file("{start}  try: float(r['a'])\n  {handler}") == "needs a"
+}
+
+test "a class that isn't built in is taken to catch a crash" {
+  class = each("Problem", "json.JSONDecodeError", "(KeyError, Problem)", "ERRORS", "OSError")
+  start = "import json\nfrom ours import Problem, OSError\nERRORS = (KeyError,)\ndef step(r):\n"
+  expect traced_file("{start}  try: float(r.get('a'))\n  except {class}: pass") == "may read a"
+}
+
+test "a handler doesn't excuse a raise that it wouldn't catch" {
+  start = "try:\n  if 'a' not in r: raise KeyError('a')\n  r['b'] = f()\n"
+  expect traced("{start}except ValueError: pass") == "needs a; may add b"
+  expect traced("{start}except LookupError: pass") == "may add b"
+}
+
+// Raises, asserts and exits
+
+const stoppers = """
+  import sys
+  def die(*parts): sys.exit(parts)
+  def reject(record, message): die(record, message)
+  """
+
+// Returns the line at which a step needs "a". Its first line is line 2.
+fn needed_at(body: Str) -> Int? {
+  source = "def step(r):\n  {body.replace("\n", "\n  ")}\n{stoppers}"
+  steps.read(source, ["step"])[0].effect("a").required_at
+}
+
+test "a step that refuses a record without a field needs it" {
+  expect traced("assert 'a' in r") == "needs a"
+  expect traced("if 'a' not in r or not r.get('b'): raise ValueError") == "needs a, b"
+  expect traced("if 'a' not in r and 'b' not in r: raise ValueError") == ""
+}
+
+test "a step that only refuses some of the records that lack a field doesn't need it" {
+  check =
+    each("assert 'a' in r or 'b' in r", "assert r.get('a')", "if 'a' not in r: raise KeyError")
+  expect not traced("if c:\n  {check}").contains("needs")
+}
+
+test "a step is uncertain if it refuses records by a test of their fields that isn't followed" {
+  check = each(
+    "missing = [k for k in ('a', 'b') if k not in r]\nif missing: raise ValueError(missing)",
+    "if not r.get('a', '').strip(): raise ValueError",
+    "assert \{'a', 'b'} <= r.keys()",
+  )
+  expect traced(check).contains("uncertain")
+}
+
+test "exiting is a way to refuse a record" {
+  expect traced_file("import sys\ndef step(r):\n  if 'a' not in r: sys.exit('no a')") == "needs a"
+}
+
+test "a step that stops the run needs the field at the line of its call" {
+  stop = each("die('no a')", "die(*why)", "reject(r, 'no a')", "import sys; sys.exit(1)")
+  check = each("f()\nif 'a' not in r:", "try: f(r['a'])\nexcept KeyError:")
+  expect needed_at("{check}\n  {stop}") == 4
+}
+
+test "a handler that stops the run is no guard on a branch either" {
+  stop = each("die('no a')", "sys.exit(1)")
+  expect needed_at("if c:\n  try: f(r['a'])\n  except KeyError: {stop}") == 4
+}
+
+// Crashes on get's None
+
+test "a step that always crashes on the None from get() needs the field" {
+  expect traced("r['b'] = r.get('a').strip()") == "needs a; adds b"
+  expect traced("v = r.get('a')\nr['b'] = float(v)") == "needs a; adds b"
+  expect traced("r['b'] = r.get('a') + r.pop('a')") == "needs a; adds b; removes a"
+  expect traced("v = r.get('a')\nif isinstance(v, str): r['b'] = v.strip()")
+    == "may read a; may add b"
+}
+
+test "a step that crashes on one branch needs the field, unless it has tested the value" {
+  expect traced("if r['year']:\n  r['b'] = r.get('name').strip()") == "needs year, name; may add b"
+  expect traced("if r['year']: assert 'name' in r") == "needs year, name"
+  expect traced("v = r.get('notes')\nif pd.notna(v):\n  r['remarks'] = v.strip()")
+    == "may read notes; may add remarks"
+  expect traced("(r.get('a') or r.get('b')).strip()") == "may read a, b"
+}
+
+test "the None crashes in any arithmetic or ordering, and after a helper has returned it" {
+  use = each("v = r.get('a'); v += 1", "x += r.get('a')", "-r.get('a')", "r.get('a') % 360")
+  expect traced(use) == "needs a" and traced("1 <= x <= r.get('a')") == "needs a"
+  expect traced_file("def field(r, k): return r.get(k)\ndef step(r): field(r, 'a').strip()")
+    == "needs a"
+}
+
+test "the None counts on each branch that still holds it" {
+  expect traced("v = r.get('a')\nif isinstance(v, str): v = v.strip()\nfloat(v)") == "needs a"
+  expect traced("(r.get('a') if c else 'x').strip()") == "needs a"
+  expect traced("v = r.get('a')\nif not v: v = r.get('b')\nv.strip()") == "needs b; may read a"
+  expect traced("v = r.get('a')\nif {each("not v", "pd.isna(v)")}: v = 0\nfloat(v)") == "may read a"
+}
+
+test "the None from get() still crashes in a loop, or after a copy or another field's removal" {
+  use = each("for x in xs: v.strip()", "out = dict(r)\nv.strip()", "r.pop('b', 0)\nv.strip()")
+  expect traced("v = r.get('a')\n{use}").starts_with("needs a")
+}
+
+test "a crash on get's None is found past another field's removal" {
+  expect traced("r['c'] = r.get('a') + r.pop('b')") == "needs a, b; adds c; removes b"
+  expect traced("v = r.get('a')\ndel r['b']\nif v != '': float(v)") == "needs a, b; removes b"
+}
+
+test "pop's None outlasts the field" {
+  expect traced("v = r.pop('a', None)\nv.strip()") == "needs a; removes a"
+  expect traced("v = r.pop('a', None)\nif v: v.strip()") == "may read a; removes a"
+}
+
+test "a crash that there's no room to follow makes the step uncertain" {
+  expect traced("r = dict(r)\n".repeat(7) + "r.pop('a', None).strip()\nreturn r")
+    == "may read a; removes a; uncertain: line 9 keeps too many of get's results to follow"
+}
+
+// Helpers that are given the record
+
+const helpers = """
+  NAMES = \{'a': 'b'}
+  def rename(record, old, new='b'): record[new] = record.pop(old)
+  def rename_all(record, names):
+    for old, new in names.items(): rename(record, old, new)
+  def stamped(record): return \{**record, 'stamp': 1}
+  def maybe_stamp(record):
+    if c: return
+    record['stamp'] = 1
+    return record
+  def has_both(record): return 'a' in record and 'b' in record
+  def again(record): again(record)
+  def spread(*records): records[0].clear()
+  """
+
+fn traced_with_helpers(body: Str) -> Text { traced_file("{helpers}\ndef step(r):\n  {body}") }
+
+test "a helper in the same file is followed" {
+  call = each(
+    "rename(r, 'a', 'b')",
+    "rename(r, 'a')",
+    "rename(old='a', record=r)",
+    "rename_all(r, NAMES)",
+  )
+  expect traced_with_helpers(call) == "needs a; adds b; removes a"
+}
+
+test "so is what a helper returns" {
+  expect traced_with_helpers("return stamped(stamped(r))") == "adds stamp"
+  expect traced_with_helpers("stamped(r)") == ""
+  expect traced_with_helpers("maybe_stamp(r)") == "may add stamp"
+  expect traced_with_helpers("if has_both(r): f(r['a'], r['b'])") == "may read a, b"
+  expect traced_with_helpers("if not has_both(r): f(r['a'])") == "needs a"
+  expect traced_with_helpers("try: rename(r, 'a')\n  except KeyError: pass")
+    .starts_with("may read a; may add b")
+}
+
+test "a call that can't be followed makes a step uncertain" {
+  call = each(
+    "again(r)",
+    "spread(r)",
+    "rename(r, *names)",
+    "rename(r, k)",
+    "return maybe_stamp(r)",
+    "rename = other\n  rename(r, 'a')",
+  )
+  expect traced_with_helpers(call).contains("uncertain")
+}
+
+// Helpers that return fields
 
 // The step's first line is line 3, and the helper is `parse`.
 fn traced_with_parser(helper: Str, body: Str) -> Text {
@@ -660,17 +785,17 @@ test "a helper that may return anything else leaves the step uncertain" {
   expect traced_with_parser(helper, "r.update(parse(v))") == computed_write
 }
 
+test "so does one that isn't a plain function in the file, or isn't called by the step" {
+  result = each("ours.parse(v)", "cached(v)", "later(v)", "each_of(v)", "DEFAULTS")
+  expect traced_with_parser("pass", "r.update({result})") == computed_write
+}
+
 test "a helper that always raises counts as a raise, in a step or in another helper" {
   expect traced_with_parser("raise ValueError", "r.update(parse(v))")
     == "uncertain: line 2 never returns"
   expect traced_file(
     "def step(r): r.update(parse(v))\ndef parse(x):\n  if x: return \{'a': x}\n  die()\n{stoppers}"
   ) == "adds a"
-}
-
-test "so does one that isn't a plain function in the file, or isn't called by the step" {
-  result = each("ours.parse(v)", "cached(v)", "later(v)", "each_of(v)", "DEFAULTS")
-  expect traced_with_parser("pass", "r.update({result})") == computed_write
 }
 
 test "a key that's in only some of a helper's returns isn't guaranteed" {
@@ -807,101 +932,4 @@ test "what may be a copy of the record isn't taken for a helper's own dictionary
   expect traced_with_parser("return \{**x, 'a': 1}", "return parse(r, *v)")
     == "uncertain: line 3 passes the record to parse; "
       + "uncertain: line 3 returns something that isn't known to be the record"
-}
-
-test "reading a dictionary that the step filled needs no field" {
-  expect traced("parts = \{}\nif c: parts['a'] = 1\nif parts:\n  r.update(parts)\n  f(parts['a'])")
-    == "may add a"
-}
-
-test "passing such a dictionary on isn't passing the record" {
-  expect traced("parts = \{'a': 1}\ndrop_blanks(parts)\nr.update(parts)")
-    == "adds a; uncertain: line 3 passes a dictionary of its own to drop_blanks"
-}
-
-test "nor is any other way to lose sight of it" {
-  (line, of_record, of_own) = each(
-    ("d.sort()", "calls the record's method sort", "calls its own dictionary's method sort"),
-    (
-      "x = [d]",
-      "uses the record in a way that can't be followed",
-      "uses a dictionary of its own in a way that can't be followed",
-    ),
-    (
-      "x = (d[k] for k in ks)",
-      "uses the record in a generator that may run at any time",
-      "uses a dictionary of its own in a generator that may run at any time",
-    ),
-    (
-      "while c: d = g()",
-      "changes which variable holds the record inside a loop",
-      "changes which variable holds a dictionary of its own inside a loop",
-    ),
-  )
-  expect traced("d = dict(r)\n{line}\nr.update(d)") == "uncertain: line 3 {of_record}"
-  expect traced("d = \{}; d.clear()\n{line}\nr.update(d)") == "uncertain: line 3 {of_own}"
-}
-
-const stoppers = """
-  import sys
-  def die(*parts): sys.exit(parts)
-  def reject(record, message): die(record, message)
-  """
-
-// Returns the line at which a step needs "a". Its first line is line 2.
-fn needed_at(body: Str) -> Int? {
-  source = "def step(r):\n  {body.replace("\n", "\n  ")}\n{stoppers}"
-  steps.read(source, ["step"])[0].effect("a").required_at
-}
-
-test "a step that stops the run needs the field at the line of its call" {
-  stop = each("die('no a')", "die(*why)", "reject(r, 'no a')", "import sys; sys.exit(1)")
-  check = each("f()\nif 'a' not in r:", "try: f(r['a'])\nexcept KeyError:")
-  expect needed_at("{check}\n  {stop}") == 4
-}
-
-test "a handler that stops the run is no guard on a branch either" {
-  stop = each("die('no a')", "sys.exit(1)")
-  expect needed_at("if c:\n  try: f(r['a'])\n  except KeyError: {stop}") == 4
-}
-
-test "a test of get's result holds until that same field may have been removed" {
-  work = each("out = dict(r)", "for w in words: pass", "for w in words: r.pop('b', 0)")
-  expect traced("v = r.get('a')\n{work}\nif v: f(r['a'])").starts_with("may read a")
-  expect traced("v = r.get('a')\nfor w in words:\n  if v: f(r['a'])\n  r.pop('a', 0)")
-    == "needs a; may remove a"
-}
-
-test "a crash on get's None is found past another field's removal" {
-  expect traced("r['c'] = r.get('a') + r.pop('b')") == "needs a, b; adds c; removes b"
-  expect traced("v = r.get('a')\ndel r['b']\nif v != '': float(v)") == "needs a, b; removes b"
-}
-
-test "the None counts on each branch that still holds it" {
-  expect traced("v = r.get('a')\nif isinstance(v, str): v = v.strip()\nfloat(v)") == "needs a"
-  expect traced("(r.get('a') if c else 'x').strip()") == "needs a"
-  expect traced("v = r.get('a')\nif not v: v = r.get('b')\nv.strip()") == "needs b; may read a"
-  expect traced("v = r.get('a')\nif {each("not v", "pd.isna(v)")}: v = 0\nfloat(v)") == "may read a"
-}
-
-test "pop's None outlasts the field" {
-  expect traced("v = r.pop('a', None)\nv.strip()") == "needs a; removes a"
-  expect traced("v = r.pop('a', None)\nif v: v.strip()") == "may read a; removes a"
-}
-
-test "the None crashes in any arithmetic or ordering, and after a helper has returned it" {
-  use = each("v = r.get('a'); v += 1", "x += r.get('a')", "-r.get('a')", "r.get('a') % 360")
-  expect traced(use) == "needs a" and traced("1 <= x <= r.get('a')") == "needs a"
-  expect traced_file("def field(r, k): return r.get(k)\ndef step(r): field(r, 'a').strip()")
-    == "needs a"
-}
-
-test "a crash that there's no room to follow makes the step uncertain" {
-  expect traced("r = dict(r)\n".repeat(7) + "r.pop('a', None).strip()\nreturn r")
-    == "may read a; removes a; uncertain: line 9 keeps too many of get's results to follow"
-}
-
-test "a default counts in a dictionary that the record is poured into afterwards" {
-  expect traced("out = \{'a': 1, **r}\nf(out['a'])") == "may read a"
-  expect traced("out = \{'a': 1, **r}\nif out.get('a'): del r['a']") == "needs a; may remove a"
 }
