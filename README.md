@@ -1,24 +1,41 @@
 # Specimen Field Tracer
-Works out which record fields each cleaning step needs, adds and removes. It reports missing fields,
-likely misspellings and values that are overwritten unread, and proposes a new order when moving a
-step would supply a missing field. The steps are parsed with Python's `ast` module, and never run.
+This command is for the curator of a biodiversity database who passes specimen records through dozens of small Python
+cleaning functions, or steps. Before you load a new collection, it tells you whether your steps will find the fields
+that they need.
+
+It works out which fields each step needs, adds and removes. It reports missing fields, likely misspellings and values that
+are overwritten unread, and proposes a new order when moving a step would supply a missing field. Your steps are only
+parsed, and never run.
 
 ## Running it
-Building needs Python 3.11 or later, and a C compiler. Keep the folder `main.foreign` beside the program.
+To build it, you need Stet, Python 3.11 or later, and a C compiler. If you move the program, keep the folder
+`main.foreign` beside it. These commands build it, and trace an example that has three mistakes:
 
     stet build
     tmp/main example/cleaning.py example/order.txt example/collection.csv
 
-The three files are:
-1. **The functions,** in one Python file. A step's first parameter is the record. It may change the
-   record in place, or return it, a copy or a new dictionary.
-2. **Their order,** with a function's name on each line. A `#` starts a comment, so a proposed order
-   can be pasted in as it's printed.
-3. **The column names,** in UTF-8. Give the collection itself, with a header that's separated by commas,
-   semicolons, tabs or bars, or give a list with a name on each line. If the first line is exactly `sep=`
-   and one of those separators, as Excel writes it, the next line is the header, even if it has one name.
+That prints:
 
-The report lists what each step does, and then goes on like this:
+    6 steps, 4 columns
+
+    Steps
+      1. translate_columns
+           needs "especie", "provincia"
+           adds "scientificName", "stateProvince"
+           removes "especie", "provincia"
+      2. strip_spaces (uncertain)
+           uncertain: line 16 writes a key that it computes
+      3. look_up_family
+           needs "genus"
+           adds "family"
+      4. split_name
+           needs "scientificName"
+           adds "genus", "specificEpithet"
+      5. tidy_collector
+           may read "colector"
+           may change "colector"
+      6. set_country
+           adds "country"
 
     Missing fields
       look_up_family (step 3) needs "genus" at line 20.
@@ -45,38 +62,68 @@ The report lists what each step does, and then goes on like this:
 
     3 problems found. There may be more in the uncertain steps: strip_spaces (step 2).
 
+You give it three files:
+1. **The functions** are in one Python file. A step's first parameter is the record. It may change the
+   record in place, or return it, a copy or a new dictionary.
+2. **The order** has a function's name on each line. A `#` starts a comment, so a proposed order
+   can be pasted in as it's printed.
+3. **The column names** are in UTF-8. Give the collection itself, with a header that's separated by commas,
+   semicolons, tabs or bars, or give a list with a name on each line. If the first line is exactly `sep=`
+   and one of those separators, as Excel writes it, the next line is the header, even if it has one name.
+
 It exits with 0 if it found no problems, 1 if it found some, 2 if an input can't be used, and 3 if
 the report couldn't be written.
 
 In a proposed order, steps that may write the same field keep your order where the needs allow it. So a default stays behind
 the step that finds the real value. "Check before you use it" lists steps that share a field and were swapped, unless that
-supplies the field to one of them. A need is met by any value, so a step can still be left ahead of one that corrects its field.
+supplies the field to one of them.
 
-## One collection
-Steps that serve many collections test for their fields, as in `if old in r: r[new] = r.pop(old)`. With
-`--this-collection`, every record is taken to start with exactly the columns, and a branch that no such record
-can take is ruled out. It then counts for nothing in guarantees, missing fields, overwritten values and
-proposals. "Steps" and "Likely misspellings" don't change, and a new section shows what was settled:
+## When to use `--this-collection`
+Use it when your steps serve many collections, and so test for their fields, as in `if old in r: r[new] = r.pop(old)`. The
+tracer normally follows both branches of such a test, so it can't count on the new name, and calls it missing. That happens
+to "scientificName" in this example, unless you give the option:
+
+    tmp/main --this-collection example/shared.py example/shared_order.txt example/collection.csv
+
+That prints:
+
+    2 steps, 4 columns
+
+    Steps
+      1. translate_columns
+           may read "especie", "altitud"
+           may add "scientificName", "elevation"
+           removes "especie", "altitud"
+      2. find_genus
+           needs "scientificName"
+           adds "genus"
 
     Settled by this collection
-      translate (step 1) finds "especie", "fecha".
-      translate (step 1) doesn't find "altitud".
-      translate (step 1) is sure to add "name", "date".
+      translate_columns (step 1) finds "especie".
+      translate_columns (step 1) doesn't find "altitud".
+      translate_columns (step 1) is sure to add "scientificName".
 
-A step that's left with only branches that raise "refuses every record". Each order is judged by its own settled
-tests, so trace a proposed one with the option too.
+    No problems found.
 
-An uncertain step that may add or remove unknown keys unsettles the tests from there on. One that only rewrites
-values under the record's own keys doesn't, as with `return {k: v.strip() for k, v in r.items()}`. It does if it goes on
-to change that new dictionary, since that isn't followed. Unknown keys on a branch that's ruled out unsettle nothing.
+With the option, every record is taken to start with exactly the columns, so leave it out if some records lack a column.
+A branch that no such record can take is ruled out. It then counts for nothing in guarantees, missing fields, overwritten
+values and proposals. "Steps" and "Likely misspellings" don't change. A step that's left with only branches that raise
+"refuses every record", and one that may add or remove unknown keys unsettles the tests from there on.
 
-## What it follows
+Each order is judged by its own settled tests, so trace a proposed one with the option too.
+
+## How it reads your steps
 It follows subscripts, `del`, `in` and the dictionary's methods through branches, loops, `try`, copies
 of the record, and helpers in the same file. A key may be a string, a constant, or an item of a tuple,
 list or dictionary that's written out and never changed.
 
-A helper that returns written-out dictionaries needn't be given the record. Its keys count wherever those of a dictionary
-that's written out in the step would, at the line where they go into the record:
+A step **needs** a field if any branch would crash without it, as on `r["a"]`, `r.get("a").strip()`,
+`float(r.pop("a", None))` or `assert "a" in r`. It doesn't if it tests the field first, or has a handler that would catch
+that crash, apart from the handlers that are listed under "Limits". A step also needs a field if it always raises or exits
+without it, even through a helper in the file.
+
+A step **adds** a field if every branch writes it, and otherwise only may add it. That includes the keys of a helper that
+returns written-out dictionaries, which count at the line where they go into the record:
 
     def parse_name(name):
         parts = name.split()
@@ -85,98 +132,87 @@ that's written out in the step would, at the line where they go into the record:
     def split_name(r):
         r.update(parse_name(r["name"]))  # adds "genus", "epithet"
 
-A key that's in only some of its returns isn't guaranteed. The step stays uncertain if the helper computes a key, is
-imported or decorated, or may return anything else. That includes None, and a dictionary that it fills key by key without
-being given the record.
-
-Reading a dictionary that neither came from the record nor becomes it needs no field, whether a helper returned it or the
-step filled it. So a key that's missing from such a dictionary isn't reported.
-
 A step is **uncertain** if it computes a key in any other way, or lets the record out of sight, as by
 passing it to an imported function. So is one that may refuse a record that lacks a field, by a test that
-can't be followed. Only the keys that such a step spells out are counted.
+can't be followed. Only the keys that such a step spells out are counted. NOTES.md has the details of all these rules.
 
-A step needs a field if it always raises or exits without it. Calling a helper in the file that always does so counts, however
-deep. If the helper only may, and isn't given the record, a step that has looked for a field is uncertain.
+## Limits
+A limit that's marked **missed** gives "No problems found." for a run that fails. A **false alarm** calls a field missing
+though the run works, and that can keep an order from being proposed.
 
-A step also needs a field if any branch would crash without it, as on `r["a"]`, `r.get("a").strip()`,
-`float(r.get("a"))` or `assert "a" in r`. It doesn't if it tests the field first, or has a handler that would
-catch that crash. The None from `r.get("a")` or `r.pop("a", None)` counts on each branch that still holds it, whatever
-other work comes between. NOTES.md has the details. These limits are worth knowing:
-- Passing get's None to a function such as `re.sub` makes no need, though the function may crash on it.
-- After `r = imported(r)` the step is uncertain, and no keys are counted through `r`, even written-out ones.
-- After `v = r.get("a")`, a crash on `v` is missed if the step has written or removed "a" in between, or if it's in a
-  helper that `v` is passed to.
+1. **Missed:** A raise or an exit makes no need unless every record without the field meets it. So
+   `if r["name"] and "lat" not in r: die(…)` makes none, and nor does `assert r.get("lat")` on a branch. A read of
+   `r["lat"]` there would.
+2. **Missed:** Get's None isn't followed into a function, a tuple or another field, or past a write or removal of its own
+   field. So `parse_name(r.get("a"))` and `re.sub(…, r.get("a"))` make no need. Nor do `a, b = r.get("a"), r.get("b")` or
+   `r["b"] = r.get("a")`, whatever crashes later.
+3. **Missed:** Some other crashes for want of a field aren't known. They include `float(r.get("a", ""))`,
+   `f"{r.get('a'):.4f}"`, `x, y = r.get("a")`, `r.get("a", r.get("b")).strip()`, and the use of a variable that's only
+   assigned under `if "a" in r`. A test that isn't followed excuses a crash, even if it lets None through as
+   `v not in ("", "NA")` does.
+4. **Missed:** An uncertain step is taken to keep the fields that it isn't seen to remove, even after
+   `return {k: r[k] for k in KEEP}` or `return {"id": r["id"], **computed}`. After `r = imported(r)`, no keys are counted
+   through `r`. The report does name these steps as uncertain, and says which fields to check that they keep.
+5. **Missed:** A key that's missing from a dictionary of the step's own isn't reported, as in `parse_name(name)["genu"]`.
+6. **False alarm:** Two handlers that do catch a KeyError still leave the need: `finally: return r`, and an `except ValueError`
+   around a helper that turns the KeyError into a ValueError. A handler also has to name KeyError or a class above it plainly,
+   and not as `builtins.KeyError` or through a constant.
+7. **False alarm:** Some guards aren't followed. `if r.get("a", "").strip(): r["a"] = r["a"].title()` needs "a".
+   `if parts: r.update(parts)` guarantees nothing, even if a helper always returns the same keys. Nor does a rename under
+   `try` with `except KeyError: pass`, even with `--this-collection`.
+8. **Not reported, though the run works:** A step that tests for a field may run before the step that adds it, and so do
+   nothing. A need is met by any value, so a step may run before one that corrects its field. A misspelling is hidden if two
+   steps both add it, or one that's listed twice does.
+9. **Slow:** With `--this-collection`, a table of renames that checks for clashes, as by `if new in r: raise`, is slow if a
+   field is missing. 200 names take 10 or 20 seconds and 400 up to two minutes, which the search's time limit doesn't cut
+   short. The search can also give up on 70 steps if several of them may remove unknown keys.
 
 ## What's proved
 Python turns each function into a graph of its branches, and the proofs start from those graphs. They
 cover every graph, every order and every way through the branches, as long as the tracer itself doesn't
 crash. Three gaps apply to all of the points below:
 - That a graph matches your function is only tested.
-- An uncertain step is taken to keep every field that it isn't seen to remove. If it really drops one, that
-  field still counts as guaranteed, and a later step can fail with no problem reported.
+- An uncertain step is taken to keep every field that it isn't seen to remove.
 - To "fail" here is to read or delete a missing field, crash on get's None or fail an assert, at a line that the graph
-  marks as needing the field. Some real crashes aren't marked, and REVIEWS.md lists those that are known. An error
+  marks as needing the field. "Limits" lists the real crashes that are known not to be marked. An error
   that a step raises itself, or gets from a table of its own, isn't covered.
 
-Within those limits, these are proved:
-- **Branches that are ruled out.** With `--this-collection`, a record that starts with exactly the columns never takes
-  one, in your order or a proposed one. That's checked on every call. The points below are then about the branches
+Apart from those gaps, these are proved:
+- **A branch that's ruled out can't be taken.** With `--this-collection`, a record that starts with exactly the columns never
+  takes one, in your order or a proposed one. That's checked on every call. The points below are then about the branches
   that are left.
-- **Guarantees.** A step is only said to guarantee a field if every path through it writes the field or
+- **A guarantee holds.** A step is only said to guarantee a field if every path through it writes the field or
   finds it there, and hands it on. A field that's treated as guaranteed at a step's turn is there,
   whichever branches the earlier steps took, and whether or not they name it.
-- **Missing fields.** If a record can make a step fail for want of a field, that step and field are
+- **A missing field is reported.** If a record can make a step fail for want of a field, that step and field are
   printed under "Missing fields". So if it finds no problems, no record can. Each finding there comes from
   the graph: a need that isn't guaranteed, a field that the step may have dropped itself, or a step that refuses
   every record. It can still be a false alarm, since the graph may have a path that no real record takes.
-- **A proposed order,** as it's printed, contains every step exactly once, and supplies each known
+- **A proposed order works.** As it's printed, it contains every step exactly once, and supplies each known
   requirement before it's needed. In that order, no step fails for want of a field that it wasn't given.
   With `--this-collection`, that's checked on every call by tracing the order afresh, and so is that no step is
   found to refuse every record.
-- **The output.** If tracing ends with exit code 0 or 1, the whole report was printed, on the columns and
+- **The report is whole.** If tracing ends with exit code 0 or 1, the whole report was printed, on the columns and
   steps that were read, in the order that was read.
-- **No false accusations of these kinds.** The search for misspellings never picks a column's name, and
+- **Some false accusations are never made.** The search for misspellings never picks a column's name, and
   only suggests a column or a field that a step may add. The search for overwrites never picks a value
   that a later step is known to read in time. Finding those reads is only tested, and so is the wording of both.
 
 ## What's only tested
-- **Turning Python into a graph, and marking steps uncertain.** test/against_python.py makes up
-  thousands of steps, with written-out keys, constants, switches and computed keys. It runs those that
-  aren't marked uncertain, and checks that they compute no key, and add, change, remove and need nothing
-  that the report left out. It checks the guarantees of some uncertain ones too. test/out_of_sight.py does
-  the same for a list of roundabout ways to copy the record or pass it on. test/guards.py runs steps that use
-  `isinstance` or pick keys from a table, and expects exactly their real needs and guarantees.
-- **Which fields a helper returns.** test/returned.py makes up helpers, and runs the steps that call them, with the same
-  checks. It also expects the same findings, with and without `--this-collection`, as when a helper's branches are written
-  out in the step. The line that's given for such a field is tested by examples.
-- **Which dictionaries are the step's own.** test/own_dictionaries.py reads dictionaries of many origins and fates, and expects
-  a need only of those that came from the record or become it.
-- **Which crashes make a need,** other than by KeyError. test/refusals.py runs each known crash behind a list
-  of branches, tests and handlers, and expects a need just where the step can fail. It also runs a list of
-  common checks, and expects each step to need the field or be uncertain. test/stops.py does the same for helpers that raise
-  or exit, and allows no uncertainty if they always do.
-- **Following get's result through other work.** test/held_values.py makes up steps with loops, copies, removals and other
-  assignments between a lookup and its use. It expects their real needs, and the same needs without the unrelated work.
-- **That the tracer isn't too cautious,** and finds an order whenever there is one. test/pipelines.py
-  runs made-up pipelines for real, in the given order and the proposed one. For simple steps, it also
-  expects the first failure that's reported to be real. The search is compared with trying every order
-  of up to seven steps. A search that takes too long is stopped, and the report says so.
-  test/out_of_time.py checks that nothing else is printed.
-- **That steps which write the same field keep their order.** Proposals for up to six steps are compared with every order.
-- **Which tests `--this-collection` settles,** which steps refuse every record, and what uncertain steps unsettle.
-  test/one_collection.py runs made-up pipelines for real, checks each field that's said to be there or absent
-  between steps, and pastes each proposal back in. For steps that only test for fields, it expects exactly the real
-  first failure. test/ruled_out.py checks that no real record takes a branch that's ruled out, in uncertain steps too.
-  The search is compared with trying every order of up to six steps, and test/dozens.py gives it 40 to 150. It can
-  give up on 70 steps if several of them may remove unknown keys.
-- **Which values are overwritten unread.** test/overwrites.py follows each value down every branch of
-  made-up pipelines that have no loops or helpers, and expects exactly the overwrites that happen.
-- **Which names are misspellings.** They're compared with a plain model, for steps that use one field each.
-- **Reading the column names.** Made-up headers and lists are written out, and read back.
-- **By examples alone:** misspellings in a step that uses both names, reading the other files, most line
-  numbers, explanations and the rest of the wording.
-- **That the functions are never run,** also by examples. The Python that reads them is in a sandbox.
+- **A step's graph matches its code.** Thousands of made-up steps are run for real. Each has to be marked uncertain, or
+  else compute no key, and add, change, remove and need nothing that the report left out. For lists of common guards,
+  handlers, crashes on get's None and helpers that stop the run, the needs have to be just the real ones.
+- **The tracer isn't too cautious.** Made-up pipelines are run for real, in the given order and the proposed one. For simple
+  steps, the first failure that's reported has to be real.
+- **An order is found whenever there is one,** and keeps steps that write the same field in order. The search is compared
+  with trying every order of up to six or seven steps. A search that takes too long is stopped, and the report says so.
+- **`--this-collection` settles the tests that it should.** What it says is there, absent, ruled out or refused is compared
+  with real runs, and its proposals are pasted back in.
+- **The right values are called overwritten, and the right names misspelled.** Both are compared with plain models. Those
+  cover steps without loops or helpers for overwrites, and steps that use one field each for misspellings.
+- **The column names are read as they were written.** Made-up headers and lists are written out, and read back.
+- **The rest is tested by examples alone.** That includes reading the other files, most line numbers, the wording, and that
+  your functions are never run. The Python that reads them is also in a sandbox.
 
-against_python.py, pipelines.py, one_collection.py, ruled_out.py, returned.py, held_values.py and overwrites.py take a seed, for a longer search:
-`PROGRAM=$PWD/tmp/main test/pipelines.py 7`.
+`stet prove` checks the proofs, and `stet test --scripts` runs all of the tests. A script in test/ that makes up steps takes a
+seed, for a longer search: `PROGRAM=$PWD/tmp/main test/pipelines.py 7`.

@@ -19,6 +19,8 @@ const readme: Str = embed "../README.md"
 const example_steps: Str = embed "../example/cleaning.py"
 const example_order: Str = embed "../example/order.txt"
 const example_columns: Str = embed "../example/collection.csv"
+const shared_steps: Str = embed "../example/shared.py"
+const shared_order: Str = embed "../example/shared_order.txt"
 
 const rename = "def rename(r): r['b'] = r.pop('a')\n"
 
@@ -67,10 +69,27 @@ test "input that can't be used exits with 2" {
   expect Log.lines == ["tracer: {mistake.message}"] and Stdout.out == ""
 }
 
+// Whether README.md shows this command, and then all that was printed.
+fn is_in_readme(arguments: Str) -> Bool {
+  shown = "tmp/main {arguments}\n\nThat prints:\n\n{Stdout.out.utf8_lossy()}"
+  readme.replace("\n    ", "\n").contains(shown)
+}
+
 test "the README's example" {
   expect run_on(example_steps, example_order, example_columns) == 1
-  (_, some(findings)) = Stdout.out.cut_bytes("Missing fields\n") else panic("a field is missing")
-  expect readme.replace("\n    ", "\n").bytes.contains(findings)
+  expect is_in_readme("example/cleaning.py example/order.txt example/collection.csv")
+}
+
+test "the README's example of --this-collection" {
+  if each(false, true) {
+    expect run_on(shared_steps, shared_order, example_columns, is_one_collection: true) == 0
+    expect is_in_readme(
+      "--this-collection example/shared.py example/shared_order.txt example/collection.csv"
+    )
+  } else {
+    expect run_on(shared_steps, shared_order, example_columns) == 1
+    expect Stdout.out.contains("find_genus (step 2) needs \"scientificName\"")
+  }
 }
 
 test "a missing field exits with 1" {

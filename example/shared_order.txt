@@ -1,0 +1,2 @@
+translate_columns
+find_genus
