@@ -98,8 +98,8 @@
 ### Helpers that return fields
 - A helper's result counts as a written-out dictionary if the helper is a plain top-level function, and every way through it
   raises or returns one. That's `{…}`, `dict(a=…)`, such a helper's result, one of those joined by `|`, or a variable
-  that's only given those and never changed. Any other helper leaves the step uncertain, as one does that may return None or
-  fills its dictionary by `out["genus"] = …`, unless it's given the record, and so is followed line by line.
+  that's only given those and never changed. Any other result that goes into the record leaves the step uncertain, such as one
+  that may be None or is filled by `out["genus"] = …`, unless the helper is given the record and followed line by line.
 - A key that's in only some of the returns is one that the step may add. If the helper is given the record, its own tests
   decide which return is taken, as they would in the step. Any return is taken to be possible if the step loops over the
   result, and for a computed key. So it is for a key that would take the step past its 50,000 operations, or past seven
